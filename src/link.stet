@@ -1,0 +1,116 @@
+// A gateway's end of one carrier link.
+//
+// Many attempts can be open at once, but each sends a part only when the one before has been
+// acknowledged. So until its last part has gone out, an attempt is known not to have arrived.
+import ./pacer { Pacer, PartsPerMinute }
+import ./protocol { Ack, AttemptId, Job, LinkId, Part }
+
+pub data Attempt {
+  job: Job,
+  acked: Int = 0,  // How many parts are acknowledged, which is also the index of the next one.
+  sent_at: Duration? = none,  // When that part went out, or none if it's due to go.
+} where 0 <= acked < job.parts.size
+
+pub type Link {
+  pub readonly id: LinkId,
+  pub readonly carrier: Text,
+  pub readonly pacer: Pacer,
+  pub readonly open: Map<Int, Attempt> = Map(),
+  pub readonly next_serial: Int = 0,
+  // The serials of the attempts with a part due, in turn. Some may have been closed since.
+  due: Deque<Int> = Deque(),
+}
+  // A link only ever holds texts for its own carrier.
+  claim every _, attempt in @open { attempt.job.carrier == @carrier }
+
+  claim every serial, _ in @open { serial < @next_serial }
+  claim every method {
+    @id == old @id and @carrier == old @carrier and @pacer.rate == old @pacer.rate
+  }
+
+  // A serial is never used again, and an open attempt never changes its text.
+  claim every method { @next_serial >= old @next_serial }
+  claim every method {
+    every serial, attempt in @open {
+      serial >= old @next_serial
+        or ((old @open).get(serial) is some(earlier) and earlier.job == attempt.job)
+    }
+  }
+
+pub fn Link.new(id: LinkId, carrier: Str, rate: PartsPerMinute) -> Link {
+  claim result.id == id and result.carrier == carrier and result.pacer.rate == rate
+
+  Link { id, carrier, pacer: Pacer.new(rate) }
+}
+
+pub fn Link.is_free(self, now: Duration) -> Bool { @pacer.allows(now) }
+
+pub fn Link.start(edit self, take job: Job) {
+  proved require job.carrier == @carrier
+
+  @open[@next_serial] = Attempt { job }
+  @due.push_back(@next_serial)
+  @next_serial += 1
+}
+
+// Returns the next part to put on the wire, if one is due and the rate allows it. No other function
+// makes a Part.
+pub fn Link.send(edit self, now: Duration) -> Part? {
+  // Every part counts against the rate.
+  claim @pacer.sent == if result is none { old @pacer.sent } else { old @pacer.sent + [now] }
+
+  // The part belongs to one of this link's attempts, whose text is for this link's carrier and
+  // hasn't expired.
+  claim if result is some(part) {
+    part.attempt.link == @id
+      and @open.get(part.attempt.serial) is some(attempt)
+      and attempt.job.carrier == @carrier
+      and (attempt.job.expires is none or (attempt.job.expires is some(end) and now < end))
+      and part.text == attempt.job.text
+      and part.phone == attempt.job.phone
+      and part.count == attempt.job.parts.size
+      and part.content == attempt.job.parts[part.index]
+  }
+
+  if not @is_free(now) { return none }
+
+  while @due.pop_front() is some(serial) {
+    edit attempt = @open.get(serial) else continue
+    if attempt.job.is_expired(now) { continue }  // `remove_expired` will collect it.
+
+    attempt.sent_at = now
+    @pacer.record(now)
+    return Part {
+      attempt: AttemptId { link: @id, serial },
+      text: attempt.job.text,
+      phone: attempt.job.phone,
+      index: attempt.acked,
+      count: attempt.job.parts.size,
+      content: attempt.job.parts[attempt.acked],
+    }
+  }
+
+  none
+}
+
+// Returns the job if that was its last part. An acknowledgment may be repeated or late.
+pub fn Link.acknowledge(edit self, ack: Ack) -> Job? {
+  edit attempt = try @open.get(ack.serial)
+  if ack.index != attempt.acked { return none }
+  if attempt.acked + 1 == attempt.job.parts.size { return (try @open.swap_remove(ack.serial)).job }
+
+  attempt.acked += 1
+  if attempt.sent_at.take() is not none { @due.push_back(ack.serial) }
+  none
+}
+
+// An attempt whose part is still awaiting its acknowledgment stays, since that part went in time.
+pub fn Link.remove_expired(edit self, now: Duration) -> List<Job> {
+  @remove_where(attempt => attempt.sent_at is none and attempt.job.is_expired(now))
+}
+
+fn Link.remove_where(edit self, is_chosen: fn(Attempt) -> Bool) -> List<Job> {
+  jobs = @open.filter_map((_, attempt) => if is_chosen(attempt) { attempt.job } else { none })
+  @open.retain((_, attempt) => not is_chosen(attempt))
+  jobs
+}

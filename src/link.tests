@@ -1,0 +1,50 @@
+import ./samples { code, receipt }
+
+// This link may send one part a second.
+fn link_with(jobs: [Job]) -> Link {
+  var link = Link.new(LinkId(7), "Safaricom", 60)
+  for job in jobs { link.start(job) }
+  link
+}
+
+test "a part waits for the one before it to be acknowledged" {
+  var link = link_with([receipt(1, 2)])
+  expect link.send(0s)?.content == "1.0 "
+  expect link.send(1s) is none
+  expect link.acknowledge(Ack { serial: 0, index: 0 }) is none
+  expect link.send(1s)?.content == "1.1 "
+  expect link.acknowledge(Ack { serial: 0, index: 1 }) == receipt(1, 2)
+  expect link.open.is_empty()
+}
+
+test "attempts take turns at the link's rate" {
+  var link = link_with([receipt(1), receipt(2)])
+  expect link.send(0s)?.attempt == AttemptId { link: LinkId(7), serial: 0 }
+  expect link.send(999ms) is none
+  expect link.send(1s)?.attempt == AttemptId { link: LinkId(7), serial: 1 }
+}
+
+test "a repeated acknowledgment doesn't stand for the next part" {
+  var link = link_with([receipt(1, 2)])
+  _ = link.send(0s)
+  _ = link.acknowledge(Ack { serial: 0, index: 0 })
+  _ = link.send(1s)
+  expect link.acknowledge(Ack { serial: 0, index: 0 }) is none
+  expect link.send(2s) is none and link.open.size == 1
+}
+
+test "a half-sent code stops at the instant that it expires" {
+  var link = link_with([code(1, 5s, 2), receipt(2)])
+  _ = link.send(0s)
+  _ = link.send(1s)
+  _ = link.acknowledge(Ack { serial: 0, index: 0 })
+  expect link.send(5s) is none
+  expect link.remove_expired(5s) == [code(1, 5s, 2)]
+}
+
+test "a code that went in time can be confirmed after it expires" {
+  var link = link_with([code(1, 5s)])
+  expect link.send(4999ms) is not none
+  expect link.remove_expired(5s).is_empty()
+  expect link.acknowledge(Ack { serial: 0, index: 0 }) == code(1, 5s)
+}

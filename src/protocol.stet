@@ -1,0 +1,41 @@
+// What gateways, carriers and phones say to each other. Every time here is a Duration since the
+// start of the run.
+
+pub type TextId = distinct Int
+pub type PhoneId = distinct Int
+pub type LinkId = distinct Int
+
+pub type Kind = code | receipt
+
+// A text that has been cut into parts, and still has to be sent.
+pub data Job {
+  text: TextId,
+  kind: Kind,
+  phone: PhoneId,
+  carrier: Text,
+  parts: List<Text>,
+  handed_in: Duration,
+  expires: Duration?,
+} where parts.size > 0
+
+pub fn Job.is_expired(self, now: Duration) -> Bool { @expires is some(end) and now >= end }
+
+// One try at sending a whole text. Each link numbers its own attempts, so gateways needn't agree on
+// anything to keep them apart.
+pub data AttemptId { link: LinkId, serial: Int }
+
+pub data Part {
+  attempt: AttemptId,
+  text: TextId,
+  phone: PhoneId,
+  index: Int,
+  count: Int,
+  content: Text,
+} where 0 <= index < count
+
+pub fn Part.is_last(self) -> Bool { @index == @count - 1 }
+
+// The carrier's word that a part reached the phone.
+pub data Ack { serial: Int, index: Int }
+
+pub fn Part.ack(self) -> Ack { Ack { serial: @attempt.serial, index: @index } }
