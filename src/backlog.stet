@@ -1,0 +1,67 @@
+// The texts of one kind, for one carrier, that no link has started on.
+import sorted { SortedMap }
+import ./protocol { Job }
+
+// The soonest to expire goes first, and those that never expire go last. Then the oldest does.
+type Turn = (Bool, Duration, Duration, Int)
+
+fn turn_of(job: Job) -> Turn {
+  (job.expires is none, job.expires else 0s, job.handed_in, Int(job.text))
+}
+
+pub type Backlog {
+  pub readonly carrier: Text,
+  pub readonly part_count: Int = 0,
+  jobs: SortedMap<Turn, Job> = SortedMap.new(),
+}
+  claim @jobs.is_valid()
+  claim every entry in @jobs.entries() { entry.value.carrier == @carrier }
+  claim every method { @carrier == old @carrier }
+
+pub fn Backlog.new(carrier: Str) -> Backlog {
+  claim result.carrier == carrier
+
+  Backlog { carrier }
+}
+
+pub fn Backlog.is_empty(self) -> Bool { @jobs.is_empty() }
+
+pub fn Backlog.add(edit self, take job: Job) {
+  proved require job.carrier == @carrier
+
+  @part_count += job.parts.size
+  turn = turn_of(job)
+  if @jobs.put(turn, job) is not none { panic("a text is in only one place at a time") }
+}
+
+// Removes the most urgent job of those that suit.
+pub fn Backlog.take_first(edit self, suits: fn(Job) -> Bool) -> Job? {
+  claim if result is some(job) { job.carrier == @carrier }
+
+  @remove(try @first_turn(suits))
+}
+
+pub fn Backlog.remove_expired(edit self, now: Duration) -> List<Job> {
+  var expired = List<Job>()
+  while @jobs.first() is some(entry) and entry.value.is_expired(now) {
+    expired.push(@remove(entry.key))
+  }
+
+  expired
+}
+
+fn Backlog.first_turn(self, suits: fn(Job) -> Bool) -> Turn? {
+  for entry in @jobs.iter() {
+    if suits(entry.value) { return entry.key }
+  }
+
+  none
+}
+
+fn Backlog.remove(edit self, turn: Turn) -> Job {
+  claim result.carrier == @carrier
+
+  job = @jobs.remove(turn) else panic("the turn was just found")
+  @part_count -= job.parts.size
+  job
+}
