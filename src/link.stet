@@ -19,6 +19,7 @@ pub type Link {
   pub readonly next_serial: Int = 0,
   // The serials of the attempts with a part due, in turn. Some may have been closed since.
   due: Deque<Int> = Deque(),
+  round_trip: Duration = 0s,  // How long the latest acknowledgment took.
 }
   // A link only ever holds texts for its own carrier.
   claim every _, attempt in @open { attempt.job.carrier == @carrier }
@@ -44,6 +45,14 @@ pub fn Link.new(id: LinkId, carrier: Str, rate: PartsPerMinute) -> Link {
 }
 
 pub fn Link.is_free(self, now: Duration) -> Bool { @pacer.allows(now) }
+
+pub fn Link.has_part_due(self) -> Bool { not @due.is_empty() }
+
+// Estimates whether the job's last part would go out in time. Without this test, an overloaded link
+// would spend its whole rate on the first parts of texts that are about to expire.
+pub fn Link.can_finish(self, job: Job, now: Duration) -> Bool {
+  not job.is_expired(now + max(@pacer.gap, @round_trip) * (job.parts.size - 1))
+}
 
 pub fn Link.start(edit self, take job: Job) {
   proved require job.carrier == @carrier
@@ -94,9 +103,10 @@ pub fn Link.send(edit self, now: Duration) -> Part? {
 }
 
 // Returns the job if that was its last part. An acknowledgment may be repeated or late.
-pub fn Link.acknowledge(edit self, ack: Ack) -> Job? {
+pub fn Link.acknowledge(edit self, ack: Ack, now: Duration) -> Job? {
   edit attempt = try @open.get(ack.serial)
   if ack.index != attempt.acked { return none }
+  if attempt.sent_at is some(sent_at) { @round_trip = now - sent_at }
   if attempt.acked + 1 == attempt.job.parts.size { return (try @open.swap_remove(ack.serial)).job }
 
   attempt.acked += 1

@@ -11,9 +11,9 @@ test "a part waits for the one before it to be acknowledged" {
   var link = link_with([receipt(1, 2)])
   expect link.send(0s)?.content == "1.0 "
   expect link.send(1s) is none
-  expect link.acknowledge(Ack { serial: 0, index: 0 }) is none
+  expect link.acknowledge(Ack { serial: 0, index: 0 }, 1s) is none
   expect link.send(1s)?.content == "1.1 "
-  expect link.acknowledge(Ack { serial: 0, index: 1 }) == receipt(1, 2)
+  expect link.acknowledge(Ack { serial: 0, index: 1 }, 2s) == receipt(1, 2)
   expect link.open.is_empty()
 }
 
@@ -27,9 +27,9 @@ test "attempts take turns at the link's rate" {
 test "a repeated acknowledgment doesn't stand for the next part" {
   var link = link_with([receipt(1, 2)])
   _ = link.send(0s)
-  _ = link.acknowledge(Ack { serial: 0, index: 0 })
+  _ = link.acknowledge(Ack { serial: 0, index: 0 }, 1s)
   _ = link.send(1s)
-  expect link.acknowledge(Ack { serial: 0, index: 0 }) is none
+  expect link.acknowledge(Ack { serial: 0, index: 0 }, 2s) is none
   expect link.send(2s) is none and link.open.size == 1
 }
 
@@ -37,7 +37,7 @@ test "a half-sent code stops at the instant that it expires" {
   var link = link_with([code(1, 5s, 2), receipt(2)])
   _ = link.send(0s)
   _ = link.send(1s)
-  _ = link.acknowledge(Ack { serial: 0, index: 0 })
+  _ = link.acknowledge(Ack { serial: 0, index: 0 }, 2s)
   expect link.send(5s) is none
   expect link.remove_expired(5s) == [code(1, 5s, 2)]
 }
@@ -46,5 +46,13 @@ test "a code that went in time can be confirmed after it expires" {
   var link = link_with([code(1, 5s)])
   expect link.send(4999ms) is not none
   expect link.remove_expired(5s).is_empty()
-  expect link.acknowledge(Ack { serial: 0, index: 0 }) == code(1, 5s)
+  expect link.acknowledge(Ack { serial: 0, index: 0 }, 6s) == code(1, 5s)
+}
+
+test "a slow acknowledgment lengthens the estimate for a long text" {
+  var link = link_with([receipt(1)])
+  expect link.can_finish(code(2, 7s, 3), 4s) and not link.can_finish(code(2, 6s, 3), 4s)
+  _ = link.send(0s)
+  _ = link.acknowledge(Ack { serial: 0, index: 0 }, 4s)
+  expect link.can_finish(code(2, 13s, 3), 4s) and not link.can_finish(code(2, 12s, 3), 4s)
 }

@@ -7,6 +7,16 @@ pub type LinkId = distinct Int
 
 pub type Kind = code | receipt
 
+// A text as the operator hands it to a gateway.
+pub data Request {
+  text: TextId,
+  kind: Kind,
+  phone: PhoneId,
+  carrier: Text,
+  body: Text,
+  expires: Duration?,
+}
+
 // A text that has been cut into parts, and still has to be sent.
 pub data Job {
   text: TextId,
@@ -39,3 +49,12 @@ pub fn Part.is_last(self) -> Bool { @index == @count - 1 }
 pub data Ack { serial: Int, index: Int }
 
 pub fn Part.ack(self) -> Ack { Ack { serial: @attempt.serial, index: @index } }
+
+// All that a gateway can learn about the world.
+pub type Input = request(Request) | ack(LinkId, Ack) | wake
+
+// All that a gateway can do.
+pub type Output = part(LinkId, Part) | note(Note)
+
+// A line in a gateway's log.
+pub type Note = confirmed(TextId) | expired(TextId)

@@ -1,0 +1,61 @@
+import ./protocol { Ack, Kind, PhoneId, TextId }
+
+// Each of its links goes to Safaricom, and may send one part a second.
+fn gateway_with(link_count: Int) -> Gateway {
+  var gateway = Gateway.new()
+  for id in 0..link_count { gateway.add_link(LinkId(id), "Safaricom", 60) }
+  gateway
+}
+
+fn request(id: Int, kind: Kind, expires: Duration? = none, length: Int = 1) -> Request {
+  body = "a".repeat(length)
+  Request { text: TextId(id), kind, phone: PhoneId(0), carrier: "Safaricom", body, expires }
+}
+
+// Returns the link, text and index of each part that the gateway sends.
+fn Gateway.sends(edit self, input: Input, now: Duration) -> List<(Int, Int, Int)> {
+  @handle(input, now).filter_map(output => {
+    :part(link, part) = output else return none
+    (Int(link), Int(part.text), part.index)
+  })
+}
+
+test "a text under way comes before a code, and a code before a receipt" {
+  var gateway = gateway_with(1)
+  expect gateway.sends(:request(request(1, :receipt, length: 200)), 0s) == [(0, 1, 0)]
+  expect gateway.sends(:request(request(2, :receipt)), 0s).is_empty()
+  expect gateway.sends(:request(request(3, :code, 60s)), 0s).is_empty()
+  expect gateway.sends(:ack(LinkId(0), Ack { serial: 0, index: 0 }), 200ms).is_empty()
+  expect gateway.next_wake(200ms) == 1s
+  expect gateway.sends(:wake, 1s) == [(0, 1, 1)]
+  expect gateway.sends(:wake, 2s) == [(0, 3, 0)]
+  expect gateway.sends(:wake, 3s) == [(0, 2, 0)]
+}
+
+test "links to one carrier share its backlog" {
+  var gateway = gateway_with(2)
+  expect gateway.sends(:request(request(1, :receipt)), 0s) == [(0, 1, 0)]
+  expect gateway.sends(:request(request(2, :receipt)), 0s) == [(1, 2, 0)]
+}
+
+test "a text for another carrier isn't sent, and expires" {
+  var gateway = gateway_with(1)
+  expect gateway.sends(:request(Request { ..request(1, :code, 5s), carrier: "Airtel" }), 0s) == []
+  expect gateway.handle(:wake, 5s) == [:note(:expired(TextId(1)))]
+  expect gateway.next_wake(5s) is none
+}
+
+test "a code that can't be finished in time isn't started" {
+  var gateway = gateway_with(1)
+  expect gateway.sends(:request(request(1, :code, 1s, length: 200)), 0s).is_empty()
+  expect gateway.sends(:request(request(2, :receipt)), 0s) == [(0, 2, 0)]
+}
+
+test "a gateway confirms a text once, and then rests" {
+  var gateway = gateway_with(1)
+  _ = gateway.handle(:request(request(1, :receipt)), 0s)
+  ack: Input = :ack(LinkId(0), Ack { serial: 0, index: 0 })
+  expect gateway.handle(ack, 200ms) == [:note(:confirmed(TextId(1)))]
+  expect gateway.handle(ack, 300ms).is_empty()
+  expect gateway.next_wake(300ms) is none
+}

@@ -1,0 +1,93 @@
+// All that one gateway has for one carrier: the waiting texts, and the links that share them. There
+// may be no links.
+import ./backlog { Backlog }
+import ./link { Link }
+import ./pacer { PartsPerMinute }
+import ./protocol { Ack, Job, LinkId, Output }
+
+pub type Route {
+  pub readonly carrier: Text,
+  links: List<Link> = [],
+  codes: Backlog,
+  receipts: Backlog,
+}
+  // Texts wait only for links to their own carrier.
+  claim @codes.carrier == @carrier and @receipts.carrier == @carrier
+  claim every link in @links { link.carrier == @carrier }
+  claim every method { @carrier == old @carrier }
+
+pub fn Route.new(carrier: Str) -> Route {
+  claim result.carrier == carrier
+
+  Route { carrier, codes: Backlog.new(carrier), receipts: Backlog.new(carrier) }
+}
+
+pub fn Route.add_link(edit self, id: LinkId, rate: PartsPerMinute) {
+  @links.push(Link.new(id, @carrier, rate))
+}
+
+pub fn Route.add(edit self, take job: Job) {
+  proved require job.carrier == @carrier
+
+  match job.kind {
+    :code => @codes.add(job)
+    :receipt => @receipts.add(job)
+  }
+}
+
+fn Route.has_backlog(self) -> Bool { not (@codes.is_empty() and @receipts.is_empty()) }
+
+pub fn Route.is_idle(self) -> Bool {
+  not @has_backlog() and @links.all(link => link.open.is_empty())
+}
+
+// Gives each free link a part to send. A text that's under way comes first, so that its parts stay
+// close together. Then codes come before receipts.
+pub fn Route.send(edit self, now: Duration, edit out: List<Output>) {
+  @expire_backlog(now, edit out)
+  for edit link in @links {
+    if not link.is_free(now) { continue }
+
+    var next = link.send(now)
+    if next is none {
+      suitable = @codes.take_first(job => link.can_finish(job, now))
+        else @receipts.take_first(job => link.can_finish(job, now))
+      link.start(suitable else continue)
+      next = link.send(now)
+    }
+
+    out.push(:part(link.id, next else panic("a free link sends the text that it just started")))
+  }
+}
+
+// Returns when a link that's waiting for its turn may next send.
+pub fn Route.next_turn(self, now: Duration) -> Duration? {
+  @links
+    .filter_map(link => {
+      turn = link.pacer.next_turn(now)
+      if turn > now and (link.has_part_due() or @has_backlog()) { turn } else { none }
+    })
+    .min()
+}
+
+pub fn Route.acknowledge(edit self, id: LinkId, ack: Ack, now: Duration, edit out: List<Output>) {
+  for edit link in @links {
+    if link.id == id and link.acknowledge(ack, now) is some(job) {
+      out.push(:note(:confirmed(job.text)))
+    }
+  }
+}
+
+// Does the work that's driven by time.
+pub fn Route.review(edit self, now: Duration, edit out: List<Output>) {
+  for edit link in @links { note_expired(link.remove_expired(now), edit out) }
+}
+
+fn Route.expire_backlog(edit self, now: Duration, edit out: List<Output>) {
+  note_expired(@codes.remove_expired(now), edit out)
+  note_expired(@receipts.remove_expired(now), edit out)
+}
+
+fn note_expired(jobs: [Job], edit out: List<Output>) {
+  for job in jobs { out.push(:note(:expired(job.text))) }
+}
