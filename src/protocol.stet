@@ -4,6 +4,7 @@
 pub type TextId = distinct Int
 pub type PhoneId = distinct Int
 pub type LinkId = distinct Int
+pub type GatewayId = distinct Int
 
 pub type Kind = code | receipt
 

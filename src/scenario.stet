@@ -1,0 +1,122 @@
+// Reads the user's description of a run, and turns its names into positions.
+import json { Json }
+import time
+import ./pacer { PartsPerMinute }
+import ./protocol { GatewayId, Kind, PhoneId, Request, TextId }
+
+// Some 31 years. This keeps every sum of times far inside what a Duration holds.
+pub const longest_time = 1_000_000_000s
+
+pub type Seconds = time.Seconds
+  where 0s <= it <= longest_time, "must be from 0 to 1000000000 seconds"
+
+type Name = Text where not it.is_blank(), "can't be blank"
+
+// These types are the file as it's written.
+data File is Json {
+  network: Conditions = Conditions {},
+  gateways: List<GatewayEntry>,
+  phones: List<PhoneEntry>,
+  texts: List<TextEntry>,
+}
+
+pub data Conditions is Json { delay: Seconds = 100ms }
+
+data GatewayEntry is Json { name: Name, links: List<LinkEntry> = [] }
+data LinkEntry is Json { name: Name, carrier: Name, parts_per_minute: PartsPerMinute }
+pub data PhoneEntry is Json { number: Name, carrier: Name }
+
+data TextEntry is Json {
+  name: Name,
+  kind: Kind,
+  to: Name,
+  gateway: Name,
+  at: Seconds = 0s,
+  expires: Seconds? = none,
+  body: Text,
+}
+
+// An id is a position in one of these lists.
+pub data Scenario {
+  network: Conditions,
+  gateways: List<Text>,
+  links: List<LinkPlan>,
+  phones: List<PhoneEntry>,
+  texts: List<TextPlan>,
+}
+
+pub data LinkPlan { name: Text, gateway: GatewayId, carrier: Text, rate: PartsPerMinute }
+pub data TextPlan { name: Text, gateway: GatewayId, at: Duration, request: Request }
+
+pub data Mistake { message: Text }
+
+pub fn parse(source: [u8]) -> Scenario {
+  file = json.decode_strict<File>(source) catch e { fail Mistake { message: "{e}" } }
+  gateways = Names.of("gateway", file.gateways.map(gateway => gateway.name))
+  phones = Names.of("phone", file.phones.map(phone => phone.number))
+  _ = Names.of("text", file.texts.map(text => text.name))
+
+  var links = List<LinkPlan>()
+  for position, gateway in file.gateways {
+    for link in gateway.links {
+      links.push(LinkPlan {
+        name: link.name,
+        gateway: GatewayId(position),
+        carrier: link.carrier,
+        rate: link.parts_per_minute,
+      })
+    }
+  }
+
+  _ = Names.of("link", links.map(link => link.name))
+
+  var texts = List<TextPlan>()
+  for position, text in file.texts {
+    place = "texts[{position}]"
+    if text.kind is :code and text.expires is none {
+      fail Mistake { message: "{place}: a code needs \"expires\"" }
+    }
+
+    phone = phones.find(text.to, place)
+    texts.push(TextPlan {
+      name: text.name,
+      gateway: GatewayId(gateways.find(text.gateway, place)),
+      at: text.at,
+      request: Request {
+        text: TextId(position),
+        kind: text.kind,
+        phone: PhoneId(phone),
+        carrier: file.phones[phone].carrier,
+        body: text.body,
+        expires: text.expires,
+      },
+    })
+  }
+
+  Scenario {
+    network: file.network,
+    gateways: file.gateways.map(gateway => gateway.name),
+    links,
+    phones: file.phones,
+    texts,
+  }
+}
+
+type Names { noun: Text, positions: Map<Text, Int> }
+
+fn Names.of(noun: Str, names: [Text]) -> Names {
+  var positions = Map<Text, Int>()
+  for position, name in names {
+    if positions.has(name) {
+      fail Mistake { message: "two {noun}s are called \"{name}\"" }
+    }
+
+    positions[name] = position
+  }
+
+  Names { noun, positions }
+}
+
+fn Names.find(self, name: Str, place: Str) -> Int {
+  @positions.get(name) else fail Mistake { message: "{place}: there's no {@noun} \"{name}\"" }
+}

@@ -1,0 +1,68 @@
+import tasks
+
+const sample = `
+  {
+    "network": {"delay": 0.25},
+    "gateways": [
+      {"name": "Nairobi"},
+      {"name": "Mombasa", "links": [{"name": "m1", "carrier": "Airtel", "parts_per_minute": 60}]}
+    ],
+    "phones": [{"number": "0722", "carrier": "Safaricom"}, {"number": "0733", "carrier": "Airtel"}],
+    "texts": [
+      {"name": "c1", "kind": "code", "to": "0733", "gateway": "Mombasa", "expires": 9, "body": "12"},
+      {"name": "r1", "kind": "receipt", "to": "0722", "gateway": "Nairobi", "at": 1.5, "body": "OK"}
+    ]
+  }
+  `
+
+// Returns the complaint about the sample with one change made to it.
+fn mistake_with(before: Str, after: Str) -> Text {
+  _ = parse(sample.replace(before, after)) catch e { return e.message }
+  "accepted"
+}
+
+test "names become positions, and a text takes its phone's carrier" {
+  scenario = parse(sample)
+  expect scenario.network.delay == 250ms
+  expect scenario.links
+    == [LinkPlan { name: "m1", gateway: GatewayId(1), carrier: "Airtel", rate: 60 }]
+  expect scenario.texts[1].at == 1500ms and scenario.texts[1].gateway == GatewayId(0)
+  expect scenario.texts[0].request == Request {
+    text: TextId(0),
+    kind: :code,
+    phone: PhoneId(1),
+    carrier: "Airtel",
+    body: "12",
+    expires: 9s,
+  }
+}
+
+test "names have to be known and distinct" {
+  expect mistake_with(`"to": "0722"`, `"to": "07"`) == `texts[1]: there's no phone "07"`
+  expect mistake_with(`"name": "Nairobi"`, `"name": "N"`)
+    == `texts[1]: there's no gateway "Nairobi"`
+  expect mistake_with("Nairobi", "Mombasa") == `two gateways are called "Mombasa"`
+  expect mistake_with("0722", "0733") == `two phones are called "0733"`
+  expect mistake_with("r1", "c1") == `two texts are called "c1"`
+}
+
+test "a code has to expire, and a misspelled field isn't skipped" {
+  expect mistake_with(`"expires": 9,`, "") == `texts[0]: a code needs "expires"`
+  expect mistake_with(`"at"`, `"ta"`)
+    == `"texts[1]": line 10: the name at column 75 isn't allowed here`
+}
+
+test "numbers have to be in range" {
+  expect mistake_with("60", "0").contains("parts_per_minute")
+  expect mistake_with("1.5", "-1") == `"texts[1].at": must be from 0 to 1000000000 seconds`
+  expect mistake_with("1.5", "1e10") == `"texts[1].at": must be from 0 to 1000000000 seconds`
+}
+
+test "a damaged file is read or refused, without a panic" (position: u16, new_byte: u8?) {
+  var source = copy sample.bytes
+  index = Int(position) % source.size
+  if new_byte is some(byte) { source[index] = byte } else { source.truncate(index) }
+  _ = tasks.isolated(limits: tasks.Limits { cpu: :total(1s) }, () => {
+    parse(source).texts.size catch Mistake(_) { 0 }
+  })
+}
