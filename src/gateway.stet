@@ -8,10 +8,15 @@ import ./route { Route }
 // A gateway with work in hand reviews it this often.
 const round_interval = 1s
 
+// When nothing is moving, it slows down to this share of the time since anything did. So an outage
+// of a year doesn't cost a round for every second.
+const backoff_divisor = 100
+
 pub type Gateway {
   routes: Map<Text, Route> = Map(),
   link_carriers: Map<LinkId, Text> = Map(),
   last_round: Duration? = none,
+  last_activity: Duration = 0s,
 }
   claim every carrier, route in @routes { route.carrier == carrier }
 
@@ -31,6 +36,7 @@ pub fn Gateway.handle(edit self, input: Input, now: Duration) -> List<Output> {
   }
 
   for _, edit route in @routes { route.send(now, edit out) }
+  if input is :request(_) or not out.is_empty() { @last_activity = now }
   if @next_round(now) == now { @run_round(now, edit out) }
   out
 }
@@ -63,7 +69,7 @@ fn Gateway.add(edit self, take job: Job) {
 fn Gateway.next_round(self, now: Duration) -> Duration? {
   if @routes.all((_, route) => route.is_idle()) { return none }
   last = @last_round else return now
-  max(last + round_interval, now)
+  max(last + max(round_interval, (last - @last_activity) / backoff_divisor), now)
 }
 
 fn Gateway.run_round(edit self, now: Duration, edit out: List<Output>) {

@@ -59,3 +59,12 @@ test "a gateway confirms a text once, and then rests" {
   expect gateway.handle(ack, 300ms).is_empty()
   expect gateway.next_wake(300ms) is none
 }
+
+test "a stuck gateway slows its rounds, until something happens" {
+  var gateway = gateway_with(0)
+  _ = gateway.handle(:request(request(1, :receipt)), 0s)
+  _ = gateway.handle(:wake, 1h)
+  expect gateway.next_wake(1h) == 1h + 36s
+  _ = gateway.handle(:request(request(2, :receipt)), 1h + 500ms)
+  expect gateway.next_wake(1h + 500ms) == 1h + 1s
+}

@@ -1,0 +1,78 @@
+// Checks a run's record against the rules in NOTES.md. It calls none of the nodes' code.
+import ./protocol { AttemptId, LinkId, TextId }
+import ./scenario { Scenario }
+import ./simulation { Run }
+
+pub fn audit(scenario: Scenario, run: Run) {
+  audit_parts(scenario, run)
+  audit_rates(scenario, run)
+  audit_phones(scenario, run)
+  audit_outcomes(scenario, run)
+}
+
+pub fn times_shown(run: Run, text: Int) -> Int {
+  run.events.count(event => event.what is :shown(shown) and shown.text == TextId(text))
+}
+
+pub fn times_confirmed(run: Run, text: Int) -> Int {
+  run.events.count(event => event.what is :noted(_, :confirmed(id)) and id == TextId(text))
+}
+
+// Rules 2, 4 and 5.
+fn audit_parts(scenario: Scenario, run: Run) {
+  var owners = Map<AttemptId, (LinkId, TextId)>()
+  for event in run.events {
+    :sent(link, part) = event.what else continue
+    text = scenario.texts[Int(part.text)]
+    expect owners.get_or_insert(part.attempt, (link, part.text)) == (link, part.text)
+    expect event.at >= text.at
+    if text.request.expires is some(end) { expect event.at < end }
+    expect scenario.links[Int(link)].carrier == scenario.phones[Int(text.request.phone)].carrier
+  }
+}
+
+// Rule 3. The parts are evenly spaced, which is stricter than a count for each minute.
+fn audit_rates(scenario: Scenario, run: Run) {
+  var last_sent = Map<LinkId, Duration>()
+  for event in run.events {
+    :sent(link, _) = event.what else continue
+    if last_sent.get(link) is some(last) {
+      expect (event.at - last) * scenario.links[Int(link)].rate >= 1m
+    }
+
+    last_sent[link] = event.at
+  }
+}
+
+// Rule 1.
+fn audit_phones(scenario: Scenario, run: Run) {
+  var sent = Map<AttemptId, Map<Int, Text>>(), finished = Set<AttemptId>()
+  for event in run.events {
+    if event.what is :sent(_, part) {
+      sent.get_or_insert(part.attempt, Map()).put(part.index, part.content)
+    }
+
+    :shown(shown) = event.what else continue
+    request = scenario.texts[Int(shown.text)].request
+    expect shown.phone == request.phone and shown.body == request.body
+    expect sent[shown.attempt].values().join("") == shown.body
+    expect not finished.has(shown.attempt)
+    finished.add(shown.attempt)
+  }
+}
+
+// Rule 6.
+fn audit_outcomes(scenario: Scenario, run: Run) {
+  for id, text in scenario.texts {
+    var endings = times_confirmed(run, id)
+    if endings > 0 { expect times_shown(run, id) > 0 }
+    for event in run.events {
+      if event.what is :noted(_, :expired(expired)) and expired == TextId(id) {
+        expect text.request.expires is some(end) and event.at >= end
+        endings += 1
+      }
+    }
+
+    expect endings <= 1
+  }
+}

@@ -1,0 +1,50 @@
+// Makes small, busy scenarios from a seed. Stet's own generator favors tiny inputs, in which
+// gateways would seldom get in each other's way.
+import random { Rng }
+import ./protocol { GatewayId, PhoneId, Request, TextId }
+import ./scenario { Conditions, LinkPlan, PhoneEntry, Scenario, TextPlan }
+
+const carriers: List<Text> = ["Safaricom", "Airtel"]
+
+fn pick<T: Copy>(edit rng: Rng, choices: [T]) -> T { choices[rng.below(choices.size)] }
+
+// Nothing goes wrong on this one's network.
+pub fn calm_scenario(seed: u32) -> Scenario {
+  var rng = random.new(seed)
+  gateway_count = 1 + rng.below(4)
+  phones = List.filled_by(3, id => PhoneEntry { number: "07{id}", carrier: carriers[id % 2] })
+  links = List.filled_by(1 + rng.below(6), id => LinkPlan {
+    name: "link{id}",
+    gateway: GatewayId(rng.below(gateway_count)),
+    carrier: pick(edit rng, carriers),
+    rate: pick(edit rng, [7, 60, 61, 600, 100_000_000]),
+  })
+
+  texts = List.filled_by(rng.below(30), id => {
+    at = rng.below(20) * pick(edit rng, [0s, 100ms, 3s])
+    phone = rng.below(phones.size)
+    is_code = rng.chance(0.4)
+    expires = at + (rng.below(60) - 1) * pick(edit rng, [100ms, 1s])
+    TextPlan {
+      name: "text{id}",
+      gateway: GatewayId(rng.below(gateway_count)),
+      at,
+      request: Request {
+        text: TextId(id),
+        kind: if is_code { :code } else { :receipt },
+        phone: PhoneId(phone),
+        carrier: phones[phone].carrier,
+        body: "{id}{pick(edit rng, [" paid ", "€5", "ũ🙂"])}".repeat(rng.below(60)),
+        expires: if is_code or rng.chance(0.2) { max(expires, 0s) } else { none },
+      },
+    }
+  })
+
+  Scenario {
+    network: Conditions { delay: pick(edit rng, [0s, 100ms, 700ms]) },
+    gateways: List.filled_by(gateway_count, id => "gateway{id}"),
+    links,
+    phones,
+    texts,
+  }
+}
