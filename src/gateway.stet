@@ -2,6 +2,7 @@
 // through its outputs, so it knows nothing of outages or of what the phones show.
 import ./cutting
 import ./pacer { PartsPerMinute }
+import ./policy { Policy }
 import ./protocol { Input, Job, LinkId, Output, Request }
 import ./route { Route }
 
@@ -13,6 +14,7 @@ const round_interval = 1s
 const backoff_divisor = 100
 
 pub type Gateway {
+  policy: Policy,
   routes: Map<Text, Route> = Map(),
   link_carriers: Map<LinkId, Text> = Map(),
   last_round: Duration? = none,
@@ -20,7 +22,7 @@ pub type Gateway {
 }
   claim every carrier, route in @routes { route.carrier == carrier }
 
-pub fn Gateway.new() -> Gateway { Gateway {} }
+pub fn Gateway.new(policy: Policy) -> Gateway { Gateway { policy } }
 
 pub fn Gateway.add_link(edit self, id: LinkId, carrier: Str, rate: PartsPerMinute) {
   @link_carriers[id] = carrier
@@ -31,13 +33,17 @@ pub fn Gateway.handle(edit self, input: Input, now: Duration) -> List<Output> {
   var out = List<Output>()
   match input {
     :request(request) => @add(job_for(request, now))
-    :ack(link, ack) => @routes[@link_carriers[link]].acknowledge(link, ack, now, edit out)
+    :ack(link, ack) => @routes[@link_carriers[link]].hear(link, ack, now, edit out)
+    :probe_answer(link) => @routes[@link_carriers[link]].hear(link, none, now, edit out)
     :wake => {}
   }
 
   for _, edit route in @routes { route.send(now, edit out) }
-  if input is :request(_) or not out.is_empty() { @last_activity = now }
   if @next_round(now) == now { @run_round(now, edit out) }
+  if input is :request(_) or out.any(output => output is :part(_, _) | :note(_)) {
+    @last_activity = now
+  }
+
   out
 }
 
@@ -74,5 +80,8 @@ fn Gateway.next_round(self, now: Duration) -> Duration? {
 
 fn Gateway.run_round(edit self, now: Duration, edit out: List<Output>) {
   @last_round = now
-  for _, edit route in @routes { route.review(now, edit out) }
+  for _, edit route in @routes {
+    route.review(@policy, now, edit out)
+    route.send(now, edit out)
+  }
 }

@@ -2,7 +2,7 @@ import ./protocol { Ack, Kind, PhoneId, TextId }
 
 // Each of its links goes to Safaricom, and may send one part a second.
 fn gateway_with(link_count: Int) -> Gateway {
-  var gateway = Gateway.new()
+  var gateway = Gateway.new(Policy {})
   for id in 0..link_count { gateway.add_link(LinkId(id), "Safaricom", 60) }
   gateway
 }
@@ -67,4 +67,22 @@ test "a stuck gateway slows its rounds, until something happens" {
   expect gateway.next_wake(1h) == 1h + 36s
   _ = gateway.handle(:request(request(2, :receipt)), 1h + 500ms)
   expect gateway.next_wake(1h + 500ms) == 1h + 1s
+}
+
+test "a silent link is only probed, and goes on with the same attempt once it answers" {
+  var gateway = gateway_with(1)
+  link = LinkId(0)
+  [first] = gateway.handle(:request(request(1, :receipt)), 0s) else panic("one part is sent")
+  expect gateway.handle(:wake, 1s).is_empty()
+  expect gateway.handle(:wake, 2s) == [:note(:silent(link)), :probe(link)]
+  expect gateway.handle(:request(request(2, :code, 60s)), 3s) == [:probe(link)]
+  expect gateway.handle(:probe_answer(link), 3200ms) == [:note(:answering(link)), first]
+}
+
+test "a code that expires on a silent link isn't sent again" {
+  var gateway = gateway_with(1)
+  _ = gateway.handle(:request(request(1, :code, 2500ms)), 0s)
+  _ = gateway.handle(:wake, 2s)
+  expect gateway.sends(:probe_answer(LinkId(0)), 2500ms).is_empty()
+  expect gateway.handle(:wake, 3s) == [:note(:expired(TextId(1)))]
 }

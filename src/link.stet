@@ -20,6 +20,9 @@ pub type Link {
   // The serials of the attempts with a part due, in turn. Some may have been closed since.
   due: Deque<Int> = Deque(),
   round_trip: Duration = 0s,  // How long the latest acknowledgment took.
+  heard_at: Duration? = none,
+  // A silent link sends no parts, since each would put another text in doubt.
+  pub readonly silent_since: Duration? = none,
 }
   // A link only ever holds texts for its own carrier.
   claim every _, attempt in @open { attempt.job.carrier == @carrier }
@@ -44,7 +47,9 @@ pub fn Link.new(id: LinkId, carrier: Str, rate: PartsPerMinute) -> Link {
   Link { id, carrier, pacer: Pacer.new(rate) }
 }
 
-pub fn Link.is_free(self, now: Duration) -> Bool { @pacer.allows(now) }
+pub fn Link.is_answering(self) -> Bool { @silent_since is none }
+
+pub fn Link.is_free(self, now: Duration) -> Bool { @is_answering() and @pacer.allows(now) }
 
 pub fn Link.has_part_due(self) -> Bool { not @due.is_empty() }
 
@@ -112,6 +117,27 @@ pub fn Link.acknowledge(edit self, ack: Ack, now: Duration) -> Job? {
   attempt.acked += 1
   if attempt.sent_at.take() is not none { @due.push_back(ack.serial) }
   none
+}
+
+// Any word from the carrier shows that the link works.
+pub fn Link.hear(edit self, now: Duration) {
+  @heard_at = now
+  @silent_since = none
+}
+
+// Makes each unacknowledged part that has had its time due again. It stays in the same attempt, so
+// a phone that has it already will ignore it. If nothing at all has been heard since such a part
+// went out, the link falls silent.
+pub fn Link.time_out(edit self, now: Duration, ack_timeout: Duration) {
+  for serial, edit attempt in @open {
+    sent_at = attempt.sent_at else continue
+    if now - sent_at < ack_timeout { continue }
+
+    attempt.sent_at = none
+    @due.push_back(serial)
+    has_heard_since = @heard_at is some(heard) and heard > sent_at
+    if not has_heard_since and @silent_since is none { @silent_since = now }
+  }
 }
 
 // An attempt whose part is still awaiting its acknowledgment stays, since that part went in time.

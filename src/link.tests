@@ -56,3 +56,23 @@ test "a slow acknowledgment lengthens the estimate for a long text" {
   _ = link.acknowledge(Ack { serial: 0, index: 0 }, 4s)
   expect link.can_finish(code(2, 13s, 3), 4s) and not link.can_finish(code(2, 12s, 3), 4s)
 }
+
+test "one lost part doesn't silence a link that's answering others" {
+  var link = link_with([receipt(1), receipt(2)])
+  lost = link.send(0s)
+  _ = link.send(1s)
+  link.hear(1200ms)
+  link.time_out(2s, 2s)
+  expect link.is_answering() and link.send(2s) == lost
+}
+
+test "an acknowledgment that comes after its timeout still counts" {
+  var link = link_with([receipt(1, 2)])
+  _ = link.send(0s)
+  link.time_out(2s, 2s)
+  expect link.send(2s) is none
+  link.hear(3s)
+  _ = link.acknowledge(Ack { serial: 0, index: 0 }, 3s)
+  expect link.send(3s)?.index == 1
+  expect link.send(4s) is none
+}

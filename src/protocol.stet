@@ -52,10 +52,10 @@ pub data Ack { serial: Int, index: Int }
 pub fn Part.ack(self) -> Ack { Ack { serial: @attempt.serial, index: @index } }
 
 // All that a gateway can learn about the world.
-pub type Input = request(Request) | ack(LinkId, Ack) | wake
+pub type Input = request(Request) | ack(LinkId, Ack) | probe_answer(LinkId) | wake
 
 // All that a gateway can do.
-pub type Output = part(LinkId, Part) | note(Note)
+pub type Output = part(LinkId, Part) | probe(LinkId) | note(Note)
 
 // A line in a gateway's log.
-pub type Note = confirmed(TextId) | expired(TextId)
+pub type Note = confirmed(TextId) | expired(TextId) | silent(LinkId) | answering(LinkId)

@@ -3,6 +3,7 @@
 import ./backlog { Backlog }
 import ./link { Link }
 import ./pacer { PartsPerMinute }
+import ./policy { Policy }
 import ./protocol { Ack, Job, LinkId, Output }
 
 pub type Route {
@@ -38,7 +39,7 @@ pub fn Route.add(edit self, take job: Job) {
 fn Route.has_backlog(self) -> Bool { not (@codes.is_empty() and @receipts.is_empty()) }
 
 pub fn Route.is_idle(self) -> Bool {
-  not @has_backlog() and @links.all(link => link.open.is_empty())
+  not @has_backlog() and @links.all(link => link.open.is_empty() and link.is_answering())
 }
 
 // Gives each free link a part to send. A text that's under way comes first, so that its parts stay
@@ -65,22 +66,36 @@ pub fn Route.next_turn(self, now: Duration) -> Duration? {
   @links
     .filter_map(link => {
       turn = link.pacer.next_turn(now)
-      if turn > now and (link.has_part_due() or @has_backlog()) { turn } else { none }
+      has_work = link.has_part_due() or @has_backlog()
+      if turn > now and has_work and link.is_answering() { turn } else { none }
     })
     .min()
 }
 
-pub fn Route.acknowledge(edit self, id: LinkId, ack: Ack, now: Duration, edit out: List<Output>) {
+// Takes in an acknowledgment, or with none, the answer to a probe.
+pub fn Route.hear(edit self, id: LinkId, ack: Ack?, now: Duration, edit out: List<Output>) {
   for edit link in @links {
-    if link.id == id and link.acknowledge(ack, now) is some(job) {
+    if link.id != id { continue }
+    if not link.is_answering() { out.push(:note(:answering(id))) }
+    link.hear(now)
+    if ack is some(given) and link.acknowledge(given, now) is some(job) {
       out.push(:note(:confirmed(job.text)))
     }
   }
 }
 
 // Does the work that's driven by time.
-pub fn Route.review(edit self, now: Duration, edit out: List<Output>) {
-  for edit link in @links { note_expired(link.remove_expired(now), edit out) }
+pub fn Route.review(edit self, policy: Policy, now: Duration, edit out: List<Output>) {
+  for edit link in @links {
+    was_answering = link.is_answering()
+    link.time_out(now, policy.ack_timeout)
+    if not link.is_answering() {
+      if was_answering { out.push(:note(:silent(link.id))) }
+      out.push(:probe(link.id))
+    }
+
+    note_expired(link.remove_expired(now), edit out)
+  }
 }
 
 fn Route.expire_backlog(edit self, now: Duration, edit out: List<Output>) {

@@ -1,6 +1,7 @@
 // Runs the gateways, carriers and phones on one simulated clock, and records what happens.
 import ./gateway { Gateway }
 import ./phone { Phone }
+import ./policy { Policy }
 import ./protocol { AttemptId, GatewayId, Input, LinkId, Note, Part, PhoneId, TextId }
 import ./scenario { Scenario, longest_time }
 
@@ -17,7 +18,7 @@ pub data Assembled { phone: PhoneId, text: TextId, attempt: AttemptId, body: Tex
 
 pub data Run { events: List<Event> }
 
-type Step = input(GatewayId, Input) | alarm(GatewayId) | part(LinkId, Part)
+type Step = input(GatewayId, Input) | alarm(GatewayId) | part(LinkId, Part) | probe(LinkId)
 
 // `order` keeps steps that are due at the same time in the order that they were scheduled.
 type Scheduled { at: Duration, order: Int, step: Step }
@@ -38,7 +39,7 @@ type World {
 pub fn run(scenario: Scenario) -> Run {
   var world = World {
     scenario,
-    gateways: List.filled_by(scenario.gateways.size, _ => Gateway.new()),
+    gateways: List.filled_by(scenario.gateways.size, _ => Gateway.new(Policy {})),
     alarms: List.filled_by(scenario.gateways.size, _ => none),
     phones: List.filled_by(scenario.phones.size, _ => Phone.new()),
   }
@@ -76,6 +77,7 @@ fn World.take_step(edit self, step: Step) {
       @run_gateway(gateway, :wake)
     }
     :part(link, part) => @deliver(link, part)
+    :probe(link) => @answer(link, :probe_answer(link))
   }
 }
 
@@ -87,6 +89,7 @@ fn World.run_gateway(edit self, id: GatewayId, input: Input) {
         @record(:sent(link, part))
         @transmit(:part(link, part))
       }
+      :probe(link) => @transmit(:probe(link))
       :note(note) => @record(:noted(id, note))
     }
   }
@@ -104,5 +107,9 @@ fn World.deliver(edit self, link: LinkId, part: Part) {
     @record(:shown(Assembled { phone: part.phone, text: part.text, attempt: part.attempt, body }))
   }
 
-  @transmit(:input(@scenario.links[Int(link)].gateway, :ack(link, part.ack())))
+  @answer(link, :ack(link, part.ack()))
+}
+
+fn World.answer(edit self, link: LinkId, take input: Input) {
+  @transmit(:input(@scenario.links[Int(link)].gateway, input))
 }
