@@ -2,7 +2,7 @@
 import json { Json }
 import time
 import ./pacer { PartsPerMinute }
-import ./protocol { GatewayId, Kind, PhoneId, Request, TextId }
+import ./protocol { GatewayId, Kind, LinkId, PhoneId, Request, TextId }
 
 // Some 31 years. This keeps every sum of times far inside what a Duration holds.
 pub const longest_time = 1_000_000_000s
@@ -10,6 +10,7 @@ pub const longest_time = 1_000_000_000s
 pub type Seconds = time.Seconds
   where 0s <= it <= longest_time, "must be from 0 to 1000000000 seconds"
 
+pub type Chance = F64 where 0.0 <= it <= 1.0, "must be from 0 to 1"
 type Name = Text where not it.is_blank(), "can't be blank"
 
 // These types are the file as it's written.
@@ -18,9 +19,16 @@ data File is Json {
   gateways: List<GatewayEntry>,
   phones: List<PhoneEntry>,
   texts: List<TextEntry>,
+  outages: List<OutageEntry> = [],
 }
 
-pub data Conditions is Json { delay: Seconds = 100ms }
+pub data Conditions is Json {
+  delay: Seconds = 100ms,
+  jitter: Seconds = 0s,
+  loss: Chance = 0.0,
+  repeats: Chance = 0.0,
+  seed: Int = 1,
+}
 
 data GatewayEntry is Json { name: Name, links: List<LinkEntry> = [] }
 data LinkEntry is Json { name: Name, carrier: Name, parts_per_minute: PartsPerMinute }
@@ -36,6 +44,9 @@ data TextEntry is Json {
   body: Text,
 }
 
+type OutageKind = link_down | acks_lost
+data OutageEntry is Json { kind: OutageKind, on: Name, from: Seconds, until: Seconds? = none }
+
 // An id is a position in one of these lists.
 pub data Scenario {
   network: Conditions,
@@ -43,10 +54,13 @@ pub data Scenario {
   links: List<LinkPlan>,
   phones: List<PhoneEntry>,
   texts: List<TextPlan>,
+  outages: List<Outage>,
 }
 
 pub data LinkPlan { name: Text, gateway: GatewayId, carrier: Text, rate: PartsPerMinute }
 pub data TextPlan { name: Text, gateway: GatewayId, at: Duration, request: Request }
+pub data Outage { fault: Fault, from: Duration, until: Duration? }
+pub type Fault = link_down(LinkId) | acks_lost(LinkId)
 
 pub data Mistake { message: Text }
 
@@ -68,7 +82,7 @@ pub fn parse(source: [u8]) -> Scenario {
     }
   }
 
-  _ = Names.of("link", links.map(link => link.name))
+  link_names = Names.of("link", links.map(link => link.name))
 
   var texts = List<TextPlan>()
   for position, text in file.texts {
@@ -99,7 +113,27 @@ pub fn parse(source: [u8]) -> Scenario {
     links,
     phones: file.phones,
     texts,
+    outages: resolve_outages(file.outages, link_names),
   }
+}
+
+fn resolve_outages(entries: [OutageEntry], links: Names) -> List<Outage> {
+  var outages = List<Outage>()
+  for position, entry in entries {
+    place = "outages[{position}]"
+    if entry.until is some(end) and end <= entry.from {
+      fail Mistake { message: "{place}: \"until\" has to be after \"from\"" }
+    }
+
+    fault: Fault = match entry.kind {
+      :link_down => :link_down(LinkId(links.find(entry.on, place)))
+      :acks_lost => :acks_lost(LinkId(links.find(entry.on, place)))
+    }
+
+    outages.push(Outage { fault, from: entry.from, until: entry.until })
+  }
+
+  outages
 }
 
 type Names { noun: Text, positions: Map<Text, Int> }

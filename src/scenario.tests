@@ -11,7 +11,8 @@ const sample = `
     "texts": [
       {"name": "c1", "kind": "code", "to": "0733", "gateway": "Mombasa", "expires": 9, "body": "12"},
       {"name": "r1", "kind": "receipt", "to": "0722", "gateway": "Nairobi", "at": 1.5, "body": "OK"}
-    ]
+    ],
+    "outages": [{"kind": "acks_lost", "on": "m1", "from": 3, "until": 4}]
   }
   `
 
@@ -54,8 +55,15 @@ test "a code has to expire, and a misspelled field isn't skipped" {
 
 test "numbers have to be in range" {
   expect mistake_with("60", "0").contains("parts_per_minute")
+  expect mistake_with(`"delay": 0.25`, `"loss": 5`) == `"network.loss": must be from 0 to 1`
   expect mistake_with("1.5", "-1") == `"texts[1].at": must be from 0 to 1000000000 seconds`
   expect mistake_with("1.5", "1e10") == `"texts[1].at": must be from 0 to 1000000000 seconds`
+}
+
+test "an outage names a link, and ends after it starts" {
+  expect parse(sample).outages == [Outage { fault: :acks_lost(LinkId(0)), from: 3s, until: 4s }]
+  expect mistake_with(`"on": "m1"`, `"on": "Mombasa"`) == `outages[0]: there's no link "Mombasa"`
+  expect mistake_with(`"until": 4`, `"until": 3`) == `outages[0]: "until" has to be after "from"`
 }
 
 test "a damaged file is read or refused, without a panic" (position: u16, new_byte: u8?) {

@@ -1,5 +1,6 @@
 // Runs the gateways, carriers and phones on one simulated clock, and records what happens.
 import ./gateway { Gateway }
+import ./network { Network, Wire }
 import ./phone { Phone }
 import ./policy { Policy }
 import ./protocol { AttemptId, GatewayId, Input, LinkId, Note, Part, PhoneId, TextId }
@@ -30,6 +31,7 @@ type World {
   gateways: List<Gateway>,
   alarms: List<Duration?>,  // When each gateway is next woken.
   phones: List<Phone>,
+  network: Network,
   agenda: Heap<Scheduled> = Heap(),
   scheduled_count: Int = 0,
   now: Duration = 0s,
@@ -42,6 +44,7 @@ pub fn run(scenario: Scenario) -> Run {
     gateways: List.filled_by(scenario.gateways.size, _ => Gateway.new(Policy {})),
     alarms: List.filled_by(scenario.gateways.size, _ => none),
     phones: List.filled_by(scenario.phones.size, _ => Phone.new()),
+    network: Network.new(scenario.network, scenario.outages),
   }
 
   for id, link in scenario.links {
@@ -65,7 +68,10 @@ fn World.schedule(edit self, at: Duration, take step: Step) {
   @scheduled_count += 1
 }
 
-fn World.transmit(edit self, take step: Step) { @schedule(@now + @scenario.network.delay, step) }
+fn World.transmit(edit self, wire: Wire, step: Step) {
+  arrivals = @network.arrivals(wire, @now)
+  for at in arrivals { @schedule(at, step) }
+}
 
 fn World.record(edit self, take what: Happening) { @events.push(Event { at: @now, what }) }
 
@@ -87,9 +93,9 @@ fn World.run_gateway(edit self, id: GatewayId, input: Input) {
     match output {
       :part(link, part) => {
         @record(:sent(link, part))
-        @transmit(:part(link, part))
+        @transmit(:to_carrier(link), :part(link, part))
       }
-      :probe(link) => @transmit(:probe(link))
+      :probe(link) => @transmit(:to_carrier(link), :probe(link))
       :note(note) => @record(:noted(id, note))
     }
   }
@@ -111,5 +117,5 @@ fn World.deliver(edit self, link: LinkId, part: Part) {
 }
 
 fn World.answer(edit self, link: LinkId, take input: Input) {
-  @transmit(:input(@scenario.links[Int(link)].gateway, input))
+  @transmit(:from_carrier(link), :input(@scenario.links[Int(link)].gateway, input))
 }

@@ -1,8 +1,8 @@
 // Makes small, busy scenarios from a seed. Stet's own generator favors tiny inputs, in which
 // gateways would seldom get in each other's way.
 import random { Rng }
-import ./protocol { GatewayId, PhoneId, Request, TextId }
-import ./scenario { Conditions, LinkPlan, PhoneEntry, Scenario, TextPlan }
+import ./protocol { GatewayId, LinkId, PhoneId, Request, TextId }
+import ./scenario { Conditions, Fault, LinkPlan, Outage, PhoneEntry, Scenario, TextPlan }
 
 const carriers: List<Text> = ["Safaricom", "Airtel"]
 
@@ -46,5 +46,31 @@ pub fn calm_scenario(seed: u32) -> Scenario {
     links,
     phones,
     texts,
+    outages: [],
   }
+}
+
+// This one has outages, and loses, repeats and reorders messages. Some take longer than a gateway
+// waits for them.
+pub fn stormy_scenario(seed: u32, all_outages_end: Bool) -> Scenario {
+  calm = calm_scenario(seed)
+  var rng = random.stream(seed, 1)
+  outages = List.filled_by(rng.below(8), _ => {
+    link = LinkId(rng.below(calm.links.size))
+    faults: List<Fault> = [:link_down(link), :acks_lost(link)]
+    from = rng.below(40) * pick(edit rng, [50ms, 1s])
+    until = from + pick(edit rng, [300ms, 4s, 20s, 3m])
+    does_end = all_outages_end or rng.chance(0.7)
+    Outage { fault: pick(edit rng, faults), from, until: if does_end { until } else { none } }
+  })
+
+  network = Conditions {
+    delay: calm.network.delay,
+    jitter: pick(edit rng, [0s, 300ms, 6s]),
+    loss: pick(edit rng, [0.0, 0.05, 0.4]),
+    repeats: pick(edit rng, [0.0, 0.3]),
+    seed,
+  }
+
+  Scenario { ..calm, network, outages }
 }
