@@ -1,4 +1,5 @@
 // Checks a run's record against the rules in NOTES.md. It calls none of the nodes' code.
+import ./outcomes { tally }
 import ./protocol { AttemptId, LinkId, TextId }
 import ./scenario { Scenario }
 import ./simulation { Run }
@@ -8,6 +9,8 @@ pub fn audit(scenario: Scenario, run: Run) {
   audit_rates(scenario, run)
   audit_phones(scenario, run)
   audit_outcomes(scenario, run)
+  audit_tally(scenario, run)
+  audit_restarts(run)
 }
 
 pub fn times_shown(run: Run, text: Int) -> Int {
@@ -74,5 +77,34 @@ fn audit_outcomes(scenario: Scenario, run: Run) {
     }
 
     expect endings <= 1
+  }
+}
+
+// Rules 6 and 7, for what the report is made from.
+fn audit_tally(scenario: Scenario, run: Run) {
+  for id, outcome in tally(scenario, run) {
+    expect (outcome.status is :confirmed) == (times_confirmed(run, id) == 1)
+    expect outcome.times_shown == times_shown(run, id)
+    if outcome.times_shown > 1 { expect outcome.may_have_arrived_twice() }
+  }
+}
+
+// A text has one attempt at a time, and is only ever taken from a silent link.
+fn audit_restarts(run: Run) {
+  var current = Map<TextId, AttemptId>(), abandoned = Set<AttemptId>(), silent = Set<LinkId>()
+  for event in run.events {
+    match event.what {
+      :sent(link, part) => {
+        expect current.get_or_insert(part.text, part.attempt) == part.attempt
+        expect not abandoned.has(part.attempt) and not silent.has(link)
+      }
+      :noted(_, :silent(link)) => { silent.add(link) }
+      :noted(_, :answering(link)) => { silent.swap_remove(link) }
+      :noted(_, :restarted(text, link)) => {
+        expect silent.has(link)
+        abandoned.add(current.swap_remove(text) else panic("it was never started"))
+      }
+      else => {}
+    }
   }
 }

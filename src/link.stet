@@ -3,12 +3,14 @@
 // Many attempts can be open at once, but each sends a part only when the one before has been
 // acknowledged. So until its last part has gone out, an attempt is known not to have arrived.
 import ./pacer { Pacer, PartsPerMinute }
+import ./policy { Policy, Stall }
 import ./protocol { Ack, AttemptId, Job, LinkId, Part }
 
 pub data Attempt {
   job: Job,
   acked: Int = 0,  // How many parts are acknowledged, which is also the index of the next one.
   sent_at: Duration? = none,  // When that part went out, or none if it's due to go.
+  may_have_arrived: Bool = false,  // Whether the last part has ever gone out.
 } where 0 <= acked < job.parts.size
 
 pub type Link {
@@ -84,6 +86,7 @@ pub fn Link.send(edit self, now: Duration) -> Part? {
       and part.phone == attempt.job.phone
       and part.count == attempt.job.parts.size
       and part.content == attempt.job.parts[part.index]
+      and (attempt.may_have_arrived or part.index < part.count - 1)
   }
 
   if not @is_free(now) { return none }
@@ -93,6 +96,7 @@ pub fn Link.send(edit self, now: Duration) -> Part? {
     if attempt.job.is_expired(now) { continue }  // `remove_expired` will collect it.
 
     attempt.sent_at = now
+    if attempt.acked + 1 == attempt.job.parts.size { attempt.may_have_arrived = true }
     @pacer.record(now)
     return Part {
       attempt: AttemptId { link: @id, serial },
@@ -145,7 +149,21 @@ pub fn Link.remove_expired(edit self, now: Duration) -> List<Job> {
   @remove_where(attempt => attempt.sent_at is none and attempt.job.is_expired(now))
 }
 
+// Gives up the attempts that have waited long enough for a silent link. No more of their parts are
+// ever sent, so call this only when another link can take the jobs.
+pub fn Link.abandon_stalled(edit self, policy: Policy, now: Duration) -> List<Job> {
+  claim every job in result { job.carrier == @carrier }
+
+  since = @silent_since else return []
+  @remove_where(attempt => {
+    stall = Stall { may_have_arrived: attempt.may_have_arrived, waited: now - since }
+    not attempt.job.is_expired(now) and policy.decide(attempt.job, stall, now) is :start_afresh
+  })
+}
+
 fn Link.remove_where(edit self, is_chosen: fn(Attempt) -> Bool) -> List<Job> {
+  claim every job in result { job.carrier == @carrier }
+
   jobs = @open.filter_map((_, attempt) => if is_chosen(attempt) { attempt.job } else { none })
   @open.retain((_, attempt) => not is_chosen(attempt))
   jobs

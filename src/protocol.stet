@@ -27,7 +27,8 @@ pub data Job {
   parts: List<Text>,
   handed_in: Duration,
   expires: Duration?,
-} where parts.size > 0
+  extra_patience: Duration = 0s,
+} where parts.size > 0 and extra_patience >= 0s
 
 pub fn Job.is_expired(self, now: Duration) -> Bool { @expires is some(end) and now >= end }
 
@@ -58,4 +59,9 @@ pub type Input = request(Request) | ack(LinkId, Ack) | probe_answer(LinkId) | wa
 pub type Output = part(LinkId, Part) | probe(LinkId) | note(Note)
 
 // A line in a gateway's log.
-pub type Note = confirmed(TextId) | expired(TextId) | silent(LinkId) | answering(LinkId)
+pub type Note =
+  | confirmed(TextId)
+  | expired(TextId)
+  | silent(LinkId)
+  | answering(LinkId)
+  | restarted(TextId, LinkId)

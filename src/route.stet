@@ -3,7 +3,7 @@
 import ./backlog { Backlog }
 import ./link { Link }
 import ./pacer { PartsPerMinute }
-import ./policy { Policy }
+import ./policy { Policy, restarted }
 import ./protocol { Ack, Job, LinkId, Output }
 
 pub type Route {
@@ -95,6 +95,19 @@ pub fn Route.review(edit self, policy: Policy, now: Duration, edit out: List<Out
     }
 
     note_expired(link.remove_expired(now), edit out)
+  }
+
+  if @links.any(link => link.is_answering()) { @restart_stalled(policy, now, edit out) }
+}
+
+// Puts the texts that have waited long enough for a silent link back in the backlog.
+fn Route.restart_stalled(edit self, policy: Policy, now: Duration, edit out: List<Output>) {
+  for at in 0..@links.size {
+    stalled = @links[at].abandon_stalled(policy, now)
+    for job in take stalled {
+      out.push(:note(:restarted(job.text, @links[at].id)))
+      @add(restarted(job))
+    }
   }
 }
 

@@ -2,6 +2,7 @@
 import json { Json }
 import time
 import ./pacer { PartsPerMinute }
+import ./policy { Policy }
 import ./protocol { GatewayId, Kind, LinkId, PhoneId, Request, TextId }
 
 // Some 31 years. This keeps every sum of times far inside what a Duration holds.
@@ -16,6 +17,7 @@ type Name = Text where not it.is_blank(), "can't be blank"
 // These types are the file as it's written.
 data File is Json {
   network: Conditions = Conditions {},
+  policy: PolicyEntry = PolicyEntry {},
   gateways: List<GatewayEntry>,
   phones: List<PhoneEntry>,
   texts: List<TextEntry>,
@@ -28,6 +30,12 @@ pub data Conditions is Json {
   loss: Chance = 0.0,
   repeats: Chance = 0.0,
   seed: Int = 1,
+}
+
+data PolicyEntry is Json {
+  ack_timeout: Seconds? = none,
+  patience: Seconds? = none,
+  receipt_patience: Seconds? = none,
 }
 
 data GatewayEntry is Json { name: Name, links: List<LinkEntry> = [] }
@@ -50,6 +58,7 @@ data OutageEntry is Json { kind: OutageKind, on: Name, from: Seconds, until: Sec
 // An id is a position in one of these lists.
 pub data Scenario {
   network: Conditions,
+  policy: Policy,
   gateways: List<Text>,
   links: List<LinkPlan>,
   phones: List<PhoneEntry>,
@@ -109,11 +118,22 @@ pub fn parse(source: [u8]) -> Scenario {
 
   Scenario {
     network: file.network,
+    policy: resolve_policy(file.policy, file.network),
     gateways: file.gateways.map(gateway => gateway.name),
     links,
     phones: file.phones,
     texts,
     outages: resolve_outages(file.outages, link_names),
+  }
+}
+
+fn resolve_policy(entry: PolicyEntry, network: Conditions) -> Policy {
+  usual = Policy {}
+  longest_round_trip = (network.delay + network.jitter) * 2
+  Policy {
+    ack_timeout: entry.ack_timeout else max(usual.ack_timeout, longest_round_trip + 1s),
+    patience: entry.patience else usual.patience,
+    receipt_patience: entry.receipt_patience else usual.receipt_patience,
   }
 }
 

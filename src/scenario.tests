@@ -66,6 +66,14 @@ test "an outage names a link, and ends after it starts" {
   expect mistake_with(`"until": 4`, `"until": 3`) == `outages[0]: "until" has to be after "from"`
 }
 
+test "the timeout allows for a slow network, unless it's given" {
+  expect parse(sample).policy == Policy { ack_timeout: 2s, patience: 3s, receipt_patience: 60s }
+  expect parse(sample.replace("0.25", `4, "jitter": 1`)).policy.ack_timeout == 11s
+  given = `4}, "policy": {"ack_timeout": 1, "patience": 5, "receipt_patience": 9`
+  expect parse(sample.replace("0.25", given)).policy
+    == Policy { ack_timeout: 1s, patience: 5s, receipt_patience: 9s }
+}
+
 test "a damaged file is read or refused, without a panic" (position: u16, new_byte: u8?) {
   var source = copy sample.bytes
   index = Int(position) % source.size

@@ -2,7 +2,6 @@
 import ./gateway { Gateway }
 import ./network { Network, Wire }
 import ./phone { Phone }
-import ./policy { Policy }
 import ./protocol { AttemptId, GatewayId, Input, LinkId, Note, Part, PhoneId, TextId }
 import ./scenario { Scenario, longest_time }
 
@@ -41,7 +40,7 @@ type World {
 pub fn run(scenario: Scenario) -> Run {
   var world = World {
     scenario,
-    gateways: List.filled_by(scenario.gateways.size, _ => Gateway.new(Policy {})),
+    gateways: List.filled_by(scenario.gateways.size, _ => Gateway.new(scenario.policy)),
     alarms: List.filled_by(scenario.gateways.size, _ => none),
     phones: List.filled_by(scenario.phones.size, _ => Phone.new()),
     network: Network.new(scenario.network, scenario.outages),

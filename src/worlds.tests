@@ -1,6 +1,7 @@
 // Makes small, busy scenarios from a seed. Stet's own generator favors tiny inputs, in which
 // gateways would seldom get in each other's way.
 import random { Rng }
+import ./policy { Policy }
 import ./protocol { GatewayId, LinkId, PhoneId, Request, TextId }
 import ./scenario { Conditions, Fault, LinkPlan, Outage, PhoneEntry, Scenario, TextPlan }
 
@@ -42,6 +43,7 @@ pub fn calm_scenario(seed: u32) -> Scenario {
 
   Scenario {
     network: Conditions { delay: pick(edit rng, [0s, 100ms, 700ms]) },
+    policy: Policy {},
     gateways: List.filled_by(gateway_count, id => "gateway{id}"),
     links,
     phones,
@@ -72,5 +74,11 @@ pub fn stormy_scenario(seed: u32, all_outages_end: Bool) -> Scenario {
     seed,
   }
 
-  Scenario { ..calm, network, outages }
+  policy = Policy {
+    ack_timeout: pick(edit rng, [0s, 2s, 2s, 15s]),
+    patience: pick(edit rng, [0s, 3s]),
+    receipt_patience: pick(edit rng, [0s, 60s]),
+  }
+
+  Scenario { ..calm, network, policy, outages }
 }

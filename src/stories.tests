@@ -1,0 +1,81 @@
+// Whole runs, each of which shows one decision.
+import ./audit { audit }
+import ./report { report }
+import ./scenario
+import ./simulation
+
+const two_links = `
+  [{"name": "Nairobi", "links": [
+    {"name": "main", "carrier": "Safaricom", "parts_per_minute": 60},
+    {"name": "spare", "carrier": "Safaricom", "parts_per_minute": 60}
+  ]}]
+  `
+
+// Returns the report, with single spaces between its columns.
+fn story(gateways: Str, texts: [Text], outages: [Text]) -> Text {
+  plan = scenario.parse("""
+    \{
+      "gateways": {gateways},
+      "phones": [\{"number": "0722", "carrier": "Safaricom"}],
+      "texts": [{texts.join(",")}],
+      "outages": [{outages.join(",")}]
+    }
+    """)
+
+  run = simulation.run(plan)
+  audit(plan, run)
+  report(plan, run).lines().map(line => line.words().list().join(" ")).join("\n")
+}
+
+fn text(name: Str, kind: Str, part_count: Int, expires: Str = "null", at: Int = 0) -> Text {
+  """
+    \{"name": "{name}", "kind": "{kind}", "to": "0722", "gateway": "Nairobi", "at": {at},
+      "expires": {expires}, "body": "{"a".repeat(153 * part_count)}"}
+    """
+}
+
+fn outage(kind: Str, on: Str, from: Str, until: Str = "null") -> Text {
+  "\{\"kind\": \"{kind}\", \"on\": \"{on}\", \"from\": {from}, \"until\": {until}}"
+}
+
+test "a half-sent receipt starts afresh, and arrives once" {
+  told = story(two_links, [text("r", "receipt", 3)], [outage("link_down", "main", "0.5")])
+  expect told.contains("\n8.100s r spare ")
+  expect told.contains("main Nairobi to Safaricom 2 parts sent")
+  expect told.contains("spare Nairobi to Safaricom 3 parts sent")
+  expect told.ends_with("1 confirmed, 0 expired, 0 stuck. 0 may have arrived twice.")
+}
+
+test "a receipt that may have arrived waits out a short outage" {
+  told = story(two_links, [text("r", "receipt", 2)], [outage("acks_lost", "main", "1", "50")])
+  expect told.contains("\n1.100s r main ")
+  expect told.contains("spare Nairobi to Safaricom 0 parts sent")
+  expect told.ends_with("1 confirmed, 0 expired, 0 stuck. 0 may have arrived twice.")
+}
+
+test "a receipt that may have arrived starts afresh in the end, and is flagged" {
+  told = story(two_links, [text("r", "receipt", 2)], [outage("acks_lost", "main", "1")])
+  expect told.contains("\n1.100s r main ") and told.contains("\n64.100s r spare ")
+  expect told.contains("\nr sent in full on main, then spare; the phone showed it twice\n")
+}
+
+test "a code starts afresh quickly, and is flagged even if only one copy arrived" {
+  told = story(two_links, [text("c", "code", 1, "30")], [outage("link_down", "main", "0")])
+  expect told.contains("\n5.100s c spare ")
+  expect told.contains("\nc sent in full on main, then spare; the phone showed it once\n")
+}
+
+test "with nowhere else to go, a text waits, even for a year" {
+  one_link = two_links.replace(`"spare", "carrier": "Safaricom"`, `"spare", "carrier": "Airtel"`)
+  texts = [text("r", "receipt", 3), text("c", "code", 1, "30", at: 10)]
+  told = story(one_link, texts, [outage("link_down", "main", "0.5", "31536000")])
+  expect told.contains("\nc at 30.000s never sent\n")
+  expect told.contains("main Nairobi to Safaricom 4 parts sent")
+  expect told.ends_with("1 confirmed, 1 expired, 0 stuck. 0 may have arrived twice.")
+}
+
+test "a code that expires unconfirmed may be on the phone all the same" {
+  outages = [outage("acks_lost", "main", "0"), outage("link_down", "spare", "0")]
+  told = story(two_links, [text("c", "code", 1, "30")], outages)
+  expect told.contains("\nc at 30.000s sent but not confirmed; the phone showed it once\n")
+}
