@@ -52,6 +52,9 @@ pub data Ack { serial: Int, index: Int }
 
 pub fn Part.ack(self) -> Ack { Ack { serial: @attempt.serial, index: @index } }
 
+// Jobs on their way to another gateway. Each giver numbers its own handovers.
+pub data Handover { serial: Int, jobs: Frozen<List<Job>> }
+
 // All that a gateway can learn about the world.
 pub type Input = request(Request) | ack(LinkId, Ack) | probe_answer(LinkId) | wake
 
