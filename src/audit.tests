@@ -11,6 +11,7 @@ pub fn audit(scenario: Scenario, run: Run) {
   audit_outcomes(scenario, run)
   audit_tally(scenario, run)
   audit_restarts(run)
+  audit_custody(scenario, run)
 }
 
 pub fn times_shown(run: Run, text: Int) -> Int {
@@ -103,6 +104,29 @@ fn audit_restarts(run: Run) {
       :noted(_, :restarted(text, link)) => {
         expect silent.has(link)
         abandoned.add(current.swap_remove(text) else panic("it was never started"))
+      }
+      else => {}
+    }
+  }
+}
+
+// A text is with one gateway at a time, and only moves to one that serves its carrier (rule 5).
+fn audit_custody(scenario: Scenario, run: Run) {
+  var holders = scenario.texts.map(text => (text.gateway, true))  // It's false while on its way.
+  for event in run.events {
+    match event.what {
+      :sent(link, part) => {
+        expect holders[Int(part.text)] == (scenario.links[Int(link)].gateway, true)
+      }
+      :noted(giver, :handed_over(text, taker)) => {
+        carrier = scenario.texts[Int(text)].request.carrier
+        expect scenario.links.any(link => link.gateway == taker and link.carrier == carrier)
+        expect holders[Int(text)] == (giver, true)
+        holders[Int(text)] = (taker, false)
+      }
+      :noted(taker, :took_over(text)) => {
+        expect holders[Int(text)] == (taker, false)
+        holders[Int(text)] = (taker, true)
       }
       else => {}
     }

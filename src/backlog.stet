@@ -41,6 +41,14 @@ pub fn Backlog.take_first(edit self, suits: fn(Job) -> Bool) -> Job? {
   @remove(try @first_turn(suits))
 }
 
+// Removes the least urgent job, if it suits.
+pub fn Backlog.take_last(edit self, suits: fn(Job) -> Bool) -> Job? {
+  claim if result is some(job) { job.carrier == @carrier }
+
+  entry = try @jobs.last()
+  if suits(entry.value) { @remove(entry.key) } else { none }
+}
+
 pub fn Backlog.remove_expired(edit self, now: Duration) -> List<Job> {
   var expired = List<Job>()
   while @jobs.first() is some(entry) and entry.value.is_expired(now) {

@@ -1,9 +1,11 @@
 // The rules that each gateway follows. A gateway sees only its inputs and the time, and acts only
 // through its outputs, so it knows nothing of outages or of what the phones show.
 import ./cutting
+import ./handovers { Handovers }
+import ./load { Load }
 import ./pacer { PartsPerMinute }
 import ./policy { Policy }
-import ./protocol { Input, Job, LinkId, Output, Request }
+import ./protocol { GatewayId, Input, Job, LinkId, Message, Output, Request }
 import ./route { Route }
 
 // A gateway with work in hand reviews it this often.
@@ -17,6 +19,8 @@ pub type Gateway {
   policy: Policy,
   routes: Map<Text, Route> = Map(),
   link_carriers: Map<LinkId, Text> = Map(),
+  peers: Map<Text, List<GatewayId>> = Map(),  // The other gateways with a link to each carrier.
+  handovers: Handovers = Handovers.new(),
   last_round: Duration? = none,
   last_activity: Duration = 0s,
 }
@@ -29,12 +33,17 @@ pub fn Gateway.add_link(edit self, id: LinkId, carrier: Str, rate: PartsPerMinut
   @routes.get_or_insert(carrier, Route.new(carrier)).add_link(id, rate)
 }
 
+pub fn Gateway.add_peer(edit self, peer: GatewayId, carrier: Str) {
+  @peers.get_or_insert(carrier, []).push_unique(peer)
+}
+
 pub fn Gateway.handle(edit self, input: Input, now: Duration) -> List<Output> {
   var out = List<Output>()
   match input {
     :request(request) => @add(job_for(request, now))
     :ack(link, ack) => @routes[@link_carriers[link]].hear(link, ack, now, edit out)
     :probe_answer(link) => @routes[@link_carriers[link]].hear(link, none, now, edit out)
+    :message(peer, message) => @receive(peer, message, now, edit out)
     :wake => {}
   }
 
@@ -72,16 +81,66 @@ fn Gateway.add(edit self, take job: Job) {
   route.add(job)
 }
 
+fn Gateway.receive(
+  edit self,
+  peer: GatewayId,
+  message: Message,
+  now: Duration,
+  edit out: List<Output>,
+) {
+  match message {
+    :ask(carrier) => if @routes[carrier].offer() is some(load) {
+      out.push(:message(peer, :offer(carrier, load)))
+    }
+    :offer(carrier, load) => @trade(peer, carrier, load, now, edit out)
+    :handover(handover) => {
+      out.push(:message(peer, :taken(handover.serial)))
+      if not @handovers.accept(peer, handover.serial) { return }
+      for job in handover.jobs {
+        out.push(:note(:took_over(job.text)))
+        @add(job)
+      }
+    }
+    :taken(serial) => @handovers.hear_answer(serial)
+  }
+}
+
+fn Gateway.trade(
+  edit self,
+  peer: GatewayId,
+  carrier: Str,
+  offer: Load,
+  now: Duration,
+  edit out: List<Output>,
+) {
+  // The offer may not count what the peer was last given.
+  if @handovers.is_awaiting(peer, carrier) { return }
+
+  jobs = @routes[carrier].give_away(offer, @policy, now, edit out)
+  if jobs.is_empty() { return }
+  for job in jobs { out.push(:note(:handed_over(job.text, peer))) }
+  out.push(:message(peer, :handover(@handovers.give(peer, carrier, jobs))))
+}
+
+fn Gateway.is_idle(self) -> Bool {
+  @handovers.unanswered.is_empty() and @routes.all((_, route) => route.is_idle())
+}
+
 fn Gateway.next_round(self, now: Duration) -> Duration? {
-  if @routes.all((_, route) => route.is_idle()) { return none }
+  if @is_idle() { return none }
   last = @last_round else return now
   max(last + max(round_interval, (last - @last_activity) / backoff_divisor), now)
 }
 
 fn Gateway.run_round(edit self, now: Duration, edit out: List<Output>) {
   @last_round = now
-  for _, edit route in @routes {
+  for carrier, edit route in @routes {
     route.review(@policy, now, edit out)
     route.send(now, edit out)
+    if route.wants_help() and @peers.get(carrier) is some(peers) {
+      for peer in peers { out.push(:message(peer, :ask(carrier))) }
+    }
   }
+
+  for each in @handovers.unanswered { out.push(:message(each.peer, :handover(each.handover))) }
 }

@@ -55,6 +55,14 @@ pub fn Link.is_free(self, now: Duration) -> Bool { @is_answering() and @pacer.al
 
 pub fn Link.has_part_due(self) -> Bool { not @due.is_empty() }
 
+pub fn Link.parts_under_way(self) -> Int {
+  @open
+    .map((_, attempt) => {
+      attempt.job.parts.size - attempt.acked - if attempt.sent_at is none { 0 } else { 1 }
+    })
+    .sum()
+}
+
 // Estimates whether the job's last part would go out in time. Without this test, an overloaded link
 // would spend its whole rate on the first parts of texts that are about to expire.
 pub fn Link.can_finish(self, job: Job, now: Duration) -> Bool {

@@ -1,9 +1,9 @@
 // Decides the fate of each message: when it arrives, and whether it's lost or repeated.
 import random { Rng }
 import ./scenario { Conditions, Outage }
-import ./protocol { LinkId }
+import ./protocol { GatewayId, LinkId }
 
-pub type Wire = to_carrier(LinkId) | from_carrier(LinkId)
+pub type Wire = to_carrier(LinkId) | from_carrier(LinkId) | between(GatewayId, GatewayId)
 
 // An outage that never ends has no `until`.
 type Span { from: Duration, until: Duration? }

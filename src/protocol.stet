@@ -1,5 +1,6 @@
 // What gateways, carriers and phones say to each other. Every time here is a Duration since the
 // start of the run.
+import ./load { Load }
 
 pub type TextId = distinct Int
 pub type PhoneId = distinct Int
@@ -55,11 +56,24 @@ pub fn Part.ack(self) -> Ack { Ack { serial: @attempt.serial, index: @index } }
 // Jobs on their way to another gateway. Each giver numbers its own handovers.
 pub data Handover { serial: Int, jobs: Frozen<List<Job>> }
 
+// A gateway with work in hand asks the others about that carrier. Each that has a working link to
+// it makes an offer, and the asker hands over whatever would be sent sooner there.
+pub type Message =
+  | ask(carrier: Text)
+  | offer(carrier: Text, Load)
+  | handover(Handover)
+  | taken(serial: Int)
+
 // All that a gateway can learn about the world.
-pub type Input = request(Request) | ack(LinkId, Ack) | probe_answer(LinkId) | wake
+pub type Input =
+  | request(Request)
+  | ack(LinkId, Ack)
+  | probe_answer(LinkId)
+  | message(from: GatewayId, Message)
+  | wake
 
 // All that a gateway can do.
-pub type Output = part(LinkId, Part) | probe(LinkId) | note(Note)
+pub type Output = part(LinkId, Part) | probe(LinkId) | message(to: GatewayId, Message) | note(Note)
 
 // A line in a gateway's log.
 pub type Note =
@@ -68,3 +82,5 @@ pub type Note =
   | silent(LinkId)
   | answering(LinkId)
   | restarted(TextId, LinkId)
+  | handed_over(TextId, to: GatewayId)
+  | took_over(TextId)

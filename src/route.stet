@@ -2,6 +2,7 @@
 // may be no links.
 import ./backlog { Backlog }
 import ./link { Link }
+import ./load { Load, is_worth_moving }
 import ./pacer { PartsPerMinute }
 import ./policy { Policy, restarted }
 import ./protocol { Ack, Job, LinkId, Output }
@@ -37,6 +38,8 @@ pub fn Route.add(edit self, take job: Job) {
 }
 
 fn Route.has_backlog(self) -> Bool { not (@codes.is_empty() and @receipts.is_empty()) }
+
+fn Route.has_answering_link(self) -> Bool { @links.any(link => link.is_answering()) }
 
 pub fn Route.is_idle(self) -> Bool {
   not @has_backlog() and @links.all(link => link.open.is_empty() and link.is_answering())
@@ -97,7 +100,59 @@ pub fn Route.review(edit self, policy: Policy, now: Duration, edit out: List<Out
     note_expired(link.remove_expired(now), edit out)
   }
 
-  if @links.any(link => link.is_answering()) { @restart_stalled(policy, now, edit out) }
+  if @has_answering_link() { @restart_stalled(policy, now, edit out) }
+}
+
+pub fn Route.wants_help(self) -> Bool {
+  @has_backlog() or (not @has_answering_link() and @links.any(link => not link.open.is_empty()))
+}
+
+pub fn Route.offer(self) -> Load? {
+  // A gateway offers to take work just when it has a working link to that carrier.
+  claim (result is not none)
+    == any link in @links { link.carrier == @carrier and link.silent_since is none }
+
+  if @has_answering_link() { @load() } else { none }
+}
+
+fn Route.load(self) -> Load {
+  var load = Load {
+    parts_per_second: 0.0,
+    urgent_parts: @codes.part_count,
+    receipt_parts: @receipts.part_count,
+  }
+
+  for link in @links {
+    if not link.is_answering() { continue }
+    load.parts_per_second += 1.0 / link.pacer.gap.float_seconds()
+    load.urgent_parts += link.parts_under_way()
+  }
+
+  load
+}
+
+// Removes the jobs that would be sent sooner by the gateway that made this offer.
+pub fn Route.give_away(
+  edit self,
+  offer: Load,
+  policy: Policy,
+  now: Duration,
+  edit out: List<Output>,
+) -> List<Job> {
+  claim every job in result { job.carrier == @carrier }
+
+  @expire_backlog(now, edit out)
+  if not @has_answering_link() { @restart_stalled(policy, now, edit out) }
+
+  var here = @load(), there = offer, given = List<Job>()
+  loop {
+    next = @codes.take_last(job => is_worth_moving(job, here, there))
+      else @receipts.take_last(job => is_worth_moving(job, here, there))
+    job = next else return given
+    here.remove(job)
+    there.add(job)
+    given.push(job)
+  }
 }
 
 // Puts the texts that have waited long enough for a silent link back in the backlog.

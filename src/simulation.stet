@@ -48,6 +48,9 @@ pub fn run(scenario: Scenario) -> Run {
 
   for id, link in scenario.links {
     world.gateways[Int(link.gateway)].add_link(LinkId(id), link.carrier, link.rate)
+    for other, edit gateway in world.gateways {
+      if GatewayId(other) != link.gateway { gateway.add_peer(link.gateway, link.carrier) }
+    }
   }
 
   for text in scenario.texts {
@@ -95,6 +98,7 @@ fn World.run_gateway(edit self, id: GatewayId, input: Input) {
         @transmit(:to_carrier(link), :part(link, part))
       }
       :probe(link) => @transmit(:to_carrier(link), :probe(link))
+      :message(peer, message) => @transmit(:between(id, peer), :input(peer, :message(id, message)))
       :note(note) => @record(:noted(id, note))
     }
   }

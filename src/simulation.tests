@@ -7,10 +7,7 @@ test "on a calm network the rules hold, and nothing arrives twice" (seed: u32) {
   audit(plan, outcome)
   for id, text in plan.texts {
     expect times_shown(outcome, id) <= 1
-    has_link = plan.links.any(link => {
-      link.carrier == text.request.carrier and link.gateway == text.gateway
-    })
-
+    has_link = plan.links.any(link => link.carrier == text.request.carrier)
     if has_link and text.request.expires is none { expect times_confirmed(outcome, id) == 1 }
   }
 }
@@ -25,10 +22,7 @@ test "once the outages end, every receipt that can be is confirmed" (seed: u32) 
   outcome = run(plan)
   audit(plan, outcome)
   for id, text in plan.texts {
-    has_link = plan.links.any(link => {
-      link.carrier == text.request.carrier and link.gateway == text.gateway
-    })
-
+    has_link = plan.links.any(link => link.carrier == text.request.carrier)
     if has_link and text.request.expires is none { expect times_confirmed(outcome, id) == 1 }
   }
 }

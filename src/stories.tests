@@ -79,3 +79,24 @@ test "a code that expires unconfirmed may be on the phone all the same" {
   told = story(two_links, [text("c", "code", 1, "30")], outages)
   expect told.contains("\nc at 30.000s sent but not confirmed; the phone showed it once\n")
 }
+
+const three_gateways = `
+  [{"name": "Nairobi", "links": [{"name": "main", "carrier": "Safaricom", "parts_per_minute": 60}]},
+   {"name": "Kisumu", "links": [{"name": "other", "carrier": "Airtel", "parts_per_minute": 6000}]},
+   {"name": "Mombasa", "links": [{"name": "far", "carrier": "Safaricom", "parts_per_minute": 180}]}]
+  `
+
+test "a backlog is shared by the links' rates, and only among the right carrier's" {
+  told = story(three_gateways, List.filled_by(100, id => text("r{id}", "receipt", 1)), [])
+
+  // Nairobi has sent 2 when the offer comes. It keeps 25, which take about as long as 73 do there.
+  expect told.contains("main Nairobi to Safaricom 27 parts sent")
+  expect told.contains("other Kisumu to Airtel 0 parts sent")
+  expect told.contains("far Mombasa to Safaricom 73 parts sent")
+}
+
+test "a half-sent text starts afresh at another gateway" {
+  told = story(three_gateways, [text("r", "receipt", 3)], [outage("link_down", "main", "0.5")])
+  expect told.contains("far Mombasa to Safaricom 3 parts sent")
+  expect told.ends_with("1 confirmed, 0 expired, 0 stuck. 0 may have arrived twice.")
+}
