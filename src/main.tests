@@ -31,16 +31,19 @@ test "the report shows each phone, and each text that wasn't confirmed" with sce
       none
 
     Expired
-      c1  at 2.000s  never sent
+      c1  at 2.000s  in Nairobi  never sent
 
     May have arrived twice
       none
 
     Stuck
-      r2  no link serves Telkom
+      r2  in Nairobi  no link serves Telkom
 
     Links
       n1  Nairobi to Airtel  2 parts sent
+
+    Trades
+      none
 
     4 texts: 2 confirmed, 1 expired, 1 stuck. 0 may have arrived twice.
     `

@@ -3,7 +3,10 @@ import random { Rng }
 import ./scenario { Conditions, Outage }
 import ./protocol { GatewayId, LinkId }
 
-pub type Wire = to_carrier(LinkId) | from_carrier(LinkId) | between(GatewayId, GatewayId)
+pub type Journey = to_carrier(LinkId) | from_carrier(LinkId) | between(GatewayId, GatewayId)
+
+// What an outage can break. A gateway has one uplink for all its talk with the others.
+type Wire = to_carrier(LinkId) | from_carrier(LinkId) | uplink(GatewayId)
 
 // An outage that never ends has no `until`.
 type Span { from: Duration, until: Duration? }
@@ -18,6 +21,7 @@ fn wires_broken_by(outage: Outage) -> List<Wire> {
   match outage.fault {
     :link_down(link) => [:to_carrier(link), :from_carrier(link)]
     :acks_lost(link) => [:from_carrier(link)]
+    :gateway_cut_off(gateway) => [:uplink(gateway)]
   }
 }
 
@@ -44,18 +48,26 @@ fn add_span(edit spans: List<Span>, span: Span) {
   }
 }
 
-// Returns the times at which copies of a message that's sent now will arrive. A copy is lost if the
+// Returns the times at which copies of a message that's sent now will arrive. A copy is lost if a
 // wire is broken at any moment of its journey.
-pub fn Network.arrivals(edit self, wire: Wire, now: Duration) -> List<Duration> {
+pub fn Network.arrivals(edit self, journey: Journey, now: Duration) -> List<Duration> {
   var times = List<Duration>()
   copies = if @rng.chance(@conditions.repeats) { 2 } else { 1 }
   for _ in 0..copies {
     arrival = now + @conditions.delay + @rng.below(@conditions.jitter.micros() + 1) * 1us
-    is_lost = @rng.chance(@conditions.loss) or @is_broken(wire, now, arrival)
+    is_lost = @rng.chance(@conditions.loss) or @is_interrupted(journey, now, arrival)
     if not is_lost { times.push(arrival) }
   }
 
   times
+}
+
+fn Network.is_interrupted(self, journey: Journey, from: Duration, to: Duration) -> Bool {
+  match journey {
+    :to_carrier(link) => @is_broken(:to_carrier(link), from, to)
+    :from_carrier(link) => @is_broken(:from_carrier(link), from, to)
+    :between(a, b) => @is_broken(:uplink(a), from, to) or @is_broken(:uplink(b), from, to)
+  }
 }
 
 fn Network.is_broken(self, wire: Wire, from: Duration, to: Duration) -> Bool {

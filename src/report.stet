@@ -2,7 +2,7 @@
 import json
 import printf
 import unicode
-import ./outcomes { Outcome, Status, tally }
+import ./outcomes { Outcome, Place, Status, tally }
 import ./scenario { Scenario, TextPlan }
 import ./simulation { Run }
 
@@ -27,6 +27,7 @@ pub fn report(scenario: Scenario, run: Run) -> Text {
   sections.push(section("May have arrived twice", repeated))
   sections.push(section("Stuck", stuck))
   sections.push(section("Links", link_rows(scenario, run)))
+  sections.push(section("Trades", trade_rows(scenario, run)))
   sections.push(summary(results))
   sections.join("\n")
 }
@@ -63,8 +64,16 @@ fn phone_sections(scenario: Scenario, run: Run) -> List<Text> {
 fn unconfirmed_row(scenario: Scenario, text: TextPlan, outcome: Outcome) -> Row {
   var row: Row = [text.name]
   if text.request.expires is some(end) { row.push("at {seconds(end)}") }
+  row.push(place_phrase(scenario, outcome.last_place))
   row.push(how_far_it_got(scenario, text, outcome))
   row
+}
+
+fn place_phrase(scenario: Scenario, place: Place) -> Text {
+  match place {
+    :at(gateway) => "in {scenario.gateways[Int(gateway)]}"
+    :between(from, to) => "between {scenario.gateways[Int(from)]} and {scenario.gateways[Int(to)]}"
+  }
 }
 
 fn how_far_it_got(scenario: Scenario, text: TextPlan, outcome: Outcome) -> Text {
@@ -104,6 +113,17 @@ fn link_rows(scenario: Scenario, run: Run) -> List<Row> {
       "{scenario.gateways[Int(link.gateway)]} to {link.carrier}",
       "{counts[id].with_noun("part")} sent",
     ]
+  })
+}
+
+fn trade_rows(scenario: Scenario, run: Run) -> List<Row> {
+  var counts = Map<(Int, Int), Int>()
+  for event in run.events {
+    if event.what is :noted(from, :handed_over(_, to)) { counts.increment((Int(from), Int(to))) }
+  }
+
+  counts.map(((from, to), count) => {
+    ["{scenario.gateways[from]} to {scenario.gateways[to]}", count.with_noun("text")]
   })
 }
 

@@ -52,7 +52,7 @@ data TextEntry is Json {
   body: Text,
 }
 
-type OutageKind = link_down | acks_lost
+type OutageKind = link_down | acks_lost | gateway_cut_off
 data OutageEntry is Json { kind: OutageKind, on: Name, from: Seconds, until: Seconds? = none }
 
 // An id is a position in one of these lists.
@@ -69,7 +69,7 @@ pub data Scenario {
 pub data LinkPlan { name: Text, gateway: GatewayId, carrier: Text, rate: PartsPerMinute }
 pub data TextPlan { name: Text, gateway: GatewayId, at: Duration, request: Request }
 pub data Outage { fault: Fault, from: Duration, until: Duration? }
-pub type Fault = link_down(LinkId) | acks_lost(LinkId)
+pub type Fault = link_down(LinkId) | acks_lost(LinkId) | gateway_cut_off(GatewayId)
 
 pub data Mistake { message: Text }
 
@@ -123,7 +123,7 @@ pub fn parse(source: [u8]) -> Scenario {
     links,
     phones: file.phones,
     texts,
-    outages: resolve_outages(file.outages, link_names),
+    outages: resolve_outages(file.outages, link_names, gateways),
   }
 }
 
@@ -137,7 +137,7 @@ fn resolve_policy(entry: PolicyEntry, network: Conditions) -> Policy {
   }
 }
 
-fn resolve_outages(entries: [OutageEntry], links: Names) -> List<Outage> {
+fn resolve_outages(entries: [OutageEntry], links: Names, gateways: Names) -> List<Outage> {
   var outages = List<Outage>()
   for position, entry in entries {
     place = "outages[{position}]"
@@ -148,6 +148,7 @@ fn resolve_outages(entries: [OutageEntry], links: Names) -> List<Outage> {
     fault: Fault = match entry.kind {
       :link_down => :link_down(LinkId(links.find(entry.on, place)))
       :acks_lost => :acks_lost(LinkId(links.find(entry.on, place)))
+      :gateway_cut_off => :gateway_cut_off(GatewayId(gateways.find(entry.on, place)))
     }
 
     outages.push(Outage { fault, from: entry.from, until: entry.until })

@@ -1,6 +1,6 @@
 // Runs the gateways, carriers and phones on one simulated clock, and records what happens.
 import ./gateway { Gateway }
-import ./network { Network, Wire }
+import ./network { Journey, Network }
 import ./phone { Phone }
 import ./protocol { AttemptId, GatewayId, Input, LinkId, Note, Part, PhoneId, TextId }
 import ./scenario { Scenario, longest_time }
@@ -70,8 +70,8 @@ fn World.schedule(edit self, at: Duration, take step: Step) {
   @scheduled_count += 1
 }
 
-fn World.transmit(edit self, wire: Wire, step: Step) {
-  arrivals = @network.arrivals(wire, @now)
+fn World.transmit(edit self, journey: Journey, step: Step) {
+  arrivals = @network.arrivals(journey, @now)
   for at in arrivals { @schedule(at, step) }
 }
 

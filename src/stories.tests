@@ -69,7 +69,7 @@ test "with nowhere else to go, a text waits, even for a year" {
   one_link = two_links.replace(`"spare", "carrier": "Safaricom"`, `"spare", "carrier": "Airtel"`)
   texts = [text("r", "receipt", 3), text("c", "code", 1, "30", at: 10)]
   told = story(one_link, texts, [outage("link_down", "main", "0.5", "31536000")])
-  expect told.contains("\nc at 30.000s never sent\n")
+  expect told.contains("\nc at 30.000s in Nairobi never sent\n")
   expect told.contains("main Nairobi to Safaricom 4 parts sent")
   expect told.ends_with("1 confirmed, 1 expired, 0 stuck. 0 may have arrived twice.")
 }
@@ -77,7 +77,7 @@ test "with nowhere else to go, a text waits, even for a year" {
 test "a code that expires unconfirmed may be on the phone all the same" {
   outages = [outage("acks_lost", "main", "0"), outage("link_down", "spare", "0")]
   told = story(two_links, [text("c", "code", 1, "30")], outages)
-  expect told.contains("\nc at 30.000s sent but not confirmed; the phone showed it once\n")
+  expect told.contains("\nc at 30.000s in Nairobi sent but not confirmed; the phone showed it once")
 }
 
 const three_gateways = `
@@ -93,10 +93,34 @@ test "a backlog is shared by the links' rates, and only among the right carrier'
   expect told.contains("main Nairobi to Safaricom 27 parts sent")
   expect told.contains("other Kisumu to Airtel 0 parts sent")
   expect told.contains("far Mombasa to Safaricom 73 parts sent")
+  expect told.contains("Trades\nNairobi to Mombasa 73 texts\n\n")
 }
 
 test "a half-sent text starts afresh at another gateway" {
   told = story(three_gateways, [text("r", "receipt", 3)], [outage("link_down", "main", "0.5")])
   expect told.contains("far Mombasa to Safaricom 3 parts sent")
   expect told.ends_with("1 confirmed, 0 expired, 0 stuck. 0 may have arrived twice.")
+}
+
+// Nairobi hands over at 1.2s, Mombasa takes the texts at 1.3s, and its answer is due at 1.4s.
+fn trade_with_cut(from: Str, until: Str) -> Text {
+  texts = List.filled_by(100, id => text("r{id}", "receipt", 1))
+  story(three_gateways, texts, [outage("gateway_cut_off", "Mombasa", from, until)])
+}
+
+test "a handover or its answer can be lost, and each text still arrives once" {
+  told = trade_with_cut(each("1.25", "1.35"), "10")
+  expect told.count("aaa\"") == 100
+  expect told.ends_with("100 confirmed, 0 expired, 0 stuck. 0 may have arrived twice.")
+}
+
+test "texts whose handover never arrives are reported as stuck" {
+  told = trade_with_cut("1.25", "null")
+  expect told.contains("\nr99 between Nairobi and Mombasa never sent\n")
+  expect told.ends_with("27 confirmed, 0 expired, 73 stuck. 0 may have arrived twice.")
+}
+
+test "a gateway that's cut off goes on sending what it has" {
+  told = trade_with_cut(each("0", "1.35"), "null")
+  expect told.ends_with("100 confirmed, 0 expired, 0 stuck. 0 may have arrived twice.")
 }

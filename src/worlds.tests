@@ -59,7 +59,8 @@ pub fn stormy_scenario(seed: u32, all_outages_end: Bool) -> Scenario {
   var rng = random.stream(seed, 1)
   outages = List.filled_by(rng.below(8), _ => {
     link = LinkId(rng.below(calm.links.size))
-    faults: List<Fault> = [:link_down(link), :acks_lost(link)]
+    gateway = GatewayId(rng.below(calm.gateways.size))
+    faults: List<Fault> = [:link_down(link), :acks_lost(link), :gateway_cut_off(gateway)]
     from = rng.below(40) * pick(edit rng, [50ms, 1s])
     until = from + pick(edit rng, [300ms, 4s, 20s, 3m])
     does_end = all_outages_end or rng.chance(0.7)
