@@ -4,10 +4,13 @@ import system
 import ./report
 import ./scenario
 import ./simulation
+import ./timeline
 
 // Simulates text message gateways, and reports what each phone received.
 data Options {
   scenario: cli.FileOrDash,  // a JSON file of gateways, phones and texts, or - for standard input
+  timeline: Bool,            // list every event before the report
+  seed: Int?,                // use this seed for the network, in place of the scenario's
 }
 
 Options is cli.Cli { scenario as "SCENARIO" }
@@ -22,9 +25,14 @@ fn main() -> u8 {
     return report_error(2, "{e}")
   }
 
-  plan = scenario.parse(source) catch e { return report_error(1, e.message) }
-  output = report.report(plan, simulation.run(plan))
-  io.with_stdout(add => add(output)) catch e {
+  var plan = scenario.parse(source) catch e { return report_error(1, e.message) }
+  if options.seed is some(seed) { plan.network.seed = seed }
+
+  run = simulation.run(plan)
+  io.with_stdout(add => {
+    if options.timeline { add(timeline.timeline(plan, run) + "\n") }
+    add(report.report(plan, run))
+  }) catch e {
     return report_error(3, "the output is incomplete: {e}")
   }
 

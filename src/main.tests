@@ -54,10 +54,40 @@ test "the report shows each phone, and each text that wasn't confirmed" with sce
   })
 }
 
+test "the timeline comes before the report" with scenarios {
+  expected = `
+    Timeline
+        0.000s  Nairobi sends r1 1/1 on n1, attempt #0
+        0.100s  0733 shows r1
+        0.200s  Nairobi confirms r1
+        2.000s  Nairobi drops c1, which has expired
+        2.000s  Nairobi sends c2 1/1 on n1, attempt #1
+        2.100s  0733 shows c2
+        2.200s  Nairobi confirms c2
+    `
+
+  with_tool(() => {
+    report_alone = run_command("small.json").stdout
+    expect run_command("small.json --timeline").stdout == "{expected}\n\n{report_alone}"
+  })
+}
+
+fn with_seed(seed: Int) -> Text {
+  small.replace(`"gateways"`, "\"network\": \{\"jitter\": 1, \"seed\": {seed}}, \"gateways\"")
+}
+
+test "--seed stands in for the scenario's seed" with scenarios {
+  with_tool(() => {
+    expect run_command("- --seed 2", input: with_seed(1)) == run_command("-", input: with_seed(2))
+    expect run_command("-", input: with_seed(1)) != run_command("-", input: with_seed(2))
+  })
+}
+
 test "a scenario can't send escape codes to the terminal" with scenarios {
   with_tool(() => {
-    hostile = small.replace("Airtel", `\u001b[2J`).replace("Ksh5", `\u009b\u202e`)
-    output = run_command("-", input: hostile).stdout
+    hostile =
+      small.replace("Airtel", `\u001b[2J`).replace("r1", `\u001b`).replace("Ksh5", `\u009b\u202e`)
+    output = run_command("- --timeline", input: hostile).stdout
     expect output.contains("2 confirmed")
     for unsafe in ["\u{1b}", "\u{9b}", "\u{202e}"] { expect not output.contains(unsafe) }
   })

@@ -39,7 +39,7 @@ fn section(title: Str, rows: [Row]) -> Text {
   text
 }
 
-fn seconds(time: Duration) -> Text { "{time.ms() / 1000}.{(time.ms() % 1000).zero_pad(3)}s" }
+pub fn seconds(time: Duration) -> Text { "{time.ms() / 1000}.{(time.ms() % 1000).zero_pad(3)}s" }
 
 fn phone_sections(scenario: Scenario, run: Run) -> List<Text> {
   var rows = List.filled_by(scenario.phones.size, _ => List<Row>())
