@@ -116,7 +116,9 @@ fn Gateway.trade(
   // The offer may not count what the peer was last given.
   if @handovers.is_awaiting(peer, carrier) { return }
 
-  jobs = @routes[carrier].give_away(offer, @policy, now, edit out)
+  // The possible givers are this gateway and its peers, less the one that made the offer.
+  giver_count = @peers[carrier].size
+  jobs = @routes[carrier].give_away(offer, giver_count, @policy, now, edit out)
   if jobs.is_empty() { return }
   for job in jobs { out.push(:note(:handed_over(job.text, peer))) }
   out.push(:message(peer, :handover(@handovers.give(peer, carrier, jobs))))

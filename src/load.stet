@@ -11,7 +11,7 @@ pub data Load {
   receipt_parts: Int,
 }
 
-pub fn Load.add(edit self, job: Job) { @adjust(job.kind, job.parts.size) }
+pub fn Load.add(edit self, job: Job, copies: Int) { @adjust(job.kind, job.parts.size * copies) }
 pub fn Load.remove(edit self, job: Job) { @adjust(job.kind, -job.parts.size) }
 
 fn Load.adjust(edit self, kind: Kind, parts: Int) {

@@ -132,9 +132,13 @@ fn Route.load(self) -> Load {
 }
 
 // Removes the jobs that would be sent sooner by the gateway that made this offer.
+//
+// Other gateways may be acting on the same offer, so each job that's given counts once for each
+// possible giver. Otherwise they would all swamp the idlest one, which would hand the work back.
 pub fn Route.give_away(
   edit self,
   offer: Load,
+  giver_count: Int,
   policy: Policy,
   now: Duration,
   edit out: List<Output>,
@@ -150,7 +154,7 @@ pub fn Route.give_away(
       else @receipts.take_last(job => is_worth_moving(job, here, there))
     job = next else return given
     here.remove(job)
-    there.add(job)
+    there.add(job, giver_count)
     given.push(job)
   }
 }

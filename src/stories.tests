@@ -124,3 +124,15 @@ test "a gateway that's cut off goes on sending what it has" {
   told = trade_with_cut(each("0", "1.35"), "null")
   expect told.ends_with("100 confirmed, 0 expired, 0 stuck. 0 may have arrived twice.")
 }
+
+test "several busy gateways don't swamp an idle one, and pass the same texts around" {
+  gateways = List.filled_by(6, id => """
+    \{"name": "g{id}", "links": [\{"name": "l{id}", "carrier": "Safaricom", "parts_per_minute": 60}]}
+    """)
+  texts = List.filled_by(300, id => text("r{id}", "receipt", 1).replace("Nairobi", "g{id % 5}"))
+  told = story("[{gateways.join(",")}]", texts, [])
+  trades = (told.cut_text("Trades\n").1 else "").lines().filter(line => line.starts_with("g"))
+
+  // An even share takes 50 moves.
+  expect 40 <= trades.sum(line => line.words().get(3)?.to_int() else 0) <= 60
+}
