@@ -40,7 +40,7 @@ pub fn Gateway.add_peer(edit self, peer: GatewayId, carrier: Str) {
 pub fn Gateway.handle(edit self, input: Input, now: Duration) -> List<Output> {
   var out = List<Output>()
   match input {
-    :request(request) => @add(job_for(request, now))
+    :request(request) => @add(job_for(request, now), now)
     :ack(link, ack) => @routes[@link_carriers[link]].hear(link, ack, now, edit out)
     :probe_answer(link) => @routes[@link_carriers[link]].hear(link, none, now, edit out)
     :message(peer, message) => @receive(peer, message, now, edit out)
@@ -76,9 +76,9 @@ fn job_for(request: Request, now: Duration) -> Job {
   }
 }
 
-fn Gateway.add(edit self, take job: Job) {
+fn Gateway.add(edit self, take job: Job, now: Duration) {
   edit route = @routes.get_or_insert(job.carrier, Route.new(job.carrier))
-  route.add(job)
+  route.add(job, now)
 }
 
 fn Gateway.receive(
@@ -98,7 +98,7 @@ fn Gateway.receive(
       if not @handovers.accept(peer, handover.serial) { return }
       for job in handover.jobs {
         out.push(:note(:took_over(job.text)))
-        @add(job)
+        @add(job, now)
       }
     }
     :taken(serial) => @handovers.hear_answer(serial)

@@ -86,3 +86,14 @@ test "a code that expires on a silent link isn't sent again" {
   expect gateway.sends(:probe_answer(LinkId(0)), 2500ms).is_empty()
   expect gateway.handle(:wake, 3s) == [:note(:expired(TextId(1)))]
 }
+
+test "a code that was passed over is started once the link proves quicker" {
+  var gateway = Gateway.new(Policy { ack_timeout: 1m })
+  link = LinkId(0)
+  gateway.add_link(link, "Safaricom", 60)
+  _ = gateway.handle(:request(request(1, :receipt)), 0s)
+  _ = gateway.handle(:request(request(2, :receipt)), 20s)
+  _ = gateway.handle(:ack(link, Ack { serial: 0, index: 0 }), 21s)
+  expect gateway.sends(:request(request(3, :code, 30s, length: 200)), 21s).is_empty()
+  expect gateway.sends(:ack(link, Ack { serial: 1, index: 0 }), 22s) == [(0, 3, 0)]
+}

@@ -12,6 +12,9 @@ pub type Route {
   links: List<Link> = [],
   codes: Backlog,
   receipts: Backlog,
+  // The links that found nothing in the backlog that they could finish in time. They don't search
+  // it again until that may have changed, or a burst of such texts would take quadratic time.
+  stumped: Set<LinkId> = Set(),
 }
   // Texts wait only for links to their own carrier.
   claim @codes.carrier == @carrier and @receipts.carrier == @carrier
@@ -28,8 +31,12 @@ pub fn Route.add_link(edit self, id: LinkId, rate: PartsPerMinute) {
   @links.push(Link.new(id, @carrier, rate))
 }
 
-pub fn Route.add(edit self, take job: Job) {
+pub fn Route.add(edit self, take job: Job, now: Duration) {
   proved require job.carrier == @carrier
+
+  for link in @links {
+    if link.can_finish(job, now) { @stumped.swap_remove(link.id) }
+  }
 
   match job.kind {
     :code => @codes.add(job)
@@ -54,9 +61,15 @@ pub fn Route.send(edit self, now: Duration, edit out: List<Output>) {
 
     var next = link.send(now)
     if next is none {
+      if @stumped.has(link.id) { continue }
       suitable = @codes.take_first(job => link.can_finish(job, now))
         else @receipts.take_first(job => link.can_finish(job, now))
-      link.start(suitable else continue)
+      job = suitable else {
+        @stumped.add(link.id)
+        continue
+      }
+
+      link.start(job)
       next = link.send(now)
     }
 
@@ -81,6 +94,7 @@ pub fn Route.hear(edit self, id: LinkId, ack: Ack?, now: Duration, edit out: Lis
     if link.id != id { continue }
     if not link.is_answering() { out.push(:note(:answering(id))) }
     link.hear(now)
+    @stumped.swap_remove(id)  // The link's estimate may be about to improve.
     if ack is some(given) and link.acknowledge(given, now) is some(job) {
       out.push(:note(:confirmed(job.text)))
     }
@@ -165,7 +179,7 @@ fn Route.restart_stalled(edit self, policy: Policy, now: Duration, edit out: Lis
     stalled = @links[at].abandon_stalled(policy, now)
     for job in take stalled {
       out.push(:note(:restarted(job.text, @links[at].id)))
-      @add(restarted(job))
+      @add(restarted(job), now)
     }
   }
 }

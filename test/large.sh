@@ -1,0 +1,43 @@
+#!/bin/sh
+# Runs large scenarios through the built program, $PROGRAM. It runs in an empty folder.
+set -eu
+
+# Prints a scenario of 100,000 texts over ten gateways. Its arguments are each link's rate, the
+# fields that say a text's kind, and the scenario's other fields.
+scenario() {
+  awk -v rate="$1" -v kind="$2" -v rest="$3" 'BEGIN {
+    printf "{%s\"gateways\": [", rest
+    for (g = 0; g < 10; g++) {
+      printf "%s{\"name\": \"g%d\", \"links\": [{\"name\": \"l%d\", ", g ? "," : "", g, g
+      printf "\"carrier\": \"c%d\", \"parts_per_minute\": %d}]}", g % 3, rate
+    }
+    printf "], \"phones\": ["
+    for (p = 0; p < 1000; p++) {
+      printf "%s{\"number\": \"07%d\", \"carrier\": \"c%d\"}", p ? "," : "", p, p % 3
+    }
+    printf "], \"texts\": ["
+    for (t = 0; t < 100000; t++) {
+      printf "%s{\"name\": \"t%d\", %s, \"to\": \"07%d\", ", t ? "," : "", t, kind, t % 1000
+      printf "\"gateway\": \"g0\", \"body\": \"%0200d\"}\n", t
+    }
+    print "]}"
+  }'
+}
+
+expect_summary() {
+  tail -n 1 out | grep -qF -- "$1" || { echo "expected '$1', but got: $(tail -n 1 out)"; exit 1; }
+}
+
+# Every receipt gets through a lossy network and a link that never comes back.
+network='"network": {"loss": 0.02, "jitter": 0.2, "repeats": 0.02}'
+outages='"outages": [{"kind": "acks_lost", "on": "l3", "from": 20}]'
+scenario 6000 '"kind": "receipt"' "$network, $outages," > lossy.json
+"$PROGRAM" lossy.json > out
+expect_summary '100,000 texts: 100,000 confirmed, 0 expired, 0 stuck.'
+shown=$(awk '$1 ~ /^[0-9.]+s$/ { print $2 }' out | sort -u | wc -l)
+[ "$shown" -eq 100000 ] || { echo "the phones showed $shown different texts"; exit 1; }
+
+# No link is fast enough to finish any of these codes.
+scenario 1 '"kind": "code", "expires": 30' '' > hopeless.json
+"$PROGRAM" hopeless.json > out
+expect_summary '100,000 texts: 0 confirmed, 100,000 expired, 0 stuck.'
