@@ -6,8 +6,8 @@ import ./protocol { AttemptId, GatewayId, Input, LinkId, Note, Part, PhoneId, Te
 import ./scenario { Scenario, longest_time }
 
 // A run ends when nothing is left to do. If something is stuck for good, it ends at this time,
-// which is long after the last that a scenario can name.
-const end_of_time = longest_time * 10
+// which is long after the last that a scenario can name, and near the most that a Duration holds.
+const end_of_time = longest_time * 1000
 
 pub data Event { at: Duration, what: Happening }
 

@@ -1,15 +1,22 @@
 import ./audit { audit, times_confirmed, times_shown }
+import ./policy { Policy }
+import ./scenario { Conditions, TextPlan }
 import ./worlds { calm_scenario, stormy_scenario }
+
+// This covers the texts that never expire, and whose carrier has a link somewhere.
+fn expect_receipts_confirmed(plan: Scenario, outcome: Run) {
+  for id, text in plan.texts {
+    has_link = plan.links.any(link => link.carrier == text.request.carrier)
+    if has_link and text.request.expires is none { expect times_confirmed(outcome, id) == 1 }
+  }
+}
 
 test "on a calm network the rules hold, and nothing arrives twice" (seed: u32) {
   plan = calm_scenario(seed)
   outcome = run(plan)
   audit(plan, outcome)
-  for id, text in plan.texts {
-    expect times_shown(outcome, id) <= 1
-    has_link = plan.links.any(link => link.carrier == text.request.carrier)
-    if has_link and text.request.expires is none { expect times_confirmed(outcome, id) == 1 }
-  }
+  expect_receipts_confirmed(plan, outcome)
+  for id in 0..plan.texts.size { expect times_shown(outcome, id) <= 1 }
 }
 
 test "the rules hold whatever the network does" (seed: u32) {
@@ -21,13 +28,18 @@ test "once the outages end, every receipt that can be is confirmed" (seed: u32) 
   plan = stormy_scenario(seed, all_outages_end: true)
   outcome = run(plan)
   audit(plan, outcome)
-  for id, text in plan.texts {
-    has_link = plan.links.any(link => link.carrier == text.request.carrier)
-    if has_link and text.request.expires is none { expect times_confirmed(outcome, id) == 1 }
-  }
+  expect_receipts_confirmed(plan, outcome)
 }
 
 test "a scenario always runs the same way" (seed: u32) {
   plan = stormy_scenario(seed, all_outages_end: true)
   expect run(plan) == run(plan)
+}
+
+test "the longest delay that's allowed doesn't outlast the run" {
+  calm = calm_scenario(u32(each(0..5)))
+  texts = calm.texts.map(text => TextPlan { ..text, at: longest_time })
+  network = Conditions { delay: longest_time, jitter: longest_time }
+  plan = Scenario { ..calm, texts, network, policy: Policy { ack_timeout: longest_time * 5 } }
+  expect_receipts_confirmed(plan, run(plan))
 }
