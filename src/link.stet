@@ -29,6 +29,9 @@ pub type Link {
   // A link only ever holds texts for its own carrier.
   claim every _, attempt in @open { attempt.job.carrier == @carrier }
 
+  // Only `send` touches the record of what was sent, so nothing can reset it.
+  claim every method except [send] { identical(@pacer, old @pacer) }
+
   claim every serial, _ in @open { serial < @next_serial }
   claim every method {
     @id == old @id and @carrier == old @carrier and @pacer.rate == old @pacer.rate
@@ -82,6 +85,9 @@ pub fn Link.start(edit self, take job: Job) {
 pub fn Link.send(edit self, now: Duration) -> Part? {
   // Every part counts against the rate.
   claim @pacer.sent == if result is none { old @pacer.sent } else { old @pacer.sent + [now] }
+
+  // The part is from an attempt that was already open, so an abandoned one never comes back.
+  claim if result is some(part) { (old @open).has(part.attempt.serial) }
 
   // The part belongs to one of this link's attempts, whose text is for this link's carrier and
   // hasn't expired.
