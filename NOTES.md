@@ -7,6 +7,9 @@
   in the end it starts afresh too.
 - **Can a gateway crash and forget its work?** Here it can't. It can only lose its links, or be cut
   off from the other gateways.
+- **Should a gateway take back texts whose handover goes unanswered?** Here it never does, since the
+  other gateway may be sending them. If the two are parted just as a handover is on its way, those
+  texts wait until they can talk again, and codes among them may expire.
 
 ## Rules that must always hold
 1. A phone shows only whole texts, exactly as they were written. Parts from different attempts never
@@ -17,3 +20,27 @@
 5. Work moves only to a link that serves the recipient's carrier.
 6. No text vanishes. Each one is confirmed, expires, or is reported as stuck.
 7. A text that reached a phone twice is always reported as one that may have.
+
+## Other rules
+- A text in the GSM alphabet has 160 characters alone or 153 in a part, and `€` and the other escaped
+  characters count twice. Any other text has 70 or 67, and an emoji counts twice. There's no limit
+  on the number of parts, and attempt numbers never wrap around as real SMS references do.
+- A link spaces its parts evenly, and saves nothing up while it's idle. Probes don't count as parts.
+- A text has expired at the instant of `expires`. A part sent before then may arrive after, and the
+  report marks a text that's shown then as late.
+- A text counts as expired if no gateway confirmed it, even if the phone showed it. One that never
+  expires and was never confirmed is stuck.
+- Among codes, and among receipts, the soonest to expire goes first, and then the oldest. Texts to one
+  phone may arrive in any order.
+- A link doesn't start a text that it expects to expire half-sent, going by its rate and its latest
+  round trip. That text can still be traded.
+- Each fresh start makes a text more patient: by 1 second, then 3, then 7 and so on.
+- An acknowledgment for an attempt that was given up confirms nothing.
+- A text is traded only if that should gain it more than a second, or its gateway has no answering
+  link to the carrier. The least urgent texts of each kind move first.
+- A gateway checks timeouts, probes and asks for help once a second, so each may be a second late.
+  After 100 seconds in which nothing moves, it slows to a hundredth of that idle time.
+- A carrier acknowledges a part when the phone has it, and phones are always on.
+- An outage loses any message that's on its way at any moment of it.
+- A text for a carrier that no link serves isn't a mistake in the scenario. It expires or is stuck.
+- A run lasts until nothing more can happen, or for 10^12 simulated seconds.

@@ -22,6 +22,10 @@ echo '{"gateways": [], "phones": [], "texts": []}' > empty.json
 expect_exit 0 "$PROGRAM" empty.json
 expect_text out '0 texts: 0 confirmed'
 
+expect_exit 0 "$PROGRAM" "$(dirname "$0")/../examples/payday.json"
+expect_text out '7 texts: 6 confirmed, 1 expired, 0 stuck. 1 may have arrived twice.'
+expect_text out 'code-1  sent in full on nbo-saf, then mba-saf; the phone showed it twice'
+
 expect_exit 2 "$PROGRAM" missing
 expect_text err 'no such file or folder'
 
