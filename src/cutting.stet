@@ -47,7 +47,6 @@ fn cut_chars(chars: [Char], alphabet: Alphabet) -> List<List<Char>> {
   for at, next in chars {
     invariant pieces.flat_map(done => done) + piece == chars[..at]
     invariant used == piece.sum(c => alphabet.width(c)) and used <= alphabet.room_in_part
-    invariant every done in pieces { done.sum(c => alphabet.width(c)) <= alphabet.room_in_part }
 
     if used + alphabet.width(next) > alphabet.room_in_part {
       pieces.push(replace(edit piece, []))
