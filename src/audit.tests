@@ -2,7 +2,7 @@
 import ./outcomes { tally }
 import ./protocol { AttemptId, LinkId, TextId }
 import ./scenario { Scenario }
-import ./simulation { Run }
+import ./simulation { Place, Run }
 
 pub fn audit(scenario: Scenario, run: Run) {
   audit_parts(scenario, run)
@@ -65,7 +65,7 @@ fn audit_phones(scenario: Scenario, run: Run) {
   }
 }
 
-// Rule 6.
+// Rule 6. Each text has exactly one ending, or is still there when the run ends.
 fn audit_outcomes(scenario: Scenario, run: Run) {
   for id, text in scenario.texts {
     var endings = times_confirmed(run, id)
@@ -77,7 +77,7 @@ fn audit_outcomes(scenario: Scenario, run: Run) {
       }
     }
 
-    expect endings <= 1
+    expect endings + run.leftovers.count(leftover => leftover.text == TextId(id)) == 1
   }
 }
 
@@ -85,6 +85,10 @@ fn audit_outcomes(scenario: Scenario, run: Run) {
 fn audit_tally(scenario: Scenario, run: Run) {
   for id, outcome in tally(scenario, run) {
     expect (outcome.status is :confirmed) == (times_confirmed(run, id) == 1)
+    if outcome.status is not :confirmed {
+      expect (outcome.status is :stuck) == (scenario.texts[id].request.expires is none)
+    }
+
     expect outcome.times_shown == times_shown(run, id)
     if outcome.times_shown > 1 { expect outcome.may_have_arrived_twice() }
   }
@@ -110,25 +114,27 @@ fn audit_restarts(run: Run) {
   }
 }
 
-// A text is with one gateway at a time, and only moves to one that serves its carrier (rule 5).
+// A text is with one gateway at a time, and only moves to one that serves its carrier (rule 5). It
+// ends where it was last taken.
 fn audit_custody(scenario: Scenario, run: Run) {
-  var holders = scenario.texts.map(text => (text.gateway, true))  // It's false while on its way.
+  var places: List<Place> = scenario.texts.map(text => :at(text.gateway))
   for event in run.events {
     match event.what {
-      :sent(link, part) => {
-        expect holders[Int(part.text)] == (scenario.links[Int(link)].gateway, true)
-      }
+      :sent(link, part) => expect places[Int(part.text)] == :at(scenario.links[Int(link)].gateway)
       :noted(giver, :handed_over(text, taker)) => {
         carrier = scenario.texts[Int(text)].request.carrier
         expect scenario.links.any(link => link.gateway == taker and link.carrier == carrier)
-        expect holders[Int(text)] == (giver, true)
-        holders[Int(text)] = (taker, false)
+        expect places[Int(text)] == :at(giver)
+        places[Int(text)] = :between(giver, taker)
       }
       :noted(taker, :took_over(text)) => {
-        expect holders[Int(text)] == (taker, false)
-        holders[Int(text)] = (taker, true)
+        expect places[Int(text)] is :between(_, to) and to == taker
+        places[Int(text)] = :at(taker)
       }
       else => {}
     }
   }
+
+  for leftover in run.leftovers { expect leftover.place == places[Int(leftover.text)] }
+  expect tally(scenario, run).map(outcome => outcome.last_place) == places
 }

@@ -1,6 +1,6 @@
 // The texts of one kind, for one carrier, that no link has started on.
 import sorted { SortedMap }
-import ./protocol { Job }
+import ./protocol { Job, TextId }
 
 // The soonest to expire goes first, and those that never expire go last. Then the oldest does.
 type Turn = (Bool, Duration, Duration, Int)
@@ -25,6 +25,8 @@ pub fn Backlog.new(carrier: Str) -> Backlog {
 }
 
 pub fn Backlog.is_empty(self) -> Bool { @jobs.is_empty() }
+
+pub fn Backlog.texts(self) -> List<TextId> { @jobs.iter().map((_, job) => job.text) }
 
 pub fn Backlog.add(edit self, take job: Job) {
   proved require job.carrier == @carrier

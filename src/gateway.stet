@@ -5,7 +5,7 @@ import ./handovers { Handovers }
 import ./load { Load }
 import ./pacer { PartsPerMinute }
 import ./policy { Policy }
-import ./protocol { GatewayId, Input, Job, LinkId, Message, Output, Request }
+import ./protocol { GatewayId, Input, Job, LinkId, Message, Output, Request, TextId }
 import ./route { Route }
 
 // A gateway with work in hand reviews it this often.
@@ -20,7 +20,7 @@ pub type Gateway {
   routes: Map<Text, Route> = Map(),
   link_carriers: Map<LinkId, Text> = Map(),
   peers: Map<Text, List<GatewayId>> = Map(),  // The other gateways with a link to each carrier.
-  handovers: Handovers = Handovers.new(),
+  pub readonly handovers: Handovers = Handovers.new(),
   last_round: Duration? = none,
   last_activity: Duration = 0s,
 }
@@ -62,6 +62,13 @@ pub fn Gateway.next_wake(self, now: Duration) -> Duration? {
   var times = @routes.filter_map((_, route) => route.next_turn(now))
   if @next_round(now) is some(time) { times.push(time) }
   times.min()
+}
+
+// Returns the texts that are waiting here or under way, but not those that it has handed over.
+pub fn Gateway.texts(self) -> List<TextId> {
+  var texts = List<TextId>()
+  for _, route in @routes { texts.append(route.texts()) }
+  texts
 }
 
 fn job_for(request: Request, now: Duration) -> Job {

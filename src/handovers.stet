@@ -33,6 +33,10 @@ pub fn Handovers.hear_answer(edit self, serial: Int) {
   @unanswered.retain(each => each.handover.serial != serial)
 }
 
+pub fn Handovers.has_taken(self, giver: GatewayId, serial: Int) -> Bool {
+  @taken.has((giver, serial))
+}
+
 // Returns whether this is the first time that the handover has arrived.
 pub fn Handovers.accept(edit self, giver: GatewayId, serial: Int) -> Bool {
   claim result == not (old @taken).has((giver, serial))

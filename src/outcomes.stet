@@ -1,11 +1,9 @@
 // Works out from a run's record what became of each text.
-import ./protocol { AttemptId, GatewayId }
+import ./protocol { AttemptId, TextId }
 import ./scenario { Scenario }
-import ./simulation { Run }
+import ./simulation { Place, Run }
 
 pub type Status = confirmed | expired | stuck
-
-pub type Place = at(GatewayId) | between(from: GatewayId, to: GatewayId)
 
 pub data Outcome {
   status: Status,
@@ -21,12 +19,7 @@ pub fn Outcome.may_have_arrived_twice(self) -> Bool { @whole_attempts.size > 1 }
 
 // Returns an outcome for each of the scenario's texts.
 pub fn tally(scenario: Scenario, run: Run) -> List<Outcome> {
-  // A run lasts until every text has been confirmed or every expiry time has passed.
-  var outcomes = scenario.texts.map(text => {
-    status: Status = if text.request.expires is none { :stuck } else { :expired }
-    Outcome { status, last_place: :at(text.gateway) }
-  })
-
+  var outcomes = endings(scenario, run)
   for event in run.events {
     match event.what {
       :sent(_, part) => {
@@ -35,14 +28,35 @@ pub fn tally(scenario: Scenario, run: Run) -> List<Outcome> {
         if part.is_last() { outcome.whole_attempts.push_unique(part.attempt) }
       }
       :shown(shown) => outcomes[Int(shown.text)].times_shown += 1
-      :noted(gateway, note) => match note {
-        :confirmed(text) => outcomes[Int(text)].status = :confirmed
-        :handed_over(text, to) => outcomes[Int(text)].last_place = :between(gateway, to)
-        :took_over(text) => outcomes[Int(text)].last_place = :at(gateway)
-        :expired(_) | :restarted(_, _) | :silent(_) | :answering(_) => {}
-      }
+      :noted(_, _) => {}
     }
   }
 
   outcomes
+}
+
+// Finds how and where each text ended. No status is assumed, so a text that a bug has lost or
+// doubled stops the program, and isn't passed off as expired.
+fn endings(scenario: Scenario, run: Run) -> List<Outcome> {
+  var found: List<Outcome?> = List.filled_by(scenario.texts.size, _ => none)
+  for event in run.events {
+    match event.what {
+      :noted(gateway, :confirmed(text)) => settle(edit found, text, :confirmed, :at(gateway))
+      :noted(gateway, :expired(text)) => settle(edit found, text, :expired, :at(gateway))
+      else => {}
+    }
+  }
+
+  // A run with leftovers has lasted past every expiry time.
+  for leftover in run.leftovers {
+    does_expire = scenario.texts[Int(leftover.text)].request.expires is not none
+    settle(edit found, leftover.text, if does_expire { :expired } else { :stuck }, leftover.place)
+  }
+
+  found.map(outcome => outcome else panic("a text has vanished"))
+}
+
+fn settle(edit found: List<Outcome?>, text: TextId, status: Status, last_place: Place) {
+  if found[Int(text)] is not none { panic("a text has ended twice") }
+  found[Int(text)] = Outcome { status, last_place }
 }

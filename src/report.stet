@@ -2,9 +2,9 @@
 import json
 import printf
 import unicode
-import ./outcomes { Outcome, Place, Status, tally }
+import ./outcomes { Outcome, Status, tally }
 import ./scenario { Scenario, TextPlan }
-import ./simulation { Run }
+import ./simulation { Place, Run }
 
 type Row = List<Text>
 

@@ -5,7 +5,7 @@ import ./link { Link }
 import ./load { Load, is_worth_moving }
 import ./pacer { PartsPerMinute }
 import ./policy { Policy, restarted }
-import ./protocol { Ack, Job, LinkId, Output }
+import ./protocol { Ack, Job, LinkId, Output, TextId }
 
 pub type Route {
   pub readonly carrier: Text,
@@ -50,6 +50,11 @@ fn Route.has_answering_link(self) -> Bool { @links.any(link => link.is_answering
 
 pub fn Route.is_idle(self) -> Bool {
   not @has_backlog() and @links.all(link => link.open.is_empty() and link.is_answering())
+}
+
+pub fn Route.texts(self) -> List<TextId> {
+  under_way = @links.flat_map(link => link.open.map((_, attempt) => attempt.job.text))
+  under_way + @codes.texts() + @receipts.texts()
 }
 
 // Gives each free link a part to send. A text that's under way comes first, so that its parts stay

@@ -16,7 +16,12 @@ pub type Happening = sent(LinkId, Part) | shown(Assembled) | noted(GatewayId, No
 // A text that a phone put together.
 pub data Assembled { phone: PhoneId, text: TextId, attempt: AttemptId, body: Text }
 
-pub data Run { events: List<Event> }
+pub type Place = at(GatewayId) | between(from: GatewayId, to: GatewayId)
+
+// A text that was found in a gateway, or in a handover that never arrived, when the run ended.
+pub data Leftover { text: TextId, place: Place }
+
+pub data Run { events: List<Event>, leftovers: List<Leftover> }
 
 type Step = input(GatewayId, Input) | alarm(GatewayId) | part(LinkId, Part) | probe(LinkId)
 
@@ -62,7 +67,24 @@ pub fn run(scenario: Scenario) -> Run {
     world.take_step(next.step)
   }
 
-  Run { events: take world.events }
+  leftovers = leftovers_in(world.gateways)
+  Run { events: take world.events, leftovers }
+}
+
+fn leftovers_in(gateways: [Gateway]) -> List<Leftover> {
+  var leftovers = List<Leftover>()
+  for position, gateway in gateways {
+    id = GatewayId(position)
+    for text in gateway.texts() { leftovers.push(Leftover { text, place: :at(id) }) }
+    for each in gateway.handovers.unanswered {
+      if gateways[Int(each.peer)].handovers.has_taken(id, each.handover.serial) { continue }
+      for job in each.handover.jobs {
+        leftovers.push(Leftover { text: job.text, place: :between(id, each.peer) })
+      }
+    }
+  }
+
+  leftovers
 }
 
 fn World.schedule(edit self, at: Duration, take step: Step) {

@@ -120,6 +120,13 @@ test "texts whose handover never arrives are reported as stuck" {
   expect told.ends_with("27 confirmed, 0 expired, 73 stuck. 0 may have arrived twice.")
 }
 
+test "a code whose handover never arrives is reported as expired on the way" {
+  texts = List.filled_by(100, id => text("c{id}", "code", 1, "600"))
+  told = story(three_gateways, texts, [outage("gateway_cut_off", "Mombasa", "1.25")])
+  expect told.contains("\nc99 at 600.000s between Nairobi and Mombasa never sent\n")
+  expect told.ends_with("27 confirmed, 73 expired, 0 stuck. 0 may have arrived twice.")
+}
+
 test "a gateway that's cut off goes on sending what it has" {
   told = trade_with_cut(each("0", "1.35"), "null")
   expect told.ends_with("100 confirmed, 0 expired, 0 stuck. 0 may have arrived twice.")
