@@ -64,10 +64,45 @@ fn cut_chars(chars: [Char], alphabet: Alphabet) -> List<List<Char>> {
 pub fn cut(body: Str) -> List<Text> {
   claim result.size > 0
 
+  // The parts spell the body.
+  claim result.join("") == body
+
   chars = body.char_list()
-  cut_chars(chars, alphabet_for(chars)).map(piece => {
+  pieces = cut_chars(chars, alphabet_for(chars))
+  var parts = List<Text>()
+  for at, piece in pieces {
+    invariant parts.size == at
+    invariant parts.join("") == utf8_text(pieces[..at].flat_map(done => done))
+
     var text = ""
-    for c in piece { text.push_char(c) }
-    text
-  })
+    for count, c in piece {
+      invariant text == utf8_text(piece[..count])
+
+      text.push_char(c)
+    }
+
+    parts.push(text)
+  }
+
+  proof spells_its_chars(body, chars)
+  parts
+}
+
+spec fn utf8_text(chars: [Char]) -> [u8] { chars.flat_map(c => utf8_of(Int(c))) }
+
+proof fn decodes_back(chars: [Char]) {
+  claim is_utf8(utf8_text(chars)) and utf8_chars(utf8_text(chars)) == chars.map(c => Int(c))
+
+  if chars.last() is some(last) {
+    decodes_back(chars[..chars.size - 1])
+    utf8_push(utf8_text(chars[..chars.size - 1]), Int(last))
+  }
+}
+
+proof fn spells_its_chars(body: Str, chars: [Char]) {
+  require chars.map(c => Int(c)) == utf8_chars(body)
+  claim utf8_text(chars) == body
+
+  decodes_back(chars)
+  utf8_back(utf8_text(chars), body)
 }
