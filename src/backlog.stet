@@ -1,6 +1,6 @@
 // The texts of one kind, for one carrier, that no link has started on.
 import sorted { SortedMap }
-import ./protocol { Job, TextId }
+import ./protocol { Job, TextId, copies_in }
 
 // The soonest to expire goes first, and those that never expire go last. Then the oldest does.
 type Turn = (Bool, Duration, Duration, Int)
@@ -18,8 +18,13 @@ pub type Backlog {
   claim every entry in @jobs.entries() { entry.value.carrier == @carrier }
   claim every method { @carrier == old @carrier }
 
+pub spec fn Backlog.copies(self, text: TextId) -> Int {
+  @jobs.entries().count(entry => entry.value.text == text)
+}
+
 pub fn Backlog.new(carrier: Str) -> Backlog {
   claim result.carrier == carrier
+  claim every text: TextId { result.copies(text) == 0 }
 
   Backlog { carrier }
 }
@@ -30,6 +35,9 @@ pub fn Backlog.texts(self) -> List<TextId> { @jobs.iter().map((_, job) => job.te
 
 pub fn Backlog.add(edit self, take job: Job) {
   proved require job.carrier == @carrier
+  claim every text: TextId {
+    @copies(text) == old @copies(text) + Int((old job).text == text)
+  }
 
   @part_count += job.parts.size
   turn = turn_of(job)
@@ -39,6 +47,9 @@ pub fn Backlog.add(edit self, take job: Job) {
 // Removes the most urgent job of those that suit.
 pub fn Backlog.take_first(edit self, suits: fn(Job) -> Bool) -> Job? {
   claim if result is some(job) { job.carrier == @carrier }
+  claim every text: TextId {
+    @copies(text) + Int(result?.text == text) == old @copies(text)
+  }
 
   @remove(try @first_turn(suits))
 }
@@ -46,14 +57,23 @@ pub fn Backlog.take_first(edit self, suits: fn(Job) -> Bool) -> Job? {
 // Removes the least urgent job, if it suits.
 pub fn Backlog.take_last(edit self, suits: fn(Job) -> Bool) -> Job? {
   claim if result is some(job) { job.carrier == @carrier }
+  claim every text: TextId {
+    @copies(text) + Int(result?.text == text) == old @copies(text)
+  }
 
   entry = try @jobs.last()
   if suits(entry.value) { @remove(entry.key) } else { none }
 }
 
 pub fn Backlog.remove_expired(edit self, now: Duration) -> List<Job> {
+  claim every text: TextId { @copies(text) + copies_in(result, text) == old @copies(text) }
+
   var expired = List<Job>()
   while @jobs.first() is some(entry) and entry.value.is_expired(now) {
+    invariant every text: TextId {
+      @copies(text) + copies_in(expired, text) == old @copies(text)
+    }
+
     expired.push(@remove(entry.key))
   }
 
@@ -70,6 +90,9 @@ fn Backlog.first_turn(self, suits: fn(Job) -> Bool) -> Turn? {
 
 fn Backlog.remove(edit self, turn: Turn) -> Job {
   claim result.carrier == @carrier
+  claim every text: TextId {
+    @copies(text) + Int(result.text == text) == old @copies(text)
+  }
 
   job = @jobs.remove(turn) else panic("the turn was just found")
   @part_count -= job.parts.size

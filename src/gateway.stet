@@ -5,7 +5,9 @@ import ./handovers { Handovers }
 import ./load { Load }
 import ./pacer { PartsPerMinute }
 import ./policy { Policy }
-import ./protocol { GatewayId, Input, Job, LinkId, Message, Output, Request, TextId }
+import ./protocol {
+  GatewayId, Input, Job, LinkId, Message, Output, Request, TextId, copies_in, endings_in,
+}
 import ./route { Route }
 
 // A gateway with work in hand reviews it this often.
@@ -26,6 +28,34 @@ pub type Gateway {
 }
   claim every carrier, route in @routes { route.carrier == carrier }
 
+// A gateway answers for the texts that it has, and for those in its unanswered handovers.
+pub spec fn Gateway.copies(self, text: TextId) -> Int {
+  @routes.values().sum(route => route.copies(text)) + @handovers.copies(text)
+}
+
+// How many copies of the text an input brings. An answer to a handover takes some away.
+pub spec fn Gateway.copies_brought(self, input: Input, text: TextId) -> Int {
+  match input {
+    :request(request) => Int(request.text == text)
+    :message(peer, message) => @copies_received(peer, message, text)
+    :ack(_, _) | :probe_answer(_) | :wake => 0
+  }
+}
+
+pub spec fn Gateway.copies_received(self, peer: GatewayId, message: Message, text: TextId) -> Int {
+  match message {
+    :handover(handover) => {
+      if @handovers.has_taken(peer, handover.serial) { 0 } else { copies_in(handover.jobs, text) }
+    }
+    :taken(serial) => -@handovers.copies_under(serial, text)
+    :ask(_) | :offer(_, _) => 0
+  }
+}
+
+spec fn Gateway.accounts_for(self, text: TextId, out: [Output]) -> Int {
+  @copies(text) + endings_in(out, text)
+}
+
 pub fn Gateway.new(policy: Policy) -> Gateway { Gateway { policy } }
 
 pub fn Gateway.add_link(edit self, id: LinkId, carrier: Str, rate: PartsPerMinute) {
@@ -38,6 +68,12 @@ pub fn Gateway.add_peer(edit self, peer: GatewayId, carrier: Str) {
 }
 
 pub fn Gateway.handle(edit self, input: Input, now: Duration) -> List<Output> {
+  // No text vanishes or is doubled. Each stays until it's logged as confirmed or expired, or until
+  // its handover is answered.
+  claim every text: TextId {
+    @copies(text) + endings_in(result, text) == old @copies(text) + old @copies_brought(input, text)
+  }
+
   var out = List<Output>()
   match input {
     :request(request) => @add(job_for(request, now), now)
@@ -47,7 +83,7 @@ pub fn Gateway.handle(edit self, input: Input, now: Duration) -> List<Output> {
     :wake => {}
   }
 
-  for _, edit route in @routes { route.send(now, edit out) }
+  @send(now, edit out)
   if @next_round(now) == now { @run_round(now, edit out) }
   if input is :request(_) or out.any(output => output is :part(_, _) | :note(_)) {
     @last_activity = now
@@ -84,8 +120,22 @@ fn job_for(request: Request, now: Duration) -> Job {
 }
 
 fn Gateway.add(edit self, take job: Job, now: Duration) {
+  claim every text: TextId {
+    @copies(text) == old @copies(text) + Int((old job).text == text)
+  }
+
   edit route = @routes.get_or_insert(job.carrier, Route.new(job.carrier))
   route.add(job, now)
+}
+
+fn Gateway.send(edit self, now: Duration, edit out: List<Output>) {
+  claim every text: TextId { @accounts_for(text, out) == old @accounts_for(text, out) }
+
+  for _, edit route in @routes {
+    invariant every text: TextId { @accounts_for(text, out) == old @accounts_for(text, out) }
+
+    route.send(now, edit out)
+  }
 }
 
 fn Gateway.receive(
@@ -95,6 +145,11 @@ fn Gateway.receive(
   now: Duration,
   edit out: List<Output>,
 ) {
+  claim every text: TextId {
+    @accounts_for(text, out)
+      == old @accounts_for(text, out) + old @copies_received(peer, message, text)
+  }
+
   match message {
     :ask(carrier) => if @routes[carrier].offer() is some(load) {
       out.push(:message(peer, :offer(carrier, load)))
@@ -103,7 +158,12 @@ fn Gateway.receive(
     :handover(handover) => {
       out.push(:message(peer, :taken(handover.serial)))
       if not @handovers.accept(peer, handover.serial) { return }
-      for job in handover.jobs {
+      for done, job in handover.jobs {
+        invariant every text: TextId {
+          @accounts_for(text, out)
+            == old @accounts_for(text, out) + copies_in(handover.jobs[..done], text)
+        }
+
         out.push(:note(:took_over(job.text)))
         @add(job, now)
       }
@@ -120,6 +180,8 @@ fn Gateway.trade(
   now: Duration,
   edit out: List<Output>,
 ) {
+  claim every text: TextId { @accounts_for(text, out) == old @accounts_for(text, out) }
+
   // The offer may not count what the peer was last given.
   if @handovers.is_awaiting(peer, carrier) { return }
 
@@ -142,8 +204,12 @@ fn Gateway.next_round(self, now: Duration) -> Duration? {
 }
 
 fn Gateway.run_round(edit self, now: Duration, edit out: List<Output>) {
+  claim every text: TextId { @accounts_for(text, out) == old @accounts_for(text, out) }
+
   @last_round = now
   for carrier, edit route in @routes {
+    invariant every text: TextId { @accounts_for(text, out) == old @accounts_for(text, out) }
+
     route.review(@policy, now, edit out)
     route.send(now, edit out)
     if route.wants_help() and @peers.get(carrier) is some(peers) {

@@ -2,7 +2,7 @@
 //
 // A handover is repeated until it's answered, and is never taken back. The giver can't tell a lost
 // handover from a lost answer, and taking it back could leave two gateways sending the same texts.
-import ./protocol { GatewayId, Handover, Job }
+import ./protocol { GatewayId, Handover, Job, TextId, copies_in }
 
 pub data Unanswered { peer: GatewayId, carrier: Text, handover: Handover }
 
@@ -13,6 +13,19 @@ pub type Handovers {
 }
   claim every each in @unanswered { each.handover.serial < @next_serial }
 
+pub spec fn Handovers.copies(self, text: TextId) -> Int {
+  @unanswered.sum(each => copies_in(each.handover.jobs, text))
+}
+
+// Counts the copies that an answer with this serial would let go of.
+pub spec fn Handovers.copies_under(self, serial: Int, text: TextId) -> Int {
+  @unanswered.sum(each => if each.handover.serial == serial {
+    copies_in(each.handover.jobs, text)
+  } else {
+    0
+  })
+}
+
 pub fn Handovers.new() -> Handovers { Handovers {} }
 
 pub fn Handovers.is_awaiting(self, peer: GatewayId, carrier: Str) -> Bool {
@@ -20,6 +33,10 @@ pub fn Handovers.is_awaiting(self, peer: GatewayId, carrier: Str) -> Bool {
 }
 
 pub fn Handovers.give(edit self, peer: GatewayId, carrier: Str, take jobs: List<Job>) -> Handover {
+  claim every text: TextId {
+    @copies(text) == old @copies(text) + copies_in(old jobs, text)
+  }
+
   handover = Handover { serial: @next_serial, jobs: Frozen.of(jobs) }
   @next_serial += 1
   @unanswered.push(Unanswered { peer, carrier, handover })
@@ -29,6 +46,9 @@ pub fn Handovers.give(edit self, peer: GatewayId, carrier: Str, take jobs: List<
 pub fn Handovers.hear_answer(edit self, serial: Int) {
   // A handover is only dropped by its own answer.
   claim every each in old @unanswered { each.handover.serial == serial or @unanswered.has(each) }
+  claim every text: TextId {
+    @copies(text) == old @copies(text) - old @copies_under(serial, text)
+  }
 
   @unanswered.retain(each => each.handover.serial != serial)
 }

@@ -4,7 +4,7 @@
 // acknowledged. So until its last part has gone out, an attempt is known not to have arrived.
 import ./pacer { Pacer, PartsPerMinute }
 import ./policy { Policy, Stall }
-import ./protocol { Ack, AttemptId, Job, LinkId, Part }
+import ./protocol { Ack, AttemptId, Job, LinkId, Part, TextId, copies_in }
 
 pub data Attempt {
   job: Job,
@@ -46,8 +46,18 @@ pub type Link {
     }
   }
 
+  // Only these methods change which texts it has, and each of them accounts for the change.
+  claim every method except [start, acknowledge, remove_expired, abandon_stalled, remove_where] {
+    every text: TextId { @copies(text) == old @copies(text) }
+  }
+
+pub spec fn Link.copies(self, text: TextId) -> Int {
+  @open.values().count(attempt => attempt.job.text == text)
+}
+
 pub fn Link.new(id: LinkId, carrier: Str, rate: PartsPerMinute) -> Link {
   claim result.id == id and result.carrier == carrier and result.pacer.rate == rate
+  claim every text: TextId { result.copies(text) == 0 }
 
   Link { id, carrier, pacer: Pacer.new(rate) }
 }
@@ -74,6 +84,9 @@ pub fn Link.can_finish(self, job: Job, now: Duration) -> Bool {
 
 pub fn Link.start(edit self, take job: Job) {
   proved require job.carrier == @carrier
+  claim every text: TextId {
+    @copies(text) == old @copies(text) + Int((old job).text == text)
+  }
 
   @open[@next_serial] = Attempt { job }
   @due.push_back(@next_serial)
@@ -127,6 +140,10 @@ pub fn Link.send(edit self, now: Duration) -> Part? {
 
 // Returns the job if that was its last part. An acknowledgment may be repeated or late.
 pub fn Link.acknowledge(edit self, ack: Ack, now: Duration) -> Job? {
+  claim every text: TextId {
+    @copies(text) + Int(result?.text == text) == old @copies(text)
+  }
+
   edit attempt = try @open.get(ack.serial)
   if ack.index != attempt.acked { return none }
   if attempt.sent_at is some(sent_at) { @round_trip = now - sent_at }
@@ -160,6 +177,8 @@ pub fn Link.time_out(edit self, now: Duration, ack_timeout: Duration) {
 
 // An attempt whose part is still awaiting its acknowledgment stays, since that part went in time.
 pub fn Link.remove_expired(edit self, now: Duration) -> List<Job> {
+  claim every text: TextId { @copies(text) + copies_in(result, text) == old @copies(text) }
+
   @remove_where(attempt => attempt.sent_at is none and attempt.job.is_expired(now))
 }
 
@@ -167,6 +186,7 @@ pub fn Link.remove_expired(edit self, now: Duration) -> List<Job> {
 // ever sent, so call this only when another link can take the jobs.
 pub fn Link.abandon_stalled(edit self, policy: Policy, now: Duration) -> List<Job> {
   claim every job in result { job.carrier == @carrier }
+  claim every text: TextId { @copies(text) + copies_in(result, text) == old @copies(text) }
 
   since = @silent_since else return []
   @remove_where(attempt => {
@@ -177,8 +197,14 @@ pub fn Link.abandon_stalled(edit self, policy: Policy, now: Duration) -> List<Jo
 
 fn Link.remove_where(edit self, is_chosen: fn(Attempt) -> Bool) -> List<Job> {
   claim every job in result { job.carrier == @carrier }
+  claim every text: TextId { @copies(text) + copies_in(result, text) == old @copies(text) }
 
   jobs = @open.filter_map((_, attempt) => if is_chosen(attempt) { attempt.job } else { none })
+  prove every text: TextId {
+    copies_in(jobs, text)
+      == @open.entry_list().count(entry => is_chosen(entry.value) and entry.value.job.text == text)
+  }
+
   @open.retain((_, attempt) => not is_chosen(attempt))
   jobs
 }

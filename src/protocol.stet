@@ -33,6 +33,8 @@ pub data Job {
 
 pub fn Job.is_expired(self, now: Duration) -> Bool { @expires is some(end) and now >= end }
 
+pub spec fn copies_in(jobs: [Job], text: TextId) -> Int { jobs.count(job => job.text == text) }
+
 // One try at sending a whole text. Each link numbers its own attempts, so gateways needn't agree on
 // anything to keep them apart.
 pub data AttemptId { link: LinkId, serial: Int }
@@ -84,3 +86,11 @@ pub type Note =
   | restarted(TextId, LinkId)
   | handed_over(TextId, to: GatewayId)
   | took_over(TextId)
+
+pub spec fn Note.ends(self, text: TextId) -> Bool {
+  self is :confirmed(id) | :expired(id) and id == text
+}
+
+pub spec fn endings_in(outputs: [Output], text: TextId) -> Int {
+  outputs.count(output => output is :note(note) and note.ends(text))
+}

@@ -5,7 +5,7 @@ import ./link { Link }
 import ./load { Load, is_worth_moving }
 import ./pacer { PartsPerMinute }
 import ./policy { Policy, restarted }
-import ./protocol { Ack, Job, LinkId, Output, TextId }
+import ./protocol { Ack, Job, LinkId, Output, TextId, copies_in, endings_in }
 
 pub type Route {
   pub readonly carrier: Text,
@@ -21,18 +21,33 @@ pub type Route {
   claim every link in @links { link.carrier == @carrier }
   claim every method { @carrier == old @carrier }
 
+pub spec fn Route.copies(self, text: TextId) -> Int {
+  @links.sum(link => link.copies(text)) + @codes.copies(text) + @receipts.copies(text)
+}
+
+// Counts the text wherever it may rightly be: still here, or logged as confirmed or expired.
+pub spec fn Route.accounts_for(self, text: TextId, out: [Output]) -> Int {
+  @copies(text) + endings_in(out, text)
+}
+
 pub fn Route.new(carrier: Str) -> Route {
   claim result.carrier == carrier
+  claim every text: TextId { result.copies(text) == 0 }
 
   Route { carrier, codes: Backlog.new(carrier), receipts: Backlog.new(carrier) }
 }
 
 pub fn Route.add_link(edit self, id: LinkId, rate: PartsPerMinute) {
+  claim every text: TextId { @copies(text) == old @copies(text) }
+
   @links.push(Link.new(id, @carrier, rate))
 }
 
 pub fn Route.add(edit self, take job: Job, now: Duration) {
   proved require job.carrier == @carrier
+  claim every text: TextId {
+    @copies(text) == old @copies(text) + Int((old job).text == text)
+  }
 
   for link in @links {
     if link.can_finish(job, now) { @stumped.swap_remove(link.id) }
@@ -60,8 +75,12 @@ pub fn Route.texts(self) -> List<TextId> {
 // Gives each free link a part to send. A text that's under way comes first, so that its parts stay
 // close together. Then codes come before receipts.
 pub fn Route.send(edit self, now: Duration, edit out: List<Output>) {
+  claim every text: TextId { @accounts_for(text, out) == old @accounts_for(text, out) }
+
   @expire_backlog(now, edit out)
   for edit link in @links {
+    invariant every text: TextId { @accounts_for(text, out) == old @accounts_for(text, out) }
+
     if not link.is_free(now) { continue }
 
     var next = link.send(now)
@@ -95,7 +114,11 @@ pub fn Route.next_turn(self, now: Duration) -> Duration? {
 
 // Takes in an acknowledgment, or with none, the answer to a probe.
 pub fn Route.hear(edit self, id: LinkId, ack: Ack?, now: Duration, edit out: List<Output>) {
+  claim every text: TextId { @accounts_for(text, out) == old @accounts_for(text, out) }
+
   for edit link in @links {
+    invariant every text: TextId { @accounts_for(text, out) == old @accounts_for(text, out) }
+
     if link.id != id { continue }
     if not link.is_answering() { out.push(:note(:answering(id))) }
     link.hear(now)
@@ -108,7 +131,11 @@ pub fn Route.hear(edit self, id: LinkId, ack: Ack?, now: Duration, edit out: Lis
 
 // Does the work that's driven by time.
 pub fn Route.review(edit self, policy: Policy, now: Duration, edit out: List<Output>) {
+  claim every text: TextId { @accounts_for(text, out) == old @accounts_for(text, out) }
+
   for edit link in @links {
+    invariant every text: TextId { @accounts_for(text, out) == old @accounts_for(text, out) }
+
     was_answering = link.is_answering()
     link.time_out(now, policy.ack_timeout)
     if not link.is_answering() {
@@ -163,12 +190,19 @@ pub fn Route.give_away(
   edit out: List<Output>,
 ) -> List<Job> {
   claim every job in result { job.carrier == @carrier }
+  claim every text: TextId {
+    @accounts_for(text, out) + copies_in(result, text) == old @accounts_for(text, out)
+  }
 
   @expire_backlog(now, edit out)
   if not @has_answering_link() { @restart_stalled(policy, now, edit out) }
 
   var here = @load(), there = offer, given = List<Job>()
   loop {
+    invariant every text: TextId {
+      @accounts_for(text, out) + copies_in(given, text) == old @accounts_for(text, out)
+    }
+
     next = @codes.take_last(job => is_worth_moving(job, here, there))
       else @receipts.take_last(job => is_worth_moving(job, here, there))
     job = next else return given
@@ -180,9 +214,19 @@ pub fn Route.give_away(
 
 // Puts the texts that have waited long enough for a silent link back in the backlog.
 fn Route.restart_stalled(edit self, policy: Policy, now: Duration, edit out: List<Output>) {
+  claim every text: TextId { @accounts_for(text, out) == old @accounts_for(text, out) }
+
   for at in 0..@links.size {
+    invariant every text: TextId { @accounts_for(text, out) == old @accounts_for(text, out) }
+
     stalled = @links[at].abandon_stalled(policy, now)
-    for job in take stalled {
+    spec returning = stalled
+    for done, job in take stalled {
+      invariant every text: TextId {
+        @accounts_for(text, out) + copies_in(returning[done..], text)
+          == old @accounts_for(text, out)
+      }
+
       out.push(:note(:restarted(job.text, @links[at].id)))
       @add(restarted(job), now)
     }
@@ -190,10 +234,16 @@ fn Route.restart_stalled(edit self, policy: Policy, now: Duration, edit out: Lis
 }
 
 fn Route.expire_backlog(edit self, now: Duration, edit out: List<Output>) {
+  claim every text: TextId { @accounts_for(text, out) == old @accounts_for(text, out) }
+
   note_expired(@codes.remove_expired(now), edit out)
   note_expired(@receipts.remove_expired(now), edit out)
 }
 
 fn note_expired(jobs: [Job], edit out: List<Output>) {
+  claim every text: TextId {
+    endings_in(out, text) == endings_in(old out, text) + copies_in(jobs, text)
+  }
+
   for job in jobs { out.push(:note(:expired(job.text))) }
 }
