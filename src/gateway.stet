@@ -27,6 +27,9 @@ pub type Gateway {
   last_activity: Duration = 0s,
 }
   claim every carrier, route in @routes { route.carrier == carrier }
+  claim every carrier, route in @routes {
+    every id, _ in route.links { @link_carriers.get(id) == carrier }
+  }
 
 // A gateway answers for the texts that it has, and for those in its unanswered handovers.
 pub spec fn Gateway.copies(self, text: TextId) -> Int {
@@ -59,6 +62,8 @@ spec fn Gateway.accounts_for(self, text: TextId, out: [Output]) -> Int {
 pub fn Gateway.new(policy: Policy) -> Gateway { Gateway { policy } }
 
 pub fn Gateway.add_link(edit self, id: LinkId, carrier: Str, rate: PartsPerMinute) {
+  require not @link_carriers.has(id)
+
   @link_carriers[id] = carrier
   @routes.get_or_insert(carrier, Route.new(carrier)).add_link(id, rate)
 }

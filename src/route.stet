@@ -9,7 +9,7 @@ import ./protocol { Ack, Job, LinkId, Output, TextId, copies_in, endings_in }
 
 pub type Route {
   pub readonly carrier: Text,
-  links: List<Link> = [],
+  pub readonly links: Map<LinkId, Link> = Map(),
   codes: Backlog,
   receipts: Backlog,
   // The links that found nothing in the backlog that they could finish in time. They don't search
@@ -18,11 +18,11 @@ pub type Route {
 }
   // Texts wait only for links to their own carrier.
   claim @codes.carrier == @carrier and @receipts.carrier == @carrier
-  claim every link in @links { link.carrier == @carrier }
+  claim every id, link in @links { link.id == id and link.carrier == @carrier }
   claim every method { @carrier == old @carrier }
 
 pub spec fn Route.copies(self, text: TextId) -> Int {
-  @links.sum(link => link.copies(text)) + @codes.copies(text) + @receipts.copies(text)
+  @links.values().sum(link => link.copies(text)) + @codes.copies(text) + @receipts.copies(text)
 }
 
 // Counts the text wherever it may rightly be: still here, or logged as confirmed or expired.
@@ -38,9 +38,10 @@ pub fn Route.new(carrier: Str) -> Route {
 }
 
 pub fn Route.add_link(edit self, id: LinkId, rate: PartsPerMinute) {
+  proved require not @links.has(id)
   claim every text: TextId { @copies(text) == old @copies(text) }
 
-  @links.push(Link.new(id, @carrier, rate))
+  @links[id] = Link.new(id, @carrier, rate)
 }
 
 pub fn Route.add(edit self, take job: Job, now: Duration) {
@@ -49,7 +50,7 @@ pub fn Route.add(edit self, take job: Job, now: Duration) {
     @copies(text) == old @copies(text) + Int((old job).text == text)
   }
 
-  for link in @links {
+  for _, link in @links {
     if link.can_finish(job, now) { @stumped.swap_remove(link.id) }
   }
 
@@ -61,15 +62,19 @@ pub fn Route.add(edit self, take job: Job, now: Duration) {
 
 fn Route.has_backlog(self) -> Bool { not (@codes.is_empty() and @receipts.is_empty()) }
 
-fn Route.has_answering_link(self) -> Bool { @links.any(link => link.is_answering()) }
+fn Route.has_answering_link(self) -> Bool { @links.any((_, link) => link.is_answering()) }
 
 pub fn Route.is_idle(self) -> Bool {
-  not @has_backlog() and @links.all(link => link.open.is_empty() and link.is_answering())
+  not @has_backlog() and @links.all((_, link) => link.open.is_empty() and link.is_answering())
 }
 
 pub fn Route.texts(self) -> List<TextId> {
-  under_way = @links.flat_map(link => link.open.map((_, attempt) => attempt.job.text))
-  under_way + @codes.texts() + @receipts.texts()
+  var texts = @codes.texts() + @receipts.texts()
+  for _, link in @links {
+    texts.append(link.open.map((_, attempt) => attempt.job.text))
+  }
+
+  texts
 }
 
 // Gives each free link a part to send. A text that's under way comes first, so that its parts stay
@@ -78,7 +83,7 @@ pub fn Route.send(edit self, now: Duration, edit out: List<Output>) {
   claim every text: TextId { @accounts_for(text, out) == old @accounts_for(text, out) }
 
   @expire_backlog(now, edit out)
-  for edit link in @links {
+  for _, edit link in @links {
     invariant every text: TextId { @accounts_for(text, out) == old @accounts_for(text, out) }
 
     if not link.is_free(now) { continue }
@@ -104,7 +109,7 @@ pub fn Route.send(edit self, now: Duration, edit out: List<Output>) {
 // Returns when a link that's waiting for its turn may next send.
 pub fn Route.next_turn(self, now: Duration) -> Duration? {
   @links
-    .filter_map(link => {
+    .filter_map((_, link) => {
       turn = link.pacer.next_turn(now)
       has_work = link.has_part_due() or @has_backlog()
       if turn > now and has_work and link.is_answering() { turn } else { none }
@@ -116,16 +121,12 @@ pub fn Route.next_turn(self, now: Duration) -> Duration? {
 pub fn Route.hear(edit self, id: LinkId, ack: Ack?, now: Duration, edit out: List<Output>) {
   claim every text: TextId { @accounts_for(text, out) == old @accounts_for(text, out) }
 
-  for edit link in @links {
-    invariant every text: TextId { @accounts_for(text, out) == old @accounts_for(text, out) }
-
-    if link.id != id { continue }
-    if not link.is_answering() { out.push(:note(:answering(id))) }
-    link.hear(now)
-    @stumped.swap_remove(id)  // The link's estimate may be about to improve.
-    if ack is some(given) and link.acknowledge(given, now) is some(job) {
-      out.push(:note(:confirmed(job.text)))
-    }
+  edit link = @links[id]
+  if not link.is_answering() { out.push(:note(:answering(id))) }
+  link.hear(now)
+  @stumped.swap_remove(id)  // The link's estimate may be about to improve.
+  if ack is some(given) and link.acknowledge(given, now) is some(job) {
+    out.push(:note(:confirmed(job.text)))
   }
 }
 
@@ -133,7 +134,7 @@ pub fn Route.hear(edit self, id: LinkId, ack: Ack?, now: Duration, edit out: Lis
 pub fn Route.review(edit self, policy: Policy, now: Duration, edit out: List<Output>) {
   claim every text: TextId { @accounts_for(text, out) == old @accounts_for(text, out) }
 
-  for edit link in @links {
+  for _, edit link in @links {
     invariant every text: TextId { @accounts_for(text, out) == old @accounts_for(text, out) }
 
     was_answering = link.is_answering()
@@ -150,13 +151,14 @@ pub fn Route.review(edit self, policy: Policy, now: Duration, edit out: List<Out
 }
 
 pub fn Route.wants_help(self) -> Bool {
-  @has_backlog() or (not @has_answering_link() and @links.any(link => not link.open.is_empty()))
+  @has_backlog()
+    or (not @has_answering_link() and @links.any((_, link) => not link.open.is_empty()))
 }
 
 pub fn Route.offer(self) -> Load? {
   // A gateway offers to take work just when it has a working link to that carrier.
   claim (result is not none)
-    == any link in @links { link.carrier == @carrier and link.silent_since is none }
+    == any _, link in @links { link.carrier == @carrier and link.silent_since is none }
 
   if @has_answering_link() { @load() } else { none }
 }
@@ -168,7 +170,7 @@ fn Route.load(self) -> Load {
     receipt_parts: @receipts.part_count,
   }
 
-  for link in @links {
+  for _, link in @links {
     if not link.is_answering() { continue }
     load.parts_per_second += 1.0 / link.pacer.gap.float_seconds()
     load.urgent_parts += link.parts_under_way()
@@ -216,10 +218,10 @@ pub fn Route.give_away(
 fn Route.restart_stalled(edit self, policy: Policy, now: Duration, edit out: List<Output>) {
   claim every text: TextId { @accounts_for(text, out) == old @accounts_for(text, out) }
 
-  for at in 0..@links.size {
+  for id in @links.keys() {
     invariant every text: TextId { @accounts_for(text, out) == old @accounts_for(text, out) }
 
-    stalled = @links[at].abandon_stalled(policy, now)
+    stalled = @links[id].abandon_stalled(policy, now)
     spec returning = stalled
     for done, job in take stalled {
       invariant every text: TextId {
@@ -227,7 +229,7 @@ fn Route.restart_stalled(edit self, policy: Policy, now: Duration, edit out: Lis
           == old @accounts_for(text, out)
       }
 
-      out.push(:note(:restarted(job.text, @links[at].id)))
+      out.push(:note(:restarted(job.text, id)))
       @add(restarted(job), now)
     }
   }
