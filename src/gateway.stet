@@ -2,11 +2,13 @@
 // through its outputs, so it knows nothing of outages or of what the phones show.
 import ./cutting
 import ./handovers { Handovers }
+import ./link { Link, has_logged }
 import ./load { Load }
 import ./pacer { PartsPerMinute }
 import ./policy { Policy }
 import ./protocol {
   GatewayId, Input, Job, LinkId, Message, Output, Request, TextId, copies_in, endings_in,
+  sendings_in,
 }
 import ./route { Route }
 
@@ -59,6 +61,30 @@ spec fn Gateway.accounts_for(self, text: TextId, out: [Output]) -> Int {
   @copies(text) + endings_in(out, text)
 }
 
+pub spec fn Gateway.link(self, id: LinkId) -> Link? {
+  carrier = try @link_carriers.get(id)
+  route = try @routes.get(carrier)
+  route.links.get(id)
+}
+
+// The parts that were added to the outputs are just those that each link has logged.
+pub spec fn Gateway.logs(
+  self,
+  out: [Output],
+  earlier: Gateway,
+  earlier_out: [Output],
+  now: Duration,
+) -> Bool {
+  every id: LinkId {
+    has_logged(
+      @link(id),
+      sendings_in(out, id, now),
+      earlier.link(id),
+      sendings_in(earlier_out, id, now),
+    )
+  }
+}
+
 pub fn Gateway.new(policy: Policy) -> Gateway { Gateway { policy } }
 
 pub fn Gateway.add_link(edit self, id: LinkId, carrier: Str, rate: PartsPerMinute) {
@@ -78,6 +104,9 @@ pub fn Gateway.handle(edit self, input: Input, now: Duration) -> List<Output> {
   claim every text: TextId {
     @copies(text) + endings_in(result, text) == old @copies(text) + old @copies_brought(input, text)
   }
+
+  // It puts out a part only on the link that gave it out, so the claims on Link cover every one.
+  claim @logs(result, old self, [], now)
 
   var out = List<Output>()
   match input {
@@ -129,15 +158,19 @@ fn Gateway.add(edit self, take job: Job, now: Duration) {
     @copies(text) == old @copies(text) + Int((old job).text == text)
   }
 
+  claim every id: LinkId { identical(@link(id), old @link(id)) }
+
   edit route = @routes.get_or_insert(job.carrier, Route.new(job.carrier))
   route.add(job, now)
 }
 
 fn Gateway.send(edit self, now: Duration, edit out: List<Output>) {
   claim every text: TextId { @accounts_for(text, out) == old @accounts_for(text, out) }
+  claim @logs(out, old self, old out, now)
 
   for _, edit route in @routes {
     invariant every text: TextId { @accounts_for(text, out) == old @accounts_for(text, out) }
+    invariant @logs(out, old self, old out, now)
 
     route.send(now, edit out)
   }
@@ -155,6 +188,8 @@ fn Gateway.receive(
       == old @accounts_for(text, out) + old @copies_received(peer, message, text)
   }
 
+  claim @logs(out, old self, old out, now)
+
   match message {
     :ask(carrier) => if @routes[carrier].offer() is some(load) {
       out.push(:message(peer, :offer(carrier, load)))
@@ -164,6 +199,7 @@ fn Gateway.receive(
       out.push(:message(peer, :taken(handover.serial)))
       if not @handovers.accept(peer, handover.serial) { return }
       for done, job in handover.jobs {
+        invariant @logs(out, old self, old out, now)
         invariant every text: TextId {
           @accounts_for(text, out)
             == old @accounts_for(text, out) + copies_in(handover.jobs[..done], text)
@@ -186,6 +222,7 @@ fn Gateway.trade(
   edit out: List<Output>,
 ) {
   claim every text: TextId { @accounts_for(text, out) == old @accounts_for(text, out) }
+  claim @logs(out, old self, old out, now)
 
   // The offer may not count what the peer was last given.
   if @handovers.is_awaiting(peer, carrier) { return }
@@ -194,7 +231,14 @@ fn Gateway.trade(
   giver_count = @peers[carrier].size
   jobs = @routes[carrier].give_away(offer, giver_count, @policy, now, edit out)
   if jobs.is_empty() { return }
-  for job in jobs { out.push(:note(:handed_over(job.text, peer))) }
+  spec before = out
+  for job in jobs {
+    invariant every text: TextId { endings_in(out, text) == endings_in(before, text) }
+    invariant every id: LinkId { sendings_in(out, id, now) == sendings_in(before, id, now) }
+
+    out.push(:note(:handed_over(job.text, peer)))
+  }
+
   out.push(:message(peer, :handover(@handovers.give(peer, carrier, jobs))))
 }
 
@@ -210,10 +254,12 @@ fn Gateway.next_round(self, now: Duration) -> Duration? {
 
 fn Gateway.run_round(edit self, now: Duration, edit out: List<Output>) {
   claim every text: TextId { @accounts_for(text, out) == old @accounts_for(text, out) }
+  claim @logs(out, old self, old out, now)
 
   @last_round = now
   for carrier, edit route in @routes {
     invariant every text: TextId { @accounts_for(text, out) == old @accounts_for(text, out) }
+    invariant @logs(out, old self, old out, now)
 
     route.review(@policy, now, edit out)
     route.send(now, edit out)

@@ -4,7 +4,7 @@
 // acknowledged. So until its last part has gone out, an attempt is known not to have arrived.
 import ./pacer { Pacer, PartsPerMinute }
 import ./policy { Policy, Stall }
-import ./protocol { Ack, AttemptId, Job, LinkId, Part, TextId, copies_in }
+import ./protocol { Ack, AttemptId, Job, LinkId, Part, Sending, TextId, copies_in }
 
 pub data Attempt {
   job: Job,
@@ -25,7 +25,24 @@ pub type Link {
   heard_at: Duration? = none,
   // A silent link sends no parts, since each would put another text in doubt.
   pub readonly silent_since: Duration? = none,
+  // The job of every attempt that it has started, by serial, and every part that it has given out.
+  pub readonly started: ProofOnly<List<Job>> = proof_only([]),
+  pub readonly log: ProofOnly<List<Sending>> = proof_only([]),
 }
+  // Every part in the log counted against the rate, and was a true part of an unexpired text.
+  claim @pacer.sent == @log.map(sending => sending.at)
+  claim every sending in @log {
+    sending.part.attempt.link == @id
+      and @started.get(sending.part.attempt.serial) is some(job)
+      and sending.part.is_from(job)
+      and (job.expires is none or (job.expires is some(end) and sending.at < end))
+  }
+
+  claim every job in @started { job.carrier == @carrier }
+  claim @started.size == @next_serial
+  claim every serial, attempt in @open { @started.get(serial) == attempt.job }
+  claim every method except [send] { @log == old @log }
+
   // A link only ever holds texts for its own carrier.
   claim every _, attempt in @open { attempt.job.carrier == @carrier }
 
@@ -55,8 +72,26 @@ pub spec fn Link.copies(self, text: TextId) -> Int {
   @open.values().count(attempt => attempt.job.text == text)
 }
 
+// Says that a link is the one it was, and has logged just the parts that were put out in its name
+// meanwhile, which took those from `earlier_sent` to `sent`. Nothing goes on a link that isn't
+// there.
+pub spec fn has_logged(
+  link: Link?,
+  sent: [Sending],
+  earlier: Link?,
+  earlier_sent: [Sending],
+) -> Bool {
+  now = link else return earlier is none and sent == earlier_sent
+  was = earlier else return false
+  now.carrier == was.carrier
+    and now.pacer.rate == was.pacer.rate
+    and was.log.is_prefix_of(now.log)
+    and sent == earlier_sent + now.log[was.log.size..]
+}
+
 pub fn Link.new(id: LinkId, carrier: Str, rate: PartsPerMinute) -> Link {
   claim result.id == id and result.carrier == carrier and result.pacer.rate == rate
+  claim result.log.is_empty() and result.started.is_empty()
   claim every text: TextId { result.copies(text) == 0 }
 
   Link { id, carrier, pacer: Pacer.new(rate) }
@@ -88,6 +123,7 @@ pub fn Link.start(edit self, take job: Job) {
     @copies(text) == old @copies(text) + Int((old job).text == text)
   }
 
+  @started = proof_only(@started + [job])
   @open[@next_serial] = Attempt { job }
   @due.push_back(@next_serial)
   @next_serial += 1
@@ -98,6 +134,7 @@ pub fn Link.start(edit self, take job: Job) {
 pub fn Link.send(edit self, now: Duration) -> Part? {
   // Every part counts against the rate.
   claim @pacer.sent == if result is none { old @pacer.sent } else { old @pacer.sent + [now] }
+  claim @log == if result is some(part) { old @log + [Sending { at: now, part }] } else { old @log }
 
   // The part is from an attempt that was already open, so an abandoned one never comes back.
   claim if result is some(part) { (old @open).has(part.attempt.serial) }
@@ -125,7 +162,7 @@ pub fn Link.send(edit self, now: Duration) -> Part? {
     attempt.sent_at = now
     if attempt.acked + 1 == attempt.job.parts.size { attempt.may_have_arrived = true }
     @pacer.record(now)
-    return Part {
+    part = Part {
       attempt: AttemptId { link: @id, serial },
       text: attempt.job.text,
       phone: attempt.job.phone,
@@ -133,6 +170,9 @@ pub fn Link.send(edit self, now: Duration) -> Part? {
       count: attempt.job.parts.size,
       content: attempt.job.parts[attempt.acked],
     }
+
+    @log = proof_only(@log + [Sending { at: now, part }])
+    return part
   }
 
   none

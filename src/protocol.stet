@@ -50,6 +50,16 @@ pub data Part {
 
 pub fn Part.is_last(self) -> Bool { @index == @count - 1 }
 
+pub spec fn Part.is_from(self, job: Job) -> Bool {
+  @text == job.text
+    and @phone == job.phone
+    and @count == job.parts.size
+    and job.parts.get(@index) == @content
+}
+
+// A part that went out on a link, and when. Only proofs keep these.
+pub data Sending { at: Duration, part: Part }
+
 // The carrier's word that a part reached the phone.
 pub data Ack { serial: Int, index: Int }
 
@@ -93,4 +103,12 @@ pub spec fn Note.ends(self, text: TextId) -> Bool {
 
 pub spec fn endings_in(outputs: [Output], text: TextId) -> Int {
   outputs.count(output => output is :note(note) and note.ends(text))
+}
+
+pub spec fn sendings_in(outputs: [Output], link: LinkId, now: Duration) -> [Sending] {
+  outputs.flat_map(output => if output is :part(on, part) and on == link {
+    [Sending { at: now, part }]
+  } else {
+    []
+  })
 }

@@ -1,11 +1,11 @@
 // All that one gateway has for one carrier: the waiting texts, and the links that share them. There
 // may be no links.
 import ./backlog { Backlog }
-import ./link { Link }
+import ./link { Link, has_logged }
 import ./load { Load, is_worth_moving }
 import ./pacer { PartsPerMinute }
 import ./policy { Policy, restarted }
-import ./protocol { Ack, Job, LinkId, Output, TextId, copies_in, endings_in }
+import ./protocol { Ack, Job, LinkId, Output, TextId, copies_in, endings_in, sendings_in }
 
 pub type Route {
   pub readonly carrier: Text,
@@ -30,8 +30,26 @@ pub spec fn Route.accounts_for(self, text: TextId, out: [Output]) -> Int {
   @copies(text) + endings_in(out, text)
 }
 
+// The parts that were added to the outputs are just those that each link has logged.
+pub spec fn Route.logs(
+  self,
+  out: [Output],
+  earlier: Route,
+  earlier_out: [Output],
+  now: Duration,
+) -> Bool {
+  every id: LinkId {
+    has_logged(
+      @links.get(id),
+      sendings_in(out, id, now),
+      earlier.links.get(id),
+      sendings_in(earlier_out, id, now),
+    )
+  }
+}
+
 pub fn Route.new(carrier: Str) -> Route {
-  claim result.carrier == carrier
+  claim result.carrier == carrier and result.links.is_empty()
   claim every text: TextId { result.copies(text) == 0 }
 
   Route { carrier, codes: Backlog.new(carrier), receipts: Backlog.new(carrier) }
@@ -46,6 +64,7 @@ pub fn Route.add_link(edit self, id: LinkId, rate: PartsPerMinute) {
 
 pub fn Route.add(edit self, take job: Job, now: Duration) {
   proved require job.carrier == @carrier
+  claim identical(@links, old @links)
   claim every text: TextId {
     @copies(text) == old @copies(text) + Int((old job).text == text)
   }
@@ -81,10 +100,12 @@ pub fn Route.texts(self) -> List<TextId> {
 // close together. Then codes come before receipts.
 pub fn Route.send(edit self, now: Duration, edit out: List<Output>) {
   claim every text: TextId { @accounts_for(text, out) == old @accounts_for(text, out) }
+  claim @logs(out, old self, old out, now)
 
   @expire_backlog(now, edit out)
   for _, edit link in @links {
     invariant every text: TextId { @accounts_for(text, out) == old @accounts_for(text, out) }
+    invariant @logs(out, old self, old out, now)
 
     if not link.is_free(now) { continue }
 
@@ -120,6 +141,7 @@ pub fn Route.next_turn(self, now: Duration) -> Duration? {
 // Takes in an acknowledgment, or with none, the answer to a probe.
 pub fn Route.hear(edit self, id: LinkId, ack: Ack?, now: Duration, edit out: List<Output>) {
   claim every text: TextId { @accounts_for(text, out) == old @accounts_for(text, out) }
+  claim @logs(out, old self, old out, now)
 
   edit link = @links[id]
   if not link.is_answering() { out.push(:note(:answering(id))) }
@@ -133,9 +155,12 @@ pub fn Route.hear(edit self, id: LinkId, ack: Ack?, now: Duration, edit out: Lis
 // Does the work that's driven by time.
 pub fn Route.review(edit self, policy: Policy, now: Duration, edit out: List<Output>) {
   claim every text: TextId { @accounts_for(text, out) == old @accounts_for(text, out) }
+  claim @logs(out, old self, old out, now)
 
   for _, edit link in @links {
     invariant every text: TextId { @accounts_for(text, out) == old @accounts_for(text, out) }
+    invariant every id: LinkId { sendings_in(out, id, now) == sendings_in(old out, id, now) }
+    invariant every id: LinkId { has_logged(@links.get(id), [], old @links.get(id), []) }
 
     was_answering = link.is_answering()
     link.time_out(now, policy.ack_timeout)
@@ -192,6 +217,7 @@ pub fn Route.give_away(
   edit out: List<Output>,
 ) -> List<Job> {
   claim every job in result { job.carrier == @carrier }
+  claim @logs(out, old self, old out, now)
   claim every text: TextId {
     @accounts_for(text, out) + copies_in(result, text) == old @accounts_for(text, out)
   }
@@ -201,6 +227,7 @@ pub fn Route.give_away(
 
   var here = @load(), there = offer, given = List<Job>()
   loop {
+    invariant @logs(out, old self, old out, now)
     invariant every text: TextId {
       @accounts_for(text, out) + copies_in(given, text) == old @accounts_for(text, out)
     }
@@ -217,13 +244,16 @@ pub fn Route.give_away(
 // Puts the texts that have waited long enough for a silent link back in the backlog.
 fn Route.restart_stalled(edit self, policy: Policy, now: Duration, edit out: List<Output>) {
   claim every text: TextId { @accounts_for(text, out) == old @accounts_for(text, out) }
+  claim @logs(out, old self, old out, now)
 
   for id in @links.keys() {
     invariant every text: TextId { @accounts_for(text, out) == old @accounts_for(text, out) }
+    invariant @logs(out, old self, old out, now)
 
     stalled = @links[id].abandon_stalled(policy, now)
     spec returning = stalled
     for done, job in take stalled {
+      invariant @logs(out, old self, old out, now)
       invariant every text: TextId {
         @accounts_for(text, out) + copies_in(returning[done..], text)
           == old @accounts_for(text, out)
@@ -237,12 +267,14 @@ fn Route.restart_stalled(edit self, policy: Policy, now: Duration, edit out: Lis
 
 fn Route.expire_backlog(edit self, now: Duration, edit out: List<Output>) {
   claim every text: TextId { @accounts_for(text, out) == old @accounts_for(text, out) }
+  claim @logs(out, old self, old out, now)
 
   note_expired(@codes.remove_expired(now), edit out)
   note_expired(@receipts.remove_expired(now), edit out)
 }
 
 fn note_expired(jobs: [Job], edit out: List<Output>) {
+  claim identical(out, old out + jobs.map(job => Output.note(:expired(job.text))))
   claim every text: TextId {
     endings_in(out, text) == endings_in(old out, text) + copies_in(jobs, text)
   }
