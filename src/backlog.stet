@@ -1,6 +1,6 @@
 // The texts of one kind, for one carrier, that no link has started on.
 import sorted { SortedMap }
-import ./protocol { Job, TextId, copies_in }
+import ./protocol { Job, Request, TextId, all_true_to, copies_in }
 
 // The soonest to expire goes first, and those that never expire go last. Then the oldest does.
 type Turn = (Bool, Duration, Duration, Int)
@@ -22,9 +22,14 @@ pub spec fn Backlog.copies(self, text: TextId) -> Int {
   @jobs.entries().count(entry => entry.value.text == text)
 }
 
+pub spec fn Backlog.is_true_to(self, request: Request) -> Bool {
+  every entry in @jobs.entries() { entry.value.is_true_to(request) }
+}
+
 pub fn Backlog.new(carrier: Str) -> Backlog {
   claim result.carrier == carrier
   claim every text: TextId { result.copies(text) == 0 }
+  claim every request: Request { result.is_true_to(request) }
 
   Backlog { carrier }
 }
@@ -35,6 +40,10 @@ pub fn Backlog.texts(self) -> List<TextId> { @jobs.iter().map((_, job) => job.te
 
 pub fn Backlog.add(edit self, take job: Job) {
   proved require job.carrier == @carrier
+  claim every request: Request {
+    if old @is_true_to(request) and (old job).is_true_to(request) { @is_true_to(request) }
+  }
+
   claim every text: TextId {
     @copies(text) == old @copies(text) + Int((old job).text == text)
   }
@@ -47,6 +56,12 @@ pub fn Backlog.add(edit self, take job: Job) {
 // Removes the most urgent job of those that suit.
 pub fn Backlog.take_first(edit self, suits: fn(Job) -> Bool) -> Job? {
   claim if result is some(job) { job.carrier == @carrier }
+  claim every request: Request {
+    if old @is_true_to(request) {
+      @is_true_to(request) and (result?.is_true_to(request) else true)
+    }
+  }
+
   claim every text: TextId {
     @copies(text) + Int(result?.text == text) == old @copies(text)
   }
@@ -57,6 +72,12 @@ pub fn Backlog.take_first(edit self, suits: fn(Job) -> Bool) -> Job? {
 // Removes the least urgent job, if it suits.
 pub fn Backlog.take_last(edit self, suits: fn(Job) -> Bool) -> Job? {
   claim if result is some(job) { job.carrier == @carrier }
+  claim every request: Request {
+    if old @is_true_to(request) {
+      @is_true_to(request) and (result?.is_true_to(request) else true)
+    }
+  }
+
   claim every text: TextId {
     @copies(text) + Int(result?.text == text) == old @copies(text)
   }
@@ -66,10 +87,20 @@ pub fn Backlog.take_last(edit self, suits: fn(Job) -> Bool) -> Job? {
 }
 
 pub fn Backlog.remove_expired(edit self, now: Duration) -> List<Job> {
+  claim every job in result { job.is_expired(now) }
+  claim every request: Request {
+    if old @is_true_to(request) { @is_true_to(request) and all_true_to(result, request) }
+  }
+
   claim every text: TextId { @copies(text) + copies_in(result, text) == old @copies(text) }
 
   var expired = List<Job>()
   while @jobs.first() is some(entry) and entry.value.is_expired(now) {
+    invariant every job in expired { job.is_expired(now) }
+    invariant every request: Request {
+      if old @is_true_to(request) { @is_true_to(request) and all_true_to(expired, request) }
+    }
+
     invariant every text: TextId {
       @copies(text) + copies_in(expired, text) == old @copies(text)
     }
@@ -90,6 +121,11 @@ fn Backlog.first_turn(self, suits: fn(Job) -> Bool) -> Turn? {
 
 fn Backlog.remove(edit self, turn: Turn) -> Job {
   claim result.carrier == @carrier
+  claim every request: Request {
+    if old @is_true_to(request) { @is_true_to(request) and result.is_true_to(request) }
+  }
+
+  claim (old @jobs).get(turn) == result
   claim every text: TextId {
     @copies(text) + Int(result.text == text) == old @copies(text)
   }

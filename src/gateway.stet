@@ -8,7 +8,7 @@ import ./pacer { PartsPerMinute }
 import ./policy { Policy }
 import ./protocol {
   GatewayId, Input, Job, LinkId, Message, Output, Request, TextId, copies_in, endings_in,
-  sendings_in,
+  all_true_to, no_early_expiry, sendings_in,
 }
 import ./route { Route }
 
@@ -85,6 +85,25 @@ pub spec fn Gateway.logs(
   }
 }
 
+pub spec fn Gateway.is_true_to(self, request: Request) -> Bool {
+  @handovers.is_true_to(request) and every _, route in @routes { route.is_true_to(request) }
+}
+
+// No text was altered, or dropped before its time.
+spec fn Gateway.stays_true(
+  self,
+  out: [Output],
+  earlier: Gateway,
+  earlier_out: [Output],
+  now: Duration,
+) -> Bool {
+  every request: Request {
+    if earlier.is_true_to(request) and no_early_expiry(earlier_out, request, now) {
+      @is_true_to(request) and no_early_expiry(out, request, now)
+    }
+  }
+}
+
 pub fn Gateway.new(policy: Policy) -> Gateway { Gateway { policy } }
 
 pub fn Gateway.add_link(edit self, id: LinkId, carrier: Str, rate: PartsPerMinute) {
@@ -107,6 +126,13 @@ pub fn Gateway.handle(edit self, input: Input, now: Duration) -> List<Output> {
 
   // It puts out a part only on the link that gave it out, so the claims on Link cover every one.
   claim @logs(result, old self, [], now)
+
+  // It never alters a text, or drops one as expired before its time.
+  claim every request: Request {
+    if old @is_true_to(request) and input.is_true_to(request) {
+      @is_true_to(request) and no_early_expiry(result, request, now)
+    }
+  }
 
   var out = List<Output>()
   match input {
@@ -159,6 +185,9 @@ fn Gateway.add(edit self, take job: Job, now: Duration) {
   }
 
   claim every id: LinkId { identical(@link(id), old @link(id)) }
+  claim every request: Request {
+    if old @is_true_to(request) and (old job).is_true_to(request) { @is_true_to(request) }
+  }
 
   edit route = @routes.get_or_insert(job.carrier, Route.new(job.carrier))
   route.add(job, now)
@@ -167,10 +196,12 @@ fn Gateway.add(edit self, take job: Job, now: Duration) {
 fn Gateway.send(edit self, now: Duration, edit out: List<Output>) {
   claim every text: TextId { @accounts_for(text, out) == old @accounts_for(text, out) }
   claim @logs(out, old self, old out, now)
+  claim @stays_true(out, old self, old out, now)
 
   for _, edit route in @routes {
     invariant every text: TextId { @accounts_for(text, out) == old @accounts_for(text, out) }
     invariant @logs(out, old self, old out, now)
+    invariant @stays_true(out, old self, old out, now)
 
     route.send(now, edit out)
   }
@@ -189,6 +220,13 @@ fn Gateway.receive(
   }
 
   claim @logs(out, old self, old out, now)
+  claim every request: Request {
+    if old @is_true_to(request)
+        and no_early_expiry(old out, request, now)
+        and Input.message(peer, message).is_true_to(request) {
+      @is_true_to(request) and no_early_expiry(out, request, now)
+    }
+  }
 
   match message {
     :ask(carrier) => if @routes[carrier].offer() is some(load) {
@@ -200,6 +238,14 @@ fn Gateway.receive(
       if not @handovers.accept(peer, handover.serial) { return }
       for done, job in handover.jobs {
         invariant @logs(out, old self, old out, now)
+        invariant every request: Request {
+          if old @is_true_to(request)
+              and no_early_expiry(old out, request, now)
+              and all_true_to(handover.jobs, request) {
+            @is_true_to(request) and no_early_expiry(out, request, now)
+          }
+        }
+
         invariant every text: TextId {
           @accounts_for(text, out)
             == old @accounts_for(text, out) + copies_in(handover.jobs[..done], text)
@@ -223,6 +269,7 @@ fn Gateway.trade(
 ) {
   claim every text: TextId { @accounts_for(text, out) == old @accounts_for(text, out) }
   claim @logs(out, old self, old out, now)
+  claim @stays_true(out, old self, old out, now)
 
   // The offer may not count what the peer was last given.
   if @handovers.is_awaiting(peer, carrier) { return }
@@ -233,6 +280,10 @@ fn Gateway.trade(
   if jobs.is_empty() { return }
   spec before = out
   for job in jobs {
+    invariant every request: Request {
+      if no_early_expiry(before, request, now) { no_early_expiry(out, request, now) }
+    }
+
     invariant every text: TextId { endings_in(out, text) == endings_in(before, text) }
     invariant every id: LinkId { sendings_in(out, id, now) == sendings_in(before, id, now) }
 
@@ -255,11 +306,13 @@ fn Gateway.next_round(self, now: Duration) -> Duration? {
 fn Gateway.run_round(edit self, now: Duration, edit out: List<Output>) {
   claim every text: TextId { @accounts_for(text, out) == old @accounts_for(text, out) }
   claim @logs(out, old self, old out, now)
+  claim @stays_true(out, old self, old out, now)
 
   @last_round = now
   for carrier, edit route in @routes {
     invariant every text: TextId { @accounts_for(text, out) == old @accounts_for(text, out) }
     invariant @logs(out, old self, old out, now)
+    invariant @stays_true(out, old self, old out, now)
 
     route.review(@policy, now, edit out)
     route.send(now, edit out)

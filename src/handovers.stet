@@ -2,7 +2,7 @@
 //
 // A handover is repeated until it's answered, and is never taken back. The giver can't tell a lost
 // handover from a lost answer, and taking it back could leave two gateways sending the same texts.
-import ./protocol { GatewayId, Handover, Job, TextId, copies_in }
+import ./protocol { GatewayId, Handover, Job, Request, TextId, all_true_to, copies_in }
 
 pub data Unanswered { peer: GatewayId, carrier: Text, handover: Handover }
 
@@ -24,6 +24,10 @@ pub spec fn Handovers.copies_under(self, serial: Int, text: TextId) -> Int {
   } else {
     0
   })
+}
+
+pub spec fn Handovers.is_true_to(self, request: Request) -> Bool {
+  every each in @unanswered { all_true_to(each.handover.jobs, request) }
 }
 
 pub fn Handovers.new() -> Handovers { Handovers {} }

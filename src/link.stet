@@ -4,7 +4,7 @@
 // acknowledged. So until its last part has gone out, an attempt is known not to have arrived.
 import ./pacer { Pacer, PartsPerMinute }
 import ./policy { Policy, Stall }
-import ./protocol { Ack, AttemptId, Job, LinkId, Part, Sending, TextId, copies_in }
+import ./protocol { Ack, AttemptId, Job, LinkId, Part, Request, Sending, TextId, copies_in }
 
 pub data Attempt {
   job: Job,
@@ -38,6 +38,7 @@ pub type Link {
       and (job.expires is none or (job.expires is some(end) and sending.at < end))
   }
 
+  claim every method except [start] { @started == old @started }
   claim every job in @started { job.carrier == @carrier }
   claim @started.size == @next_serial
   claim every serial, attempt in @open { @started.get(serial) == attempt.job }
@@ -119,6 +120,7 @@ pub fn Link.can_finish(self, job: Job, now: Duration) -> Bool {
 
 pub fn Link.start(edit self, take job: Job) {
   proved require job.carrier == @carrier
+  claim @started == old @started + [old job]
   claim every text: TextId {
     @copies(text) == old @copies(text) + Int((old job).text == text)
   }
@@ -180,6 +182,10 @@ pub fn Link.send(edit self, now: Duration) -> Part? {
 
 // Returns the job if that was its last part. An acknowledgment may be repeated or late.
 pub fn Link.acknowledge(edit self, ack: Ack, now: Duration) -> Job? {
+  claim if result is some(job) {
+    @started.get(ack.serial) == job and ack.index == job.parts.size - 1
+  }
+
   claim every text: TextId {
     @copies(text) + Int(result?.text == text) == old @copies(text)
   }
@@ -217,6 +223,7 @@ pub fn Link.time_out(edit self, now: Duration, ack_timeout: Duration) {
 
 // An attempt whose part is still awaiting its acknowledgment stays, since that part went in time.
 pub fn Link.remove_expired(edit self, now: Duration) -> List<Job> {
+  claim every job in result { job.is_expired(now) and @started.has(job) }
   claim every text: TextId { @copies(text) + copies_in(result, text) == old @copies(text) }
 
   @remove_where(attempt => attempt.sent_at is none and attempt.job.is_expired(now))
@@ -225,7 +232,7 @@ pub fn Link.remove_expired(edit self, now: Duration) -> List<Job> {
 // Gives up the attempts that have waited long enough for a silent link. No more of their parts are
 // ever sent, so call this only when another link can take the jobs.
 pub fn Link.abandon_stalled(edit self, policy: Policy, now: Duration) -> List<Job> {
-  claim every job in result { job.carrier == @carrier }
+  claim every job in result { job.carrier == @carrier and @started.has(job) }
   claim every text: TextId { @copies(text) + copies_in(result, text) == old @copies(text) }
 
   since = @silent_since else return []
@@ -236,7 +243,11 @@ pub fn Link.abandon_stalled(edit self, policy: Policy, now: Duration) -> List<Jo
 }
 
 fn Link.remove_where(edit self, is_chosen: fn(Attempt) -> Bool) -> List<Job> {
-  claim every job in result { job.carrier == @carrier }
+  claim every job in result {
+    any _, attempt in old @open { attempt.job == job and is_chosen(attempt) }
+  }
+
+  claim every job in result { job.carrier == @carrier and @started.has(job) }
   claim every text: TextId { @copies(text) + copies_in(result, text) == old @copies(text) }
 
   jobs = @open.filter_map((_, attempt) => if is_chosen(attempt) { attempt.job } else { none })

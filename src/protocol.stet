@@ -33,6 +33,20 @@ pub data Job {
 
 pub fn Job.is_expired(self, now: Duration) -> Bool { @expires is some(end) and now >= end }
 
+// A job for this request's text is just what was asked for. Jobs for other texts pass.
+pub spec fn Job.is_true_to(self, request: Request) -> Bool {
+  @text != request.text
+    or (@kind == request.kind
+      and @phone == request.phone
+      and @carrier == request.carrier
+      and @expires == request.expires
+      and @parts.join("") == request.body)
+}
+
+pub spec fn all_true_to(jobs: [Job], request: Request) -> Bool {
+  every job in jobs { job.is_true_to(request) }
+}
+
 pub spec fn copies_in(jobs: [Job], text: TextId) -> Int { jobs.count(job => job.text == text) }
 
 // One try at sending a whole text. Each link numbers its own attempts, so gateways needn't agree on
@@ -84,6 +98,14 @@ pub type Input =
   | message(from: GatewayId, Message)
   | wake
 
+pub spec fn Input.is_true_to(self, request: Request) -> Bool {
+  match self {
+    :request(given) => given.text != request.text or given == request
+    :message(_, :handover(handover)) => all_true_to(handover.jobs, request)
+    else => true
+  }
+}
+
 // All that a gateway can do.
 pub type Output = part(LinkId, Part) | probe(LinkId) | message(to: GatewayId, Message) | note(Note)
 
@@ -103,6 +125,15 @@ pub spec fn Note.ends(self, text: TextId) -> Bool {
 
 pub spec fn endings_in(outputs: [Output], text: TextId) -> Int {
   outputs.count(output => output is :note(note) and note.ends(text))
+}
+
+// The request's text isn't logged as expired before its time.
+pub spec fn no_early_expiry(outputs: [Output], request: Request, now: Duration) -> Bool {
+  every output in outputs {
+    if output is :note(:expired(text)) and text == request.text {
+      request.expires is some(end) and end <= now
+    }
+  }
 }
 
 pub spec fn sendings_in(outputs: [Output], link: LinkId, now: Duration) -> [Sending] {

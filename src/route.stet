@@ -5,7 +5,10 @@ import ./link { Link, has_logged }
 import ./load { Load, is_worth_moving }
 import ./pacer { PartsPerMinute }
 import ./policy { Policy, restarted }
-import ./protocol { Ack, Job, LinkId, Output, TextId, copies_in, endings_in, sendings_in }
+import ./protocol {
+  Ack, Job, LinkId, Output, Request, TextId, all_true_to, copies_in, endings_in, no_early_expiry,
+  sendings_in,
+}
 
 pub type Route {
   pub readonly carrier: Text,
@@ -48,9 +51,32 @@ pub spec fn Route.logs(
   }
 }
 
+pub spec fn Route.is_true_to(self, request: Request) -> Bool {
+  @codes.is_true_to(request)
+    and @receipts.is_true_to(request)
+    and every _, link in @links { all_true_to(link.started, request) }
+}
+
+// No text was altered, or dropped before its time.
+pub spec fn Route.stays_true(
+  self,
+  out: [Output],
+  earlier: Route,
+  earlier_out: [Output],
+  now: Duration,
+) -> Bool {
+  every request: Request {
+    if earlier.is_true_to(request) {
+      @is_true_to(request)
+        and (no_early_expiry(out, request, now) or not no_early_expiry(earlier_out, request, now))
+    }
+  }
+}
+
 pub fn Route.new(carrier: Str) -> Route {
   claim result.carrier == carrier and result.links.is_empty()
   claim every text: TextId { result.copies(text) == 0 }
+  claim every request: Request { result.is_true_to(request) }
 
   Route { carrier, codes: Backlog.new(carrier), receipts: Backlog.new(carrier) }
 }
@@ -64,6 +90,10 @@ pub fn Route.add_link(edit self, id: LinkId, rate: PartsPerMinute) {
 
 pub fn Route.add(edit self, take job: Job, now: Duration) {
   proved require job.carrier == @carrier
+  claim every request: Request {
+    if old @is_true_to(request) and (old job).is_true_to(request) { @is_true_to(request) }
+  }
+
   claim identical(@links, old @links)
   claim every text: TextId {
     @copies(text) == old @copies(text) + Int((old job).text == text)
@@ -101,11 +131,13 @@ pub fn Route.texts(self) -> List<TextId> {
 pub fn Route.send(edit self, now: Duration, edit out: List<Output>) {
   claim every text: TextId { @accounts_for(text, out) == old @accounts_for(text, out) }
   claim @logs(out, old self, old out, now)
+  claim @stays_true(out, old self, old out, now)
 
   @expire_backlog(now, edit out)
   for _, edit link in @links {
     invariant every text: TextId { @accounts_for(text, out) == old @accounts_for(text, out) }
     invariant @logs(out, old self, old out, now)
+    invariant @stays_true(out, old self, old out, now)
 
     if not link.is_free(now) { continue }
 
@@ -142,6 +174,7 @@ pub fn Route.next_turn(self, now: Duration) -> Duration? {
 pub fn Route.hear(edit self, id: LinkId, ack: Ack?, now: Duration, edit out: List<Output>) {
   claim every text: TextId { @accounts_for(text, out) == old @accounts_for(text, out) }
   claim @logs(out, old self, old out, now)
+  claim @stays_true(out, old self, old out, now)
 
   edit link = @links[id]
   if not link.is_answering() { out.push(:note(:answering(id))) }
@@ -156,11 +189,13 @@ pub fn Route.hear(edit self, id: LinkId, ack: Ack?, now: Duration, edit out: Lis
 pub fn Route.review(edit self, policy: Policy, now: Duration, edit out: List<Output>) {
   claim every text: TextId { @accounts_for(text, out) == old @accounts_for(text, out) }
   claim @logs(out, old self, old out, now)
+  claim @stays_true(out, old self, old out, now)
 
   for _, edit link in @links {
     invariant every text: TextId { @accounts_for(text, out) == old @accounts_for(text, out) }
     invariant every id: LinkId { sendings_in(out, id, now) == sendings_in(old out, id, now) }
     invariant every id: LinkId { has_logged(@links.get(id), [], old @links.get(id), []) }
+    invariant @stays_true(out, old self, old out, now)
 
     was_answering = link.is_answering()
     link.time_out(now, policy.ack_timeout)
@@ -217,7 +252,12 @@ pub fn Route.give_away(
   edit out: List<Output>,
 ) -> List<Job> {
   claim every job in result { job.carrier == @carrier }
+  claim every request: Request {
+    if old @is_true_to(request) { all_true_to(result, request) }
+  }
+
   claim @logs(out, old self, old out, now)
+  claim @stays_true(out, old self, old out, now)
   claim every text: TextId {
     @accounts_for(text, out) + copies_in(result, text) == old @accounts_for(text, out)
   }
@@ -227,7 +267,12 @@ pub fn Route.give_away(
 
   var here = @load(), there = offer, given = List<Job>()
   loop {
+    invariant every request: Request {
+      if old @is_true_to(request) { all_true_to(given, request) }
+    }
+
     invariant @logs(out, old self, old out, now)
+    invariant @stays_true(out, old self, old out, now)
     invariant every text: TextId {
       @accounts_for(text, out) + copies_in(given, text) == old @accounts_for(text, out)
     }
@@ -245,15 +290,22 @@ pub fn Route.give_away(
 fn Route.restart_stalled(edit self, policy: Policy, now: Duration, edit out: List<Output>) {
   claim every text: TextId { @accounts_for(text, out) == old @accounts_for(text, out) }
   claim @logs(out, old self, old out, now)
+  claim @stays_true(out, old self, old out, now)
 
   for id in @links.keys() {
     invariant every text: TextId { @accounts_for(text, out) == old @accounts_for(text, out) }
     invariant @logs(out, old self, old out, now)
+    invariant @stays_true(out, old self, old out, now)
 
     stalled = @links[id].abandon_stalled(policy, now)
     spec returning = stalled
+    prove every request: Request {
+      if old @is_true_to(request) { all_true_to(returning, request) }
+    }
+
     for done, job in take stalled {
       invariant @logs(out, old self, old out, now)
+      invariant @stays_true(out, old self, old out, now)
       invariant every text: TextId {
         @accounts_for(text, out) + copies_in(returning[done..], text)
           == old @accounts_for(text, out)
@@ -268,6 +320,7 @@ fn Route.restart_stalled(edit self, policy: Policy, now: Duration, edit out: Lis
 fn Route.expire_backlog(edit self, now: Duration, edit out: List<Output>) {
   claim every text: TextId { @accounts_for(text, out) == old @accounts_for(text, out) }
   claim @logs(out, old self, old out, now)
+  claim @stays_true(out, old self, old out, now)
 
   note_expired(@codes.remove_expired(now), edit out)
   note_expired(@receipts.remove_expired(now), edit out)
