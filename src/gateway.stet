@@ -7,10 +7,12 @@ import ./load { Load }
 import ./pacer { PartsPerMinute }
 import ./policy { Policy }
 import ./protocol {
-  GatewayId, Input, Job, LinkId, Message, Output, Request, TextId, copies_in, endings_in,
-  all_true_to, no_early_expiry, sendings_in,
+  Ack, GatewayId, Input, Job, LinkId, Message, Output, Request, TextId, copies_in, endings_in,
+  adds_only_remarks, all_true_to, no_early_expiry, sendings_in,
 }
 import ./route { Route }
+
+part gateway_rules
 
 // A gateway with work in hand reviews it this often.
 const round_interval = 1s
@@ -32,77 +34,6 @@ pub type Gateway {
   claim every carrier, route in @routes {
     every id, _ in route.links { @link_carriers.get(id) == carrier }
   }
-
-// A gateway answers for the texts that it has, and for those in its unanswered handovers.
-pub spec fn Gateway.copies(self, text: TextId) -> Int {
-  @routes.values().sum(route => route.copies(text)) + @handovers.copies(text)
-}
-
-// How many copies of the text an input brings. An answer to a handover takes some away.
-pub spec fn Gateway.copies_brought(self, input: Input, text: TextId) -> Int {
-  match input {
-    :request(request) => Int(request.text == text)
-    :message(peer, message) => @copies_received(peer, message, text)
-    :ack(_, _) | :probe_answer(_) | :wake => 0
-  }
-}
-
-pub spec fn Gateway.copies_received(self, peer: GatewayId, message: Message, text: TextId) -> Int {
-  match message {
-    :handover(handover) => {
-      if @handovers.has_taken(peer, handover.serial) { 0 } else { copies_in(handover.jobs, text) }
-    }
-    :taken(serial) => -@handovers.copies_under(serial, text)
-    :ask(_) | :offer(_, _) => 0
-  }
-}
-
-spec fn Gateway.accounts_for(self, text: TextId, out: [Output]) -> Int {
-  @copies(text) + endings_in(out, text)
-}
-
-pub spec fn Gateway.link(self, id: LinkId) -> Link? {
-  carrier = try @link_carriers.get(id)
-  route = try @routes.get(carrier)
-  route.links.get(id)
-}
-
-// The parts that were added to the outputs are just those that each link has logged.
-pub spec fn Gateway.logs(
-  self,
-  out: [Output],
-  earlier: Gateway,
-  earlier_out: [Output],
-  now: Duration,
-) -> Bool {
-  every id: LinkId {
-    has_logged(
-      @link(id),
-      sendings_in(out, id, now),
-      earlier.link(id),
-      sendings_in(earlier_out, id, now),
-    )
-  }
-}
-
-pub spec fn Gateway.is_true_to(self, request: Request) -> Bool {
-  @handovers.is_true_to(request) and every _, route in @routes { route.is_true_to(request) }
-}
-
-// No text was altered, or dropped before its time.
-spec fn Gateway.stays_true(
-  self,
-  out: [Output],
-  earlier: Gateway,
-  earlier_out: [Output],
-  now: Duration,
-) -> Bool {
-  every request: Request {
-    if earlier.is_true_to(request) and no_early_expiry(earlier_out, request, now) {
-      @is_true_to(request) and no_early_expiry(out, request, now)
-    }
-  }
-}
 
 pub fn Gateway.new(policy: Policy) -> Gateway { Gateway { policy } }
 
@@ -134,17 +65,8 @@ pub fn Gateway.handle(edit self, input: Input, now: Duration) -> List<Output> {
     }
   }
 
-  var out = List<Output>()
-  match input {
-    :request(request) => @add(job_for(request, now), now)
-    :ack(link, ack) => @routes[@link_carriers[link]].hear(link, ack, now, edit out)
-    :probe_answer(link) => @routes[@link_carriers[link]].hear(link, none, now, edit out)
-    :message(peer, message) => @receive(peer, message, now, edit out)
-    :wake => {}
-  }
-
-  @send(now, edit out)
-  if @next_round(now) == now { @run_round(now, edit out) }
+  var out = @take_in(input, now)
+  @act(now, edit out)
   if input is :request(_) or out.any(output => output is :part(_, _) | :note(_)) {
     @last_activity = now
   }
@@ -193,69 +115,65 @@ fn Gateway.add(edit self, take job: Job, now: Duration) {
   route.add(job, now)
 }
 
-fn Gateway.send(edit self, now: Duration, edit out: List<Output>) {
-  claim every text: TextId { @accounts_for(text, out) == old @accounts_for(text, out) }
-  claim @logs(out, old self, old out, now)
-  claim @stays_true(out, old self, old out, now)
+fn Gateway.take_in(edit self, input: Input, now: Duration) -> List<Output> {
+  claim every text: TextId {
+    @copies(text) + endings_in(result, text) == old @copies(text) + old @copies_brought(input, text)
+  }
+
+  claim @logs(result, old self, [], now)
+  claim every request: Request {
+    if old @is_true_to(request) and input.is_true_to(request) {
+      @is_true_to(request) and no_early_expiry(result, request, now)
+    }
+  }
+
+  var out = List<Output>()
+  match input {
+    :request(request) => @add(job_for(request, now), now)
+    :ack(link, ack) => @hear(link, ack, now, edit out)
+    :probe_answer(link) => @hear(link, none, now, edit out)
+    :message(peer, :ask(carrier)) => if @routes[carrier].offer() is some(load) {
+      out.push(:message(peer, :offer(carrier, load)))
+    }
+    :message(peer, :offer(carrier, load)) => @trade(peer, carrier, load, now, edit out)
+    :message(peer, :handover(handover)) => {
+      out.push(:message(peer, :taken(handover.serial)))
+      if @handovers.accept(peer, handover.serial) { @take_over(handover.jobs, now, edit out) }
+    }
+    :message(_, :taken(serial)) => @handovers.hear_answer(serial)
+    :wake => {}
+  }
+
+  out
+}
+
+fn Gateway.hear(edit self, link: LinkId, ack: Ack?, now: Duration, edit out: List<Output>) {
+  claim @keeps_rules(out, old self, old out, now, added: [])
+
+  @routes[@link_carriers[link]].hear(link, ack, now, edit out)
+}
+
+// Sends what can go now, and runs a round if one is due.
+fn Gateway.act(edit self, now: Duration, edit out: List<Output>) {
+  claim @keeps_rules(out, old self, old out, now, added: [])
 
   for _, edit route in @routes {
-    invariant every text: TextId { @accounts_for(text, out) == old @accounts_for(text, out) }
-    invariant @logs(out, old self, old out, now)
-    invariant @stays_true(out, old self, old out, now)
+    invariant @keeps_rules(out, old self, old out, now, added: [])
 
     route.send(now, edit out)
   }
+
+  if @next_round(now) == now { @run_round(now, edit out) }
 }
 
-fn Gateway.receive(
-  edit self,
-  peer: GatewayId,
-  message: Message,
-  now: Duration,
-  edit out: List<Output>,
-) {
-  claim every text: TextId {
-    @accounts_for(text, out)
-      == old @accounts_for(text, out) + old @copies_received(peer, message, text)
-  }
+fn Gateway.take_over(edit self, jobs: [Job], now: Duration, edit out: List<Output>) {
+  claim @keeps_rules(out, old self, old out, now, added: jobs)
 
-  claim @logs(out, old self, old out, now)
-  claim every request: Request {
-    if old @is_true_to(request)
-        and no_early_expiry(old out, request, now)
-        and Input.message(peer, message).is_true_to(request) {
-      @is_true_to(request) and no_early_expiry(out, request, now)
-    }
-  }
+  for done, job in jobs {
+    invariant @keeps_rules(out, old self, old out, now, added: jobs[..done])
 
-  match message {
-    :ask(carrier) => if @routes[carrier].offer() is some(load) {
-      out.push(:message(peer, :offer(carrier, load)))
-    }
-    :offer(carrier, load) => @trade(peer, carrier, load, now, edit out)
-    :handover(handover) => {
-      out.push(:message(peer, :taken(handover.serial)))
-      if not @handovers.accept(peer, handover.serial) { return }
-      for done, job in handover.jobs {
-        invariant @logs(out, old self, old out, now)
-        invariant every request: Request {
-          if old @is_true_to(request)
-              and no_early_expiry(old out, request, now)
-              and all_true_to(handover.jobs, request) {
-            @is_true_to(request) and no_early_expiry(out, request, now)
-          }
-        }
-
-        invariant every text: TextId {
-          @accounts_for(text, out)
-            == old @accounts_for(text, out) + copies_in(handover.jobs[..done], text)
-        }
-
-        out.push(:note(:took_over(job.text)))
-        @add(job, now)
-      }
-    }
-    :taken(serial) => @handovers.hear_answer(serial)
+    out.push(:note(:took_over(job.text)))
+    @add(job, now)
   }
 }
 
@@ -267,9 +185,7 @@ fn Gateway.trade(
   now: Duration,
   edit out: List<Output>,
 ) {
-  claim every text: TextId { @accounts_for(text, out) == old @accounts_for(text, out) }
-  claim @logs(out, old self, old out, now)
-  claim @stays_true(out, old self, old out, now)
+  claim @keeps_rules(out, old self, old out, now, added: [])
 
   // The offer may not count what the peer was last given.
   if @handovers.is_awaiting(peer, carrier) { return }
@@ -280,12 +196,7 @@ fn Gateway.trade(
   if jobs.is_empty() { return }
   spec before = out
   for job in jobs {
-    invariant every request: Request {
-      if no_early_expiry(before, request, now) { no_early_expiry(out, request, now) }
-    }
-
-    invariant every text: TextId { endings_in(out, text) == endings_in(before, text) }
-    invariant every id: LinkId { sendings_in(out, id, now) == sendings_in(before, id, now) }
+    invariant adds_only_remarks(out, before)
 
     out.push(:note(:handed_over(job.text, peer)))
   }
@@ -304,15 +215,11 @@ fn Gateway.next_round(self, now: Duration) -> Duration? {
 }
 
 fn Gateway.run_round(edit self, now: Duration, edit out: List<Output>) {
-  claim every text: TextId { @accounts_for(text, out) == old @accounts_for(text, out) }
-  claim @logs(out, old self, old out, now)
-  claim @stays_true(out, old self, old out, now)
+  claim @keeps_rules(out, old self, old out, now, added: [])
 
   @last_round = now
   for carrier, edit route in @routes {
-    invariant every text: TextId { @accounts_for(text, out) == old @accounts_for(text, out) }
-    invariant @logs(out, old self, old out, now)
-    invariant @stays_true(out, old self, old out, now)
+    invariant @keeps_rules(out, old self, old out, now, added: [])
 
     route.review(@policy, now, edit out)
     route.send(now, edit out)

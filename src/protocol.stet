@@ -143,3 +143,19 @@ pub spec fn sendings_in(outputs: [Output], link: LinkId, now: Duration) -> [Send
     []
   })
 }
+
+// What was added to the outputs sends no part and ends no text.
+pub spec fn adds_only_remarks(out: [Output], was_out: [Output]) -> Bool {
+  ends_none = every text: TextId { endings_in(out, text) == endings_in(was_out, text) }
+  sends_none = every id: LinkId {
+    every now: Duration { sendings_in(out, id, now) == sendings_in(was_out, id, now) }
+  }
+
+  expires_none = every request: Request {
+    every now: Duration {
+      if no_early_expiry(was_out, request, now) { no_early_expiry(out, request, now) }
+    }
+  }
+
+  ends_none and sends_none and expires_none
+}

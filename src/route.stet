@@ -6,9 +6,11 @@ import ./load { Load, is_worth_moving }
 import ./pacer { PartsPerMinute }
 import ./policy { Policy, restarted }
 import ./protocol {
-  Ack, Job, LinkId, Output, Request, TextId, all_true_to, copies_in, endings_in, no_early_expiry,
-  sendings_in,
+  Ack, Job, LinkId, Output, Request, TextId, adds_only_remarks, all_true_to, copies_in, endings_in,
+  no_early_expiry, sendings_in,
 }
+
+part route_rules
 
 pub type Route {
   pub readonly carrier: Text,
@@ -23,55 +25,6 @@ pub type Route {
   claim @codes.carrier == @carrier and @receipts.carrier == @carrier
   claim every id, link in @links { link.id == id and link.carrier == @carrier }
   claim every method { @carrier == old @carrier }
-
-pub spec fn Route.copies(self, text: TextId) -> Int {
-  @links.values().sum(link => link.copies(text)) + @codes.copies(text) + @receipts.copies(text)
-}
-
-// Counts the text wherever it may rightly be: still here, or logged as confirmed or expired.
-pub spec fn Route.accounts_for(self, text: TextId, out: [Output]) -> Int {
-  @copies(text) + endings_in(out, text)
-}
-
-// The parts that were added to the outputs are just those that each link has logged.
-pub spec fn Route.logs(
-  self,
-  out: [Output],
-  earlier: Route,
-  earlier_out: [Output],
-  now: Duration,
-) -> Bool {
-  every id: LinkId {
-    has_logged(
-      @links.get(id),
-      sendings_in(out, id, now),
-      earlier.links.get(id),
-      sendings_in(earlier_out, id, now),
-    )
-  }
-}
-
-pub spec fn Route.is_true_to(self, request: Request) -> Bool {
-  @codes.is_true_to(request)
-    and @receipts.is_true_to(request)
-    and every _, link in @links { all_true_to(link.started, request) }
-}
-
-// No text was altered, or dropped before its time.
-pub spec fn Route.stays_true(
-  self,
-  out: [Output],
-  earlier: Route,
-  earlier_out: [Output],
-  now: Duration,
-) -> Bool {
-  every request: Request {
-    if earlier.is_true_to(request) {
-      @is_true_to(request)
-        and (no_early_expiry(out, request, now) or not no_early_expiry(earlier_out, request, now))
-    }
-  }
-}
 
 pub fn Route.new(carrier: Str) -> Route {
   claim result.carrier == carrier and result.links.is_empty()
@@ -129,15 +82,11 @@ pub fn Route.texts(self) -> List<TextId> {
 // Gives each free link a part to send. A text that's under way comes first, so that its parts stay
 // close together. Then codes come before receipts.
 pub fn Route.send(edit self, now: Duration, edit out: List<Output>) {
-  claim every text: TextId { @accounts_for(text, out) == old @accounts_for(text, out) }
-  claim @logs(out, old self, old out, now)
-  claim @stays_true(out, old self, old out, now)
+  claim @keeps_rules(out, old self, old out, now, moved: [])
 
   @expire_backlog(now, edit out)
   for _, edit link in @links {
-    invariant every text: TextId { @accounts_for(text, out) == old @accounts_for(text, out) }
-    invariant @logs(out, old self, old out, now)
-    invariant @stays_true(out, old self, old out, now)
+    invariant @keeps_rules(out, old self, old out, now, moved: [])
 
     if not link.is_free(now) { continue }
 
@@ -172,9 +121,7 @@ pub fn Route.next_turn(self, now: Duration) -> Duration? {
 
 // Takes in an acknowledgment, or with none, the answer to a probe.
 pub fn Route.hear(edit self, id: LinkId, ack: Ack?, now: Duration, edit out: List<Output>) {
-  claim every text: TextId { @accounts_for(text, out) == old @accounts_for(text, out) }
-  claim @logs(out, old self, old out, now)
-  claim @stays_true(out, old self, old out, now)
+  claim @keeps_rules(out, old self, old out, now, moved: [])
 
   edit link = @links[id]
   if not link.is_answering() { out.push(:note(:answering(id))) }
@@ -187,27 +134,25 @@ pub fn Route.hear(edit self, id: LinkId, ack: Ack?, now: Duration, edit out: Lis
 
 // Does the work that's driven by time.
 pub fn Route.review(edit self, policy: Policy, now: Duration, edit out: List<Output>) {
-  claim every text: TextId { @accounts_for(text, out) == old @accounts_for(text, out) }
-  claim @logs(out, old self, old out, now)
-  claim @stays_true(out, old self, old out, now)
+  claim @keeps_rules(out, old self, old out, now, moved: [])
 
   for _, edit link in @links {
-    invariant every text: TextId { @accounts_for(text, out) == old @accounts_for(text, out) }
-    invariant every id: LinkId { sendings_in(out, id, now) == sendings_in(old out, id, now) }
-    invariant every id: LinkId { has_logged(@links.get(id), [], old @links.get(id), []) }
-    invariant @stays_true(out, old self, old out, now)
+    invariant @keeps_rules(out, old self, old out, now, moved: [])
 
     was_answering = link.is_answering()
     link.time_out(now, policy.ack_timeout)
-    if not link.is_answering() {
-      if was_answering { out.push(:note(:silent(link.id))) }
-      out.push(:probe(link.id))
-    }
-
+    if not link.is_answering() { probe(link.id, was_answering, edit out) }
     note_expired(link.remove_expired(now), edit out)
   }
 
   if @has_answering_link() { @restart_stalled(policy, now, edit out) }
+}
+
+fn probe(id: LinkId, was_answering: Bool, edit out: List<Output>) {
+  claim adds_only_remarks(out, old out)
+
+  if was_answering { out.push(:note(:silent(id))) }
+  out.push(:probe(id))
 }
 
 pub fn Route.wants_help(self) -> Bool {
@@ -252,30 +197,14 @@ pub fn Route.give_away(
   edit out: List<Output>,
 ) -> List<Job> {
   claim every job in result { job.carrier == @carrier }
-  claim every request: Request {
-    if old @is_true_to(request) { all_true_to(result, request) }
-  }
-
-  claim @logs(out, old self, old out, now)
-  claim @stays_true(out, old self, old out, now)
-  claim every text: TextId {
-    @accounts_for(text, out) + copies_in(result, text) == old @accounts_for(text, out)
-  }
+  claim @keeps_rules(out, old self, old out, now, moved: result)
 
   @expire_backlog(now, edit out)
   if not @has_answering_link() { @restart_stalled(policy, now, edit out) }
 
   var here = @load(), there = offer, given = List<Job>()
   loop {
-    invariant every request: Request {
-      if old @is_true_to(request) { all_true_to(given, request) }
-    }
-
-    invariant @logs(out, old self, old out, now)
-    invariant @stays_true(out, old self, old out, now)
-    invariant every text: TextId {
-      @accounts_for(text, out) + copies_in(given, text) == old @accounts_for(text, out)
-    }
+    invariant @keeps_rules(out, old self, old out, now, moved: given)
 
     next = @codes.take_last(job => is_worth_moving(job, here, there))
       else @receipts.take_last(job => is_worth_moving(job, here, there))
@@ -288,28 +217,15 @@ pub fn Route.give_away(
 
 // Puts the texts that have waited long enough for a silent link back in the backlog.
 fn Route.restart_stalled(edit self, policy: Policy, now: Duration, edit out: List<Output>) {
-  claim every text: TextId { @accounts_for(text, out) == old @accounts_for(text, out) }
-  claim @logs(out, old self, old out, now)
-  claim @stays_true(out, old self, old out, now)
+  claim @keeps_rules(out, old self, old out, now, moved: [])
 
   for id in @links.keys() {
-    invariant every text: TextId { @accounts_for(text, out) == old @accounts_for(text, out) }
-    invariant @logs(out, old self, old out, now)
-    invariant @stays_true(out, old self, old out, now)
+    invariant @keeps_rules(out, old self, old out, now, moved: [])
 
     stalled = @links[id].abandon_stalled(policy, now)
     spec returning = stalled
-    prove every request: Request {
-      if old @is_true_to(request) { all_true_to(returning, request) }
-    }
-
     for done, job in take stalled {
-      invariant @logs(out, old self, old out, now)
-      invariant @stays_true(out, old self, old out, now)
-      invariant every text: TextId {
-        @accounts_for(text, out) + copies_in(returning[done..], text)
-          == old @accounts_for(text, out)
-      }
+      invariant @keeps_rules(out, old self, old out, now, moved: returning[done..])
 
       out.push(:note(:restarted(job.text, id)))
       @add(restarted(job), now)
@@ -318,9 +234,7 @@ fn Route.restart_stalled(edit self, policy: Policy, now: Duration, edit out: Lis
 }
 
 fn Route.expire_backlog(edit self, now: Duration, edit out: List<Output>) {
-  claim every text: TextId { @accounts_for(text, out) == old @accounts_for(text, out) }
-  claim @logs(out, old self, old out, now)
-  claim @stays_true(out, old self, old out, now)
+  claim @keeps_rules(out, old self, old out, now, moved: [])
 
   note_expired(@codes.remove_expired(now), edit out)
   note_expired(@receipts.remove_expired(now), edit out)

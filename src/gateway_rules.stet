@@ -1,0 +1,68 @@
+// The terms that a gateway's claims are written in. None of this runs.
+part of gateway
+
+// A gateway answers for the texts that it has, and for those in its unanswered handovers.
+pub spec fn Gateway.copies(self, text: TextId) -> Int {
+  @routes.values().sum(route => route.copies(text)) + @handovers.copies(text)
+}
+
+// How many copies of the text an input brings. An answer to a handover takes some away.
+pub spec fn Gateway.copies_brought(self, input: Input, text: TextId) -> Int {
+  match input {
+    :request(request) => Int(request.text == text)
+    :message(peer, :handover(handover)) => {
+      if @handovers.has_taken(peer, handover.serial) { 0 } else { copies_in(handover.jobs, text) }
+    }
+    :message(_, :taken(serial)) => -@handovers.copies_under(serial, text)
+    else => 0
+  }
+}
+
+pub spec fn Gateway.link(self, id: LinkId) -> Link? {
+  carrier = try @link_carriers.get(id)
+  route = try @routes.get(carrier)
+  route.links.get(id)
+}
+
+pub spec fn Gateway.is_true_to(self, request: Request) -> Bool {
+  @handovers.is_true_to(request) and every _, route in @routes { route.is_true_to(request) }
+}
+
+// The parts that were added to the outputs are just those that each link has logged.
+pub spec fn Gateway.logs(
+  self,
+  out: [Output],
+  was: Gateway,
+  was_out: [Output],
+  now: Duration,
+) -> Bool {
+  every id: LinkId {
+    has_logged(@link(id), sendings_in(out, id, now), was.link(id), sendings_in(was_out, id, now))
+  }
+}
+
+// What every step of a gateway keeps to, as it goes from `was` and adds outputs to `was_out`.
+// `added` is the jobs that it has taken in.
+spec fn Gateway.keeps_rules(
+  self,
+  out: [Output],
+  was: Gateway,
+  was_out: [Output],
+  now: Duration,
+  added: [Job],
+) -> Bool {
+  loses_none = every text: TextId {
+    @copies(text) + endings_in(out, text)
+      == was.copies(text) + endings_in(was_out, text) + copies_in(added, text)
+  }
+
+  alters_none = every request: Request {
+    if was.is_true_to(request)
+        and all_true_to(added, request)
+        and no_early_expiry(was_out, request, now) {
+      @is_true_to(request) and no_early_expiry(out, request, now)
+    }
+  }
+
+  loses_none and @logs(out, was, was_out, now) and alters_none
+}

@@ -1,0 +1,48 @@
+// The terms that a route's claims are written in. None of this runs.
+part of route
+
+pub spec fn Route.copies(self, text: TextId) -> Int {
+  @links.values().sum(link => link.copies(text)) + @codes.copies(text) + @receipts.copies(text)
+}
+
+pub spec fn Route.is_true_to(self, request: Request) -> Bool {
+  @codes.is_true_to(request)
+    and @receipts.is_true_to(request)
+    and every _, link in @links { all_true_to(link.started, request) }
+}
+
+// What every step of a route keeps to, as it goes from `was` and adds outputs to `was_out`. `moved`
+// is the jobs that it has taken out to put elsewhere.
+pub spec fn Route.keeps_rules(
+  self,
+  out: [Output],
+  was: Route,
+  was_out: [Output],
+  now: Duration,
+  moved: [Job],
+) -> Bool {
+  // Each text is still here, has moved, or is noted as confirmed or expired.
+  loses_none = every text: TextId {
+    @copies(text) + copies_in(moved, text) + endings_in(out, text)
+      == was.copies(text) + endings_in(was_out, text)
+  }
+
+  logs_every_part = every id: LinkId {
+    has_logged(
+      @links.get(id),
+      sendings_in(out, id, now),
+      was.links.get(id),
+      sendings_in(was_out, id, now),
+    )
+  }
+
+  alters_none = every request: Request {
+    if was.is_true_to(request) {
+      @is_true_to(request)
+        and all_true_to(moved, request)
+        and (no_early_expiry(out, request, now) or not no_early_expiry(was_out, request, now))
+    }
+  }
+
+  loses_none and logs_every_part and alters_none
+}
