@@ -8,7 +8,7 @@ import ./pacer { PartsPerMinute }
 import ./policy { Policy }
 import ./protocol {
   Ack, GatewayId, Input, Job, LinkId, Message, Output, Request, TextId, copies_in, endings_in,
-  adds_only_remarks, all_true_to, no_early_expiry, sendings_in,
+  adds_only_remarks, all_true_to, messages_in, no_early_expiry, sendings_in,
 }
 import ./route { Route }
 
@@ -64,6 +64,10 @@ pub fn Gateway.handle(edit self, input: Input, now: Duration) -> List<Output> {
       @is_true_to(request) and no_early_expiry(result, request, now)
     }
   }
+
+  // It offers only a carrier that it has a link to, hands over only in reply to an offer, and says
+  // that it has taken a handover only if it has.
+  claim @tells_truth(result) and @handovers.follows(old @handovers, input)
 
   var out = @take_in(input, now)
   @act(now, edit out)
@@ -127,6 +131,9 @@ fn Gateway.take_in(edit self, input: Input, now: Duration) -> List<Output> {
     }
   }
 
+  claim @tells_truth(result)
+  claim @handovers.follows(old @handovers, input)
+
   var out = List<Output>()
   match input {
     :request(request) => @add(job_for(request, now), now)
@@ -186,6 +193,7 @@ fn Gateway.trade(
   edit out: List<Output>,
 ) {
   claim @keeps_rules(out, old self, old out, now, added: [])
+  claim @handovers.follows(old @handovers, :message(peer, :offer(carrier, offer)))
 
   // The offer may not count what the peer was last given.
   if @handovers.is_awaiting(peer, carrier) { return }
@@ -201,7 +209,11 @@ fn Gateway.trade(
     out.push(:note(:handed_over(job.text, peer)))
   }
 
-  out.push(:message(peer, :handover(@handovers.give(peer, carrier, jobs))))
+  prove if old @tells_truth(out) { @tells_truth(out) }
+  handover = @handovers.give(peer, carrier, jobs)
+  prove @handovers.has_given(peer, handover)
+  prove if old @tells_truth(out) { @tells_truth(out) }
+  out.push(:message(peer, :handover(handover)))
 }
 
 fn Gateway.is_idle(self) -> Bool {

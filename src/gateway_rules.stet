@@ -28,6 +28,22 @@ pub spec fn Gateway.is_true_to(self, request: Request) -> Bool {
   @handovers.is_true_to(request) and every _, route in @routes { route.is_true_to(request) }
 }
 
+pub spec fn Gateway.serves(self, carrier: Str) -> Bool {
+  any id: LinkId { @link(id) is some(link) and link.carrier == carrier }
+}
+
+// All that the outputs tell other gateways is so.
+pub spec fn Gateway.tells_truth(self, out: [Output]) -> Bool {
+  every output in messages_in(out) {
+    match output {
+      :message(_, :offer(carrier, _)) => @serves(carrier)
+      :message(peer, :handover(handover)) => @handovers.has_given(peer, handover)
+      :message(peer, :taken(serial)) => @handovers.has_taken(peer, serial)
+      else => true
+    }
+  }
+}
+
 // The parts that were added to the outputs are just those that each link has logged.
 pub spec fn Gateway.logs(
   self,
@@ -64,5 +80,6 @@ spec fn Gateway.keeps_rules(
     }
   }
 
-  loses_none and @logs(out, was, was_out, now) and alters_none
+  stays_truthful = @tells_truth(out) or not was.tells_truth(was_out)
+  loses_none and @logs(out, was, was_out, now) and alters_none and stays_truthful
 }

@@ -2,16 +2,25 @@
 //
 // A handover is repeated until it's answered, and is never taken back. The giver can't tell a lost
 // handover from a lost answer, and taking it back could leave two gateways sending the same texts.
-import ./protocol { GatewayId, Handover, Job, Request, TextId, all_true_to, copies_in }
+import ./protocol { GatewayId, Handover, Input, Job, Request, TextId, all_true_to, copies_in }
 
 pub data Unanswered { peer: GatewayId, carrier: Text, handover: Handover }
 
 pub type Handovers {
-  next_serial: Int = 0,
+  pub readonly next_serial: Int = 0,
   pub readonly unanswered: List<Unanswered> = [],
   taken: Set<(GatewayId, Int)> = Set(),
 }
   claim every each in @unanswered { each.handover.serial < @next_serial }
+  claim every j in 0..@unanswered.size {
+    every i in 0..j {
+      @unanswered[i].handover.serial < @unanswered[j].handover.serial
+    }
+  }
+
+  claim every each in @unanswered {
+    every job in each.handover.jobs { job.carrier == each.carrier }
+  }
 
 pub spec fn Handovers.copies(self, text: TextId) -> Int {
   @unanswered.sum(each => copies_in(each.handover.jobs, text))
@@ -30,6 +39,35 @@ pub spec fn Handovers.is_true_to(self, request: Request) -> Bool {
   every each in @unanswered { all_true_to(each.handover.jobs, request) }
 }
 
+pub spec fn Handovers.has_given(self, peer: GatewayId, handover: Handover) -> Bool {
+  any each in @unanswered { each.peer == peer and each.handover == handover }
+}
+
+// How an input may change a gateway's handovers. A new one goes only to the gateway that has just
+// made an offer, and is for the carrier that was offered. One is dropped only by its own answer.
+pub spec fn Handovers.follows(self, was: Handovers, input: Input) -> Bool {
+  takes_this = every giver: GatewayId {
+    every serial: Int {
+      is_this =
+        input is :message(from, :handover(handover)) and from == giver and handover.serial == serial
+      @has_taken(giver, serial) == (was.has_taken(giver, serial) or is_this)
+    }
+  }
+
+  is_same = @unanswered == was.unanswered and @next_serial == was.next_serial
+  takes_this and match input {
+    :message(peer, :offer(carrier, _)) => is_same
+      or (@unanswered.last() is some(new)
+        and @unanswered == was.unanswered + [new]
+        and new.peer == peer
+        and new.carrier == carrier
+        and new.handover.serial == was.next_serial)
+    :message(_, :taken(serial)) => @next_serial == was.next_serial
+      and @unanswered == was.unanswered.filter(each => each.handover.serial != serial)
+    else => is_same
+  }
+}
+
 pub fn Handovers.new() -> Handovers { Handovers {} }
 
 pub fn Handovers.is_awaiting(self, peer: GatewayId, carrier: Str) -> Bool {
@@ -37,6 +75,8 @@ pub fn Handovers.is_awaiting(self, peer: GatewayId, carrier: Str) -> Bool {
 }
 
 pub fn Handovers.give(edit self, peer: GatewayId, carrier: Str, take jobs: List<Job>) -> Handover {
+  proved require every job in jobs { job.carrier == carrier }
+  claim @unanswered == old @unanswered + [Unanswered { peer, carrier, handover: result }]
   claim every text: TextId {
     @copies(text) == old @copies(text) + copies_in(old jobs, text)
   }

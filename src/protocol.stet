@@ -144,7 +144,11 @@ pub spec fn sendings_in(outputs: [Output], link: LinkId, now: Duration) -> [Send
   })
 }
 
-// What was added to the outputs sends no part and ends no text.
+pub spec fn messages_in(outputs: [Output]) -> [Output] {
+  outputs.filter(output => output is :message(_, _))
+}
+
+// What was added to the outputs sends no part or message, and ends no text.
 pub spec fn adds_only_remarks(out: [Output], was_out: [Output]) -> Bool {
   ends_none = every text: TextId { endings_in(out, text) == endings_in(was_out, text) }
   sends_none = every id: LinkId {
@@ -157,5 +161,5 @@ pub spec fn adds_only_remarks(out: [Output], was_out: [Output]) -> Bool {
     }
   }
 
-  ends_none and sends_none and expires_none
+  ends_none and sends_none and expires_none and identical(messages_in(out), messages_in(was_out))
 }

@@ -7,7 +7,7 @@ import ./pacer { PartsPerMinute }
 import ./policy { Policy, restarted }
 import ./protocol {
   Ack, Job, LinkId, Output, Request, TextId, adds_only_remarks, all_true_to, copies_in, endings_in,
-  no_early_expiry, sendings_in,
+  messages_in, no_early_expiry, sendings_in,
 }
 
 part route_rules
@@ -142,7 +142,8 @@ pub fn Route.review(edit self, policy: Policy, now: Duration, edit out: List<Out
     was_answering = link.is_answering()
     link.time_out(now, policy.ack_timeout)
     if not link.is_answering() { probe(link.id, was_answering, edit out) }
-    note_expired(link.remove_expired(now), edit out)
+    prove @keeps_rules(out, old self, old out, now, moved: [])
+    note_expired(link.remove_expired(now), now, edit out)
   }
 
   if @has_answering_link() { @restart_stalled(policy, now, edit out) }
@@ -236,15 +237,24 @@ fn Route.restart_stalled(edit self, policy: Policy, now: Duration, edit out: Lis
 fn Route.expire_backlog(edit self, now: Duration, edit out: List<Output>) {
   claim @keeps_rules(out, old self, old out, now, moved: [])
 
-  note_expired(@codes.remove_expired(now), edit out)
-  note_expired(@receipts.remove_expired(now), edit out)
+  note_expired(@codes.remove_expired(now), now, edit out)
+  note_expired(@receipts.remove_expired(now), now, edit out)
 }
 
-fn note_expired(jobs: [Job], edit out: List<Output>) {
-  claim identical(out, old out + jobs.map(job => Output.note(:expired(job.text))))
+fn note_expired(jobs: [Job], now: Duration, edit out: List<Output>) {
+  proved require every job in jobs { job.is_expired(now) }
   claim every text: TextId {
     endings_in(out, text) == endings_in(old out, text) + copies_in(jobs, text)
   }
+
+  claim every request: Request {
+    if all_true_to(jobs, request) and no_early_expiry(old out, request, now) {
+      no_early_expiry(out, request, now)
+    }
+  }
+
+  claim every id: LinkId { sendings_in(out, id, now) == sendings_in(old out, id, now) }
+  claim identical(messages_in(out), messages_in(old out))
 
   for job in jobs { out.push(:note(:expired(job.text))) }
 }

@@ -44,5 +44,6 @@ pub spec fn Route.keeps_rules(
     }
   }
 
-  loses_none and logs_every_part and alters_none
+  tells_no_peer = identical(messages_in(out), messages_in(was_out))
+  loses_none and logs_every_part and alters_none and tells_no_peer
 }
