@@ -35,10 +35,17 @@ pub type Gateway {
     every id, _ in route.links { @link_carriers.get(id) == carrier }
   }
 
-pub fn Gateway.new(policy: Policy) -> Gateway { Gateway { policy } }
+pub fn Gateway.new(policy: Policy) -> Gateway {
+  claim result.is_fresh() and every id: LinkId { result.link(id) is none }
+
+  Gateway { policy }
+}
 
 pub fn Gateway.add_link(edit self, id: LinkId, carrier: Str, rate: PartsPerMinute) {
   require not @link_carriers.has(id)
+  claim @link(id) is some(link) and link.carrier == carrier and link.pacer.rate == rate
+  claim every other: LinkId { other == id or identical(@link(other), old @link(other)) }
+  claim if old @is_fresh() { @is_fresh() }
 
   @link_carriers[id] = carrier
   @routes.get_or_insert(carrier, Route.new(carrier)).add_link(id, rate)

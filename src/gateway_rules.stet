@@ -44,6 +44,16 @@ pub spec fn Gateway.tells_truth(self, out: [Output]) -> Bool {
   }
 }
 
+pub spec fn Gateway.is_fresh(self) -> Bool {
+  has_no_texts = every text: TextId { @copies(text) == 0 }
+  is_true = every request: Request { @is_true_to(request) }
+  has_sent_nothing = every id: LinkId {
+    if @link(id) is some(link) { link.log.is_empty() }
+  }
+
+  has_no_texts and is_true and has_sent_nothing and @handovers.is_fresh()
+}
+
 // The parts that were added to the outputs are just those that each link has logged.
 pub spec fn Gateway.logs(
   self,

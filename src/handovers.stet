@@ -39,6 +39,8 @@ pub spec fn Handovers.is_true_to(self, request: Request) -> Bool {
   every each in @unanswered { all_true_to(each.handover.jobs, request) }
 }
 
+pub spec fn Handovers.is_fresh(self) -> Bool { @unanswered.is_empty() and @taken.is_empty() }
+
 pub spec fn Handovers.has_given(self, peer: GatewayId, handover: Handover) -> Bool {
   any each in @unanswered { each.peer == peer and each.handover == handover }
 }

@@ -37,6 +37,7 @@ pub fn Route.new(carrier: Str) -> Route {
 pub fn Route.add_link(edit self, id: LinkId, rate: PartsPerMinute) {
   proved require not @links.has(id)
   claim every text: TextId { @copies(text) == old @copies(text) }
+  claim every request: Request { @is_true_to(request) == old @is_true_to(request) }
 
   @links[id] = Link.new(id, @carrier, rate)
 }

@@ -66,6 +66,16 @@ pub data Scenario {
   outages: List<Outage>,
 }
 
+// Each text has an id of its own, and is for the carrier of its phone.
+pub spec fn Scenario.is_consistent(self) -> Bool {
+  every position, text in @texts {
+    Int(text.request.text) == position
+      and text.at <= longest_time
+      and @phones.get(Int(text.request.phone)) is some(phone)
+      and phone.carrier == text.request.carrier
+  }
+}
+
 pub data LinkPlan { name: Text, gateway: GatewayId, carrier: Text, rate: PartsPerMinute }
 pub data TextPlan { name: Text, gateway: GatewayId, at: Duration, request: Request }
 pub data Outage { fault: Fault, from: Duration, until: Duration? }
@@ -74,6 +84,8 @@ pub type Fault = link_down(LinkId) | acks_lost(LinkId) | gateway_cut_off(Gateway
 pub data Mistake { message: Text }
 
 pub fn parse(source: [u8]) -> Scenario {
+  claim if succeeds { result.is_consistent() }
+
   file = json.decode_strict<File>(source) catch e { fail Mistake { message: "{e}" } }
   gateways = Names.of("gateway", file.gateways.map(gateway => gateway.name))
   phones = Names.of("phone", file.phones.map(phone => phone.number))

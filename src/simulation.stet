@@ -1,9 +1,15 @@
 // Runs the gateways, carriers and phones on one simulated clock, and records what happens.
 import ./gateway { Gateway }
+import ./link { Link }
 import ./network { Journey, Network }
 import ./phone { Phone }
-import ./protocol { AttemptId, GatewayId, Input, LinkId, Note, Part, PhoneId, TextId }
+import ./protocol {
+  AttemptId, GatewayId, Handover, Input, LinkId, Message, Note, all_true_to, Part, PhoneId, TextId,
+  Output, Sending, no_early_expiry, sendings_in,
+}
 import ./scenario { Scenario, longest_time }
+
+part simulation_rules, simulation_proof
 
 // A run ends when nothing is left to do. If something is stuck for good, it ends at this time,
 // which is long after the last that a scenario can name, and near the most that a Duration holds.
@@ -43,32 +49,43 @@ type World {
 }
 
 pub fn run(scenario: Scenario) -> Run {
+  proved require scenario.is_consistent()
+  claim attempts_keep_to_one_link(result.events)
+  claim links_keep_to_their_rates(scenario, result.events)
+  claim parts_are_fit_to_send(scenario, result.events)
+
   var world = World {
     scenario,
-    gateways: List.filled_by(scenario.gateways.size, _ => Gateway.new(scenario.policy)),
+    gateways: gateways_for(scenario),
     alarms: List.filled_by(scenario.gateways.size, _ => none),
     phones: List.filled_by(scenario.phones.size, _ => Phone.new()),
     network: Network.new(scenario.network, scenario.outages),
   }
 
+  world.schedule_texts()
+  world.run_to_end()
+
+  proof sent_parts_keep_rules(scenario, world.gateways, world.events)
+  leftovers = leftovers_in(world.gateways)
+  Run { events: take world.events, leftovers }
+}
+
+fn gateways_for(scenario: Scenario) -> List<Gateway> {
+  claim is_wired(scenario, result) and every gateway in result { gateway.is_fresh() }
+
+  var gateways = List.filled_by(scenario.gateways.size, _ => Gateway.new(scenario.policy))
   for id, link in scenario.links {
-    world.gateways[Int(link.gateway)].add_link(LinkId(id), link.carrier, link.rate)
-    for other, edit gateway in world.gateways {
+    invariant is_wired(scenario, gateways) and every gateway in gateways { gateway.is_fresh() }
+
+    gateways[Int(link.gateway)].add_link(LinkId(id), link.carrier, link.rate)
+    for other, edit gateway in gateways {
+      invariant is_wired(scenario, gateways) and every each in gateways { each.is_fresh() }
+
       if GatewayId(other) != link.gateway { gateway.add_peer(link.gateway, link.carrier) }
     }
   }
 
-  for text in scenario.texts {
-    world.schedule(text.at, :input(text.gateway, :request(text.request)))
-  }
-
-  while world.agenda.pop(is_sooner) is some(next) and next.at <= end_of_time {
-    world.now = next.at
-    world.take_step(next.step)
-  }
-
-  leftovers = leftovers_in(world.gateways)
-  Run { events: take world.events, leftovers }
+  gateways
 }
 
 fn leftovers_in(gateways: [Gateway]) -> List<Leftover> {
@@ -87,12 +104,41 @@ fn leftovers_in(gateways: [Gateway]) -> List<Leftover> {
   leftovers
 }
 
+fn World.schedule_texts(edit self) {
+  proved require @is_sound([])
+  claim @is_sound([])
+
+  for text in @scenario.texts {
+    invariant @is_sound([])
+
+    @schedule(text.at, :input(text.gateway, :request(text.request)))
+  }
+}
+
+fn World.run_to_end(edit self) {
+  proved require @is_sound([])
+  claim @is_sound([])
+
+  while @agenda.pop(is_sooner) is some(next) and next.at <= end_of_time {
+    invariant @is_sound([])
+
+    @now = next.at
+    @take_step(next.step)
+  }
+}
+
 fn World.schedule(edit self, at: Duration, take step: Step) {
+  proved require @may_happen(step)
+  claim if old @is_agenda_sound() { @is_agenda_sound() }
+
   @agenda.push(Scheduled { at, order: @scheduled_count, step }, is_sooner)
   @scheduled_count += 1
 }
 
 fn World.transmit(edit self, journey: Journey, step: Step) {
+  proved require @may_happen(step)
+  claim if old @is_agenda_sound() { @is_agenda_sound() }
+
   arrivals = @network.arrivals(journey, @now)
   for at in arrivals { @schedule(at, step) }
 }
@@ -100,6 +146,9 @@ fn World.transmit(edit self, journey: Journey, step: Step) {
 fn World.record(edit self, take what: Happening) { @events.push(Event { at: @now, what }) }
 
 fn World.take_step(edit self, step: Step) {
+  proved require @is_sound([]) and @may_happen(step)
+  claim @is_sound([])
+
   match step {
     :input(gateway, input) => @run_gateway(gateway, input)
     :alarm(gateway) => if @alarms[Int(gateway)] == @now {
@@ -112,17 +161,14 @@ fn World.take_step(edit self, step: Step) {
 }
 
 fn World.run_gateway(edit self, id: GatewayId, input: Input) {
-  outputs = @gateways[Int(id)].handle(input, @now)
-  for output in outputs {
-    match output {
-      :part(link, part) => {
-        @record(:sent(link, part))
-        @transmit(:to_carrier(link), :part(link, part))
-      }
-      :probe(link) => @transmit(:to_carrier(link), :probe(link))
-      :message(peer, message) => @transmit(:between(id, peer), :input(peer, :message(id, message)))
-      :note(note) => @record(:noted(id, note))
-    }
+  proved require @is_sound([]) and @may_happen(:input(id, input))
+  claim @is_sound([])
+
+  outputs = @hand_in(id, input)
+  for done, output in outputs {
+    invariant @is_sound(outputs[done..])
+
+    @carry_out(id, output, proof_only(outputs[done + 1..]))
   }
 
   wake = @gateways[Int(id)].next_wake(@now) else return
@@ -131,8 +177,34 @@ fn World.run_gateway(edit self, id: GatewayId, input: Input) {
   @schedule(wake, :alarm(id))
 }
 
+fn World.hand_in(edit self, id: GatewayId, input: Input) -> List<Output> {
+  proved require @is_sound([]) and @may_happen(:input(id, input))
+  claim @is_sound(result)
+  claim every output in result { @may_put_out(id, output) }
+
+  @gateways[Int(id)].handle(input, @now)
+}
+
+fn World.carry_out(edit self, id: GatewayId, output: Output, later: ProofOnly<List<Output>>) {
+  proved require @is_sound([output] + later) and @may_put_out(id, output)
+  claim @is_sound(later)
+
+  match output {
+    :part(link, part) => {
+      @record(:sent(link, part))
+      @transmit(:to_carrier(link), :part(link, part))
+    }
+    :probe(link) => @transmit(:to_carrier(link), :probe(link))
+    :message(peer, message) => @transmit(:between(id, peer), :input(peer, :message(id, message)))
+    :note(note) => @record(:noted(id, note))
+  }
+}
+
 // The carrier passes a part to the phone and acknowledges it, even if it has seen it before.
 fn World.deliver(edit self, link: LinkId, part: Part) {
+  proved require @is_sound([]) and @may_happen(:part(link, part))
+  claim @is_sound([])
+
   if @phones[Int(part.phone)].receive(part) is some(whole) {
     body = whole.map(each => each.content).join("")
     @record(:shown(Assembled { phone: part.phone, text: part.text, attempt: part.attempt, body }))
@@ -142,5 +214,8 @@ fn World.deliver(edit self, link: LinkId, part: Part) {
 }
 
 fn World.answer(edit self, link: LinkId, take input: Input) {
+  proved require input is :ack(_, _) | :probe_answer(_)
+  claim if old @is_agenda_sound() { @is_agenda_sound() }
+
   @transmit(:from_carrier(link), :input(@scenario.links[Int(link)].gateway, input))
 }

@@ -1,0 +1,160 @@
+// What holds of a World between steps, and why the rules follow from it. None of this runs.
+part of simulation
+
+// `pending` is what a gateway has put out that hasn't been carried out yet.
+spec fn World.is_sound(self, pending: [Output]) -> Bool {
+  @scenario.is_consistent()
+    and is_wired(@scenario, @gateways)
+    and are_true(@scenario, @gateways)
+    and logs_match(@scenario, @gateways, @events, pending, @now)
+    and trade_rightly(@scenario, @gateways)
+    and @is_agenda_sound()
+}
+
+// A gateway has no link but those that the scenario gives it.
+spec fn is_wired(scenario: Scenario, gateways: [Gateway]) -> Bool {
+  every position, gateway in gateways {
+    every id: LinkId {
+      if gateway.link(id) is some(link) {
+        scenario.links.get(Int(id)) is some(plan)
+          and Int(plan.gateway) == position
+          and plan.carrier == link.carrier
+          and plan.rate == link.pacer.rate
+      }
+    }
+  }
+}
+
+spec fn are_true(scenario: Scenario, gateways: [Gateway]) -> Bool {
+  every text in scenario.texts {
+    every gateway in gateways { gateway.is_true_to(text.request) }
+  }
+}
+
+spec fn link_of(scenario: Scenario, gateways: [Gateway], id: LinkId) -> Link? {
+  plan = try scenario.links.get(Int(id))
+  gateway = try gateways.get(Int(plan.gateway))
+  gateway.link(id)
+}
+
+spec fn log_of(scenario: Scenario, gateways: [Gateway], id: LinkId) -> [Sending] {
+  link = link_of(scenario, gateways, id) else return []
+  link.log
+}
+
+// What the run records of a link is that link's own log.
+spec fn logs_match(
+  scenario: Scenario,
+  gateways: [Gateway],
+  events: [Event],
+  pending: [Output],
+  now: Duration,
+) -> Bool {
+  every id: LinkId {
+    log_of(scenario, gateways, id) == sent_on(events, id) + sendings_in(pending, id, now)
+  }
+}
+
+spec fn trade_rightly(scenario: Scenario, gateways: [Gateway]) -> Bool {
+  every gateway in gateways {
+    every each in gateway.handovers.unanswered { has_link(scenario, each.peer, each.carrier) }
+  }
+}
+
+spec fn World.is_agenda_sound(self) -> Bool {
+  every next in @agenda.items() { @may_happen(next.step) }
+}
+
+spec fn World.may_happen(self, step: Step) -> Bool {
+  match step {
+    :input(_, :request(request)) =>
+      @scenario.texts.get(Int(request.text)) is some(text) and text.request == request
+    :input(to, :message(from, message)) => may_say(@scenario, from, to, message)
+    else => true
+  }
+}
+
+spec fn World.may_put_out(self, from: GatewayId, output: Output) -> Bool {
+  if output is :message(to, message) { may_say(@scenario, from, to, message) } else { true }
+}
+
+spec fn may_say(scenario: Scenario, from: GatewayId, to: GatewayId, message: Message) -> Bool {
+  match message {
+    :offer(carrier, _) => has_link(scenario, from, carrier)
+    :handover(handover) => goes_to_its_carrier(scenario, to, handover)
+      and every text in scenario.texts { all_true_to(handover.jobs, text.request) }
+    else => true
+  }
+}
+
+proof fn sent_parts_keep_rules(scenario: Scenario, gateways: [Gateway], events: [Event]) {
+  require scenario.is_consistent(), is_wired(scenario, gateways), are_true(scenario, gateways)
+  require every id: LinkId { log_of(scenario, gateways, id) == sent_on(events, id) }
+  claim attempts_keep_to_one_link(events)
+  claim links_keep_to_their_rates(scenario, events)
+  claim parts_are_fit_to_send(scenario, events)
+
+  prove every event in events {
+    if event.what is :sent(id, part) {
+      is_logged(scenario, gateways, id, event.at, part)
+        and is_fit_to_send(scenario, id, part, event.at)
+    }
+  } by {
+    if event.what is :sent(id, part) {
+      sent_part_is_logged(scenario, gateways, events, event, id, part)
+      logged_part_is_fit(scenario, gateways, id, event.at, part)
+    }
+  }
+}
+
+// The part is in its link's log, and so is a part of a job that's true to the scenario.
+spec fn is_logged(
+  scenario: Scenario,
+  gateways: [Gateway],
+  id: LinkId,
+  at: Duration,
+  part: Part,
+) -> Bool {
+  plan = scenario.links.get(Int(id)) else return false
+  link = link_of(scenario, gateways, id) else return false
+  job = link.started.get(part.attempt.serial) else return false
+  part.attempt.link == id
+    and part.is_from(job)
+    and job.carrier == plan.carrier
+    and (job.expires is none or (job.expires is some(end) and at < end))
+    and every text in scenario.texts { job.is_true_to(text.request) }
+}
+
+proof fn sent_part_is_logged(
+  scenario: Scenario,
+  gateways: [Gateway],
+  events: [Event],
+  event: Event,
+  id: LinkId,
+  part: Part,
+) {
+  require is_wired(scenario, gateways), are_true(scenario, gateways)
+  require log_of(scenario, gateways, id) == sent_on(events, id)
+  require events.has(event), event.what == :sent(id, part)
+  claim is_logged(scenario, gateways, id, event.at, part)
+
+  prove sent_on(events, id).has(Sending { at: event.at, part })
+}
+
+proof fn logged_part_is_fit(
+  scenario: Scenario,
+  gateways: [Gateway],
+  id: LinkId,
+  at: Duration,
+  part: Part,
+) {
+  require scenario.is_consistent(), is_logged(scenario, gateways, id, at, part)
+  claim is_fit_to_send(scenario, id, part, at)
+
+  if scenario.texts.get(Int(part.text)) is some(text) {
+    prove text.request.text == part.text
+    prove part.phone == text.request.phone
+    prove text.request.expires is none or (text.request.expires is some(end) and at < end)
+    prove scenario.links.get(Int(id)) is some(link) and link.carrier == text.request.carrier
+  }
+}

@@ -1,0 +1,62 @@
+// The rules in NOTES.md, as statements about a run's record. `run` claims each of them.
+part of simulation
+
+// Rule 2. An attempt also stays with one text.
+pub spec fn attempts_keep_to_one_link(events: [Event]) -> Bool {
+  every first in events {
+    every second in events {
+      if first.what is :sent(link, part) and second.what is :sent(other_link, other) {
+        if part.attempt == other.attempt { link == other_link and part.text == other.text }
+      }
+    }
+  }
+}
+
+// Rule 3. No minute, wherever it starts, holds more parts than the link's rate.
+pub spec fn links_keep_to_their_rates(scenario: Scenario, events: [Event]) -> Bool {
+  every id, link in scenario.links { is_within_rate(sent_on(events, LinkId(id)), link.rate) }
+}
+
+pub spec fn is_within_rate(sent: [Sending], rate: Int) -> Bool {
+  rate > 0 and every i in 0..sent.size - rate {
+    sent[i + rate].at.micros() - sent[i].at.micros() >= 60_000_000
+  }
+}
+
+pub spec fn sent_on(events: [Event], id: LinkId) -> [Sending] {
+  events.flat_map(event => {
+    if event.what is :sent(link, part) and link == id {
+      [Sending { at: event.at, part }]
+    } else {
+      []
+    }
+  })
+}
+
+// Rules 4 and 5. A part goes before its text expires, on a link to its phone's carrier.
+pub spec fn parts_are_fit_to_send(scenario: Scenario, events: [Event]) -> Bool {
+  every event in events {
+    if event.what is :sent(id, part) { is_fit_to_send(scenario, id, part, event.at) }
+  }
+}
+
+pub spec fn is_fit_to_send(scenario: Scenario, id: LinkId, part: Part, at: Duration) -> Bool {
+  link = scenario.links.get(Int(id)) else return false
+  if scenario.texts.get(Int(part.text)) is some(text) {
+    (text.request.expires is none or (text.request.expires is some(end) and at < end))
+      and part.phone == text.request.phone
+      and scenario.phones.get(Int(part.phone)) is some(phone)
+      and link.carrier == phone.carrier
+  } else {
+    true
+  }
+}
+
+// Rule 5, between gateways. Every message that's sent has to meet this.
+spec fn goes_to_its_carrier(scenario: Scenario, to: GatewayId, handover: Handover) -> Bool {
+  every job in handover.jobs { has_link(scenario, to, job.carrier) }
+}
+
+spec fn has_link(scenario: Scenario, gateway: GatewayId, carrier: Str) -> Bool {
+  any link in scenario.links { link.gateway == gateway and link.carrier == carrier }
+}
