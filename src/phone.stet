@@ -3,7 +3,7 @@
 import ./protocol { AttemptId, Part }
 
 // Parts are kept after their text is shown, so that a repeated one is still recognized.
-pub type Phone { parts: Map<(AttemptId, Int), Part> = Map() }
+pub type Phone { pub readonly parts: Map<(AttemptId, Int), Part> = Map() }
   claim every key, part in @parts { key == (part.attempt, part.index) }
 
 pub fn Phone.new() -> Phone { Phone {} }
@@ -23,6 +23,12 @@ pub fn Phone.receive(edit self, part: Part) -> List<Part>? {
 
   claim @parts.has((part.attempt, part.index))
   claim every key, earlier in old @parts { @parts.get(key) == earlier }
+
+  // It makes nothing up.
+  claim every key, kept in @parts { kept == part or (old @parts).get(key) == kept }
+  claim if result is some(whole) {
+    every index, each in whole { @parts.get((part.attempt, index)) == each }
+  }
 
   if @parts.has((part.attempt, part.index)) { return none }
   @parts[(part.attempt, part.index)] = part

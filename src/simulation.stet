@@ -4,8 +4,8 @@ import ./link { Link }
 import ./network { Journey, Network }
 import ./phone { Phone }
 import ./protocol {
-  AttemptId, GatewayId, Handover, Input, LinkId, Message, Note, all_true_to, Part, PhoneId, TextId,
-  Output, Sending, no_early_expiry, sendings_in,
+  AttemptId, GatewayId, Handover, Input, Job, LinkId, Message, Note, all_true_to, Part, PhoneId,
+  TextId, Output, Sending, no_early_expiry, sendings_in,
 }
 import ./scenario { Scenario, longest_time }
 
@@ -50,6 +50,7 @@ type World {
 
 pub fn run(scenario: Scenario) -> Run {
   proved require scenario.is_consistent()
+  claim phones_show_what_was_written(scenario, result.events)
   claim attempts_keep_to_one_link(result.events)
   claim links_keep_to_their_rates(scenario, result.events)
   claim parts_are_fit_to_send(scenario, result.events)
@@ -207,7 +208,11 @@ fn World.deliver(edit self, link: LinkId, part: Part) {
 
   if @phones[Int(part.phone)].receive(part) is some(whole) {
     body = whole.map(each => each.content).join("")
-    @record(:shown(Assembled { phone: part.phone, text: part.text, attempt: part.attempt, body }))
+    shown = Assembled { phone: part.phone, text: part.text, attempt: part.attempt, body }
+    proof sent_parts_are_genuine(@scenario, @gateways, @events)
+    prove every each in whole { was_sent(@events, each) }
+    proof one_attempt_spells_its_text(@scenario, @gateways, part, whole, shown)
+    @record(:shown(shown))
   }
 
   @answer(link, :ack(link, part.ack()))

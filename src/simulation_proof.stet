@@ -8,6 +8,8 @@ spec fn World.is_sound(self, pending: [Output]) -> Bool {
     and are_true(@scenario, @gateways)
     and logs_match(@scenario, @gateways, @events, pending, @now)
     and trade_rightly(@scenario, @gateways)
+    and phones_hold_sent_parts(@phones, @events)
+    and phones_show_what_was_written(@scenario, @events)
     and @is_agenda_sound()
 }
 
@@ -61,6 +63,16 @@ spec fn trade_rightly(scenario: Scenario, gateways: [Gateway]) -> Bool {
   }
 }
 
+spec fn was_sent(events: [Event], part: Part) -> Bool {
+  any event in events { event.what is :sent(_, sent) and sent == part }
+}
+
+spec fn phones_hold_sent_parts(phones: [Phone], events: [Event]) -> Bool {
+  every phone in phones {
+    every _, part in phone.parts { was_sent(events, part) }
+  }
+}
+
 spec fn World.is_agenda_sound(self) -> Bool {
   every next in @agenda.items() { @may_happen(next.step) }
 }
@@ -70,6 +82,7 @@ spec fn World.may_happen(self, step: Step) -> Bool {
     :input(_, :request(request)) =>
       @scenario.texts.get(Int(request.text)) is some(text) and text.request == request
     :input(to, :message(from, message)) => may_say(@scenario, from, to, message)
+    :part(_, part) => was_sent(@events, part)
     else => true
   }
 }
@@ -156,5 +169,49 @@ proof fn logged_part_is_fit(
     prove part.phone == text.request.phone
     prove text.request.expires is none or (text.request.expires is some(end) and at < end)
     prove scenario.links.get(Int(id)) is some(link) and link.carrier == text.request.carrier
+  }
+}
+
+spec fn job_of(scenario: Scenario, gateways: [Gateway], attempt: AttemptId) -> Job? {
+  link = try link_of(scenario, gateways, attempt.link)
+  link.started.get(attempt.serial)
+}
+
+spec fn is_genuine(scenario: Scenario, gateways: [Gateway], part: Part) -> Bool {
+  job = job_of(scenario, gateways, part.attempt) else return false
+  part.is_from(job) and every text in scenario.texts { job.is_true_to(text.request) }
+}
+
+proof fn sent_parts_are_genuine(scenario: Scenario, gateways: [Gateway], events: [Event]) {
+  require is_wired(scenario, gateways), are_true(scenario, gateways)
+  require every id: LinkId { log_of(scenario, gateways, id) == sent_on(events, id) }
+  claim every event in events {
+    if event.what is :sent(_, part) { is_genuine(scenario, gateways, part) }
+  } by {
+    if event.what is :sent(id, part) {
+      sent_part_is_logged(scenario, gateways, events, event, id, part)
+    }
+  }
+}
+
+proof fn one_attempt_spells_its_text(
+  scenario: Scenario,
+  gateways: [Gateway],
+  part: Part,
+  whole: [Part],
+  shown: Assembled,
+) {
+  require scenario.is_consistent(), is_genuine(scenario, gateways, part), whole.size == part.count
+  require every index, each in whole {
+    each.attempt == part.attempt and each.index == index and is_genuine(scenario, gateways, each)
+  }
+
+  require shown.text == part.text, shown.phone == part.phone
+  require shown.body == whole.map(each => each.content).join("")
+  claim is_as_written(scenario, shown)
+
+  if job_of(scenario, gateways, part.attempt) is some(job) {
+    prove whole.map(each => each.content) == job.parts
+    if scenario.texts.get(Int(part.text)) is some(text) { prove text.request.text == job.text }
   }
 }

@@ -1,6 +1,18 @@
 // The rules in NOTES.md, as statements about a run's record. `run` claims each of them.
 part of simulation
 
+// Rule 1.
+pub spec fn phones_show_what_was_written(scenario: Scenario, events: [Event]) -> Bool {
+  every event in events {
+    if event.what is :shown(shown) { is_as_written(scenario, shown) }
+  }
+}
+
+pub spec fn is_as_written(scenario: Scenario, shown: Assembled) -> Bool {
+  text = scenario.texts.get(Int(shown.text)) else return true
+  shown.body == text.request.body and shown.phone == text.request.phone
+}
+
 // Rule 2. An attempt also stays with one text.
 pub spec fn attempts_keep_to_one_link(events: [Event]) -> Bool {
   every first in events {
