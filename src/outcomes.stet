@@ -1,7 +1,7 @@
 // Works out from a run's record what became of each text.
 import ./protocol { AttemptId, TextId }
 import ./scenario { Scenario }
-import ./simulation { Place, Run }
+import ./simulation { Event, Place, Run, showings_are_whole_attempts }
 
 pub type Status = confirmed | expired | stuck
 
@@ -19,8 +19,33 @@ pub fn Outcome.may_have_arrived_twice(self) -> Bool { @whole_attempts.size > 1 }
 
 // Returns an outcome for each of the scenario's texts.
 pub fn tally(scenario: Scenario, run: Run) -> List<Outcome> {
+  proved require showings_are_whole_attempts(run.events)
+  claim result.size == scenario.texts.size
+
+  // Rule 7.
+  claim every id, outcome in result {
+    if was_shown_twice(run.events, TextId(id)) { outcome.may_have_arrived_twice() }
+  }
+
+  // A text is flagged for no other reason than that two attempts sent its last part.
+  claim every id, outcome in result {
+    lists_whole_attempts(outcome.whole_attempts, run.events, TextId(id))
+  }
+
+  claim every id, outcome in result {
+    outcome.times_shown == run.events.count(event => shows(event, TextId(id)))
+  }
+
   var outcomes = endings(scenario, run)
-  for event in run.events {
+  for done, event in run.events {
+    invariant every id, outcome in outcomes {
+      lists_whole_attempts(outcome.whole_attempts, run.events[..done], TextId(id))
+    }
+
+    invariant every id, outcome in outcomes {
+      outcome.times_shown == run.events[..done].count(each => shows(each, TextId(id)))
+    }
+
     match event.what {
       :sent(_, part) => {
         edit outcome = outcomes[Int(part.text)]
@@ -32,12 +57,58 @@ pub fn tally(scenario: Scenario, run: Run) -> List<Outcome> {
     }
   }
 
+  prove every id, outcome in outcomes {
+    if was_shown_twice(run.events, TextId(id)) { outcome.whole_attempts.size > 1 }
+  } by {
+    two_showings_are_two_attempts(outcome.whole_attempts, run.events, TextId(id))
+  }
+
   outcomes
+}
+
+spec fn shows(event: Event, text: TextId) -> Bool {
+  event.what is :shown(shown) and shown.text == text
+}
+
+spec fn was_shown_twice(events: [Event], text: TextId) -> Bool {
+  any j in 0..events.size {
+    any i in 0..j { shows(events[i], text) and shows(events[j], text) }
+  }
+}
+
+// The list has each attempt that sent the text's last part, once, and no other.
+spec fn lists_whole_attempts(attempts: [AttemptId], events: [Event], text: TextId) -> Bool {
+  every attempt: AttemptId {
+    attempts.count_of(attempt) == Int(events.any(event => {
+      event.what is :sent(_, part)
+        and part.attempt == attempt
+        and part.text == text
+        and part.index == part.count - 1
+    }))
+  }
+}
+
+proof fn two_showings_are_two_attempts(attempts: [AttemptId], events: [Event], text: TextId) {
+  require showings_are_whole_attempts(events), lists_whole_attempts(attempts, events, text)
+  claim if was_shown_twice(events, text) { attempts.size > 1 }
+
+  prove every event in events {
+    if event.what is :shown(shown) and shown.text == text { attempts.count_of(shown.attempt) == 1 }
+  }
+
+  prove every event in events {
+    if event.what is :shown(shown) and shown.text == text { attempts.has(shown.attempt) }
+  }
 }
 
 // Finds how and where each text ended. No status is assumed, so a text that a bug has lost or
 // doubled stops the program, and isn't passed off as expired.
 fn endings(scenario: Scenario, run: Run) -> List<Outcome> {
+  claim result.size == scenario.texts.size
+  claim every outcome in result {
+    outcome.whole_attempts.is_empty() and outcome.times_shown == 0
+  }
+
   var found: List<Outcome?> = List.filled_by(scenario.texts.size, _ => none)
   for event in run.events {
     match event.what {

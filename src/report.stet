@@ -4,11 +4,13 @@ import printf
 import unicode
 import ./outcomes { Outcome, Status, tally }
 import ./scenario { Scenario, TextPlan }
-import ./simulation { Place, Run }
+import ./simulation { Place, Run, showings_are_whole_attempts }
 
 type Row = List<Text>
 
 pub fn report(scenario: Scenario, run: Run) -> Text {
+  proved require showings_are_whole_attempts(run.events)
+
   results = tally(scenario, run)
   var expired = List<Row>(), repeated = List<Row>(), stuck = List<Row>()
   for id, text in scenario.texts {

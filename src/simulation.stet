@@ -54,6 +54,7 @@ pub fn run(scenario: Scenario) -> Run {
   claim attempts_keep_to_one_link(result.events)
   claim links_keep_to_their_rates(scenario, result.events)
   claim parts_are_fit_to_send(scenario, result.events)
+  claim showings_are_whole_attempts(result.events)
 
   var world = World {
     scenario,
@@ -206,12 +207,26 @@ fn World.deliver(edit self, link: LinkId, part: Part) {
   proved require @is_sound([]) and @may_happen(:part(link, part))
   claim @is_sound([])
 
-  if @phones[Int(part.phone)].receive(part) is some(whole) {
+  spec phones_before = @phones
+  received = @phones[Int(part.phone)].receive(part)
+  prove every other: Part {
+    if has_whole(phones_before, other) { has_whole(@phones, other) }
+  }
+
+  prove phones_keep_what_they_showed(@phones, @events)
+  if received is some(whole) {
     body = whole.map(each => each.content).join("")
     shown = Assembled { phone: part.phone, text: part.text, attempt: part.attempt, body }
     proof sent_parts_are_genuine(@scenario, @gateways, @events)
     prove every each in whole { was_sent(@events, each) }
     proof one_attempt_spells_its_text(@scenario, @gateways, part, whole, shown)
+    prove not has_whole(phones_before, part)
+    prove every event in @events {
+      if event.what is :shown(earlier) { earlier.attempt != part.attempt }
+    }
+
+    spec last = whole[part.count - 1]
+    prove was_sent(@events, last) and completes(last, shown) and has_whole(@phones, last)
     @record(:shown(shown))
   }
 

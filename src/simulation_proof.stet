@@ -10,6 +10,8 @@ spec fn World.is_sound(self, pending: [Output]) -> Bool {
     and trade_rightly(@scenario, @gateways)
     and phones_hold_sent_parts(@phones, @events)
     and phones_show_what_was_written(@scenario, @events)
+    and phones_keep_what_they_showed(@phones, @events)
+    and attempts_are_shown_once(@events)
     and @is_agenda_sound()
 }
 
@@ -71,6 +73,22 @@ spec fn phones_hold_sent_parts(phones: [Phone], events: [Event]) -> Bool {
   every phone in phones {
     every _, part in phone.parts { was_sent(events, part) }
   }
+}
+
+spec fn phones_keep_what_they_showed(phones: [Phone], events: [Event]) -> Bool {
+  every event in events {
+    if event.what is :shown(shown) {
+      any other in events {
+        other.what is :sent(_, part) and completes(part, shown) and has_whole(phones, part)
+      }
+    }
+  }
+}
+
+// The part's phone has every part of its attempt.
+spec fn has_whole(phones: [Phone], part: Part) -> Bool {
+  phone = phones.get(Int(part.phone)) else return false
+  every index in 0..part.count { phone.parts.has((part.attempt, index)) }
 }
 
 spec fn World.is_agenda_sound(self) -> Bool {

@@ -72,3 +72,28 @@ spec fn goes_to_its_carrier(scenario: Scenario, to: GatewayId, handover: Handove
 spec fn has_link(scenario: Scenario, gateway: GatewayId, carrier: Str) -> Bool {
   any link in scenario.links { link.gateway == gateway and link.carrier == carrier }
 }
+
+// Rule 7 rests on this. Each showing is of another attempt, whose last part went out.
+pub spec fn showings_are_whole_attempts(events: [Event]) -> Bool {
+  were_sent = every event in events {
+    if event.what is :shown(shown) {
+      any other in events { other.what is :sent(_, part) and completes(part, shown) }
+    }
+  }
+
+  were_sent and attempts_are_shown_once(events)
+}
+
+pub spec fn completes(part: Part, shown: Assembled) -> Bool {
+  part.attempt == shown.attempt and part.text == shown.text and part.index == part.count - 1
+}
+
+pub spec fn attempts_are_shown_once(events: [Event]) -> Bool {
+  every j in 0..events.size {
+    every i in 0..j {
+      if events[i].what is :shown(first) and events[j].what is :shown(second) {
+        first.attempt != second.attempt
+      }
+    }
+  }
+}
