@@ -63,7 +63,8 @@ pub spec fn Handovers.follows(self, was: Handovers, input: Input) -> Bool {
         and @unanswered == was.unanswered + [new]
         and new.peer == peer
         and new.carrier == carrier
-        and new.handover.serial == was.next_serial)
+        and new.handover.serial == was.next_serial
+        and @next_serial == was.next_serial + 1)
     :message(_, :taken(serial)) => @next_serial == was.next_serial
       and @unanswered == was.unanswered.filter(each => each.handover.serial != serial)
     else => is_same

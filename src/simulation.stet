@@ -9,7 +9,7 @@ import ./protocol {
 }
 import ./scenario { Scenario, longest_time }
 
-part simulation_rules, simulation_proof
+part simulation_rules, simulation_proof, handover_proof
 
 // A run ends when nothing is left to do. If something is stuck for good, it ends at this time,
 // which is long after the last that a scenario can name, and near the most that a Duration holds.
@@ -184,7 +184,10 @@ fn World.hand_in(edit self, id: GatewayId, input: Input) -> List<Output> {
   claim @is_sound(result)
   claim every output in result { @may_put_out(id, output) }
 
-  @gateways[Int(id)].handle(input, @now)
+  spec before = @gateways
+  outputs = @gateways[Int(id)].handle(input, @now)
+  proof handovers_stay_right(before, @gateways, id, input)
+  outputs
 }
 
 fn World.carry_out(edit self, id: GatewayId, output: Output, later: ProofOnly<List<Output>>) {

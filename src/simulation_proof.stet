@@ -8,6 +8,7 @@ spec fn World.is_sound(self, pending: [Output]) -> Bool {
     and are_true(@scenario, @gateways)
     and logs_match(@scenario, @gateways, @events, pending, @now)
     and trade_rightly(@scenario, @gateways)
+    and takers_are_right(@gateways)
     and phones_hold_sent_parts(@phones, @events)
     and phones_show_what_was_written(@scenario, @events)
     and phones_keep_what_they_showed(@phones, @events)
@@ -99,14 +100,19 @@ spec fn World.may_happen(self, step: Step) -> Bool {
   match step {
     :input(_, :request(request)) =>
       @scenario.texts.get(Int(request.text)) is some(text) and text.request == request
-    :input(to, :message(from, message)) => may_say(@scenario, from, to, message)
+    :input(to, :message(from, message)) =>
+      may_say(@scenario, from, to, message) and is_backed(@gateways, from, to, message)
     :part(_, part) => was_sent(@events, part)
     else => true
   }
 }
 
 spec fn World.may_put_out(self, from: GatewayId, output: Output) -> Bool {
-  if output is :message(to, message) { may_say(@scenario, from, to, message) } else { true }
+  if output is :message(to, message) {
+    may_say(@scenario, from, to, message) and is_backed(@gateways, from, to, message)
+  } else {
+    true
+  }
 }
 
 spec fn may_say(scenario: Scenario, from: GatewayId, to: GatewayId, message: Message) -> Bool {
