@@ -36,7 +36,11 @@ pub fn Backlog.new(carrier: Str) -> Backlog {
 
 pub fn Backlog.is_empty(self) -> Bool { @jobs.is_empty() }
 
-pub fn Backlog.texts(self) -> List<TextId> { @jobs.iter().map((_, job) => job.text) }
+pub fn Backlog.texts(self) -> List<TextId> {
+  claim every text: TextId { result.count_of(text) == @copies(text) }
+
+  @jobs.iter().map((_, job) => job.text)
+}
 
 pub fn Backlog.add(edit self, take job: Job) {
   proved require job.carrier == @carrier

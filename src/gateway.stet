@@ -95,6 +95,8 @@ pub fn Gateway.next_wake(self, now: Duration) -> Duration? {
 
 // Returns the texts that are waiting here or under way, but not those that it has handed over.
 pub fn Gateway.texts(self) -> List<TextId> {
+  claim every text: TextId { result.count_of(text) == @copies_here(text) }
+
   var texts = List<TextId>()
   for _, route in @routes { texts.append(route.texts()) }
   texts

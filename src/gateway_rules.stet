@@ -3,7 +3,11 @@ part of gateway
 
 // A gateway answers for the texts that it has, and for those in its unanswered handovers.
 pub spec fn Gateway.copies(self, text: TextId) -> Int {
-  @routes.values().sum(route => route.copies(text)) + @handovers.copies(text)
+  @copies_here(text) + @handovers.copies(text)
+}
+
+pub spec fn Gateway.copies_here(self, text: TextId) -> Int {
+  @routes.values().sum(route => route.copies(text))
 }
 
 // How many copies of the text an input brings. An answer to a handover takes some away.
@@ -45,7 +49,7 @@ pub spec fn Gateway.tells_truth(self, out: [Output]) -> Bool {
 }
 
 pub spec fn Gateway.is_fresh(self) -> Bool {
-  has_no_texts = every text: TextId { @copies(text) == 0 }
+  has_no_texts = every text: TextId { @copies_here(text) == 0 }
   is_true = every request: Request { @is_true_to(request) }
   has_sent_nothing = every id: LinkId {
     if @link(id) is some(link) { link.log.is_empty() }

@@ -69,3 +69,159 @@ proof fn handovers_stay_right(before: [Gateway], after: [Gateway], id: GatewayId
     }
   }
 }
+
+// Counts the text in a giver's handovers that haven't been taken.
+spec fn in_transit(
+  gateways: [Gateway],
+  giver: GatewayId,
+  handovers: [Unanswered],
+  text: TextId,
+) -> Int {
+  handovers.sum(each => {
+    if was_taken(gateways, giver, each.peer, each.handover.serial) {
+      0
+    } else {
+      copies_in(each.handover.jobs, text)
+    }
+  })
+}
+
+// Counts the text in one gateway, or on its way from it.
+spec fn share(gateways: [Gateway], id: GatewayId, text: TextId) -> Int {
+  gateway = gateways.get(Int(id)) else return 0
+  gateway.copies_here(text) + in_transit(gateways, id, gateway.handovers.unanswered, text)
+}
+
+spec fn held_by_first(count: Int, gateways: [Gateway], text: TextId) -> Int {
+  if count <= 0 or count > gateways.size { return 0 }
+  held_by_first(count - 1, gateways, text) + share(gateways, GatewayId(count - 1), text)
+}
+
+spec fn held(gateways: [Gateway], text: TextId) -> Int {
+  held_by_first(gateways.size, gateways, text)
+}
+
+// Counts the text in a handover from this giver, if the input is its first arrival.
+spec fn newly_taken(
+  gateways: [Gateway],
+  giver: GatewayId,
+  taker: GatewayId,
+  input: Input,
+  text: TextId,
+) -> Int {
+  :message(from, :handover(handover)) = input else return 0
+  if from != giver or was_taken(gateways, giver, taker, handover.serial) { return 0 }
+  copies_in(handover.jobs, text)
+}
+
+// A taken handover stops counting as on its way, once. Nothing else does.
+proof fn taking_ends_transit(
+  before: [Gateway],
+  after: [Gateway],
+  id: GatewayId,
+  input: Input,
+  giver: GatewayId,
+  text: TextId,
+) {
+  require has_handled(before, after, id, input), 0 <= Int(giver) < before.size
+  claim in_transit(after, giver, before[Int(giver)].handovers.unanswered, text)
+    == in_transit(before, giver, before[Int(giver)].handovers.unanswered, text)
+      - newly_taken(before, giver, id, input, text)
+
+  handovers = before[Int(giver)].handovers.unanswered
+  if input is :message(from, :handover(handover))
+      and from == giver
+      and not was_taken(before, giver, id, handover.serial) {
+    if handovers.find_where(each => each.peer == id and each.handover == handover) is some(at) {
+      prove every i, each in handovers { i == at or each.handover.serial != handover.serial }
+      sum_differs_at(
+        handovers,
+        at,
+        each => if was_taken(after, giver, each.peer, each.handover.serial) {
+          0
+        } else {
+          copies_in(each.handover.jobs, text)
+        },
+        each => if was_taken(before, giver, each.peer, each.handover.serial) {
+          0
+        } else {
+          copies_in(each.handover.jobs, text)
+        },
+      )
+    }
+  } else {
+    prove every each in handovers {
+      was_taken(after, giver, each.peer, each.handover.serial)
+        == was_taken(before, giver, each.peer, each.handover.serial)
+    }
+  }
+}
+
+// A new handover counts as on its way, and one that's answered had stopped counting already.
+proof fn giving_starts_transit(
+  before: [Gateway],
+  after: [Gateway],
+  id: GatewayId,
+  input: Input,
+  text: TextId,
+) {
+  require has_handled(before, after, id, input)
+  claim in_transit(after, id, after[Int(id)].handovers.unanswered, text)
+      - in_transit(after, id, before[Int(id)].handovers.unanswered, text)
+    == after[Int(id)].handovers.copies(text)
+      - before[Int(id)].handovers.copies(text)
+      + if input is :message(_, :taken(serial)) {
+        before[Int(id)].handovers.copies_under(serial, text)
+      } else {
+        0
+      }
+
+  if input is :message(_, :taken(serial)) {
+    prove every each in before[Int(id)].handovers.unanswered {
+      each.handover.serial != serial or was_taken(after, id, each.peer, serial)
+    }
+  } else if input is :message(_, :offer(_, _)) {
+    prove every taker: GatewayId {
+      not was_taken(after, id, taker, before[Int(id)].handovers.next_serial)
+    }
+  }
+}
+
+spec fn requested_by(input: Input, text: TextId) -> Int {
+  Int(input is :request(request) and request.text == text)
+}
+
+proof fn handling_loses_none(
+  before: [Gateway],
+  after: [Gateway],
+  id: GatewayId,
+  input: Input,
+  text: TextId,
+  outputs: [Output],
+) {
+  require has_handled(before, after, id, input)
+  require after[Int(id)].copies(text) + endings_in(outputs, text)
+    == before[Int(id)].copies(text) + before[Int(id)].copies_brought(input, text)
+  claim held(after, text) + endings_in(outputs, text)
+    == held(before, text) + requested_by(input, text)
+
+  giver = if input is :message(from, _) { from } else { id }
+  moved = newly_taken(before, giver, id, input, text)
+  gained = requested_by(input, text) + moved - endings_in(outputs, text)
+  giving_starts_transit(before, after, id, input, text)
+  prove every other in 0..before.size {
+    share(after, GatewayId(other), text)
+      == share(before, GatewayId(other), text)
+        + (if other == Int(id) { gained } else { 0 })
+        - (if other == Int(giver) { moved } else { 0 })
+  } by {
+    taking_ends_transit(before, after, id, input, GatewayId(other), text)
+  }
+
+  prove every count in 0..=before.size {
+    held_by_first(count, after, text)
+      == held_by_first(count, before, text)
+        + (if Int(id) < count { gained } else { 0 })
+        - (if 0 <= Int(giver) < count { moved } else { 0 })
+  }
+}

@@ -104,6 +104,12 @@ pub fn Link.is_free(self, now: Duration) -> Bool { @is_answering() and @pacer.al
 
 pub fn Link.has_part_due(self) -> Bool { not @due.is_empty() }
 
+pub fn Link.texts(self) -> List<TextId> {
+  claim every text: TextId { result.count_of(text) == @copies(text) }
+
+  @open.map((_, attempt) => attempt.job.text)
+}
+
 pub fn Link.parts_under_way(self) -> Int {
   @open
     .map((_, attempt) => {

@@ -72,10 +72,10 @@ pub fn Route.is_idle(self) -> Bool {
 }
 
 pub fn Route.texts(self) -> List<TextId> {
+  claim every text: TextId { result.count_of(text) == @copies(text) }
+
   var texts = @codes.texts() + @receipts.texts()
-  for _, link in @links {
-    texts.append(link.open.map((_, attempt) => attempt.job.text))
-  }
+  for _, link in @links { texts.append(link.texts()) }
 
   texts
 }

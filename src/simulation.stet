@@ -1,11 +1,12 @@
 // Runs the gateways, carriers and phones on one simulated clock, and records what happens.
 import ./gateway { Gateway }
+import ./handovers { Unanswered }
 import ./link { Link }
 import ./network { Journey, Network }
 import ./phone { Phone }
 import ./protocol {
-  AttemptId, GatewayId, Handover, Input, Job, LinkId, Message, Note, all_true_to, Part, PhoneId,
-  TextId, Output, Sending, no_early_expiry, sendings_in,
+  AttemptId, GatewayId, Handover, Input, Job, LinkId, Message, Note, all_true_to, copies_in,
+  endings_in, Part, PhoneId, TextId, Output, Sending, no_early_expiry, sendings_in,
 }
 import ./scenario { Scenario, longest_time }
 
@@ -55,6 +56,7 @@ pub fn run(scenario: Scenario) -> Run {
   claim links_keep_to_their_rates(scenario, result.events)
   claim parts_are_fit_to_send(scenario, result.events)
   claim showings_are_whole_attempts(result.events)
+  claim no_text_vanishes(scenario, result)
 
   var world = World {
     scenario,
@@ -64,6 +66,7 @@ pub fn run(scenario: Scenario) -> Run {
     network: Network.new(scenario.network, scenario.outages),
   }
 
+  proof fresh_gateways_hold_nothing(world.gateways)
   world.schedule_texts()
   world.run_to_end()
 
@@ -91,26 +94,55 @@ fn gateways_for(scenario: Scenario) -> List<Gateway> {
 }
 
 fn leftovers_in(gateways: [Gateway]) -> List<Leftover> {
+  claim every text: TextId { times_left(result, text) == held(gateways, text) }
+
   var leftovers = List<Leftover>()
   for position, gateway in gateways {
-    id = GatewayId(position)
-    for text in gateway.texts() { leftovers.push(Leftover { text, place: :at(id) }) }
-    for each in gateway.handovers.unanswered {
-      if gateways[Int(each.peer)].handovers.has_taken(id, each.handover.serial) { continue }
-      for job in each.handover.jobs {
-        leftovers.push(Leftover { text: job.text, place: :between(id, each.peer) })
-      }
+    invariant every text: TextId {
+      times_left(leftovers, text) == held_by_first(position, gateways, text)
     }
+
+    id = GatewayId(position)
+    leftovers.append(left_at(:at(id), gateway.texts()))
+    leftovers.append(untaken_from(id, gateway.handovers.unanswered, gateways))
   }
 
   leftovers
 }
 
+fn untaken_from(giver: GatewayId, handovers: [Unanswered], gateways: [Gateway]) -> List<Leftover> {
+  claim every text: TextId {
+    times_left(result, text) == in_transit(gateways, giver, handovers, text)
+  }
+
+  var leftovers = List<Leftover>()
+  for done, each in handovers {
+    invariant every text: TextId {
+      times_left(leftovers, text) == in_transit(gateways, giver, handovers[..done], text)
+    }
+
+    if gateways[Int(each.peer)].handovers.has_taken(giver, each.handover.serial) { continue }
+    leftovers.append(left_at(:between(giver, each.peer), each.handover.jobs.map(job => job.text)))
+  }
+
+  leftovers
+}
+
+fn left_at(place: Place, texts: [TextId]) -> List<Leftover> {
+  claim every text: TextId { times_left(result, text) == texts.count_of(text) }
+
+  texts.map(text => Leftover { text, place })
+}
+
 fn World.schedule_texts(edit self) {
   proved require @is_sound([])
   claim @is_sound([])
+  claim every text: TextId {
+    @copies(text) == old @copies(text) + Int(0 <= Int(text) < @scenario.texts.size)
+  }
 
-  for text in @scenario.texts {
+  for done, text in @scenario.texts {
+    invariant every id: TextId { @copies(id) == old @copies(id) + Int(0 <= Int(id) < done) }
     invariant @is_sound([])
 
     @schedule(text.at, :input(text.gateway, :request(text.request)))
@@ -120,8 +152,11 @@ fn World.schedule_texts(edit self) {
 fn World.run_to_end(edit self) {
   proved require @is_sound([])
   claim @is_sound([])
+  claim @agenda.items().is_empty()
+  claim every text: TextId { @copies(text) == old @copies(text) }
 
-  while @agenda.pop(is_sooner) is some(next) and next.at <= end_of_time {
+  while @agenda.pop(is_sooner) is some(next) {
+    invariant every text: TextId { @copies(text) == old @copies(text) }
     invariant @is_sound([])
 
     @now = next.at
@@ -132,7 +167,11 @@ fn World.run_to_end(edit self) {
 fn World.schedule(edit self, at: Duration, take step: Step) {
   proved require @may_happen(step)
   claim if old @is_agenda_sound() { @is_agenda_sound() }
+  claim every text: TextId {
+    @copies(text) == old @copies(text) + if at <= end_of_time { (old step).copies(text) } else { 0 }
+  }
 
+  if at > end_of_time { return }
   @agenda.push(Scheduled { at, order: @scheduled_count, step }, is_sooner)
   @scheduled_count += 1
 }
@@ -140,6 +179,8 @@ fn World.schedule(edit self, at: Duration, take step: Step) {
 fn World.transmit(edit self, journey: Journey, step: Step) {
   proved require @may_happen(step)
   claim if old @is_agenda_sound() { @is_agenda_sound() }
+  proved require step is not :input(_, :request(_))
+  claim every text: TextId { @copies(text) == old @copies(text) }
 
   arrivals = @network.arrivals(journey, @now)
   for at in arrivals { @schedule(at, step) }
@@ -150,6 +191,7 @@ fn World.record(edit self, take what: Happening) { @events.push(Event { at: @now
 fn World.take_step(edit self, step: Step) {
   proved require @is_sound([]) and @may_happen(step)
   claim @is_sound([])
+  claim every text: TextId { @copies(text) == old @copies(text) + step.copies(text) }
 
   match step {
     :input(gateway, input) => @run_gateway(gateway, input)
@@ -165,10 +207,17 @@ fn World.take_step(edit self, step: Step) {
 fn World.run_gateway(edit self, id: GatewayId, input: Input) {
   proved require @is_sound([]) and @may_happen(:input(id, input))
   claim @is_sound([])
+  claim every text: TextId {
+    @copies(text) == old @copies(text) + requested_by(input, text)
+  }
 
   outputs = @hand_in(id, input)
   for done, output in outputs {
     invariant @is_sound(outputs[done..])
+    invariant every text: TextId {
+      @copies(text) + endings_in(outputs[done..], text)
+        == old @copies(text) + requested_by(input, text)
+    }
 
     @carry_out(id, output, proof_only(outputs[done + 1..]))
   }
@@ -183,16 +232,29 @@ fn World.hand_in(edit self, id: GatewayId, input: Input) -> List<Output> {
   proved require @is_sound([]) and @may_happen(:input(id, input))
   claim @is_sound(result)
   claim every output in result { @may_put_out(id, output) }
+  claim every text: TextId {
+    @copies(text) == old @copies(text) + requested_by(input, text) - endings_in(result, text)
+  }
 
   spec before = @gateways
   outputs = @gateways[Int(id)].handle(input, @now)
   proof handovers_stay_right(before, @gateways, id, input)
+  prove every text: TextId {
+    held(@gateways, text) + endings_in(outputs, text)
+      == held(before, text) + requested_by(input, text)
+  } by {
+    handling_loses_none(before, @gateways, id, input, text, outputs)
+  }
+
   outputs
 }
 
 fn World.carry_out(edit self, id: GatewayId, output: Output, later: ProofOnly<List<Output>>) {
   proved require @is_sound([output] + later) and @may_put_out(id, output)
   claim @is_sound(later)
+  claim every text: TextId {
+    @copies(text) == old @copies(text) + endings_in([output], text)
+  }
 
   match output {
     :part(link, part) => {
@@ -209,6 +271,7 @@ fn World.carry_out(edit self, id: GatewayId, output: Output, later: ProofOnly<Li
 fn World.deliver(edit self, link: LinkId, part: Part) {
   proved require @is_sound([]) and @may_happen(:part(link, part))
   claim @is_sound([])
+  claim every text: TextId { @copies(text) == old @copies(text) }
 
   spec phones_before = @phones
   received = @phones[Int(part.phone)].receive(part)
@@ -239,6 +302,7 @@ fn World.deliver(edit self, link: LinkId, part: Part) {
 fn World.answer(edit self, link: LinkId, take input: Input) {
   proved require input is :ack(_, _) | :probe_answer(_)
   claim if old @is_agenda_sound() { @is_agenda_sound() }
+  claim every text: TextId { @copies(text) == old @copies(text) }
 
   @transmit(:from_carrier(link), :input(@scenario.links[Int(link)].gateway, input))
 }

@@ -239,3 +239,21 @@ proof fn one_attempt_spells_its_text(
     if scenario.texts.get(Int(part.text)) is some(text) { prove text.request.text == job.text }
   }
 }
+
+// Counts the text wherever it may be: yet to be handed in, with the gateways, or ended.
+spec fn World.copies(self, text: TextId) -> Int {
+  @agenda.items().sum(next => next.step.copies(text))
+    + held(@gateways, text)
+    + times_ended(@events, text)
+}
+
+spec fn Step.copies(self, text: TextId) -> Int {
+  if self is :input(_, input) { requested_by(input, text) } else { 0 }
+}
+
+proof fn fresh_gateways_hold_nothing(gateways: [Gateway]) {
+  require every gateway in gateways { gateway.is_fresh() }
+  claim every text: TextId {
+    every count in 0..=gateways.size { held_by_first(count, gateways, text) == 0 }
+  }
+}

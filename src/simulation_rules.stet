@@ -73,6 +73,22 @@ spec fn has_link(scenario: Scenario, gateway: GatewayId, carrier: Str) -> Bool {
   any link in scenario.links { link.gateway == gateway and link.carrier == carrier }
 }
 
+// Rule 6. Each text is confirmed, expires or is left over, and just one of those, once.
+pub spec fn no_text_vanishes(scenario: Scenario, run: Run) -> Bool {
+  every text: TextId {
+    times_ended(run.events, text) + times_left(run.leftovers, text)
+      == Int(0 <= Int(text) < scenario.texts.size)
+  }
+}
+
+pub spec fn times_ended(events: [Event], text: TextId) -> Int {
+  events.count(event => event.what is :noted(_, note) and note.ends(text))
+}
+
+pub spec fn times_left(leftovers: [Leftover], text: TextId) -> Int {
+  leftovers.count(leftover => leftover.text == text)
+}
+
 // Rule 7 rests on this. Each showing is of another attempt, whose last part went out.
 pub spec fn showings_are_whole_attempts(events: [Event]) -> Bool {
   were_sent = every event in events {
