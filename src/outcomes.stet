@@ -3,6 +3,8 @@ import ./protocol { AttemptId, TextId }
 import ./scenario { Scenario }
 import ./simulation { Event, Place, Run, showings_are_whole_attempts }
 
+part outcome_rules
+
 pub type Status = confirmed | expired | stuck
 
 pub data Outcome {
@@ -22,6 +24,9 @@ pub fn tally(scenario: Scenario, run: Run) -> List<Outcome> {
   proved require showings_are_whole_attempts(run.events)
   claim result.size == scenario.texts.size
 
+  // Rule 6.
+  claim every id, outcome in result { has_status(scenario, run, TextId(id), outcome.status) }
+
   // Rule 7.
   claim every id, outcome in result {
     if was_shown_twice(run.events, TextId(id)) { outcome.may_have_arrived_twice() }
@@ -38,6 +43,10 @@ pub fn tally(scenario: Scenario, run: Run) -> List<Outcome> {
 
   var outcomes = endings(scenario, run)
   for done, event in run.events {
+    invariant every id, outcome in outcomes {
+      has_status(scenario, run, TextId(id), outcome.status)
+    }
+
     invariant every id, outcome in outcomes {
       lists_whole_attempts(outcome.whole_attempts, run.events[..done], TextId(id))
     }
@@ -66,51 +75,21 @@ pub fn tally(scenario: Scenario, run: Run) -> List<Outcome> {
   outcomes
 }
 
-spec fn shows(event: Event, text: TextId) -> Bool {
-  event.what is :shown(shown) and shown.text == text
-}
-
-spec fn was_shown_twice(events: [Event], text: TextId) -> Bool {
-  any j in 0..events.size {
-    any i in 0..j { shows(events[i], text) and shows(events[j], text) }
-  }
-}
-
-// The list has each attempt that sent the text's last part, once, and no other.
-spec fn lists_whole_attempts(attempts: [AttemptId], events: [Event], text: TextId) -> Bool {
-  every attempt: AttemptId {
-    attempts.count_of(attempt) == Int(events.any(event => {
-      event.what is :sent(_, part)
-        and part.attempt == attempt
-        and part.text == text
-        and part.index == part.count - 1
-    }))
-  }
-}
-
-proof fn two_showings_are_two_attempts(attempts: [AttemptId], events: [Event], text: TextId) {
-  require showings_are_whole_attempts(events), lists_whole_attempts(attempts, events, text)
-  claim if was_shown_twice(events, text) { attempts.size > 1 }
-
-  prove every event in events {
-    if event.what is :shown(shown) and shown.text == text { attempts.count_of(shown.attempt) == 1 }
-  }
-
-  prove every event in events {
-    if event.what is :shown(shown) and shown.text == text { attempts.has(shown.attempt) }
-  }
-}
-
 // Finds how and where each text ended. No status is assumed, so a text that a bug has lost or
 // doubled stops the program, and isn't passed off as expired.
 fn endings(scenario: Scenario, run: Run) -> List<Outcome> {
   claim result.size == scenario.texts.size
+  claim every id, outcome in result { has_status(scenario, run, TextId(id), outcome.status) }
   claim every outcome in result {
     outcome.whole_attempts.is_empty() and outcome.times_shown == 0
   }
 
   var found: List<Outcome?> = List.filled_by(scenario.texts.size, _ => none)
   for event in run.events {
+    invariant every id, each in found {
+      if each is some(outcome) { has_status(scenario, run, TextId(id), outcome.status) }
+    }
+
     match event.what {
       :noted(gateway, :confirmed(text)) => settle(edit found, text, :confirmed, :at(gateway))
       :noted(gateway, :expired(text)) => settle(edit found, text, :expired, :at(gateway))
@@ -120,6 +99,10 @@ fn endings(scenario: Scenario, run: Run) -> List<Outcome> {
 
   // A run with leftovers has lasted past every expiry time.
   for leftover in run.leftovers {
+    invariant every id, each in found {
+      if each is some(outcome) { has_status(scenario, run, TextId(id), outcome.status) }
+    }
+
     does_expire = scenario.texts[Int(leftover.text)].request.expires is not none
     settle(edit found, leftover.text, if does_expire { :expired } else { :stuck }, leftover.place)
   }

@@ -12,6 +12,7 @@ spec fn World.is_sound(self, pending: [Output]) -> Bool {
     and phones_hold_sent_parts(@phones, @events)
     and phones_show_what_was_written(@scenario, @events)
     and phones_keep_what_they_showed(@phones, @events)
+    and none_expires_early(@scenario, @events)
     and attempts_are_shown_once(@events)
     and @is_agenda_sound()
 }
@@ -108,10 +109,11 @@ spec fn World.may_happen(self, step: Step) -> Bool {
 }
 
 spec fn World.may_put_out(self, from: GatewayId, output: Output) -> Bool {
-  if output is :message(to, message) {
-    may_say(@scenario, from, to, message) and is_backed(@gateways, from, to, message)
-  } else {
-    true
+  match output {
+    :message(to, message) =>
+      may_say(@scenario, from, to, message) and is_backed(@gateways, from, to, message)
+    :note(:expired(text)) => has_expired(@scenario, text, @now)
+    else => true
   }
 }
 

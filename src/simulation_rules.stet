@@ -81,6 +81,18 @@ pub spec fn no_text_vanishes(scenario: Scenario, run: Run) -> Bool {
   }
 }
 
+// And none is dropped as expired before its time, or if it has none.
+pub spec fn none_expires_early(scenario: Scenario, events: [Event]) -> Bool {
+  every event in events {
+    if event.what is :noted(_, :expired(id)) { has_expired(scenario, id, event.at) }
+  }
+}
+
+pub spec fn has_expired(scenario: Scenario, id: TextId, at: Duration) -> Bool {
+  text = scenario.texts.get(Int(id)) else return true
+  text.request.expires is some(end) and end <= at
+}
+
 pub spec fn times_ended(events: [Event], text: TextId) -> Int {
   events.count(event => event.what is :noted(_, note) and note.ends(text))
 }
