@@ -100,15 +100,6 @@ pub fn Backlog.remove_expired(edit self, now: Duration) -> List<Job> {
 
   var expired = List<Job>()
   while @jobs.first() is some(entry) and entry.value.is_expired(now) {
-    invariant every job in expired { job.is_expired(now) }
-    invariant every request: Request {
-      if old @is_true_to(request) { @is_true_to(request) and all_true_to(expired, request) }
-    }
-
-    invariant every text: TextId {
-      @copies(text) + copies_in(expired, text) == old @copies(text)
-    }
-
     expired.push(@remove(entry.key))
   }
 

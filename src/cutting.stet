@@ -45,6 +45,7 @@ fn cut_chars(chars: [Char], alphabet: Alphabet) -> List<List<Char>> {
 
   var pieces = List<List<Char>>(), piece = List<Char>(), used = 0
   for at, next in chars {
+    // The pieces so far spell the characters so far.
     invariant pieces.flat_map(done => done) + piece == chars[..at]
     invariant used == piece.sum(c => alphabet.width(c)) and used <= alphabet.room_in_part
 

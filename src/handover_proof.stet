@@ -133,7 +133,6 @@ proof fn taking_ends_transit(
       and from == giver
       and not was_taken(before, giver, id, handover.serial) {
     if handovers.find_where(each => each.peer == id and each.handover == handover) is some(at) {
-      prove every i, each in handovers { i == at or each.handover.serial != handover.serial }
       sum_differs_at(
         handovers,
         at,
@@ -148,11 +147,6 @@ proof fn taking_ends_transit(
           copies_in(each.handover.jobs, text)
         },
       )
-    }
-  } else {
-    prove every each in handovers {
-      was_taken(after, giver, each.peer, each.handover.serial)
-        == was_taken(before, giver, each.peer, each.handover.serial)
     }
   }
 }
@@ -179,10 +173,6 @@ proof fn giving_starts_transit(
   if input is :message(_, :taken(serial)) {
     prove every each in before[Int(id)].handovers.unanswered {
       each.handover.serial != serial or was_taken(after, id, each.peer, serial)
-    }
-  } else if input is :message(_, :offer(_, _)) {
-    prove every taker: GatewayId {
-      not was_taken(after, id, taker, before[Int(id)].handovers.next_serial)
     }
   }
 }

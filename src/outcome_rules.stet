@@ -39,12 +39,4 @@ spec fn lists_whole_attempts(attempts: [AttemptId], events: [Event], text: TextI
 proof fn two_showings_are_two_attempts(attempts: [AttemptId], events: [Event], text: TextId) {
   require showings_are_whole_attempts(events), lists_whole_attempts(attempts, events, text)
   claim if was_shown_twice(events, text) { attempts.size > 1 }
-
-  prove every event in events {
-    if event.what is :shown(shown) and shown.text == text { attempts.count_of(shown.attempt) == 1 }
-  }
-
-  prove every event in events {
-    if event.what is :shown(shown) and shown.text == text { attempts.has(shown.attempt) }
-  }
 }

@@ -44,15 +44,7 @@ pub fn tally(scenario: Scenario, run: Run) -> List<Outcome> {
   var outcomes = endings(scenario, run)
   for done, event in run.events {
     invariant every id, outcome in outcomes {
-      has_status(scenario, run, TextId(id), outcome.status)
-    }
-
-    invariant every id, outcome in outcomes {
       lists_whole_attempts(outcome.whole_attempts, run.events[..done], TextId(id))
-    }
-
-    invariant every id, outcome in outcomes {
-      outcome.times_shown == run.events[..done].count(each => shows(each, TextId(id)))
     }
 
     match event.what {
@@ -86,10 +78,6 @@ fn endings(scenario: Scenario, run: Run) -> List<Outcome> {
 
   var found: List<Outcome?> = List.filled_by(scenario.texts.size, _ => none)
   for event in run.events {
-    invariant every id, each in found {
-      if each is some(outcome) { has_status(scenario, run, TextId(id), outcome.status) }
-    }
-
     match event.what {
       :noted(gateway, :confirmed(text)) => settle(edit found, text, :confirmed, :at(gateway))
       :noted(gateway, :expired(text)) => settle(edit found, text, :expired, :at(gateway))

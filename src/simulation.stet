@@ -84,8 +84,6 @@ fn gateways_for(scenario: Scenario) -> List<Gateway> {
 
     gateways[Int(link.gateway)].add_link(LinkId(id), link.carrier, link.rate)
     for other, edit gateway in gateways {
-      invariant is_wired(scenario, gateways) and every each in gateways { each.is_fresh() }
-
       if GatewayId(other) != link.gateway { gateway.add_peer(link.gateway, link.carrier) }
     }
   }
@@ -143,7 +141,6 @@ fn World.schedule_texts(edit self) {
 
   for done, text in @scenario.texts {
     invariant every id: TextId { @copies(id) == old @copies(id) + Int(0 <= Int(id) < done) }
-    invariant @is_sound([])
 
     @schedule(text.at, :input(text.gateway, :request(text.request)))
   }
@@ -286,7 +283,6 @@ fn World.deliver(edit self, link: LinkId, part: Part) {
     proof sent_parts_are_genuine(@scenario, @gateways, @events)
     prove every each in whole { was_sent(@events, each) }
     proof one_attempt_spells_its_text(@scenario, @gateways, part, whole, shown)
-    prove not has_whole(phones_before, part)
     prove every event in @events {
       if event.what is :shown(earlier) { earlier.attempt != part.attempt }
     }

@@ -238,7 +238,6 @@ proof fn one_attempt_spells_its_text(
 
   if job_of(scenario, gateways, part.attempt) is some(job) {
     prove whole.map(each => each.content) == job.parts
-    if scenario.texts.get(Int(part.text)) is some(text) { prove text.request.text == job.text }
   }
 }
 
