@@ -1,6 +1,7 @@
 // Compares the whole report with a slow, plain one, which shares none of its code or the tally's.
 import ./audit { times_confirmed, times_shown }
-import ./protocol { AttemptId, LinkId, PhoneId, TextId }
+import ./protocol { AttemptId, LinkId, PhoneId, Request, TextId }
+import ./scenario { Outage }
 import ./simulation { Assembled, Event }
 import ./worlds { calm_scenario, stormy_scenario }
 
@@ -124,10 +125,29 @@ fn words_by_line(text: Str) -> List<Text> {
   text.lines().map(line => line.words().list().join(" "))
 }
 
-test "the report agrees with a plain one" (seed: u32, is_calm: Bool) {
-  plan = if is_calm { calm_scenario(seed) } else { stormy_scenario(seed, all_outages_end: false) }
+fn expect_plain_report(plan: Scenario) {
   run = simulation.run(plan)
   expect words_by_line(report(plan, run)) == words_by_line(plain_report(plan, run))
+}
+
+test "the report agrees with a plain one" (seed: u32, is_calm: Bool) {
+  expect_plain_report(
+    if is_calm { calm_scenario(seed) } else { stormy_scenario(seed, all_outages_end: false) }
+  )
+}
+
+// Storms seldom leave a text both unconfirmed and shown twice.
+test "the report agrees with a plain one when no acknowledgment ever comes" (seed: u32) {
+  calm = calm_scenario(seed)
+  outages = List.filled_by(calm.links.size, id => {
+    Outage { fault: :acks_lost(LinkId(id)), from: 0s, until: none }
+  })
+
+  texts = calm.texts.first_items(2).map(text => {
+    TextPlan { ..text, request: Request { ..text.request, body: "short" } }
+  })
+
+  expect_plain_report(Scenario { ..calm, texts, outages })
 }
 
 test "a text is late from the very instant that it expires" {

@@ -1,4 +1,5 @@
 import tasks
+import ./worlds { stormy_scenario }
 
 const sample = `
   {
@@ -81,4 +82,55 @@ test "a damaged file is read or refused, without a panic" (position: u16, new_by
   _ = tasks.isolated(limits: tasks.Limits { cpu: :total(1s) }, () => {
     parse(source).texts.size catch Mistake(_) { 0 }
   })
+}
+
+fn link_name(plan: Scenario, id: LinkId) -> Text { plan.links[Int(id)].name }
+
+fn written(time: Duration?) -> Text { time.map(given => "{given.float_seconds()}") else "null" }
+
+fn written_outage(plan: Scenario, outage: Outage) -> Text {
+  (kind, on) = match outage.fault {
+    :link_down(link) => ("link_down", link_name(plan, link))
+    :acks_lost(link) => ("acks_lost", link_name(plan, link))
+    :gateway_cut_off(gateway) => ("gateway_cut_off", plan.gateways[Int(gateway)])
+  }
+
+  """
+    \{"kind": "{kind}", "on": "{on}", "from": {written(outage.from)},
+      "until": {written(outage.until)}}
+    """
+}
+
+fn written_file(plan: Scenario) -> Text {
+  gateways = List.filled_by(plan.gateways.size, id => {
+    links = plan.links.filter(link => link.gateway == GatewayId(id)).map(link => """
+      \{"name": "{link.name}", "carrier": "{link.carrier}", "parts_per_minute": {link.rate}}
+      """)
+    """
+      \{"name": "{plan.gateways[id]}", "links": [{links.join(",")}]}
+      """
+  })
+
+  texts = plan.texts.map(text => """
+    \{"name": "{text.name}", "kind": "{text.request.kind.name}", "body": "{text.request.body}",
+      "to": "{plan.phones[Int(text.request.phone)].number}",
+      "gateway": "{plan.gateways[Int(text.gateway)]}",
+      "at": {written(text.at)}, "expires": {written(text.request.expires)}}
+    """)
+
+  """
+    \{"gateways": [{gateways.join(",")}], "phones": {json.encode(plan.phones)},
+      "texts": [{texts.join(",")}], "network": {json.encode(plan.network)},
+      "outages": [{plan.outages.map(outage => written_outage(plan, outage)).join(",")}],
+      "policy": \{"ack_timeout": {written(plan.policy.ack_timeout)},
+        "patience": {written(plan.policy.patience)},
+        "receipt_patience": {written(plan.policy.receipt_patience)}}}
+    """
+}
+
+// The proofs start from the Scenario, so this is what ties them to the user's file.
+test "a scenario reads back as it was written" (seed: u32) {
+  var plan = stormy_scenario(seed, all_outages_end: false)
+  plan.links.sort_by(link => Int(link.gateway))  // A file lists them by gateway.
+  expect parse(written_file(plan)) == plan
 }

@@ -80,6 +80,13 @@ test "a code that expires unconfirmed may be on the phone all the same" {
   expect told.contains("\nc at 30.000s in Nairobi sent but not confirmed; the phone showed it once")
 }
 
+test "a receipt that arrives twice is flagged, even if it's never confirmed" {
+  outages = [outage("acks_lost", "main", "0"), outage("acks_lost", "spare", "0")]
+  told = story(two_links, [text("r", "receipt", 1, each("30", "null"))], outages)
+  expect told.contains("\nr sent in full on main, then spare; the phone showed it twice\n")
+  expect told.contains("1 text: 0 confirmed") and told.ends_with("1 may have arrived twice.")
+}
+
 const three_gateways = `
   [{"name": "Nairobi", "links": [{"name": "main", "carrier": "Safaricom", "parts_per_minute": 60}]},
    {"name": "Kisumu", "links": [{"name": "other", "carrier": "Airtel", "parts_per_minute": 6000}]},
