@@ -97,3 +97,50 @@ test "a code that was passed over is started once the link proves quicker" {
   expect gateway.sends(:request(request(3, :code, 30s, length: 200)), 21s).is_empty()
   expect gateway.sends(:ack(link, Ack { serial: 1, index: 0 }), 22s) == [(0, 3, 0)]
 }
+
+test "a part that's due wakes the gateway at its link's turn, with nothing else waiting" {
+  var gateway = Gateway.new(Policy {})
+  gateway.add_link(LinkId(0), "Safaricom", 120)
+  _ = gateway.handle(:request(request(1, :receipt, length: 200)), 0s)
+  _ = gateway.handle(:ack(LinkId(0), Ack { serial: 0, index: 0 }), 200ms)
+  expect gateway.next_wake(200ms) == 500ms
+}
+
+test "the oldest receipt goes first, whatever order they're listed in" {
+  var gateway = gateway_with(1)
+  for at, id in [1, 3, 2] {
+    _ = gateway.handle(:request(request(id, :receipt)), at * 100ms)
+  }
+
+  expect gateway.sends(:wake, 1s) == [(0, 3, 0)]
+}
+
+test "an offer counts the parts that are under way, and those that are waiting" {
+  var gateway = gateway_with(1)
+  _ = gateway.handle(:request(request(1, :receipt, length: 400)), 0s)
+  _ = gateway.handle(:request(request(2, :receipt)), 0s)
+  _ = gateway.handle(:request(request(3, :code, 60s)), 0s)
+  load = Load { parts_per_second: 1.0, urgent_parts: 3, receipt_parts: 1 }
+  expect gateway.handle(:message(GatewayId(1), :ask("Safaricom")), 0s)
+    == [:message(GatewayId(1), :offer("Safaricom", load))]
+}
+
+// Returns the texts that the gateway hands to an idle peer whose link is as fast as its own.
+fn Gateway.gives(edit self) -> List<Int> {
+  load = Load { parts_per_second: 1.0, urgent_parts: 0, receipt_parts: 0 }
+  @handle(:message(GatewayId(1), :offer("Safaricom", load)), 0s).flat_map(output => {
+    :message(_, :handover(handover)) = output else return []
+    handover.jobs.map(job => Int(job.text))
+  })
+}
+
+test "codes are traded before receipts, and nothing more until the handover is answered" {
+  var gateway = gateway_with(1)
+  gateway.add_peer(GatewayId(1), "Safaricom")
+  for id in 0..7 { _ = gateway.handle(:request(request(id, :code, 60s)), 0s) }
+  for id in 7..13 { _ = gateway.handle(:request(request(id, :receipt)), 0s) }
+  expect gateway.gives() == [6, 5, 12, 11, 10]
+  expect gateway.gives().is_empty()
+  _ = gateway.handle(:message(GatewayId(1), :taken(0)), 0s)
+  expect gateway.gives() == [4, 9, 8]
+}
