@@ -7,8 +7,8 @@ import ./load { Load }
 import ./pacer { PartsPerMinute }
 import ./policy { Policy }
 import ./protocol {
-  Ack, GatewayId, Input, Job, LinkId, Message, Output, Request, TextId, copies_in, endings_in,
-  adds_only_remarks, all_true_to, messages_in, no_early_expiry, sendings_in,
+  Ack, GatewayId, Input, Job, LinkId, Message, Output, Request, TextId, adds_only_remarks,
+  all_true_to, copies_in, endings_in, messages_in, no_early_expiry, sendings_in,
 }
 import ./route { Route }
 

@@ -73,21 +73,20 @@ pub spec fn Link.copies(self, text: TextId) -> Int {
   @open.values().count(attempt => attempt.job.text == text)
 }
 
-// Says that a link is the one it was, and has logged just the parts that were put out in its name
-// meanwhile, which took those from `earlier_sent` to `sent`. Nothing goes on a link that isn't
-// there.
+// The link has kept its carrier and rate, and its log has grown by just the parts that `sent` has
+// gained. Nothing is sent on a link that isn't there.
 pub spec fn has_logged(
   link: Link?,
   sent: [Sending],
   earlier: Link?,
   earlier_sent: [Sending],
 ) -> Bool {
-  now = link else return earlier is none and sent == earlier_sent
+  current = link else return earlier is none and sent == earlier_sent
   was = earlier else return false
-  now.carrier == was.carrier
-    and now.pacer.rate == was.pacer.rate
-    and was.log.is_prefix_of(now.log)
-    and sent == earlier_sent + now.log[was.log.size..]
+  current.carrier == was.carrier
+    and current.pacer.rate == was.pacer.rate
+    and was.log.is_prefix_of(current.log)
+    and sent == earlier_sent + current.log[was.log.size..]
 }
 
 pub fn Link.new(id: LinkId, carrier: Str, rate: PartsPerMinute) -> Link {

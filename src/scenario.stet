@@ -66,7 +66,7 @@ pub data Scenario {
   outages: List<Outage>,
 }
 
-// Each text has an id of its own, and is for the carrier of its phone.
+// Each text has its position as its id, comes within the run, and is for its phone's carrier.
 pub spec fn Scenario.is_consistent(self) -> Bool {
   every position, text in @texts {
     Int(text.request.text) == position

@@ -5,8 +5,8 @@ import ./link { Link }
 import ./network { Journey, Network }
 import ./phone { Phone }
 import ./protocol {
-  AttemptId, GatewayId, Handover, Input, Job, LinkId, Message, Note, all_true_to, copies_in,
-  endings_in, Part, PhoneId, TextId, Output, Sending, no_early_expiry, sendings_in,
+  AttemptId, GatewayId, Handover, Input, Job, LinkId, Message, Note, Output, Part, PhoneId, Sending,
+  TextId, all_true_to, copies_in, endings_in, sendings_in,
 }
 import ./scenario { Scenario, longest_time }
 
@@ -175,8 +175,8 @@ fn World.schedule(edit self, at: Duration, take step: Step) {
 
 fn World.transmit(edit self, journey: Journey, step: Step) {
   proved require @may_happen(step)
-  claim if old @is_agenda_sound() { @is_agenda_sound() }
   proved require step is not :input(_, :request(_))
+  claim if old @is_agenda_sound() { @is_agenda_sound() }
   claim every text: TextId { @copies(text) == old @copies(text) }
 
   arrivals = @network.arrivals(journey, @now)
@@ -270,6 +270,7 @@ fn World.deliver(edit self, link: LinkId, part: Part) {
   claim @is_sound([])
   claim every text: TextId { @copies(text) == old @copies(text) }
 
+  // The phone forgets nothing, so an attempt that it has shown can't be completed again.
   spec phones_before = @phones
   received = @phones[Int(part.phone)].receive(part)
   prove every other: Part {

@@ -1,4 +1,4 @@
-// The rules in NOTES.md, as statements about a run's record. `run` claims each of them.
+// The rules in NOTES.md, as statements about a run's record. `run` claims them.
 part of simulation
 
 // Rule 1.
@@ -64,7 +64,8 @@ pub spec fn is_fit_to_send(scenario: Scenario, id: LinkId, part: Part, at: Durat
   }
 }
 
-// Rule 5, between gateways. Every message that's sent has to meet this.
+// Rule 5, between gateways. A handover leaves no trace of its own in the record, so
+// `World.schedule` requires this of each one that travels.
 spec fn goes_to_its_carrier(scenario: Scenario, to: GatewayId, handover: Handover) -> Bool {
   every job in handover.jobs { has_link(scenario, to, job.carrier) }
 }
