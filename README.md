@@ -64,21 +64,43 @@ The report says that a text *may have arrived twice* if two attempts sent its la
 all that gateways can know. Beside that, it says how often the phone really showed it.
 
 ## What's proved, and what's tested
-These are proved for every input, each of one piece of the program:
-- A link never gives out more parts in any minute than its rate, counting repeats.
-- A link never gives out a part of an expired text, or of a text for another carrier.
-- A link marks each part with its own name and an attempt number, and never uses that number for
-  another text or goes back to an attempt that it has given up.
-- A phone shows only all the parts of one attempt, in order. It does so when the last missing one
-  arrives, and a repeated part doesn't make it do so again.
-- Cutting a list of characters loses none and reorders none.
-- A gateway's offer to take work is made only if it has an answering link to that carrier.
-- A repeated handover is recognized as one.
+**Proved of every run that finishes,** whatever the scenario, and whichever messages are lost,
+repeated or reordered. The numbers are those of the rules in NOTES.md, and the claims are on `run` in
+src/simulation.stet and `tally` in src/outcomes.stet.
+1. What a phone shows is a whole text, exactly as it was written, and meant for that phone. It's
+   made of the parts of one attempt, and no attempt is shown twice.
+2. All parts of one attempt use the same link, and belong to the same text.
+3. No link sends more parts in any minute than its rate, counting repeats.
+4. No part of a text is sent once that text has expired.
+5. A part goes only on a link to its phone's carrier, and texts are handed only to a gateway that has
+   such a link.
+6. Each text ends exactly once. It's confirmed, or it's dropped no sooner than its expiry time, or
+   it's still in a gateway or a handover at the end. One that's still there counts as stuck if it has
+   no expiry time, and as expired if it has one.
+7. A text that a phone showed twice is flagged as one that may have arrived twice. A text is flagged
+   only if two attempts sent its last part.
+
+These are proved of single pieces:
+- A phone shows a text as soon as its last missing part arrives.
+- A link never goes back to an attempt that it has given up.
+- A gateway offers to take work only if it has an answering link to that carrier.
 - The rule for waiting never gives up on a receipt that may have arrived before `receipt_patience`
   has passed, unless that receipt expires.
 
-How the pieces are joined is only tested. That includes that each part travels on the link that gave
-it out, that work goes to the gateway that offered, that no text vanishes, that receipts get through
-once outages end, and that every text that arrived twice is flagged. Random runs with outages, loss,
-repeats and reordering are audited against each rule in NOTES.md. SMS part sizes, reading scenarios
-and the report's wording are tested by examples. A run of 100,000 texts takes a few seconds.
+**Where the proofs stop.** They start from the scenario as it has been read, go by the simulation's
+own clock, and end at the list of outcomes that the report is written from. Gateways that sent
+nothing at all would satisfy them, and they don't say that a run finishes, or that it can't panic.
+
+**Only tested:**
+- That texts get through. In random storms, every text that has hours to spare and a way to a working
+  link must be confirmed. Tighter deadlines are tried on a calm network, and with links that die.
+- That a confirmed text really reached its phone, that a text has one attempt at a time, and that it's
+  only taken off a silent link. Random runs are audited for these, and for the seven rules again.
+- What's printed. The report is compared with a plain one on random runs, and the timeline with
+  examples. That includes the "(late)" mark, and where an unconfirmed text was left.
+- Reading a scenario, which is tried on examples and by writing random ones out and reading them back.
+- The clock, the network's faults, SMS part sizes, the order in which texts go, and which are traded.
+- Speed. A run of 100,000 texts takes a few seconds.
+
+**Checked on every run,** as well as proved: the tally panics, with exit code 101, if a text has no
+ending or has two.
