@@ -1,0 +1,73 @@
+// Texts whose time is short get through when a link could have carried them.
+import ./audit { audit }
+import ./policy { Policy }
+import ./protocol { GatewayId, Kind, PhoneId, Request, TextId }
+import ./scenario { Conditions, LinkPlan, PhoneEntry, Scenario, TextPlan }
+import ./simulation { Run }
+
+// A text for the one phone, handed to the first gateway unless it says otherwise.
+data Order {
+  kind: Kind = :code,
+  parts: Int = 1,
+  at: Duration = 0s,
+  expires: Duration? = none,
+  gateway: Int = 0,
+}
+
+// Each gateway is given as the rates of its links, which all serve the phone's carrier.
+fn plan_for(rates: [List<Int>], orders: [Order], network: Conditions = Conditions {}) -> Scenario {
+  var links = List<LinkPlan>()
+  for id, gateway_rates in rates {
+    for rate in gateway_rates {
+      links.push(LinkPlan { name: "link", gateway: GatewayId(id), carrier: "Airtel", rate })
+    }
+  }
+
+  texts = List.filled_by(orders.size, id => {
+    order = orders[id]
+    request = Request {
+      text: TextId(id),
+      kind: order.kind,
+      phone: PhoneId(0),
+      carrier: "Airtel",
+      body: "a".repeat(153 * order.parts),
+      expires: order.expires,
+    }
+
+    TextPlan { name: "text{id}", gateway: GatewayId(order.gateway), at: order.at, request }
+  })
+
+  Scenario {
+    network,
+    policy: Policy { ack_timeout: max(2s, (network.delay + network.jitter) * 2 + 1s) },
+    gateways: rates.map(_ => "gateway"),
+    links,
+    phones: [PhoneEntry { number: "0733", carrier: "Airtel" }],
+    texts,
+    outages: [],
+  }
+}
+
+fn audited_run(plan: Scenario) -> Run {
+  run = simulation.run(plan)
+  audit(plan, run)
+  run
+}
+
+fn count_confirmed(run: Run) -> Int {
+  run.events.count(event => event.what is :noted(_, :confirmed(_)))
+}
+
+fn count_sent(run: Run) -> Int { run.events.count(event => event.what is :sent(_, _)) }
+
+// Returns texts like this one, evenly spaced, that each have the same time to get through.
+fn stream_of(order: Order, count: Int, spacing: Duration, lifetime: Duration) -> List<Order> {
+  List.filled_by(count, id => Order { ..order, at: spacing * id, expires: spacing * id + lifetime })
+}
+
+test "a link with twice the codes that it can carry gets half of them through" {
+  codes = stream_of(Order { parts: 2 }, 400, spacing: 150ms, lifetime: 6s)
+  run = audited_run(plan_for([[400]], codes))
+  expect count_confirmed(run) >= 200
+  expect count_sent(run) == count_confirmed(run) * 2
+}
