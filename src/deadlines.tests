@@ -1,9 +1,11 @@
 // Texts whose time is short get through when a link could have carried them.
+import random
 import ./audit { audit }
 import ./policy { Policy }
 import ./protocol { GatewayId, Kind, PhoneId, Request, TextId }
 import ./scenario { Conditions, LinkPlan, PhoneEntry, Scenario, TextPlan }
 import ./simulation { Run }
+import ./worlds { pick }
 
 // A text for the one phone, handed to the first gateway unless it says otherwise.
 data Order {
@@ -70,4 +72,24 @@ test "a link with twice the codes that it can carry gets half of them through" {
   run = audited_run(plan_for([[400]], codes))
   expect count_confirmed(run) >= 200
   expect count_sent(run) == count_confirmed(run) * 2
+}
+
+test "an overloaded link spends nine tenths of its rate on texts that get through" (seed: u32) {
+  var rng = random.new(seed)
+  rate = pick(edit rng, [6, 60, 400, 6000])
+  gap = 1m / rate
+  network = Conditions {
+    delay: gap * rng.below(40) / 10,
+    jitter: gap * pick(edit rng, [0, 0, 1, 3]),
+    seed,
+  }
+
+  // Each text has ample time if it's started at once, but they come twice as fast as they can go.
+  order = Order { kind: pick(edit rng, Kind.all), parts: 2 + rng.below(3) }
+  slowest_part = (network.delay + network.jitter) * 2 + gap
+  lifetime = slowest_part * order.parts * (20 + rng.below(10)) / 10
+  texts = stream_of(order, 400, spacing: gap * order.parts / 2, lifetime)
+  run = audited_run(plan_for([[rate]], texts, network))
+  expect count_confirmed(run) >= 180
+  expect count_confirmed(run) * order.parts * 10 >= count_sent(run) * 9
 }

@@ -7,7 +7,7 @@ import ./scenario { Conditions, Fault, LinkPlan, Outage, PhoneEntry, Scenario, T
 
 const carriers: List<Text> = ["Safaricom", "Airtel"]
 
-fn pick<T: Copy>(edit rng: Rng, choices: [T]) -> T { choices[rng.below(choices.size)] }
+pub fn pick<T: Copy>(edit rng: Rng, choices: [T]) -> T { choices[rng.below(choices.size)] }
 
 // Nothing goes wrong on this one's network.
 pub fn calm_scenario(seed: u32) -> Scenario {
