@@ -32,6 +32,8 @@
   expires and was never confirmed is stuck.
 - Among codes, and among receipts, the soonest to expire goes first, and then the oldest. Texts to one
   phone may arrive in any order.
+- A link passes over a text of several parts whose time is short, going by its rate and its slowest
+  round trip so far. If it passes over all of one kind, it tries the one with the most time left.
 - A link doesn't start a text that it expects to expire half-sent, going by its rate and its latest
   round trip. That text can still be traded.
 - Each fresh start makes a text more patient: by 1 second, then 3, then 7 and so on.

@@ -26,6 +26,21 @@ pub spec fn Backlog.is_true_to(self, request: Request) -> Bool {
   every entry in @jobs.entries() { entry.value.is_true_to(request) }
 }
 
+// The job, if there is one, has come out of what this was. No text is altered, lost or doubled.
+pub spec fn Backlog.has_lost_just(self, taken: Job?, was: Backlog) -> Bool {
+  alters_none = every request: Request {
+    if was.is_true_to(request) {
+      @is_true_to(request) and (taken?.is_true_to(request) else true)
+    }
+  }
+
+  loses_none = every text: TextId { @copies(text) + Int(taken?.text == text) == was.copies(text) }
+  @carrier == was.carrier
+    and (taken?.carrier else @carrier) == @carrier
+    and alters_none
+    and loses_none
+}
+
 pub fn Backlog.new(carrier: Str) -> Backlog {
   claim result.carrier == carrier
   claim every text: TextId { result.copies(text) == 0 }
@@ -59,35 +74,18 @@ pub fn Backlog.add(edit self, take job: Job) {
 
 // Removes the most urgent job of those that suit.
 pub fn Backlog.take_first(edit self, suits: fn(Job) -> Bool) -> Job? {
-  claim if result is some(job) { job.carrier == @carrier }
-  claim every request: Request {
-    if old @is_true_to(request) {
-      @is_true_to(request) and (result?.is_true_to(request) else true)
-    }
-  }
-
-  claim every text: TextId {
-    @copies(text) + Int(result?.text == text) == old @copies(text)
-  }
+  claim @has_lost_just(result, old self)
 
   @remove(try @first_turn(suits))
 }
 
-// Removes the least urgent job, if it suits.
-pub fn Backlog.take_last(edit self, suits: fn(Job) -> Bool) -> Job? {
-  claim if result is some(job) { job.carrier == @carrier }
-  claim every request: Request {
-    if old @is_true_to(request) {
-      @is_true_to(request) and (result?.is_true_to(request) else true)
-    }
-  }
+pub type Verdict = suits | keep_looking | stop_looking
 
-  claim every text: TextId {
-    @copies(text) + Int(result?.text == text) == old @copies(text)
-  }
+// Removes the least urgent job of those that suit, unless the search is stopped before it.
+pub fn Backlog.take_last(edit self, judge: fn(Job) -> Verdict) -> Job? {
+  claim @has_lost_just(result, old self)
 
-  entry = try @jobs.last()
-  if suits(entry.value) { @remove(entry.key) } else { none }
+  @remove(try @last_turn(judge))
 }
 
 pub fn Backlog.remove_expired(edit self, now: Duration) -> List<Job> {
@@ -109,6 +107,18 @@ pub fn Backlog.remove_expired(edit self, now: Duration) -> List<Job> {
 fn Backlog.first_turn(self, suits: fn(Job) -> Bool) -> Turn? {
   for entry in @jobs.iter() {
     if suits(entry.value) { return entry.key }
+  }
+
+  none
+}
+
+fn Backlog.last_turn(self, judge: fn(Job) -> Verdict) -> Turn? {
+  for entry in @jobs.iter().descending() {
+    match judge(entry.value) {
+      :suits => return entry.key
+      :keep_looking => {}
+      :stop_looking => return none
+    }
   }
 
   none

@@ -30,3 +30,10 @@ test "a job expires at its time, and no sooner" {
   expect backlog.remove_expired(5s) == [expiring(3, 5s)]
   expect backlog.part_count == 2
 }
+
+test "a search from the least urgent job passes over some, until it's stopped" {
+  var backlog = backlog_of([receipt(1), receipt(2), receipt(3, 2)])
+  expect backlog.take_last(job => if job.parts.size == 1 { :suits } else { :stop_looking }) is none
+  expect backlog.take_last(job => if job.parts.size == 1 { :suits } else { :keep_looking })
+    == receipt(2)
+}

@@ -22,6 +22,7 @@ pub type Link {
   // The serials of the attempts with a part due, in turn. Some may have been closed since.
   due: Deque<Int> = Deque(),
   round_trip: Duration = 0s,  // How long the latest acknowledgment took.
+  slowest_round_trip: Duration = 0s,
   heard_at: Duration? = none,
   // A silent link sends no parts, since each would put another text in doubt.
   pub readonly silent_since: Duration? = none,
@@ -117,8 +118,15 @@ pub fn Link.parts_under_way(self) -> Int {
     .sum()
 }
 
-// Estimates whether the job's last part would go out in time. Without this test, an overloaded link
-// would spend its whole rate on the first parts of texts that are about to expire.
+// Whether the job's last part should go out in time even if the link stays busy. Other texts take
+// the turns that come while a part awaits its acknowledgment, so the next may wait a gap longer.
+pub fn Link.has_ample_time(self, job: Job, now: Duration) -> Bool {
+  gap = @pacer.gap
+  part_time = if @slowest_round_trip < gap { gap } else { @slowest_round_trip + gap }
+  not job.is_expired(now + part_time * (job.parts.size - 1))
+}
+
+// Estimates whether the job's last part would go out in time if it had the link to itself.
 pub fn Link.can_finish(self, job: Job, now: Duration) -> Bool {
   not job.is_expired(now + max(@pacer.gap, @round_trip) * (job.parts.size - 1))
 }
@@ -197,7 +205,11 @@ pub fn Link.acknowledge(edit self, ack: Ack, now: Duration) -> Job? {
 
   edit attempt = try @open.get(ack.serial)
   if ack.index != attempt.acked { return none }
-  if attempt.sent_at is some(sent_at) { @round_trip = now - sent_at }
+  if attempt.sent_at is some(sent_at) {
+    @round_trip = now - sent_at
+    @slowest_round_trip = max(@slowest_round_trip, @round_trip)
+  }
+
   if attempt.acked + 1 == attempt.job.parts.size { return (try @open.swap_remove(ack.serial)).job }
 
   attempt.acked += 1

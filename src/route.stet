@@ -94,8 +94,7 @@ pub fn Route.send(edit self, now: Duration, edit out: List<Output>) {
     var next = link.send(now)
     if next is none {
       if @stumped.has(link.id) { continue }
-      suitable = @codes.take_first(job => link.can_finish(job, now))
-        else @receipts.take_first(job => link.can_finish(job, now))
+      suitable = take_next(edit @codes, link, now) else take_next(edit @receipts, link, now)
       job = suitable else {
         @stumped.add(link.id)
         continue
@@ -107,6 +106,16 @@ pub fn Route.send(edit self, now: Duration, edit out: List<Output>) {
 
     out.push(:part(link.id, next else panic("a free link sends the text that it just started")))
   }
+}
+
+// Removes the most urgent job that has ample time, or failing that, the one with the most time
+// left. An overloaded link always has a job that can only just be finished. If it took those, it
+// would spend its whole rate on texts that expire half-sent.
+fn take_next(edit backlog: Backlog, link: Link, now: Duration) -> Job? {
+  claim backlog.has_lost_just(result, old backlog)
+
+  backlog.take_first(job => link.has_ample_time(job, now))
+    else backlog.take_last(job => if link.can_finish(job, now) { :suits } else { :keep_looking })
 }
 
 // Returns when a link that's waiting for its turn may next send.
@@ -208,13 +217,18 @@ pub fn Route.give_away(
   loop {
     invariant @keeps_rules(out, old self, old out, now, moved: given)
 
-    next = @codes.take_last(job => is_worth_moving(job, here, there))
-      else @receipts.take_last(job => is_worth_moving(job, here, there))
+    next = take_for_trade(edit @codes, here, there) else take_for_trade(edit @receipts, here, there)
     job = next else return given
     here.remove(job)
     there.add(job, giver_count)
     given.push(job)
   }
+}
+
+fn take_for_trade(edit backlog: Backlog, here: Load, there: Load) -> Job? {
+  claim backlog.has_lost_just(result, old backlog)
+
+  backlog.take_last(job => if is_worth_moving(job, here, there) { :suits } else { :stop_looking })
 }
 
 // Puts the texts that have waited long enough for a silent link back in the backlog.
