@@ -93,3 +93,11 @@ test "an overloaded link spends nine tenths of its rate on texts that get throug
   expect count_confirmed(run) >= 180
   expect count_confirmed(run) * order.parts * 10 >= count_sent(run) * 9
 }
+
+test "one slow acknowledgment doesn't stop a link from sending long codes for good" {
+  codes = stream_of(Order { parts: 2 }, 100, spacing: 20s, lifetime: 10s)
+  run = audited_run(plan_for([[600]], codes, Conditions { jitter: 6s, seed: 3 }))
+
+  // Nine round trips in ten take less than 10 seconds.
+  expect count_confirmed(run) >= 80
+}
