@@ -101,3 +101,21 @@ test "one slow acknowledgment doesn't stop a link from sending long codes for go
   // Nine round trips in ten take less than 10 seconds.
   expect count_confirmed(run) >= 80
 }
+
+test "an idle link starts any text that its rate allows, whatever went before" (seed: u32) {
+  var rng = random.new(seed)
+  rate = pick(edit rng, [6, 60, 600])
+  network = Conditions { delay: rng.below(30) * 100ms, jitter: rng.below(10) * 1s, seed }
+  texts = List.filled_by(10, id => {
+    at = id * 1h
+    expires = at + rng.below(300) * 100ms
+    Order { kind: pick(edit rng, Kind.all), parts: 1 + rng.below(4), at, expires }
+  })
+
+  run = audited_run(plan_for([[rate]], texts, network))
+  for text in texts {
+    is_started = run.events.any(event => event.at == text.at and event.what is :sent(_, _))
+    last_turn = text.at + 1m / rate * (text.parts - 1)
+    expect is_started == (text.expires is some(end) and last_turn < end)
+  }
+}
