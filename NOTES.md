@@ -34,8 +34,7 @@
   phone may arrive in any order.
 - A link passes over a text of several parts whose time is short, going by its rate and its slowest
   round trip so far. If it passes over all of one kind, it tries the one with the most time left.
-- A link doesn't start a text that it expects to expire half-sent, going by its rate and its latest
-  round trip. That text can still be traded.
+- A link never starts a text that its rate alone would leave half-sent. That text can still be traded.
 - Each fresh start makes a text more patient: by 1 second, then 3, then 7 and so on.
 - An acknowledgment for an attempt that was given up confirms nothing.
 - A text is traded only if that should gain it more than a second, or its gateway has no answering

@@ -87,15 +87,20 @@ test "a code that expires on a silent link isn't sent again" {
   expect gateway.handle(:wake, 3s) == [:note(:expired(TextId(1)))]
 }
 
-test "a code that was passed over is started once the link proves quicker" {
+test "codes that are short of time go after other codes, latest first, and before receipts" {
   var gateway = Gateway.new(Policy { ack_timeout: 1m })
   link = LinkId(0)
   gateway.add_link(link, "Safaricom", 60)
   _ = gateway.handle(:request(request(1, :receipt)), 0s)
   _ = gateway.handle(:request(request(2, :receipt)), 20s)
-  _ = gateway.handle(:ack(link, Ack { serial: 0, index: 0 }), 21s)
-  expect gateway.sends(:request(request(3, :code, 30s, length: 200)), 21s).is_empty()
-  expect gateway.sends(:ack(link, Ack { serial: 1, index: 0 }), 22s) == [(0, 3, 0)]
+  _ = gateway.handle(:ack(link, Ack { serial: 0, index: 0 }), 20s)
+  _ = gateway.handle(:request(request(3, :code, 30s, length: 200)), 20s)
+  _ = gateway.handle(:request(request(4, :code, 31s, length: 200)), 20s)
+  _ = gateway.handle(:request(request(5, :code, 60s, length: 200)), 20s)
+  _ = gateway.handle(:request(request(6, :receipt)), 20s)
+  for turn, text in [5, 4, 3, 6] {
+    expect gateway.sends(:wake, 21s + turn * 1s) == [(0, text, 0)]
+  }
 }
 
 test "a part that's due wakes the gateway at its link's turn, with nothing else waiting" {

@@ -21,8 +21,7 @@ pub type Link {
   pub readonly next_serial: Int = 0,
   // The serials of the attempts with a part due, in turn. Some may have been closed since.
   due: Deque<Int> = Deque(),
-  round_trip: Duration = 0s,  // How long the latest acknowledgment took.
-  slowest_round_trip: Duration = 0s,
+  slowest_round_trip: Duration = 0s,  // The longest that an acknowledgment has taken.
   heard_at: Duration? = none,
   // A silent link sends no parts, since each would put another text in doubt.
   pub readonly silent_since: Duration? = none,
@@ -126,9 +125,10 @@ pub fn Link.has_ample_time(self, job: Job, now: Duration) -> Bool {
   not job.is_expired(now + part_time * (job.parts.size - 1))
 }
 
-// Estimates whether the job's last part would go out in time if it had the link to itself.
+// Whether the rate lets the job's last part go out in time. Round trips don't count, since a link
+// that refused texts after a slow one would never see a quicker one.
 pub fn Link.can_finish(self, job: Job, now: Duration) -> Bool {
-  not job.is_expired(now + max(@pacer.gap, @round_trip) * (job.parts.size - 1))
+  not job.is_expired(now + @pacer.gap * (job.parts.size - 1))
 }
 
 pub fn Link.start(edit self, take job: Job) {
@@ -206,8 +206,7 @@ pub fn Link.acknowledge(edit self, ack: Ack, now: Duration) -> Job? {
   edit attempt = try @open.get(ack.serial)
   if ack.index != attempt.acked { return none }
   if attempt.sent_at is some(sent_at) {
-    @round_trip = now - sent_at
-    @slowest_round_trip = max(@slowest_round_trip, @round_trip)
+    @slowest_round_trip = max(@slowest_round_trip, now - sent_at)
   }
 
   if attempt.acked + 1 == attempt.job.parts.size { return (try @open.swap_remove(ack.serial)).job }

@@ -51,10 +51,11 @@ test "a code that went in time can be confirmed after it expires" {
 
 test "a slow acknowledgment lengthens the estimate for a long text" {
   var link = link_with([receipt(1)])
-  expect link.can_finish(code(2, 7s, 3), 4s) and not link.can_finish(code(2, 6s, 3), 4s)
+  expect link.has_ample_time(code(2, 7s, 3), 4s) and not link.has_ample_time(code(2, 6s, 3), 4s)
   _ = link.send(0s)
   _ = link.acknowledge(Ack { serial: 0, index: 0 }, 4s)
-  expect link.can_finish(code(2, 13s, 3), 4s) and not link.can_finish(code(2, 12s, 3), 4s)
+  expect link.has_ample_time(code(2, 15s, 3), 4s) and not link.has_ample_time(code(2, 14s, 3), 4s)
+  expect link.can_finish(code(2, 7s, 3), 4s) and not link.can_finish(code(2, 6s, 3), 4s)
 }
 
 test "one lost part doesn't silence a link that's answering others" {

@@ -18,7 +18,7 @@ pub type Route {
   codes: Backlog,
   receipts: Backlog,
   // The links that found nothing in the backlog that they could finish in time. They don't search
-  // it again until that may have changed, or a burst of such texts would take quadratic time.
+  // it again until it gains such a job, or a burst of hopeless texts would take quadratic time.
   stumped: Set<LinkId> = Set(),
 }
   // Texts wait only for links to their own carrier.
@@ -136,7 +136,6 @@ pub fn Route.hear(edit self, id: LinkId, ack: Ack?, now: Duration, edit out: Lis
   edit link = @links[id]
   if not link.is_answering() { out.push(:note(:answering(id))) }
   link.hear(now)
-  @stumped.swap_remove(id)  // The link's estimate may be about to improve.
   if ack is some(given) and link.acknowledge(given, now) is some(job) {
     out.push(:note(:confirmed(job.text)))
   }
