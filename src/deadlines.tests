@@ -119,3 +119,33 @@ test "an idle link starts any text that its rate allows, whatever went before" (
     expect is_started == (text.expires is some(end) and last_turn < end)
   }
 }
+
+fn is_all_confirmed(plan: Scenario) -> Bool {
+  count_confirmed(audited_run(plan)) == plan.texts.size
+}
+
+test "a code that would expire waiting for its link's turn moves to an idle link as slow" {
+  expect is_all_confirmed(plan_for([[2], [2]], [Order { expires: 20s }, Order { expires: 20s }]))
+}
+
+test "a code that's too long for each of several slow links moves to one that's faster" {
+  expect is_all_confirmed(plan_for([[6, 6, 6, 6], [20]], [Order { parts: 2, expires: 9s }]))
+}
+
+test "a code whose turn is about to come isn't moved to a faster link that has just sent" {
+  expect is_all_confirmed(
+    plan_for(
+      [[1], [2]],
+      [
+        Order { kind: :receipt },
+        Order { kind: :receipt, at: 55s, gateway: 1 },
+        Order { at: 57s, expires: 77s },
+      ],
+    )
+  )
+}
+
+test "a code isn't moved if its turn would come while it was on its way" {
+  texts = [Order { kind: :receipt }, Order { expires: 16s }]
+  expect is_all_confirmed(plan_for([[4], [600]], texts, Conditions { delay: 6s }))
+}
