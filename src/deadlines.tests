@@ -1,8 +1,8 @@
 // Texts whose time is short get through when a link could have carried them.
-import random
+import random { Rng }
 import ./audit { audit }
 import ./policy { Policy }
-import ./protocol { GatewayId, Kind, PhoneId, Request, TextId }
+import ./protocol { GatewayId, Kind, LinkId, PhoneId, Request, TextId }
 import ./scenario { Conditions, LinkPlan, PhoneEntry, Scenario, TextPlan }
 import ./simulation { Run }
 import ./worlds { pick }
@@ -148,4 +148,53 @@ test "a code whose turn is about to come isn't moved to a faster link that has j
 test "a code isn't moved if its turn would come while it was on its way" {
   texts = [Order { kind: :receipt }, Order { expires: 16s }]
   expect is_all_confirmed(plan_for([[4], [600]], texts, Conditions { delay: 6s }))
+}
+
+// Returns some gateways, and receipts that leave most of their links busy at 60 seconds.
+fn busy_links(edit rng: Rng) -> (List<List<Int>>, List<Order>) {
+  rates = List.filled_by(2 + rng.below(2), _ => {
+    List.filled_by(1 + rng.below(3), _ => pick(edit rng, [1, 1, 2, 2, 2, 3, 3, 6, 20, 600]))
+  })
+
+  var receipts = List<Order>()
+  for gateway, links in rates {
+    if rng.chance(0.25) { continue }
+    at = 59s - rng.below(20) * pick(edit rng, [1s, 3s]) / 2
+    for _ in links {
+      receipts.push(Order { kind: :receipt, parts: pick(edit rng, [1, 1, 2]), at, gateway })
+    }
+  }
+
+  (rates, receipts)
+}
+
+// Returns a time by which some link could have sent all of the code, going by a run without it.
+fn soonest_sending(plan: Scenario, code: Order) -> Duration {
+  delay = plan.network.delay
+  events = simulation.run(plan).events
+  times = List.filled_by(plan.links.size, id => {
+    link = plan.links[id]
+    gap = 1m / link.rate
+    last = events.last_where(event => event.what is :sent(on, _) and on == LinkId(id))
+
+    // Each move takes a round and three messages, and has to gain a second.
+    moves = if link.gateway == GatewayId(code.gateway) { 0 } else { plan.gateways.size - 1 }
+    start = max(last.map(event => event.at + gap) else 0s, code.at + (1s + delay * 3) * moves)
+    start + 1s * moves + max(gap, delay * 4) * (code.parts - 1)
+  })
+
+  times.min() else panic("there's always a link")
+}
+
+test "a code gets through if any gateway has a link that could send it in time" (seed: u32) {
+  var rng = random.new(seed)
+  (rates, receipts) = busy_links(edit rng)
+  network = Conditions { delay: pick(edit rng, [0s, 100ms, 400ms, 3s]) }
+  for gateway in 0..rates.size {
+    for parts in 1..=3 {
+      code = Order { parts, at: 60s, gateway }
+      expires = soonest_sending(plan_for(rates, receipts, network), code) + 1ms
+      expect is_all_confirmed(plan_for(rates, receipts + [Order { ..code, expires }], network))
+    }
+  }
 }
