@@ -37,8 +37,9 @@
 - A link never starts a text that its rate alone would leave half-sent. That text can still be traded.
 - Each fresh start makes a text more patient: by 1 second, then 3, then 7 and so on.
 - An acknowledgment for an attempt that was given up confirms nothing.
-- A text is traded only if that should gain it more than a second, or its gateway has no answering
-  link to the carrier. The least urgent texts of each kind move first.
+- A text is traded only if that should gain it more than a second, counting the move itself, or its
+  gateway has no answering link to the carrier. It never moves to links that would be too late for it
+  even if it went first. The least urgent texts of each kind move first.
 - A gateway checks timeouts, probes and asks for help once a second, so each may be a second late.
   After 100 seconds in which nothing moves, it slows to a hundredth of that idle time.
 - A carrier acknowledges a part when the phone has it, and phones are always on.

@@ -1,5 +1,5 @@
 // The texts of one kind, for one carrier, that no link has started on.
-import sorted { SortedMap }
+import sorted { Iter, SortedMap }
 import ./protocol { Job, Request, TextId, all_true_to, copies_in }
 
 // The soonest to expire goes first, and those that never expire go last. Then the oldest does.
@@ -26,19 +26,20 @@ pub spec fn Backlog.is_true_to(self, request: Request) -> Bool {
   every entry in @jobs.entries() { entry.value.is_true_to(request) }
 }
 
-// The job, if there is one, has come out of what this was. No text is altered, lost or doubled.
-pub spec fn Backlog.has_lost_just(self, taken: Job?, was: Backlog) -> Bool {
+// These jobs have come out of what this was. No text is altered, lost or doubled.
+pub spec fn Backlog.has_lost_all_of(self, taken: [Job], was: Backlog) -> Bool {
   alters_none = every request: Request {
-    if was.is_true_to(request) {
-      @is_true_to(request) and (taken?.is_true_to(request) else true)
-    }
+    if was.is_true_to(request) { @is_true_to(request) and all_true_to(taken, request) }
   }
 
-  loses_none = every text: TextId { @copies(text) + Int(taken?.text == text) == was.copies(text) }
-  @carrier == was.carrier
-    and (taken?.carrier else @carrier) == @carrier
-    and alters_none
-    and loses_none
+  loses_none = every text: TextId { @copies(text) + copies_in(taken, text) == was.copies(text) }
+  keeps_carrier = @carrier == was.carrier and every job in taken { job.carrier == @carrier }
+  alters_none and loses_none and keeps_carrier
+}
+
+pub spec fn Backlog.has_lost_just(self, taken: Job?, was: Backlog) -> Bool {
+  job = taken else return @has_lost_all_of([], was)
+  @has_lost_all_of([job], was)
 }
 
 pub fn Backlog.new(carrier: Str) -> Backlog {
@@ -76,16 +77,39 @@ pub fn Backlog.add(edit self, take job: Job) {
 pub fn Backlog.take_first(edit self, suits: fn(Job) -> Bool) -> Job? {
   claim @has_lost_just(result, old self)
 
-  @remove(try @first_turn(suits))
+  @remove(try first_turn(@jobs.iter(), suits))
+}
+
+// Removes the least urgent job of those that suit.
+pub fn Backlog.take_last(edit self, suits: fn(Job) -> Bool) -> Job? {
+  claim @has_lost_just(result, old self)
+
+  @remove(try first_turn(@jobs.iter().descending(), suits))
 }
 
 pub type Verdict = suits | keep_looking | stop_looking
 
-// Removes the least urgent job of those that suit, unless the search is stopped before it.
-pub fn Backlog.take_last(edit self, judge: fn(Job) -> Verdict) -> Job? {
-  claim @has_lost_just(result, old self)
+// Goes through the jobs from the least urgent until it's stopped, and removes those that suit.
+pub fn Backlog.take_from_end(edit self, judge: fn(Job) -> Verdict) -> List<Job> {
+  claim @has_lost_all_of(result, old self)
 
-  @remove(try @last_turn(judge))
+  var turns = List<Turn>()
+  for entry in @jobs.iter().descending() {
+    match judge(entry.value) {
+      :suits => turns.push(entry.key)
+      :keep_looking => {}
+      :stop_looking => break
+    }
+  }
+
+  var taken = List<Job>()
+  for turn in turns {
+    invariant @has_lost_all_of(taken, old self)
+
+    taken.push(@remove(turn))
+  }
+
+  taken
 }
 
 pub fn Backlog.remove_expired(edit self, now: Duration) -> List<Job> {
@@ -104,21 +128,9 @@ pub fn Backlog.remove_expired(edit self, now: Duration) -> List<Job> {
   expired
 }
 
-fn Backlog.first_turn(self, suits: fn(Job) -> Bool) -> Turn? {
-  for entry in @jobs.iter() {
+fn first_turn(entries: Iter<Turn, Job>, suits: fn(Job) -> Bool) -> Turn? {
+  for entry in copy entries {
     if suits(entry.value) { return entry.key }
-  }
-
-  none
-}
-
-fn Backlog.last_turn(self, judge: fn(Job) -> Verdict) -> Turn? {
-  for entry in @jobs.iter().descending() {
-    match judge(entry.value) {
-      :suits => return entry.key
-      :keep_looking => {}
-      :stop_looking => return none
-    }
   }
 
   none

@@ -32,8 +32,13 @@ test "a job expires at its time, and no sooner" {
 }
 
 test "a search from the least urgent job passes over some, until it's stopped" {
-  var backlog = backlog_of([receipt(1), receipt(2), receipt(3, 2)])
-  expect backlog.take_last(job => if job.parts.size == 1 { :suits } else { :stop_looking }) is none
-  expect backlog.take_last(job => if job.parts.size == 1 { :suits } else { :keep_looking })
-    == receipt(2)
+  var backlog = backlog_of([receipt(1), receipt(2, 3), receipt(3), receipt(4), receipt(5, 2)])
+  taken = backlog.take_from_end(job => match job.parts.size {
+    1 => :suits
+    2 => :keep_looking
+    else => :stop_looking
+  })
+
+  expect taken == [receipt(4), receipt(3)]
+  expect backlog.take_last(job => job.parts.size == 1) == receipt(1)
 }

@@ -150,6 +150,20 @@ test "a code isn't moved if its turn would come while it was on its way" {
   expect is_all_confirmed(plan_for([[4], [600]], texts, Conditions { delay: 6s }))
 }
 
+test "a code isn't moved to a link that's sooner but still too late, when a third would do" {
+  expect is_all_confirmed(
+    plan_for(
+      [[2], [3], [6, 2]],
+      [
+        Order { kind: :receipt, at: 38s },
+        Order { kind: :receipt, parts: 2, at: 42500ms, gateway: 1 },
+        Order { parts: 2, at: 60s, expires: 94s, gateway: 1 },
+      ],
+      Conditions { delay: 3s },
+    )
+  )
+}
+
 // Returns some gateways, and receipts that leave most of their links busy at 60 seconds.
 fn busy_links(edit rng: Rng) -> (List<List<Int>>, List<Order>) {
   rates = List.filled_by(2 + rng.below(2), _ => {

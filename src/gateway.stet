@@ -148,7 +148,7 @@ fn Gateway.take_in(edit self, input: Input, now: Duration) -> List<Output> {
     :request(request) => @add(job_for(request, now), now)
     :ack(link, ack) => @hear(link, ack, now, edit out)
     :probe_answer(link) => @hear(link, none, now, edit out)
-    :message(peer, :ask(carrier)) => if @routes[carrier].offer() is some(load) {
+    :message(peer, :ask(carrier)) => if @routes[carrier].offer(now) is some(load) {
       out.push(:message(peer, :offer(carrier, load)))
     }
     :message(peer, :offer(carrier, load)) => @trade(peer, carrier, load, now, edit out)

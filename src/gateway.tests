@@ -1,3 +1,4 @@
+import ./load { Pace }
 import ./protocol { Ack, Kind, PhoneId, TextId }
 
 // Each of its links goes to Safaricom, and may send one part a second.
@@ -125,14 +126,26 @@ test "an offer counts the parts that are under way, and those that are waiting" 
   _ = gateway.handle(:request(request(1, :receipt, length: 400)), 0s)
   _ = gateway.handle(:request(request(2, :receipt)), 0s)
   _ = gateway.handle(:request(request(3, :code, 60s)), 0s)
-  load = Load { parts_per_second: 1.0, urgent_parts: 3, receipt_parts: 1 }
+  load = Load {
+    measured_at: 0s,
+    links: [Pace { free_at: 3s, gap: 1s }],
+    code_parts: 1,
+    receipt_parts: 1,
+  }
+
   expect gateway.handle(:message(GatewayId(1), :ask("Safaricom")), 0s)
     == [:message(GatewayId(1), :offer("Safaricom", load))]
 }
 
 // Returns the texts that the gateway hands to an idle peer whose link is as fast as its own.
 fn Gateway.gives(edit self) -> List<Int> {
-  load = Load { parts_per_second: 1.0, urgent_parts: 0, receipt_parts: 0 }
+  load = Load {
+    measured_at: 0s,
+    links: [Pace { free_at: 0s, gap: 1s }],
+    code_parts: 0,
+    receipt_parts: 0,
+  }
+
   @handle(:message(GatewayId(1), :offer("Safaricom", load)), 0s).flat_map(output => {
     :message(_, :handover(handover)) = output else return []
     handover.jobs.map(job => Int(job.text))
@@ -144,8 +157,8 @@ test "codes are traded before receipts, and nothing more until the handover is a
   gateway.add_peer(GatewayId(1), "Safaricom")
   for id in 0..7 { _ = gateway.handle(:request(request(id, :code, 60s)), 0s) }
   for id in 7..13 { _ = gateway.handle(:request(request(id, :receipt)), 0s) }
-  expect gateway.gives() == [6, 5, 12, 11, 10]
+  expect gateway.gives() == [6, 5, 4, 12, 11, 10]
   expect gateway.gives().is_empty()
   _ = gateway.handle(:message(GatewayId(1), :taken(0)), 0s)
-  expect gateway.gives() == [4, 9, 8]
+  expect gateway.gives() == [3, 9, 8]
 }

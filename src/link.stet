@@ -2,6 +2,7 @@
 //
 // Many attempts can be open at once, but each sends a part only when the one before has been
 // acknowledged. So until its last part has gone out, an attempt is known not to have arrived.
+import ./load { Pace }
 import ./pacer { Pacer, PartsPerMinute }
 import ./policy { Policy, Stall }
 import ./protocol { Ack, AttemptId, Job, LinkId, Part, Request, Sending, TextId, copies_in }
@@ -109,12 +110,16 @@ pub fn Link.texts(self) -> List<TextId> {
   @open.map((_, attempt) => attempt.job.text)
 }
 
-pub fn Link.parts_under_way(self) -> Int {
+fn Link.parts_under_way(self) -> Int {
   @open
     .map((_, attempt) => {
       attempt.job.parts.size - attempt.acked - if attempt.sent_at is none { 0 } else { 1 }
     })
     .sum()
+}
+
+pub fn Link.pace(self, now: Duration) -> Pace {
+  Pace { free_at: @pacer.next_turn(now) + @pacer.gap * @parts_under_way(), gap: @pacer.gap }
 }
 
 // Whether the job's last part should go out in time even if the link stays busy. Other texts take

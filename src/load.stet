@@ -1,13 +1,16 @@
 // How busy a gateway's links to one carrier are, and when that makes a text worth moving.
 import ./protocol { Job, Kind }
 
-// A move takes time, and loads are always a little out of date. So a text has to gain this much.
-const seconds_to_gain = 1.0
+// Loads are always a little out of date, so a text has to gain this much.
+const time_to_gain = 1s
 
-// Only links that are answering count.
+// A link has sent the texts that are under way by `free_at`, and then sends a part in each `gap`.
+pub data Pace { free_at: Duration, gap: Duration }
+
 pub data Load {
-  parts_per_second: F64,
-  urgent_parts: Int,  // The parts of codes, and of texts that are under way.
+  measured_at: Duration,
+  links: List<Pace>,  // Only those that are answering.
+  code_parts: Int,    // These two count the texts that are waiting.
   receipt_parts: Int,
 }
 
@@ -16,22 +19,57 @@ pub fn Load.remove(edit self, job: Job) { @adjust(job.kind, -job.parts.size) }
 
 fn Load.adjust(edit self, kind: Kind, parts: Int) {
   match kind {
-    :code => @urgent_parts += parts
+    :code => @code_parts += parts
     :receipt => @receipt_parts += parts
   }
 }
 
 fn Load.parts_to_clear(self, kind: Kind) -> Int {
   match kind {
-    :code => @urgent_parts
-    :receipt => @urgent_parts + @receipt_parts
+    :code => @code_parts
+    :receipt => @code_parts + @receipt_parts
   }
 }
 
-// The job is the last of its kind in line here, and would be the last there.
-pub fn is_worth_moving(job: Job, here: Load, there: Load) -> Bool {
-  if here.parts_per_second == 0.0 { return true }
-  seconds_here = F64(here.parts_to_clear(job.kind)) / here.parts_per_second
-  seconds_there = F64(there.parts_to_clear(job.kind) + job.parts.size) / there.parts_per_second
-  seconds_there + seconds_to_gain < seconds_here
+// Estimates when a text's last part would go, or returns none if there's no link. The links share
+// the parts that are ahead of it, but all of its own go on one, and each awaits the one before.
+fn Load.finish_time(
+  self,
+  part_count: Int,
+  parts_ahead: Int,
+  ready_at: Duration,
+  round_trip: Duration,
+) -> Duration? {
+  if @links.is_empty() { return none }
+  parts_per_second = @links.sum(link => 1.0 / link.gap.float_seconds())
+  time_in_line = Duration.from_float_seconds(F64(parts_ahead) / parts_per_second)
+    else panic("a line takes less than 36,000 years")
+
+  @links
+    .map(link => {
+      max(link.free_at + time_in_line, ready_at) + max(link.gap, round_trip) * (part_count - 1)
+    })
+    .min()
+}
+
+// A message to the gateway that measured this is taken to need as long as its offer did.
+fn Load.delay(self, now: Duration) -> Duration { now - @measured_at }
+
+// Whether a link could send the job in time, if it were given the job now and nothing that's
+// waiting went first.
+pub fn Load.can_finish(self, job: Job, now: Duration) -> Bool {
+  time = @finish_time(job.parts.size, 0, ready_at: now + @delay(now), round_trip: 0s)
+  time is some(last_turn) and not job.is_expired(last_turn)
+}
+
+// The job has `parts_behind` of its kind after it in line here, and would be the last there.
+pub fn is_worth_moving(job: Job, here: Load, there: Load, parts_behind: Int = 0) -> Bool {
+  now = here.measured_at
+  delay = there.delay(now)
+  size = job.parts.size
+  parts_ahead = here.parts_to_clear(job.kind) - parts_behind - size
+  time_here = here.finish_time(size, parts_ahead, now, delay * 2) else return true
+  time_there = there.finish_time(size, there.parts_to_clear(job.kind), now + delay, delay * 2)
+    else panic("an offer comes from an answering link")
+  time_there + time_to_gain < time_here
 }

@@ -1,19 +1,32 @@
 import ./samples { code, receipt }
 
-fn load(parts_per_second: F64, urgent_parts: Int, receipt_parts: Int) -> Load {
-  Load { parts_per_second, urgent_parts, receipt_parts }
+// Its links are all free now, and are given by their gaps.
+fn load(gaps: [Duration], code_parts: Int, receipt_parts: Int) -> Load {
+  links = gaps.map(gap => Pace { free_at: 0s, gap })
+  Load { measured_at: 0s, links, code_parts, receipt_parts }
 }
 
 test "a text moves if it would be finished more than a second sooner" {
-  expect is_worth_moving(receipt(1), load(1.0, 1, 2), load(1.0, 0, 0))
-  expect not is_worth_moving(receipt(1), load(1.0, 0, 2), load(1.0, 0, 0))
-  expect not is_worth_moving(receipt(1, 2), load(1.0, 1, 2), load(1.0, 0, 0))
-  expect not is_worth_moving(receipt(1), load(10.0, 0, 50), load(0.1, 0, 0))
+  expect is_worth_moving(receipt(1), load([1s], 1, 2), load([1s], 0, 0))
+  expect not is_worth_moving(receipt(1), load([1s], 0, 2), load([1s], 0, 0))
+  expect not is_worth_moving(receipt(1, 2), load([1s], 1, 2), load([1s], 0, 0))
+  expect not is_worth_moving(receipt(1), load([100ms], 0, 50), load([10s], 0, 1))
+  expect is_worth_moving(receipt(1), load([100ms], 0, 50), load([10s], 0, 0))
 }
 
 test "receipts don't stand in a code's way, here or there" {
-  expect is_worth_moving(code(1, 1m), load(1.0, 5, 0), load(1.0, 0, 1000))
-  expect not is_worth_moving(code(1, 1m), load(1.0, 1, 1000), load(1.0, 0, 0))
+  expect is_worth_moving(code(1, 1m), load([1s], 5, 0), load([1s], 0, 1000))
+  expect not is_worth_moving(code(1, 1m), load([1s], 1, 1000), load([1s], 0, 0))
 }
 
-expect is_worth_moving(receipt(1), load(0.0, 0, 1), load(0.1, 1000, 1000))
+test "links share a line, but not a text" {
+  expect not is_worth_moving(receipt(1), load([4s, 4s], 0, 11), load([3s], 0, 7))
+  expect is_worth_moving(receipt(1, 2), load([4s, 4s], 0, 2), load([2500ms], 0, 0))
+}
+
+test "a faster link gains a long text nothing if its acknowledgments are slow" {
+  here = Load { ..load([4s], 0, 9), measured_at: 2s }
+  expect not is_worth_moving(receipt(1, 9), here, load([1s], 0, 0))
+}
+
+expect is_worth_moving(receipt(1), load([], 0, 1), load([10s], 1000, 1000))

@@ -115,7 +115,7 @@ fn take_next(edit backlog: Backlog, link: Link, now: Duration) -> Job? {
   claim backlog.has_lost_just(result, old backlog)
 
   backlog.take_first(job => link.has_ample_time(job, now))
-    else backlog.take_last(job => if link.can_finish(job, now) { :suits } else { :keep_looking })
+    else backlog.take_last(job => link.can_finish(job, now))
 }
 
 // Returns when a link that's waiting for its turn may next send.
@@ -170,28 +170,21 @@ pub fn Route.wants_help(self) -> Bool {
     or (not @has_answering_link() and @links.any((_, link) => not link.open.is_empty()))
 }
 
-pub fn Route.offer(self) -> Load? {
+pub fn Route.offer(self, now: Duration) -> Load? {
   // A gateway offers to take work just when it has a working link to that carrier.
   claim (result is not none)
     == any _, link in @links { link.carrier == @carrier and link.silent_since is none }
 
-  if @has_answering_link() { @load() } else { none }
+  if @has_answering_link() { @load(now) } else { none }
 }
 
-fn Route.load(self) -> Load {
-  var load = Load {
-    parts_per_second: 0.0,
-    urgent_parts: @codes.part_count,
+fn Route.load(self, now: Duration) -> Load {
+  Load {
+    measured_at: now,
+    links: @links.filter_map((_, link) => if link.is_answering() { link.pace(now) } else { none }),
+    code_parts: @codes.part_count,
     receipt_parts: @receipts.part_count,
   }
-
-  for _, link in @links {
-    if not link.is_answering() { continue }
-    load.parts_per_second += 1.0 / link.pacer.gap.float_seconds()
-    load.urgent_parts += link.parts_under_way()
-  }
-
-  load
 }
 
 // Removes the jobs that would be sent sooner by the gateway that made this offer.
@@ -212,22 +205,31 @@ pub fn Route.give_away(
   @expire_backlog(now, edit out)
   if not @has_answering_link() { @restart_stalled(policy, now, edit out) }
 
-  var here = @load(), there = offer, given = List<Job>()
-  loop {
-    invariant @keeps_rules(out, old self, old out, now, moved: given)
-
-    next = take_for_trade(edit @codes, here, there) else take_for_trade(edit @receipts, here, there)
-    job = next else return given
-    here.remove(job)
-    there.add(job, giver_count)
-    given.push(job)
-  }
+  var here = @load(now), there = offer
+  codes = take_for_trade(edit @codes, edit here, edit there, giver_count)
+  codes + take_for_trade(edit @receipts, edit here, edit there, giver_count)
 }
 
-fn take_for_trade(edit backlog: Backlog, here: Load, there: Load) -> Job? {
-  claim backlog.has_lost_just(result, old backlog)
+fn take_for_trade(
+  edit backlog: Backlog,
+  edit here: Load,
+  edit there: Load,
+  giver_count: Int,
+) -> List<Job> {
+  claim backlog.has_lost_all_of(result, old backlog)
 
-  backlog.take_last(job => if is_worth_moving(job, here, there) { :suits } else { :stop_looking })
+  var parts_behind = 0
+  backlog.take_from_end(job => {
+    if not is_worth_moving(job, here, there, parts_behind) { return :stop_looking }
+    if not there.can_finish(job, here.measured_at) {
+      parts_behind += job.parts.size
+      return :keep_looking
+    }
+
+    here.remove(job)
+    there.add(job, giver_count)
+    :suits
+  })
 }
 
 // Puts the texts that have waited long enough for a silent link back in the backlog.
