@@ -164,6 +164,16 @@ test "a code isn't moved to a link that's sooner but still too late, when a thir
   )
 }
 
+test "a long text that's better off where it is doesn't keep a short one from moving" {
+  texts = [
+    Order { kind: :receipt, parts: 3 },
+    Order { expires: 20s },
+    Order { parts: 12, expires: 300s },
+  ]
+
+  expect is_all_confirmed(plan_for([[6], [4]], texts))
+}
+
 // Returns some gateways, and receipts that leave most of their links busy at 60 seconds.
 fn busy_links(edit rng: Rng) -> (List<List<Int>>, List<Order>) {
   rates = List.filled_by(2 + rng.below(2), _ => {
