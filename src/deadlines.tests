@@ -1,6 +1,6 @@
 // Texts whose time is short get through when a link could have carried them.
 import random { Rng }
-import ./audit { audit }
+import ./audit { audit, times_confirmed }
 import ./policy { Policy }
 import ./protocol { GatewayId, Kind, LinkId, PhoneId, Request, TextId }
 import ./scenario { Conditions, LinkPlan, PhoneEntry, Scenario, TextPlan }
@@ -220,5 +220,21 @@ test "a code gets through if any gateway has a link that could send it in time" 
       expires = soonest_sending(plan_for(rates, receipts, network), code) + 1ms
       expect is_all_confirmed(plan_for(rates, receipts + [Order { ..code, expires }], network))
     }
+  }
+}
+
+test "a less urgent code that stays behind never costs a code its chance" (seed: u32) {
+  var rng = random.new(seed)
+  rates: List<List<Int>> = List.filled_by(2, _ => [pick(edit rng, [1, 4, 6, 20, 60])])
+  receipt = Order { kind: :receipt, parts: 1 + rng.below(10), at: 59s }
+  code = Order { parts: 1 + rng.below(3), at: 60s }
+  urgent = Order { ..code, expires: soonest_sending(plan_for(rates, [receipt]), code) + 1ms }
+  for parts in [1, 3, 20] {
+    run = audited_run(plan_for(rates, [receipt, urgent, Order { ..code, parts, expires: 1h }]))
+    is_other_moved = run.events.any(event => {
+      event.what is :noted(_, :handed_over(text, _)) and text == TextId(2)
+    })
+
+    expect is_other_moved or times_confirmed(run, 1) == 1
   }
 }
