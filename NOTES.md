@@ -39,7 +39,7 @@
 - An acknowledgment for an attempt that was given up confirms nothing.
 - A text is traded only if that should gain it more than a second, counting the move itself, or its
   gateway has no answering link to the carrier. It never moves to links that would be too late for it
-  even if it went first. The least urgent texts of each kind move first.
+  even if it went first. Of the texts that would gain, the least urgent of each kind move first.
 - A gateway checks timeouts, probes and asks for help once a second, so each may be a second late.
   After 100 seconds in which nothing moves, it slows to a hundredth of that idle time.
 - A carrier acknowledges a part when the phone has it, and phones are always on.

@@ -1,4 +1,5 @@
 // How busy a gateway's links to one carrier are, and when that makes a text worth moving.
+import ./backlog { Verdict }
 import ./protocol { Job, Kind }
 
 // Loads are always a little out of date, so a text has to gain this much.
@@ -62,14 +63,23 @@ pub fn Load.can_finish(self, job: Job, now: Duration) -> Bool {
   time is some(last_turn) and not job.is_expired(last_turn)
 }
 
-// The job has `parts_behind` of its kind after it in line here, and would be the last there.
-pub fn is_worth_moving(job: Job, here: Load, there: Load, parts_behind: Int = 0) -> Bool {
+// A text of this kind and size has `parts_ahead` of it here, and would be the last there.
+fn is_sooner_there(kind: Kind, size: Int, parts_ahead: Int, here: Load, there: Load) -> Bool {
   now = here.measured_at
   delay = there.delay(now)
-  size = job.parts.size
-  parts_ahead = here.parts_to_clear(job.kind) - parts_behind - size
   time_here = here.finish_time(size, parts_ahead, now, delay * 2) else return true
-  time_there = there.finish_time(size, there.parts_to_clear(job.kind), now + delay, delay * 2)
+  time_there = there.finish_time(size, there.parts_to_clear(kind), now + delay, delay * 2)
     else panic("an offer comes from an answering link")
   time_there + time_to_gain < time_here
+}
+
+// Decides whether to move a job that has `parts_behind` of its kind after it in line here. One that
+// stays only ends the search if even the shortest text would gain nothing in its place.
+pub fn judge_move(job: Job, here: Load, there: Load, parts_behind: Int = 0) -> Verdict {
+  parts_ahead = here.parts_to_clear(job.kind) - parts_behind - job.parts.size
+  if is_sooner_there(job.kind, job.parts.size, parts_ahead, here, there) {
+    return if there.can_finish(job, here.measured_at) { :suits } else { :keep_looking }
+  }
+
+  if is_sooner_there(job.kind, 1, parts_ahead, here, there) { :keep_looking } else { :stop_looking }
 }

@@ -6,6 +6,10 @@ fn load(gaps: [Duration], code_parts: Int, receipt_parts: Int) -> Load {
   Load { measured_at: 0s, links, code_parts, receipt_parts }
 }
 
+fn is_worth_moving(job: Job, here: Load, there: Load) -> Bool {
+  judge_move(job, here, there) is :suits
+}
+
 test "a text moves if it would be finished more than a second sooner" {
   expect is_worth_moving(receipt(1), load([1s], 1, 2), load([1s], 0, 0))
   expect not is_worth_moving(receipt(1), load([1s], 0, 2), load([1s], 0, 0))
@@ -27,6 +31,12 @@ test "links share a line, but not a text" {
 test "a faster link gains a long text nothing if its acknowledgments are slow" {
   here = Load { ..load([4s], 0, 9), measured_at: 2s }
   expect not is_worth_moving(receipt(1, 9), here, load([1s], 0, 0))
+}
+
+test "the search for texts to move goes on just while a short one could gain" {
+  here = load([1s], 0, 20)
+  expect judge_move(receipt(1, 5), here, load([10s], 0, 0), parts_behind: 13) is :keep_looking
+  expect judge_move(receipt(1, 5), here, load([10s], 0, 0), parts_behind: 14) is :stop_looking
 }
 
 expect is_worth_moving(receipt(1), load([], 0, 1), load([10s], 1000, 1000))

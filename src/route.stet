@@ -2,7 +2,7 @@
 // may be no links.
 import ./backlog { Backlog }
 import ./link { Link, has_logged }
-import ./load { Load, is_worth_moving }
+import ./load { Load, judge_move }
 import ./pacer { PartsPerMinute }
 import ./policy { Policy, restarted }
 import ./protocol {
@@ -220,15 +220,15 @@ fn take_for_trade(
 
   var parts_behind = 0
   backlog.take_from_end(job => {
-    if not is_worth_moving(job, here, there, parts_behind) { return :stop_looking }
-    if not there.can_finish(job, here.measured_at) {
+    verdict = judge_move(job, here, there, parts_behind)
+    if verdict is :suits {
+      here.remove(job)
+      there.add(job, giver_count)
+    } else {
       parts_behind += job.parts.size
-      return :keep_looking
     }
 
-    here.remove(job)
-    there.add(job, giver_count)
-    :suits
+    verdict
   })
 }
 
