@@ -3,7 +3,7 @@ import random { Rng }
 import ./audit { audit, times_confirmed }
 import ./policy { Policy }
 import ./protocol { GatewayId, Kind, LinkId, PhoneId, Request, TextId }
-import ./scenario { Conditions, LinkPlan, PhoneEntry, Scenario, TextPlan }
+import ./scenario { Conditions, LinkPlan, Outage, PhoneEntry, Scenario, TextPlan }
 import ./simulation { Run }
 import ./worlds { pick }
 
@@ -237,4 +237,14 @@ test "a less urgent code that stays behind never costs a code its chance" (seed:
 
     expect is_other_moved or times_confirmed(run, 1) == 1
   }
+}
+
+fn with_first_link_down(plan: Scenario, from: Duration, until: Duration?) -> Scenario {
+  Scenario { ..plan, outages: [Outage { fault: :link_down(LinkId(0)), from, until }] }
+}
+
+test "a half-sent code waits for its link if the only other is too slow to send it in time" {
+  rates: List<List<Int>> = if each(true, false) { [[6, 1]] } else { [[6], [1]] }
+  plan = plan_for(rates, [Order { parts: 5, expires: 60s }])
+  expect is_all_confirmed(with_first_link_down(plan, 39s, 50s))
 }
