@@ -248,3 +248,19 @@ test "a half-sent code waits for its link if the only other is too slow to send 
   plan = plan_for(rates, [Order { parts: 5, expires: 60s }])
   expect is_all_confirmed(with_first_link_down(plan, 39s, 50s))
 }
+
+test "a working spare link never costs a lone text its chance in an outage" (seed: u32) {
+  var rng = random.new(seed)
+  rate = pick(edit rng, [6, 20, 60])
+  parts = 1 + rng.below(6)
+  sending_time = 1m / rate * (parts - 1)
+  from = sending_time * rng.below(11) / 10
+  until = from + (1 + rng.below(20)) * 1s
+  text = Order { kind: pick(edit rng, Kind.all), parts, expires: sending_time + rng.below(40) * 1s }
+  if not is_all_confirmed(with_first_link_down(plan_for([[rate]], [text]), from, until)) { return }
+
+  for spare in [1, 2, 6, 20, 60] {
+    rates: List<List<Int>> = if rng.chance(0.5) { [[rate, spare]] } else { [[rate], [spare]] }
+    expect is_all_confirmed(with_first_link_down(plan_for(rates, [text]), from, until))
+  }
+}
