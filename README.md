@@ -54,9 +54,10 @@ Each gateway knows only what it's told by message. Its rules start at src/gatewa
   Texts under way go first, then codes, then receipts.
 - **It notices silence.** An unacknowledged part is sent again in the same attempt, which can't make
   a second copy. If a link says nothing at all, the gateway only probes it until it answers.
-- **It waits or starts afresh.** A text on a silent link starts afresh when another link can take it
-  and its patience has run out. That can only make a second copy if the last part had gone out, so
-  such a receipt waits longer. A text that expires waits for about half its remaining time at most.
+- **It waits or starts afresh.** A text on a silent link starts afresh when another link could send
+  it in time and its patience has run out. That can only make a second copy if the last part had gone
+  out, so such a receipt waits longer. The patience of a text that expires is half its remaining time
+  at most.
 - **It trades.** A gateway with a backlog asks the others how busy their links to that carrier are,
   and hands over the texts that would go sooner there.
 

@@ -249,6 +249,11 @@ test "a half-sent code waits for its link if the only other is too slow to send 
   expect is_all_confirmed(with_first_link_down(plan, 39s, 50s))
 }
 
+test "a half-sent code starts afresh at another gateway if the spare here is too slow" {
+  plan = plan_for([[6, 1], [60]], [Order { parts: 5, expires: 60s }])
+  expect is_all_confirmed(with_first_link_down(plan, 39s, none))
+}
+
 test "a working spare link never costs a lone text its chance in an outage" (seed: u32) {
   var rng = random.new(seed)
   rate = pick(edit rng, [6, 20, 60])

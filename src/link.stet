@@ -2,7 +2,7 @@
 //
 // Many attempts can be open at once, but each sends a part only when the one before has been
 // acknowledged. So until its last part has gone out, an attempt is known not to have arrived.
-import ./load { Pace }
+import ./load { Load, Pace }
 import ./pacer { Pacer, PartsPerMinute }
 import ./policy { Policy, Stall }
 import ./protocol { Ack, AttemptId, Job, LinkId, Part, Request, Sending, TextId, copies_in }
@@ -251,15 +251,15 @@ pub fn Link.remove_expired(edit self, now: Duration) -> List<Job> {
 }
 
 // Gives up the attempts that have waited long enough for a silent link. No more of their parts are
-// ever sent, so call this only when another link can take the jobs.
-pub fn Link.abandon_stalled(edit self, policy: Policy, now: Duration) -> List<Job> {
+// ever sent, so it keeps any that the `others` couldn't send in time.
+pub fn Link.abandon_stalled(edit self, policy: Policy, others: Load, now: Duration) -> List<Job> {
   claim every job in result { job.carrier == @carrier and @started.has(job) }
   claim every text: TextId { @copies(text) + copies_in(result, text) == old @copies(text) }
 
   since = @silent_since else return []
   @remove_where(attempt => {
     stall = Stall { may_have_arrived: attempt.may_have_arrived, waited: now - since }
-    not attempt.job.is_expired(now) and policy.decide(attempt.job, stall, now) is :start_afresh
+    others.can_finish(attempt.job, now) and policy.decide(attempt.job, stall, now) is :start_afresh
   })
 }
 

@@ -59,8 +59,10 @@ fn Load.delay(self, now: Duration) -> Duration { now - @measured_at }
 // Whether a link could send the job in time, if it were given the job now and nothing that's
 // waiting went first.
 pub fn Load.can_finish(self, job: Job, now: Duration) -> Bool {
-  time = @finish_time(job.parts.size, 0, ready_at: now + @delay(now), round_trip: 0s)
-  time is some(last_turn) and not job.is_expired(last_turn)
+  ready_at = now + @delay(now)
+  @links.any(link => {
+    not job.is_expired(max(link.free_at, ready_at) + link.gap * (job.parts.size - 1))
+  })
 }
 
 // A text of this kind and size has `parts_ahead` of it here, and would be the last there.

@@ -67,6 +67,10 @@ fn Route.has_backlog(self) -> Bool { not (@codes.is_empty() and @receipts.is_emp
 
 fn Route.has_answering_link(self) -> Bool { @links.any((_, link) => link.is_answering()) }
 
+fn Route.has_stalled_text(self) -> Bool {
+  @links.any((_, link) => not link.is_answering() and not link.open.is_empty())
+}
+
 pub fn Route.is_idle(self) -> Bool {
   not @has_backlog() and @links.all((_, link) => link.open.is_empty() and link.is_answering())
 }
@@ -155,7 +159,7 @@ pub fn Route.review(edit self, policy: Policy, now: Duration, edit out: List<Out
     note_expired(link.remove_expired(now), now, edit out)
   }
 
-  if @has_answering_link() { @restart_stalled(policy, now, edit out) }
+  if @has_stalled_text() { @restart_stalled(policy, @load(now), now, edit out) }
 }
 
 fn probe(id: LinkId, was_answering: Bool, edit out: List<Output>) {
@@ -165,10 +169,7 @@ fn probe(id: LinkId, was_answering: Bool, edit out: List<Output>) {
   out.push(:probe(id))
 }
 
-pub fn Route.wants_help(self) -> Bool {
-  @has_backlog()
-    or (not @has_answering_link() and @links.any((_, link) => not link.open.is_empty()))
-}
+pub fn Route.wants_help(self) -> Bool { @has_backlog() or @has_stalled_text() }
 
 pub fn Route.offer(self, now: Duration) -> Load? {
   // A gateway offers to take work just when it has a working link to that carrier.
@@ -203,7 +204,7 @@ pub fn Route.give_away(
   claim @keeps_rules(out, old self, old out, now, moved: result)
 
   @expire_backlog(now, edit out)
-  if not @has_answering_link() { @restart_stalled(policy, now, edit out) }
+  @restart_stalled(policy, offer, now, edit out)
 
   var here = @load(now), there = offer
   codes = take_for_trade(edit @codes, edit here, edit there, giver_count)
@@ -232,14 +233,21 @@ fn take_for_trade(
   })
 }
 
-// Puts the texts that have waited long enough for a silent link back in the backlog.
-fn Route.restart_stalled(edit self, policy: Policy, now: Duration, edit out: List<Output>) {
+// Puts the texts that have waited long enough for a silent link back in the backlog, if one of
+// the `others` could send them in time.
+fn Route.restart_stalled(
+  edit self,
+  policy: Policy,
+  others: Load,
+  now: Duration,
+  edit out: List<Output>,
+) {
   claim @keeps_rules(out, old self, old out, now, moved: [])
 
   for id in @links.keys() {
     invariant @keeps_rules(out, old self, old out, now, moved: [])
 
-    stalled = @links[id].abandon_stalled(policy, now)
+    stalled = @links[id].abandon_stalled(policy, others, now)
     spec returning = stalled
     for done, job in take stalled {
       invariant @keeps_rules(out, old self, old out, now, moved: returning[done..])
