@@ -269,3 +269,9 @@ test "a working spare link never costs a lone text its chance in an outage" (see
     expect is_all_confirmed(with_first_link_down(plan_for(rates, [text]), from, until))
   }
 }
+
+test "an idle link takes a code, though its gateway holds one that's too long to send" {
+  hopeless = Order { parts: 5, expires: 100s, gateway: 1 }
+  texts = [Order { kind: :receipt }, hopeless, Order { expires: 20s }]
+  expect times_confirmed(audited_run(plan_for([[2], [2]], texts)), 2) == 1
+}
