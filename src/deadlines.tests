@@ -275,3 +275,20 @@ test "an idle link takes a code, though its gateway holds one that's too long to
   texts = [Order { kind: :receipt }, hopeless, Order { expires: 20s }]
   expect times_confirmed(audited_run(plan_for([[2], [2]], texts)), 2) == 1
 }
+
+test "texts that no link can send never keep a code from an idle link" (seed: u32) {
+  var rng = random.new(seed)
+  rates: List<List<Int>> = List.filled_by(2, _ => {
+    List.filled_by(1 + rng.below(2), _ => pick(edit rng, [1, 2, 6, 20]))
+  })
+
+  receipts = rates[0].map(_ => Order { kind: :receipt, parts: 1 + rng.below(5), at: 59s })
+  hopeless = List.filled_by(rng.below(4), _ => {
+    Order { kind: pick(edit rng, Kind.all), parts: 200, expires: 500s, gateway: 1 }
+  })
+
+  code = Order { parts: 1 + rng.below(3), at: 60s }
+  expires = soonest_sending(plan_for(rates, receipts), code) + 1ms
+  run = audited_run(plan_for(rates, receipts + hopeless + [Order { ..code, expires }]))
+  expect count_confirmed(run) == receipts.size + 1
+}
