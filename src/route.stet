@@ -176,7 +176,11 @@ pub fn Route.offer(self, now: Duration) -> Load? {
   claim (result is not none)
     == any _, link in @links { link.carrier == @carrier and link.silent_since is none }
 
-  if @has_answering_link() { @load(now) } else { none }
+  if not @has_answering_link() { return none }
+
+  // Texts that no link here will start are in nobody's way.
+  is_stumped = @links.all((id, link) => @stumped.has(id) or not link.is_answering())
+  if is_stumped { Load { ..@load(now), code_parts: 0, receipt_parts: 0 } } else { @load(now) }
 }
 
 fn Route.load(self, now: Duration) -> Load {
