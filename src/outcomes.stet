@@ -35,6 +35,7 @@ pub fn tally(scenario: Scenario, run: Run) -> List<Outcome> {
   // A text is flagged for no other reason than that two attempts sent its last part.
   claim every id, outcome in result {
     lists_whole_attempts(outcome.whole_attempts, run.events, TextId(id))
+      and (outcome.whole_attempts.size >= 2 or not outcome.may_have_arrived_twice())
   }
 
   claim every id, outcome in result {
