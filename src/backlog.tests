@@ -3,6 +3,8 @@ import ./samples { receipt }
 fn expiring(id: Int, expires: Duration) -> Job { Job { ..receipt(id), expires } }
 
 fn backlog_of(jobs: [Job]) -> Backlog {
+  require jobs.all(job => job.carrier == "Safaricom")
+
   var backlog = Backlog.new("Safaricom")
   for job in jobs { backlog.add(job) }
   backlog

@@ -2,6 +2,8 @@ import ./samples { code, receipt }
 
 // This link may send one part a second.
 fn link_with(jobs: [Job]) -> Link {
+  require jobs.all(job => job.carrier == "Safaricom")
+
   var link = Link.new(LinkId(7), "Safaricom", 60)
   for job in jobs { link.start(job) }
   link
