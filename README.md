@@ -11,7 +11,7 @@ and which texts expired, are stuck or may have arrived twice.
 `--timeline` lists every event first, `--seed N` tries other luck on a lossy network, and `-` reads
 the scenario from standard input. The same scenario and seed always give the same run. The exit code
 is 0 for any run, 1 for a mistake in the scenario, 2 for a bad command line or an unreadable file,
-and 3 if the output couldn't be written.
+and 3 if the output couldn't be written. A reader that goes away, as `head` does, ends it with 141.
 
 ## A scenario
 ```json

@@ -31,3 +31,9 @@ expect_text err 'no such file or folder'
 
 expect_exit 0 "$PROGRAM" --help
 expect_text out usage
+
+expect_exit 2 "$PROGRAM"
+expect_text err 'too few arguments'
+
+expect_exit 3 sh -c '"$0" empty.json >&-' "$PROGRAM"
+expect_text err 'the output is incomplete'
