@@ -9,7 +9,22 @@
   off from the other gateways.
 - **Should a gateway take back texts whose handover goes unanswered?** Here it never does, since the
   other gateway may be sending them. If the two are parted just as a handover is on its way, those
-  texts wait until they can talk again, and codes among them may expire.
+  texts wait until they can talk again, and codes among them may expire. If they're parted for
+  good, receipts are stuck. Taking them back would send them, at the risk of second copies.
+- **Should a code interrupt a long receipt?** Here a text under way always goes first, to keep its
+  parts together. So at 6 parts a minute, a receipt of 8 parts can outlast a code that has a minute
+  to live.
+- **Should the code that's most at risk be traded first?** Here the last in line is, which evens out
+  backlogs. If a slow link elsewhere has one turn to spare, a code with ten minutes left may take it
+  while one with 30 seconds left expires.
+- **Should a receipt that may have arrived wait until another link is really free?** Here it's given
+  up when its patience ends, however busy the other link is. If its own link comes back first, it's
+  sent afresh on that, and shows twice. A late acknowledgment doesn't stop the second copy either.
+- **Should one lost part move a whole backlog?** Here a gateway whose only link falls silent hands
+  everything over. On a very lossy network each text can be traded dozens of times.
+- **Should an `ack_timeout` far below the round trip be refused?** Here it's obeyed, so parts are
+  repeated all the while. With a timeout of 2 and a `delay` of 1,000,000, one long text takes many
+  seconds to simulate, and with the longest delay the run is too long to wait for.
 
 ## Rules that must always hold
 1. A phone shows only whole texts, exactly as they were written. Parts from different attempts never
@@ -34,15 +49,17 @@
   phone may arrive in any order.
 - A link passes over a text of several parts whose time is short, going by its rate and its slowest
   round trip so far. If it passes over all of one kind, it tries the one with the most time left.
-- A link never starts a text that its rate alone would leave half-sent. That text can still be traded.
+- A link never starts a text that its rate alone would leave half-sent. That text can still be
+  traded. Slow acknowledgments rule nothing out, so even a doomed code goes before receipts.
 - Each fresh start makes a text more patient: by 1 second, then 3, then 7 and so on.
 - An acknowledgment for an attempt that was given up confirms nothing.
 - A text is traded only if that should gain it more than a second, counting the move itself, or its
-  gateway has no answering link to the carrier. It never moves to links that would be too late for it
-  even if it went first. Of the texts that would gain, the least urgent of each kind move first.
+  gateway has no answering link to the carrier. It never moves to links that would be too late for
+  it even if it went first. Of the texts that would gain, the least urgent of each kind move first.
 - A gateway checks timeouts, probes and asks for help once a second, so each may be a second late.
   After 100 seconds in which nothing moves, it slows to a hundredth of that idle time.
 - A carrier acknowledges a part when the phone has it, and phones are always on.
 - An outage loses any message that's on its way at any moment of it.
 - A text for a carrier that no link serves isn't a mistake in the scenario. It expires or is stuck.
-- A run lasts until nothing more can happen, or for 10^12 simulated seconds.
+- A run lasts until nothing more can happen, or for 10^12 simulated seconds. With a `loss` of about
+  0.95 or more, probes can slow so far that receipts are still waiting then, and are called stuck.

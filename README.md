@@ -55,9 +55,9 @@ Each gateway knows only what it's told by message. Its rules start at src/gatewa
 - **It notices silence.** An unacknowledged part is sent again in the same attempt, which can't make
   a second copy. If a link says nothing at all, the gateway only probes it until it answers.
 - **It waits or starts afresh.** A text on a silent link starts afresh when another link could send
-  it in time and its patience has run out. That can only make a second copy if the last part had gone
-  out, so such a receipt waits longer. The patience of a text that expires is half its remaining time
-  at most.
+  it in time and its patience has run out. That can only make a second copy if the last part had
+  gone out, so such a receipt waits longer. The patience of a text that expires is half its
+  remaining time at most.
 - **It trades.** A gateway with a backlog asks the others how busy their links to that carrier are,
   and hands over the texts that would go sooner there.
 
@@ -67,7 +67,8 @@ all that gateways can know. Beside that, it says how often the phone really show
 ## What's proved, and what's tested
 **Proved of every run that finishes,** whatever the scenario, and whichever messages are lost,
 repeated or reordered. The numbers are those of the rules in NOTES.md, and the claims are on `run` in
-src/simulation.stet and `tally` in src/outcomes.stet.
+src/simulation.stet and `tally` in src/outcomes.stet. For the parts that a phone combines, see
+`Phone.receive`, and for where handovers go, `World.schedule`.
 1. What a phone shows is a whole text, exactly as it was written, and meant for that phone. It's
    made of the parts of one attempt, and no attempt is shown twice.
 2. All parts of one attempt use the same link, and belong to the same text.
@@ -90,11 +91,14 @@ These are proved of single pieces:
 
 **Where the proofs stop.** They start from the scenario as it has been read, go by the simulation's
 own clock, and end at the list of outcomes that the report is written from. Gateways that sent
-nothing at all would satisfy them, and they don't say that a run finishes, or that it can't panic.
+nothing at all would satisfy them, and so would ones that confirmed texts that never arrived. They
+don't say that a run finishes, or that it can't panic.
 
 **Only tested:**
-- That texts get through. In random storms, every text that has hours to spare and a way to a working
-  link must be confirmed. Tighter deadlines are tried on a calm network, and with links that die.
+- That texts get through. In random storms, every text that has hours to spare and a way to a
+  working link must be confirmed. Tighter deadlines are tried on a calm network, and with links that
+  die. They're also tried on overloaded links, on slow ones with a gateway to trade with, and in
+  outages with a spare link. Nothing says that as many get through as could.
 - That a confirmed text really reached its phone, that a text has one attempt at a time, and that it's
   only taken off a silent link. Random runs are audited for these, and for the seven rules again.
 - What's printed. The report is compared with a plain one on random runs, and the timeline with
@@ -103,5 +107,6 @@ nothing at all would satisfy them, and they don't say that a run finishes, or th
 - The clock, the network's faults, SMS part sizes, the order in which texts go, and which are traded.
 - Speed. A run of 100,000 texts takes a few seconds.
 
-**Checked on every run,** as well as proved: the tally panics, with exit code 101, if a text has no
-ending or has two.
+**Checked on every run:** the tally panics, with exit code 101, if a part or a showing belongs to no
+text in the scenario, which the proofs don't rule out. It also does if a text has no ending or has
+two, which they do.
