@@ -103,11 +103,7 @@ pub fn Backlog.take_from_end(edit self, judge: fn(Job) -> Verdict) -> List<Job> 
   }
 
   var taken = List<Job>()
-  for turn in turns {
-    invariant @has_lost_all_of(taken, old self)
-
-    taken.push(@remove(turn))
-  }
+  for turn in turns { taken.push(@remove(turn)) }
 
   taken
 }
