@@ -223,7 +223,7 @@ test "a code gets through if any gateway has a link that could send it in time" 
   }
 }
 
-test "a less urgent code that stays behind never costs a code its chance" (seed: u32) {
+test "a less urgent code never costs a code its chance" (seed: u32) {
   var rng = random.new(seed)
   rates: List<List<Int>> = List.filled_by(2, _ => [pick(edit rng, [1, 4, 6, 20, 60])])
   receipt = Order { kind: :receipt, parts: 1 + rng.below(10), at: 59s }
@@ -231,11 +231,7 @@ test "a less urgent code that stays behind never costs a code its chance" (seed:
   urgent = Order { ..code, expires: soonest_sending(plan_for(rates, [receipt]), code) + 1ms }
   for parts in [1, 3, 20] {
     run = audited_run(plan_for(rates, [receipt, urgent, Order { ..code, parts, expires: 1h }]))
-    is_other_moved = run.events.any(event => {
-      event.what is :noted(_, :handed_over(text, _)) and text == TextId(2)
-    })
-
-    expect is_other_moved or times_confirmed(run, 1) == 1
+    expect times_confirmed(run, 1) == 1
   }
 }
 
@@ -291,4 +287,65 @@ test "texts that no link can send never keep a code from an idle link" (seed: u3
   expires = soonest_sending(plan_for(rates, receipts), code) + 1ms
   run = audited_run(plan_for(rates, receipts + hopeless + [Order { ..code, expires }]))
   expect count_confirmed(run) == receipts.size + 1
+}
+
+// Returns the turns that each link has to spare for codes that come at 60 seconds, going by a run
+// without them. Other gateways are given time to trade, and to send a part that they start
+// meanwhile.
+fn spare_turns(plan: Scenario, count: Int) -> List<Duration> {
+  events = simulation.run(plan).events
+  traded_at = 60s + (2s + plan.network.delay * 6) * plan.gateways.size
+  var turns = List<Duration>()
+  for id, link in plan.links {
+    gap = 1m / link.rate
+    last = events.last_where(event => event.what is :sent(on, _) and on == LinkId(id))
+    first = max(last.map(event => event.at + gap) else 0s, traded_at + gap)
+    for turn in 0..count { turns.push(first + gap * turn) }
+  }
+
+  copy turns.sorted().first_items(count)
+}
+
+test "urgent codes all get through if the links have a turn for each, whatever can wait" (
+  seed: u32,
+) {
+  var rng = random.new(seed)
+  (rates, receipts) = busy_links(edit rng)
+  network = Conditions { delay: pick(edit rng, [0s, 100ms, 400ms]) }
+  turns = spare_turns(plan_for(rates, receipts, network), 1 + rng.below(30))
+  var codes = turns.map(turn => Order { at: 60s, expires: turn + 1ms })
+  for gateway in 0..rates.size {
+    for _ in 0..pick(edit rng, [0, 1, 5, 40]) {
+      codes.push(Order { at: 60s, expires: 10h, gateway })
+    }
+  }
+
+  rng.shuffle(edit codes)
+  expect is_all_confirmed(plan_for(rates, receipts + codes, network))
+}
+
+fn is_moved(run: Run, text: Int) -> Bool {
+  run.events.any(event => event.what is :noted(_, :handed_over(id, _)) and id == TextId(text))
+}
+
+test "a code moves just if the codes that go before it there leave it time" (seed: u32) {
+  var rng = random.new(seed)
+  far_rates = List.filled_by(1 + rng.below(3), _ => pick(edit rng, [2, 3, 6, 20]))
+  network = Conditions { delay: pick(edit rng, [0s, 100ms]) }
+  code = Order { parts: 1 + rng.below(2), at: 1s, expires: (5 + rng.below(90)) * 1s + 500ms }
+  var others = far_rates.map(_ => Order { kind: :receipt, parts: 1 + rng.below(3), gateway: 1 })
+  for _ in 0..rng.below(12) {
+    expires = pick(edit rng, [code.expires, rng.below(100) * 1s + 500ms, 1h])
+    others.push(Order { at: rng.below(2) * 1s, expires, gateway: 1 })
+  }
+
+  // The first gateway's link is taken for hours, so the code should fare as if it had been handed
+  // in at the second.
+  others.push(Order { kind: :receipt, parts: 200 })
+  rates: List<List<Int>> = [[1], far_rates]
+  if_there = audited_run(plan_for(rates, others + [Order { ..code, gateway: 1 }], network))
+  run = audited_run(plan_for(rates, others + [code], network))
+  id = others.size
+  expect times_confirmed(run, id) == times_confirmed(if_there, id)
+  expect is_moved(run, id) == (times_confirmed(run, id) == 1)
 }
