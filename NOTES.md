@@ -14,9 +14,6 @@
 - **Should a code interrupt a long receipt?** Here a text under way always goes first, to keep its
   parts together. So at 6 parts a minute, a receipt of 8 parts can outlast a code that has a minute
   to live.
-- **Should the code that's most at risk be traded first?** Here the last in line is, which evens out
-  backlogs. If a slow link elsewhere has one turn to spare, a code with ten minutes left may take it
-  while one with 30 seconds left expires.
 - **Should a receipt that may have arrived wait until another link is really free?** Here it's given
   up when its patience ends, however busy the other link is. If its own link comes back first, it's
   sent afresh on that, and shows twice. A late acknowledgment doesn't stop the second copy either.
@@ -53,9 +50,14 @@
   traded. Slow acknowledgments rule nothing out, so even a doomed code goes before receipts.
 - Each fresh start makes a text more patient: by 1 second, then 3, then 7 and so on.
 - An acknowledgment for an attempt that was given up confirms nothing.
-- A text is traded only if that should gain it more than a second, counting the move itself, or its
-  gateway has no answering link to the carrier. It never moves to links that would be too late for
-  it even if it went first. Of the texts that would gain, the least urgent of each kind move first.
+- A code that would expire where it is moves to a gateway that could send it in time, before any text
+  that can wait. Texts under way there are in its way, and so are the codes that would go before it,
+  unless they'd expire unsent. Codes that would go after it aren't, even if it makes them late.
+- A code that would be too late there as well stays where it is, even if its own links are silent.
+- A code that its link might pass over counts as one that would expire, if it'd have ample time there.
+- Any other text is traded only if that should gain it more than a second, counting the move itself,
+  or its gateway has no answering link to the carrier. The least urgent of each kind move first. A
+  receipt never moves to links that would be too late for it even if it went first.
 - A gateway checks timeouts, probes and asks for help once a second, so each may be a second late.
   After 100 seconds in which nothing moves, it slows to a hundredth of that idle time.
 - A carrier acknowledges a part when the phone has it, and phones are always on.

@@ -59,7 +59,11 @@ Each gateway knows only what it's told by message. Its rules start at src/gatewa
   gone out, so such a receipt waits longer. The patience of a text that expires is half its
   remaining time at most.
 - **It trades.** A gateway with a backlog asks the others how busy their links to that carrier are,
-  and hands over the texts that would go sooner there.
+  and which codes are waiting for them. First it hands over the codes that would expire where they
+  are, and could be sent in time there. Then it hands over the texts that would go sooner there.
+
+**Trading won't always save every code that could be saved,** since gateways go by what they've been
+told. An offer is out of date when it comes, and other gateways may be acting on it too.
 
 The report says that a text *may have arrived twice* if two attempts sent its last part, which is
 all that gateways can know. Beside that, it says how often the phone really showed it.

@@ -3,10 +3,22 @@ import sorted { Iter, SortedMap }
 import ./protocol { Job, Request, TextId, all_true_to, copies_in }
 
 // The soonest to expire goes first, and those that never expire go last. Then the oldest does.
-type Turn = (Bool, Duration, Duration, Int)
+pub type Turn = (Bool, Duration, Duration, Int)
 
-fn turn_of(job: Job) -> Turn {
+pub fn turn_of(job: Job) -> Turn {
   (job.expires is none, job.expires else 0s, job.handed_in, Int(job.text))
+}
+
+// As much of a waiting job as it takes to plan around it.
+pub data Waiting { turn: Turn, part_count: Int, expires: Duration? }
+
+pub fn waiting_for(job: Job) -> Waiting {
+  Waiting { turn: turn_of(job), part_count: job.parts.size, expires: job.expires }
+}
+
+pub fn Waiting.is_in_time(self, start: Duration, part_time: Duration) -> Bool {
+  end = @expires else return true
+  start + part_time * (@part_count - 1) < end
 }
 
 pub type Backlog {
@@ -58,6 +70,8 @@ pub fn Backlog.texts(self) -> List<TextId> {
   @jobs.iter().map((_, job) => job.text)
 }
 
+pub fn Backlog.line(self) -> List<Waiting> { @jobs.iter().map((_, job) => waiting_for(job)) }
+
 pub fn Backlog.add(edit self, take job: Job) {
   proved require job.carrier == @carrier
   claim every request: Request {
@@ -89,23 +103,18 @@ pub fn Backlog.take_last(edit self, suits: fn(Job) -> Bool) -> Job? {
 
 pub type Verdict = suits | keep_looking | stop_looking
 
-// Goes through the jobs from the least urgent until it's stopped, and removes those that suit.
+// Goes through the jobs from the most urgent until it's stopped, and removes those that suit.
+pub fn Backlog.take_from_start(edit self, judge: fn(Job) -> Verdict) -> List<Job> {
+  claim @has_lost_all_of(result, old self)
+
+  @remove_all(chosen_turns(@jobs.iter(), judge))
+}
+
+// The same, from the least urgent.
 pub fn Backlog.take_from_end(edit self, judge: fn(Job) -> Verdict) -> List<Job> {
   claim @has_lost_all_of(result, old self)
 
-  var turns = List<Turn>()
-  for entry in @jobs.iter().descending() {
-    match judge(entry.value) {
-      :suits => turns.push(entry.key)
-      :keep_looking => {}
-      :stop_looking => break
-    }
-  }
-
-  var taken = List<Job>()
-  for turn in turns { taken.push(@remove(turn)) }
-
-  taken
+  @remove_all(chosen_turns(@jobs.iter().descending(), judge))
 }
 
 pub fn Backlog.remove_expired(edit self, now: Duration) -> List<Job> {
@@ -130,6 +139,28 @@ fn first_turn(entries: Iter<Turn, Job>, suits: fn(Job) -> Bool) -> Turn? {
   }
 
   none
+}
+
+fn chosen_turns(entries: Iter<Turn, Job>, judge: fn(Job) -> Verdict) -> List<Turn> {
+  var turns = List<Turn>()
+  for entry in copy entries {
+    match judge(entry.value) {
+      :suits => turns.push(entry.key)
+      :keep_looking => {}
+      :stop_looking => break
+    }
+  }
+
+  turns
+}
+
+fn Backlog.remove_all(edit self, turns: [Turn]) -> List<Job> {
+  claim @has_lost_all_of(result, old self)
+
+  var taken = List<Job>()
+  for turn in turns { taken.push(@remove(turn)) }
+
+  taken
 }
 
 fn Backlog.remove(edit self, turn: Turn) -> Job {

@@ -349,3 +349,20 @@ test "a code moves just if the codes that go before it there leave it time" (see
   expect times_confirmed(run, id) == times_confirmed(if_there, id)
   expect is_moved(run, id) == (times_confirmed(run, id) == 1)
 }
+
+test "a code moves if its link would pass it over for codes that can wait" {
+  var texts: List<Order> = [Order { kind: :receipt }, Order { parts: 2, at: 20s, expires: 27500ms }]
+  for _ in 0..5 { texts.push(Order { at: 20s, expires: 27s }) }
+  for id in 0..35 {
+    texts.push(Order { at: 20s, expires: 600s, gateway: Int(id >= 5) })
+  }
+
+  expect is_all_confirmed(plan_for([[60], [120]], texts, Conditions { delay: 800ms }))
+}
+
+test "later codes aren't in a code's way because a link there is too slow to take them" {
+  later = List.filled_by(20, _ => Order { parts: 12, expires: 600s, gateway: 1 })
+  urgent = Order { parts: 2, at: 1s, expires: 31s }
+  run = audited_run(plan_for([[1], [60, 1]], [urgent, Order { kind: :receipt }] + later))
+  expect count_confirmed(run) == 22
+}

@@ -3,7 +3,7 @@
 import ./cutting
 import ./handovers { Handovers }
 import ./link { Link, has_logged }
-import ./load { Load }
+import ./load { Offer }
 import ./pacer { PartsPerMinute }
 import ./policy { Policy }
 import ./protocol {
@@ -148,10 +148,10 @@ fn Gateway.take_in(edit self, input: Input, now: Duration) -> List<Output> {
     :request(request) => @add(job_for(request, now), now)
     :ack(link, ack) => @hear(link, ack, now, edit out)
     :probe_answer(link) => @hear(link, none, now, edit out)
-    :message(peer, :ask(carrier)) => if @routes[carrier].offer(now) is some(load) {
-      out.push(:message(peer, :offer(carrier, load)))
+    :message(peer, :ask(carrier)) => if @routes[carrier].offer(now) is some(offer) {
+      out.push(:message(peer, :offer(carrier, offer)))
     }
-    :message(peer, :offer(carrier, load)) => @trade(peer, carrier, load, now, edit out)
+    :message(peer, :offer(carrier, offer)) => @trade(peer, carrier, offer, now, edit out)
     :message(peer, :handover(handover)) => {
       out.push(:message(peer, :taken(handover.serial)))
       if @handovers.accept(peer, handover.serial) { @take_over(handover.jobs, now, edit out) }
@@ -197,7 +197,7 @@ fn Gateway.trade(
   edit self,
   peer: GatewayId,
   carrier: Str,
-  offer: Load,
+  offer: Offer,
   now: Duration,
   edit out: List<Output>,
 ) {

@@ -1,4 +1,5 @@
-import ./load { Pace }
+import ./load { Load, Pace }
+import ./backlog { Waiting }
 import ./protocol { Ack, Kind, PhoneId, TextId }
 
 // Each of its links goes to Safaricom, and may send one part a second.
@@ -133,8 +134,9 @@ test "an offer counts the parts that are under way, and those that are waiting" 
     receipt_parts: 1,
   }
 
+  code = Waiting { turn: (false, 60s, 0s, 3), part_count: 1, expires: 60s }
   expect gateway.handle(:message(GatewayId(1), :ask("Safaricom")), 0s)
-    == [:message(GatewayId(1), :offer("Safaricom", load))]
+    == [:message(GatewayId(1), :offer("Safaricom", Offer { load, codes: Frozen.of([code]) }))]
 }
 
 // Returns the texts that the gateway hands to an idle peer whose link is as fast as its own.
@@ -146,7 +148,8 @@ fn Gateway.gives(edit self) -> List<Int> {
     receipt_parts: 0,
   }
 
-  @handle(:message(GatewayId(1), :offer("Safaricom", load)), 0s).flat_map(output => {
+  offer = Offer { load, codes: Frozen.of([]) }
+  @handle(:message(GatewayId(1), :offer("Safaricom", offer)), 0s).flat_map(output => {
     :message(_, :handover(handover)) = output else return []
     handover.jobs.map(job => Int(job.text))
   })

@@ -2,7 +2,7 @@
 //
 // Many attempts can be open at once, but each sends a part only when the one before has been
 // acknowledged. So until its last part has gone out, an attempt is known not to have arrived.
-import ./load { Load, Pace }
+import ./load { Load, Pace, busy_part_time }
 import ./pacer { Pacer, PartsPerMinute }
 import ./policy { Policy, Stall }
 import ./protocol { Ack, AttemptId, Job, LinkId, Part, Request, Sending, TextId, copies_in }
@@ -119,14 +119,16 @@ fn Link.parts_under_way(self) -> Int {
 }
 
 pub fn Link.pace(self, now: Duration) -> Pace {
-  Pace { free_at: @pacer.next_turn(now) + @pacer.gap * @parts_under_way(), gap: @pacer.gap }
+  Pace {
+    free_at: @pacer.next_turn(now) + @pacer.gap * @parts_under_way(),
+    gap: @pacer.gap,
+    slowest_round_trip: @slowest_round_trip,
+  }
 }
 
-// Whether the job's last part should go out in time even if the link stays busy. Other texts take
-// the turns that come while a part awaits its acknowledgment, so the next may wait a gap longer.
+// Whether the job's last part should go out in time even if the link stays busy.
 pub fn Link.has_ample_time(self, job: Job, now: Duration) -> Bool {
-  gap = @pacer.gap
-  part_time = if @slowest_round_trip < gap { gap } else { @slowest_round_trip + gap }
+  part_time = busy_part_time(@pacer.gap, @slowest_round_trip)
   not job.is_expired(now + part_time * (job.parts.size - 1))
 }
 

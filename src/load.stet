@@ -1,12 +1,18 @@
 // How busy a gateway's links to one carrier are, and when that makes a text worth moving.
-import ./backlog { Verdict }
+import ./backlog { Verdict, Waiting }
 import ./protocol { Job, Kind }
 
 // Loads are always a little out of date, so a text has to gain this much.
 const time_to_gain = 1s
 
 // A link has sent the texts that are under way by `free_at`, and then sends a part in each `gap`.
-pub data Pace { free_at: Duration, gap: Duration }
+pub data Pace { free_at: Duration, gap: Duration, slowest_round_trip: Duration = 0s }
+
+// The time between a text's parts if its link stays busy. Other texts take the turns that come
+// while a part awaits its acknowledgment, so the next may wait a gap longer.
+pub fn busy_part_time(gap: Duration, round_trip: Duration) -> Duration {
+  if round_trip < gap { gap } else { round_trip + gap }
+}
 
 pub data Load {
   measured_at: Duration,
@@ -14,6 +20,9 @@ pub data Load {
   code_parts: Int,    // These two count the texts that are waiting.
   receipt_parts: Int,
 }
+
+// What a gateway tells one that has asked for help. Its waiting codes are listed in their order.
+pub data Offer { load: Load, codes: Frozen<List<Waiting>> }
 
 pub fn Load.add(edit self, job: Job, copies: Int) { @adjust(job.kind, job.parts.size * copies) }
 pub fn Load.remove(edit self, job: Job) { @adjust(job.kind, -job.parts.size) }
@@ -54,7 +63,7 @@ fn Load.finish_time(
 }
 
 // A message to the gateway that measured this is taken to need as long as its offer did.
-fn Load.delay(self, now: Duration) -> Duration { now - @measured_at }
+pub fn Load.delay(self, now: Duration) -> Duration { now - @measured_at }
 
 // Whether a link could send the job in time, if it were given the job now and nothing that's
 // waiting went first.
@@ -65,22 +74,66 @@ pub fn Load.can_finish(self, job: Job, now: Duration) -> Bool {
   })
 }
 
+// A load's links, as they would be once the texts that have been booked on them are sent.
+pub type Forecast { links: List<Pace>, round_trip: Duration }
+
+pub fn Load.forecast(self, round_trip: Duration) -> Forecast {
+  Forecast { links: @links, round_trip }
+}
+
+// A link's turn to start a text. Without ample time, the link may pass the text over for others.
+pub data Slot { link: Int, start: Duration, part_count: Int, has_ample_time: Bool }
+
+// Returns the first turn from which a text's last part would go in time, if there is one.
+pub fn Forecast.slot_for(self, text: Waiting, not_before: Duration = 0s) -> Slot? {
+  var first: Slot? = none
+  for position, link in @links {
+    start = max(link.free_at, not_before)
+    if first is some(slot) and slot.start <= start { continue }
+    if not text.is_in_time(start, part_time: max(link.gap, @round_trip)) { continue }
+
+    has_ample_time = text.is_in_time(start, busy_part_time(link.gap, link.slowest_round_trip))
+    first = Slot { link: position, start, part_count: text.part_count, has_ample_time }
+  }
+
+  first
+}
+
+pub fn Forecast.book(edit self, slot: Slot) {
+  edit link = @links[slot.link]
+  link.free_at = slot.start + link.gap * slot.part_count
+}
+
+// Estimates when a text's last part would go if it were handed over now, and were the last in line.
+fn Load.finish_time_if_given(self, kind: Kind, size: Int, now: Duration) -> Duration {
+  delay = @delay(now)
+  @finish_time(size, @parts_to_clear(kind), now + delay, delay * 2)
+    else panic("an offer comes from an answering link")
+}
+
 // A text of this kind and size has `parts_ahead` of it here, and would be the last there.
 fn is_sooner_there(kind: Kind, size: Int, parts_ahead: Int, here: Load, there: Load) -> Bool {
   now = here.measured_at
-  delay = there.delay(now)
-  time_here = here.finish_time(size, parts_ahead, now, delay * 2) else return true
-  time_there = there.finish_time(size, there.parts_to_clear(kind), now + delay, delay * 2)
-    else panic("an offer comes from an answering link")
-  time_there + time_to_gain < time_here
+  time_here = here.finish_time(size, parts_ahead, now, there.delay(now) * 2) else return true
+  there.finish_time_if_given(kind, size, now) + time_to_gain < time_here
+}
+
+// Whether the job is a code, and a text of this size in its place would be too late if it were the
+// last there.
+fn is_late_code(job: Job, size: Int, there: Load, now: Duration) -> Bool {
+  job.kind is :code and job.is_expired(there.finish_time_if_given(:code, size, now))
 }
 
 // Decides whether to move a job that has `parts_behind` of its kind after it in line here. One that
 // stays only ends the search if even the shortest text would gain nothing in its place.
 pub fn judge_move(job: Job, here: Load, there: Load, parts_behind: Int = 0) -> Verdict {
+  now = here.measured_at
+  if is_late_code(job, 1, there, now) { return :stop_looking }
+
   parts_ahead = here.parts_to_clear(job.kind) - parts_behind - job.parts.size
   if is_sooner_there(job.kind, job.parts.size, parts_ahead, here, there) {
-    return if there.can_finish(job, here.measured_at) { :suits } else { :keep_looking }
+    is_in_time = there.can_finish(job, now) and not is_late_code(job, job.parts.size, there, now)
+    return if is_in_time { :suits } else { :keep_looking }
   }
 
   if is_sooner_there(job.kind, 1, parts_ahead, here, there) { :keep_looking } else { :stop_looking }

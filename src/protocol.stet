@@ -1,6 +1,6 @@
 // What gateways, carriers and phones say to each other. Every time here is a Duration since the
 // start of the run.
-import ./load { Load }
+import ./load { Offer }
 
 pub type TextId = distinct Int
 pub type PhoneId = distinct Int
@@ -86,7 +86,7 @@ pub data Handover { serial: Int, jobs: Frozen<List<Job>> }
 // it makes an offer, and the asker hands over whatever would be sent sooner there.
 pub type Message =
   | ask(carrier: Text)
-  | offer(carrier: Text, Load)
+  | offer(carrier: Text, Offer)
   | handover(Handover)
   | taken(serial: Int)
 

@@ -2,13 +2,14 @@
 // may be no links.
 import ./backlog { Backlog }
 import ./link { Link, has_logged }
-import ./load { Load, judge_move }
+import ./load { Load, Offer, judge_move }
 import ./pacer { PartsPerMinute }
 import ./policy { Policy, restarted }
 import ./protocol {
   Ack, Job, LinkId, Output, Request, TextId, adds_only_remarks, all_true_to, copies_in, endings_in,
   messages_in, no_early_expiry, sendings_in,
 }
+import ./rescue { Rescue }
 
 part route_rules
 
@@ -171,7 +172,7 @@ fn probe(id: LinkId, was_answering: Bool, edit out: List<Output>) {
 
 pub fn Route.wants_help(self) -> Bool { @has_backlog() or @has_stalled_text() }
 
-pub fn Route.offer(self, now: Duration) -> Load? {
+pub fn Route.offer(self, now: Duration) -> Offer? {
   // A gateway offers to take work just when it has a working link to that carrier.
   claim (result is not none)
     == any _, link in @links { link.carrier == @carrier and link.silent_since is none }
@@ -179,8 +180,12 @@ pub fn Route.offer(self, now: Duration) -> Load? {
   if not @has_answering_link() { return none }
 
   // Texts that no link here will start are in nobody's way.
-  is_stumped = @links.all((id, link) => @stumped.has(id) or not link.is_answering())
-  if is_stumped { Load { ..@load(now), code_parts: 0, receipt_parts: 0 } } else { @load(now) }
+  load = @load(now)
+  if @links.all((id, link) => @stumped.has(id) or not link.is_answering()) {
+    return Offer { load: Load { ..load, code_parts: 0, receipt_parts: 0 }, codes: Frozen.of([]) }
+  }
+
+  Offer { load, codes: Frozen.of(@codes.line()) }
 }
 
 fn Route.load(self, now: Duration) -> Load {
@@ -192,13 +197,15 @@ fn Route.load(self, now: Duration) -> Load {
   }
 }
 
-// Removes the jobs that would be sent sooner by the gateway that made this offer.
+// Removes the codes that only the gateway that made this offer could send in time, and then the
+// jobs that it would send sooner.
 //
-// Other gateways may be acting on the same offer, so each job that's given counts once for each
-// possible giver. Otherwise they would all swamp the idlest one, which would hand the work back.
+// Other gateways may be acting on the same offer, so for those that can wait, each job that's given
+// counts once for each possible giver. Otherwise they would all swamp the idlest one, which would
+// hand the work back.
 pub fn Route.give_away(
   edit self,
-  offer: Load,
+  offer: Offer,
   giver_count: Int,
   policy: Policy,
   now: Duration,
@@ -208,11 +215,16 @@ pub fn Route.give_away(
   claim @keeps_rules(out, old self, old out, now, moved: result)
 
   @expire_backlog(now, edit out)
-  @restart_stalled(policy, offer, now, edit out)
+  @restart_stalled(policy, offer.load, now, edit out)
 
-  var here = @load(now), there = offer
-  codes = take_for_trade(edit @codes, edit here, edit there, giver_count)
-  codes + take_for_trade(edit @receipts, edit here, edit there, giver_count)
+  var rescue = Rescue.new(@load(now), offer)
+  rescued = @codes.take_from_start(job => rescue.judge(job))
+
+  var here = @load(now), there = offer.load
+  for job in rescued { there.add(job, giver_count) }
+  codes = take_for_trade(edit @codes, edit here, edit there, giver_count, rescue.too_late)
+  receipts = take_for_trade(edit @receipts, edit here, edit there, giver_count, Set())
+  rescued + codes + receipts
 }
 
 fn take_for_trade(
@@ -220,12 +232,14 @@ fn take_for_trade(
   edit here: Load,
   edit there: Load,
   giver_count: Int,
+  staying: Set<TextId>,
 ) -> List<Job> {
   claim backlog.has_lost_all_of(result, old backlog)
 
   var parts_behind = 0
   backlog.take_from_end(job => {
-    verdict = judge_move(job, here, there, parts_behind)
+    var verdict = judge_move(job, here, there, parts_behind)
+    if verdict is :suits and staying.has(job.text) { verdict = :keep_looking }
     if verdict is :suits {
       here.remove(job)
       there.add(job, giver_count)
