@@ -70,7 +70,20 @@ pub fn Backlog.texts(self) -> List<TextId> {
   @jobs.iter().map((_, job) => job.text)
 }
 
-pub fn Backlog.line(self) -> List<Waiting> { @jobs.iter().map((_, job) => waiting_for(job)) }
+pub fn Backlog.size(self) -> Int { @jobs.size }
+
+pub fn Backlog.last_turn(self) -> Turn? { @jobs.last()?.key }
+
+// Lists the jobs from the most urgent, for as long as `is_wanted` accepts their place and turn.
+pub fn Backlog.front(self, is_wanted: fn(Int, Turn) -> Bool) -> List<Waiting> {
+  var front = List<Waiting>()
+  for entry in @jobs.iter() {
+    if not is_wanted(front.size, entry.key) { break }
+    front.push(waiting_for(entry.value))
+  }
+
+  front
+}
 
 pub fn Backlog.add(edit self, take job: Job) {
   proved require job.carrier == @carrier

@@ -366,3 +366,12 @@ test "later codes aren't in a code's way because a link there is too slow to tak
   run = audited_run(plan_for([[1], [60, 1]], [urgent, Order { kind: :receipt }] + later))
   expect count_confirmed(run) == 22
 }
+
+test "an urgent code is saved from far down a long line, and from in front of one" {
+  // The first link has turns for 300 of these, and the second for the rest.
+  urgent = List.filled(450, Order { expires: 30s })
+  later_here = each(0, 500, 2000)
+  later = List.filled_by(2000, id => Order { expires: 1h, gateway: Int(id >= later_here) })
+  run = simulation.run(plan_for([[600], [600]], urgent + later))
+  expect count_confirmed(run) == 2450
+}

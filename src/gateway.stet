@@ -148,7 +148,7 @@ fn Gateway.take_in(edit self, input: Input, now: Duration) -> List<Output> {
     :request(request) => @add(job_for(request, now), now)
     :ack(link, ack) => @hear(link, ack, now, edit out)
     :probe_answer(link) => @hear(link, none, now, edit out)
-    :message(peer, :ask(carrier)) => if @routes[carrier].offer(now) is some(offer) {
+    :message(peer, :ask(carrier, reach)) => if @routes[carrier].offer(reach, now) is some(offer) {
       out.push(:message(peer, :offer(carrier, offer)))
     }
     :message(peer, :offer(carrier, offer)) => @trade(peer, carrier, offer, now, edit out)
@@ -245,7 +245,9 @@ fn Gateway.run_round(edit self, now: Duration, edit out: List<Output>) {
     route.review(@policy, now, edit out)
     route.send(now, edit out)
     if route.wants_help() and @peers.get(carrier) is some(peers) {
-      for peer in peers { out.push(:message(peer, :ask(carrier))) }
+      for peer in peers {
+        out.push(:message(peer, :ask(carrier, route.allowance.reach)))
+      }
     }
   }
 

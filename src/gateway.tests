@@ -1,5 +1,6 @@
 import ./load { Load, Pace }
 import ./backlog { Waiting }
+import ./reach { Reach }
 import ./protocol { Ack, Kind, PhoneId, TextId }
 
 // Each of its links goes to Safaricom, and may send one part a second.
@@ -135,7 +136,7 @@ test "an offer counts the parts that are under way, and those that are waiting" 
   }
 
   code = Waiting { turn: (false, 60s, 0s, 3), part_count: 1, expires: 60s }
-  expect gateway.handle(:message(GatewayId(1), :ask("Safaricom")), 0s)
+  expect gateway.handle(:message(GatewayId(1), :ask("Safaricom", Reach {})), 0s)
     == [:message(GatewayId(1), :offer("Safaricom", Offer { load, codes: Frozen.of([code]) }))]
 }
 

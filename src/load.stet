@@ -1,6 +1,7 @@
 // How busy a gateway's links to one carrier are, and when that makes a text worth moving.
 import ./backlog { Verdict, Waiting }
 import ./protocol { Job, Kind }
+import ./reach { Reach }
 
 // Loads are always a little out of date, so a text has to gain this much.
 const time_to_gain = 1s
@@ -21,8 +22,13 @@ pub data Load {
   receipt_parts: Int,
 }
 
-// What a gateway tells one that has asked for help. Its waiting codes are listed in their order.
-pub data Offer { load: Load, codes: Frozen<List<Waiting>> }
+// What a gateway tells one that has asked for help.
+pub data Offer {
+  load: Load,
+  reach: Reach = Reach {},       // As it was asked.
+  codes: Frozen<List<Waiting>>,  // The waiting codes within that reach, in their order.
+  has_more_codes: Bool = false,
+}
 
 pub fn Load.add(edit self, job: Job, copies: Int) { @adjust(job.kind, job.parts.size * copies) }
 pub fn Load.remove(edit self, job: Job) { @adjust(job.kind, -job.parts.size) }
@@ -118,21 +124,17 @@ fn is_sooner_there(kind: Kind, size: Int, parts_ahead: Int, here: Load, there: L
   there.finish_time_if_given(kind, size, now) + time_to_gain < time_here
 }
 
-// Whether the job is a code, and a text of this size in its place would be too late if it were the
-// last there.
-fn is_late_code(job: Job, size: Int, there: Load, now: Duration) -> Bool {
-  job.kind is :code and job.is_expired(there.finish_time_if_given(:code, size, now))
-}
-
 // Decides whether to move a job that has `parts_behind` of its kind after it in line here. One that
 // stays only ends the search if even the shortest text would gain nothing in its place.
 pub fn judge_move(job: Job, here: Load, there: Load, parts_behind: Int = 0) -> Verdict {
   now = here.measured_at
-  if is_late_code(job, 1, there, now) { return :stop_looking }
-
   parts_ahead = here.parts_to_clear(job.kind) - parts_behind - job.parts.size
   if is_sooner_there(job.kind, job.parts.size, parts_ahead, here, there) {
-    is_in_time = there.can_finish(job, now) and not is_late_code(job, job.parts.size, there, now)
+    is_in_time = match job.kind {
+      :code => not job.is_expired(there.finish_time_if_given(:code, job.parts.size, now))
+      :receipt => there.can_finish(job, now)
+    }
+
     return if is_in_time { :suits } else { :keep_looking }
   }
 

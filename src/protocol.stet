@@ -1,6 +1,7 @@
 // What gateways, carriers and phones say to each other. Every time here is a Duration since the
 // start of the run.
 import ./load { Offer }
+import ./reach { Reach }
 
 pub type TextId = distinct Int
 pub type PhoneId = distinct Int
@@ -85,7 +86,7 @@ pub data Handover { serial: Int, jobs: Frozen<List<Job>> }
 // A gateway with work in hand asks the others about that carrier. Each that has a working link to
 // it makes an offer, and the asker hands over whatever would be sent sooner there.
 pub type Message =
-  | ask(carrier: Text)
+  | ask(carrier: Text, Reach)
   | offer(carrier: Text, Offer)
   | handover(Handover)
   | taken(serial: Int)

@@ -1,5 +1,5 @@
 // Finds the codes that would expire in this gateway's line, and that another could send in time.
-import ./backlog { Verdict, Waiting, waiting_for }
+import ./backlog { Verdict, Waiting, turn_of, waiting_for }
 import ./load { Forecast, Load, Offer }
 import ./protocol { Job, TextId }
 
@@ -8,9 +8,11 @@ pub type Rescue {
   here: Forecast,
   there: Forecast,
   arrival: Duration,  // When a handover would get there.
-  codes_there: [Waiting],
-  booked_there: Int = 0,                       // How many of those the forecast has come to.
-  pub readonly too_late: Set<TextId> = Set(),  // The codes that neither could send in time.
+  offer: read Offer,
+  judged: Int = 0,
+  booked_there: Int = 0,          // How many of the offer's codes the forecast has come to.
+  too_late: Set<TextId> = Set(),  // The codes that neither could send in time.
+  passed_over: Int = 0,           // How many codes `amend` has let stay.
 }
 
 pub fn Rescue.new(here: Load, offer: Offer) -> Rescue {
@@ -20,7 +22,7 @@ pub fn Rescue.new(here: Load, offer: Offer) -> Rescue {
     here: here.forecast(round_trip: delay * 2),
     there: offer.load.forecast(round_trip: delay * 2),
     arrival: now + delay,
-    codes_there: offer.codes,
+    offer,
   }
 }
 
@@ -28,6 +30,9 @@ pub fn Rescue.new(here: Load, offer: Offer) -> Rescue {
 // too, but only moves to a link that wouldn't.
 pub fn Rescue.judge(edit self, job: Job) -> Verdict {
   code = waiting_for(job)
+  if not @is_within_reach(code) { return :stop_looking }
+  @judged += 1
+
   slot_here = @here.slot_for(code)
   if slot_here?.has_ample_time != true {
     @book_there_before(code)
@@ -42,10 +47,29 @@ pub fn Rescue.judge(edit self, job: Job) -> Verdict {
   :keep_looking
 }
 
+// Amends a verdict on moving one of the other codes, merely to go sooner. That goes by a rougher
+// estimate, which mustn't move a code that's too late, nor search further than the offer reaches.
+pub fn Rescue.amend(edit self, job: Job, verdict: Verdict) -> Verdict {
+  if verdict is :stop_looking or (verdict is :suits and not @too_late.has(job.text)) {
+    return verdict
+  }
+
+  @passed_over += 1
+  if @offer.reach.covers(@passed_over, turn_of(job)) { :keep_looking } else { :stop_looking }
+}
+
+// The offer has to list all the codes that go before this one.
+fn Rescue.is_within_reach(self, code: Waiting) -> Bool {
+  is_asked_for = @offer.reach.through is some(last) and code.turn <= last
+  is_listed =
+    not @offer.has_more_codes or (@offer.codes.last() is some(last) and code.turn < last.turn)
+  is_asked_for or (is_listed and @offer.reach.covers(@judged, code.turn))
+}
+
 // Books the codes there that go before this one, or will be under way when it arrives. Those that
 // would expire take no turns.
 fn Rescue.book_there_before(edit self, code: Waiting) {
-  while @codes_there.get(@booked_there) is some(other) {
+  while @offer.codes.get(@booked_there) is some(other) {
     slot = @there.slot_for(other)
     starts_first = slot is some(early) and early.start < @arrival
     if other.turn > code.turn and not starts_first { return }

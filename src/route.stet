@@ -1,6 +1,6 @@
 // All that one gateway has for one carrier: the waiting texts, and the links that share them. There
 // may be no links.
-import ./backlog { Backlog }
+import ./backlog { Backlog, Verdict }
 import ./link { Link, has_logged }
 import ./load { Load, Offer, judge_move }
 import ./pacer { PartsPerMinute }
@@ -9,6 +9,7 @@ import ./protocol {
   Ack, Job, LinkId, Output, Request, TextId, adds_only_remarks, all_true_to, copies_in, endings_in,
   messages_in, no_early_expiry, sendings_in,
 }
+import ./reach { Allowance, Reach }
 import ./rescue { Rescue }
 
 part route_rules
@@ -21,6 +22,7 @@ pub type Route {
   // The links that found nothing in the backlog that they could finish in time. They don't search
   // it again until it gains such a job, or a burst of hopeless texts would take quadratic time.
   stumped: Set<LinkId> = Set(),
+  pub readonly allowance: Allowance = Allowance.new(),
 }
   // Texts wait only for links to their own carrier.
   claim @codes.carrier == @carrier and @receipts.carrier == @carrier
@@ -59,7 +61,10 @@ pub fn Route.add(edit self, take job: Job, now: Duration) {
   }
 
   match job.kind {
-    :code => @codes.add(job)
+    :code => {
+      @codes.add(job)
+      @allowance.earn()
+    }
     :receipt => @receipts.add(job)
   }
 }
@@ -161,6 +166,7 @@ pub fn Route.review(edit self, policy: Policy, now: Duration, edit out: List<Out
   }
 
   if @has_stalled_text() { @restart_stalled(policy, @load(now), now, edit out) }
+  @allowance.start_round(@codes)
 }
 
 fn probe(id: LinkId, was_answering: Bool, edit out: List<Output>) {
@@ -172,7 +178,7 @@ fn probe(id: LinkId, was_answering: Bool, edit out: List<Output>) {
 
 pub fn Route.wants_help(self) -> Bool { @has_backlog() or @has_stalled_text() }
 
-pub fn Route.offer(self, now: Duration) -> Offer? {
+pub fn Route.offer(self, reach: Reach, now: Duration) -> Offer? {
   // A gateway offers to take work just when it has a working link to that carrier.
   claim (result is not none)
     == any _, link in @links { link.carrier == @carrier and link.silent_since is none }
@@ -182,10 +188,12 @@ pub fn Route.offer(self, now: Duration) -> Offer? {
   // Texts that no link here will start are in nobody's way.
   load = @load(now)
   if @links.all((id, link) => @stumped.has(id) or not link.is_answering()) {
-    return Offer { load: Load { ..load, code_parts: 0, receipt_parts: 0 }, codes: Frozen.of([]) }
+    idle = Load { ..load, code_parts: 0, receipt_parts: 0 }
+    return Offer { load: idle, reach, codes: Frozen.of([]) }
   }
 
-  Offer { load, codes: Frozen.of(@codes.line()) }
+  codes = @codes.front((position, turn) => reach.covers(position, turn))
+  Offer { load, reach, has_more_codes: codes.size < @codes.size(), codes: Frozen.of(codes) }
 }
 
 fn Route.load(self, now: Duration) -> Load {
@@ -217,13 +225,18 @@ pub fn Route.give_away(
   @expire_backlog(now, edit out)
   @restart_stalled(policy, offer.load, now, edit out)
 
+  @allowance.pay(offer.reach, offer.codes.size)
   var rescue = Rescue.new(@load(now), offer)
   rescued = @codes.take_from_start(job => rescue.judge(job))
 
   var here = @load(now), there = offer.load
   for job in rescued { there.add(job, giver_count) }
-  codes = take_for_trade(edit @codes, edit here, edit there, giver_count, rescue.too_late)
-  receipts = take_for_trade(edit @receipts, edit here, edit there, giver_count, Set())
+  codes = take_for_trade(edit @codes, edit here, edit there, giver_count, (job, verdict) => {
+    rescue.amend(job, verdict)
+  })
+
+  receipts =
+    take_for_trade(edit @receipts, edit here, edit there, giver_count, (_, verdict) => verdict)
   rescued + codes + receipts
 }
 
@@ -232,14 +245,13 @@ fn take_for_trade(
   edit here: Load,
   edit there: Load,
   giver_count: Int,
-  staying: Set<TextId>,
+  amend: fn(Job, Verdict) -> Verdict,
 ) -> List<Job> {
   claim backlog.has_lost_all_of(result, old backlog)
 
   var parts_behind = 0
   backlog.take_from_end(job => {
-    var verdict = judge_move(job, here, there, parts_behind)
-    if verdict is :suits and staying.has(job.text) { verdict = :keep_looking }
+    verdict = amend(job, judge_move(job, here, there, parts_behind))
     if verdict is :suits {
       here.remove(job)
       there.add(job, giver_count)

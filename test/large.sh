@@ -41,3 +41,8 @@ shown=$(awk '$1 ~ /^[0-9.]+s$/ { print $2 }' out | sort -u | wc -l)
 scenario 1 '"kind": "code", "expires": 30' '' > hopeless.json
 "$PROGRAM" hopeless.json > out
 expect_summary '100,000 texts: 0 confirmed, 100,000 expired, 0 stuck.'
+
+# The links are full for a day, and each second their gateways find no room for the other codes.
+scenario 6 '"kind": "code", "expires": 86405' '' > overloaded.json
+timeout 60 "$PROGRAM" overloaded.json > out
+expect_summary '100,000 texts: 43,200 confirmed, 56,800 expired, 0 stuck.'

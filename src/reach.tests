@@ -1,0 +1,24 @@
+import ./samples { code }
+
+fn line_of(count: Int) -> Backlog {
+  var codes = Backlog.new("Safaricom")
+  for id in 0..count { codes.add(code(id, 1h)) }
+  codes
+}
+
+// Returns how many of 1,000 rounds reach to the end of a line that doesn't change.
+fn full_rounds(codes: Backlog) -> Int {
+  last = codes.last_turn() else panic("the line isn't empty")
+  var allowance = Allowance.new(), count = 0
+  for _ in 0..1000 {
+    allowance.start_round(codes)
+    count += Int(allowance.reach.covers(codes.size() - 1, last))
+  }
+
+  count
+}
+
+test "a short line is compared whole in every round, and a long one from time to time" {
+  expect full_rounds(line_of(100)) == 1000
+  expect full_rounds(line_of(1100)) == 20
+}
