@@ -178,3 +178,155 @@ test "sixty codes all get through, though half of them have only thirty seconds"
   expect report_of(two_gateways(30, 60), 1, codes)
     .ends_with("60 texts: 60 confirmed, 0 expired, 0 stuck. 0 may have arrived twice.")
 }
+
+// It has three parts, so it takes a link of one part a minute until 180 seconds.
+const school_body = "QK75 Confirmed. Ksh3,200.00 paid for Wanjirũ's fees at Thika Road Primary "
+  + "School on 7/1/27 at 9:00 AM. Your new balance is Ksh15,920.00."
+
+fn school(gateway: Str) -> Text { receipt("school", "0702", gateway, school_body) }
+
+fn with_spare() -> Text { gateway("Nairobi", [link("nbo", 60), link("spare", 1)]) }
+
+fn acks_lost(until: Str) -> Text {
+  "\{\"kind\": \"acks_lost\", \"on\": \"nbo\", \"from\": 0, \"until\": {until}}"
+}
+
+test "a receipt shows once if its link answers while the spare is busy" {
+  expect report_of(with_spare(), 2, [rent(), school("Nairobi")], acks_lost("70")) == """
+    Phone 0701 (Safaricom)
+      0.100s  rent  nbo  "{rent_body}"
+
+    Phone 0702 (Safaricom)
+      120.100s  school  spare  "{school_body}"
+
+    Expired
+      none
+
+    May have arrived twice
+      none
+
+    Stuck
+      none
+
+    Links
+      nbo    Nairobi to Safaricom  2 parts sent
+      spare  Nairobi to Safaricom  3 parts sent
+
+    Trades
+      none
+
+    2 texts: 2 confirmed, 0 expired, 0 stuck. 0 may have arrived twice.
+    """
+}
+
+test "a receipt shows once if its link answers while the other gateway is busy" {
+  expect report_of(two_gateways(60, 1), 2, [rent(), school("Mombasa")], acks_lost("70")) == """
+    Phone 0701 (Safaricom)
+      0.100s  rent  nbo  "{rent_body}"
+
+    Phone 0702 (Safaricom)
+      120.100s  school  mba  "{school_body}"
+
+    Expired
+      none
+
+    May have arrived twice
+      none
+
+    Stuck
+      none
+
+    Links
+      nbo  Nairobi to Safaricom  2 parts sent
+      mba  Mombasa to Safaricom  3 parts sent
+
+    Trades
+      none
+
+    2 texts: 2 confirmed, 0 expired, 0 stuck. 0 may have arrived twice.
+    """
+}
+
+test "a receipt that was held back starts afresh when the spare comes free" {
+  expect report_of(with_spare(), 2, [rent(), school("Nairobi")], acks_lost("null")) == """
+    Phone 0701 (Safaricom)
+      0.100s    rent  nbo    "{rent_body}"
+      180.100s  rent  spare  "{rent_body}"
+
+    Phone 0702 (Safaricom)
+      120.100s  school  spare  "{school_body}"
+
+    Expired
+      none
+
+    May have arrived twice
+      rent  sent in full on nbo, then spare; the phone showed it twice
+
+    Stuck
+      none
+
+    Links
+      nbo    Nairobi to Safaricom  1 part sent
+      spare  Nairobi to Safaricom  4 parts sent
+
+    Trades
+      none
+
+    2 texts: 2 confirmed, 0 expired, 0 stuck. 1 may have arrived twice.
+    """
+}
+
+test "a receipt that was held back starts afresh when the other gateway comes free" {
+  expect report_of(two_gateways(60, 1), 2, [rent(), school("Mombasa")], acks_lost("null")) == """
+    Phone 0701 (Safaricom)
+      0.100s    rent  nbo  "{rent_body}"
+      180.100s  rent  mba  "{rent_body}"
+
+    Phone 0702 (Safaricom)
+      120.100s  school  mba  "{school_body}"
+
+    Expired
+      none
+
+    May have arrived twice
+      rent  sent in full on nbo, then mba; the phone showed it twice
+
+    Stuck
+      none
+
+    Links
+      nbo  Nairobi to Safaricom  1 part sent
+      mba  Mombasa to Safaricom  4 parts sent
+
+    Trades
+      Nairobi to Mombasa  1 text
+
+    2 texts: 2 confirmed, 0 expired, 0 stuck. 1 may have arrived twice.
+    """
+}
+
+test "a receipt goes to an idle gateway as soon as its patience has run out" {
+  expect report_of(two_gateways(60, 1), 1, [rent()], acks_lost("70")) == """
+    Phone 0701 (Safaricom)
+      0.100s   rent  nbo  "{rent_body}"
+      62.400s  rent  mba  "{rent_body}"
+
+    Expired
+      none
+
+    May have arrived twice
+      rent  sent in full on nbo, then mba; the phone showed it twice
+
+    Stuck
+      none
+
+    Links
+      nbo  Nairobi to Safaricom  1 part sent
+      mba  Mombasa to Safaricom  1 part sent
+
+    Trades
+      Nairobi to Mombasa  1 text
+
+    1 text: 1 confirmed, 0 expired, 0 stuck. 1 may have arrived twice.
+    """
+}
