@@ -11,6 +11,7 @@ pub fn audit(scenario: Scenario, run: Run) {
   audit_outcomes(scenario, run)
   audit_tally(scenario, run)
   audit_restarts(run)
+  audit_second_copies(scenario, run)
   audit_custody(scenario, run)
 }
 
@@ -112,6 +113,34 @@ fn audit_restarts(run: Run) {
       else => {}
     }
   }
+}
+
+// A receipt that may have arrived, and never expires, is only given up to go at that very moment on
+// another link, or to another gateway.
+fn audit_second_copies(scenario: Scenario, run: Run) {
+  var in_doubt = Set<TextId>(), given_up = Map<TextId, (Duration, LinkId)>()
+  for event in run.events {
+    match event.what {
+      :sent(link, part) => {
+        if given_up.swap_remove(part.text) is some((at, old_link)) {
+          expect event.at == at and link != old_link
+        }
+
+        request = scenario.texts[Int(part.text)].request
+        if part.is_last() and request.expires is none { in_doubt.add(part.text) }
+      }
+      :noted(_, :restarted(text, link)) => if in_doubt.has(text) {
+        in_doubt.swap_remove(text)
+        given_up[text] = (event.at, link)
+      }
+      :noted(_, :handed_over(text, _)) => if given_up.swap_remove(text) is some((at, _)) {
+        expect event.at == at
+      }
+      else => {}
+    }
+  }
+
+  expect given_up.is_empty()
 }
 
 // A text is with one gateway at a time, and only moves to one that serves its carrier (rule 5). It

@@ -1,64 +1,11 @@
 // Texts whose time is short get through when a link could have carried them.
 import random { Rng }
-import ./audit { audit, times_confirmed }
-import ./policy { Policy }
-import ./protocol { GatewayId, Kind, LinkId, PhoneId, Request, TextId }
-import ./scenario { Conditions, LinkPlan, Outage, PhoneEntry, Scenario, TextPlan }
+import ./audit { times_confirmed }
+import ./orders { Order, audited_run, count_confirmed, plan_for }
+import ./protocol { GatewayId, Kind, LinkId, TextId }
+import ./scenario { Conditions, Outage, Scenario }
 import ./simulation { Run }
 import ./worlds { pick }
-
-// A text for the one phone, handed to the first gateway unless it says otherwise.
-data Order {
-  kind: Kind = :code,
-  parts: Int = 1,
-  at: Duration = 0s,
-  expires: Duration? = none,
-  gateway: Int = 0,
-}
-
-// Each gateway is given as the rates of its links, which all serve the phone's carrier.
-fn plan_for(rates: [List<Int>], orders: [Order], network: Conditions = Conditions {}) -> Scenario {
-  var links = List<LinkPlan>()
-  for id, gateway_rates in rates {
-    for rate in gateway_rates {
-      links.push(LinkPlan { name: "link", gateway: GatewayId(id), carrier: "Airtel", rate })
-    }
-  }
-
-  texts = List.filled_by(orders.size, id => {
-    order = orders[id]
-    request = Request {
-      text: TextId(id),
-      kind: order.kind,
-      phone: PhoneId(0),
-      carrier: "Airtel",
-      body: "a".repeat(153 * order.parts),
-      expires: order.expires,
-    }
-
-    TextPlan { name: "text{id}", gateway: GatewayId(order.gateway), at: order.at, request }
-  })
-
-  Scenario {
-    network,
-    policy: Policy { ack_timeout: max(2s, (network.delay + network.jitter) * 2 + 1s) },
-    gateways: rates.map(_ => "gateway"),
-    links,
-    phones: [PhoneEntry { number: "0733", carrier: "Airtel" }],
-    texts,
-    outages: [],
-  }
-}
-
-fn audited_run(plan: Scenario) -> Run {
-  run = simulation.run(plan)
-  audit(plan, run)
-  run
-}
-
-fn count_confirmed(run: Run) -> Int {
-  run.events.count(event => event.what is :noted(_, :confirmed(_)))
-}
 
 fn count_sent(run: Run) -> Int { run.events.count(event => event.what is :sent(_, _)) }
 
