@@ -14,9 +14,6 @@
 - **Should a code interrupt a long receipt?** Here a text under way always goes first, to keep its
   parts together. So at 6 parts a minute, a receipt of 8 parts can outlast a code that has a minute
   to live.
-- **Should a receipt that may have arrived wait until another link is really free?** Here it's given
-  up when its patience ends, however busy the other link is. If its own link comes back first, it's
-  sent afresh on that, and shows twice. A late acknowledgment doesn't stop the second copy either.
 - **Should one lost part move a whole backlog?** Here a gateway whose only link falls silent hands
   everything over. On a very lossy network each text can be traded dozens of times.
 - **Should an `ack_timeout` far below the round trip be refused?** Here it's obeyed, so parts are
@@ -32,6 +29,11 @@
 5. Work moves only to a link that serves the recipient's carrier.
 6. No text vanishes. Each one is confirmed, expires, or is reported as stuck.
 7. A text that reached a phone twice is always reported as one that may have.
+8. A text that's reported as confirmed really reached its phone, whole.
+9. A receipt that may have arrived, and has no expiry time, is never given up only to wait in its own
+   gateway's line.
+10. Holding a receipt back never leaves it stuck while its gateway can reach a working link to its
+    carrier.
 
 ## Other rules
 - A text in the GSM alphabet has 160 characters alone or 153 in a part, and `€` and the other escaped
@@ -48,6 +50,13 @@
   round trip so far. If it passes over all of one kind, it tries the one with the most time left.
 - A link never starts a text that its rate alone would leave half-sent. That text can still be
   traded. Slow acknowledgments rule nothing out, so even a doomed code goes before receipts.
+- A receipt with no expiry time, whose attempt has sent its last part, is *held* once its patience has
+  run out. It keeps that attempt until another link of its gateway starts it there and then, or it's
+  handed to a gateway that could start it within five seconds of getting it, going by that one's offer.
+- If a held receipt's link answers, the same attempt carries on, and a late acknowledgment confirms it.
+  Its patience starts again if the link falls silent again.
+- A held receipt keeps its place in its own gateway's line. At another, every text that's waiting is
+  taken to go before it. It isn't handed over if a link here would send it about as soon.
 - Each fresh start makes a text more patient: by 1 second, then 3, then 7 and so on.
 - An acknowledgment for an attempt that was given up confirms nothing.
 - A code that would expire where it is moves to a gateway that could send it in time, before any text

@@ -58,6 +58,9 @@ Each gateway knows only what it's told by message. Its rules start at src/gatewa
   it in time and its patience has run out. That can only make a second copy if the last part had
   gone out, so such a receipt waits longer. The patience of a text that expires is half its
   remaining time at most.
+- **It holds a receipt back** after that, if its last part has gone out and it has no expiry time. The
+  attempt stays open until another link is free to start it, or another gateway could within five
+  seconds. If its own link answers first, it carries on there, and makes no second copy.
 - **It trades.** A gateway with a backlog asks the others how busy their links to that carrier are,
   and which codes are waiting for them. First it hands over the codes that would expire where they
   are, and could be sent in time there. Then it hands over the texts that would go sooner there.

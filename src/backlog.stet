@@ -107,6 +107,13 @@ pub fn Backlog.take_first(edit self, suits: fn(Job) -> Bool) -> Job? {
   @remove(try first_turn(@jobs.iter(), suits))
 }
 
+// The same, of those that go before this turn.
+pub fn Backlog.take_first_before(edit self, turn: Turn, suits: fn(Job) -> Bool) -> Job? {
+  claim @has_lost_just(result, old self)
+
+  @remove(try first_turn(@jobs.iter().less_than(turn), suits))
+}
+
 // Removes the least urgent job of those that suit.
 pub fn Backlog.take_last(edit self, suits: fn(Job) -> Bool) -> Job? {
   claim @has_lost_just(result, old self)

@@ -166,3 +166,41 @@ test "codes are traded before receipts, and nothing more until the handover is a
   _ = gateway.handle(:message(GatewayId(1), :taken(0)), 0s)
   expect gateway.gives() == [3, 9, 8]
 }
+
+// Returns a gateway whose first link has been silent since 2 seconds, with receipt 0 in doubt. Its
+// spare link may send one part a minute, and is next free at 90 seconds.
+fn holding_a_receipt() -> Gateway {
+  var gateway = gateway_with(1)
+  gateway.add_link(LinkId(1), "Safaricom", 1)
+  _ = gateway.handle(:request(request(0, :receipt)), 0s)
+  _ = gateway.handle(:wake, 2s)
+  _ = gateway.handle(:request(request(1, :receipt)), 30s)
+  _ = gateway.handle(:ack(LinkId(1), Ack { serial: 0, index: 0 }), 31s)
+  expect gateway.handle(:wake, 62s) == [:probe(LinkId(0))]
+  gateway
+}
+
+test "a late acknowledgment confirms a held receipt, which then isn't sent again" {
+  var gateway = holding_a_receipt()
+  expect gateway.handle(:ack(LinkId(0), Ack { serial: 0, index: 0 }), 80s)
+    == [:note(:answering(LinkId(0))), :note(:confirmed(TextId(0)))]
+  expect gateway.sends(:wake, 90s).is_empty()
+}
+
+test "a held receipt keeps its place, after texts that expire and before younger receipts" {
+  var gateway = holding_a_receipt()
+  _ = gateway.handle(:request(request(2, :receipt)), 70s)
+  _ = gateway.handle(:request(request(3, :receipt, 1h)), 70s)
+  _ = gateway.handle(:request(request(4, :code, 1h)), 70s)
+  for turn, text in [4, 3, 0, 2] {
+    now = 90s + turn * 1m
+    expect gateway.sends(:wake, now) == [(1, text, 0)]
+    _ = gateway.handle(:ack(LinkId(1), Ack { serial: turn + 1, index: 0 }), now + 1s)
+  }
+}
+
+test "a held receipt wakes the gateway at the spare link's turn" {
+  var gateway = holding_a_receipt()
+  _ = gateway.handle(:wake, 89500ms)
+  expect gateway.next_wake(89500ms) == 90s
+}

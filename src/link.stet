@@ -2,6 +2,8 @@
 //
 // Many attempts can be open at once, but each sends a part only when the one before has been
 // acknowledged. So until its last part has gone out, an attempt is known not to have arrived.
+import sorted { SortedMap }
+import ./backlog { Turn, turn_of }
 import ./load { Load, Pace, busy_part_time }
 import ./pacer { Pacer, PartsPerMinute }
 import ./policy { Policy, Stall }
@@ -13,6 +15,15 @@ pub data Attempt {
   sent_at: Duration? = none,  // When that part went out, or none if it's due to go.
   may_have_arrived: Bool = false,  // Whether the last part has ever gone out.
 } where 0 <= acked < job.parts.size
+
+// Whether it's only given up once another link can start it. A second copy looks like a second
+// payment, and with no expiry time, nothing is lost by waiting.
+fn Attempt.is_worth_holding(self) -> Bool {
+  @job.kind is :receipt and @job.expires is none and @may_have_arrived
+}
+
+// An attempt whose patience has run out, but that stays open until another link can start its text.
+pub data Held { turn: Turn, attempt: AttemptId }
 
 pub type Link {
   pub readonly id: LinkId,
@@ -26,6 +37,10 @@ pub type Link {
   heard_at: Duration? = none,
   // A silent link sends no parts, since each would put another text in doubt.
   pub readonly silent_since: Duration? = none,
+  // The serials of the attempts that are held, by their place in line. There are none while it
+  // answers.
+  held: SortedMap<Turn, Int> = SortedMap.new(),
+  pub readonly held_parts: Int = 0,  // The parts that it would take to send those afresh.
   // The job of every attempt that it has started, by serial, and every part that it has given out.
   pub readonly started: ProofOnly<List<Job>> = proof_only([]),
   pub readonly log: ProofOnly<List<Sending>> = proof_only([]),
@@ -66,7 +81,14 @@ pub type Link {
   }
 
   // Only these methods change which texts it has, and each of them accounts for the change.
-  claim every method except [start, acknowledge, remove_expired, abandon_stalled, remove_where] {
+  claim every method except [
+    start,
+    acknowledge,
+    remove_expired,
+    abandon_stalled,
+    release,
+    remove_where,
+  ] {
     every text: TextId { @copies(text) == old @copies(text) }
   }
 
@@ -223,16 +245,19 @@ pub fn Link.acknowledge(edit self, ack: Ack, now: Duration) -> Job? {
   none
 }
 
-// Any word from the carrier shows that the link works.
+// Any word from the carrier shows that the link works, so its held attempts carry on.
 pub fn Link.hear(edit self, now: Duration) {
   @heard_at = now
   @silent_since = none
+  @held.clear()
+  @held_parts = 0
 }
 
 // Makes each unacknowledged part that has had its time due again. It stays in the same attempt, so
 // a phone that has it already will ignore it. If nothing at all has been heard since such a part
 // went out, the link falls silent.
 pub fn Link.time_out(edit self, now: Duration, ack_timeout: Duration) {
+  if @is_all_held() { return }
   for serial, edit attempt in @open {
     sent_at = attempt.sent_at else continue
     if now - sent_at < ack_timeout { continue }
@@ -252,17 +277,58 @@ pub fn Link.remove_expired(edit self, now: Duration) -> List<Job> {
   @remove_where(attempt => attempt.sent_at is none and attempt.job.is_expired(now))
 }
 
-// Gives up the attempts that have waited long enough for a silent link. No more of their parts are
-// ever sent, so it keeps any that the `others` couldn't send in time.
+// Whether the attempt has waited long enough for a silent link. No more of its parts are sent once
+// it's given up, so it goes on waiting if the `others` couldn't send it in time.
+fn Attempt.is_overdue(self, policy: Policy, others: Load, since: Duration, now: Duration) -> Bool {
+  stall = Stall { may_have_arrived: @may_have_arrived, waited: now - since }
+  others.can_finish(@job, now) and policy.decide(@job, stall, now) is :start_afresh
+}
+
+// Gives up the overdue attempts, except those that are worth holding.
 pub fn Link.abandon_stalled(edit self, policy: Policy, others: Load, now: Duration) -> List<Job> {
   claim every job in result { job.carrier == @carrier and @started.has(job) }
   claim every text: TextId { @copies(text) + copies_in(result, text) == old @copies(text) }
 
   since = @silent_since else return []
   @remove_where(attempt => {
-    stall = Stall { may_have_arrived: attempt.may_have_arrived, waited: now - since }
-    others.can_finish(attempt.job, now) and policy.decide(attempt.job, stall, now) is :start_afresh
+    not attempt.is_worth_holding() and attempt.is_overdue(policy, others, since, now)
   })
+}
+
+// Puts the other overdue attempts in line for other links, and leaves them open.
+pub fn Link.hold_stalled(edit self, policy: Policy, others: Load, now: Duration) {
+  since = @silent_since else return
+  if @is_all_held() { return }
+  for serial, attempt in @open {
+    if not (attempt.is_worth_holding() and attempt.is_overdue(policy, others, since, now)) {
+      continue
+    }
+
+    if @held.put(turn_of(attempt.job), serial) is none { @held_parts += attempt.job.parts.size }
+  }
+}
+
+// Time does nothing to a held attempt. Many may wait for hours, so rounds don't go through them.
+fn Link.is_all_held(self) -> Bool { @held.size == @open.size }
+
+// Returns the held attempt that's next in line, after this turn if there is one.
+pub fn Link.next_held(self, after: Turn?) -> Held? {
+  var rest = if after is some(turn) { @held.iter().greater_than(turn) } else { @held.iter() }
+  entry = try rest.next()
+  Held { turn: entry.key, attempt: AttemptId { link: @id, serial: entry.value } }
+}
+
+// Gives up a held attempt.
+pub fn Link.release(edit self, held: Held) -> Job {
+  claim result.carrier == @carrier and @started.has(result)
+  claim every text: TextId {
+    @copies(text) + Int(result.text == text) == old @copies(text)
+  }
+
+  serial = @held.remove(held.turn) else panic("it was just found")
+  job = (@open.swap_remove(serial) else panic("a held attempt is open")).job
+  @held_parts -= job.parts.size
+  job
 }
 
 fn Link.remove_where(edit self, is_chosen: fn(Attempt) -> Bool) -> List<Job> {
@@ -273,6 +339,7 @@ fn Link.remove_where(edit self, is_chosen: fn(Attempt) -> Bool) -> List<Job> {
   claim every job in result { job.carrier == @carrier and @started.has(job) }
   claim every text: TextId { @copies(text) + copies_in(result, text) == old @copies(text) }
 
+  if @is_all_held() { return [] }
   jobs = @open.filter_map((_, attempt) => if is_chosen(attempt) { attempt.job } else { none })
   prove every text: TextId {
     copies_in(jobs, text)

@@ -110,6 +110,16 @@ pub fn Forecast.book(edit self, slot: Slot) {
   link.free_at = slot.start + link.gap * slot.part_count
 }
 
+// Books parts on whichever link comes free first, but stops once all are busy past `until`. Parts
+// that had to share a link would leave another free no later.
+pub fn Forecast.book_parts(edit self, count: Int, not_before: Duration, until: Duration) {
+  for _ in 0..count {
+    edit link = @links.min_by(link => link.free_at) else return
+    if link.free_at > until { return }
+    link.free_at = max(link.free_at, not_before) + link.gap
+  }
+}
+
 // Estimates when a text's last part would go if it were handed over now, and were the last in line.
 fn Load.finish_time_if_given(self, kind: Kind, size: Int, now: Duration) -> Duration {
   delay = @delay(now)
@@ -118,7 +128,7 @@ fn Load.finish_time_if_given(self, kind: Kind, size: Int, now: Duration) -> Dura
 }
 
 // A text of this kind and size has `parts_ahead` of it here, and would be the last there.
-fn is_sooner_there(kind: Kind, size: Int, parts_ahead: Int, here: Load, there: Load) -> Bool {
+pub fn is_sooner_there(kind: Kind, size: Int, parts_ahead: Int, here: Load, there: Load) -> Bool {
   now = here.measured_at
   time_here = here.finish_time(size, parts_ahead, now, there.delay(now) * 2) else return true
   there.finish_time_if_given(kind, size, now) + time_to_gain < time_here

@@ -1,8 +1,9 @@
 // All that one gateway has for one carrier: the waiting texts, and the links that share them. There
 // may be no links.
-import ./backlog { Backlog, Verdict }
-import ./link { Link, has_logged }
+import ./backlog { Backlog, Turn, Verdict }
+import ./link { Held, Link, has_logged }
 import ./load { Load, Offer, judge_move }
+import ./opening { Opening }
 import ./pacer { PartsPerMinute }
 import ./policy { Policy, restarted }
 import ./protocol {
@@ -71,6 +72,8 @@ pub fn Route.add(edit self, take job: Job, now: Duration) {
 
 fn Route.has_backlog(self) -> Bool { not (@codes.is_empty() and @receipts.is_empty()) }
 
+fn Route.has_held_receipt(self) -> Bool { @links.any((_, link) => link.held_parts > 0) }
+
 fn Route.has_answering_link(self) -> Bool { @links.any((_, link) => link.is_answering()) }
 
 fn Route.has_stalled_text(self) -> Bool {
@@ -96,26 +99,53 @@ pub fn Route.send(edit self, now: Duration, edit out: List<Output>) {
   claim @keeps_rules(out, old self, old out, now, moved: [])
 
   @expire_backlog(now, edit out)
-  for _, edit link in @links {
+  for id in @links.keys() {
     invariant @keeps_rules(out, old self, old out, now, moved: [])
 
-    if not link.is_free(now) { continue }
+    if not @links[id].is_free(now) { continue }
 
-    var next = link.send(now)
+    var next = @links[id].send(now)
     if next is none {
-      if @stumped.has(link.id) { continue }
-      suitable = take_next(edit @codes, link, now) else take_next(edit @receipts, link, now)
-      job = suitable else {
-        @stumped.add(link.id)
+      if @stumped.has(id) { continue }
+      job = @take_job_for(id, now, edit out) else {
+        @stumped.add(id)
         continue
       }
 
-      link.start(job)
-      next = link.send(now)
+      @links[id].start(job)
+      next = @links[id].send(now)
     }
 
-    out.push(:part(link.id, next else panic("a free link sends the text that it just started")))
+    out.push(:part(id, next else panic("a free link sends the text that it just started")))
   }
+}
+
+// Removes the job that a free link should start now. A held receipt has its place in line among the
+// others, and this is when it's given up.
+fn Route.take_job_for(edit self, id: LinkId, now: Duration, edit out: List<Output>) -> Job? {
+  claim if result is some(job) {
+    job.carrier == @carrier and @keeps_rules(out, old self, old out, now, moved: [job])
+  } else {
+    @keeps_rules(out, old self, old out, now, moved: [])
+  }
+
+  link = @links[id]
+  if take_next(edit @codes, link, now) is some(code) { return code }
+  held = @next_held(after: none) else return take_next(edit @receipts, link, now)
+  @receipts.take_first_before(held.turn, job => link.has_ample_time(job, now))
+    else @release(held, proof_only(now), edit out)
+}
+
+fn Route.next_held(self, after: Turn?) -> Held? {
+  @links.filter_map((_, link) => link.next_held(after)).min_by(held => held.turn)
+}
+
+fn Route.release(edit self, held: Held, now: ProofOnly<Duration>, edit out: List<Output>) -> Job {
+  claim result.carrier == @carrier and @keeps_rules(out, old self, old out, now, moved: [result])
+
+  job = @links[held.attempt.link].release(held)
+  out.push(:note(:restarted(job.text, held.attempt.link)))
+  restarted(job)
 }
 
 // Removes the most urgent job that has ample time, or failing that, the one with the most time
@@ -133,7 +163,7 @@ pub fn Route.next_turn(self, now: Duration) -> Duration? {
   @links
     .filter_map((_, link) => {
       turn = link.pacer.next_turn(now)
-      has_work = link.has_part_due() or @has_backlog()
+      has_work = link.has_part_due() or @has_backlog() or @has_held_receipt()
       if turn > now and has_work and link.is_answering() { turn } else { none }
     })
     .min()
@@ -201,12 +231,12 @@ fn Route.load(self, now: Duration) -> Load {
     measured_at: now,
     links: @links.filter_map((_, link) => if link.is_answering() { link.pace(now) } else { none }),
     code_parts: @codes.part_count,
-    receipt_parts: @receipts.part_count,
+    receipt_parts: @receipts.part_count + @links.map((_, link) => link.held_parts).sum(),
   }
 }
 
 // Removes the codes that only the gateway that made this offer could send in time, and then the
-// jobs that it would send sooner.
+// jobs // that it would send sooner. Held receipts only go if it could start them almost at once.
 //
 // Other gateways may be acting on the same offer, so for those that can wait, each job that's given
 // counts once for each possible giver. Otherwise they would all swamp the idlest one, which would
@@ -237,7 +267,35 @@ pub fn Route.give_away(
 
   receipts =
     take_for_trade(edit @receipts, edit here, edit there, giver_count, (_, verdict) => verdict)
-  rescued + codes + receipts
+  if not @has_held_receipt() { return rescued + codes + receipts }
+
+  opening = Opening.new(here, offer.load, rescued + codes, receipts)
+  rescued + codes + receipts + @release_for(opening, now, edit out)
+}
+
+fn Route.release_for(
+  edit self,
+  take opening: Opening,
+  now: Duration,
+  edit out: List<Output>,
+) -> List<Job> {
+  claim every job in result { job.carrier == @carrier }
+  claim @keeps_rules(out, old self, old out, now, moved: result)
+
+  var jobs = List<Job>(), last: Turn? = none
+  while @next_held(after: last) is some(held) {
+    invariant every job in jobs { job.carrier == @carrier }
+    invariant @keeps_rules(out, old self, old out, now, moved: jobs)
+
+    last = held.turn
+    match opening.judge(@links[held.attempt.link].open[held.attempt.serial].job) {
+      :suits => jobs.push(@release(held, proof_only(now), edit out))
+      :keep_looking => {}
+      :stop_looking => break
+    }
+  }
+
+  jobs
 }
 
 fn take_for_trade(
@@ -264,7 +322,7 @@ fn take_for_trade(
 }
 
 // Puts the texts that have waited long enough for a silent link back in the backlog, if one of
-// the `others` could send them in time.
+// the `others` could send them in time. Those that are worth holding stay on their links instead.
 fn Route.restart_stalled(
   edit self,
   policy: Policy,
@@ -277,6 +335,7 @@ fn Route.restart_stalled(
   for id in @links.keys() {
     invariant @keeps_rules(out, old self, old out, now, moved: [])
 
+    @links[id].hold_stalled(policy, others, now)
     stalled = @links[id].abandon_stalled(policy, others, now)
     spec returning = stalled
     for done, job in take stalled {
@@ -286,6 +345,8 @@ fn Route.restart_stalled(
       @add(restarted(job), now)
     }
   }
+
+  if @has_held_receipt() { @stumped.clear() }  // Any link can finish one.
 }
 
 fn Route.expire_backlog(edit self, now: Duration, edit out: List<Output>) {

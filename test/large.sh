@@ -46,3 +46,20 @@ expect_summary '100,000 texts: 0 confirmed, 100,000 expired, 0 stuck.'
 scenario 6 '"kind": "code", "expires": 86405' '' > overloaded.json
 timeout 60 "$PROGRAM" overloaded.json > out
 expect_summary '100,000 texts: 43,200 confirmed, 56,800 expired, 0 stuck.'
+
+# All of these go out at once on a link that never acknowledges them. They're held there for a day,
+# while another gateway takes a few at a time.
+awk 'BEGIN {
+  link = "{\"name\": \"%s\", \"links\": [{\"name\": \"%s\", \"carrier\": \"c\", "
+  link = link "\"parts_per_minute\": %d}]}"
+  printf "{\"gateways\": [" link ", " link "], ", "g0", "l0", 100000000, "g1", "l1", 60
+  printf "\"outages\": [{\"kind\": \"acks_lost\", \"on\": \"l0\", \"from\": 0}], "
+  printf "\"phones\": [{\"number\": \"07\", \"carrier\": \"c\"}], \"texts\": ["
+  for (t = 0; t < 100000; t++) {
+    printf "%s{\"name\": \"t%d\", \"kind\": \"receipt\", \"to\": \"07\", ", t ? "," : "", t
+    printf "\"gateway\": \"g0\", \"body\": \"Paid\"}\n"
+  }
+  print "]}"
+}' > held.json
+timeout 60 "$PROGRAM" held.json > out
+expect_summary '100,000 confirmed, 0 expired, 0 stuck. 100,000 may have arrived twice.'
