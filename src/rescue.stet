@@ -1,5 +1,5 @@
 // Finds the codes that would expire in this gateway's line, and that another could send in time.
-import ./backlog { Verdict, Waiting, turn_of, waiting_for }
+import ./backlog { Verdict, Waiting, waiting_for }
 import ./load { Forecast, Load, Offer }
 import ./protocol { Job, TextId }
 
@@ -10,9 +10,9 @@ pub type Rescue {
   arrival: Duration,  // When a handover would get there.
   offer: read Offer,
   judged: Int = 0,
+  is_cut_short: Bool = false,
   booked_there: Int = 0,          // How many of the offer's codes the forecast has come to.
   too_late: Set<TextId> = Set(),  // The codes that neither could send in time.
-  passed_over: Int = 0,           // How many codes `amend` has let stay.
 }
 
 pub fn Rescue.new(here: Load, offer: Offer) -> Rescue {
@@ -30,7 +30,8 @@ pub fn Rescue.new(here: Load, offer: Offer) -> Rescue {
 // too, but only moves to a link that wouldn't.
 pub fn Rescue.judge(edit self, job: Job) -> Verdict {
   code = waiting_for(job)
-  if not @is_within_reach(code) { return :stop_looking }
+  @is_cut_short = not @is_within_reach(code)
+  if @is_cut_short { return :stop_looking }
   @judged += 1
 
   slot_here = @here.slot_for(code)
@@ -48,14 +49,14 @@ pub fn Rescue.judge(edit self, job: Job) -> Verdict {
 }
 
 // Amends a verdict on moving one of the other codes, merely to go sooner. That goes by a rougher
-// estimate, which mustn't move a code that's too late, nor search further than the offer reaches.
-pub fn Rescue.amend(edit self, job: Job, verdict: Verdict) -> Verdict {
+// estimate, which mustn't move a code that's too late. Nor may it search a long line in a round
+// that doesn't reach to its end.
+pub fn Rescue.amend(self, job: Job, verdict: Verdict) -> Verdict {
   if verdict is :stop_looking or (verdict is :suits and not @too_late.has(job.text)) {
     return verdict
   }
 
-  @passed_over += 1
-  if @offer.reach.covers(@passed_over, turn_of(job)) { :keep_looking } else { :stop_looking }
+  if @is_cut_short and @offer.reach.through is none { :stop_looking } else { :keep_looking }
 }
 
 // The offer has to list all the codes that go before this one.

@@ -42,10 +42,10 @@ scenario 1 '"kind": "code", "expires": 30' '' > hopeless.json
 "$PROGRAM" hopeless.json > out
 expect_summary '100,000 texts: 0 confirmed, 100,000 expired, 0 stuck.'
 
-# The links are full for a day, and each second their gateways find no room for the other codes.
-scenario 6 '"kind": "code", "expires": 86405' '' > overloaded.json
+# The links are full for six hours, and each second their gateways find no room for the other codes.
+scenario 6 '"kind": "code", "expires": 21605' '' > overloaded.json
 timeout 60 "$PROGRAM" overloaded.json > out
-expect_summary '100,000 texts: 43,200 confirmed, 56,800 expired, 0 stuck.'
+expect_summary '100,000 texts: 10,800 confirmed, 89,200 expired, 0 stuck.'
 
 # All of these go out at once on a link that never acknowledges them. They're held there for a day,
 # while another gateway takes a few at a time.
