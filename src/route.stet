@@ -102,22 +102,34 @@ pub fn Route.send(edit self, now: Duration, edit out: List<Output>) {
   for id in @links.keys() {
     invariant @keeps_rules(out, old self, old out, now, moved: [])
 
-    if not @links[id].is_free(now) { continue }
-
-    var next = @links[id].send(now)
-    if next is none {
-      if @stumped.has(id) { continue }
-      job = @take_job_for(id, now, edit out) else {
-        @stumped.add(id)
-        continue
-      }
-
-      @links[id].start(job)
-      next = @links[id].send(now)
+    if not @links[id].is_free(now) or @send_due_part(id, now, edit out) { continue }
+    if @start_job(id, now, edit out) and not @send_due_part(id, now, edit out) {
+      panic("a free link sends the text that it just started")
     }
-
-    out.push(:part(id, next else panic("a free link sends the text that it just started")))
   }
+}
+
+// Returns whether the link had one.
+fn Route.send_due_part(edit self, id: LinkId, now: Duration, edit out: List<Output>) -> Bool {
+  claim @keeps_rules(out, old self, old out, now, moved: [])
+
+  part = @links[id].send(now) else return false
+  out.push(:part(id, part))
+  true
+}
+
+// Returns whether there was one that the link could start.
+fn Route.start_job(edit self, id: LinkId, now: Duration, edit out: List<Output>) -> Bool {
+  claim @keeps_rules(out, old self, old out, now, moved: [])
+
+  if @stumped.has(id) { return false }
+  job = @take_job_for(id, now, edit out) else {
+    @stumped.add(id)
+    return false
+  }
+
+  @links[id].start(job)
+  true
 }
 
 // Removes the job that a free link should start now. A held receipt has its place in line among the
