@@ -286,6 +286,14 @@ fn Attempt.is_overdue(self, policy: Policy, others: Load, since: Duration, now: 
 
 // Gives up the overdue attempts, except those that are worth holding.
 pub fn Link.abandon_stalled(edit self, policy: Policy, others: Load, now: Duration) -> List<Job> {
+  // These jobs go back in their gateway's line, so none is a receipt that may have arrived and that
+  // never expires.
+  claim every serial, attempt in old @open {
+    if attempt.job.kind is :receipt and attempt.job.expires is none and attempt.may_have_arrived {
+      @open.get(serial) == attempt
+    }
+  }
+
   claim every job in result { job.carrier == @carrier and @started.has(job) }
   claim every text: TextId { @copies(text) + copies_in(result, text) == old @copies(text) }
 
@@ -336,6 +344,7 @@ fn Link.remove_where(edit self, is_chosen: fn(Attempt) -> Bool) -> List<Job> {
     any _, attempt in old @open { attempt.job == job and is_chosen(attempt) }
   }
 
+  claim every serial, attempt in old @open { is_chosen(attempt) or @open.get(serial) == attempt }
   claim every job in result { job.carrier == @carrier and @started.has(job) }
   claim every text: TextId { @copies(text) + copies_in(result, text) == old @copies(text) }
 
