@@ -90,6 +90,7 @@ src/simulation.stet and `tally` in src/outcomes.stet. For the parts that a phone
    no expiry time, and as expired if it has one.
 7. A text that a phone showed twice is flagged as one that may have arrived twice. A text is flagged
    only if two attempts sent its last part.
+8. A text that's confirmed was shown on its phone, whole.
 
 These are proved of single pieces:
 - A phone shows a text as soon as its last missing part arrives.
@@ -102,16 +103,15 @@ These are proved of single pieces:
 
 **Where the proofs stop.** They start from the scenario as it has been read, go by the simulation's
 own clock, and end at the list of outcomes that the report is written from. Gateways that sent
-nothing at all would satisfy them, and so would ones that confirmed texts that never arrived. They
-don't say that a run finishes, or that it can't panic.
+nothing at all would satisfy them. They don't say that a run finishes, or that it can't panic.
 
 **Only tested:**
 - That texts get through. In random storms, every text that has hours to spare and a way to a
   working link must be confirmed. Tighter deadlines are tried on a calm network, and with links that
   die. They're also tried on overloaded links, on slow ones with a gateway to trade with, and in
   outages with a spare link. Nothing says that as many get through as could.
-- That a confirmed text really reached its phone, that a text has one attempt at a time, and that it's
-  only taken off a silent link. Random runs are audited for these, and for the seven rules again.
+- That a text has one attempt at a time, and that it's only taken off a silent link. Random runs are
+  audited for these, and for the eight rules again.
 - What's printed. The report is compared with a plain one on random runs, and the timeline with
   examples. That includes the "(late)" mark, and where an unconfirmed text was left.
 - Reading a scenario, which is tried on examples and by writing random ones out and reading them back.

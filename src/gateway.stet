@@ -2,13 +2,13 @@
 // through its outputs, so it knows nothing of outages or of what the phones show.
 import ./cutting
 import ./handovers { Handovers }
-import ./link { Link, has_logged }
+import ./link { Link, has_logged, is_counted }
 import ./load { Offer }
 import ./pacer { PartsPerMinute }
 import ./policy { Policy }
 import ./protocol {
   Ack, GatewayId, Input, Job, LinkId, Message, Output, Request, TextId, adds_only_remarks,
-  all_true_to, copies_in, endings_in, messages_in, no_early_expiry, sendings_in,
+  all_true_to, confirms, copies_in, endings_in, heard_on, messages_in, no_early_expiry, sendings_in,
 }
 import ./route { Route }
 
@@ -64,6 +64,9 @@ pub fn Gateway.handle(edit self, input: Input, now: Duration) -> List<Output> {
 
   // It puts out a part only on the link that gave it out, so the claims on Link cover every one.
   claim @logs(result, old self, [], now)
+
+  // It confirms a text only once each part of one attempt has been acknowledged.
+  claim @goes_by(input.heard(), result, old self, [])
 
   // It never alters a text, or drops one as expired before its time.
   claim every request: Request {
@@ -141,6 +144,7 @@ fn Gateway.take_in(edit self, input: Input, now: Duration) -> List<Output> {
   }
 
   claim @tells_truth(result)
+  claim @goes_by(input.heard(), result, old self, [])
   claim @handovers.follows(old @handovers, input)
 
   var out = List<Output>()
@@ -164,7 +168,8 @@ fn Gateway.take_in(edit self, input: Input, now: Duration) -> List<Output> {
 }
 
 fn Gateway.hear(edit self, link: LinkId, ack: Ack?, now: Duration, edit out: List<Output>) {
-  claim @keeps_rules(out, old self, old out, now, added: [])
+  claim @keeps_texts(out, old self, old out, now, added: [])
+  claim @goes_by(heard_on(link, ack), out, old self, old out)
 
   @routes[@link_carriers[link]].hear(link, ack, now, edit out)
 }
@@ -239,17 +244,31 @@ fn Gateway.run_round(edit self, now: Duration, edit out: List<Output>) {
   claim @keeps_rules(out, old self, old out, now, added: [])
 
   @last_round = now
-  for carrier, edit route in @routes {
+  for carrier in @routes.keys() {
     invariant @keeps_rules(out, old self, old out, now, added: [])
 
-    route.review(@policy, now, edit out)
-    route.send(now, edit out)
-    if route.wants_help() and @peers.get(carrier) is some(peers) {
-      for peer in peers {
-        out.push(:message(peer, :ask(carrier, route.allowance.reach)))
-      }
-    }
+    @review(carrier, now, edit out)
+    @ask_for_help(carrier, proof_only(now), edit out)
   }
 
   for each in @handovers.unanswered { out.push(:message(each.peer, :handover(each.handover))) }
+}
+
+fn Gateway.review(edit self, carrier: Str, now: Duration, edit out: List<Output>) {
+  claim @keeps_rules(out, old self, old out, now, added: [])
+
+  @routes[carrier].review(@policy, now, edit out)
+  prove @keeps_rules(out, old self, old out, now, added: [])
+  @routes[carrier].send(now, edit out)
+}
+
+fn Gateway.ask_for_help(self, carrier: Str, now: ProofOnly<Duration>, edit out: List<Output>) {
+  claim @keeps_rules(out, self, old out, now, added: [])
+
+  route = @routes[carrier]
+  if route.wants_help() and @peers.get(carrier) is some(peers) {
+    for peer in peers {
+      out.push(:message(peer, :ask(carrier, route.allowance.reach)))
+    }
+  }
 }

@@ -52,7 +52,7 @@ pub spec fn Gateway.is_fresh(self) -> Bool {
   has_no_texts = every text: TextId { @copies_here(text) == 0 }
   is_true = every request: Request { @is_true_to(request) }
   has_sent_nothing = every id: LinkId {
-    if @link(id) is some(link) { link.log.is_empty() }
+    if @link(id) is some(link) { link.log.is_empty() and link.open.is_empty() }
   }
 
   has_no_texts and is_true and has_sent_nothing and @handovers.is_fresh()
@@ -71,9 +71,41 @@ pub spec fn Gateway.logs(
   }
 }
 
+// This is `Route.goes_by`, for all of its links.
+pub spec fn Gateway.goes_by(
+  self,
+  heard: (LinkId, Ack)?,
+  out: [Output],
+  was: Gateway,
+  was_out: [Output],
+) -> Bool {
+  counts_only_heard = every id: LinkId {
+    every ack: Ack {
+      if is_counted(@link(id), ack) { is_counted(was.link(id), ack) or heard == (id, ack) }
+    }
+  }
+
+  counts_only_heard and every text: TextId {
+    if confirms(out, text) and not confirms(was_out, text) {
+      heard is some((id, ack)) and was.link(id) is some(link) and link.is_finished_by(ack, text)
+    }
+  }
+}
+
 // What every step of a gateway keeps to, as it goes from `was` and adds outputs to `was_out`.
-// `added` is the jobs that it has taken in.
+// `added` is the jobs that it has taken in. Only `hear` takes in an acknowledgment.
 spec fn Gateway.keeps_rules(
+  self,
+  out: [Output],
+  was: Gateway,
+  was_out: [Output],
+  now: Duration,
+  added: [Job],
+) -> Bool {
+  @keeps_texts(out, was, was_out, now, added) and @goes_by(none, out, was, was_out)
+}
+
+spec fn Gateway.keeps_texts(
   self,
   out: [Output],
   was: Gateway,

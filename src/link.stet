@@ -92,6 +92,26 @@ pub type Link {
     every text: TextId { @copies(text) == old @copies(text) }
   }
 
+  // Only an acknowledgment makes it count a part as acknowledged.
+  claim every method except [acknowledge] {
+    every ack: Ack { old @counts(ack) or not @counts(ack) }
+  }
+
+// It goes by this part of an open attempt having reached the phone.
+pub spec fn Link.counts(self, ack: Ack) -> Bool {
+  @open.get(ack.serial) is some(attempt) and 0 <= ack.index < attempt.acked
+}
+
+// The acknowledgment is for the last part of an attempt at this text, and it counts all the others.
+pub spec fn Link.is_finished_by(self, ack: Ack, text: TextId) -> Bool {
+  @open.get(ack.serial) is some(attempt)
+    and attempt.job.text == text
+    and ack.index == attempt.acked
+    and ack.index == attempt.job.parts.size - 1
+}
+
+pub spec fn is_counted(link: Link?, ack: Ack) -> Bool { link is some(known) and known.counts(ack) }
+
 pub spec fn Link.copies(self, text: TextId) -> Int {
   @open.values().count(attempt => attempt.job.text == text)
 }
@@ -116,6 +136,7 @@ pub fn Link.new(id: LinkId, carrier: Str, rate: PartsPerMinute) -> Link {
   claim result.id == id and result.carrier == carrier and result.pacer.rate == rate
   claim result.log.is_empty() and result.started.is_empty()
   claim every text: TextId { result.copies(text) == 0 }
+  claim result.open.is_empty()
 
   Link { id, carrier, pacer: Pacer.new(rate) }
 }
@@ -228,6 +249,8 @@ pub fn Link.acknowledge(edit self, ack: Ack, now: Duration) -> Job? {
     @started.get(ack.serial) == job and ack.index == job.parts.size - 1
   }
 
+  claim if result is some(job) { (old self).is_finished_by(ack, job.text) }
+  claim every other: Ack { other == ack or old @counts(other) or not @counts(other) }
   claim every text: TextId {
     @copies(text) + Int(result?.text == text) == old @copies(text)
   }

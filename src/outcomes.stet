@@ -1,7 +1,7 @@
 // Works out from a run's record what became of each text.
 import ./protocol { AttemptId, TextId }
 import ./scenario { Scenario }
-import ./simulation { Event, Place, Run, showings_are_whole_attempts }
+import ./simulation { Event, Place, Run, confirmed_texts_were_shown, showings_are_whole_attempts }
 
 part outcome_rules
 
@@ -30,6 +30,11 @@ pub fn tally(scenario: Scenario, run: Run) -> List<Outcome> {
   // Rule 7.
   claim every id, outcome in result {
     if was_shown_twice(run.events, TextId(id)) { outcome.may_have_arrived_twice() }
+  }
+
+  // Rule 8.
+  claim if confirmed_texts_were_shown(run.events) {
+    every outcome in result { outcome.status is not :confirmed or outcome.times_shown > 0 }
   }
 
   // A text is flagged for no other reason than that two attempts sent its last part.

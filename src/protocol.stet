@@ -99,6 +99,12 @@ pub type Input =
   | message(from: GatewayId, Message)
   | wake
 
+pub spec fn Input.heard(self) -> (LinkId, Ack)? {
+  if self is :ack(link, ack) { (link, ack) } else { none }
+}
+
+pub spec fn heard_on(link: LinkId, ack: Ack?) -> (LinkId, Ack)? { (link, try ack) }
+
 pub spec fn Input.is_true_to(self, request: Request) -> Bool {
   match self {
     :request(given) => given.text != request.text or given == request
@@ -126,6 +132,15 @@ pub spec fn Note.ends(self, text: TextId) -> Bool {
 
 pub spec fn endings_in(outputs: [Output], text: TextId) -> Int {
   outputs.count(output => output is :note(note) and note.ends(text))
+}
+
+pub spec fn confirms(outputs: [Output], text: TextId) -> Bool {
+  any output in outputs { output is :note(:confirmed(id)) and id == text }
+}
+
+// What was added to the outputs confirms no text.
+pub spec fn confirms_no_more(out: [Output], was_out: [Output]) -> Bool {
+  every text: TextId { confirms(was_out, text) or not confirms(out, text) }
 }
 
 // The request's text isn't logged as expired before its time.
@@ -162,5 +177,6 @@ pub spec fn adds_only_remarks(out: [Output], was_out: [Output]) -> Bool {
     }
   }
 
-  ends_none and sends_none and expires_none and identical(messages_in(out), messages_in(was_out))
+  tells_none = identical(messages_in(out), messages_in(was_out))
+  ends_none and confirms_no_more(out, was_out) and sends_none and expires_none and tells_none
 }

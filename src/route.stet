@@ -1,14 +1,14 @@
 // All that one gateway has for one carrier: the waiting texts, and the links that share them. There
 // may be no links.
 import ./backlog { Backlog, Turn, Verdict }
-import ./link { Held, Link, has_logged }
+import ./link { Held, Link, has_logged, is_counted }
 import ./load { Load, Offer, judge_move }
 import ./opening { Opening }
 import ./pacer { PartsPerMinute }
 import ./policy { Policy, restarted }
 import ./protocol {
-  Ack, Job, LinkId, Output, Request, TextId, adds_only_remarks, all_true_to, copies_in, endings_in,
-  messages_in, no_early_expiry, sendings_in,
+  Ack, Job, LinkId, Output, Request, TextId, adds_only_remarks, all_true_to, confirms,
+  confirms_no_more, copies_in, endings_in, heard_on, messages_in, no_early_expiry, sendings_in,
 }
 import ./reach { Allowance, Reach }
 import ./rescue { Rescue }
@@ -183,7 +183,8 @@ pub fn Route.next_turn(self, now: Duration) -> Duration? {
 
 // Takes in an acknowledgment, or with none, the answer to a probe.
 pub fn Route.hear(edit self, id: LinkId, ack: Ack?, now: Duration, edit out: List<Output>) {
-  claim @keeps_rules(out, old self, old out, now, moved: [])
+  claim @keeps_texts(out, old self, old out, now, moved: [])
+  claim @goes_by(heard_on(id, ack), out, old self, old out)
 
   edit link = @links[id]
   if not link.is_answering() { out.push(:note(:answering(id))) }
@@ -381,7 +382,7 @@ fn note_expired(jobs: [Job], now: Duration, edit out: List<Output>) {
   }
 
   claim every id: LinkId { sendings_in(out, id, now) == sendings_in(old out, id, now) }
-  claim identical(messages_in(out), messages_in(old out))
+  claim identical(messages_in(out), messages_in(old out)) and confirms_no_more(out, old out)
 
   for job in jobs { out.push(:note(:expired(job.text))) }
 }

@@ -12,8 +12,45 @@ pub spec fn Route.is_true_to(self, request: Request) -> Bool {
 }
 
 // What every step of a route keeps to, as it goes from `was` and adds outputs to `was_out`. `moved`
-// is the jobs that it has taken out to put elsewhere.
+// is the jobs that it has taken out to put elsewhere. Only `hear` takes in an acknowledgment.
 pub spec fn Route.keeps_rules(
+  self,
+  out: [Output],
+  was: Route,
+  was_out: [Output],
+  now: Duration,
+  moved: [Job],
+) -> Bool {
+  @keeps_texts(out, was, was_out, now, moved) and @goes_by(none, out, was, was_out)
+}
+
+// It has counted no acknowledgment but the one that it has `heard`, and has confirmed a text only
+// if that was the last that an attempt at it lacked.
+pub spec fn Route.goes_by(
+  self,
+  heard: (LinkId, Ack)?,
+  out: [Output],
+  was: Route,
+  was_out: [Output],
+) -> Bool {
+  counts_only_heard = every id: LinkId {
+    every ack: Ack {
+      if is_counted(@links.get(id), ack) {
+        is_counted(was.links.get(id), ack) or heard == (id, ack)
+      }
+    }
+  }
+
+  counts_only_heard and every text: TextId {
+    if confirms(out, text) and not confirms(was_out, text) {
+      heard is some((id, ack))
+        and was.links.get(id) is some(link)
+        and link.is_finished_by(ack, text)
+    }
+  }
+}
+
+pub spec fn Route.keeps_texts(
   self,
   out: [Output],
   was: Route,

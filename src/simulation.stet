@@ -1,16 +1,16 @@
 // Runs the gateways, carriers and phones on one simulated clock, and records what happens.
 import ./gateway { Gateway }
 import ./handovers { Unanswered }
-import ./link { Link }
+import ./link { Link, is_counted }
 import ./network { Journey, Network }
 import ./phone { Phone }
 import ./protocol {
-  AttemptId, GatewayId, Handover, Input, Job, LinkId, Message, Note, Output, Part, PhoneId, Sending,
-  TextId, all_true_to, copies_in, endings_in, sendings_in,
+  Ack, AttemptId, GatewayId, Handover, Input, Job, LinkId, Message, Note, Output, Part, PhoneId,
+  Sending, TextId, all_true_to, confirms, copies_in, endings_in, sendings_in,
 }
 import ./scenario { Scenario, longest_time }
 
-part simulation_rules, simulation_proof, handover_proof
+part simulation_rules, simulation_proof, handover_proof, confirmation_proof
 
 // A run ends when nothing is left to do. If something is stuck for good, it ends at this time,
 // which is long after the last that a scenario can name, and near the most that a Duration holds.
@@ -57,6 +57,7 @@ pub fn run(scenario: Scenario) -> Run {
   claim parts_are_fit_to_send(scenario, result.events)
   claim no_text_vanishes(scenario, result) and none_expires_early(scenario, result.events)
   claim showings_are_whole_attempts(result.events)
+  claim confirmed_texts_were_shown(result.events)
 
   var world = World {
     scenario,
@@ -183,7 +184,11 @@ fn World.transmit(edit self, journey: Journey, step: Step) {
   for at in arrivals { @schedule(at, step) }
 }
 
-fn World.record(edit self, take what: Happening) { @events.push(Event { at: @now, what }) }
+fn World.record(edit self, take what: Happening) {
+  claim every text: TextId { was_shown(@events, text) or not was_shown(old @events, text) }
+
+  @events.push(Event { at: @now, what })
+}
 
 fn World.take_step(edit self, step: Step) {
   proved require @is_sound([]) and @may_happen(step)
@@ -233,9 +238,20 @@ fn World.hand_in(edit self, id: GatewayId, input: Input) -> List<Output> {
     @copies(text) == old @copies(text) + requested_by(input, text) - endings_in(result, text)
   }
 
+  proof sent_parts_are_genuine(@scenario, @gateways, @events)
+  prove hold_genuine_parts(@scenario, @gateways, @phones)
   spec before = @gateways
   outputs = @gateways[Int(id)].handle(input, @now)
   proof handovers_stay_right(before, @gateways, id, input)
+  prove count_only_received(@gateways, @phones)
+  prove every text: TextId {
+    if confirms(outputs, text) { was_shown(@events, text) }
+  } by {
+    if confirms(outputs, text) and input is :ack(link, ack) {
+      finished_text_was_shown(@scenario, before, @phones, @events, id, link, ack, text)
+    }
+  }
+
   prove every text: TextId {
     held(@gateways, text) + endings_in(outputs, text)
       == held(before, text) + requested_by(input, text)
@@ -253,8 +269,15 @@ fn World.carry_out(edit self, id: GatewayId, output: Output, later: ProofOnly<Li
     @copies(text) == old @copies(text) + endings_in([output], text)
   }
 
+  prove every text: TextId {
+    if confirms(later, text) { confirms([output] + later, text) }
+  }
+
+  prove if output is :note(:confirmed(text)) { confirms([output] + later, text) }
   match output {
     :part(link, part) => {
+      prove log_of(@scenario, @gateways, link).has(Sending { at: @now, part })
+      prove part.attempt.link == link
       @record(:sent(link, part))
       @transmit(:to_carrier(link), :part(link, part))
     }
@@ -272,16 +295,25 @@ fn World.deliver(edit self, link: LinkId, part: Part) {
 
   // The phone forgets nothing, so an attempt that it has shown can't be completed again.
   spec phones_before = @phones
+  spec events_before = @events
+  proof sent_parts_are_genuine(@scenario, @gateways, @events)
+  prove hold_genuine_parts(@scenario, @gateways, @phones)
   received = @phones[Int(part.phone)].receive(part)
   prove every other: Part {
     if has_whole(phones_before, other) { has_whole(@phones, other) }
   }
 
+  prove every id: LinkId {
+    every ack: Ack {
+      if was_received(phones_before, id, ack) { was_received(@phones, id, ack) }
+    }
+  }
+
+  prove was_received(@phones, link, part.ack())
   prove phones_keep_what_they_showed(@phones, @events)
   if received is some(whole) {
     body = whole.map(each => each.content).join("")
     shown = Assembled { phone: part.phone, text: part.text, attempt: part.attempt, body }
-    proof sent_parts_are_genuine(@scenario, @gateways, @events)
     prove every each in whole { was_sent(@events, each) }
     proof one_attempt_spells_its_text(@scenario, @gateways, part, whole, shown)
     prove every event in @events {
@@ -293,11 +325,15 @@ fn World.deliver(edit self, link: LinkId, part: Part) {
     @record(:shown(shown))
   }
 
+  proof receiving_shows_whole_texts(
+    @scenario, @gateways, phones_before, @phones, events_before, @events, part,
+  )
   @answer(link, :ack(link, part.ack()))
 }
 
 fn World.answer(edit self, link: LinkId, take input: Input) {
-  proved require input is :ack(_, _) | :probe_answer(_)
+  proved require input is :probe_answer(_)
+    or (input is :ack(on, ack) and was_received(@phones, on, ack))
   claim if old @is_agenda_sound() { @is_agenda_sound() }
   claim every text: TextId { @copies(text) == old @copies(text) }
 

@@ -14,6 +14,7 @@ spec fn World.is_sound(self, pending: [Output]) -> Bool {
     and phones_keep_what_they_showed(@phones, @events)
     and none_expires_early(@scenario, @events)
     and attempts_are_shown_once(@events)
+    and @confirms_truly(pending)
     and @is_agenda_sound()
 }
 
@@ -103,7 +104,8 @@ spec fn World.may_happen(self, step: Step) -> Bool {
       @scenario.texts.get(Int(request.text)) is some(text) and text.request == request
     :input(to, :message(from, message)) =>
       may_say(@scenario, from, to, message) and is_backed(@gateways, from, to, message)
-    :part(_, part) => was_sent(@events, part)
+    :input(_, :ack(link, ack)) => was_received(@phones, link, ack)
+    :part(link, part) => was_sent(@events, part) and part.attempt.link == link
     else => true
   }
 }

@@ -126,3 +126,14 @@ pub spec fn attempts_are_shown_once(events: [Event]) -> Bool {
     }
   }
 }
+
+// Rule 8. By rule 1, what was shown was the whole text, on its own phone.
+pub spec fn confirmed_texts_were_shown(events: [Event]) -> Bool {
+  every event in events {
+    if event.what is :noted(_, :confirmed(text)) { was_shown(events, text) }
+  }
+}
+
+pub spec fn was_shown(events: [Event], text: TextId) -> Bool {
+  any event in events { event.what is :shown(shown) and shown.text == text }
+}
