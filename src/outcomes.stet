@@ -67,6 +67,7 @@ pub fn tally(scenario: Scenario, run: Run) -> List<Outcome> {
   prove every id, outcome in outcomes {
     if was_shown_twice(run.events, TextId(id)) { outcome.whole_attempts.size > 1 }
   } by {
+    // Each showing is of another attempt, and each of those sent the text's last part.
     two_showings_are_two_attempts(outcome.whole_attempts, run.events, TextId(id))
   }
 

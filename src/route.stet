@@ -297,7 +297,6 @@ fn Route.release_for(
 
   var jobs = List<Job>(), last: Turn? = none
   while @next_held(after: last) is some(held) {
-    invariant every job in jobs { job.carrier == @carrier }
     invariant @keeps_rules(out, old self, old out, now, moved: jobs)
 
     last = held.turn

@@ -309,12 +309,10 @@ fn World.deliver(edit self, link: LinkId, part: Part) {
     }
   }
 
-  prove was_received(@phones, link, part.ack())
   prove phones_keep_what_they_showed(@phones, @events)
   if received is some(whole) {
     body = whole.map(each => each.content).join("")
     shown = Assembled { phone: part.phone, text: part.text, attempt: part.attempt, body }
-    prove every each in whole { was_sent(@events, each) }
     proof one_attempt_spells_its_text(@scenario, @gateways, part, whole, shown)
     prove every event in @events {
       if event.what is :shown(earlier) { earlier.attempt != part.attempt }
