@@ -1,24 +1,7 @@
 # Notes
 
 ## Open questions
-- **Can one link reach several carriers?** The spec doesn't say. Here a link serves exactly one.
-- **Is a receipt that arrives twice worse than one that's late?** Here it's worse for a while, since
-  it looks like a second payment. A receipt that may have arrived waits longer than a code does, but
-  in the end it starts afresh too.
-- **Can a gateway crash and forget its work?** Here it can't. It can only lose its links, or be cut
-  off from the other gateways.
-- **Should a gateway take back texts whose handover goes unanswered?** Here it never does, since the
-  other gateway may be sending them. If the two are parted just as a handover is on its way, those
-  texts wait until they can talk again, and codes among them may expire. If they're parted for
-  good, receipts are stuck. Taking them back would send them, at the risk of second copies.
-- **Should a code interrupt a long receipt?** Here a text under way always goes first, to keep its
-  parts together. So at 6 parts a minute, a receipt of 8 parts can outlast a code that has a minute
-  to live.
-- **Should one lost part move a whole backlog?** Here a gateway whose only link falls silent hands
-  everything over. On a very lossy network each text can be traded dozens of times.
-- **Should an `ack_timeout` far below the round trip be refused?** Here it's obeyed, so parts are
-  repeated all the while. With a timeout of 2 and a `delay` of 1,000,000, one long text takes many
-  seconds to simulate, and with the longest delay the run is too long to wait for.
+None.
 
 ## Rules that must always hold
 1. A phone shows only whole texts, exactly as they were written. Parts from different attempts never
@@ -30,45 +13,57 @@
 6. No text vanishes. Each one is confirmed, expires, or is reported as stuck.
 7. A text that reached a phone twice is always reported as one that may have.
 8. A text that's reported as confirmed really reached its phone, whole.
-9. A receipt that may have arrived, and has no expiry time, is never given up only to wait in its own
-   gateway's line.
+9. A receipt that may have arrived, and has no expiry time, is never given up only to wait in its
+   own gateway's line.
 10. Holding a receipt back never leaves it stuck while its gateway can reach a working link to its
     carrier.
 
 ## Other rules
-- A text in the GSM alphabet has 160 characters alone or 153 in a part, and `€` and the other escaped
-  characters count twice. Any other text has 70 or 67, and an emoji counts twice. There's no limit
-  on the number of parts, and attempt numbers never wrap around as real SMS references do.
+- A link serves exactly one carrier.
+- Gateways don't crash or forget their work. They only lose links, or are cut off from the others.
+- A receipt that may have arrived is in the end risked twice, rather than left unconfirmed.
+- An unanswered handover is never taken back, since the other gateway may be sending its texts. They
+  wait until the two can talk again, so a gateway that's cut off for good may leave receipts stuck.
+- A text under way goes before a code, so a code can expire behind a long receipt.
+- A gateway whose only link falls silent may hand over its whole backlog.
+- Any `ack_timeout` is obeyed, however far below the round trip it is.
+- A text in the GSM alphabet has 160 characters alone or 153 in a part, and `€` and the other
+  escaped characters count twice. Any other text has 70 or 67, and an emoji counts twice. There's no
+  limit on the number of parts, and attempt numbers never wrap around as real SMS references do.
 - A link spaces its parts evenly, and saves nothing up while it's idle. Probes don't count as parts.
 - A text has expired at the instant of `expires`. A part sent before then may arrive after, and the
   report marks a text that's shown then as late.
 - A text counts as expired if no gateway confirmed it, even if the phone showed it. One that never
   expires and was never confirmed is stuck.
-- Among codes, and among receipts, the soonest to expire goes first, and then the oldest. Texts to one
-  phone may arrive in any order.
+- Among codes, and among receipts, the soonest to expire goes first, and then the oldest. Texts to
+  one phone may arrive in any order.
 - A link passes over a text of several parts whose time is short, going by its rate and its slowest
   round trip so far. If it passes over all of one kind, it tries the one with the most time left.
 - A link never starts a text that its rate alone would leave half-sent. That text can still be
   traded. Slow acknowledgments rule nothing out, so even a doomed code goes before receipts.
-- A receipt with no expiry time, whose attempt has sent its last part, is *held* once its patience has
-  run out. It keeps that attempt until another link of its gateway starts it there and then, or it's
-  handed to a gateway that could start it within five seconds of getting it, going by that one's offer.
-- If a held receipt's link answers, the same attempt carries on, and a late acknowledgment confirms it.
-  Its patience starts again if the link falls silent again.
+- A receipt with no expiry time, whose attempt has sent its last part, is *held* once its patience
+  has run out. It keeps that attempt until another link of its gateway starts it there and then, or
+  it's handed to a gateway that could start it within five seconds of getting it, going by that
+  one's offer.
+- If a held receipt's link answers, the same attempt carries on, and a late acknowledgment confirms
+  it. Its patience starts again if the link falls silent again.
 - A held receipt keeps its place in its own gateway's line. At another, every text that's waiting is
   taken to go before it. It isn't handed over if a link here would send it about as soon.
 - Each fresh start makes a text more patient: by 1 second, then 3, then 7 and so on.
 - An acknowledgment for an attempt that was given up confirms nothing.
-- A code that would expire where it is moves to a gateway that could send it in time, before any text
-  that can wait. Texts under way there are in its way, and so are the codes that would go before it,
-  unless they'd expire unsent. Codes that would go after it aren't, even if it makes them late.
+- A code that would expire where it is moves to a gateway that could send it in time, before any
+  text that can wait. Texts under way there are in its way, and so are the codes that would go
+  before it, unless they'd expire unsent. Codes that would go after it aren't, even if it makes them
+  late.
 - A code that would be too late there as well stays where it is, even if its own links are silent.
-- A code that its link might pass over counts as one that would expire, if it'd have ample time there.
+- A code that its link might pass over counts as one that would expire, if it'd have ample time
+  there.
 - Any other text is traded only if that should gain it more than a second, counting the move itself,
   or its gateway has no answering link to the carrier. The least urgent of each kind move first. A
   receipt never moves to links that would be too late for it even if it went first.
 - A gateway checks timeouts, probes and asks for help once a second, so each may be a second late.
-  After 100 seconds in which nothing moves, it slows to a hundredth of that idle time.
+  After 100 seconds in which nothing moves, it slows to a hundredth of that idle time. Holding
+  a receipt isn't movement, so one that's held for an hour may be handed over 36 seconds late.
 - A carrier acknowledges a part when the phone has it, and phones are always on.
 - An outage loses any message that's on its way at any moment of it.
 - A text for a carrier that no link serves isn't a mistake in the scenario. It expires or is stuck.

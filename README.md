@@ -47,6 +47,9 @@ of the run. `outages`, `network` and `policy` can be left out, and the last two 
 | `patience` | How long a half-sent text waits for a silent link |
 | `receipt_patience` | The same, for a receipt whose last part has gone out |
 
+Any `ack_timeout` is obeyed, but **one far below the round trip makes a run very slow,** since parts
+are repeated all the while. **Extreme `loss`,** of about 0.95 or more, **can leave receipts stuck.**
+
 ## What a gateway does
 Each gateway knows only what it's told by message. Its rules start at src/gateway.stet.
 
@@ -58,9 +61,9 @@ Each gateway knows only what it's told by message. Its rules start at src/gatewa
   it in time and its patience has run out. That can only make a second copy if the last part had
   gone out, so such a receipt waits longer. The patience of a text that expires is half its
   remaining time at most.
-- **It holds a receipt back** after that, if its last part has gone out and it has no expiry time. The
-  attempt stays open until another link is free to start it, or another gateway could within five
-  seconds. If its own link answers first, it carries on there, and makes no second copy.
+- **It holds a receipt back** after that, if its last part has gone out and it has no expiry time.
+  The attempt stays open until another link is free to start it, or another gateway could within
+  five seconds. If its own link answers first, it carries on there, and makes no second copy.
 - **It trades.** A gateway with a backlog asks the others how busy their links to that carrier are,
   and which codes are waiting for them. First it hands over the codes that would expire where they
   are, and could be sent in time there. Then it hands over the texts that would go sooner there.
@@ -75,19 +78,19 @@ all that gateways can know. Beside that, it says how often the phone really show
 
 ## What's proved, and what's tested
 **Proved of every run that finishes,** whatever the scenario, and whichever messages are lost,
-repeated or reordered. The numbers are those of the rules in NOTES.md, and the claims are on `run` in
-src/simulation.stet and `tally` in src/outcomes.stet. For the parts that a phone combines, see
+repeated or reordered. The numbers are those of the rules in NOTES.md, and the claims are on `run`
+in src/simulation.stet and `tally` in src/outcomes.stet. For the parts that a phone combines, see
 `Phone.receive`, and for where handovers go, `World.schedule`.
 1. What a phone shows is a whole text, exactly as it was written, and meant for that phone. It's
    made of the parts of one attempt, and no attempt is shown twice.
 2. All parts of one attempt use the same link, and belong to the same text.
 3. No link sends more parts in any minute than its rate, counting repeats.
 4. No part of a text is sent once that text has expired.
-5. A part goes only on a link to its phone's carrier, and texts are handed only to a gateway that has
-   such a link.
+5. A part goes only on a link to its phone's carrier, and texts are handed only to a gateway that
+   has such a link.
 6. Each text ends exactly once. It's confirmed, or it's dropped no sooner than its expiry time, or
-   it's still in a gateway or a handover at the end. One that's still there counts as stuck if it has
-   no expiry time, and as expired if it has one.
+   it's still in a gateway or a handover at the end. One that's still there counts as stuck if it
+   has no expiry time, and as expired if it has one.
 7. A text that a phone showed twice is flagged as one that may have arrived twice. A text is flagged
    only if two attempts sent its last part.
 8. A text that's confirmed was shown on its phone, whole.
@@ -110,13 +113,20 @@ nothing at all would satisfy them. They don't say that a run finishes, or that i
   working link must be confirmed. Tighter deadlines are tried on a calm network, and with links that
   die. They're also tried on overloaded links, on slow ones with a gateway to trade with, and in
   outages with a spare link. Nothing says that as many get through as could.
+- That a code that can't wait moves first, and stays if it would be too late there as well.
+- Rules 9 and 10, on holding receipts. Random runs are audited for a receipt in doubt being given up
+  only as another link starts it or it's handed over, and the storms above include held receipts.
+  The five seconds are tried on a calm network.
 - That a text has one attempt at a time, and that it's only taken off a silent link. Random runs are
   audited for these, and for the eight rules again.
 - What's printed. The report is compared with a plain one on random runs, and the timeline with
   examples. That includes the "(late)" mark, and where an unconfirmed text was left.
-- Reading a scenario, which is tried on examples and by writing random ones out and reading them back.
-- The clock, the network's faults, SMS part sizes, the order in which texts go, and which are traded.
-- Speed. A run of 100,000 texts takes a few seconds.
+- Reading a scenario, which is tried on examples and by writing random ones out and reading them
+  back.
+- The clock, the network's faults, SMS part sizes, the order in which texts go, and which are
+  traded.
+- Speed. A run of 100,000 texts takes a few seconds, or about ten if codes overload many gateways
+  for a day.
 
 **Checked on every run:** the tally panics, with exit code 101, if a part or a showing belongs to no
 text in the scenario, which the proofs don't rule out. It also does if a text has no ending or has
