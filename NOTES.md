@@ -41,10 +41,10 @@ None.
   round trip so far. If it passes over all of one kind, it tries the one with the most time left.
 - A link never starts a text that its rate alone would leave half-sent. That text can still be
   traded. Slow acknowledgments rule nothing out, so even a doomed code goes before receipts.
-- A receipt with no expiry time, whose attempt has sent its last part, is *held* once its patience
-  has run out. It keeps that attempt until another link of its gateway starts it there and then, or
-  it's handed to a gateway that could start it within five seconds of getting it, going by that
-  one's offer.
+- A receipt with no expiry time, whose last part has gone out in any attempt, is *held* once its
+  patience has run out. It keeps that attempt until another link of its gateway starts it there and
+  then, or it's handed to a gateway that could start it within five seconds of getting it, going by
+  that one's offer.
 - If a held receipt's link answers, the same attempt carries on, and a late acknowledgment confirms
   it. Its patience starts again if the link falls silent again.
 - A held receipt keeps its place in its own gateway's line. At another, every text that's waiting is

@@ -130,7 +130,6 @@ fn audit_second_copies(scenario: Scenario, run: Run) {
         if part.is_last() and request.expires is none { in_doubt.add(part.text) }
       }
       :noted(_, :restarted(text, link)) => if in_doubt.has(text) {
-        in_doubt.swap_remove(text)
         given_up[text] = (event.at, link)
       }
       :noted(_, :handed_over(text, _)) => if given_up.swap_remove(text) is some((at, _)) {

@@ -19,7 +19,7 @@ pub data Attempt {
 // Whether it's only given up once another link can start it. A second copy looks like a second
 // payment, and with no expiry time, nothing is lost by waiting.
 fn Attempt.is_worth_holding(self) -> Bool {
-  @job.kind is :receipt and @job.expires is none and @may_have_arrived
+  @job.kind is :receipt and @job.expires is none and (@may_have_arrived or @job.was_held)
 }
 
 // An attempt whose patience has run out, but that stays open until another link can start its text.
@@ -312,8 +312,8 @@ pub fn Link.abandon_stalled(edit self, policy: Policy, others: Load, now: Durati
   // These jobs go back in their gateway's line, so none is a receipt that may have arrived and that
   // never expires.
   claim every serial, attempt in old @open {
-    if attempt.job.kind is :receipt and attempt.job.expires is none and attempt.may_have_arrived {
-      @open.get(serial) == attempt
+    if attempt.job.kind is :receipt and attempt.job.expires is none {
+      if attempt.may_have_arrived or attempt.job.was_held { @open.get(serial) == attempt }
     }
   }
 

@@ -30,6 +30,7 @@ pub data Job {
   handed_in: Duration,
   expires: Duration?,
   extra_patience: Duration = 0s,
+  was_held: Bool = false,  // If so, an earlier attempt may have arrived.
 } where parts.size > 0 and extra_patience >= 0s
 
 pub fn Job.is_expired(self, now: Duration) -> Bool { @expires is some(end) and now >= end }

@@ -157,7 +157,7 @@ fn Route.release(edit self, held: Held, now: ProofOnly<Duration>, edit out: List
 
   job = @links[held.attempt.link].release(held)
   out.push(:note(:restarted(job.text, held.attempt.link)))
-  restarted(job)
+  Job { ..restarted(job), was_held: true }
 }
 
 // Removes the most urgent job that has ample time, or failing that, the one with the most time

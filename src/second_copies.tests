@@ -91,3 +91,16 @@ test "receipts are held only until another link is free, and don't queue for it 
     expect last_start <= max(free_at, 62s) + 3s + last_start / 100
   }
 }
+
+test "a receipt that may have arrived is held in its second attempt too, though that's half-sent" {
+  // The third link dies under the second attempt, while the second is busy until 660 seconds.
+  texts = [Order { kind: :receipt, parts: 2 }, Order { kind: :receipt, parts: 10, at: 60s }]
+  outages: List<Outage> = [
+    Outage { fault: :acks_lost(LinkId(0)), from: 1s, until: none },
+    Outage { fault: :link_down(LinkId(2)), from: 63s, until: 100s },
+  ]
+
+  run = audited_run(Scenario { ..plan_for([[60, 1, 60]], texts), outages })
+  expect run.events.count(event => event.what is :noted(_, :restarted(_, _))) == 1
+  expect count_confirmed(run) == 2
+}
