@@ -101,8 +101,9 @@ These are proved of single pieces:
 - A gateway offers to take work only if it has an answering link to that carrier.
 - The rule for waiting never gives up on a receipt that may have arrived before `receipt_patience`
   has passed, unless that receipt expires.
-- When a link sends its stalled texts back to the line, it keeps every receipt that may have arrived
-  and has no expiry time.
+- When a link sends its stalled texts back to the line, it keeps every receipt with no expiry time
+  whose attempt has sent its last part, or that's marked as held before. That marking is only
+  tested.
 
 **Where the proofs stop.** They start from the scenario as it has been read, go by the simulation's
 own clock, and end at the list of outcomes that the report is written from. Gateways that sent

@@ -1,4 +1,5 @@
-// How busy a gateway's links to one carrier are, and when that makes a text worth moving.
+// How busy a gateway's links to one carrier are, when they'd get to a text, and when that makes it
+// worth moving.
 import ./backlog { Verdict, Waiting }
 import ./protocol { Job, Kind }
 import ./reach { Reach }

@@ -9,8 +9,8 @@ pub type Rescue {
   there: Forecast,
   arrival: Duration,  // When a handover would get there.
   offer: read Offer,
-  judged: Int = 0,
-  is_cut_short: Bool = false,
+  judged: Int = 0,                // How many of the codes here it has come to.
+  is_cut_short: Bool = false,     // Whether the rest are beyond the offer's reach.
   booked_there: Int = 0,          // How many of the offer's codes the forecast has come to.
   too_late: Set<TextId> = Set(),  // The codes that neither could send in time.
 }

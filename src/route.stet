@@ -249,7 +249,7 @@ fn Route.load(self, now: Duration) -> Load {
 }
 
 // Removes the codes that only the gateway that made this offer could send in time, and then the
-// jobs // that it would send sooner. Held receipts only go if it could start them almost at once.
+// jobs that it would send sooner. Held receipts only go if it could start them almost at once.
 //
 // Other gateways may be acting on the same offer, so for those that can wait, each job that's given
 // counts once for each possible giver. Otherwise they would all swamp the idlest one, which would
