@@ -103,7 +103,12 @@ pub fn Route.send(edit self, now: Duration, edit out: List<Output>) {
     invariant @keeps_rules(out, old self, old out, now, moved: [])
 
     if not @links[id].is_free(now) or @send_due_part(id, now, edit out) { continue }
-    if @start_job(id, now, edit out) and not @send_due_part(id, now, edit out) {
+
+    // Stating the rules after each step keeps the proof quick.
+    prove @keeps_rules(out, old self, old out, now, moved: [])
+    if not @start_job(id, now, edit out) { continue }
+    prove @keeps_rules(out, old self, old out, now, moved: [])
+    if not @send_due_part(id, now, edit out) {
       panic("a free link sends the text that it just started")
     }
   }
