@@ -17,6 +17,9 @@ None.
    own gateway's line.
 10. Holding a receipt back never leaves it stuck while its gateway can reach a working link to its
     carrier.
+11. With `order_patience`, no part of a receipt is sent before the one just before it has reached
+    the phone, unless it has waited out `order_patience`.
+12. Waiting for order never loses a receipt, or keeps it out of line beyond `order_patience`.
 
 ## Other rules
 - A link serves exactly one carrier.
@@ -35,8 +38,8 @@ None.
   report marks a text that's shown then as late.
 - A text counts as expired if no gateway confirmed it, even if the phone showed it. One that never
   expires and was never confirmed is stuck.
-- Among codes, and among receipts, the soonest to expire goes first, and then the oldest. Texts to
-  one phone may arrive in any order.
+- Among codes, and among receipts, the soonest to expire goes first, and then the oldest. Without
+  `order_patience`, texts to one phone may arrive in any order.
 - A link passes over a text of several parts whose time is short, going by its rate and its slowest
   round trip so far. If it passes over all of one kind, it tries the one with the most time left.
 - A link never starts a text that its rate alone would leave half-sent. That text can still be
@@ -64,6 +67,23 @@ None.
 - A gateway checks timeouts, probes and asks for help once a second, so each may be a second late.
   After 100 seconds in which nothing moves, it slows to a hundredth of that idle time. Holding
   a receipt isn't movement, so one that's held for an hour may be handed over 36 seconds late.
+- A phone's receipts are in order of `at`, and then as the scenario lists them, whichever gateways
+  they're handed in at. Codes, and receipts that expire, neither wait nor are waited for.
+- With `order_patience`, a receipt stays out of line until its gateway learns that the one just
+  before it is confirmed, or exactly that long after its own `at`. Meanwhile it isn't sent, traded
+  or counted in an offer. Then it takes its place by its age. With 0, nothing waits.
+- A receipt waits only for the one just before it, so it may follow one that went ahead of others.
+  It waits even for one that can never be sent. If its gateway already knows, it doesn't wait, and
+  the timeline says nothing.
+- The gateway that confirms a receipt knows at once. Others learn through the gateway where it was
+  handed in, so they can't while that one is cut off. On the default network with no outage, they
+  learn within three seconds of the confirmation, or of the waiting receipt's `at` if that's later.
+- Word that isn't answered is sent again every second. After 100 seconds, that slows to a hundredth
+  of the time that it has gone unanswered.
+- A showing is out of order if the phone has already shown a later receipt in the order. Second
+  copies count, and so does every run with the setting, even at 0.
+- A wait runs from a text's `at` to its first showing, confirmed or not. Receipts that expire count
+  as receipts. The median and 95% are the shortest waits that at least that share didn't exceed.
 - A carrier acknowledges a part when the phone has it, and phones are always on.
 - An outage loses any message that's on its way at any moment of it.
 - A text for a carrier that no link serves isn't a mistake in the scenario. It expires or is stuck.
