@@ -10,6 +10,7 @@ import ./timeline
 data Options {
   scenario: cli.FileOrDash,  // a JSON file of gateways, phones and texts, or - for standard input
   timeline: Bool,            // list every event before the report
+  summary: Bool,             // show how long texts waited, in place of each phone
   seed: Int?,                // use this seed for the network, in place of the scenario's
 }
 
@@ -31,7 +32,7 @@ fn main() -> u8 {
   run = simulation.run(plan)
   io.with_stdout(add => {
     if options.timeline { add(timeline.timeline(plan, run) + "\n") }
-    add(report.report(plan, run))
+    add(report.report(plan, run, is_summary: options.summary))
   }) catch e {
     return report_error(3, "the output is incomplete: {e}")
   }

@@ -3,12 +3,15 @@ import json
 import printf
 import unicode
 import ./outcomes { Outcome, Status, tally }
+import ./protocol { Kind }
 import ./scenario { Scenario, TextPlan }
 import ./simulation { Place, Run, showings_are_whole_attempts }
+import ./waits { percentile, sorted_waits }
 
 type Row = List<Text>
 
-pub fn report(scenario: Scenario, run: Run) -> Text {
+// A summary has the waits in place of the phones.
+pub fn report(scenario: Scenario, run: Run, is_summary: Bool = false) -> Text {
   proved require showings_are_whole_attempts(run.events)
 
   results = tally(scenario, run)
@@ -24,7 +27,12 @@ pub fn report(scenario: Scenario, run: Run) -> Text {
     if outcome.may_have_arrived_twice() { repeated.push(repeated_row(scenario, text, outcome)) }
   }
 
-  var sections = phone_sections(scenario, run)
+  var sections: List<Text> = if is_summary {
+    [section("Waits", wait_rows(scenario, run))]
+  } else {
+    phone_sections(scenario, run)
+  }
+
   sections.push(section("Expired", expired))
   sections.push(section("May have arrived twice", repeated))
   sections.push(section("Stuck", stuck))
@@ -61,6 +69,23 @@ fn phone_sections(scenario: Scenario, run: Run) -> List<Text> {
     phone = scenario.phones[id]
     section("Phone {phone.number} ({phone.carrier})", rows[id])
   })
+}
+
+fn wait_rows(scenario: Scenario, run: Run) -> List<Row> {
+  var rows = List<Row>()
+  for kind in Kind.all {
+    waits = sorted_waits(scenario, run, kind)
+    longest = waits.last() else continue
+    rows.push([
+      "{kind.name}s",
+      "{waits.size.with_commas()} shown",
+      "median {seconds(percentile(waits, 50))}",
+      "95% {seconds(percentile(waits, 95))}",
+      "longest {seconds(longest)}",
+    ])
+  }
+
+  rows
 }
 
 fn unconfirmed_row(scenario: Scenario, text: TextPlan, outcome: Outcome) -> Row {

@@ -29,6 +29,32 @@ fn plain_phone(plan: Scenario, run: Run, id: Int) -> Text {
   plain_section("Phone {plan.phones[id].number} ({plan.phones[id].carrier})", lines)
 }
 
+fn plain_percentile(waits: [Duration], percent: Int) -> Text {
+  enough = waits.filter(wait => waits.count(other => other <= wait) * 100 >= waits.size * percent)
+  plain_time(enough.min() else panic("the longest covers them all"))
+}
+
+fn plain_waits(plan: Scenario, run: Run) -> Text {
+  var lines = List<Text>()
+  for (kind, label) in [(Kind.code, "codes"), (Kind.receipt, "receipts")] {
+    waits = plan.texts.filter(text => text.request.kind == kind).filter_map(text => {
+      first = try run.events.first_where(event => {
+        event.what is :shown(shown) and shown.text == text.request.text
+      })
+
+      first.at - text.at
+    })
+
+    if waits.is_empty() { continue }
+    lines.push(
+      "{label} {waits.size} shown median {plain_percentile(waits, 50)} "
+        + "95% {plain_percentile(waits, 95)} longest {plain_percentile(waits, 100)}"
+    )
+  }
+
+  plain_section("Waits", lines)
+}
+
 fn plain_whole_attempts(run: Run, id: Int) -> List<AttemptId> {
   var attempts = Set<AttemptId>()
   for event in run.events {
@@ -93,7 +119,7 @@ fn plain_trades(plan: Scenario, run: Run) -> Text {
   plain_section("Trades", lines)
 }
 
-fn plain_report(plan: Scenario, run: Run) -> Text {
+fn plain_report(plan: Scenario, run: Run, is_summary: Bool) -> Text {
   var expired = List<Text>(), twice = List<Text>(), stuck = List<Text>(), confirmed = 0
   for id, text in plan.texts {
     if times_confirmed(run, id) > 0 {
@@ -110,7 +136,9 @@ fn plain_report(plan: Scenario, run: Run) -> Text {
     }
   }
 
-  List.filled_by(plan.phones.size, id => plain_phone(plan, run, id)).join("")
+  phones = List.filled_by(plan.phones.size, id => plain_phone(plan, run, id)).join("")
+  opening = if is_summary { plain_waits(plan, run) } else { phones }
+  opening
     + plain_section("Expired", expired)
     + plain_section("May have arrived twice", twice)
     + plain_section("Stuck", stuck)
@@ -127,7 +155,10 @@ fn words_by_line(text: Str) -> List<Text> {
 
 fn expect_plain_report(plan: Scenario) {
   run = simulation.run(plan)
-  expect words_by_line(report(plan, run)) == words_by_line(plain_report(plan, run))
+  for is_summary in [false, true] {
+    expect words_by_line(report(plan, run, is_summary))
+      == words_by_line(plain_report(plan, run, is_summary))
+  }
 }
 
 test "the report agrees with a plain one" (seed: u32, is_calm: Bool) {

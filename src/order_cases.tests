@@ -1,0 +1,76 @@
+// The owner's worked examples of order and waits, each with all that the command prints.
+import server/scenarios { CommandResult, run_command }
+import ./main
+
+fn gateway(name: Str, links: [(Str, Int)]) -> Text {
+  entries = links.map(((link, rate)) => """
+    \{"name": "{link}", "carrier": "Safaricom", "parts_per_minute": {rate}}
+    """)
+  """
+    \{"name": "{name}", "links": [{entries.join(",")}]}
+    """
+}
+
+fn receipt(name: Str, gateway: Str, at: F64, body: Str, to: Str = "0701") -> Text {
+  """
+    \{"name": "{name}", "kind": "receipt", "to": "{to}", "gateway": "{gateway}", "at": {at},
+      "body": "{body}"}
+    """
+}
+
+fn code(name: Str, at: F64, expires: F64) -> Text {
+  """
+    \{"name": "{name}", "kind": "code", "to": "0701", "gateway": "Nairobi", "at": {at},
+      "expires": {expires}, "body": "Your sign-in code is 482913."}
+    """
+}
+
+// The phones are numbered from 0701.
+data Case { gateways: List<Text>, phone_count: Int = 1, texts: List<Text> }
+
+fn Case.expect_output(self, options: Str, expected: Str) {
+  phones = List.filled_by(@phone_count, id => """
+    \{"number": "070{id + 1}", "carrier": "Safaricom"}
+    """)
+  input = """
+    \{"gateways": [{@gateways.join(",")}], "phones": [{phones.join(",")}],
+      "texts": [{@texts.join(",")}]}
+    """
+  scenarios.run(main.main, autostart: false, () => {
+    expect run_command("- {options}", input: input) == CommandResult { stdout: expected + "\n" }
+  })
+}
+
+test "a summary gives the waits of codes and of receipts" with scenarios {
+  receipts = List.filled_by(20, id => receipt("r{id + 1}", "Nairobi", 0.0, "Paid."))
+  case = Case {
+    gateways: [gateway("Nairobi", [("nbo", 60)])],
+    texts: receipts + [code("code-1", 0.5, 60.0), code("code-2", 0.6, 0.9)],
+  }
+
+  case.expect_output(
+    "--summary",
+    `
+      Waits
+        codes     1 shown   median 0.600s   95% 0.600s   longest 0.600s
+        receipts  20 shown  median 10.100s  95% 19.100s  longest 20.100s
+
+      Expired
+        code-2  at 0.900s  in Nairobi  never sent
+
+      May have arrived twice
+        none
+
+      Stuck
+        none
+
+      Links
+        nbo  Nairobi to Safaricom  21 parts sent
+
+      Trades
+        none
+
+      22 texts: 21 confirmed, 1 expired, 0 stuck. 0 may have arrived twice.
+      `,
+  )
+}
