@@ -26,15 +26,21 @@ fn code(name: Str, at: F64, expires: F64) -> Text {
 }
 
 // The phones are numbered from 0701.
-data Case { gateways: List<Text>, phone_count: Int = 1, texts: List<Text> }
+data Case {
+  gateways: List<Text>,
+  phone_count: Int = 1,
+  texts: List<Text>,
+  order_patience: F64? = none,
+}
 
 fn Case.expect_output(self, options: Str, expected: Str) {
   phones = List.filled_by(@phone_count, id => """
     \{"number": "070{id + 1}", "carrier": "Safaricom"}
     """)
+  policy = @order_patience.map(time => "\"order_patience\": {time}") else ""
   input = """
     \{"gateways": [{@gateways.join(",")}], "phones": [{phones.join(",")}],
-      "texts": [{@texts.join(",")}]}
+      "texts": [{@texts.join(",")}], "policy": \{{policy}}}
     """
   scenarios.run(main.main, autostart: false, () => {
     expect run_command("- {options}", input: input) == CommandResult { stdout: expected + "\n" }
@@ -71,6 +77,59 @@ test "a summary gives the waits of codes and of receipts" with scenarios {
         none
 
       22 texts: 21 confirmed, 1 expired, 0 stuck. 0 may have arrived twice.
+      `,
+  )
+}
+
+const long_wages = "QK71 Confirmed. You have received Ksh18,500.00 from Kericho Tea Growers on "
+  + "7/1/27 at 9:00 AM. Your new balance is Ksh19,120.00. Never share your PIN with anyone, even "
+  + "our staff."
+
+fn rent(gateway: Str, at: F64) -> Text {
+  receipt("rent", gateway, at, "Sent Ksh6,000. Balance Ksh13,120.")
+}
+
+fn rent_on_a_faster_link(order_patience: F64) -> Case {
+  Case {
+    gateways: [gateway("Nairobi", [("nbo-1", 30), ("nbo-2", 60)])],
+    texts: [
+      receipt("wages", "Nairobi", 0.0, long_wages),
+      rent("Nairobi", 0.3),
+      code("code", 0.6, 60.0),
+    ],
+    order_patience,
+  }
+}
+
+test "with no patience nothing waits, and the report says what came out of order" with scenarios {
+  rent_on_a_faster_link(0.0).expect_output(
+    "",
+    `
+      Phone 0701 (Safaricom)
+        0.400s  rent   nbo-2  "Sent Ksh6,000. Balance Ksh13,120."
+        1.400s  code   nbo-2  "Your sign-in code is 482913."
+        2.100s  wages  nbo-1  "QK71 Confirmed. You have received Ksh18,500.00 from Kericho Tea Growers on 7/1/27 at 9:00 AM. Your new balance is Ksh19,120.00. Never share your PIN with anyone, even our staff."
+
+      Expired
+        none
+
+      May have arrived twice
+        none
+
+      Out of order
+        wages  at 2.100s  after rent
+
+      Stuck
+        none
+
+      Links
+        nbo-1  Nairobi to Safaricom  2 parts sent
+        nbo-2  Nairobi to Safaricom  2 parts sent
+
+      Trades
+        none
+
+      3 texts: 3 confirmed, 0 expired, 0 stuck. 0 may have arrived twice. 1 out of order.
       `,
   )
 }

@@ -8,6 +8,7 @@ pub data Policy {
   ack_timeout: Duration = 2s,        // After this long, a part is due to be sent again.
   patience: Duration = 3s,           // How long a text waits for a silent link.
   receipt_patience: Duration = 60s,  // The same, for a receipt that may have arrived.
+  order_patience: Duration? = none,  // How long a receipt waits for the one before it.
 }
 
 pub data Stall { may_have_arrived: Bool, waited: Duration }

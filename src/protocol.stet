@@ -20,6 +20,9 @@ pub data Request {
   expires: Duration?,
 }
 
+// Whether it has a place in the order of its phone's receipts.
+pub fn Request.is_in_order(self) -> Bool { @kind is :receipt and @expires is none }
+
 // A text that has been cut into parts, and still has to be sent.
 pub data Job {
   text: TextId,

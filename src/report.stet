@@ -3,8 +3,8 @@ import json
 import printf
 import unicode
 import ./outcomes { Outcome, Status, tally }
-import ./protocol { Kind }
-import ./scenario { Scenario, TextPlan }
+import ./protocol { Kind, PhoneId }
+import ./scenario { Rank, Scenario, TextPlan }
 import ./simulation { Place, Run, showings_are_whole_attempts }
 import ./waits { percentile, sorted_waits }
 
@@ -35,10 +35,17 @@ pub fn report(scenario: Scenario, run: Run, is_summary: Bool = false) -> Text {
 
   sections.push(section("Expired", expired))
   sections.push(section("May have arrived twice", repeated))
+  var last_line = summary(results)
+  if scenario.policy.order_patience is not none {
+    rows = out_of_order_rows(scenario, run)
+    sections.push(section("Out of order", rows))
+    last_line.add(" {rows.size.with_commas()} out of order.")
+  }
+
   sections.push(section("Stuck", stuck))
   sections.push(section("Links", link_rows(scenario, run)))
   sections.push(section("Trades", trade_rows(scenario, run)))
-  sections.push(summary(results))
+  sections.push(last_line + "\n")
   sections.join("\n")
 }
 
@@ -127,6 +134,22 @@ fn on_the_phone(outcome: Outcome) -> Text {
   "the phone showed it {times_phrase(outcome.times_shown)}"
 }
 
+fn out_of_order_rows(scenario: Scenario, run: Run) -> List<Row> {
+  var rows = List<Row>(), furthest = Map<PhoneId, (Rank, Text)>()
+  for event in run.events {
+    :shown(shown) = event.what else continue
+    text = scenario.texts[Int(shown.text)]
+    rank = text.rank() else continue
+    if furthest.get(shown.phone) is some((later_rank, later_name)) and later_rank > rank {
+      rows.push([text.name, "at {seconds(event.at)}", "after {later_name}"])
+    } else {
+      furthest[shown.phone] = (rank, text.name)
+    }
+  }
+
+  rows
+}
+
 fn link_rows(scenario: Scenario, run: Run) -> List<Row> {
   var counts = List.filled(scenario.links.size, 0)
   for event in run.events {
@@ -161,5 +184,5 @@ fn summary(results: [Outcome]) -> Text {
 
   repeated = results.count(outcome => outcome.may_have_arrived_twice())
   "{results.size.with_noun("text")}: {counts.join(", ")}. "
-    + "{repeated.with_commas()} may have arrived twice.\n"
+    + "{repeated.with_commas()} may have arrived twice."
 }

@@ -3,7 +3,7 @@ import ./audit { times_confirmed, times_shown }
 import ./protocol { AttemptId, LinkId, PhoneId, Request, TextId }
 import ./scenario { Outage }
 import ./simulation { Assembled, Event }
-import ./worlds { calm_scenario, stormy_scenario }
+import ./worlds { calm_scenario, stormy_scenario, with_any_order }
 
 fn plain_time(time: Duration) -> Text { "{(F64(time.micros() / 1000) / 1000.0).to_fixed(3)}s" }
 
@@ -96,6 +96,29 @@ fn plain_fate(plan: Scenario, run: Run, id: Int) -> Text {
   "{place} sent but not confirmed; {plain_showing(run, id)}"
 }
 
+fn plain_out_of_order(plan: Scenario, run: Run) -> List<Text> {
+  order = plan.texts
+    .filter(text => text.request.kind is :receipt and text.request.expires is none)
+    .sorted_by(text => text.at)
+
+  var lines = List<Text>()
+  for position, event in run.events {
+    :shown(shown) = event.what else continue
+    place = order.find_where(text => text.request.text == shown.text) else continue
+    furthest = order[place + 1..].last_where(later => run.events[..position].any(before => {
+      before.what is :shown(other)
+        and other.text == later.request.text
+        and other.phone == shown.phone
+    }))
+
+    if furthest is some(later) {
+      lines.push("{order[place].name} at {plain_time(event.at)} after {later.name}")
+    }
+  }
+
+  lines
+}
+
 fn plain_links(plan: Scenario, run: Run) -> Text {
   lines = List.filled_by(plan.links.size, id => {
     link = plan.links[id]
@@ -137,15 +160,19 @@ fn plain_report(plan: Scenario, run: Run, is_summary: Bool) -> Text {
   }
 
   phones = List.filled_by(plan.phones.size, id => plain_phone(plan, run, id)).join("")
+  has_order = plan.policy.order_patience is not none
+  out_of_order = plain_out_of_order(plan, run)
   opening = if is_summary { plain_waits(plan, run) } else { phones }
   opening
     + plain_section("Expired", expired)
     + plain_section("May have arrived twice", twice)
+    + (if has_order { plain_section("Out of order", out_of_order) } else { "" })
     + plain_section("Stuck", stuck)
     + plain_links(plan, run)
     + plain_trades(plan, run)
     + "{plain_count(plan.texts.size, "text")}: {confirmed} confirmed, {expired.size} expired, "
     + "{stuck.size} stuck. {twice.size} may have arrived twice."
+    + if has_order { " {out_of_order.size} out of order." } else { "" }
 }
 
 // The plain report doesn't line up its columns.
@@ -165,6 +192,10 @@ test "the report agrees with a plain one" (seed: u32, is_calm: Bool) {
   expect_plain_report(
     if is_calm { calm_scenario(seed) } else { stormy_scenario(seed, all_outages_end: false) }
   )
+}
+
+test "the report agrees with a plain one on what's out of order" (seed: u32) {
+  expect_plain_report(with_any_order(stormy_scenario(seed, all_outages_end: false), seed))
 }
 
 // Storms seldom leave a text both unconfirmed and shown twice.

@@ -36,6 +36,7 @@ data PolicyEntry is Json {
   ack_timeout: Seconds? = none,
   patience: Seconds? = none,
   receipt_patience: Seconds? = none,
+  order_patience: Seconds? = none,
 }
 
 data GatewayEntry is Json { name: Name, links: List<LinkEntry> = [] }
@@ -80,6 +81,13 @@ pub data LinkPlan { name: Text, gateway: GatewayId, carrier: Text, rate: PartsPe
 pub data TextPlan { name: Text, gateway: GatewayId, at: Duration, request: Request }
 pub data Outage { fault: Fault, from: Duration, until: Duration? }
 pub type Fault = link_down(LinkId) | acks_lost(LinkId) | gateway_cut_off(GatewayId)
+
+// A phone's receipts are in order of these. Codes, and receipts that expire, have none.
+pub type Rank = (Duration, Int)
+
+pub fn TextPlan.rank(self) -> Rank? {
+  if @request.is_in_order() { (@at, Int(@request.text)) } else { none }
+}
 
 pub data Mistake { message: Text }
 
@@ -146,6 +154,7 @@ fn resolve_policy(entry: PolicyEntry, network: Conditions) -> Policy {
     ack_timeout: entry.ack_timeout else max(usual.ack_timeout, longest_round_trip + 1s),
     patience: entry.patience else usual.patience,
     receipt_patience: entry.receipt_patience else usual.receipt_patience,
+    order_patience: entry.order_patience,
   }
 }
 

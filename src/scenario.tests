@@ -1,5 +1,5 @@
 import tasks
-import ./worlds { stormy_scenario }
+import ./worlds { stormy_scenario, with_any_order }
 
 const sample = `
   {
@@ -75,6 +75,14 @@ test "the timeout allows for a slow network, unless it's given" {
     == Policy { ack_timeout: 1s, patience: 5s, receipt_patience: 9s }
 }
 
+test "order_patience is a time like the others" {
+  expect parse(sample.replace("0.25", `1}, "policy": {"order_patience": 0.5`)).policy.order_patience
+    == 500ms
+  bad = each("-1", "1e10")
+  expect mistake_with("0.25", `1}, "policy": {"order_patience": ` + bad)
+    == `"policy.order_patience": must be from 0 to 1000000000 seconds`
+}
+
 test "a damaged file is read or refused, without a panic" (position: u16, new_byte: u8?) {
   var source = copy sample.bytes
   index = Int(position) % source.size
@@ -124,13 +132,15 @@ fn written_file(plan: Scenario) -> Text {
       "outages": [{plan.outages.map(outage => written_outage(plan, outage)).join(",")}],
       "policy": \{"ack_timeout": {written(plan.policy.ack_timeout)},
         "patience": {written(plan.policy.patience)},
-        "receipt_patience": {written(plan.policy.receipt_patience)}}}
+        "receipt_patience": {written(plan.policy.receipt_patience)},
+        "order_patience": {written(plan.policy.order_patience)}}}
     """
 }
 
 // The proofs start from the Scenario, so this is what ties them to the user's file.
-test "a scenario reads back as it was written" (seed: u32) {
+test "a scenario reads back as it was written" (seed: u32, has_order: Bool) {
   var plan = stormy_scenario(seed, all_outages_end: false)
+  if has_order { plan = with_any_order(plan, seed) }
   plan.links.sort_by(link => Int(link.gateway))  // A file lists them by gateway.
   expect parse(written_file(plan)) == plan
 }

@@ -83,3 +83,12 @@ pub fn stormy_scenario(seed: u32, all_outages_end: Bool) -> Scenario {
 
   Scenario { ..calm, network, policy, outages }
 }
+
+pub fn with_order(plan: Scenario, patience: Duration) -> Scenario {
+  Scenario { ..plan, policy: Policy { ..plan.policy, order_patience: patience } }
+}
+
+pub fn with_any_order(plan: Scenario, seed: u32) -> Scenario {
+  var rng = random.stream(seed, 3)
+  with_order(plan, pick(edit rng, [0s, 1us, 200ms, 3s, 30250ms, 10m, 1000h]))
+}
