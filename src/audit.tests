@@ -1,7 +1,7 @@
 // Checks a run's record against the rules in NOTES.md. It calls none of the nodes' code.
 import ./outcomes { tally }
-import ./protocol { AttemptId, LinkId, TextId }
-import ./scenario { Scenario }
+import ./protocol { AttemptId, GatewayId, LinkId, TextId }
+import ./scenario { Scenario, TextPlan }
 import ./simulation { Place, Run }
 
 pub fn audit(scenario: Scenario, run: Run) {
@@ -13,6 +13,8 @@ pub fn audit(scenario: Scenario, run: Run) {
   audit_restarts(run)
   audit_second_copies(scenario, run)
   audit_custody(scenario, run)
+  audit_order(scenario, run)
+  audit_waiting(scenario, run)
 }
 
 pub fn times_shown(run: Run, text: Int) -> Int {
@@ -165,4 +167,68 @@ fn audit_custody(scenario: Scenario, run: Run) {
 
   for leftover in run.leftovers { expect leftover.place == places[Int(leftover.text)] }
   expect tally(scenario, run).map(outcome => outcome.last_place) == places
+}
+
+// Finds the receipt just before this one from the scenario's times, and not from what it came with.
+pub fn just_before(scenario: Scenario, id: TextId) -> TextId? {
+  text = scenario.texts[Int(id)]
+  if not is_lasting_receipt(text) { return none }
+  var found: TextId? = none, found_at = 0s
+  for position, other in scenario.texts {
+    if not is_lasting_receipt(other) or other.request.phone != text.request.phone { continue }
+    is_before = other.at < text.at or (other.at == text.at and position < Int(id))
+    if is_before and other.at >= found_at {
+      found = TextId(position)
+      found_at = other.at
+    }
+  }
+
+  found
+}
+
+fn is_lasting_receipt(text: TextPlan) -> Bool {
+  text.request.kind is :receipt and text.request.expires is none
+}
+
+// Rule 11.
+fn audit_order(scenario: Scenario, run: Run) {
+  patience = scenario.policy.order_patience else return
+  var shown_so_far = Set<TextId>()
+  for event in run.events {
+    if event.what is :shown(shown) { shown_so_far.add(shown.text) }
+    :sent(_, part) = event.what else continue
+    earlier = just_before(scenario, part.text) else continue
+    expect shown_so_far.has(earlier) or event.at >= scenario.texts[Int(part.text)].at + patience
+  }
+}
+
+// Rule 12. A wait starts as its receipt is handed in, and ends once, in the same gateway. Nothing
+// is done with the receipt in between.
+fn audit_waiting(scenario: Scenario, run: Run) {
+  patience = scenario.policy.order_patience else 0s
+  var waiting = Map<TextId, (GatewayId, TextId)>(), confirmed = Set<TextId>()
+  for event in run.events {
+    match event.what {
+      :noted(gateway, :keeps_waiting(text, earlier)) => {
+        plan = scenario.texts[Int(text)]
+        expect patience > 0s and just_before(scenario, text) == earlier
+        expect event.at == plan.at and gateway == plan.gateway
+        expect waiting.put(text, (gateway, earlier)) is none
+      }
+      :noted(gateway, :lets_follow(text, earlier)) => {
+        expect waiting.swap_remove(text) == (gateway, earlier) and confirmed.has(earlier)
+        expect event.at <= scenario.texts[Int(text)].at + patience
+      }
+      :noted(gateway, :lets_go_ahead(text, earlier)) => {
+        expect waiting.swap_remove(text) == (gateway, earlier)
+        expect event.at == scenario.texts[Int(text)].at + patience
+      }
+      :noted(_, :confirmed(text)) => { confirmed.add(text) }
+      :noted(_, :handed_over(text, _)) => expect not waiting.has(text)
+      :sent(_, part) => expect not waiting.has(part.text)
+      else => {}
+    }
+  }
+
+  expect waiting.is_empty()
 }

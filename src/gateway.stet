@@ -11,6 +11,7 @@ import ./protocol {
   all_true_to, confirms, copies_in, endings_in, heard_on, messages_in, no_early_expiry, sendings_in,
 }
 import ./route { Route }
+import ./waiting_room { Kept, WaitingRoom }
 
 part gateway_rules
 
@@ -27,6 +28,7 @@ pub type Gateway {
   link_carriers: Map<LinkId, Text> = Map(),
   peers: Map<Text, List<GatewayId>> = Map(),  // The other gateways with a link to each carrier.
   pub readonly handovers: Handovers = Handovers.new(),
+  pub readonly waiting_room: WaitingRoom,
   last_round: Duration? = none,
   last_activity: Duration = 0s,
 }
@@ -38,7 +40,7 @@ pub type Gateway {
 pub fn Gateway.new(policy: Policy) -> Gateway {
   claim result.is_fresh() and every id: LinkId { result.link(id) is none }
 
-  Gateway { policy }
+  Gateway { policy, waiting_room: WaitingRoom.new(policy.order_patience else 0s) }
 }
 
 pub fn Gateway.add_link(edit self, id: LinkId, carrier: Str, rate: PartsPerMinute) {
@@ -80,6 +82,7 @@ pub fn Gateway.handle(edit self, input: Input, now: Duration) -> List<Output> {
   claim @tells_truth(result) and @handovers.follows(old @handovers, input)
 
   var out = @take_in(input, now)
+  @end_waits(now, edit out)
   @act(now, edit out)
   if input is :request(_) or out.any(output => output is :part(_, _) | :note(_)) {
     @last_activity = now
@@ -93,6 +96,7 @@ pub fn Gateway.handle(edit self, input: Input, now: Duration) -> List<Output> {
 pub fn Gateway.next_wake(self, now: Duration) -> Duration? {
   var times = @routes.filter_map((_, route) => route.next_turn(now))
   if @next_round(now) is some(time) { times.push(time) }
+  if @waiting_room.next_deadline() is some(time) { times.push(time) }
   times.min()
 }
 
@@ -100,7 +104,7 @@ pub fn Gateway.next_wake(self, now: Duration) -> Duration? {
 pub fn Gateway.texts(self) -> List<TextId> {
   claim every text: TextId { result.count_of(text) == @copies_here(text) }
 
-  var texts = List<TextId>()
+  var texts = @waiting_room.texts()
   for _, route in @routes { texts.append(route.texts()) }
   texts
 }
@@ -149,8 +153,13 @@ fn Gateway.take_in(edit self, input: Input, now: Duration) -> List<Output> {
 
   var out = List<Output>()
   match input {
-    :request(request) => @add(job_for(request, now), now)
-    :ack(link, ack) => @hear(link, ack, now, edit out)
+    :request(request) => @admit(request, now, edit out)
+    :ack(link, ack) => {
+      @hear(link, ack, now, edit out)
+      for output in out {
+        if output is :note(:confirmed(text)) { @learn_confirmed(text) }
+      }
+    }
     :probe_answer(link) => @hear(link, none, now, edit out)
     :message(peer, :ask(carrier, reach)) => if @routes[carrier].offer(reach, now) is some(offer) {
       out.push(:message(peer, :offer(carrier, offer)))
@@ -165,6 +174,40 @@ fn Gateway.take_in(edit self, input: Input, now: Duration) -> List<Output> {
   }
 
   out
+}
+
+fn Gateway.admit(edit self, request: Request, now: Duration, edit out: List<Output>) {
+  job = job_for(request, now)
+  if request.earlier is some(earlier)
+      and @waiting_room.is_in_use()
+      and not @waiting_room.is_confirmed(earlier.text) {
+    out.push(:note(:keeps_waiting(job.text, earlier.text)))
+    @waiting_room.keep(job, earlier.text)
+  } else {
+    @add(job, now)
+  }
+}
+
+fn Gateway.learn_confirmed(edit self, text: TextId) {
+  if @waiting_room.is_in_use() { @waiting_room.learn_confirmed(text) }
+}
+
+// Puts the receipts whose wait is over in line. They keep the age that they were handed in with.
+fn Gateway.end_waits(edit self, now: Duration, edit out: List<Output>) {
+  while @waiting_room.take_freed(now) is some(kept) {
+    Kept { job, earlier } = take kept
+    out.push(
+      :note(
+        if @waiting_room.is_confirmed(earlier) {
+          :lets_follow(job.text, earlier)
+        } else {
+          :lets_go_ahead(job.text, earlier)
+        }
+      )
+    )
+
+    @add(job, now)
+  }
 }
 
 fn Gateway.hear(edit self, link: LinkId, ack: Ack?, now: Duration, edit out: List<Output>) {

@@ -30,6 +30,7 @@ data Case {
   gateways: List<Text>,
   phone_count: Int = 1,
   texts: List<Text>,
+  outages: List<Text> = [],
   order_patience: F64? = none,
 }
 
@@ -40,7 +41,7 @@ fn Case.expect_output(self, options: Str, expected: Str) {
   policy = @order_patience.map(time => "\"order_patience\": {time}") else ""
   input = """
     \{"gateways": [{@gateways.join(",")}], "phones": [{phones.join(",")}],
-      "texts": [{@texts.join(",")}], "policy": \{{policy}}}
+      "texts": [{@texts.join(",")}], "outages": [{@outages.join(",")}], "policy": \{{policy}}}
     """
   scenarios.run(main.main, autostart: false, () => {
     expect run_command("- {options}", input: input) == CommandResult { stdout: expected + "\n" }
@@ -130,6 +131,154 @@ test "with no patience nothing waits, and the report says what came out of order
         none
 
       3 texts: 3 confirmed, 0 expired, 0 stuck. 0 may have arrived twice. 1 out of order.
+      `,
+  )
+}
+
+test "a receipt follows the one before it, and a code waits for neither" with scenarios {
+  rent_on_a_faster_link(600.0).expect_output(
+    "--timeline",
+    `
+      Timeline
+          0.000s  Nairobi sends wages 1/2 on nbo-1, attempt #0
+          0.300s  Nairobi keeps rent waiting for wages
+          0.600s  Nairobi sends code 1/1 on nbo-2, attempt #0
+          0.700s  0701 shows code
+          0.800s  Nairobi confirms code
+          2.000s  Nairobi sends wages 2/2 on nbo-1, attempt #0
+          2.100s  0701 shows wages
+          2.200s  Nairobi confirms wages
+          2.200s  Nairobi lets rent follow wages
+          2.200s  Nairobi sends rent 1/1 on nbo-2, attempt #1
+          2.300s  0701 shows rent
+          2.400s  Nairobi confirms rent
+
+      Phone 0701 (Safaricom)
+        0.700s  code   nbo-2  "Your sign-in code is 482913."
+        2.100s  wages  nbo-1  "QK71 Confirmed. You have received Ksh18,500.00 from Kericho Tea Growers on 7/1/27 at 9:00 AM. Your new balance is Ksh19,120.00. Never share your PIN with anyone, even our staff."
+        2.300s  rent   nbo-2  "Sent Ksh6,000. Balance Ksh13,120."
+
+      Expired
+        none
+
+      May have arrived twice
+        none
+
+      Out of order
+        none
+
+      Stuck
+        none
+
+      Links
+        nbo-1  Nairobi to Safaricom  2 parts sent
+        nbo-2  Nairobi to Safaricom  2 parts sent
+
+      Trades
+        none
+
+      3 texts: 3 confirmed, 0 expired, 0 stuck. 0 may have arrived twice. 0 out of order.
+      `,
+  )
+}
+
+fn wages() -> Text {
+  receipt("wages", "Nairobi", 0.0, "Received Ksh18,500. Balance Ksh19,120.")
+}
+
+test "a receipt waits for a confirmation, and one that expires doesn't wait" with scenarios {
+  bundle = `
+    {"name": "bundle", "kind": "receipt", "to": "0701", "gateway": "Nairobi", "at": 5,
+      "expires": 65, "body": "You have 1GB until midnight."}
+    `
+
+  case = Case {
+    gateways: [gateway("Nairobi", [("nbo-1", 60), ("nbo-2", 60)])],
+    texts: [wages(), rent("Nairobi", 1.0), bundle],
+    outages: [`{"kind": "acks_lost", "on": "nbo-1", "from": 0, "until": 20}`],
+    order_patience: 600.0,
+  }
+
+  case.expect_output(
+    "",
+    `
+      Phone 0701 (Safaricom)
+        0.100s   wages   nbo-1  "Received Ksh18,500. Balance Ksh19,120."
+        5.100s   bundle  nbo-2  "You have 1GB until midnight."
+        20.500s  rent    nbo-2  "Sent Ksh6,000. Balance Ksh13,120."
+
+      Expired
+        none
+
+      May have arrived twice
+        none
+
+      Out of order
+        none
+
+      Stuck
+        none
+
+      Links
+        nbo-1  Nairobi to Safaricom  2 parts sent
+        nbo-2  Nairobi to Safaricom  2 parts sent
+
+      Trades
+        none
+
+      3 texts: 3 confirmed, 0 expired, 0 stuck. 0 may have arrived twice. 0 out of order.
+      `,
+  )
+}
+
+test "a second copy can be out of order, and doesn't lengthen a wait" with scenarios {
+  case = Case {
+    gateways: [gateway("Nairobi", [("nbo-1", 60), ("nbo-2", 60)])],
+    texts: [wages(), rent("Nairobi", 1.5)],
+    outages: [`{"kind": "acks_lost", "on": "nbo-1", "from": 0}`],
+    order_patience: 10.0,
+  }
+
+  case.expect_output(
+    "--summary --timeline",
+    `
+      Timeline
+          0.000s  Nairobi sends wages 1/1 on nbo-1, attempt #0
+          0.100s  0701 shows wages
+          1.500s  Nairobi keeps rent waiting for wages
+          2.000s  Nairobi hears nothing from nbo-1
+         11.500s  Nairobi lets rent go ahead of wages
+         11.500s  Nairobi sends rent 1/1 on nbo-2, attempt #0
+         11.600s  0701 shows rent
+         11.700s  Nairobi confirms rent
+         62.000s  Nairobi takes wages off nbo-1 to start afresh
+         62.000s  Nairobi sends wages 1/1 on nbo-2, attempt #1
+         62.100s  0701 shows wages
+         62.200s  Nairobi confirms wages
+
+      Waits
+        receipts  2 shown  median 0.100s  95% 10.100s  longest 10.100s
+
+      Expired
+        none
+
+      May have arrived twice
+        wages  sent in full on nbo-1, then nbo-2; the phone showed it twice
+
+      Out of order
+        wages  at 62.100s  after rent
+
+      Stuck
+        none
+
+      Links
+        nbo-1  Nairobi to Safaricom  1 part sent
+        nbo-2  Nairobi to Safaricom  2 parts sent
+
+      Trades
+        none
+
+      2 texts: 2 confirmed, 0 expired, 0 stuck. 1 may have arrived twice. 1 out of order.
       `,
   )
 }

@@ -18,7 +18,11 @@ pub data Request {
   carrier: Text,
   body: Text,
   expires: Duration?,
+  earlier: Earlier? = none,
 }
+
+// The receipt just before another in its phone's order, and where it was handed in.
+pub data Earlier { text: TextId, gateway: GatewayId }
 
 // Whether it has a place in the order of its phone's receipts.
 pub fn Request.is_in_order(self) -> Bool { @kind is :receipt and @expires is none }
@@ -129,6 +133,9 @@ pub type Note =
   | restarted(TextId, LinkId)
   | handed_over(TextId, to: GatewayId)
   | took_over(TextId)
+  | keeps_waiting(TextId, earlier: TextId)
+  | lets_follow(TextId, earlier: TextId)
+  | lets_go_ahead(TextId, earlier: TextId)
 
 pub spec fn Note.ends(self, text: TextId) -> Bool {
   self is :confirmed(id) | :expired(id) and id == text

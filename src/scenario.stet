@@ -3,7 +3,7 @@ import json { Json }
 import time
 import ./pacer { PartsPerMinute }
 import ./policy { Policy }
-import ./protocol { GatewayId, Kind, LinkId, PhoneId, Request, TextId }
+import ./protocol { Earlier, GatewayId, Kind, LinkId, PhoneId, Request, TextId }
 
 // Some 31 years. This keeps every sum of times far inside what a Duration holds.
 pub const longest_time = 1_000_000_000s
@@ -136,6 +136,8 @@ pub fn parse(source: [u8]) -> Scenario {
     })
   }
 
+  if file.policy.order_patience is not none { name_earlier_receipts(edit texts) }
+
   Scenario {
     network: file.network,
     policy: resolve_policy(file.policy, file.network),
@@ -144,6 +146,16 @@ pub fn parse(source: [u8]) -> Scenario {
     phones: file.phones,
     texts,
     outages: resolve_outages(file.outages, link_names, gateways),
+  }
+}
+
+// Gives each receipt the name of the one just before it.
+pub fn name_earlier_receipts(edit texts: List<TextPlan>) {
+  var latest = Map<PhoneId, Earlier>()
+  for (_, position) in texts.filter_map(text => text.rank()).sorted() {
+    edit text = texts[position]
+    this = Earlier { text: text.request.text, gateway: text.gateway }
+    text.request.earlier = latest.put(text.request.phone, this)
   }
 }
 

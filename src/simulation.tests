@@ -1,7 +1,7 @@
 import ./audit { audit, times_confirmed, times_shown }
 import ./policy { Policy }
 import ./scenario { Conditions, TextPlan }
-import ./worlds { calm_scenario, stormy_scenario }
+import ./worlds { calm_scenario, stormy_scenario, with_any_order, with_order }
 
 // This covers the texts that never expire, and whose carrier has a link somewhere.
 fn expect_receipts_confirmed(plan: Scenario, outcome: Run) {
@@ -29,6 +29,18 @@ test "once the outages end, every receipt that can be is confirmed" (seed: u32) 
   outcome = run(plan)
   audit(plan, outcome)
   expect_receipts_confirmed(plan, outcome)
+}
+
+test "the rules hold when receipts wait for each other" (seed: u32, all_outages_end: Bool) {
+  plan = with_any_order(stormy_scenario(seed, all_outages_end), seed)
+  outcome = run(plan)
+  audit(plan, outcome)
+  if all_outages_end { expect_receipts_confirmed(plan, outcome) }
+}
+
+test "with no patience for order, a run is just as it is without the setting" (seed: u32) {
+  plan = stormy_scenario(seed, all_outages_end: false)
+  expect run(with_order(plan, 0s)) == run(plan)
 }
 
 test "a scenario always runs the same way" (seed: u32) {

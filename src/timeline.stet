@@ -43,5 +43,14 @@ fn describe_note(scenario: Scenario, note: Note) -> Text {
     }
     :handed_over(text, to) => "hands {text_name(scenario, text)} to {scenario.gateways[Int(to)]}"
     :took_over(text) => "takes over {text_name(scenario, text)}"
+    :keeps_waiting(text, earlier) => {
+      "keeps {text_name(scenario, text)} waiting for {text_name(scenario, earlier)}"
+    }
+    :lets_follow(text, earlier) => {
+      "lets {text_name(scenario, text)} follow {text_name(scenario, earlier)}"
+    }
+    :lets_go_ahead(text, earlier) => {
+      "lets {text_name(scenario, text)} go ahead of {text_name(scenario, earlier)}"
+    }
   }
 }

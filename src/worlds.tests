@@ -3,7 +3,9 @@
 import random { Rng }
 import ./policy { Policy }
 import ./protocol { GatewayId, LinkId, PhoneId, Request, TextId }
-import ./scenario { Conditions, Fault, LinkPlan, Outage, PhoneEntry, Scenario, TextPlan }
+import ./scenario {
+  Conditions, Fault, LinkPlan, Outage, PhoneEntry, Scenario, TextPlan, name_earlier_receipts,
+}
 
 const carriers: List<Text> = ["Safaricom", "Airtel"]
 
@@ -85,7 +87,9 @@ pub fn stormy_scenario(seed: u32, all_outages_end: Bool) -> Scenario {
 }
 
 pub fn with_order(plan: Scenario, patience: Duration) -> Scenario {
-  Scenario { ..plan, policy: Policy { ..plan.policy, order_patience: patience } }
+  var texts = plan.texts
+  name_earlier_receipts(edit texts)
+  Scenario { ..plan, texts, policy: Policy { ..plan.policy, order_patience: patience } }
 }
 
 pub fn with_any_order(plan: Scenario, seed: u32) -> Scenario {
