@@ -79,7 +79,7 @@ None.
   handed in, so they can't while that one is cut off. On the default network with no outage, they
   learn within three seconds of the confirmation, or of the waiting receipt's `at` if that's later.
 - Word that isn't answered is sent again every second. After 100 seconds, that slows to a hundredth
-  of the time that it has gone unanswered.
+  of the time since there was anything new to tell that gateway.
 - A showing is out of order if the phone has already shown a later receipt in the order. Second
   copies count, and so does every run with the setting, even at 0.
 - A wait runs from a text's `at` to its first showing, confirmed or not. Receipts that expire count

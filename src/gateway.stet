@@ -6,29 +6,27 @@ import ./link { Link, has_logged, is_counted }
 import ./load { Offer }
 import ./pacer { PartsPerMinute }
 import ./policy { Policy }
+import ./post { Post }
 import ./protocol {
-  Ack, GatewayId, Input, Job, LinkId, Message, Output, Request, TextId, adds_only_remarks,
+  Ack, GatewayId, Input, Job, Letter, LinkId, Message, Output, Request, TextId, adds_only_remarks,
   all_true_to, confirms, copies_in, endings_in, heard_on, messages_in, no_early_expiry, sendings_in,
 }
+import ./rounds { round_after }
 import ./route { Route }
 import ./waiting_room { Kept, WaitingRoom }
 
 part gateway_rules
 
-// A gateway with work in hand reviews it this often.
-const round_interval = 1s
-
-// When nothing is moving, it slows down to this share of the time since anything did. So an outage
-// of a year doesn't cost a round for every second.
-const backoff_divisor = 100
-
 pub type Gateway {
+  id: GatewayId,
   policy: Policy,
   routes: Map<Text, Route> = Map(),
   link_carriers: Map<LinkId, Text> = Map(),
   peers: Map<Text, List<GatewayId>> = Map(),  // The other gateways with a link to each carrier.
   pub readonly handovers: Handovers = Handovers.new(),
   pub readonly waiting_room: WaitingRoom,
+  watchers: Map<TextId, GatewayId> = Map(),  // Whom to tell when each receipt is confirmed.
+  post: Post = Post.new(),
   last_round: Duration? = none,
   last_activity: Duration = 0s,
 }
@@ -37,10 +35,10 @@ pub type Gateway {
     every id, _ in route.links { @link_carriers.get(id) == carrier }
   }
 
-pub fn Gateway.new(policy: Policy) -> Gateway {
-  claim result.is_fresh() and every id: LinkId { result.link(id) is none }
+pub fn Gateway.new(id: GatewayId, policy: Policy) -> Gateway {
+  claim result.is_fresh() and every link: LinkId { result.link(link) is none }
 
-  Gateway { policy, waiting_room: WaitingRoom.new(policy.order_patience else 0s) }
+  Gateway { id, policy, waiting_room: WaitingRoom.new(policy.order_patience else 0s) }
 }
 
 pub fn Gateway.add_link(edit self, id: LinkId, carrier: Str, rate: PartsPerMinute) {
@@ -84,6 +82,7 @@ pub fn Gateway.handle(edit self, input: Input, now: Duration) -> List<Output> {
   var out = @take_in(input, now)
   @end_waits(now, edit out)
   @act(now, edit out)
+  for (peer, letter) in @post.send(now) { out.push(:message(peer, :letter(letter))) }
   if input is :request(_) or out.any(output => output is :part(_, _) | :note(_)) {
     @last_activity = now
   }
@@ -97,6 +96,7 @@ pub fn Gateway.next_wake(self, now: Duration) -> Duration? {
   var times = @routes.filter_map((_, route) => route.next_turn(now))
   if @next_round(now) is some(time) { times.push(time) }
   if @waiting_room.next_deadline() is some(time) { times.push(time) }
+  if @post.next_repeat() is some(time) { times.push(time) }
   times.min()
 }
 
@@ -109,7 +109,7 @@ pub fn Gateway.texts(self) -> List<TextId> {
   texts
 }
 
-fn job_for(request: Request, now: Duration) -> Job {
+fn Gateway.job_for(self, request: Request, now: Duration) -> Job {
   Job {
     text: request.text,
     kind: request.kind,
@@ -118,6 +118,7 @@ fn job_for(request: Request, now: Duration) -> Job {
     parts: cutting.cut(request.body),
     handed_in: now,
     expires: request.expires,
+    home: if @waiting_room.is_in_use() and request.is_in_order() { @id } else { none },
   }
 }
 
@@ -157,7 +158,7 @@ fn Gateway.take_in(edit self, input: Input, now: Duration) -> List<Output> {
     :ack(link, ack) => {
       @hear(link, ack, now, edit out)
       for output in out {
-        if output is :note(:confirmed(text)) { @learn_confirmed(text) }
+        if output is :note(:confirmed(text)) { @learn_confirmed(text, now) }
       }
     }
     :probe_answer(link) => @hear(link, none, now, edit out)
@@ -170,6 +171,11 @@ fn Gateway.take_in(edit self, input: Input, now: Duration) -> List<Output> {
       if @handovers.accept(peer, handover.serial) { @take_over(handover.jobs, now, edit out) }
     }
     :message(_, :taken(serial)) => @handovers.hear_answer(serial)
+    :message(peer, :letter(letter)) => {
+      out.push(:message(peer, :received(letter.serial)))
+      if @post.accept(peer, letter.serial) { @read_letter(peer, letter, now) }
+    }
+    :message(peer, :received(serial)) => @post.hear_answer(peer, serial)
     :wake => {}
   }
 
@@ -177,19 +183,32 @@ fn Gateway.take_in(edit self, input: Input, now: Duration) -> List<Output> {
 }
 
 fn Gateway.admit(edit self, request: Request, now: Duration, edit out: List<Output>) {
-  job = job_for(request, now)
+  job = @job_for(request, now)
   if request.earlier is some(earlier)
       and @waiting_room.is_in_use()
       and not @waiting_room.is_confirmed(earlier.text) {
     out.push(:note(:keeps_waiting(job.text, earlier.text)))
     @waiting_room.keep(job, earlier.text)
+    if earlier.gateway != @id { @post.tell(earlier.gateway, :wanted(earlier.text), now) }
   } else {
     @add(job, now)
   }
 }
 
-fn Gateway.learn_confirmed(edit self, text: TextId) {
-  if @waiting_room.is_in_use() { @waiting_room.learn_confirmed(text) }
+fn Gateway.read_letter(edit self, peer: GatewayId, letter: Letter, now: Duration) {
+  for word in letter.words {
+    match word {
+      :wanted(text) if @waiting_room.is_confirmed(text) => @post.tell(peer, :confirmed(text), now)
+      :wanted(text) => @watchers[text] = peer
+      :confirmed(text) => @learn_confirmed(text, now)
+    }
+  }
+}
+
+fn Gateway.learn_confirmed(edit self, text: TextId, now: Duration) {
+  if not @waiting_room.is_in_use() { return }
+  @waiting_room.learn_confirmed(text)
+  if @watchers.swap_remove(text) is some(peer) { @post.tell(peer, :confirmed(text), now) }
 }
 
 // Puts the receipts whose wait is over in line. They keep the age that they were handed in with.
@@ -237,6 +256,7 @@ fn Gateway.take_over(edit self, jobs: [Job], now: Duration, edit out: List<Outpu
     invariant @keeps_rules(out, old self, old out, now, added: jobs[..done])
 
     out.push(:note(:took_over(job.text)))
+    if job.home is some(home) and home != @id { @watchers[job.text] = home }
     @add(job, now)
   }
 }
@@ -280,7 +300,7 @@ fn Gateway.is_idle(self) -> Bool {
 fn Gateway.next_round(self, now: Duration) -> Duration? {
   if @is_idle() { return none }
   last = @last_round else return now
-  max(last + max(round_interval, (last - @last_activity) / backoff_divisor), now)
+  max(round_after(last, @last_activity), now)
 }
 
 fn Gateway.run_round(edit self, now: Duration, edit out: List<Output>) {

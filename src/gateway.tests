@@ -5,7 +5,7 @@ import ./protocol { Ack, Kind, PhoneId, TextId }
 
 // Each of its links goes to Safaricom, and may send one part a second.
 fn gateway_with(link_count: Int) -> Gateway {
-  var gateway = Gateway.new(Policy {})
+  var gateway = Gateway.new(GatewayId(0), Policy {})
   for id in 0..link_count { gateway.add_link(LinkId(id), "Safaricom", 60) }
   gateway
 }
@@ -91,7 +91,7 @@ test "a code that expires on a silent link isn't sent again" {
 }
 
 test "codes that are short of time go after other codes, latest first, and before receipts" {
-  var gateway = Gateway.new(Policy { ack_timeout: 1m })
+  var gateway = Gateway.new(GatewayId(0), Policy { ack_timeout: 1m })
   link = LinkId(0)
   gateway.add_link(link, "Safaricom", 60)
   _ = gateway.handle(:request(request(1, :receipt)), 0s)
@@ -107,7 +107,7 @@ test "codes that are short of time go after other codes, latest first, and befor
 }
 
 test "a part that's due wakes the gateway at its link's turn, with nothing else waiting" {
-  var gateway = Gateway.new(Policy {})
+  var gateway = Gateway.new(GatewayId(0), Policy {})
   gateway.add_link(LinkId(0), "Safaricom", 120)
   _ = gateway.handle(:request(request(1, :receipt, length: 200)), 0s)
   _ = gateway.handle(:ack(LinkId(0), Ack { serial: 0, index: 0 }), 200ms)

@@ -282,3 +282,154 @@ test "a second copy can be out of order, and doesn't lengthen a wait" with scena
       `,
   )
 }
+
+fn fare(at: F64) -> Text { receipt("fare", "Mombasa", at, "Paid Ksh100.", to: "0702") }
+fn milk(at: F64) -> Text { receipt("milk", "Mombasa", at, "Paid Ksh60.", to: "0703") }
+
+test "word comes of a traded receipt, and the next takes its place by its age" with scenarios {
+  case = Case {
+    gateways: [
+      gateway("Nairobi", [("nbo", 1)]),
+      gateway("Mombasa", [("mba", 2)]),
+      gateway("Kisumu", []),
+    ],
+    phone_count: 4,
+    texts: [
+      receipt("wages", "Kisumu", 0.0, long_wages),
+      rent("Mombasa", 1.0),
+      fare(10.0),
+      milk(11.0),
+      receipt("bread", "Mombasa", 12.0, "Paid Ksh65.", to: "0704"),
+    ],
+    order_patience: 600.0,
+  }
+
+  case.expect_output(
+    "",
+    `
+      Phone 0701 (Safaricom)
+        60.400s  wages  nbo  "QK71 Confirmed. You have received Ksh18,500.00 from Kericho Tea Growers on 7/1/27 at 9:00 AM. Your new balance is Ksh19,120.00. Never share your PIN with anyone, even our staff."
+        70.100s  rent   mba  "Sent Ksh6,000. Balance Ksh13,120."
+
+      Phone 0702 (Safaricom)
+        10.100s  fare  mba  "Paid Ksh100."
+
+      Phone 0703 (Safaricom)
+        40.100s  milk  mba  "Paid Ksh60."
+
+      Phone 0704 (Safaricom)
+        100.100s  bread  mba  "Paid Ksh65."
+
+      Expired
+        none
+
+      May have arrived twice
+        none
+
+      Out of order
+        none
+
+      Stuck
+        none
+
+      Links
+        nbo  Nairobi to Safaricom  2 parts sent
+        mba  Mombasa to Safaricom  4 parts sent
+
+      Trades
+        Kisumu to Nairobi  1 text
+
+      5 texts: 5 confirmed, 0 expired, 0 stuck. 0 may have arrived twice. 0 out of order.
+      `,
+  )
+}
+
+test "a gateway that's cut off learns nothing until it's back" with scenarios {
+  case = Case {
+    gateways: [gateway("Nairobi", [("nbo", 1)]), gateway("Mombasa", [("mba", 3)])],
+    phone_count: 3,
+    texts: [wages(), rent("Mombasa", 0.0), fare(1.0), milk(2.0)],
+    outages: [`{"kind": "gateway_cut_off", "on": "Mombasa", "from": 0, "until": 25}`],
+    order_patience: 600.0,
+  }
+
+  case.expect_output(
+    "",
+    `
+      Phone 0701 (Safaricom)
+        0.100s   wages  nbo  "Received Ksh18,500. Balance Ksh19,120."
+        41.100s  rent   mba  "Sent Ksh6,000. Balance Ksh13,120."
+
+      Phone 0702 (Safaricom)
+        1.100s  fare  mba  "Paid Ksh100."
+
+      Phone 0703 (Safaricom)
+        21.100s  milk  mba  "Paid Ksh60."
+
+      Expired
+        none
+
+      May have arrived twice
+        none
+
+      Out of order
+        none
+
+      Stuck
+        none
+
+      Links
+        nbo  Nairobi to Safaricom  1 part sent
+        mba  Mombasa to Safaricom  3 parts sent
+
+      Trades
+        none
+
+      4 texts: 4 confirmed, 0 expired, 0 stuck. 0 may have arrived twice. 0 out of order.
+      `,
+  )
+}
+
+test "a receipt waits just its patience, and only for the one just before it" with scenarios {
+  tokens = receipt("tokens", "Mombasa", 50.0, "Paid Ksh500. Balance Ksh12,620.")
+  case = Case {
+    gateways: [gateway("Nairobi", [("nbo", 60)]), gateway("Mombasa", [("mba", 60)])],
+    texts: [tokens, rent("Mombasa", 5.5), wages()],
+    outages: [
+      `{"kind": "gateway_cut_off", "on": "Nairobi", "from": 0}`,
+      `{"kind": "link_down", "on": "nbo", "from": 0, "until": 60}`,
+    ],
+    order_patience: 30.25,
+  }
+
+  case.expect_output(
+    "",
+    `
+      Phone 0701 (Safaricom)
+        35.850s  rent    mba  "Sent Ksh6,000. Balance Ksh13,120."
+        50.100s  tokens  mba  "Paid Ksh500. Balance Ksh12,620."
+        60.300s  wages   nbo  "Received Ksh18,500. Balance Ksh19,120."
+
+      Expired
+        none
+
+      May have arrived twice
+        none
+
+      Out of order
+        wages  at 60.300s  after tokens
+
+      Stuck
+        none
+
+      Links
+        nbo  Nairobi to Safaricom  2 parts sent
+        mba  Mombasa to Safaricom  2 parts sent
+
+      Trades
+        none
+
+      3 texts: 3 confirmed, 0 expired, 0 stuck. 0 may have arrived twice. 1 out of order.
+      `,
+  )
+}

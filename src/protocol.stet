@@ -37,7 +37,8 @@ pub data Job {
   handed_in: Duration,
   expires: Duration?,
   extra_patience: Duration = 0s,
-  was_held: Bool = false,  // If so, an earlier attempt may have arrived.
+  was_held: Bool = false,   // If so, an earlier attempt may have arrived.
+  home: GatewayId? = none,  // Where it was handed in, if a later receipt may wait for it.
 } where parts.size > 0 and extra_patience >= 0s
 
 pub fn Job.is_expired(self, now: Duration) -> Bool { @expires is some(end) and now >= end }
@@ -91,6 +92,13 @@ pub fn Part.ack(self) -> Ack { Ack { serial: @attempt.serial, index: @index } }
 // Jobs on their way to another gateway. Each giver numbers its own handovers.
 pub data Handover { serial: Int, jobs: Frozen<List<Job>> }
 
+// A gateway asks where a receipt was handed in to hear when it's confirmed. One that confirms a
+// receipt that it took over tells that same gateway, so word finds its way however it's traded.
+pub type Word = wanted(TextId) | confirmed(TextId)
+
+// Each sender numbers its own letters.
+pub data Letter { serial: Int, words: Frozen<List<Word>> }
+
 // A gateway with work in hand asks the others about that carrier. Each that has a working link to
 // it makes an offer, and the asker hands over whatever would be sent sooner there.
 pub type Message =
@@ -98,6 +106,8 @@ pub type Message =
   | offer(carrier: Text, Offer)
   | handover(Handover)
   | taken(serial: Int)
+  | letter(Letter)
+  | received(serial: Int)
 
 // All that a gateway can learn about the world.
 pub type Input =

@@ -79,7 +79,8 @@ pub fn run(scenario: Scenario) -> Run {
 fn gateways_for(scenario: Scenario) -> List<Gateway> {
   claim is_wired(scenario, result) and every gateway in result { gateway.is_fresh() }
 
-  var gateways = List.filled_by(scenario.gateways.size, _ => Gateway.new(scenario.policy))
+  var gateways =
+    List.filled_by(scenario.gateways.size, id => Gateway.new(GatewayId(id), scenario.policy))
   for id, link in scenario.links {
     invariant is_wired(scenario, gateways) and every gateway in gateways { gateway.is_fresh() }
 
