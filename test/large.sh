@@ -63,3 +63,34 @@ awk 'BEGIN {
 }' > held.json
 timeout 60 "$PROGRAM" held.json > out
 expect_summary '100,000 confirmed, 0 expired, 0 stuck. 100,000 may have arrived twice.'
+
+# Prints 100,000 receipts to one shop's phone, handed in at three gateways in turn, one of which has
+# no links. Its arguments are the patience for order, and the outages.
+shop() {
+  awk -v patience="$1" -v outages="$2" 'BEGIN {
+    link = "{\"name\": \"g%d\", \"links\": [{\"name\": \"l%d\", \"carrier\": \"c\", "
+    link = link "\"parts_per_minute\": 600}]}"
+    printf "{\"gateways\": [" link ", " link ", {\"name\": \"g2\"}], ", 0, 0, 1, 1
+    printf "\"policy\": {\"order_patience\": %s}, \"outages\": [%s], ", patience, outages
+    printf "\"phones\": [{\"number\": \"07\", \"carrier\": \"c\"}], \"texts\": ["
+    for (t = 0; t < 100000; t++) {
+      printf "%s{\"name\": \"t%d\", \"kind\": \"receipt\", \"to\": \"07\", ", t ? "," : "", t
+      printf "\"gateway\": \"g%d\", \"body\": \"Paid\"}\n", t % 3
+    }
+    print "]}"
+  }'
+}
+
+# They all wait through a day in which no word gets out of one gateway, and then go one by one.
+shop 1000000000 '{"kind": "gateway_cut_off", "on": "g1", "from": 0, "until": 86400}' > shop.json
+timeout 60 "$PROGRAM" shop.json > out
+expect_summary '100,000 confirmed, 0 expired, 0 stuck. 0 may have arrived twice. 0 out of order.'
+awk '$1 ~ /^[0-9.]+s$/ && $2 != "t" n++ { wrong = 1 } END { exit wrong || n != 100000 }' out \
+  || { echo "the shop's receipts weren't shown in order"; exit 1; }
+
+# Nearly all run out of patience at the same moment.
+shop 60 '' > impatient.json
+timeout 60 "$PROGRAM" impatient.json --summary > out
+expect_summary '100,000 confirmed, 0 expired, 0 stuck.'
+grep -q '^  receipts  100,000 shown  median ' out || { echo "no waits in: $(head -n 3 out)"; exit 1; }
+tail -n 1 out | grep -qE ' [0-9]+,[0-9]{3} out of order\.$' || { tail -n 1 out; exit 1; }
