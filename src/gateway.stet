@@ -8,8 +8,9 @@ import ./pacer { PartsPerMinute }
 import ./policy { Policy }
 import ./post { Post }
 import ./protocol {
-  Ack, GatewayId, Input, Job, Letter, LinkId, Message, Output, Request, TextId, adds_only_remarks,
-  all_true_to, confirms, copies_in, endings_in, heard_on, messages_in, no_early_expiry, sendings_in,
+  Ack, GatewayId, Input, Job, Letter, LinkId, Message, Output, Request, TextId, Word,
+  adds_only_remarks, all_true_to, confirms, copies_in, endings_in, heard_on, messages_in,
+  no_early_expiry, sendings_in,
 }
 import ./rounds { round_after }
 import ./route { Route }
@@ -35,8 +36,13 @@ pub type Gateway {
     every id, _ in route.links { @link_carriers.get(id) == carrier }
   }
 
+  claim every text: TextId {
+    if @post.carries(:confirmed(text)) { @waiting_room.is_confirmed(text) }
+  }
+
 pub fn Gateway.new(id: GatewayId, policy: Policy) -> Gateway {
   claim result.is_fresh() and every link: LinkId { result.link(link) is none }
+  claim result.waiting_room.patience == (policy.order_patience else 0s)
 
   Gateway { id, policy, waiting_room: WaitingRoom.new(policy.order_patience else 0s) }
 }
@@ -79,10 +85,17 @@ pub fn Gateway.handle(edit self, input: Input, now: Duration) -> List<Output> {
   // that it has taken a handover only if it has.
   claim @tells_truth(result) and @handovers.follows(old @handovers, input)
 
+  // It lets no receipt into line before its time, and keeps none out beyond its patience.
+  claim @keeps_order(old self, input, now) and @learns_only(old self, input, result)
+  claim @waiting_room.is_patient_until(now)
+
   var out = @take_in(input, now)
+  spec informed = self
   @end_waits(now, edit out)
+  proof order_is_kept_twice(old self, informed, self, input, now)
   @act(now, edit out)
-  for (peer, letter) in @post.send(now) { out.push(:message(peer, :letter(letter))) }
+  prove @keeps_order(old self, input, now)
+  @send_letters(now, edit out)
   if input is :request(_) or out.any(output => output is :part(_, _) | :note(_)) {
     @last_activity = now
   }
@@ -93,6 +106,13 @@ pub fn Gateway.handle(edit self, input: Input, now: Duration) -> List<Output> {
 // Returns when the gateway next needs a `:wake`, if no other input comes first. Ask after each
 // `handle`.
 pub fn Gateway.next_wake(self, now: Duration) -> Duration? {
+  // It asks in time for any receipt that runs out of patience.
+  claim if result is some(time) {
+    @waiting_room.is_patient_until(time)
+  } else {
+    @waiting_room.is_empty()
+  }
+
   var times = @routes.filter_map((_, route) => route.next_turn(now))
   if @next_round(now) is some(time) { times.push(time) }
   if @waiting_room.next_deadline() is some(time) { times.push(time) }
@@ -129,7 +149,9 @@ fn Gateway.add(edit self, take job: Job, now: Duration) {
 
   claim every id: LinkId { identical(@link(id), old @link(id)) }
   claim every request: Request {
-    if old @is_true_to(request) and (old job).is_true_to(request) { @is_true_to(request) }
+    if old @lines_are_true_to(request) and (old job).is_true_to(request) {
+      @lines_are_true_to(request)
+    }
   }
 
   edit route = @routes.get_or_insert(job.carrier, Route.new(job.carrier))
@@ -151,15 +173,14 @@ fn Gateway.take_in(edit self, input: Input, now: Duration) -> List<Output> {
   claim @tells_truth(result)
   claim @goes_by(input.heard(), result, old self, [])
   claim @handovers.follows(old @handovers, input)
+  claim @keeps_order(old self, input, now) and @learns_only(old self, input, result)
 
   var out = List<Output>()
   match input {
     :request(request) => @admit(request, now, edit out)
     :ack(link, ack) => {
       @hear(link, ack, now, edit out)
-      for output in out {
-        if output is :note(:confirmed(text)) { @learn_confirmed(text, now) }
-      }
+      @learn_own_confirmations(out, now)
     }
     :probe_answer(link) => @hear(link, none, now, edit out)
     :message(peer, :ask(carrier, reach)) => if @routes[carrier].offer(reach, now) is some(offer) {
@@ -183,6 +204,18 @@ fn Gateway.take_in(edit self, input: Input, now: Duration) -> List<Output> {
 }
 
 fn Gateway.admit(edit self, request: Request, now: Duration, edit out: List<Output>) {
+  claim every text: TextId {
+    @copies(text) == old @copies(text) + Int(request.text == text)
+  }
+
+  claim every other: Request {
+    if old @is_true_to(other) and (other.text != request.text or other == request) {
+      @is_true_to(other)
+    }
+  }
+
+  claim @keeps_order(old self, :request(request), now) and @only_remarks(out, old self, old out)
+
   job = @job_for(request, now)
   if request.earlier is some(earlier)
       and @waiting_room.is_in_use()
@@ -196,6 +229,9 @@ fn Gateway.admit(edit self, request: Request, now: Duration, edit out: List<Outp
 }
 
 fn Gateway.read_letter(edit self, peer: GatewayId, letter: Letter, now: Duration) {
+  claim @waiting_room.has_same_jobs(old @waiting_room)
+  claim @learns_only(old self, :message(peer, :letter(letter)), [])
+
   for word in letter.words {
     match word {
       :wanted(text) if @waiting_room.is_confirmed(text) => @post.tell(peer, :confirmed(text), now)
@@ -205,7 +241,18 @@ fn Gateway.read_letter(edit self, peer: GatewayId, letter: Letter, now: Duration
   }
 }
 
+fn Gateway.learn_own_confirmations(edit self, out: [Output], now: Duration) {
+  claim @waiting_room.has_same_jobs(old @waiting_room) and @learns_only(old self, :wake, out)
+
+  for output in out {
+    if output is :note(:confirmed(text)) { @learn_confirmed(text, now) }
+  }
+}
+
 fn Gateway.learn_confirmed(edit self, text: TextId, now: Duration) {
+  claim @waiting_room.has_same_jobs(old @waiting_room)
+  claim @learns_only(old self, :wake, [:note(:confirmed(text))])
+
   if not @waiting_room.is_in_use() { return }
   @waiting_room.learn_confirmed(text)
   if @watchers.swap_remove(text) is some(peer) { @post.tell(peer, :confirmed(text), now) }
@@ -213,7 +260,22 @@ fn Gateway.learn_confirmed(edit self, text: TextId, now: Duration) {
 
 // Puts the receipts whose wait is over in line. They keep the age that they were handed in with.
 fn Gateway.end_waits(edit self, now: Duration, edit out: List<Output>) {
+  claim every text: TextId { @copies(text) == old @copies(text) }
+  claim every request: Request {
+    if old @is_true_to(request) { @is_true_to(request) }
+  }
+
+  claim @keeps_order(old self, :wake, now) and @only_remarks(out, old self, old out)
+  claim @waiting_room.is_patient_until(now)
+
   while @waiting_room.take_freed(now) is some(kept) {
+    invariant every text: TextId { @copies(text) == old @copies(text) }
+    invariant every request: Request {
+      if old @is_true_to(request) { @is_true_to(request) }
+    }
+
+    invariant @keeps_order(old self, :wake, now) and @only_remarks(out, old self, old out)
+
     Kept { job, earlier } = take kept
     out.push(
       :note(
@@ -247,6 +309,12 @@ fn Gateway.act(edit self, now: Duration, edit out: List<Output>) {
   }
 
   if @next_round(now) == now { @run_round(now, edit out) }
+}
+
+fn Gateway.send_letters(edit self, now: Duration, edit out: List<Output>) {
+  claim @keeps_rules(out, old self, old out, now, added: [])
+
+  for (peer, letter) in @post.send(now) { out.push(:message(peer, :letter(letter))) }
 }
 
 fn Gateway.take_over(edit self, jobs: [Job], now: Duration, edit out: List<Output>) {

@@ -20,10 +20,26 @@ pub type Post {
   outboxes: Map<GatewayId, Outbox> = Map(),  // None of them is empty.
   last_received: Map<GatewayId, Int> = Map(),
 }
+  // It makes nothing up.
+  claim every method except [tell] {
+    every word: Word { old @carries(word) or not @carries(word) }
+  }
 
-pub fn Post.new() -> Post { Post {} }
+pub spec fn Post.carries(self, word: Word) -> Bool {
+  any _, outbox in @outboxes {
+    outbox.queued.has(word) or (outbox.unanswered is some(letter) and letter.words.has(word))
+  }
+}
+
+pub fn Post.new() -> Post {
+  claim every word: Word { not result.carries(word) }
+
+  Post {}
+}
 
 pub fn Post.tell(edit self, peer: GatewayId, word: Word, now: Duration) {
+  claim every other: Word { other == word or old @carries(other) or not @carries(other) }
+
   edit outbox = @outboxes.get_or_insert(peer, Outbox {})
   outbox.queued.push(word)
   outbox.queued_at = now
@@ -31,6 +47,10 @@ pub fn Post.tell(edit self, peer: GatewayId, word: Word, now: Duration) {
 
 // Returns the new letters, and those that are due to be repeated.
 pub fn Post.send(edit self, now: Duration) -> List<(GatewayId, Letter)> {
+  claim every each in result {
+    every word in each.1.words { old @carries(word) }
+  }
+
   var letters = List<(GatewayId, Letter)>()
   for peer, edit outbox in @outboxes {
     if outbox.unanswered is some(letter) {

@@ -131,6 +131,16 @@ pub spec fn Input.is_true_to(self, request: Request) -> Bool {
   }
 }
 
+// If this hands in the request's text, it's that request, at its time.
+pub spec fn Input.is_right_about(self, request: Request, at: Duration, now: Duration) -> Bool {
+  :request(given) = self else return true
+  given.text != request.text or (given == request and now == at)
+}
+
+pub spec fn Input.says_confirmed(self, text: TextId) -> Bool {
+  self is :message(_, :letter(letter)) and letter.words.has(:confirmed(text))
+}
+
 // All that a gateway can do.
 pub type Output = part(LinkId, Part) | probe(LinkId) | message(to: GatewayId, Message) | note(Note)
 

@@ -6,11 +6,11 @@ import ./network { Journey, Network }
 import ./phone { Phone }
 import ./protocol {
   Ack, AttemptId, GatewayId, Handover, Input, Job, LinkId, Message, Note, Output, Part, PhoneId,
-  Sending, TextId, all_true_to, confirms, copies_in, endings_in, sendings_in,
+  Request, Sending, TextId, all_true_to, confirms, copies_in, endings_in, sendings_in,
 }
 import ./scenario { Scenario, longest_time }
 
-part simulation_rules, simulation_proof, handover_proof, confirmation_proof
+part simulation_rules, simulation_proof, handover_proof, confirmation_proof, order_proof
 
 // A run ends when nothing is left to do. If something is stuck for good, it ends at this time,
 // which is long after the last that a scenario can name, and near the most that a Duration holds.
@@ -58,6 +58,7 @@ pub fn run(scenario: Scenario) -> Run {
   claim no_text_vanishes(scenario, result) and none_expires_early(scenario, result.events)
   claim showings_are_whole_attempts(result.events)
   claim confirmed_texts_were_shown(result.events)
+  claim receipts_keep_order(scenario, result.events)
 
   var world = World {
     scenario,
@@ -78,11 +79,13 @@ pub fn run(scenario: Scenario) -> Run {
 
 fn gateways_for(scenario: Scenario) -> List<Gateway> {
   claim is_wired(scenario, result) and every gateway in result { gateway.is_fresh() }
+  claim rooms_are_right(scenario, result)
 
   var gateways =
     List.filled_by(scenario.gateways.size, id => Gateway.new(GatewayId(id), scenario.policy))
   for id, link in scenario.links {
     invariant is_wired(scenario, gateways) and every gateway in gateways { gateway.is_fresh() }
+    invariant rooms_are_right(scenario, gateways)
 
     gateways[Int(link.gateway)].add_link(LinkId(id), link.carrier, link.rate)
     for other, edit gateway in gateways {
@@ -158,13 +161,14 @@ fn World.run_to_end(edit self) {
     invariant every text: TextId { @copies(text) == old @copies(text) }
     invariant @is_sound([])
 
+    if next.at < @now { panic("the clock never goes back") }
     @now = next.at
     @take_step(next.step)
   }
 }
 
 fn World.schedule(edit self, at: Duration, take step: Step) {
-  proved require @may_happen(step)
+  proved require @may_happen(step) and is_on_time(@scenario, step, at)
   claim if old @is_agenda_sound() { @is_agenda_sound() }
   claim every text: TextId {
     @copies(text) == old @copies(text) + if at <= end_of_time { (old step).copies(text) } else { 0 }
@@ -187,12 +191,17 @@ fn World.transmit(edit self, journey: Journey, step: Step) {
 
 fn World.record(edit self, take what: Happening) {
   claim every text: TextId { was_shown(@events, text) or not was_shown(old @events, text) }
+  claim if receipts_keep_order(@scenario, old @events)
+      and not ((old what) is :sent(_, part)
+        and is_too_soon(@scenario, old @events, part.text, @now)) {
+    receipts_keep_order(@scenario, @events)
+  }
 
   @events.push(Event { at: @now, what })
 }
 
 fn World.take_step(edit self, step: Step) {
-  proved require @is_sound([]) and @may_happen(step)
+  proved require @is_sound([]) and @may_happen(step) and is_on_time(@scenario, step, @now)
   claim @is_sound([])
   claim every text: TextId { @copies(text) == old @copies(text) + step.copies(text) }
 
@@ -209,6 +218,7 @@ fn World.take_step(edit self, step: Step) {
 
 fn World.run_gateway(edit self, id: GatewayId, input: Input) {
   proved require @is_sound([]) and @may_happen(:input(id, input))
+  proved require is_on_time(@scenario, :input(id, input), @now)
   claim @is_sound([])
   claim every text: TextId {
     @copies(text) == old @copies(text) + requested_by(input, text)
@@ -233,6 +243,7 @@ fn World.run_gateway(edit self, id: GatewayId, input: Input) {
 
 fn World.hand_in(edit self, id: GatewayId, input: Input) -> List<Output> {
   proved require @is_sound([]) and @may_happen(:input(id, input))
+  proved require is_on_time(@scenario, :input(id, input), @now)
   claim @is_sound(result)
   claim every output in result { @may_put_out(id, output) }
   claim every text: TextId {
@@ -253,6 +264,7 @@ fn World.hand_in(edit self, id: GatewayId, input: Input) -> List<Output> {
     }
   }
 
+  proof handling_keeps_order(@scenario, before, @gateways, @events, id, input, @now)
   prove every text: TextId {
     held(@gateways, text) + endings_in(outputs, text)
       == held(before, text) + requested_by(input, text)
@@ -279,6 +291,7 @@ fn World.carry_out(edit self, id: GatewayId, output: Output, later: ProofOnly<Li
     :part(link, part) => {
       prove log_of(@scenario, @gateways, link).has(Sending { at: @now, part })
       prove part.attempt.link == link
+      proof logged_part_is_not_early(@scenario, @gateways, @events, link, part, @now)
       @record(:sent(link, part))
       @transmit(:to_carrier(link), :part(link, part))
     }

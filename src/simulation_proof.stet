@@ -15,6 +15,7 @@ spec fn World.is_sound(self, pending: [Output]) -> Bool {
     and none_expires_early(@scenario, @events)
     and attempts_are_shown_once(@events)
     and @confirms_truly(pending)
+    and @keeps_order()
     and @is_agenda_sound()
 }
 
@@ -95,15 +96,18 @@ spec fn has_whole(phones: [Phone], part: Part) -> Bool {
 }
 
 spec fn World.is_agenda_sound(self) -> Bool {
-  every next in @agenda.items() { @may_happen(next.step) }
+  every next in @agenda.items() {
+    @may_happen(next.step) and is_on_time(@scenario, next.step, next.at)
+  }
 }
 
 spec fn World.may_happen(self, step: Step) -> Bool {
   match step {
     :input(_, :request(request)) =>
       @scenario.texts.get(Int(request.text)) is some(text) and text.request == request
-    :input(to, :message(from, message)) =>
-      may_say(@scenario, from, to, message) and is_backed(@gateways, from, to, message)
+    :input(to, :message(from, message)) => may_say(@scenario, from, to, message)
+      and is_backed(@gateways, from, to, message)
+      and is_true_word(@events, message)
     :input(_, :ack(link, ack)) => was_received(@phones, link, ack)
     :part(link, part) => was_sent(@events, part) and part.attempt.link == link
     else => true
@@ -112,8 +116,9 @@ spec fn World.may_happen(self, step: Step) -> Bool {
 
 spec fn World.may_put_out(self, from: GatewayId, output: Output) -> Bool {
   match output {
-    :message(to, message) =>
-      may_say(@scenario, from, to, message) and is_backed(@gateways, from, to, message)
+    :message(to, message) => may_say(@scenario, from, to, message)
+      and is_backed(@gateways, from, to, message)
+      and is_true_word(@events, message)
     :note(:expired(text)) => has_expired(@scenario, text, @now)
     else => true
   }

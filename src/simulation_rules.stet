@@ -137,3 +137,19 @@ pub spec fn confirmed_texts_were_shown(events: [Event]) -> Bool {
 pub spec fn was_shown(events: [Event], text: TextId) -> Bool {
   any event in events { event.what is :shown(shown) and shown.text == text }
 }
+
+// Rule 11. It goes by the earlier receipt that each request names.
+pub spec fn receipts_keep_order(scenario: Scenario, events: [Event]) -> Bool {
+  every j in 0..events.size {
+    if events[j].what is :sent(_, part) {
+      not is_too_soon(scenario, events[..j], part.text, events[j].at)
+    }
+  }
+}
+
+pub spec fn is_too_soon(scenario: Scenario, so_far: [Event], id: TextId, now: Duration) -> Bool {
+  patience = scenario.policy.order_patience else return false
+  text = scenario.texts.get(Int(id)) else return false
+  earlier = text.request.earlier else return false
+  now < text.at + patience and not was_shown(so_far, earlier.text)
+}
