@@ -90,9 +90,7 @@ pub fn Gateway.handle(edit self, input: Input, now: Duration) -> List<Output> {
   claim @waiting_room.is_patient_until(now)
 
   var out = @take_in(input, now)
-  spec informed = self
   @end_waits(now, edit out)
-  proof order_is_kept_twice(old self, informed, self, input, now)
   @act(now, edit out)
   prove @keeps_order(old self, input, now)
   @send_letters(now, edit out)

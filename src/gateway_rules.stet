@@ -186,22 +186,3 @@ spec fn Gateway.only_remarks(self, out: [Output], was: Gateway, was_out: [Output
   same_links = every id: LinkId { identical(@link(id), was.link(id)) }
   same_links and @learns_only(was, :wake, []) and adds_only_remarks(out, was_out)
 }
-
-// What bars a receipt after two steps barred it after the first, since nothing is forgotten.
-proof fn order_is_kept_twice(
-  first: Gateway,
-  second: Gateway,
-  third: Gateway,
-  input: Input,
-  now: Duration,
-) {
-  require second.keeps_order(first, input, now), third.keeps_order(second, :wake, now)
-  require third.learns_only(second, :wake, [])
-  claim third.keeps_order(first, input, now)
-
-  prove every request: Request {
-    every at: Duration {
-      if third.waiting_room.bars(request, at, now) { second.waiting_room.bars(request, at, now) }
-    }
-  }
-}

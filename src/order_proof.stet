@@ -78,9 +78,6 @@ proof fn handling_keeps_order(
           and is_unanswered(before, from, id, handover) {
         lacking_jobs(before[Int(from)], handover.jobs, plan.request)
       }
-
-      prove not before[Int(id)].is_given(input, text)
-      prove after[Int(id)].waiting_room.bars(plan.request, plan.at, now)
     }
   }
 }

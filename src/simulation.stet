@@ -85,7 +85,6 @@ fn gateways_for(scenario: Scenario) -> List<Gateway> {
     List.filled_by(scenario.gateways.size, id => Gateway.new(GatewayId(id), scenario.policy))
   for id, link in scenario.links {
     invariant is_wired(scenario, gateways) and every gateway in gateways { gateway.is_fresh() }
-    invariant rooms_are_right(scenario, gateways)
 
     gateways[Int(link.gateway)].add_link(LinkId(id), link.carrier, link.rate)
     for other, edit gateway in gateways {
@@ -313,6 +312,8 @@ fn World.deliver(edit self, link: LinkId, part: Part) {
   proof sent_parts_are_genuine(@scenario, @gateways, @events)
   prove hold_genuine_parts(@scenario, @gateways, @phones)
   received = @phones[Int(part.phone)].receive(part)
+
+  // An attempt that was whole stays whole.
   prove every other: Part {
     if has_whole(phones_before, other) { has_whole(@phones, other) }
   }
