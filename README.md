@@ -8,10 +8,11 @@ and which texts expired, are stuck or may have arrived twice.
     tmp/main examples/payday.json
     tmp/main examples/payday.json --timeline
 
-`--timeline` lists every event first, `--seed N` tries other luck on a lossy network, and `-` reads
-the scenario from standard input. The same scenario and seed always give the same run. The exit code
-is 0 for any run, 1 for a mistake in the scenario, 2 for a bad command line or an unreadable file,
-and 3 if the output couldn't be written. A reader that goes away, as `head` does, ends it with 141.
+`--timeline` lists every event first, and `--summary` shows how long codes and receipts waited, in
+place of the phones. `--seed N` tries other luck on a lossy network, and `-` reads the scenario from
+standard input. The same scenario and seed always give the same run. The exit code is 0 for any run,
+1 for a mistake in the scenario, 2 for a bad command line or an unreadable file, and 3 if the output
+couldn't be written. A reader that goes away, as `head` does, ends it with 141.
 
 ## A scenario
 ```json
@@ -46,6 +47,7 @@ of the run. `outages`, `network` and `policy` can be left out, and the last two 
 | `ack_timeout` | How long before a part is sent again. By default it's 2, or the longest round trip plus 1 if that's more |
 | `patience` | How long a half-sent text waits for a silent link |
 | `receipt_patience` | The same, for a receipt whose last part has gone out |
+| `order_patience` | How long a receipt waits for the one before it to the same phone. Leave it out, and no order is kept or reported |
 
 Any `ack_timeout` is obeyed, but **one far below the round trip makes a run very slow,** since parts
 are repeated all the while. **Extreme `loss`,** of about 0.95 or more, **can leave receipts stuck.**
@@ -67,6 +69,10 @@ Each gateway knows only what it's told by message. Its rules start at src/gatewa
 - **It trades.** A gateway with a backlog asks the others how busy their links to that carrier are,
   and which codes are waiting for them. First it hands over the codes that would expire where they
   are, and could be sent in time there. Then it hands over the texts that would go sooner there.
+- **It keeps order,** if `order_patience` is given. A receipt stays out of line until the gateway
+  learns that the one just before it is confirmed, or its patience runs out. It asks the gateway
+  where that one was handed in, which hears from whichever confirms it. Codes, and receipts that
+  expire, neither wait nor are waited for.
 
 **Trading won't always save every code that could be saved,** since gateways go by what they've been
 told. An offer is out of date when it comes, and other gateways may be acting on it too. The
@@ -75,6 +81,21 @@ have just come in, and otherwise less often the longer the lines are.
 
 The report says that a text *may have arrived twice* if two attempts sent its last part, which is
 all that gateways can know. Beside that, it says how often the phone really showed it.
+
+## Choosing `order_patience`
+With the setting, the report lists each time that a phone showed a receipt after a later one, under
+*Out of order*. Run a scenario with 0, at which nothing waits, and then with longer times. Compare
+the count on the last line with the waits that `--summary` gives:
+
+    Waits
+      codes     1 shown   median 0.600s   95% 0.600s   longest 0.600s
+      receipts  20 shown  median 10.100s  95% 19.100s  longest 20.100s
+
+A wait runs from a text's `at` to its first showing, so texts that were never shown aren't in it.
+
+**A busy phone needs a long patience.** Its receipts go one for each round trip, however many links
+are free, and each one's patience runs from its own `at`. If a shop is sent thousands at once, those
+still waiting all run out together, and then go in any order.
 
 ## What's proved, and what's tested
 **Proved of every run that finishes,** whatever the scenario, and whichever messages are lost,
@@ -95,6 +116,11 @@ in src/simulation.stet and `tally` in src/outcomes.stet. For the parts that a ph
    only if two attempts sent its last part.
 8. A text that's confirmed was shown on its phone, whole.
 
+So is rule 11: with `order_patience`, no part of a receipt is sent before the one that it names as
+just before it has been shown on its phone, unless that long has passed since its `at`. Working out
+which one that is, as the scenario is read, is only tested. Rule 6 covers receipts that wait for
+order, so none is lost.
+
 These are proved of single pieces:
 - A phone shows a text as soon as its last missing part arrives.
 - A link never goes back to an attempt that it has given up.
@@ -104,6 +130,9 @@ These are proved of single pieces:
 - When a link sends its stalled texts back to the line, it keeps every receipt with no expiry time
   whose attempt has sent its last part, or that's marked as held before. That marking is only
   tested.
+- Once a gateway has handled any input, it keeps no receipt out of line whose `order_patience` ran
+  out before then, and it asks to be woken by the time that the next one's does (rule 12). That it's
+  really woken then is only tested.
 
 **Where the proofs stop.** They start from the scenario as it has been read, go by the simulation's
 own clock, and end at the list of outcomes that the report is written from. Gateways that sent
@@ -119,16 +148,21 @@ nothing at all would satisfy them. They don't say that a run finishes, or that i
   only as another link starts it or it's handed over, and the storms above include held receipts.
   The five seconds are tried on a calm network.
 - That a text has one attempt at a time, and that it's only taken off a silent link. Random runs are
-  audited for these, and for the eight rules again.
+  audited for these, and for rules 1 to 8, 11 and 12 again.
+- That a waiting receipt is freed when the one before is confirmed: at once in the same gateway, in
+  three seconds on the default network, and in the end in any storm that ends. Also that it's in no
+  other text's way meanwhile, and that a patience of 0 leaves a run as it was.
 - What's printed. The report is compared with a plain one on random runs, and the timeline with
-  examples. That includes the "(late)" mark, and where an unconfirmed text was left.
+  examples. That includes the "(late)" mark, where an unconfirmed text was left, what's out of order
+  and the waits.
 - Reading a scenario, which is tried on examples and by writing random ones out and reading them
   back.
 - The clock, the network's faults, SMS part sizes, the order in which texts go, and which are
   traded.
 - Speed. A run of 100,000 texts takes a few seconds, or about ten if codes overload many gateways
-  for a day.
+  for a day. That holds with `order_patience` too, even if they're all for one phone. It takes much
+  longer if many slow links stay backed up for over a week.
 
 **Checked on every run:** the tally panics, with exit code 101, if a part or a showing belongs to no
 text in the scenario, which the proofs don't rule out. It also does if a text has no ending or has
-two, which they do.
+two, which they do. The run panics if its clock would go back, which the proof of rule 11 relies on.
