@@ -84,7 +84,11 @@ test "a waiting receipt changes nothing for the other texts" (rate: u8, count: u
   rates: List<List<Int>> = [[Int(rate) + 1], [60], []]
   [alone, beside] = [others + [stranded], others + [stranded, waiting]].map(orders => {
     run = audited_run(with_order(Scenario { ..plan_for(rates, orders), outages }, 10h))
-    run.events.filter(event => event.at < 10h and event.what is not :noted(_, :keeps_waiting(_, _)))
+
+    // What two gateways do at one instant may be recorded in either order.
+    run.events
+      .filter(event => event.at < 10h and event.what is not :noted(_, :keeps_waiting(_, _)))
+      .sorted_by(event => (event.at, "{event.what}"))
   }) else panic("there are two runs")
 
   expect beside == alone
