@@ -93,9 +93,9 @@ the count on the last line with the waits that `--summary` gives:
 
 A wait runs from a text's `at` to its first showing, so texts that were never shown aren't in it.
 
-**A busy phone needs a long patience.** Its receipts go one for each round trip, however many links
-are free, and each one's patience runs from its own `at`. If a shop is sent thousands at once, those
-still waiting all run out together, and then go in any order.
+**A busy phone needs a long patience.** At best its receipts go one for each round trip, however
+many links are free, and each one's patience runs from its own `at`. If a shop is sent thousands at
+once, those still waiting all run out together, and may then arrive in any order.
 
 ## What's proved, and what's tested
 **Proved of every run that finishes,** whatever the scenario, and whichever messages are lost,

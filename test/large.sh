@@ -92,5 +92,5 @@ awk '$1 ~ /^[0-9.]+s$/ && $2 != "t" n++ { wrong = 1 } END { exit wrong || n != 1
 shop 60 '' > impatient.json
 timeout 60 "$PROGRAM" impatient.json --summary > out
 expect_summary '100,000 confirmed, 0 expired, 0 stuck.'
-grep -q '^  receipts  100,000 shown  median ' out || { echo "no waits in: $(head -n 3 out)"; exit 1; }
+grep -q '^  receipts  100,000 shown  median ' out || { head -n 3 out; exit 1; }
 tail -n 1 out | grep -qE ' [0-9]+,[0-9]{3} out of order\.$' || { tail -n 1 out; exit 1; }
