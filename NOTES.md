@@ -1,13 +1,18 @@
 # Notes
 
 ## Open questions
-None.
+- **May a link with a `burst` send more than `parts_per_minute` in some minute?** Saved turns alone
+  would let it: 32 in the first minute, at 30 a minute with a `burst` of 3. The ticket for `burst`
+  doesn't lift rule 3, and SPEC.md says that no link exceeds its rate. So the rule stands, and a part
+  that would break it waits, even with a turn in hand. That link sends its 30th part at 54 seconds,
+  and the next three at 60.
 
 ## Rules that must always hold
 1. A phone shows only whole texts, exactly as they were written. Parts from different attempts never
    combine.
 2. All parts of one attempt use the same link.
-3. No link sends faster than its rate, even when it repeats a part.
+3. No link sends faster than its rate, even when it repeats a part or has turns saved up. No minute,
+   wherever it starts, holds more parts than `parts_per_minute`.
 4. No part of a code is sent once the code has expired.
 5. Work moves only to a link that serves the recipient's carrier.
 6. No text vanishes. Each one is confirmed, expires, or is reported as stuck.
@@ -20,6 +25,9 @@ None.
 11. With `order_patience`, no part of a receipt is sent before the one just before it has reached
     the phone, unless it has waited out `order_patience`.
 12. Waiting for order never loses a receipt, or keeps it out of line beyond `order_patience`.
+13. A link never sends more than `burst` parts in one instant, however long it has been idle.
+14. With `burst` left out or 1, a link saves nothing up, so its parts are at least a gap apart and
+    every run is as it would be without the setting.
 
 ## Other rules
 - A link serves exactly one carrier.
@@ -33,17 +41,25 @@ None.
 - A text in the GSM alphabet has 160 characters alone or 153 in a part, and `€` and the other
   escaped characters count twice. Any other text has 70 or 67, and an emoji counts twice. There's no
   limit on the number of parts, and attempt numbers never wrap around as real SMS references do.
-- A link spaces its parts evenly, and saves nothing up while it's idle. Probes don't count as parts.
+- A link starts with `burst` turns, and earns one in each gap until it has that many again. It keeps
+  fractions, and goes on earning while it's silent or waiting for rule 3. Each part spends a whole
+  turn, even a repeated one. Probes don't count as parts.
+- A gap is a minute divided by the link's rate, rounded up to a microsecond.
+- A link sends all that it can in an instant before its gateway's next link is tried.
 - A text has expired at the instant of `expires`. A part sent before then may arrive after, and the
   report marks a text that's shown then as late.
 - A text counts as expired if no gateway confirmed it, even if the phone showed it. One that never
   expires and was never confirmed is stuck.
 - Among codes, and among receipts, the soonest to expire goes first, and then the oldest. Without
   `order_patience`, texts to one phone may arrive in any order.
-- A link passes over a text of several parts whose time is short, going by its rate and its slowest
+- A link passes over a text of several parts whose time is short, going by its turns and its slowest
   round trip so far. If it passes over all of one kind, it tries the one with the most time left.
-- A link never starts a text that its rate alone would leave half-sent. That text can still be
-  traded. Slow acknowledgments rule nothing out, so even a doomed code goes before receipts.
+- A link never starts a text that its turns and rule 3 alone would leave half-sent. That text can
+  still be traded. Slow acknowledgments rule nothing out, so even a doomed code goes before receipts.
+- Saved turns count in both of those judgments, and in whether a text on a silent link could start
+  afresh on another of its gateway's. They aren't set aside for the text, so others may spend them.
+- Trading reckons on one part in each gap from a link's next turn. It foresees neither the other
+  saved turns nor a later wait for rule 3.
 - A receipt with no expiry time, whose last part has gone out in any attempt, is *held* once its
   patience has run out. It keeps that attempt until another link of its gateway starts it there and
   then, or it's handed to a gateway that could start it within five seconds of getting it, going by
