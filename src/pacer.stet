@@ -1,13 +1,19 @@
-// Keeps a link to its rate, by spacing its parts evenly. Idle time isn't saved up for a burst.
+// Keeps a link to its rate. The link earns a turn in each gap, saves up to `burst` of them, and
+// spends one on each part. Saved turns could overfill a minute, so a part also waits until a minute
+// after the one that went `rate` parts before it.
 
 pub type PartsPerMinute = Int where it >= 1
+pub type Burst = Int where it >= 1
 
 const micros_per_minute = 60_000_000
 
+// Its private times are in microseconds, since a Duration's arithmetic is clamped and not exact.
 pub type Pacer {
   pub readonly rate: PartsPerMinute,
+  pub readonly burst: Burst,
   pub readonly gap: Duration,
-  last_sent: Duration? = none,
+  full_at: Int = 0,              // When it will have earned back every turn that it has spent.
+  latest: Deque<Int> = Deque(),  // When the last `rate` parts went.
   pub readonly sent: ProofOnly<List<Duration>> = proof_only([]),
 }
   // No minute, wherever it starts, holds more parts than the rate.
@@ -15,40 +21,49 @@ pub type Pacer {
     @sent[i + @rate].micros() - @sent[i].micros() >= 60_000_000
   }
 
-  claim @gap > 0s and @gap.micros() * @rate >= 60_000_000
-  claim @last_sent == @sent.last()
+  // Beyond a burst, each part takes a gap to earn.
   claim every i in 0..@sent.size {
-    every j in i..@sent.size {
-      @sent[j].micros() - @sent[i].micros() >= (j - i) * @gap.micros()
+    every j in i + 1..@sent.size {
+      @sent[j].micros() - @sent[i].micros() >= (j - i + 1 - @burst) * @gap.micros()
     }
   }
 
-pub fn Pacer.new(rate: PartsPerMinute) -> Pacer {
-  claim result.rate == rate and result.sent.size == 0
+  claim @gap > 0s and @gap.micros() * @rate >= 60_000_000
+  claim every i in 0..@sent.size {
+    @full_at >= @sent[i].micros() + (@sent.size - i) * @gap.micros()
+  }
+
+  claim @latest.size == min(@sent.size, @rate)
+  claim every i in 0..@latest.size { @latest[i] == @sent[@sent.size - @latest.size + i].micros() }
+
+pub fn Pacer.new(rate: PartsPerMinute, burst: Burst = 1) -> Pacer {
+  claim result.rate == rate and result.burst == burst and result.sent.size == 0
 
   // The link is no slower than it has to be, to within a microsecond for each part.
   claim (result.gap.micros() - 1) * rate < 60_000_000
 
-  Pacer { rate, gap: micros_per_minute.ceil_div(rate) * 1us }
+  Pacer { rate, burst, gap: micros_per_minute.ceil_div(rate) * 1us }
 }
 
-pub fn Pacer.allows(self, now: Duration) -> Bool {
-  last = @last_sent else return true
-  now - last >= @gap
-}
+pub fn Pacer.allows(self, now: Duration) -> Bool { @soonest(now.micros()) == now.micros() }
 
 // Returns the earliest time, from now on, at which a part may go.
-pub fn Pacer.next_turn(self, now: Duration) -> Duration {
-  last = @last_sent else return now
-  max(last + @gap, now)
+pub fn Pacer.next_turn(self, now: Duration) -> Duration { @soonest(now.micros()) * 1us }
+
+fn Pacer.soonest(self, now: Int) -> Int {
+  earned_at = max(@full_at, now) + (1 - @burst) * @gap.micros()
+  room_at = if @latest.size < @rate { now } else { @latest[0] + micros_per_minute }
+  max(max(earned_at, room_at), now)
 }
 
 pub fn Pacer.record(edit self, now: Duration) {
   proved require @allows(now)
   claim @sent == old @sent + [now]
-  claim @rate == old @rate
+  claim @rate == old @rate and @burst == old @burst
 
-  @last_sent = now
+  @full_at = max(@full_at, now.micros()) + @gap.micros()
+  if @latest.size == @rate { @latest.pop_front() }
+  @latest.push_back(now.micros())
   @sent = proof_only(@sent + [now])
 }
 
