@@ -38,6 +38,7 @@ of the run. `outages`, `network` and `policy` can be left out, and the last two 
 
 | Field | Meaning |
 |-|-|
+| A link's `burst` | How many turns it can save up, and so how many parts it can send at once. A whole number from 1 up to its `parts_per_minute`, and 1 if it's left out |
 | A text's `kind` | `code`, which needs `expires`, or `receipt`, which may have it |
 | A text's `gateway`, `at` | Where and when it's handed in. `at` is 0 if it's left out |
 | An outage's `kind` | `link_down` loses everything on a link. `acks_lost` lets parts through but no replies. `gateway_cut_off` parts a gateway from the others, and leaves its links working |

@@ -38,16 +38,25 @@ fn audit_parts(scenario: Scenario, run: Run) {
   }
 }
 
-// Rule 3. The parts are evenly spaced, which is stricter than a count for each minute.
-fn audit_rates(scenario: Scenario, run: Run) {
-  var last_sent = Map<LinkId, Duration>()
-  for event in run.events {
-    :sent(link, _) = event.what else continue
-    if last_sent.get(link) is some(last) {
-      expect (event.at - last) * scenario.links[Int(link)].rate >= 1m
-    }
+pub fn times_sent(run: Run, link: Int) -> List<Duration> {
+  run.events.filter_map(event => {
+    if event.what is :sent(on, _) and on == LinkId(link) { event.at } else { none }
+  })
+}
 
-    last_sent[link] = event.at
+// Rules 3, 13 and 14. Each part also spends a turn, which is worth a minute of credit. With a burst
+// of 1, that means that the parts are evenly spaced.
+fn audit_rates(scenario: Scenario, run: Run) {
+  for id, link in scenario.links {
+    times = times_sent(run, id)
+    var credit = 1m * link.burst, last = 0s
+    for position, at in times {
+      if position >= link.rate { expect at - times[position - link.rate] >= 1m }
+      if position >= link.burst { expect at > times[position - link.burst] }
+      credit = min(credit + (at - last) * link.rate, 1m * link.burst) - 1m
+      expect credit >= 0s
+      last = at
+    }
   }
 }
 

@@ -5,7 +5,7 @@ import ./audit { audit, times_confirmed }
 import ./protocol { GatewayId, Kind, LinkId, Request, TextId }
 import ./scenario { Conditions, Fault, LinkPlan, Outage, Scenario, TextPlan }
 import ./simulation
-import ./worlds { calm_scenario, stormy_scenario, with_any_order }
+import ./worlds { calm_scenario, stormy_scenario, with_any_bursts, with_any_order }
 
 fn is_cut_off_for_good(plan: Scenario, gateway: GatewayId) -> Bool {
   plan.outages.any(outage => outage.until is none and outage.fault == :gateway_cut_off(gateway))
@@ -63,6 +63,11 @@ test "given hours, every text with a way out gets through a storm" (seed: u32, e
 test "a receipt with a way out gets through, whatever became of the one before it" (seed: u32) {
   storm = with_lifetime(stormy_scenario(seed, all_outages_end: false), 6h)
   expect_delivery(with_any_order(storm, seed))
+}
+
+test "saving up turns strands no text that has a way out" (seed: u32, ends: Bool) {
+  storm = with_lifetime(stormy_scenario(seed, all_outages_end: ends), 6h)
+  expect_delivery(with_any_bursts(storm, seed))
 }
 
 // No part holds fewer than 66 bytes, unless it's a text's last.

@@ -4,7 +4,7 @@ import ./cutting
 import ./handovers { Handovers }
 import ./link { Link, has_logged, is_counted }
 import ./load { Offer }
-import ./pacer { PartsPerMinute }
+import ./pacer { Burst, PartsPerMinute }
 import ./policy { Policy }
 import ./post { Post }
 import ./protocol {
@@ -47,14 +47,20 @@ pub fn Gateway.new(id: GatewayId, policy: Policy) -> Gateway {
   Gateway { id, policy, waiting_room: WaitingRoom.new(policy.order_patience else 0s) }
 }
 
-pub fn Gateway.add_link(edit self, id: LinkId, carrier: Str, rate: PartsPerMinute) {
+pub fn Gateway.add_link(
+  edit self,
+  id: LinkId,
+  carrier: Str,
+  rate: PartsPerMinute,
+  burst: Burst = 1,
+) {
   require not @link_carriers.has(id)
   claim @link(id) is some(link) and link.carrier == carrier and link.pacer.rate == rate
   claim every other: LinkId { other == id or identical(@link(other), old @link(other)) }
   claim if old @is_fresh() { @is_fresh() }
 
   @link_carriers[id] = carrier
-  @routes.get_or_insert(carrier, Route.new(carrier)).add_link(id, rate)
+  @routes.get_or_insert(carrier, Route.new(carrier)).add_link(id, rate, burst)
 }
 
 pub fn Gateway.add_peer(edit self, peer: GatewayId, carrier: Str) {

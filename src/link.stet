@@ -5,7 +5,7 @@
 import sorted { SortedMap }
 import ./backlog { Turn, turn_of }
 import ./load { Load, Pace, busy_part_time }
-import ./pacer { Pacer, PartsPerMinute }
+import ./pacer { Burst, Pacer, PartsPerMinute }
 import ./policy { Policy, Stall }
 import ./protocol { Ack, AttemptId, Job, LinkId, Part, Request, Sending, TextId, copies_in }
 
@@ -132,13 +132,14 @@ pub spec fn has_logged(
     and sent == earlier_sent + current.log[was.log.size..]
 }
 
-pub fn Link.new(id: LinkId, carrier: Str, rate: PartsPerMinute) -> Link {
-  claim result.id == id and result.carrier == carrier and result.pacer.rate == rate
+pub fn Link.new(id: LinkId, carrier: Str, rate: PartsPerMinute, burst: Burst = 1) -> Link {
+  claim result.id == id and result.carrier == carrier
+  claim result.pacer.rate == rate and result.pacer.burst == burst
   claim result.log.is_empty() and result.started.is_empty()
   claim every text: TextId { result.copies(text) == 0 }
   claim result.open.is_empty()
 
-  Link { id, carrier, pacer: Pacer.new(rate) }
+  Link { id, carrier, pacer: Pacer.new(rate, burst) }
 }
 
 pub fn Link.is_answering(self) -> Bool { @silent_since is none }

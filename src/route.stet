@@ -4,7 +4,7 @@ import ./backlog { Backlog, Turn, Verdict }
 import ./link { Held, Link, has_logged, is_counted }
 import ./load { Load, Offer, judge_move }
 import ./opening { Opening }
-import ./pacer { PartsPerMinute }
+import ./pacer { Burst, PartsPerMinute }
 import ./policy { Policy, restarted }
 import ./protocol {
   Ack, Job, LinkId, Output, Request, TextId, adds_only_remarks, all_true_to, confirms,
@@ -38,12 +38,12 @@ pub fn Route.new(carrier: Str) -> Route {
   Route { carrier, codes: Backlog.new(carrier), receipts: Backlog.new(carrier) }
 }
 
-pub fn Route.add_link(edit self, id: LinkId, rate: PartsPerMinute) {
+pub fn Route.add_link(edit self, id: LinkId, rate: PartsPerMinute, burst: Burst) {
   proved require not @links.has(id)
   claim every text: TextId { @copies(text) == old @copies(text) }
   claim every request: Request { @is_true_to(request) == old @is_true_to(request) }
 
-  @links[id] = Link.new(id, @carrier, rate)
+  @links[id] = Link.new(id, @carrier, rate, burst)
 }
 
 pub fn Route.add(edit self, take job: Job, now: Duration) {
@@ -93,8 +93,7 @@ pub fn Route.texts(self) -> List<TextId> {
   texts
 }
 
-// Gives each free link a part to send. A text that's under way comes first, so that its parts stay
-// close together. Then codes come before receipts.
+// Gives each link in turn as many parts as it's free to send.
 pub fn Route.send(edit self, now: Duration, edit out: List<Output>) {
   claim @keeps_rules(out, old self, old out, now, moved: [])
 
@@ -102,16 +101,30 @@ pub fn Route.send(edit self, now: Duration, edit out: List<Output>) {
   for id in @links.keys() {
     invariant @keeps_rules(out, old self, old out, now, moved: [])
 
-    if not @links[id].is_free(now) or @send_due_part(id, now, edit out) { continue }
+    while @links[id].is_free(now) {
+      invariant @keeps_rules(out, old self, old out, now, moved: [])
 
-    // Stating the rules after each step keeps the proof quick.
-    prove @keeps_rules(out, old self, old out, now, moved: [])
-    if not @start_job(id, now, edit out) { continue }
-    prove @keeps_rules(out, old self, old out, now, moved: [])
-    if not @send_due_part(id, now, edit out) {
-      panic("a free link sends the text that it just started")
+      if not @send_part(id, now, edit out) { break }
     }
   }
+}
+
+// Returns whether there was one for this free link. A text that's under way comes first, so that
+// its parts stay close together. Then codes come before receipts.
+fn Route.send_part(edit self, id: LinkId, now: Duration, edit out: List<Output>) -> Bool {
+  claim @keeps_rules(out, old self, old out, now, moved: [])
+
+  if @send_due_part(id, now, edit out) { return true }
+
+  // Stating the rules after each step keeps the proof quick.
+  prove @keeps_rules(out, old self, old out, now, moved: [])
+  if not @start_job(id, now, edit out) { return false }
+  prove @keeps_rules(out, old self, old out, now, moved: [])
+  if not @send_due_part(id, now, edit out) {
+    panic("a free link sends the text that it just started")
+  }
+
+  true
 }
 
 // Returns whether the link had one.

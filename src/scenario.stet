@@ -1,7 +1,7 @@
 // Reads the user's description of a run, and turns its names into positions.
 import json { Json }
 import time
-import ./pacer { PartsPerMinute }
+import ./pacer { Burst, PartsPerMinute }
 import ./policy { Policy }
 import ./protocol { Earlier, GatewayId, Kind, LinkId, PhoneId, Request, TextId }
 
@@ -40,7 +40,14 @@ data PolicyEntry is Json {
 }
 
 data GatewayEntry is Json { name: Name, links: List<LinkEntry> = [] }
-data LinkEntry is Json { name: Name, carrier: Name, parts_per_minute: PartsPerMinute }
+
+data LinkEntry is Json {
+  name: Name,
+  carrier: Name,
+  parts_per_minute: PartsPerMinute,
+  burst: Burst = 1,
+} where burst <= parts_per_minute, "\"burst\" can't be more than \"parts_per_minute\""
+
 pub data PhoneEntry is Json { number: Name, carrier: Name }
 
 data TextEntry is Json {
@@ -77,7 +84,14 @@ pub spec fn Scenario.is_consistent(self) -> Bool {
   }
 }
 
-pub data LinkPlan { name: Text, gateway: GatewayId, carrier: Text, rate: PartsPerMinute }
+pub data LinkPlan {
+  name: Text,
+  gateway: GatewayId,
+  carrier: Text,
+  rate: PartsPerMinute,
+  burst: Burst = 1,
+}
+
 pub data TextPlan { name: Text, gateway: GatewayId, at: Duration, request: Request }
 pub data Outage { fault: Fault, from: Duration, until: Duration? }
 pub type Fault = link_down(LinkId) | acks_lost(LinkId) | gateway_cut_off(GatewayId)
@@ -107,6 +121,7 @@ pub fn parse(source: [u8]) -> Scenario {
         gateway: GatewayId(position),
         carrier: link.carrier,
         rate: link.parts_per_minute,
+        burst: link.burst,
       })
     }
   }

@@ -1,5 +1,5 @@
 import tasks
-import ./worlds { stormy_scenario, with_any_order }
+import ./worlds { stormy_scenario, with_any_bursts, with_any_order }
 
 const sample = `
   {
@@ -61,6 +61,16 @@ test "numbers have to be in range" {
   expect mistake_with("1.5", "1e10") == `"texts[1].at": must be from 0 to 1000000000 seconds`
 }
 
+test "a burst is a whole number from 1 up to its link's rate" {
+  expect parse(sample).links[0].burst == 1
+  for burst in [1, 60] {
+    expect parse(sample.replace("60", "60, \"burst\": {burst}")).links[0].burst == burst
+  }
+
+  bad = each("0", "-1", "61", "1.5", "1e30", "99999999999999999999", `"2"`, "true", "null", "[2]")
+  expect mistake_with("60", `60, "burst": ` + bad).contains("burst")
+}
+
 test "an outage names a link, and ends after it starts" {
   expect parse(sample).outages == [Outage { fault: :acks_lost(LinkId(0)), from: 3s, until: 4s }]
   expect mistake_with(`"on": "m1"`, `"on": "Mombasa"`) == `outages[0]: there's no link "Mombasa"`
@@ -112,7 +122,8 @@ fn written_outage(plan: Scenario, outage: Outage) -> Text {
 fn written_file(plan: Scenario) -> Text {
   gateways = List.filled_by(plan.gateways.size, id => {
     links = plan.links.filter(link => link.gateway == GatewayId(id)).map(link => """
-      \{"name": "{link.name}", "carrier": "{link.carrier}", "parts_per_minute": {link.rate}}
+      \{"name": "{link.name}", "carrier": "{link.carrier}", "parts_per_minute": {link.rate},
+        "burst": {link.burst}}
       """)
     """
       \{"name": "{plan.gateways[id]}", "links": [{links.join(",")}]}
@@ -139,7 +150,7 @@ fn written_file(plan: Scenario) -> Text {
 
 // The proofs start from the Scenario, so this is what ties them to the user's file.
 test "a scenario reads back as it was written" (seed: u32, has_order: Bool) {
-  var plan = stormy_scenario(seed, all_outages_end: false)
+  var plan = with_any_bursts(stormy_scenario(seed, all_outages_end: false), seed)
   if has_order { plan = with_any_order(plan, seed) }
   plan.links.sort_by(link => Int(link.gateway))  // A file lists them by gateway.
   expect parse(written_file(plan)) == plan

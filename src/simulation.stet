@@ -86,7 +86,7 @@ fn gateways_for(scenario: Scenario) -> List<Gateway> {
   for id, link in scenario.links {
     invariant is_wired(scenario, gateways) and every gateway in gateways { gateway.is_fresh() }
 
-    gateways[Int(link.gateway)].add_link(LinkId(id), link.carrier, link.rate)
+    gateways[Int(link.gateway)].add_link(LinkId(id), link.carrier, link.rate, link.burst)
     for other, edit gateway in gateways {
       if GatewayId(other) != link.gateway { gateway.add_peer(link.gateway, link.carrier) }
     }

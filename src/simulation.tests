@@ -1,7 +1,7 @@
 import ./audit { audit, times_confirmed, times_shown }
 import ./policy { Policy }
 import ./scenario { Conditions, TextPlan }
-import ./worlds { calm_scenario, stormy_scenario, with_any_order, with_order }
+import ./worlds { calm_scenario, stormy_scenario, with_any_bursts, with_any_order, with_order }
 
 // This covers the texts that never expire, and whose carrier has a link somewhere.
 fn expect_receipts_confirmed(plan: Scenario, outcome: Run) {
@@ -33,6 +33,14 @@ test "once the outages end, every receipt that can be is confirmed" (seed: u32) 
 
 test "the rules hold when receipts wait for each other" (seed: u32, all_outages_end: Bool) {
   plan = with_any_order(stormy_scenario(seed, all_outages_end), seed)
+  outcome = run(plan)
+  audit(plan, outcome)
+  if all_outages_end { expect_receipts_confirmed(plan, outcome) }
+}
+
+test "the rules hold when links save up turns" (seed: u32, all_outages_end: Bool, has_order: Bool) {
+  var plan = with_any_bursts(stormy_scenario(seed, all_outages_end), seed)
+  if has_order { plan = with_any_order(plan, seed) }
   outcome = run(plan)
   audit(plan, outcome)
   if all_outages_end { expect_receipts_confirmed(plan, outcome) }

@@ -96,3 +96,9 @@ pub fn with_any_order(plan: Scenario, seed: u32) -> Scenario {
   var rng = random.stream(seed, 3)
   with_order(plan, pick(edit rng, [0s, 1us, 200ms, 3s, 30250ms, 10m, 1000h]))
 }
+
+pub fn with_any_bursts(plan: Scenario, seed: u32) -> Scenario {
+  var rng = random.stream(seed, 4)
+  links = plan.links.map(link => LinkPlan { ..link, burst: pick(edit rng, [1, 2, 5, link.rate]) })
+  Scenario { ..plan, links }
+}
