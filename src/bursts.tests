@@ -1,7 +1,10 @@
 // Whole runs on links that save up turns.
-import ./audit { times_sent }
+import random
+import ./audit { times_confirmed, times_sent }
 import ./orders { Order, audited_run, count_confirmed, plan_for }
-import ./scenario { Conditions, LinkPlan, Scenario }
+import ./protocol { LinkId }
+import ./scenario { Conditions, LinkPlan, Outage, Scenario }
+import ./worlds { pick }
 
 fn with_bursts(plan: Scenario, bursts: [Int]) -> Scenario {
   links = List.filled_by(bursts.size, id => LinkPlan { ..plan.links[id], burst: bursts[id] })
@@ -24,4 +27,47 @@ test "a link spends all its turns on a waiting line before the next link is trie
   run = audited_run(with_bursts(plan_for([[], [30, 30]], codes), [3, 3]))
   expect times_sent(run, 0) == [300ms, 300ms, 300ms] and times_sent(run, 1) == [300ms, 300ms]
   expect count_confirmed(run) == 5
+}
+
+test "a code that only saved turns can finish keeps its place in line" {
+  texts = [
+    Order { kind: :receipt },
+    Order { at: 30s, expires: 90s },
+    Order { parts: 2, at: 30s, expires: 35s },
+  ]
+
+  // Both codes are in line when the link answers again.
+  outages = [Outage { fault: :link_down(LinkId(0)), from: 0s, until: 31s }]
+  run = audited_run(Scenario { ..with_bursts(plan_for([[6]], texts), [4]), outages })
+  sent = run.events.filter_map(event => {
+    if event.what is :sent(_, part) { Int(part.text) } else { none }
+  })
+
+  expect sent == [0, 0, 2, 1, 2]
+}
+
+test "a code isn't started if the minute has no room for its last part" {
+  texts = List.filled(5, Order { kind: :receipt }) + [Order { parts: 2, at: 30s, expires: 60s }]
+  run = audited_run(with_bursts(plan_for([[6]], texts), [6]))
+  expect times_sent(run, 0).size == 5 and times_confirmed(run, 5) == 0
+}
+
+test "a lone code is started just if its last part would go in time" (seed: u32) {
+  var rng = random.new(seed)
+  rate = pick(edit rng, [2, 6, 7, 30])
+  bursts = [1 + rng.below(rate)]
+  network = Conditions { delay: 0s }
+  earlier =
+    List.filled_by(rng.below(rate * 2), _ => Order { kind: :receipt, at: rng.below(60) * 1s })
+  busy = times_sent(audited_run(with_bursts(plan_for([[rate]], earlier, network), bursts)), 0)
+  at = (busy.last() else 0s) + 1ms + rng.below(pick(edit rng, [5, 70])) * 1s
+  code = Order { parts: 1 + rng.below(rate * 2), at, expires: 1h }
+  unhurried = audited_run(with_bursts(plan_for([[rate]], earlier + [code], network), bursts))
+  last_turn = times_sent(unhurried, 0).last() else panic("the code had an hour")
+
+  for spare_time in [0s, 1us] {
+    texts = earlier + [Order { ..code, expires: last_turn + spare_time }]
+    run = audited_run(with_bursts(plan_for([[rate]], texts, network), bursts))
+    expect times_sent(run, 0).size == earlier.size + if spare_time > 0s { code.parts } else { 0 }
+  }
 }

@@ -4,7 +4,7 @@
 // acknowledged. So until its last part has gone out, an attempt is known not to have arrived.
 import sorted { SortedMap }
 import ./backlog { Turn, turn_of }
-import ./load { Load, Pace, busy_part_time }
+import ./load { Load, Pace }
 import ./pacer { Burst, Pacer, PartsPerMinute }
 import ./policy { Policy, Stall }
 import ./protocol { Ack, AttemptId, Job, LinkId, Part, Request, Sending, TextId, copies_in }
@@ -170,16 +170,29 @@ pub fn Link.pace(self, now: Duration) -> Pace {
   }
 }
 
-// Whether the job's last part should go out in time even if the link stays busy.
-pub fn Link.has_ample_time(self, job: Job, now: Duration) -> Bool {
-  part_time = busy_part_time(@pacer.gap, @slowest_round_trip)
-  not job.is_expired(now + part_time * (job.parts.size - 1))
+// How long the job's last part would have to wait for its turn, once the first had gone.
+fn Link.time_for_turns(self, job: Job, now: Duration) -> Duration {
+  @pacer.turn_for(job.parts.size, now) - @pacer.next_turn(now)
 }
 
-// Whether the rate lets the job's last part go out in time. Round trips don't count, since a link
+// Whether the job's last part should go out in time even if acknowledgments are slow. If they take
+// a gap or more, other texts take the turns that come meanwhile, so the two waits add up.
+pub fn Link.has_ample_time(self, job: Job, now: Duration) -> Bool {
+  turns = @time_for_turns(job, now)
+  round_trips = @slowest_round_trip * (job.parts.size - 1)
+  time = if @slowest_round_trip < @pacer.gap {
+    max(turns, round_trips)
+  } else {
+    turns + round_trips
+  }
+
+  not job.is_expired(now + time)
+}
+
+// Whether its turns let the job's last part go out in time. Round trips don't count, since a link
 // that refused texts after a slow one would never see a quicker one.
 pub fn Link.can_finish(self, job: Job, now: Duration) -> Bool {
-  not job.is_expired(now + @pacer.gap * (job.parts.size - 1))
+  not job.is_expired(now + @time_for_turns(job, now))
 }
 
 pub fn Link.start(edit self, take job: Job) {

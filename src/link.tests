@@ -60,6 +60,18 @@ test "a slow acknowledgment lengthens the estimate for a long text" {
   expect link.can_finish(code(2, 7s, 3), 4s) and not link.can_finish(code(2, 6s, 3), 4s)
 }
 
+test "saved turns shorten the estimate for a long text, but its round trips still count" {
+  var link = Link.new(LinkId(7), "Safaricom", 6, burst: 4)
+  link.start(receipt(1))
+  _ = link.send(0s)
+  _ = link.acknowledge(Ack { serial: 0, index: 0 }, 1s)
+  expect link.has_ample_time(code(2, 3001ms, 3), 1s) and not link.has_ample_time(code(2, 3s, 3), 1s)
+  expect link.can_finish(code(2, 1001ms, 3), 1s)
+
+  // It has earned a tenth of the fourth turn.
+  expect link.has_ample_time(code(2, 10001ms, 4), 1s) and not link.can_finish(code(2, 10s, 4), 1s)
+}
+
 test "one lost part doesn't silence a link that's answering others" {
   var link = link_with([receipt(1), receipt(2)])
   lost = link.send(0s)

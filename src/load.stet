@@ -12,7 +12,7 @@ pub data Pace { free_at: Duration, gap: Duration, slowest_round_trip: Duration =
 
 // The time between a text's parts if its link stays busy. Other texts take the turns that come
 // while a part awaits its acknowledgment, so the next may wait a gap longer.
-pub fn busy_part_time(gap: Duration, round_trip: Duration) -> Duration {
+fn busy_part_time(gap: Duration, round_trip: Duration) -> Duration {
   if round_trip < gap { gap } else { round_trip + gap }
 }
 

@@ -45,15 +45,26 @@ pub fn Pacer.new(rate: PartsPerMinute, burst: Burst = 1) -> Pacer {
   Pacer { rate, burst, gap: micros_per_minute.ceil_div(rate) * 1us }
 }
 
-pub fn Pacer.allows(self, now: Duration) -> Bool { @soonest(now.micros()) == now.micros() }
+pub fn Pacer.allows(self, now: Duration) -> Bool { @soonest(1, now.micros()) == now.micros() }
 
 // Returns the earliest time, from now on, at which a part may go.
-pub fn Pacer.next_turn(self, now: Duration) -> Duration { @soonest(now.micros()) * 1us }
+pub fn Pacer.next_turn(self, now: Duration) -> Duration { @turn_for(1, now) }
 
-fn Pacer.soonest(self, now: Int) -> Int {
-  earned_at = max(@full_at, now) + (1 - @burst) * @gap.micros()
-  room_at = if @latest.size < @rate { now } else { @latest[0] + micros_per_minute }
-  max(max(earned_at, room_at), now)
+// The same, for the last of this many parts.
+pub fn Pacer.turn_for(self, count: Int, now: Duration) -> Duration {
+  @soonest(count, now.micros()) * 1us
+}
+
+fn Pacer.soonest(self, count: Int, now: Int) -> Int {
+  require count >= 1
+
+  earned_at = max(@full_at, now) + (count - @burst) * @gap.micros()
+
+  // Every `rate` parts take a minute. The first of them may wait for a part that has gone already.
+  minutes = (count - 1) / @rate
+  earlier = @latest.get(@latest.size - @rate + (count - 1) % @rate)
+  room_at = if earlier is some(at) { max(at + micros_per_minute, now) } else { now }
+  max(earned_at, room_at + minutes * micros_per_minute)
 }
 
 pub fn Pacer.record(edit self, now: Duration) {

@@ -58,6 +58,7 @@ test "parts go just when a plain count of turns and of the last minute lets them
     count = 1 + rng.below(pick(edit rng, [3, rate * 3]))
     is_allowed = pacer.allows(now)
     times = List.filled_by(count, _ => plain.send())
+    expect List.filled_by(count, ahead => pacer.turn_for(ahead + 1, now)) == times
     expect is_allowed == (times[0] == now)
     expect pacer.send(count, from: now) == times
   }
