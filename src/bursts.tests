@@ -11,6 +11,10 @@ fn with_bursts(plan: Scenario, bursts: [Int]) -> Scenario {
   Scenario { ..plan, links }
 }
 
+fn with_first_link_down(plan: Scenario, from: Duration, until: Duration?) -> Scenario {
+  Scenario { ..plan, outages: [Outage { fault: :link_down(LinkId(0)), from, until }] }
+}
+
 test "a part that would overfill a minute waits, though its link has a turn" {
   run = audited_run(with_bursts(plan_for([[30]], List.filled(34, Order { kind: :receipt })), [3]))
   expect times_sent(run, 0)[28..] == [52s, 54s, 60s, 60s, 60s, 62s]
@@ -37,8 +41,7 @@ test "a code that only saved turns can finish keeps its place in line" {
   ]
 
   // Both codes are in line when the link answers again.
-  outages = [Outage { fault: :link_down(LinkId(0)), from: 0s, until: 31s }]
-  run = audited_run(Scenario { ..with_bursts(plan_for([[6]], texts), [4]), outages })
+  run = audited_run(with_first_link_down(with_bursts(plan_for([[6]], texts), [4]), 0s, 31s))
   sent = run.events.filter_map(event => {
     if event.what is :sent(_, part) { Int(part.text) } else { none }
   })
@@ -70,4 +73,19 @@ test "a lone code is started just if its last part would go in time" (seed: u32)
     run = audited_run(with_bursts(plan_for([[rate]], texts, network), bursts))
     expect times_sent(run, 0).size == earlier.size + if spare_time > 0s { code.parts } else { 0 }
   }
+}
+
+test "a stalled code starts afresh on a slow spare link that has saved enough turns" {
+  plan = with_bursts(plan_for([[60, 6]], [Order { parts: 3, expires: 15s }]), [1, 3])
+  run = audited_run(with_first_link_down(plan, 500ms, none))
+  expect times_sent(run, 1) == [6s, 6200ms, 6400ms] and count_confirmed(run) == 1
+}
+
+test "a stalled code waits for its link if the spare's minute has no room for it" {
+  // The spare has earned back a turn for each of the code's parts by the time that it's stalled.
+  texts = List.filled(7, Order { kind: :receipt }) + [Order { parts: 2, at: 20s, expires: 55s }]
+  plan = with_bursts(plan_for([[60, 6]], texts), [2, 6])
+  run = audited_run(with_first_link_down(plan, 20250ms, 40s))
+  expect times_sent(run, 1).size == 5 and count_confirmed(run) == 8
+  expect not run.events.any(event => event.what is :noted(_, :restarted(_, _)))
 }

@@ -4,7 +4,7 @@
 // acknowledged. So until its last part has gone out, an attempt is known not to have arrived.
 import sorted { SortedMap }
 import ./backlog { Turn, turn_of }
-import ./load { Load, Pace }
+import ./load { Pace }
 import ./pacer { Burst, Pacer, PartsPerMinute }
 import ./policy { Policy, Stall }
 import ./protocol { Ack, AttemptId, Job, LinkId, Part, Request, Sending, TextId, copies_in }
@@ -24,6 +24,14 @@ fn Attempt.is_worth_holding(self) -> Bool {
 
 // An attempt whose patience has run out, but that stays open until another link can start its text.
 pub data Held { turn: Turn, attempt: AttemptId }
+
+// An answering link's turns, for judging the texts that are stalled on its gateway's other links.
+pub type Standby { pacer: Pacer, parts_under_way: Int }
+
+// Whether the link could send the job in time, if nothing that's waiting went first.
+pub fn Standby.can_finish(self, job: Job, now: Duration) -> Bool {
+  not job.is_expired(@pacer.turn_for(@parts_under_way + job.parts.size, now))
+}
 
 pub type Link {
   pub readonly id: LinkId,
@@ -168,6 +176,11 @@ pub fn Link.pace(self, now: Duration) -> Pace {
     gap: @pacer.gap,
     slowest_round_trip: @slowest_round_trip,
   }
+}
+
+pub fn Link.standby(self) -> Standby? {
+  if not @is_answering() { return none }
+  Standby { pacer: @pacer, parts_under_way: @parts_under_way() }
 }
 
 // How long the job's last part would have to wait for its turn, once the first had gone.
@@ -315,14 +328,25 @@ pub fn Link.remove_expired(edit self, now: Duration) -> List<Job> {
 }
 
 // Whether the attempt has waited long enough for a silent link. No more of its parts are sent once
-// it's given up, so it goes on waiting if the `others` couldn't send it in time.
-fn Attempt.is_overdue(self, policy: Policy, others: Load, since: Duration, now: Duration) -> Bool {
+// it's given up, so it goes on waiting if no other link could send it in time.
+fn Attempt.is_overdue(
+  self,
+  policy: Policy,
+  others_can_finish: fn(Job) -> Bool,
+  since: Duration,
+  now: Duration,
+) -> Bool {
   stall = Stall { may_have_arrived: @may_have_arrived, waited: now - since }
-  others.can_finish(@job, now) and policy.decide(@job, stall, now) is :start_afresh
+  others_can_finish(@job) and policy.decide(@job, stall, now) is :start_afresh
 }
 
 // Gives up the overdue attempts, except those that are worth holding.
-pub fn Link.abandon_stalled(edit self, policy: Policy, others: Load, now: Duration) -> List<Job> {
+pub fn Link.abandon_stalled(
+  edit self,
+  policy: Policy,
+  others_can_finish: fn(Job) -> Bool,
+  now: Duration,
+) -> List<Job> {
   // These jobs go back in their gateway's line, so none is a receipt that may have arrived and that
   // never expires.
   claim every serial, attempt in old @open {
@@ -336,18 +360,22 @@ pub fn Link.abandon_stalled(edit self, policy: Policy, others: Load, now: Durati
 
   since = @silent_since else return []
   @remove_where(attempt => {
-    not attempt.is_worth_holding() and attempt.is_overdue(policy, others, since, now)
+    not attempt.is_worth_holding() and attempt.is_overdue(policy, others_can_finish, since, now)
   })
 }
 
 // Puts the other overdue attempts in line for other links, and leaves them open.
-pub fn Link.hold_stalled(edit self, policy: Policy, others: Load, now: Duration) {
+pub fn Link.hold_stalled(
+  edit self,
+  policy: Policy,
+  others_can_finish: fn(Job) -> Bool,
+  now: Duration,
+) {
   since = @silent_since else return
   if @is_all_held() { return }
   for serial, attempt in @open {
-    if not (attempt.is_worth_holding() and attempt.is_overdue(policy, others, since, now)) {
-      continue
-    }
+    if not attempt.is_worth_holding() { continue }
+    if not attempt.is_overdue(policy, others_can_finish, since, now) { continue }
 
     if @held.put(turn_of(attempt.job), serial) is none { @held_parts += attempt.job.parts.size }
   }

@@ -12,8 +12,9 @@ pub type Pacer {
   pub readonly rate: PartsPerMinute,
   pub readonly burst: Burst,
   pub readonly gap: Duration,
-  full_at: Int = 0,              // When it will have earned back every turn that it has spent.
-  latest: Deque<Int> = Deque(),  // When the last `rate` parts went.
+  full_at: Int = 0,  // When it will have earned back every turn that it has spent.
+  // When the last `rate` parts went. It's frozen so that a pacer is cheap to copy.
+  latest: Frozen<Deque<Int>> = Frozen.of(Deque()),
   pub readonly sent: ProofOnly<List<Duration>> = proof_only([]),
 }
   // No minute, wherever it starts, holds more parts than the rate.
@@ -73,8 +74,12 @@ pub fn Pacer.record(edit self, now: Duration) {
   claim @rate == old @rate and @burst == old @burst
 
   @full_at = max(@full_at, now.micros()) + @gap.micros()
-  if @latest.size == @rate { @latest.pop_front() }
-  @latest.push_back(now.micros())
+  rate = @rate
+  @latest.edit_value(latest => {
+    if latest.size == rate { latest.pop_front() }
+    latest.push_back(now.micros())
+  })
+
   @sent = proof_only(@sent + [now])
 }
 

@@ -226,7 +226,11 @@ pub fn Route.review(edit self, policy: Policy, now: Duration, edit out: List<Out
     note_expired(link.remove_expired(now), now, edit out)
   }
 
-  if @has_stalled_text() { @restart_stalled(policy, @load(now), now, edit out) }
+  if @has_stalled_text() {
+    others = @links.filter_map((_, link) => link.standby())
+    @restart_stalled(policy, job => others.any(other => other.can_finish(job, now)), now, edit out)
+  }
+
   @allowance.start_round(@codes)
 }
 
@@ -284,7 +288,7 @@ pub fn Route.give_away(
   claim @keeps_rules(out, old self, old out, now, moved: result)
 
   @expire_backlog(now, edit out)
-  @restart_stalled(policy, offer.load, now, edit out)
+  @restart_stalled(policy, job => offer.load.can_finish(job, now), now, edit out)
 
   @allowance.pay(offer.reach, offer.codes.size)
   var rescue = Rescue.new(@load(now), offer)
@@ -351,12 +355,12 @@ fn take_for_trade(
   })
 }
 
-// Puts the texts that have waited long enough for a silent link back in the backlog, if one of
-// the `others` could send them in time. Those that are worth holding stay on their links instead.
+// Puts the texts that have waited long enough for a silent link back in the backlog, if another
+// link could send them in time. Those that are worth holding stay on their links instead.
 fn Route.restart_stalled(
   edit self,
   policy: Policy,
-  others: Load,
+  others_can_finish: fn(Job) -> Bool,
   now: Duration,
   edit out: List<Output>,
 ) {
@@ -365,8 +369,8 @@ fn Route.restart_stalled(
   for id in @links.keys() {
     invariant @keeps_rules(out, old self, old out, now, moved: [])
 
-    @links[id].hold_stalled(policy, others, now)
-    stalled = @links[id].abandon_stalled(policy, others, now)
+    @links[id].hold_stalled(policy, others_can_finish, now)
+    stalled = @links[id].abandon_stalled(policy, others_can_finish, now)
     spec returning = stalled
     for done, job in take stalled {
       invariant @keeps_rules(out, old self, old out, now, moved: returning[done..])
