@@ -47,6 +47,16 @@ scenario 6 '"kind": "code", "expires": 21605' '' > overloaded.json
 timeout 60 "$PROGRAM" overloaded.json > out
 expect_summary '100,000 texts: 10,800 confirmed, 89,200 expired, 0 stuck.'
 
+# Each link may send a whole minute's parts at once, but never more in a minute.
+scenario 600 '"kind": "receipt"' '' | sed '1s/"parts_per_minute"/"burst": 600, &/g' > bursts.json
+timeout 60 "$PROGRAM" bursts.json --timeline > out
+expect_summary '100,000 texts: 100,000 confirmed, 0 expired, 0 stuck.'
+awk '$3 == "sends" {
+  ms = $1; gsub(/[.s]/, "", ms); n = ++count[$7]; at[$7, n] = ms + 0; total++
+  if (n > 600 && at[$7, n] - at[$7, n - 600] < 60000) { wrong = 1 }
+} END { exit wrong || total != 200000 || at["l0,", 600] != 0 }' out \
+  || { echo "the links didn't keep to their bursts and rates"; exit 1; }
+
 # All of these go out at once on a link that never acknowledges them. They're held there for a day,
 # while another gateway takes a few at a time.
 awk 'BEGIN {
