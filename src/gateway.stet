@@ -55,7 +55,11 @@ pub fn Gateway.add_link(
   burst: Burst = 1,
 ) {
   require not @link_carriers.has(id)
-  claim @link(id) is some(link) and link.carrier == carrier and link.pacer.rate == rate
+  claim @link(id) is some(link)
+    and link.carrier == carrier
+    and link.pacer.rate == rate
+    and link.pacer.burst == burst
+
   claim every other: LinkId { other == id or identical(@link(other), old @link(other)) }
   claim if old @is_fresh() { @is_fresh() }
 

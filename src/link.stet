@@ -75,8 +75,9 @@ pub type Link {
   claim every method except [send] { identical(@pacer, old @pacer) }
 
   claim every serial, _ in @open { serial < @next_serial }
+  claim every method { @id == old @id and @carrier == old @carrier }
   claim every method {
-    @id == old @id and @carrier == old @carrier and @pacer.rate == old @pacer.rate
+    @pacer.rate == old @pacer.rate and @pacer.burst == old @pacer.burst
   }
 
   // A serial is never used again, and an open attempt never changes its text.
@@ -124,8 +125,8 @@ pub spec fn Link.copies(self, text: TextId) -> Int {
   @open.values().count(attempt => attempt.job.text == text)
 }
 
-// The link has kept its carrier and rate, and its log has grown by just the parts that `sent` has
-// gained. Nothing is sent on a link that isn't there.
+// The link has kept its carrier, rate and burst, and its log has grown by just the parts that
+// `sent` has gained. Nothing is sent on a link that isn't there.
 pub spec fn has_logged(
   link: Link?,
   sent: [Sending],
@@ -136,6 +137,7 @@ pub spec fn has_logged(
   was = earlier else return false
   current.carrier == was.carrier
     and current.pacer.rate == was.pacer.rate
+    and current.pacer.burst == was.pacer.burst
     and was.log.is_prefix_of(current.log)
     and sent == earlier_sent + current.log[was.log.size..]
 }

@@ -34,6 +34,10 @@ pub type Pacer {
     @full_at >= @sent[i].micros() + (@sent.size - i) * @gap.micros()
   }
 
+  claim if @burst == 1 {
+    @full_at == if @sent.last() is some(last) { last.micros() + @gap.micros() } else { 0 }
+  }
+
   claim @latest.size == min(@sent.size, @rate)
   claim every i in 0..@latest.size { @latest[i] == @sent[@sent.size - @latest.size + i].micros() }
 
@@ -46,7 +50,18 @@ pub fn Pacer.new(rate: PartsPerMinute, burst: Burst = 1) -> Pacer {
   Pacer { rate, burst, gap: micros_per_minute.ceil_div(rate) * 1us }
 }
 
-pub fn Pacer.allows(self, now: Duration) -> Bool { @soonest(1, now.micros()) == now.micros() }
+// It has a whole turn, and the last minute has room for another part.
+pub spec fn Pacer.may_send(self, now: Duration) -> Bool {
+  has_turn = @full_at - now.micros() <= (@burst - 1) * @gap.micros()
+  has_turn
+    and (@sent.size < @rate or now.micros() - @sent[@sent.size - @rate].micros() >= 60_000_000)
+}
+
+pub fn Pacer.allows(self, now: Duration) -> Bool {
+  claim result == @may_send(now)
+
+  @soonest(1, now.micros()) == now.micros()
+}
 
 // Returns the earliest time, from now on, at which a part may go.
 pub fn Pacer.next_turn(self, now: Duration) -> Duration { @turn_for(1, now) }
@@ -59,6 +74,12 @@ pub fn Pacer.turn_for(self, count: Int, now: Duration) -> Duration {
 fn Pacer.soonest(self, count: Int, now: Int) -> Int {
   require count >= 1
 
+  // With a burst of 1, each part just waits out the gap since the one before (rule 14).
+  claim if @burst == 1 {
+    first = if @sent.last() is some(last) { last.micros() + @gap.micros() } else { 0 }
+    result == max(first, now) + (count - 1) * @gap.micros()
+  }
+
   earned_at = max(@full_at, now) + (count - @burst) * @gap.micros()
 
   // Every `rate` parts take a minute. The first of them may wait for a part that has gone already.
@@ -69,7 +90,7 @@ fn Pacer.soonest(self, count: Int, now: Int) -> Int {
 }
 
 pub fn Pacer.record(edit self, now: Duration) {
-  proved require @allows(now)
+  proved require @may_send(now)
   claim @sent == old @sent + [now]
   claim @rate == old @rate and @burst == old @burst
 

@@ -54,6 +54,7 @@ pub fn run(scenario: Scenario) -> Run {
   claim phones_show_what_was_written(scenario, result.events)
   claim attempts_keep_to_one_link(result.events)
   claim links_keep_to_their_rates(scenario, result.events)
+  claim links_keep_to_their_bursts(scenario, result.events)
   claim parts_are_fit_to_send(scenario, result.events)
   claim no_text_vanishes(scenario, result) and none_expires_early(scenario, result.events)
   claim showings_are_whole_attempts(result.events)

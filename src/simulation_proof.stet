@@ -28,6 +28,7 @@ spec fn is_wired(scenario: Scenario, gateways: [Gateway]) -> Bool {
           and Int(plan.gateway) == position
           and plan.carrier == link.carrier
           and plan.rate == link.pacer.rate
+          and plan.burst == link.pacer.burst
       }
     }
   }
@@ -138,7 +139,14 @@ proof fn sent_parts_keep_rules(scenario: Scenario, gateways: [Gateway], events: 
   require every id: LinkId { log_of(scenario, gateways, id) == sent_on(events, id) }
   claim attempts_keep_to_one_link(events)
   claim links_keep_to_their_rates(scenario, events)
+  claim links_keep_to_their_bursts(scenario, events)
   claim parts_are_fit_to_send(scenario, events)
+
+  prove every id, plan in scenario.links {
+    earns_its_turns(sent_on(events, LinkId(id)), plan.rate, plan.burst)
+  } by {
+    if link_of(scenario, gateways, LinkId(id)) is some(link) { link_earns_its_turns(link) }
+  }
 
   prove every event in events {
     if event.what is :sent(id, part) {
@@ -151,6 +159,31 @@ proof fn sent_parts_keep_rules(scenario: Scenario, gateways: [Gateway], events: 
       logged_part_is_fit(scenario, gateways, id, event.at, part)
     }
   }
+}
+
+proof fn link_earns_its_turns(link: Link) {
+  claim earns_its_turns(link.log, link.pacer.rate, link.pacer.burst)
+
+  spec log = link.log
+  spec pacer = link.pacer
+  prove every i in 0..log.size {
+    every j in i + 1..log.size {
+      extra = j - i + 1 - pacer.burst
+      extra <= 0 or (log[j].at.micros() - log[i].at.micros()) * pacer.rate >= extra * 60_000_000
+    }
+  } by {
+    gaps_make_up_minutes(
+      log[j].at.micros() - log[i].at.micros(),
+      j - i + 1 - pacer.burst,
+      pacer.gap.micros(),
+      pacer.rate,
+    )
+  }
+}
+
+proof fn gaps_make_up_minutes(time: Int, count: Int, gap: Int, rate: Int) {
+  require rate > 0, gap * rate >= 60_000_000, time >= count * gap
+  claim count <= 0 or time * rate >= count * 60_000_000
 }
 
 // The part is in its link's log, and so is a part of a job that's true to the scenario.

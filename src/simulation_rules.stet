@@ -35,6 +35,32 @@ pub spec fn is_within_rate(sent: [Sending], rate: Int) -> Bool {
   }
 }
 
+// Rules 13 and 14.
+pub spec fn links_keep_to_their_bursts(scenario: Scenario, events: [Event]) -> Bool {
+  every id, link in scenario.links {
+    is_within_burst(sent_on(events, LinkId(id)), link.burst)
+      and earns_its_turns(sent_on(events, LinkId(id)), link.rate, link.burst)
+  }
+}
+
+// Any more parts than the burst don't all go in one instant.
+pub spec fn is_within_burst(sent: [Sending], burst: Int) -> Bool {
+  burst > 0 and every i in 0..sent.size {
+    every j in i + burst..sent.size { sent[j].at > sent[i].at }
+  }
+}
+
+// In any stretch of time, each part beyond the burst takes its share of a minute. So with a burst
+// of 1, no two parts are closer than that.
+pub spec fn earns_its_turns(sent: [Sending], rate: Int, burst: Int) -> Bool {
+  every i in 0..sent.size {
+    every j in i + 1..sent.size {
+      extra = j - i + 1 - burst
+      extra <= 0 or (sent[j].at.micros() - sent[i].at.micros()) * rate >= extra * 60_000_000
+    }
+  }
+}
+
 pub spec fn sent_on(events: [Event], id: LinkId) -> [Sending] {
   events.flat_map(event => {
     if event.what is :sent(link, part) and link == id {
