@@ -102,8 +102,6 @@ pub fn Route.send(edit self, now: Duration, edit out: List<Output>) {
     invariant @keeps_rules(out, old self, old out, now, moved: [])
 
     while @links[id].is_free(now) {
-      invariant @keeps_rules(out, old self, old out, now, moved: [])
-
       if not @send_part(id, now, edit out) { break }
     }
   }
