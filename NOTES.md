@@ -6,6 +6,10 @@
   doesn't lift rule 3, and SPEC.md says that no link exceeds its rate. So the rule stands, and a part
   that would break it waits, even with a turn in hand. That link sends its 30th part at 54 seconds,
   and the next three at 60.
+- **Should a link set turns aside for the long texts that it has started?** It doesn't, since the
+  ticket lets several start in one instant. So they can all count on the same turns, and all expire
+  half-sent. Of three three-part codes with 25 seconds each, a link of 6 a minute gets one through
+  with a `burst` of 1, and none with 3.
 
 ## Rules that must always hold
 1. A phone shows only whole texts, exactly as they were written. Parts from different attempts never

@@ -58,6 +58,10 @@ Each gateway knows only what it's told by message. Its rules start at src/gatewa
 
 - **It cuts** a long text as SMS does, and sends each part once the one before is acknowledged.
   Texts under way go first, then codes, then receipts.
+- **It paces each link.** A link earns a turn in each gap, which is 2 seconds at 30 parts a minute.
+  It starts with `burst` turns and saves no more than that. Each part spends one, and a link sends
+  all that it can before the next is tried. Saved turns count when a link judges whether it could
+  finish a text in time, but trading goes by the usual gap.
 - **It notices silence.** An unacknowledged part is sent again in the same attempt, which can't make
   a second copy. If a link says nothing at all, the gateway only probes it until it answers.
 - **It waits or starts afresh.** A text on a silent link starts afresh when another link could send
@@ -83,6 +87,18 @@ have just come in, and otherwise less often the longer the lines are.
 The report says that a text *may have arrived twice* if two attempts sent its last part, which is
 all that gateways can know. Beside that, it says how often the phone really showed it.
 
+## Choosing `burst`
+    {"name": "nbo", "carrier": "Safaricom", "parts_per_minute": 30, "burst": 5}
+
+After a rest, this link sends five codes at once, where the fifth would have waited 8 seconds.
+
+**No minute ever holds more than `parts_per_minute`,** even with turns in hand. So a link that stays
+busy has to pause later in that minute. This one sends its 30th part at 50 seconds,
+and the next five at 60. If `burst` is the whole rate, the pause can last a minute.
+
+**A large burst can cost long texts whose time is short.** Several may start together, counting on
+the same turns, and expire half-sent. It also puts more texts in doubt when a link dies.
+
 ## Choosing `order_patience`
 With the setting, the report lists each time that a phone showed a receipt after a later one, under
 *Out of order*. Run a scenario with 0, at which nothing waits, and then with longer times. Compare
@@ -106,7 +122,7 @@ in src/simulation.stet and `tally` in src/outcomes.stet. For the parts that a ph
 1. What a phone shows is a whole text, exactly as it was written, and meant for that phone. It's
    made of the parts of one attempt, and no attempt is shown twice.
 2. All parts of one attempt use the same link, and belong to the same text.
-3. No link sends more parts in any minute than its rate, counting repeats.
+3. No link sends more parts in any minute than its rate, counting repeats, whatever its `burst`.
 4. No part of a text is sent once that text has expired.
 5. A part goes only on a link to its phone's carrier, and texts are handed only to a gateway that
    has such a link.
@@ -122,8 +138,13 @@ just before it has been shown on its phone, unless that long has passed since it
 which one that is, as the scenario is read, is only tested. Rule 6 covers receipts that wait for
 order, so none is lost.
 
+So is rule 13: no link sends more than `burst` parts in one instant. Nor does it, in any stretch of
+time, send more than `burst` plus what its rate earns in that time.
+
 These are proved of single pieces:
 - A phone shows a text as soon as its last missing part arrives.
+- With a `burst` of 1, a link's next turn is exactly a gap after its last part, and each later one a
+  gap after that (rule 14).
 - A link never goes back to an attempt that it has given up.
 - A gateway offers to take work only if it has an answering link to that carrier.
 - The rule for waiting never gives up on a receipt that may have arrived before `receipt_patience`
@@ -149,7 +170,10 @@ nothing at all would satisfy them. They don't say that a run finishes, or that i
   only as another link starts it or it's handed over, and the storms above include held receipts.
   The five seconds are tried on a calm network.
 - That a text has one attempt at a time, and that it's only taken off a silent link. Random runs are
-  audited for these, and for rules 1 to 8, 11 and 12 again.
+  audited for these, and for rules 1 to 8 and 11 to 13 again.
+- That a link uses its saved turns as soon as it may, and counts them rightly for a text that
+  expires. Its turns are compared with a plain count, and the rest is tried on examples and on lone
+  codes. That whole runs with a `burst` of 1 are as they were rests on the examples from before it.
 - That a waiting receipt is freed when the one before is confirmed: at once in the same gateway, in
   three seconds on the default network, and in the end in any storm that ends. Also that it's in no
   other text's way meanwhile, and that a patience of 0 leaves a run as it was.
