@@ -93,8 +93,8 @@ all that gateways can know. Beside that, it says how often the phone really show
 After a rest, this link sends five codes at once, where the fifth would have waited 8 seconds.
 
 **No minute ever holds more than `parts_per_minute`,** even with turns in hand. So a link that stays
-busy has to pause later in that minute. This one sends its 30th part at 50 seconds,
-and the next five at 60. If `burst` is the whole rate, the pause can last a minute.
+busy has to pause later in that minute. This one sends its 30th part at 50 seconds, and the next
+five at 60. If `burst` is the whole rate, the pause can last a minute.
 
 **A large burst can cost long texts whose time is short.** Several may start together, counting on
 the same turns, and expire half-sent. It also puts more texts in doubt when a link dies.
@@ -143,8 +143,8 @@ time, send more than `burst` plus what its rate earns in that time.
 
 These are proved of single pieces:
 - A phone shows a text as soon as its last missing part arrives.
-- With a `burst` of 1, a link's next turn is exactly a gap after its last part, and each later one a
-  gap after that (rule 14).
+- With a `burst` of 1, a link has a turn just when a gap has passed since its last part, and reckons
+  on a gap for each part after that (rule 14).
 - A link never goes back to an attempt that it has given up.
 - A gateway offers to take work only if it has an answering link to that carrier.
 - The rule for waiting never gives up on a receipt that may have arrived before `receipt_patience`
