@@ -133,32 +133,32 @@ in src/simulation.stet and `tally` in src/outcomes.stet. For the parts that a ph
    only if two attempts sent its last part.
 8. A text that's confirmed was shown on its phone, whole.
 
-So is rule 11: with `order_patience`, no part of a receipt is sent before the one that it names as
-just before it has been shown on its phone, unless that long has passed since its `at`. Working out
-which one that is, as the scenario is read, is only tested. Rule 6 covers receipts that wait for
-order, so none is lost.
+Rules 11 and 13 are proved of every such run too:
+- With `order_patience`, no part of a receipt is sent until its phone has shown the receipt just
+  before it, or it has waited that long since its `at`. Working out which receipt is just before it
+  is only tested.
+- No link sends more than `burst` parts in one instant. In any stretch of time, it sends no more
+  than `burst` plus what its rate earns in that time.
 
-So is rule 13: no link sends more than `burst` parts in one instant. Nor does it, in any stretch of
-time, send more than `burst` plus what its rate earns in that time.
-
-These are proved of single pieces:
+**Proved of single steps.** That a whole run takes these steps at the right time, and with the right
+facts, is only tested.
 - A phone shows a text as soon as its last missing part arrives.
-- With a `burst` of 1, a link has a turn just when a gap has passed since its last part, and reckons
-  on a gap for each part after that (rule 14).
+- With a `burst` of 1, a link has a turn exactly when a gap has passed since its last part. It
+  reckons on a gap for each part after that (rule 14).
 - A link never goes back to an attempt that it has given up.
 - A gateway offers to take work only if it has an answering link to that carrier.
-- The rule for waiting never gives up on a receipt that may have arrived before `receipt_patience`
-  has passed, unless that receipt expires.
-- When a link sends its stalled texts back to the line, it keeps every receipt with no expiry time
-  whose attempt has sent its last part, or that's marked as held before. That marking is only
-  tested.
-- Once a gateway has handled any input, it keeps no receipt out of line whose `order_patience` ran
-  out before then, and it asks to be woken by the time that the next one's does (rule 12). That it's
-  really woken then is only tested.
+- Once an attempt has sent the last part of a receipt with no expiry time, it waits at least
+  `receipt_patience` for a silent link.
+- Such a receipt is held, and isn't put back in line with the link's other stalled texts (part of
+  rule 9). That goes for its later attempts too, though remembering that it was held is only tested.
+- A gateway asks to be woken by the time that a waiting receipt's `order_patience` runs out, and
+  then puts that receipt in line (rule 12).
 
 **Where the proofs stop.** They start from the scenario as it has been read, go by the simulation's
-own clock, and end at the list of outcomes that the report is written from. Gateways that sent
-nothing at all would satisfy them. They don't say that a run finishes, or that it can't panic.
+own clock, and end at the list of outcomes that the report is written from. They don't say that any
+text gets through: gateways that sent nothing at all would satisfy them. Nor do they say that a run
+finishes, or that it can't panic. A text that's reported as expired or stuck may still have reached
+its phone, and the report says so when it did.
 
 **Only tested:**
 - That texts get through. In random storms, every text that has hours to spare and a way to a
@@ -184,9 +184,10 @@ nothing at all would satisfy them. They don't say that a run finishes, or that i
   back.
 - The clock, the network's faults, SMS part sizes, the order in which texts go, and which are
   traded.
-- Speed. A run of 100,000 texts takes a few seconds, or about ten if codes overload many gateways
-  for a day. That holds with `order_patience` too, even if they're all for one phone. It takes much
-  longer if many slow links stay backed up for over a week.
+- Speed. A run of 100,000 texts takes a few seconds if the links keep up or soon catch up. That
+  holds with `order_patience` too, even if they're all for one phone. It's much slower if gateways
+  are many or stay backed up. A day of codes that overloads ten gateways takes a minute or two, and
+  twenty take longer (see REVIEWS.md).
 
 **Checked on every run:** the tally panics, with exit code 101, if a part or a showing belongs to no
 text in the scenario, which the proofs don't rule out. It also does if a text has no ending or has
