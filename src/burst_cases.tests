@@ -2,20 +2,20 @@
 import server/scenarios { CommandResult, run_command }
 import ./main
 
-fn link(name: Str, rate: Int, burst: Int) -> Text {
+pub fn link(name: Str, rate: Int, burst: Int) -> Text {
   """
     \{"name": "{name}", "carrier": "Safaricom", "parts_per_minute": {rate}, "burst": {burst}}
     """
 }
 
-fn receipt(name: Str, at: Int, body: Str) -> Text {
+pub fn receipt(name: Str, at: Int, body: Str) -> Text {
   """
     \{"name": "{name}", "kind": "receipt", "to": "0701", "gateway": "Nairobi", "at": {at},
       "body": "{body}"}
     """
 }
 
-fn code(number: Int, at: Int, expires: Int, body: Str) -> Text {
+pub fn code(number: Int, at: Int, expires: Int, body: Str) -> Text {
   """
     \{"name": "code-{number}", "kind": "code", "to": "0701", "gateway": "Nairobi", "at": {at},
       "expires": {expires}, "body": "{body}"}
@@ -23,15 +23,15 @@ fn code(number: Int, at: Int, expires: Int, body: Str) -> Text {
 }
 
 // Returns a short code for each of these times, with a minute to get through.
-fn codes_at(times: [Int]) -> List<Text> {
+pub fn codes_at(times: [Int]) -> List<Text> {
   List.filled_by(times.size, id => {
     code(id + 1, times[id], times[id] + 60, "Your code is {482911 + id}.")
   })
 }
 
-fn repeated(sentence: Str, count: Int) -> Text { "{sentence} ".repeat(count).trim_end() }
+pub fn repeated(sentence: Str, count: Int) -> Text { "{sentence} ".repeat(count).trim_end() }
 
-data Case { links: List<Text>, texts: List<Text>, outages: List<Text> = [] }
+pub data Case { links: List<Text>, texts: List<Text>, outages: List<Text> = [] }
 
 fn Case.expect_result(self, expected: CommandResult) {
   input = """
@@ -44,7 +44,7 @@ fn Case.expect_result(self, expected: CommandResult) {
   })
 }
 
-fn Case.expect_output(self, expected: Str) {
+pub fn Case.expect_output(self, expected: Str) {
   @expect_result(CommandResult { stdout: expected + "\n" })
 }
 

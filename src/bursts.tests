@@ -89,3 +89,9 @@ test "a stalled code waits for its link if the spare's minute has no room for it
   expect times_sent(run, 1).size == 5 and count_confirmed(run) == 8
   expect not run.events.any(event => event.what is :noted(_, :restarted(_, _)))
 }
+
+test "half of 30 two-part codes get through a minute of 30 turns, whatever the burst" {
+  codes = List.filled(30, Order { parts: 2, expires: 60s })
+  run = audited_run(with_bursts(plan_for([[30]], codes), [each(1, 2, 7, 29, 30)]))
+  expect count_confirmed(run) == 15 and times_sent(run, 0).size == 30
+}
