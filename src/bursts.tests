@@ -1,9 +1,10 @@
 // Whole runs on links that save up turns.
-import random
+import random { Rng }
 import ./audit { times_confirmed, times_sent }
 import ./orders { Order, audited_run, count_confirmed, plan_for }
-import ./protocol { LinkId }
+import ./protocol { Kind, LinkId, TextId }
 import ./scenario { Conditions, LinkPlan, Outage, Scenario }
+import ./simulation { Run }
 import ./worlds { pick }
 
 fn with_bursts(plan: Scenario, bursts: [Int]) -> Scenario {
@@ -94,4 +95,54 @@ test "half of 30 two-part codes get through a minute of 30 turns, whatever the b
   codes = List.filled(30, Order { parts: 2, expires: 60s })
   run = audited_run(with_bursts(plan_for([[30]], codes), [each(1, 2, 7, 29, 30)]))
   expect count_confirmed(run) == 15 and times_sent(run, 0).size == 30
+}
+
+// Returns a text that comes on a whole second, often along with others.
+fn any_text(edit rng: Rng) -> Order {
+  at = rng.below(pick(edit rng, [1, 3, 90])) * 1s
+  kind = pick(edit rng, Kind.all)
+  expires = at + rng.below(pick(edit rng, [15, 150])) * 1s + 500ms
+  does_expire = kind is :code or rng.chance(0.3)
+  Order { kind, parts: 1 + rng.below(5), at, expires: if does_expire { expires } else { none } }
+}
+
+// Returns when each of the text's parts went.
+fn parts_sent(run: Run, text: Int) -> List<Duration> {
+  run.events.filter_map(event => {
+    if event.what is :sent(_, part) and part.text == TextId(text) { event.at } else { none }
+  })
+}
+
+test "on a quick network, a link with a burst finishes every text that it starts" (seed: u32) {
+  var rng = random.new(seed)
+  rates: List<List<Int>> =
+    List.filled_by(1 + rng.below(2), _ => [pick(edit rng, [2, 3, 6, 12, 30])])
+  bursts = rates.map(links => 2 + rng.below(links[0] - 1))
+  texts = List.filled_by(rng.below(40), _ => any_text(edit rng))
+  network = Conditions { delay: pick(edit rng, [0s, 100us]) }
+  run = audited_run(with_bursts(plan_for(rates, texts, network), bursts))
+  for id, text in texts {
+    expect parts_sent(run, id).size == text.parts * times_confirmed(run, id)
+  }
+}
+
+test "texts that would all finish in time start together, with no time to spare" (seed: u32) {
+  var rng = random.new(seed)
+  rate = pick(edit rng, [6, 7, 30, 600])
+  bursts = [2 + rng.below(min(rate, 30) - 1)]
+  network = Conditions { delay: pick(edit rng, [0s, 100ms, 3s]) }
+
+  // With no expiry times, each of these starts as it's handed in.
+  var texts = List<Order>(), unhurried = audited_run(plan_for([[rate]], []))
+  for text in List.filled_by(12, _ => any_text(edit rng)).sorted_by(text => text.at) {
+    more = texts + [Order { ..text, kind: :receipt, expires: none }]
+    run = audited_run(with_bursts(plan_for([[rate]], more, network), bursts))
+    if parts_sent(run, texts.size)[0] == text.at { (texts, unhurried) = (more, run) }
+  }
+
+  hurried = List.filled_by(texts.size, id => {
+    Order { ..texts[id], expires: parts_sent(unhurried, id)[texts[id].parts - 1] + 1us }
+  })
+
+  expect audited_run(with_bursts(plan_for([[rate]], hurried, network), bursts)) == unhurried
 }
