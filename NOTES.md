@@ -1,15 +1,7 @@
 # Notes
 
 ## Open questions
-- **May a link with a `burst` send more than `parts_per_minute` in some minute?** Saved turns alone
-  would let it: 32 in the first minute, at 30 a minute with a `burst` of 3. The ticket for `burst`
-  doesn't lift rule 3, and SPEC.md says that no link exceeds its rate. So the rule stands, and a part
-  that would break it waits, even with a turn in hand. That link sends its 30th part at 54 seconds,
-  and the next three at 60.
-- **Should a link set turns aside for the long texts that it has started?** It doesn't, since the
-  ticket lets several start in one instant. So they can all count on the same turns, and all expire
-  half-sent. Of three three-part codes with 25 seconds each, a link of 6 a minute gets one through
-  with a `burst` of 1, and none with 3.
+None.
 
 ## Rules that must always hold
 1. A phone shows only whole texts, exactly as they were written. Parts from different attempts never
@@ -32,6 +24,8 @@
 13. A link never sends more than `burst` parts in one instant, however long it has been idle.
 14. With `burst` left out or 1, a link saves nothing up, so its parts are at least a gap apart and
     every run is as it would be without the setting.
+15. A link with a `burst` above 1 never starts a text on turns that one under way needs to finish in
+    time.
 
 ## Other rules
 - A link serves exactly one carrier.
@@ -61,7 +55,12 @@
 - A link never starts a text that its turns and rule 3 alone would leave half-sent. That text can
   still be traded. Slow acknowledgments rule nothing out, so even a doomed code goes before receipts.
 - Saved turns count in both of those judgments, and in whether a text on a silent link could start
-  afresh on another of its gateway's. They aren't set aside for the text, so others may spend them.
+  afresh on another of its gateway's.
+- Texts under way on a link take turns a part each, however urgent they are. With a `burst` above 1,
+  the link reckons on that order, and on no lost part, to see whether a new text would leave itself
+  or another half-sent. One under way that can't finish anyway isn't protected.
+- A text that's refused for that reason doesn't hold up those behind it that fit. Only held receipts
+  stay in their order.
 - Trading reckons on one part in each gap from a link's next turn. It foresees neither the other
   saved turns nor a later wait for rule 3.
 - A receipt with no expiry time, whose last part has gone out in any attempt, is *held* once its

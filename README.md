@@ -96,8 +96,10 @@ After a rest, this link sends five codes at once, where the fifth would have wai
 busy has to pause later in that minute. This one sends its 30th part at 50 seconds, and the next
 five at 60. If `burst` is the whole rate, the pause can last a minute.
 
-**A large burst can cost long texts whose time is short.** Several may start together, counting on
-the same turns, and expire half-sent. It also puts more texts in doubt when a link dies.
+**It starts no more than it can finish.** A text stays in line if starting it would leave half-sent
+either that text or one under way, going by the link's turns and the minute's limit. Another link
+may take it, or it may be traded. Turns aren't kept for codes that haven't started, so receipts can
+still spend them first. A large burst also puts more texts in doubt when a link dies.
 
 ## Choosing `order_patience`
 With the setting, the report lists each time that a phone showed a receipt after a later one, under

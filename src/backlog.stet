@@ -1,5 +1,6 @@
 // The texts of one kind, for one carrier, that no link has started on.
 import sorted { Iter, SortedMap }
+import ./census { Census }
 import ./protocol { Job, Request, TextId, all_true_to, copies_in }
 
 // The soonest to expire goes first, and those that never expire go last. Then the oldest does.
@@ -25,6 +26,7 @@ pub type Backlog {
   pub readonly carrier: Text,
   pub readonly part_count: Int = 0,
   jobs: SortedMap<Turn, Job> = SortedMap.new(),
+  sizes: Census = Census.new(),
 }
   claim @jobs.is_valid()
   claim every entry in @jobs.entries() { entry.value.carrier == @carrier }
@@ -74,6 +76,11 @@ pub fn Backlog.size(self) -> Int { @jobs.size }
 
 pub fn Backlog.last_turn(self) -> Turn? { @jobs.last()?.key }
 
+// Returns the fewest parts that any job has, and the latest that any expires.
+pub fn Backlog.best_case(self) -> (Int, Duration?)? {
+  (try @sizes.least(), (try @jobs.last()).value.expires)
+}
+
 // Lists the jobs from the most urgent, for as long as `is_wanted` accepts their place and turn.
 pub fn Backlog.front(self, is_wanted: fn(Int, Turn) -> Bool) -> List<Waiting> {
   var front = List<Waiting>()
@@ -96,6 +103,7 @@ pub fn Backlog.add(edit self, take job: Job) {
   }
 
   @part_count += job.parts.size
+  @sizes.add(job.parts.size)
   turn = turn_of(job)
   if @jobs.put(turn, job) is not none { panic("a text is in only one place at a time") }
 }
@@ -196,5 +204,6 @@ fn Backlog.remove(edit self, turn: Turn) -> Job {
 
   job = @jobs.remove(turn) else panic("the turn was just found")
   @part_count -= job.parts.size
+  @sizes.remove(job.parts.size)
   job
 }

@@ -146,3 +146,10 @@ test "texts that would all finish in time start together, with no time to spare"
 
   expect audited_run(with_bursts(plan_for([[rate]], hurried, network), bursts)) == unhurried
 }
+
+test "a held receipt waits while a code needs the spare link's saved turns" {
+  // The spare has a turn for the receipt at 62 seconds, but has just started the code.
+  texts = [Order { kind: :receipt }, Order { parts: 3, at: 61900ms, expires: 65s }]
+  run = audited_run(with_first_link_down(with_bursts(plan_for([[60, 6]], texts), [1, 3]), 0s, none))
+  expect times_sent(run, 1) == [61900ms, 62100ms, 62300ms, 71900ms] and count_confirmed(run) == 2
+}

@@ -8,13 +8,17 @@ import ./load { Pace }
 import ./pacer { Burst, Pacer, PartsPerMinute }
 import ./policy { Policy, Stall }
 import ./protocol { Ack, AttemptId, Job, LinkId, Part, Request, Sending, TextId, copies_in }
+import ./rota { Share }
 
 pub data Attempt {
   job: Job,
   acked: Int = 0,  // How many parts are acknowledged, which is also the index of the next one.
   sent_at: Duration? = none,  // When that part went out, or none if it's due to go.
+  turn: Int = 0,  // The link's count of parts when its latest one had gone.
   may_have_arrived: Bool = false,  // Whether the last part has ever gone out.
 } where 0 <= acked < job.parts.size
+
+fn Attempt.parts_to_send(self) -> Int { @job.parts.size - @acked - Int(@sent_at is not none) }
 
 // Whether it's only given up once another link can start it. A second copy looks like a second
 // payment, and with no expiry time, nothing is lost by waiting.
@@ -164,12 +168,21 @@ pub fn Link.texts(self) -> List<TextId> {
   @open.map((_, attempt) => attempt.job.text)
 }
 
-fn Link.parts_under_way(self) -> Int {
-  @open
-    .map((_, attempt) => {
-      attempt.job.parts.size - attempt.acked - if attempt.sent_at is none { 0 } else { 1 }
-    })
-    .sum()
+fn Link.parts_under_way(self) -> Int { @open.map((_, attempt) => attempt.parts_to_send()).sum() }
+
+// Returns what each attempt has to send once its last part is acknowledged, in the order that those
+// went.
+pub fn Link.shares(self, now: Duration) -> List<Share> {
+  awaited = @open.filter_map((serial, attempt) => {
+    is_awaited = attempt.sent_at is not none and attempt.parts_to_send() > 0
+    if is_awaited { (attempt.turn, serial) } else { none }
+  })
+
+  awaited.sorted().map(((_, serial)) => {
+    attempt = @open[serial]
+    last_turn = @pacer.last_turn_before(attempt.job.expires, now)
+    Share { serial, parts: attempt.parts_to_send(), last_turn }
+  })
 }
 
 pub fn Link.pace(self, now: Duration) -> Pace {
@@ -256,6 +269,7 @@ pub fn Link.send(edit self, now: Duration) -> Part? {
     attempt.sent_at = now
     if attempt.acked + 1 == attempt.job.parts.size { attempt.may_have_arrived = true }
     @pacer.record(now)
+    attempt.turn = @pacer.turns_spent
     part = Part {
       attempt: AttemptId { link: @id, serial },
       text: attempt.job.text,

@@ -1,6 +1,7 @@
 // All that one gateway has for one carrier: the waiting texts, and the links that share them. There
 // may be no links.
 import ./backlog { Backlog, Turn, Verdict }
+import ./commitments { Commitments }
 import ./link { Held, Link, has_logged, is_counted }
 import ./load { Load, Offer, judge_move }
 import ./opening { Opening }
@@ -18,6 +19,7 @@ part route_rules
 pub type Route {
   pub readonly carrier: Text,
   pub readonly links: Map<LinkId, Link> = Map(),
+  commitments: Map<LinkId, Commitments> = Map(),
   codes: Backlog,
   receipts: Backlog,
   // The links that found nothing in the backlog that they could finish in time. They don't search
@@ -44,6 +46,7 @@ pub fn Route.add_link(edit self, id: LinkId, rate: PartsPerMinute, burst: Burst)
   claim every request: Request { @is_true_to(request) == old @is_true_to(request) }
 
   @links[id] = Link.new(id, @carrier, rate, burst)
+  @commitments[id] = Commitments.new()
 }
 
 pub fn Route.add(edit self, take job: Job, now: Duration) {
@@ -139,11 +142,14 @@ fn Route.start_job(edit self, id: LinkId, now: Duration, edit out: List<Output>)
   claim @keeps_rules(out, old self, old out, now, moved: [])
 
   if @stumped.has(id) { return false }
+  refusals = @commitments[id].refusals
   job = @take_job_for(id, now, edit out) else {
-    @stumped.add(id)
+    // A text that was only crowded out may fit once those under way have moved on.
+    if @commitments[id].refusals == refusals { @stumped.add(id) }
     return false
   }
 
+  @commitments[id].add(@links[id], job, now)
   @links[id].start(job)
   true
 }
@@ -158,10 +164,22 @@ fn Route.take_job_for(edit self, id: LinkId, now: Duration, edit out: List<Outpu
   }
 
   link = @links[id]
-  if take_next(edit @codes, link, now) is some(code) { return code }
-  held = @next_held(after: none) else return take_next(edit @receipts, link, now)
-  @receipts.take_first_before(held.turn, job => link.has_ample_time(job, now))
-    else @release(held, proof_only(now), edit out)
+  if take_next(edit @codes, link, edit @commitments[id], now) is some(code) { return code }
+  next_held = @next_held(after: none)
+  if next_held is some(held) and @commitments[id].allow(link, @held_job(held), now) {
+    edit commitments = @commitments[id]
+    earlier = @receipts.take_first_before(held.turn, job => {
+      link.has_ample_time(job, now) and commitments.allow(link, job, now)
+    })
+
+    return earlier else @release(held, proof_only(now), edit out)
+  }
+
+  take_next(edit @receipts, link, edit @commitments[id], now)
+}
+
+fn Route.held_job(self, held: Held) -> read Job {
+  @links[held.attempt.link].open[held.attempt.serial].job
 }
 
 fn Route.next_held(self, after: Turn?) -> Held? {
@@ -179,11 +197,18 @@ fn Route.release(edit self, held: Held, now: ProofOnly<Duration>, edit out: List
 // Removes the most urgent job that has ample time, or failing that, the one with the most time
 // left. An overloaded link always has a job that can only just be finished. If it took those, it
 // would spend its whole rate on texts that expire half-sent.
-fn take_next(edit backlog: Backlog, link: Link, now: Duration) -> Job? {
+fn take_next(
+  edit backlog: Backlog,
+  link: Link,
+  edit commitments: Commitments,
+  now: Duration,
+) -> Job? {
   claim backlog.has_lost_just(result, old backlog)
 
-  backlog.take_first(job => link.has_ample_time(job, now))
-    else backlog.take_last(job => link.can_finish(job, now))
+  (fewest_parts, latest_expiry) = try backlog.best_case()
+  if commitments.crowd_out(link, fewest_parts, latest_expiry, now) { return none }
+  backlog.take_first(job => link.has_ample_time(job, now) and commitments.allow(link, job, now))
+    else backlog.take_last(job => link.can_finish(job, now) and commitments.allow(link, job, now))
 }
 
 // Returns when a link that's waiting for its turn may next send.
@@ -320,7 +345,7 @@ fn Route.release_for(
     invariant @keeps_rules(out, old self, old out, now, moved: jobs)
 
     last = held.turn
-    match opening.judge(@links[held.attempt.link].open[held.attempt.serial].job) {
+    match opening.judge(@held_job(held)) {
       :suits => jobs.push(@release(held, proof_only(now), edit out))
       :keep_looking => {}
       :stop_looking => break

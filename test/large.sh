@@ -57,6 +57,42 @@ awk '$3 == "sends" {
 } END { exit wrong || total != 200000 || at["l0,", 600] != 0 }' out \
   || { echo "the links didn't keep to their bursts and rates"; exit 1; }
 
+# Prints 100,000 texts for one phone, handed in at each gateway in turn. Its arguments are the
+# number of gateways, the fields of each one's link, the scenario's other fields, and awk statements
+# that may set text t's `at`, `parts`, `to` and `life`. One with a `life` is a code.
+spread() {
+  awk -v count="$1" -v link="$2" -v rest="$3" 'BEGIN {
+    printf "{%s\"gateways\": [", rest
+    for (g = 0; g < count; g++) {
+      printf "%s{\"name\": \"g%d\", \"links\": [{\"name\": \"l%d\", ", g ? "," : "", g, g
+      printf "\"carrier\": \"c\", %s}]}", link
+    }
+    printf "], \"phones\": [{\"number\": \"07\", \"carrier\": \"c\"}, "
+    printf "{\"number\": \"08\", \"carrier\": \"unserved\"}], \"texts\": ["
+    for (t = 0; t < 100000; t++) {
+      at = 0; parts = 1; to = "07"; life = 0; '"$4"'
+      printf "%s{\"name\": \"t%d\", \"to\": \"%s\", \"at\": %.1f, ", t ? "," : "", t, to, at
+      if (life) printf "\"kind\": \"code\", \"expires\": %.1f, ", at + life
+      else printf "\"kind\": \"receipt\", "
+      printf "\"gateway\": \"g%d\", \"body\": \"%0" 153 * parts "d\"}\n", t % count, 0
+    }
+    print "]}"
+  }'
+}
+
+# Thousands of codes are under way at once, and leave one turn over, which is too few for another.
+spread 1 '"parts_per_minute": 30001, "burst": 30001' '"network": {"jitter": 0.2},' \
+  'parts = 2; life = 60' > crowd.json
+timeout 20 "$PROGRAM" crowd.json --summary > out
+expect_summary '100,000 texts: 15,000 confirmed, 85,000 expired, 0 stuck.'
+
+# The same, with all sizes and expiry times mixed. None is left half-sent.
+spread 1 '"parts_per_minute": 30000, "burst": 30000' '' \
+  'parts = 1 + t % 3; life = 30 + t % 5 * 60' > mixed.json
+timeout 20 "$PROGRAM" mixed.json --summary > out
+expect_summary ' 0 stuck.'
+grep -q ' 150,000 parts sent' out && ! grep -q 'partly sent' out || { tail out; exit 1; }
+
 # All of these go out at once on a link that never acknowledges them. They're held there for a day,
 # while another gateway takes a few at a time.
 awk 'BEGIN {
