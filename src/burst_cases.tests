@@ -23,7 +23,7 @@ pub fn code(number: Int, at: Int, expires: Int, body: Str) -> Text {
 }
 
 // Returns a short code for each of these times, with a minute to get through.
-pub fn codes_at(times: [Int]) -> List<Text> {
+fn codes_at(times: [Int]) -> List<Text> {
   List.filled_by(times.size, id => {
     code(id + 1, times[id], times[id] + 60, "Your code is {482911 + id}.")
   })

@@ -153,3 +153,9 @@ test "a held receipt waits while a code needs the spare link's saved turns" {
   run = audited_run(with_first_link_down(with_bursts(plan_for([[60, 6]], texts), [1, 3]), 0s, none))
   expect times_sent(run, 1) == [61900ms, 62100ms, 62300ms, 71900ms] and count_confirmed(run) == 2
 }
+
+test "a one-second outage loses none of a burst of codes, with a spare here or elsewhere" {
+  rates: List<List<Int>> = if each(true, false) { [[30, 60]] } else { [[30], [60]] }
+  plan = with_bursts(plan_for(rates, List.filled(30, Order { expires: 45s })), [30, 1])
+  expect count_confirmed(audited_run(with_first_link_down(plan, 0s, 1s))) == 30
+}

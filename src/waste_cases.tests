@@ -151,3 +151,92 @@ test "a code starts beside a long receipt if taking turns with it is soon enough
     2 texts: 2 confirmed, 0 expired, 0 stuck. 0 may have arrived twice.
     """)
 }
+
+// The first link is down for the first second, and the second is idle.
+fn short_outage(first_link: Str, texts: [Text]) -> Case {
+  outage = `{"kind": "link_down", "on": "nbo", "from": 0, "until": 1}`
+  Case { links: [first_link, link("spare", 60, 1)], texts, outages: [outage] }
+}
+
+test "a code starts afresh if its link answers too late to finish it" with scenarios {
+  case = short_outage(link("nbo", 6, 1), long_codes(1, parts: 2, expires: 15))
+  case.expect_output("""
+    Phone 0701 (Safaricom)
+      6.100s  code-1  spare  "{long_body(1, 2)}"
+
+    Expired
+      none
+
+    May have arrived twice
+      none
+
+    Stuck
+      none
+
+    Links
+      nbo    Nairobi to Safaricom  1 part sent
+      spare  Nairobi to Safaricom  2 parts sent
+
+    Trades
+      none
+
+    1 text: 1 confirmed, 0 expired, 0 stuck. 0 may have arrived twice.
+    """)
+}
+
+test "codes start afresh if a short outage used up their link's minute" with scenarios {
+  codes = List.filled_by(3, id => code(id + 1, 0, 45, "Your code is {482911 + id}."))
+  case = short_outage(link("nbo", 3, 3), codes)
+  case.expect_output("""
+    Phone 0701 (Safaricom)
+      5.100s  code-1  spare  "Your code is 482911."
+      6.100s  code-2  spare  "Your code is 482912."
+      7.100s  code-3  spare  "Your code is 482913."
+
+    Expired
+      none
+
+    May have arrived twice
+      code-1  sent in full on nbo, then spare; the phone showed it once
+      code-2  sent in full on nbo, then spare; the phone showed it once
+      code-3  sent in full on nbo, then spare; the phone showed it once
+
+    Stuck
+      none
+
+    Links
+      nbo    Nairobi to Safaricom  3 parts sent
+      spare  Nairobi to Safaricom  3 parts sent
+
+    Trades
+      none
+
+    3 texts: 3 confirmed, 0 expired, 0 stuck. 3 may have arrived twice.
+    """)
+}
+
+test "a code that can still finish after a short outage carries on" with scenarios {
+  case = short_outage(link("nbo", 6, 1), long_codes(1, parts: 2, expires: 60))
+  case.expect_output("""
+    Phone 0701 (Safaricom)
+      20.100s  code-1  nbo  "{long_body(1, 2)}"
+
+    Expired
+      none
+
+    May have arrived twice
+      none
+
+    Stuck
+      none
+
+    Links
+      nbo    Nairobi to Safaricom  3 parts sent
+      spare  Nairobi to Safaricom  0 parts sent
+
+    Trades
+      none
+
+    1 text: 1 confirmed, 0 expired, 0 stuck. 0 may have arrived twice.
+    """)
+}
