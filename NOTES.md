@@ -1,7 +1,10 @@
 # Notes
 
 ## Open questions
-None.
+- **Should a link that answers too late go on sending a text that it can't finish?** The ticket says
+  to treat the text "as though the link had stayed silent", and a silent link sends nothing. So once
+  the link's turns alone rule the text out, no more of it is sent there, even if no other link can
+  take it. Those turns go to other texts.
 
 ## Rules that must always hold
 1. A phone shows only whole texts, exactly as they were written. Parts from different attempts never
@@ -26,6 +29,7 @@ None.
     every run is as it would be without the setting.
 15. A link with a `burst` above 1 never starts a text on turns that one under way needs to finish in
     time.
+16. A text is taken off an answering link only if it can't finish there in time.
 
 ## Other rules
 - A link serves exactly one carrier.
@@ -62,7 +66,8 @@ None.
 - A text that's refused for that reason doesn't hold up those behind it that fit. Only held receipts
   stay in their order.
 - Trading reckons on one part in each gap from a link's next turn. It foresees neither the other
-  saved turns nor a later wait for rule 3.
+  saved turns nor a later wait for rule 3. But a code counts as one that would expire where it is if
+  rule 3 leaves no link there the turns for it, after the texts under way.
 - A receipt with no expiry time, whose last part has gone out in any attempt, is *held* once its
   patience has run out. It keeps that attempt until another link of its gateway starts it there and
   then, or it's handed to a gateway that could start it within five seconds of getting it, going by
@@ -71,6 +76,12 @@ None.
   it. Its patience starts again if the link falls silent again.
 - A held receipt keeps its place in its own gateway's line. At another, every text that's waiting is
   taken to go before it. It isn't handed over if a link here would send it about as soon.
+- A text stalls when a part of it goes unacknowledged, or when its link falls silent. It's *stranded*
+  if the link answers but can't finish it in time, going by its turns and the other texts under way.
+  Its patience runs from when it last stalled. Round trips strand nothing.
+- If several are stranded, the newest leave first, and only until the rest can finish.
+- A stranded code goes back in line, from where it may be traded. A stranded receipt that only
+  another gateway could send in time is handed to it at once.
 - Each fresh start makes a text more patient: by 1 second, then 3, then 7 and so on.
 - An acknowledgment for an attempt that was given up confirms nothing.
 - A code that would expire where it is moves to a gateway that could send it in time, before any

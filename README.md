@@ -67,7 +67,8 @@ Each gateway knows only what it's told by message. Its rules start at src/gatewa
 - **It waits or starts afresh.** A text on a silent link starts afresh when another link could send
   it in time and its patience has run out. That can only make a second copy if the last part had
   gone out, so such a receipt waits longer. The patience of a text that expires is half its
-  remaining time at most.
+  remaining time at most. If the link answers but no longer has the turns to finish the text in
+  time, the text is treated as though the link had stayed silent.
 - **It holds a receipt back** after that, if its last part has gone out and it has no expiry time.
   The attempt stays open until another link is free to start it, or another gateway could within
   five seconds. If its own link answers first, it carries on there, and makes no second copy.

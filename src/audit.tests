@@ -2,7 +2,7 @@
 import ./outcomes { tally }
 import ./protocol { AttemptId, GatewayId, LinkId, TextId }
 import ./scenario { Scenario, TextPlan }
-import ./simulation { Place, Run }
+import ./simulation { Event, Place, Run }
 
 pub fn audit(scenario: Scenario, run: Run) {
   audit_parts(scenario, run)
@@ -10,7 +10,7 @@ pub fn audit(scenario: Scenario, run: Run) {
   audit_phones(scenario, run)
   audit_outcomes(scenario, run)
   audit_tally(scenario, run)
-  audit_restarts(run)
+  audit_restarts(scenario, run)
   audit_second_copies(scenario, run)
   audit_custody(scenario, run)
   audit_order(scenario, run)
@@ -106,10 +106,11 @@ fn audit_tally(scenario: Scenario, run: Run) {
   }
 }
 
-// A text has one attempt at a time, and is only ever taken from a silent link.
-fn audit_restarts(run: Run) {
+// A text has one attempt at a time. It's only taken off a link that answers if the attempts that
+// are open there could need more turns than it has before the text expires (rule 16).
+fn audit_restarts(scenario: Scenario, run: Run) {
   var current = Map<TextId, AttemptId>(), abandoned = Set<AttemptId>(), silent = Set<LinkId>()
-  for event in run.events {
+  for position, event in run.events {
     match event.what {
       :sent(link, part) => {
         expect current.get_or_insert(part.text, part.attempt) == part.attempt
@@ -118,12 +119,43 @@ fn audit_restarts(run: Run) {
       :noted(_, :silent(link)) => { silent.add(link) }
       :noted(_, :answering(link)) => { silent.swap_remove(link) }
       :noted(_, :restarted(text, link)) => {
-        expect silent.has(link)
+        if not silent.has(link) {
+          end = scenario.texts[Int(text)].request.expires
+            else panic("it had all the time it needed")
+          expect all_sent_by(scenario, run.events[..position], link, event.at) >= end
+        }
+
         abandoned.add(current.swap_remove(text) else panic("it was never started"))
       }
       else => {}
     }
   }
+}
+
+// Returns a time by which the link could have sent the rest of each attempt that it had open, even
+// if it had to repeat the latest part of each.
+fn all_sent_by(scenario: Scenario, events: [Event], link: LinkId, now: Duration) -> Duration {
+  var parts_left = Map<TextId, Int>(), times = List<Duration>()
+  for event in events {
+    match event.what {
+      :sent(on, part) if on == link => {
+        parts_left[part.text] = part.count - part.index
+        times.push(event.at)
+      }
+      :noted(_, :confirmed(text) | :expired(text)) => { parts_left.swap_remove(text) }
+      :noted(_, :restarted(text, _)) if event.at < now => { parts_left.swap_remove(text) }
+      else => {}
+    }
+  }
+
+  // Even with no turns saved, a part can go a gap after the last, and a minute after its place.
+  rate = scenario.links[Int(link)].rate
+  for _ in 0..parts_left.values().sum() {
+    has_room_at = times.get(times.size - rate).map(at => at + 1m) else now
+    times.push([times[times.size - 1] + 1m / rate + 1us, has_room_at, now].max() else now)
+  }
+
+  times[times.size - 1]
 }
 
 // A receipt that may have arrived, and never expires, is only given up to go at that very moment on

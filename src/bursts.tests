@@ -159,3 +159,8 @@ test "a one-second outage loses none of a burst of codes, with a spare here or e
   plan = with_bursts(plan_for(rates, List.filled(30, Order { expires: 45s })), [30, 1])
   expect count_confirmed(audited_run(with_first_link_down(plan, 0s, 1s))) == 30
 }
+
+test "a code that the minute has no room for is traded, even to a link that's no faster" {
+  codes = List.filled(3, Order { parts: 2, expires: 60s })
+  expect count_confirmed(audited_run(with_bursts(plan_for([[5], [5]], codes), [5, 1]))) == 3
+}

@@ -387,7 +387,7 @@ fn Gateway.run_round(edit self, now: Duration, edit out: List<Output>) {
     invariant @keeps_rules(out, old self, old out, now, added: [])
 
     @review(carrier, now, edit out)
-    @ask_for_help(carrier, proof_only(now), edit out)
+    @ask_for_help(carrier, now, edit out)
   }
 
   for each in @handovers.unanswered { out.push(:message(each.peer, :handover(each.handover))) }
@@ -401,11 +401,11 @@ fn Gateway.review(edit self, carrier: Str, now: Duration, edit out: List<Output>
   @routes[carrier].send(now, edit out)
 }
 
-fn Gateway.ask_for_help(self, carrier: Str, now: ProofOnly<Duration>, edit out: List<Output>) {
+fn Gateway.ask_for_help(self, carrier: Str, now: Duration, edit out: List<Output>) {
   claim @keeps_rules(out, self, old out, now, added: [])
 
   route = @routes[carrier]
-  if route.wants_help() and @peers.get(carrier) is some(peers) {
+  if route.wants_help(now) and @peers.get(carrier) is some(peers) {
     for peer in peers {
       out.push(:message(peer, :ask(carrier, route.allowance.reach)))
     }

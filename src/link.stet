@@ -8,7 +8,7 @@ import ./load { Pace }
 import ./pacer { Burst, Pacer, PartsPerMinute }
 import ./policy { Policy, Stall }
 import ./protocol { Ack, AttemptId, Job, LinkId, Part, Request, Sending, TextId, copies_in }
-import ./rota { Share }
+import ./rota { Rota, Share, late_leavers }
 
 pub data Attempt {
   job: Job,
@@ -16,7 +16,18 @@ pub data Attempt {
   sent_at: Duration? = none,  // When that part went out, or none if it's due to go.
   turn: Int = 0,  // The link's count of parts when its latest one had gone.
   may_have_arrived: Bool = false,  // Whether the last part has ever gone out.
+  setback: Setback? = none,
+  is_set_aside: Bool = false,  // Whether its part isn't due after all, since it can't finish.
 } where 0 <= acked < job.parts.size
+
+// When an attempt last stalled, by a part going unacknowledged or its link falling silent, and its
+// `turn` then.
+pub data Setback { since: Duration, turn: Int }
+
+// It's the same setback until the attempt has sent another part.
+fn Attempt.stall(edit self, now: Duration) {
+  if @setback?.turn != @turn { @setback = Setback { since: now, turn: @turn } }
+}
 
 fn Attempt.parts_to_send(self) -> Int { @job.parts.size - @acked - Int(@sent_at is not none) }
 
@@ -168,20 +179,27 @@ pub fn Link.texts(self) -> List<TextId> {
   @open.map((_, attempt) => attempt.job.text)
 }
 
-fn Link.parts_under_way(self) -> Int { @open.map((_, attempt) => attempt.parts_to_send()).sum() }
+fn Link.parts_under_way(self) -> Int {
+  @open.map((_, attempt) => if attempt.is_set_aside { 0 } else { attempt.parts_to_send() }).sum()
+}
 
-// Returns what each attempt has to send once its last part is acknowledged, in the order that those
-// went.
+// Returns what each attempt has still to send, in the order that they'll go if no part is lost.
+// Those that are set aside come last.
 pub fn Link.shares(self, now: Duration) -> List<Share> {
-  awaited = @open.filter_map((serial, attempt) => {
-    is_awaited = attempt.sent_at is not none and attempt.parts_to_send() > 0
-    if is_awaited { (attempt.turn, serial) } else { none }
+  not_due = @open.filter_map((serial, attempt) => {
+    has_more = attempt.is_set_aside or (attempt.sent_at is not none and attempt.parts_to_send() > 0)
+    if has_more { (attempt.is_set_aside, attempt.turn, serial) } else { none }
   })
 
-  awaited.sorted().map(((_, serial)) => {
-    attempt = @open[serial]
-    last_turn = @pacer.last_turn_before(attempt.job.expires, now)
-    Share { serial, parts: attempt.parts_to_send(), last_turn }
+  serials = @due.map(serial => serial) + not_due.sorted().map(each => each.2)
+  serials.filter_map(serial => {
+    attempt = try @open.get(serial)
+    Share {
+      serial,
+      parts: attempt.parts_to_send(),
+      last_turn: @pacer.last_turn_before(attempt.job.expires, now),
+      has_stalled: attempt.setback is not none,
+    }
   })
 }
 
@@ -265,6 +283,11 @@ pub fn Link.send(edit self, now: Duration) -> Part? {
   while @due.pop_front() is some(serial) {
     edit attempt = @open.get(serial) else continue
     if attempt.job.is_expired(now) { continue }  // `remove_expired` will collect it.
+    if attempt.setback is not none
+        and attempt.job.is_expired(@pacer.turn_for(attempt.parts_to_send(), now)) {
+      attempt.is_set_aside = true
+      continue
+    }
 
     attempt.sent_at = now
     if attempt.acked + 1 == attempt.job.parts.size { attempt.may_have_arrived = true }
@@ -307,7 +330,8 @@ pub fn Link.acknowledge(edit self, ack: Ack, now: Duration) -> Job? {
   if attempt.acked + 1 == attempt.job.parts.size { return (try @open.swap_remove(ack.serial)).job }
 
   attempt.acked += 1
-  if attempt.sent_at.take() is not none { @due.push_back(ack.serial) }
+  if attempt.sent_at.take() is not none or attempt.is_set_aside { @due.push_back(ack.serial) }
+  attempt.is_set_aside = false
   none
 }
 
@@ -329,9 +353,14 @@ pub fn Link.time_out(edit self, now: Duration, ack_timeout: Duration) {
     if now - sent_at < ack_timeout { continue }
 
     attempt.sent_at = none
+    attempt.stall(now)
     @due.push_back(serial)
     has_heard_since = @heard_at is some(heard) and heard > sent_at
     if not has_heard_since and @silent_since is none { @silent_since = now }
+  }
+
+  if @silent_since == now {
+    for _, edit attempt in @open { attempt.stall(now) }
   }
 }
 
@@ -378,6 +407,46 @@ pub fn Link.abandon_stalled(
   @remove_where(attempt => {
     not attempt.is_worth_holding() and attempt.is_overdue(policy, others_can_finish, since, now)
   })
+}
+
+// An attempt is stranded if its link has answered since it stalled, but can't finish it in time.
+// Returns when it stalled, if that could be so.
+fn Attempt.at_risk_since(self, silent_since: Duration?) -> Duration? {
+  since = (try @setback).since
+  if @job.expires is none or silent_since == since { none } else { since }
+}
+
+// Whether it has a text that's stranded, or that's waiting for it to answer.
+pub fn Link.has_stalled_text(self, now: Duration) -> Bool {
+  if not @is_answering() { return not @open.is_empty() }
+  @open.any((_, attempt) => attempt.at_risk_since(none) is not none)
+    and Rota.new(@pacer.turns_spent, @shares(now)).late
+      .any(late => { @open[late.serial].setback is not none })
+}
+
+// Gives up the stranded attempts that would be overdue if the link had stayed silent.
+pub fn Link.abandon_stranded(
+  edit self,
+  policy: Policy,
+  others_can_finish: fn(Job) -> Bool,
+  now: Duration,
+) -> List<Job> {
+  claim every job in result { job.carrier == @carrier and @started.has(job) }
+  claim every text: TextId { @copies(text) + copies_in(result, text) == old @copies(text) }
+
+  if @is_all_held() { return [] }
+  overdue = @open.filter_map((serial, attempt) => {
+    since = try attempt.at_risk_since(@silent_since)
+    if attempt.is_overdue(policy, others_can_finish, since, now) { serial } else { none }
+  })
+
+  if overdue.is_empty() { return [] }
+  var jobs = List<Job>()
+  for serial in late_leavers(@pacer.turns_spent, @shares(now), Set.of(overdue)) {
+    jobs.push((@open.swap_remove(serial) else panic("a stranded attempt is open")).job)
+  }
+
+  jobs
 }
 
 // Puts the other overdue attempts in line for other links, and leaves them open.

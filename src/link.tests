@@ -91,3 +91,33 @@ test "an acknowledgment that comes after its timeout still counts" {
   expect link.send(3s)?.index == 1
   expect link.send(4s) is none
 }
+
+test "a stalled text that's out of turns sends no more, unless a late acknowledgment saves it" {
+  var link = link_with([code(1, 4s, 2)])
+  _ = link.send(0s)
+  link.time_out(2s, 2s)
+  link.hear(3s)
+  expect link.send(3s) is none and link.has_stalled_text(3s)
+  _ = link.acknowledge(Ack { serial: 0, index: 0 }, 3500ms)
+  expect not link.has_stalled_text(3500ms) and link.send(3500ms)?.index == 1
+}
+
+test "a lost part can strand a text on a link that never fell silent" {
+  var link = link_with([code(1, 10s, 9), receipt(2)])
+  _ = link.send(0s)
+  _ = link.send(1s)
+  link.hear(1200ms)
+  link.time_out(2s, 2s)
+  expect link.is_answering() and link.abandon_stranded(Policy {}, _ => true, 4s).is_empty()
+  expect link.abandon_stranded(Policy {}, _ => false, 5s).is_empty()
+  expect link.abandon_stranded(Policy {}, _ => true, 5s) == [code(1, 10s, 9)]
+}
+
+test "of texts that are too many for their link, just enough leave for the rest to finish" {
+  jobs = List.filled_by(3, id => code(id, 16s, 3))
+  var link = link_with(jobs)
+  for turn in 0..3 { _ = link.send(turn * 1s) }
+  link.time_out(4s, 2s)
+  link.hear(10s)
+  expect link.abandon_stranded(Policy {}, _ => true, 10s) == [jobs[2]]
+}

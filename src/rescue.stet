@@ -27,14 +27,15 @@ pub fn Rescue.new(here: Load, offer: Offer) -> Rescue {
 }
 
 // Decides whether to move the next code in line here. One that its link might pass over is at risk
-// too, but only moves to a link that wouldn't.
-pub fn Rescue.judge(edit self, job: Job) -> Verdict {
+// too, but only moves to a link that wouldn't. A forecast doesn't foresee a full minute, so
+// `has_turns_here` says whether any link here could send it even if it went first.
+pub fn Rescue.judge(edit self, job: Job, has_turns_here: Bool) -> Verdict {
   code = waiting_for(job)
   @is_cut_short = not @is_within_reach(code)
   if @is_cut_short { return :stop_looking }
   @judged += 1
 
-  slot_here = @here.slot_for(code)
+  slot_here = if has_turns_here { @here.slot_for(code) } else { none }
   if slot_here?.has_ample_time != true {
     @book_there_before(code)
     if @there.slot_for(code, not_before: @arrival) is some(slot)

@@ -4,7 +4,15 @@
 // Turns are numbered by the link's count of parts, so its first part ever took turn 1.
 
 // What an attempt has still to send, and the last turn before its text expires.
-pub data Share { serial: Int, parts: Int, last_turn: Int }
+pub data Share { serial: Int, parts: Int, last_turn: Int, has_stalled: Bool = false }
+
+// An attempt goes on until it expires, or if it has stalled, until it has too few turns left.
+fn Share.goes_on(self, turns_spent: Int) -> Bool {
+  @last_turn - turns_spent >= if @has_stalled { @parts } else { 1 }
+}
+
+// An attempt that won't finish in time.
+pub data Late { serial: Int, takes_turns: Bool }
 
 // An attempt that will finish in time, and how many more parts could go before its last.
 pub data Margin { serial: Int, spare: Int }
@@ -23,21 +31,27 @@ pub type Rota {
   rounds: List<Round> = [],
   // A new text with more parts than this has to spare would make it late.
   pub readonly limit: Margin? = none,
+  pub readonly late: List<Late> = [],
 }
 
-// The shares are in the order that they'll go. One that runs out of time takes no more turns.
-pub fn Rota.new(turns_spent: Int, take shares: List<Share>) -> Rota {
-  var rota = Rota { turns_spent }
+// The shares are in the order that they'll go.
+pub fn Rota.new(turns_spent: Int, in_order: [Share]) -> Rota {
+  var rota = Rota { turns_spent }, shares = copy in_order
   while not shares.is_empty() {
     var round = Round { last_turn: rota.end_of(rota.rounds.size) }
     for edit share in shares {
-      if share.last_turn <= round.last_turn { continue }
+      if not share.goes_on(round.last_turn) {
+        rota.late.push(Late { serial: share.serial, takes_turns: not rota.rounds.is_empty() })
+        share.parts = 0
+        continue
+      }
+
       round.last_turn += 1
       share.parts -= 1
       if share.parts == 0 { round.finish(share) }
     }
 
-    shares.retain(share => share.parts > 0 and share.last_turn > round.last_turn)
+    shares.retain(share => share.parts > 0)
     rota.rounds.push(round)
   }
 
@@ -77,4 +91,21 @@ pub fn Rota.start(edit self, share: Share) {
 
   if later_parts > 0 { @rounds[later_parts - 1].finish(share) }
   @find_limit()
+}
+
+// Returns those of the attempts that may leave that can't finish in time. One that leaves frees its
+// turns, which may save another, so those that would take any are picked one at a time, newest
+// first.
+pub fn late_leavers(turns_spent: Int, take shares: List<Share>, may_leave: Set<Int>) -> Set<Int> {
+  var leavers = Set<Int>()
+  loop {
+    late = Rota.new(turns_spent, shares).late.filter(each => may_leave.has(each.serial))
+    waster = late.filter(each => each.takes_turns).max_by(each => each.serial) else {
+      leavers.extend(late.map(each => each.serial))
+      return leavers
+    }
+
+    leavers.add(waster.serial)
+    shares.retain(share => share.serial != waster.serial)
+  }
 }

@@ -2,7 +2,7 @@
 // may be no links.
 import ./backlog { Backlog, Turn, Verdict }
 import ./commitments { Commitments }
-import ./link { Held, Link, has_logged, is_counted }
+import ./link { Held, Link, Standby, has_logged, is_counted }
 import ./load { Load, Offer, judge_move }
 import ./opening { Opening }
 import ./pacer { Burst, PartsPerMinute }
@@ -79,9 +79,11 @@ fn Route.has_held_receipt(self) -> Bool { @links.any((_, link) => link.held_part
 
 fn Route.has_answering_link(self) -> Bool { @links.any((_, link) => link.is_answering()) }
 
-fn Route.has_stalled_text(self) -> Bool {
-  @links.any((_, link) => not link.is_answering() and not link.open.is_empty())
+fn Route.has_stalled_text(self, now: Duration) -> Bool {
+  @links.any((_, link) => link.has_stalled_text(now))
 }
+
+fn Route.standbys(self) -> List<Standby> { @links.filter_map((_, link) => link.standby()) }
 
 pub fn Route.is_idle(self) -> Bool {
   not @has_backlog() and @links.all((_, link) => link.open.is_empty() and link.is_answering())
@@ -249,12 +251,18 @@ pub fn Route.review(edit self, policy: Policy, now: Duration, edit out: List<Out
     note_expired(link.remove_expired(now), now, edit out)
   }
 
-  if @has_stalled_text() {
-    others = @links.filter_map((_, link) => link.standby())
-    @restart_stalled(policy, job => others.any(other => other.can_finish(job, now)), now, edit out)
+  if @has_stalled_text(now) {
+    others = @standbys()
+    @restart_stalled(policy, job => any_can_finish(others, job, now), now, edit out)
+    stranded = @take_stranded(policy, job => any_can_finish(others, job, now), now, edit out)
+    @add_all(stranded, now)
   }
 
   @allowance.start_round(@codes)
+}
+
+fn any_can_finish(links: [Standby], job: Job, now: Duration) -> Bool {
+  links.any(link => link.can_finish(job, now))
 }
 
 fn probe(id: LinkId, was_answering: Bool, edit out: List<Output>) {
@@ -264,7 +272,7 @@ fn probe(id: LinkId, was_answering: Bool, edit out: List<Output>) {
   out.push(:probe(id))
 }
 
-pub fn Route.wants_help(self) -> Bool { @has_backlog() or @has_stalled_text() }
+pub fn Route.wants_help(self, now: Duration) -> Bool { @has_backlog() or @has_stalled_text(now) }
 
 pub fn Route.offer(self, reach: Reach, now: Duration) -> Offer? {
   // A gateway offers to take work just when it has a working link to that carrier.
@@ -313,9 +321,15 @@ pub fn Route.give_away(
   @expire_backlog(now, edit out)
   @restart_stalled(policy, job => offer.load.can_finish(job, now), now, edit out)
 
+  // Stranded codes are rescued with the others. Nothing would pick a receipt out of line.
+  stranded = @take_stranded(policy, job => offer.load.can_finish(job, now), now, edit out)
+  @add_all(stranded.filter(job => job.kind is :code), now)
+
   @allowance.pay(offer.reach, offer.codes.size)
+  links = @standbys()
   var rescue = Rescue.new(@load(now), offer)
-  rescued = @codes.take_from_start(job => rescue.judge(job))
+  rescued = @codes.take_from_start(job => rescue.judge(job, any_can_finish(links, job, now)))
+    + stranded.filter(job => job.kind is :receipt)
 
   var here = @load(now), there = offer.load
   for job in rescued { there.add(job, giver_count) }
@@ -394,16 +408,52 @@ fn Route.restart_stalled(
 
     @links[id].hold_stalled(policy, others_can_finish, now)
     stalled = @links[id].abandon_stalled(policy, others_can_finish, now)
-    spec returning = stalled
-    for done, job in take stalled {
-      invariant @keeps_rules(out, old self, old out, now, moved: returning[done..])
-
-      out.push(:note(:restarted(job.text, id)))
-      @add(restarted(job), now)
-    }
+    @add_all(note_restarted(stalled, id, edit out), now)
   }
 
   if @has_held_receipt() { @stumped.clear() }  // Any link can finish one.
+}
+
+// Removes the texts that their links have answered too late for, once they have waited as long. A
+// link is never the other one for its own text, since it would send all that's under way first.
+fn Route.take_stranded(
+  edit self,
+  policy: Policy,
+  others_can_finish: fn(Job) -> Bool,
+  now: Duration,
+  edit out: List<Output>,
+) -> List<Job> {
+  claim every job in result { job.carrier == @carrier }
+  claim @keeps_rules(out, old self, old out, now, moved: result)
+
+  var jobs = List<Job>()
+  for id in @links.keys() {
+    invariant @keeps_rules(out, old self, old out, now, moved: jobs)
+
+    stranded = @links[id].abandon_stranded(policy, others_can_finish, now)
+    jobs.append(note_restarted(stranded, id, edit out))
+  }
+
+  jobs
+}
+
+fn note_restarted(jobs: [Job], link: LinkId, edit out: List<Output>) -> List<Job> {
+  claim adds_only_remarks(out, old out)
+
+  for job in jobs { out.push(:note(:restarted(job.text, link))) }
+  jobs.map(job => restarted(job))
+}
+
+fn Route.add_all(edit self, jobs: [Job], now: Duration) {
+  proved require every job in jobs { job.carrier == @carrier }
+  claim every request: Request {
+    if old @is_true_to(request) and all_true_to(jobs, request) { @is_true_to(request) }
+  }
+
+  claim identical(@links, old @links)
+  claim every text: TextId { @copies(text) == old @copies(text) + copies_in(jobs, text) }
+
+  for job in jobs { @add(job, now) }
 }
 
 fn Route.expire_backlog(edit self, now: Duration, edit out: List<Output>) {

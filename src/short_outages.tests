@@ -87,3 +87,10 @@ test "a text that would finish on its link with no spare isn't taken off it for 
     }
   }
 }
+
+test "a stranded receipt moves to another gateway, though those behind it can wait" {
+  texts = [Order { kind: :receipt, parts: 2, expires: 15s }]
+    + List.filled(3, Order { kind: :receipt, at: 4s })
+  mishap = Mishap { rate: 6, burst: 1, texts, fault: :link_down(LinkId(0)) }
+  expect count_confirmed(mishap.run(:elsewhere(rate: 12), until: 1s)) == 4
+}
