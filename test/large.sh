@@ -93,6 +93,17 @@ timeout 20 "$PROGRAM" mixed.json --summary > out
 expect_summary ' 0 stuck.'
 grep -q ' 150,000 parts sent' out && ! grep -q 'partly sent' out || { tail out; exit 1; }
 
+# Prints how many times texts were handed from one gateway to another.
+moves() {
+  awk '/^Trades/ { on = 1 } on && $2 == "to" { gsub(",", "", $4); n += $4 } END { print n + 0 }' out
+}
+
+# On a payday, each lost part leaves a link silent for a moment. Every move takes memory.
+spread 3 '"parts_per_minute": 30' '"network": {"loss": 0.02, "jitter": 0.2},' '' > payday.json
+timeout 20 "$PROGRAM" payday.json --summary > out
+expect_summary '100,000 texts: 100,000 confirmed, 0 expired, 0 stuck.'
+[ "$(moves)" -lt 200000 ] || { echo "the payday made $(moves) moves"; exit 1; }
+
 # All of these go out at once on a link that never acknowledges them. They're held there for a day,
 # while another gateway takes a few at a time.
 awk 'BEGIN {
