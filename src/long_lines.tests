@@ -1,0 +1,45 @@
+// Trading a long line takes work in proportion to its length, and still gets it sent as soon.
+import ./orders { Order, count_confirmed, plan_for }
+import ./protocol { Kind, LinkId }
+import ./scenario { Conditions, Outage, Scenario }
+import ./simulation { Run }
+
+const text_count = 3000
+
+// The texts are shared among three gateways with links of 30 a minute, and have a day to spare.
+fn payday(kind: Kind, links_each: Int) -> Scenario {
+  expires = if kind is :code { 24h } else { none }
+  texts = List.filled_by(text_count, id => Order { kind, expires, gateway: id % 3 })
+  plan_for(List.filled(3, List.filled(links_each, 30)), texts)
+}
+
+fn count_moves(run: Run) -> Int {
+  run.events.count(event => event.what is :noted(_, :handed_over(_, _)))
+}
+
+fn last_showing(run: Run) -> Duration {
+  run.events.last_where(event => event.what is :shown(_))?.at else panic("texts were shown")
+}
+
+type Trouble = loss | short_outages
+
+test "links that keep falling silent for a moment don't have long lines passed around" {
+  var plan = payday(each(Kind.all), links_each: each(1, 2))
+  match each(Trouble.all) {
+    :loss => plan.network = Conditions { loss: 0.02, jitter: 200ms, seed: each(1, 2) }
+    :short_outages => plan.outages = List.filled_by(40, id => {
+      Outage { fault: :link_down(LinkId(id % 3)), from: id * 20s, until: id * 20s + 2s }
+    })
+  }
+
+  run = simulation.run(plan)
+  expect count_confirmed(run) == text_count and count_moves(run) <= text_count * 2
+}
+
+test "a long line behind a dead link is sent as soon as the other links can" {
+  links_each = each(1, 2)
+  outage = Outage { fault: :link_down(LinkId(0)), from: 0s, until: none }
+  run = simulation.run(Scenario { ..payday(each(Kind.all), links_each), outages: [outage] })
+  expect count_confirmed(run) == text_count
+  expect last_showing(run) <= 2s * text_count / (links_each * 3 - 1) + 10s
+}
