@@ -38,7 +38,9 @@
 - An unanswered handover is never taken back, since the other gateway may be sending its texts. They
   wait until the two can talk again, so a gateway that's cut off for good may leave receipts stuck.
 - A text under way goes before a code, so a code can expire behind a long receipt.
-- A gateway whose only link falls silent may hand over its whole backlog.
+- A gateway whose only link falls silent may hand over its whole backlog. But if more than 100 texts
+  are in line, it trades as though a silent link will be back after 100 times as long as it has been
+  silent. It stops counting on the link once that's longer than the link would take over the line.
 - Any `ack_timeout` is obeyed, however far below the round trip it is.
 - A text in the GSM alphabet has 160 characters alone or 153 in a part, and `€` and the other
   escaped characters count twice. Any other text has 70 or 67, and an emoji counts twice. There's no

@@ -75,6 +75,7 @@ Each gateway knows only what it's told by message. Its rules start at src/gatewa
 - **It trades.** A gateway with a backlog asks the others how busy their links to that carrier are,
   and which codes are waiting for them. First it hands over the codes that would expire where they
   are, and could be sent in time there. Then it hands over the texts that would go sooner there.
+  A line of more than 100 texts leaves a silent link by degrees, as the silence goes on.
 - **It keeps order,** if `order_patience` is given. A receipt stays out of line until the gateway
   learns that the one just before it is confirmed, or its patience runs out. It asks the gateway
   where that one was handed in, which hears from whichever confirms it. Codes, and receipts that

@@ -40,7 +40,7 @@ fn Attempt.is_worth_holding(self) -> Bool {
 // An attempt whose patience has run out, but that stays open until another link can start its text.
 pub data Held { turn: Turn, attempt: AttemptId }
 
-// An answering link's turns, for judging the texts that are stalled on its gateway's other links.
+// A link's turns, for judging whether it could take a text on.
 pub type Standby { pacer: Pacer, parts_under_way: Int }
 
 // Whether the link could send the job in time, if nothing that's waiting went first.
@@ -211,8 +211,7 @@ pub fn Link.pace(self, now: Duration) -> Pace {
   }
 }
 
-pub fn Link.standby(self) -> Standby? {
-  if not @is_answering() { return none }
+pub fn Link.standby(self) -> Standby {
   Standby { pacer: @pacer, parts_under_way: @parts_under_way() }
 }
 

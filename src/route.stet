@@ -16,6 +16,11 @@ import ./rescue { Rescue }
 
 part route_rules
 
+// A line of more texts than this isn't handed over for a moment's silence, only to be handed back.
+// Its link is expected to answer again, after this many times as long as it has been silent.
+const long_line = 100
+const silence_factor = 100
+
 pub type Route {
   pub readonly carrier: Text,
   pub readonly links: Map<LinkId, Link> = Map(),
@@ -82,8 +87,6 @@ fn Route.has_answering_link(self) -> Bool { @links.any((_, link) => link.is_answ
 fn Route.has_stalled_text(self, now: Duration) -> Bool {
   @links.any((_, link) => link.has_stalled_text(now))
 }
-
-fn Route.standbys(self) -> List<Standby> { @links.filter_map((_, link) => link.standby()) }
 
 pub fn Route.is_idle(self) -> Bool {
   not @has_backlog() and @links.all((_, link) => link.open.is_empty() and link.is_answering())
@@ -252,7 +255,7 @@ pub fn Route.review(edit self, policy: Policy, now: Duration, edit out: List<Out
   }
 
   if @has_stalled_text(now) {
-    others = @standbys()
+    others = @links.filter_map((_, link) => if link.is_answering() { link.standby() } else { none })
     @restart_stalled(policy, job => any_can_finish(others, job, now), now, edit out)
     stranded = @take_stranded(policy, job => any_can_finish(others, job, now), now, edit out)
     @add_all(stranded, now)
@@ -301,6 +304,20 @@ fn Route.load(self, now: Duration) -> Load {
   }
 }
 
+// Returns when this gateway expects the link to be working, unless it's not worth waiting for.
+fn Route.working_at(self, link: Link, now: Duration) -> Duration? {
+  since = link.silent_since else return now
+  if @codes.size() + @receipts.size() <= long_line { return none }
+  wait = (now - since) * silence_factor
+  if wait < link.pacer.gap * (@codes.part_count + @receipts.part_count) { now + wait } else { none }
+}
+
+// The load that it goes by when it gives work away.
+fn Route.expected_load(self, now: Duration) -> Load {
+  links = @links.filter_map((_, link) => link.pace(try @working_at(link, now)))
+  Load { ..@load(now), links }
+}
+
 // Removes the codes that only the gateway that made this offer could send in time, and then the
 // jobs that it would send sooner. Held receipts only go if it could start them almost at once.
 //
@@ -326,12 +343,12 @@ pub fn Route.give_away(
   @add_all(stranded.filter(job => job.kind is :code), now)
 
   @allowance.pay(offer.reach, offer.codes.size)
-  links = @standbys()
-  var rescue = Rescue.new(@load(now), offer)
+  links = @links.filter_map((_, link) => @working_at(link, now).map(_ => link.standby()))
+  var rescue = Rescue.new(@expected_load(now), offer)
   rescued = @codes.take_from_start(job => rescue.judge(job, any_can_finish(links, job, now)))
     + stranded.filter(job => job.kind is :receipt)
 
-  var here = @load(now), there = offer.load
+  var here = @expected_load(now), there = offer.load
   for job in rescued { there.add(job, giver_count) }
   codes = take_for_trade(edit @codes, edit here, edit there, giver_count, (job, verdict) => {
     rescue.amend(job, verdict)
