@@ -49,3 +49,14 @@ test "a long line behind a dead link is sent as soon as the other links can" {
   expect count_confirmed(run) == text_count
   expect last_start(run) <= 2s * text_count / (links_each * 3 - 1) + 10s
 }
+
+test "an urgent code is rescued at once from a gateway that has long been backed up" {
+  kind = each(Kind.all)
+  expires = if kind is :code { 24h } else { none }
+  line = List.filled_by(3000, id => Order { kind, expires, gateway: id % 2 })
+
+  // The code is too long for the first gateway's link.
+  at = each(1000s, 2011s, 3023s)
+  run = simulation.run(plan_for([[6], [30]], line + [Order { parts: 2, at, expires: at + 6s }]))
+  expect count_confirmed(run) == 3001
+}

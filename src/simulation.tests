@@ -1,5 +1,7 @@
 import ./audit { audit, times_confirmed, times_shown }
+import ./orders { Order, plan_for }
 import ./policy { Policy }
+import ./protocol { Kind }
 import ./scenario { Conditions, TextPlan }
 import ./worlds { calm_scenario, stormy_scenario, with_any_bursts, with_any_order, with_order }
 
@@ -62,4 +64,38 @@ test "the longest delay that's allowed doesn't outlast the run" {
   network = Conditions { delay: longest_time, jitter: longest_time }
   plan = Scenario { ..calm, texts, network, policy: Policy { ack_timeout: longest_time * 5 } }
   expect_receipts_confirmed(plan, run(plan))
+}
+
+// Counts the messages and alarms of a run. Unlike its time, that's the same on any machine.
+fn count_steps(scenario: Scenario) -> Int {
+  var world = World {
+    scenario,
+    gateways: gateways_for(scenario),
+    alarms: List.filled_by(scenario.gateways.size, _ => none),
+    phones: List.filled_by(scenario.phones.size, _ => Phone.new()),
+    network: Network.new(scenario.network, scenario.outages),
+  }
+
+  world.schedule_texts()
+  world.run_to_end()
+  world.scheduled_count
+}
+
+test "gateways that stay backed up talk less than a third as often as every second" {
+  gateway_count = each(4, 10)
+  lifetime: Duration? = each(10m, 1h, none)
+  texts = List.filled_by(gateway_count * 300, id => {
+    at = 8s * id / gateway_count
+    kind = if lifetime is none { Kind.receipt } else { Kind.code }
+    expires = lifetime.map(time => at + time)
+    Order { kind, parts: 1 + id % 3, at, expires, gateway: id % gateway_count }
+  })
+
+  plan = plan_for(List.filled(gateway_count, [6]), texts)
+  seconds = (run(plan).events.last()?.at else 0s).seconds()
+
+  // Each has a round every second, and a part takes two steps and an alarm in every ten.
+  own_work = gateway_count * seconds * 3 / 2
+  asks_and_offers = gateway_count * (gateway_count - 1) * 2 * seconds
+  expect count_steps(plan) <= own_work + asks_and_offers / 3
 }
