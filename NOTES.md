@@ -99,6 +99,10 @@
 - A gateway checks timeouts, probes and asks for help once a second, so each may be a second late.
   After 100 seconds in which nothing moves, it slows to a hundredth of that idle time. Holding
   a receipt isn't movement, so one that's held for an hour may be handed over 36 seconds late.
+- A gateway with a backlog asks less often if the others are backed up too. It pauses for a hundredth
+  of the least of three times: how long it has had a backlog, the shortest line that it was offered
+  for its most urgent kind, and the shortest life that any waiting text was given. It doesn't pause
+  if a text is stalled or no link answers.
 - A phone's receipts are in order of `at`, and then as the scenario lists them, whichever gateways
   they're handed in at. Codes, and receipts that expire, neither wait nor are waited for.
 - With `order_patience`, a receipt stays out of line until its gateway learns that the one just

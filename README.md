@@ -83,8 +83,9 @@ Each gateway knows only what it's told by message. Its rules start at src/gatewa
 
 **Trading won't always save every code that could be saved,** since gateways go by what they've been
 told. An offer is out of date when it comes, and other gateways may be acting on it too. The
-first 100 codes in two lines are compared every second. Those further back are compared when many
-have just come in, and otherwise less often the longer the lines are.
+first 100 codes in two lines are compared each time that a gateway asks. That's every second, but
+if all stay backed up it slows, to no more than a hundredth of a waiting code's life. Codes further
+back are compared when many have just come in, and otherwise less often the longer the lines are.
 
 The report says that a text *may have arrived twice* if two attempts sent its last part, which is
 all that gateways can know. Beside that, it says how often the phone really showed it.

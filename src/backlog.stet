@@ -27,6 +27,7 @@ pub type Backlog {
   pub readonly part_count: Int = 0,
   jobs: SortedMap<Turn, Job> = SortedMap.new(),
   sizes: Census = Census.new(),
+  lifetimes: Census = Census.new(),  // In microseconds, of the jobs that expire.
 }
   claim @jobs.is_valid()
   claim every entry in @jobs.entries() { entry.value.carrier == @carrier }
@@ -81,6 +82,8 @@ pub fn Backlog.best_case(self) -> (Int, Duration?)? {
   (try @sizes.least(), (try @jobs.last()).value.expires)
 }
 
+pub fn Backlog.shortest_lifetime(self) -> Duration? { (try @lifetimes.least()) * 1us }
+
 // Lists the jobs from the most urgent, for as long as `is_wanted` accepts their place and turn.
 pub fn Backlog.front(self, is_wanted: fn(Int, Turn) -> Bool) -> List<Waiting> {
   var front = List<Waiting>()
@@ -104,6 +107,7 @@ pub fn Backlog.add(edit self, take job: Job) {
 
   @part_count += job.parts.size
   @sizes.add(job.parts.size)
+  if job.expires is some(end) { @lifetimes.add((end - job.handed_in).micros()) }
   turn = turn_of(job)
   if @jobs.put(turn, job) is not none { panic("a text is in only one place at a time") }
 }
@@ -205,5 +209,6 @@ fn Backlog.remove(edit self, turn: Turn) -> Job {
   job = @jobs.remove(turn) else panic("the turn was just found")
   @part_count -= job.parts.size
   @sizes.remove(job.parts.size)
+  if job.expires is some(end) { @lifetimes.remove((end - job.handed_in).micros()) }
   job
 }

@@ -5,6 +5,7 @@
 import ./link { Link }
 import ./protocol { Job }
 import ./rota { Rota, Share }
+import ./rounds { sooner }
 
 // Parts may be lost and texts given up, so a rota isn't trusted for longer than this.
 const rota_lifetime = 1s
@@ -80,8 +81,4 @@ pub fn Commitments.add(edit self, link: Link, job: Job, now: Duration) {
     plan.rota.start(Share { serial: link.next_serial, parts: job.parts.size, last_turn })
     plan.open_count += 1
   }
-}
-
-fn sooner(a: Duration?, b: Duration?) -> Duration? {
-  if a is some(first) and b is some(second) { min(first, second) } else { a else b }
 }

@@ -69,6 +69,11 @@ fn Load.finish_time(
     .min()
 }
 
+// How long after this was measured a short text could go, if it were the last of its kind in line.
+pub fn Load.time_to_clear(self, kind: Kind) -> Duration {
+  @finish_time_if_given(kind, 1, @measured_at) - @measured_at
+}
+
 // A message to the gateway that measured this is taken to need as long as its offer did.
 pub fn Load.delay(self, now: Duration) -> Duration { now - @measured_at }
 

@@ -1,5 +1,6 @@
 // All that one gateway has for one carrier: the waiting texts, and the links that share them. There
 // may be no links.
+import ./asking { Asking }
 import ./backlog { Backlog, Turn, Verdict }
 import ./commitments { Commitments }
 import ./link { Held, Link, Standby, has_logged, is_counted }
@@ -8,11 +9,12 @@ import ./opening { Opening }
 import ./pacer { Burst, PartsPerMinute }
 import ./policy { Policy, restarted }
 import ./protocol {
-  Ack, Job, LinkId, Output, Request, TextId, adds_only_remarks, all_true_to, confirms,
+  Ack, Job, Kind, LinkId, Output, Request, TextId, adds_only_remarks, all_true_to, confirms,
   confirms_no_more, copies_in, endings_in, heard_on, messages_in, no_early_expiry, sendings_in,
 }
 import ./reach { Allowance, Reach }
 import ./rescue { Rescue }
+import ./rounds { sooner }
 
 part route_rules
 
@@ -31,6 +33,7 @@ pub type Route {
   // it again until it gains such a job, or a burst of hopeless texts would take quadratic time.
   stumped: Set<LinkId> = Set(),
   pub readonly allowance: Allowance = Allowance.new(),
+  asking: Asking = Asking.new(),
 }
   // Texts wait only for links to their own carrier.
   claim @codes.carrier == @carrier and @receipts.carrier == @carrier
@@ -69,6 +72,7 @@ pub fn Route.add(edit self, take job: Job, now: Duration) {
     if link.can_finish(job, now) { @stumped.swap_remove(link.id) }
   }
 
+  if not @has_backlog() { @asking.start_backlog(now) }
   match job.kind {
     :code => {
       @codes.add(job)
@@ -261,7 +265,15 @@ pub fn Route.review(edit self, policy: Policy, now: Duration, edit out: List<Out
     @add_all(stranded, now)
   }
 
-  @allowance.start_round(@codes)
+  kind = if @codes.is_empty() { Kind.receipt } else { Kind.code }
+  @asking.start_round(kind, @time_to_spare(now), now)
+  if @asking.is_due { @allowance.start_round(@codes) } else { @allowance.earn() }
+}
+
+// Returns the shortest life that a waiting text was given, or no time if help is needed at once.
+fn Route.time_to_spare(self, now: Duration) -> Duration? {
+  if not @has_answering_link() or @has_stalled_text(now) { return 0s }
+  sooner(@codes.shortest_lifetime(), @receipts.shortest_lifetime())
 }
 
 fn any_can_finish(links: [Standby], job: Job, now: Duration) -> Bool {
@@ -275,7 +287,9 @@ fn probe(id: LinkId, was_answering: Bool, edit out: List<Output>) {
   out.push(:probe(id))
 }
 
-pub fn Route.wants_help(self, now: Duration) -> Bool { @has_backlog() or @has_stalled_text(now) }
+pub fn Route.wants_help(self, now: Duration) -> Bool {
+  @asking.is_due and (@has_backlog() or @has_stalled_text(now))
+}
 
 pub fn Route.offer(self, reach: Reach, now: Duration) -> Offer? {
   // A gateway offers to take work just when it has a working link to that carrier.
@@ -342,6 +356,7 @@ pub fn Route.give_away(
   stranded = @take_stranded(policy, job => offer.load.can_finish(job, now), now, edit out)
   @add_all(stranded.filter(job => job.kind is :code), now)
 
+  @asking.hear(offer.load)
   @allowance.pay(offer.reach, offer.codes.size)
   links = @links.filter_map((_, link) => @working_at(link, now).map(_ => link.standby()))
   var rescue = Rescue.new(@expected_load(now), offer)
