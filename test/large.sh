@@ -110,6 +110,11 @@ timeout 30 "$PROGRAM" day.json --summary > out
 confirmed=$(tail -n 1 out | tr -d , | cut -d ' ' -f 3)
 [ "$confirmed" -ge 56600 ] || { echo "the day confirmed only $confirmed codes"; exit 1; }
 
+# A receipt comes every five minutes for a year, and the first three can never be sent.
+spread 3 '"parts_per_minute": 30' '' 'at = t * 300; if (t < 3) to = "08"' > year.json
+timeout 10 "$PROGRAM" year.json --summary > out
+expect_summary '100,000 texts: 99,997 confirmed, 0 expired, 3 stuck.'
+
 # All of these go out at once on a link that never acknowledges them. They're held there for a day,
 # while another gateway takes a few at a time.
 awk 'BEGIN {
