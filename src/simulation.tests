@@ -2,7 +2,7 @@ import ./audit { audit, times_confirmed, times_shown }
 import ./orders { Order, plan_for }
 import ./policy { Policy }
 import ./protocol { Kind }
-import ./scenario { Conditions, TextPlan }
+import ./scenario { Conditions, LinkPlan, Outage, PhoneEntry, TextPlan }
 import ./worlds { calm_scenario, stormy_scenario, with_any_bursts, with_any_order, with_order }
 
 // This covers the texts that never expire, and whose carrier has a link somewhere.
@@ -98,4 +98,38 @@ test "gateways that stay backed up talk less than a third as often as every seco
   own_work = gateway_count * seconds * 3 / 2
   asks_and_offers = gateway_count * (gateway_count - 1) * 2 * seconds
   expect count_steps(plan) <= own_work + asks_and_offers / 3
+}
+
+type Trap = no_link | dead_link | link_at_lost_gateway | lost_handover
+
+// Returns a receipt at the first gateway every five minutes, after one that's stuck there for good.
+fn quiet_days(trap: Trap, count: Int) -> Scenario {
+  var plan =
+    plan_for([[30], []], List.filled_by(count, id => Order { kind: :receipt, at: 5m * id }))
+  plan.phones.push(PhoneEntry { number: "0722", carrier: "Safaricom" })
+  plan.texts[0].request = Request {
+    ..plan.texts[0].request,
+    phone: PhoneId(1),
+    carrier: "Safaricom",
+  }
+
+  if trap is :no_link { return plan }
+
+  gateway = GatewayId(if trap is :dead_link { 0 } else { 1 })
+  plan.links.push(LinkPlan { name: "other", gateway, carrier: "Safaricom", rate: 30 })
+  plan.outages.push(Outage {
+    fault: if trap is :dead_link { :link_down(LinkId(1)) } else { :gateway_cut_off(gateway) },
+    from: if trap is :lost_handover { 250ms } else { 0s },
+    until: none,
+  })
+
+  plan
+}
+
+test "a stuck receipt adds nothing to the work of later ones, however it's stuck" {
+  trap = each(Trap.all)
+  expect run(quiet_days(trap, 500)).leftovers.size == 1
+
+  // Each is handed in, sent and acknowledged, with an alarm or two.
+  expect count_steps(quiet_days(trap, 1000)) - count_steps(quiet_days(trap, 500)) <= 500 * 6
 }
