@@ -98,7 +98,8 @@
   receipt never moves to links that would be too late for it even if it went first.
 - A gateway checks timeouts, probes and asks for help once a second, so each may be a second late.
   After 100 seconds in which nothing moves, it slows to a hundredth of that idle time. Holding
-  a receipt isn't movement, so one that's held for an hour may be handed over 36 seconds late.
+  a receipt isn't movement, so one that's held for an hour may be handed over 36 seconds late. Nor
+  does another carrier's traffic count once it's through.
 - A gateway with a backlog asks less often if the others are backed up too. It pauses for a hundredth
   of the least of three times: how long it has had a backlog, the shortest line that it was offered
   for its most urgent kind, and the shortest life that any waiting text was given. It doesn't pause

@@ -29,7 +29,7 @@ pub type Gateway {
   watchers: Map<TextId, GatewayId> = Map(),  // Whom to tell when each receipt is confirmed.
   post: Post = Post.new(),
   last_round: Duration? = none,
-  last_activity: Duration = 0s,
+  last_handover: Duration = 0s,
 }
   claim every carrier, route in @routes { route.carrier == carrier }
   claim every carrier, route in @routes {
@@ -104,10 +104,6 @@ pub fn Gateway.handle(edit self, input: Input, now: Duration) -> List<Output> {
   @act(now, edit out)
   prove @keeps_order(old self, input, now)
   @send_letters(now, edit out)
-  if input is :request(_) or out.any(output => output is :part(_, _) | :note(_)) {
-    @last_activity = now
-  }
-
   out
 }
 
@@ -355,6 +351,7 @@ fn Gateway.trade(
   giver_count = @peers[carrier].size
   jobs = @routes[carrier].give_away(offer, giver_count, @policy, now, edit out)
   if jobs.is_empty() { return }
+  @last_handover = now
   spec before = out
   for job in jobs {
     invariant adds_only_remarks(out, before)
@@ -369,14 +366,21 @@ fn Gateway.trade(
   out.push(:message(peer, :handover(handover)))
 }
 
-fn Gateway.is_idle(self) -> Bool {
-  @handovers.unanswered.is_empty() and @routes.all((_, route) => route.is_idle())
+// Returns when any of the work that's still in hand last moved, if there is some. Work that's over
+// doesn't count, or each passing text would hurry the rounds for those that are stuck.
+fn Gateway.last_activity(self) -> Duration? {
+  var latest: Duration? = if @handovers.unanswered.is_empty() { none } else { @last_handover }
+  for _, route in @routes {
+    if not route.is_idle() { latest = max(latest else 0s, route.last_activity) }
+  }
+
+  latest
 }
 
 fn Gateway.next_round(self, now: Duration) -> Duration? {
-  if @is_idle() { return none }
+  last_activity = try @last_activity()
   last = @last_round else return now
-  max(round_after(last, @last_activity), now)
+  max(round_after(last, last_activity), now)
 }
 
 fn Gateway.run_round(edit self, now: Duration, edit out: List<Output>) {

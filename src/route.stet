@@ -34,6 +34,7 @@ pub type Route {
   stumped: Set<LinkId> = Set(),
   pub readonly allowance: Allowance = Allowance.new(),
   asking: Asking = Asking.new(),
+  pub readonly last_activity: Duration = 0s,  // When a text or a link here last did anything.
 }
   // Texts wait only for links to their own carrier.
   claim @codes.carrier == @carrier and @receipts.carrier == @carrier
@@ -72,6 +73,7 @@ pub fn Route.add(edit self, take job: Job, now: Duration) {
     if link.can_finish(job, now) { @stumped.swap_remove(link.id) }
   }
 
+  @last_activity = now
   if not @has_backlog() { @asking.start_backlog(now) }
   match job.kind {
     :code => {
@@ -109,6 +111,7 @@ pub fn Route.texts(self) -> List<TextId> {
 pub fn Route.send(edit self, now: Duration, edit out: List<Output>) {
   claim @keeps_rules(out, old self, old out, now, moved: [])
 
+  first_output = out.size
   @expire_backlog(now, edit out)
   for id in @links.keys() {
     invariant @keeps_rules(out, old self, old out, now, moved: [])
@@ -117,6 +120,13 @@ pub fn Route.send(edit self, now: Duration, edit out: List<Output>) {
       if not @send_part(id, now, edit out) { break }
     }
   }
+
+  if shows_activity(out, first_output) { @last_activity = now }
+}
+
+// Whether the outputs from this position on are more than probes.
+fn shows_activity(out: [Output], first: Int) -> Bool {
+  out[first..].any(output => output is :part(_, _) | :note(_))
 }
 
 // Returns whether there was one for this free link. A text that's under way comes first, so that
@@ -236,18 +246,22 @@ pub fn Route.hear(edit self, id: LinkId, ack: Ack?, now: Duration, edit out: Lis
   claim @keeps_texts(out, old self, old out, now, moved: [])
   claim @goes_by(heard_on(id, ack), out, old self, old out)
 
+  first_output = out.size
   edit link = @links[id]
   if not link.is_answering() { out.push(:note(:answering(id))) }
   link.hear(now)
   if ack is some(given) and link.acknowledge(given, now) is some(job) {
     out.push(:note(:confirmed(job.text)))
   }
+
+  if shows_activity(out, first_output) { @last_activity = now }
 }
 
 // Does the work that's driven by time.
 pub fn Route.review(edit self, policy: Policy, now: Duration, edit out: List<Output>) {
   claim @keeps_rules(out, old self, old out, now, moved: [])
 
+  first_output = out.size
   for _, edit link in @links {
     invariant @keeps_rules(out, old self, old out, now, moved: [])
 
@@ -265,6 +279,7 @@ pub fn Route.review(edit self, policy: Policy, now: Duration, edit out: List<Out
     @add_all(stranded, now)
   }
 
+  if shows_activity(out, first_output) { @last_activity = now }
   kind = if @codes.is_empty() { Kind.receipt } else { Kind.code }
   @asking.start_round(kind, @time_to_spare(now), now)
   if @asking.is_due { @allowance.start_round(@codes) } else { @allowance.earn() }
@@ -349,6 +364,7 @@ pub fn Route.give_away(
   claim every job in result { job.carrier == @carrier }
   claim @keeps_rules(out, old self, old out, now, moved: result)
 
+  first_output = out.size
   @expire_backlog(now, edit out)
   @restart_stalled(policy, job => offer.load.can_finish(job, now), now, edit out)
 
@@ -371,10 +387,14 @@ pub fn Route.give_away(
 
   receipts =
     take_for_trade(edit @receipts, edit here, edit there, giver_count, (_, verdict) => verdict)
-  if not @has_held_receipt() { return rescued + codes + receipts }
+  var jobs = rescued + codes + receipts
+  if @has_held_receipt() {
+    opening = Opening.new(here, offer.load, rescued + codes, receipts)
+    jobs.append(@release_for(opening, now, edit out))
+  }
 
-  opening = Opening.new(here, offer.load, rescued + codes, receipts)
-  rescued + codes + receipts + @release_for(opening, now, edit out)
+  if shows_activity(out, first_output) or not jobs.is_empty() { @last_activity = now }
+  jobs
 }
 
 fn Route.release_for(
