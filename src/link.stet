@@ -110,6 +110,7 @@ pub type Link {
     acknowledge,
     remove_expired,
     abandon_stalled,
+    abandon,
     release,
     remove_where,
   ] {
@@ -408,46 +409,6 @@ pub fn Link.abandon_stalled(
   })
 }
 
-// An attempt is stranded if its link has answered since it stalled, but can't finish it in time.
-// Returns when it stalled, if that could be so.
-fn Attempt.at_risk_since(self, silent_since: Duration?) -> Duration? {
-  since = (try @setback).since
-  if @job.expires is none or silent_since == since { none } else { since }
-}
-
-// Whether it has a text that's stranded, or that's waiting for it to answer.
-pub fn Link.has_stalled_text(self, now: Duration) -> Bool {
-  if not @is_answering() { return not @open.is_empty() }
-  @open.any((_, attempt) => attempt.at_risk_since(none) is not none)
-    and Rota.new(@pacer.turns_spent, @shares(now)).late
-      .any(late => { @open[late.serial].setback is not none })
-}
-
-// Gives up the stranded attempts that would be overdue if the link had stayed silent.
-pub fn Link.abandon_stranded(
-  edit self,
-  policy: Policy,
-  others_can_finish: fn(Job) -> Bool,
-  now: Duration,
-) -> List<Job> {
-  claim every job in result { job.carrier == @carrier and @started.has(job) }
-  claim every text: TextId { @copies(text) + copies_in(result, text) == old @copies(text) }
-
-  if @is_all_held() { return [] }
-  overdue = @open.filter_map((serial, attempt) => {
-    since = try attempt.at_risk_since(@silent_since)
-    if attempt.is_overdue(policy, others_can_finish, since, now) { serial } else { none }
-  })
-
-  if overdue.is_empty() { return [] }
-  var jobs = List<Job>()
-  for serial in late_leavers(@pacer.turns_spent, @shares(now), Set.of(overdue)) {
-    jobs.push((@open.swap_remove(serial) else panic("a stranded attempt is open")).job)
-  }
-
-  jobs
-}
-
 // Puts the other overdue attempts in line for other links, and leaves them open.
 pub fn Link.hold_stalled(
   edit self,
@@ -483,9 +444,57 @@ pub fn Link.release(edit self, held: Held) -> Job {
   }
 
   serial = @held.remove(held.turn) else panic("it was just found")
-  job = (@open.swap_remove(serial) else panic("a held attempt is open")).job
+  job = @abandon(serial)
   @held_parts -= job.parts.size
   job
+}
+
+// An attempt is stranded if its link has answered since it stalled, but can't finish it in time.
+// Returns when it stalled, if that could be so.
+fn Attempt.at_risk_since(self, silent_since: Duration?) -> Duration? {
+  since = (try @setback).since
+  if @job.expires is none or silent_since == since { none } else { since }
+}
+
+// Whether it has a text that's stranded, or that's waiting for it to answer.
+pub fn Link.has_stalled_text(self, now: Duration) -> Bool {
+  if not @is_answering() { return not @open.is_empty() }
+  @open.any((_, attempt) => attempt.at_risk_since(none) is not none)
+    and Rota.new(@pacer.turns_spent, @shares(now)).late
+      .any(late => { @open[late.serial].setback is not none })
+}
+
+// Returns the serials of the stranded attempts that would be overdue if the link had stayed silent.
+pub fn Link.stranded(
+  self,
+  policy: Policy,
+  others_can_finish: fn(Job) -> Bool,
+  now: Duration,
+) -> Set<Int> {
+  // They're all for texts that expire, so none is a receipt that should be held.
+  claim every serial in result {
+    @open.get(serial) is some(attempt) and attempt.job.expires is not none
+  }
+
+  if @is_all_held() { return Set() }
+  var overdue = Set<Int>()
+  for serial, attempt in @open {
+    since = attempt.at_risk_since(@silent_since) else continue
+    if attempt.is_overdue(policy, others_can_finish, since, now) { overdue.add(serial) }
+  }
+
+  if overdue.is_empty() { return Set() }
+  late_leavers(@pacer.turns_spent, @shares(now), overdue)
+}
+
+// Gives up an open attempt.
+pub fn Link.abandon(edit self, serial: Int) -> Job {
+  claim result.carrier == @carrier and @started.has(result)
+  claim every text: TextId {
+    @copies(text) + Int(result.text == text) == old @copies(text)
+  }
+
+  (@open.swap_remove(serial) else panic("the attempt is open")).job
 }
 
 fn Link.remove_where(edit self, is_chosen: fn(Attempt) -> Bool) -> List<Job> {

@@ -108,9 +108,9 @@ test "a lost part can strand a text on a link that never fell silent" {
   _ = link.send(1s)
   link.hear(1200ms)
   link.time_out(2s, 2s)
-  expect link.is_answering() and link.abandon_stranded(Policy {}, _ => true, 4s).is_empty()
-  expect link.abandon_stranded(Policy {}, _ => false, 5s).is_empty()
-  expect link.abandon_stranded(Policy {}, _ => true, 5s) == [code(1, 10s, 9)]
+  expect link.is_answering() and link.stranded(Policy {}, _ => true, 4s).is_empty()
+  expect link.stranded(Policy {}, _ => false, 5s).is_empty()
+  expect link.stranded(Policy {}, _ => true, 5s).keys() == [0]
 }
 
 test "of texts that are too many for their link, just enough leave for the rest to finish" {
@@ -119,5 +119,5 @@ test "of texts that are too many for their link, just enough leave for the rest 
   for turn in 0..3 { _ = link.send(turn * 1s) }
   link.time_out(4s, 2s)
   link.hear(10s)
-  expect link.abandon_stranded(Policy {}, _ => true, 10s) == [jobs[2]]
+  expect link.stranded(Policy {}, _ => true, 10s).keys() == [2]
 }

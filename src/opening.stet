@@ -17,9 +17,9 @@ pub type Opening {
   parts_staying: Int = 0,
 }
 
-// `codes` and `receipts` are being handed over too. An offer doesn't say how old its receipts are,
+// `urgent` and `receipts` are being handed over too. An offer doesn't say how old its receipts are,
 // so all of those are taken to go first.
-pub fn Opening.new(here: Load, offered: Load, codes: [Job], receipts: [Job]) -> Opening {
+pub fn Opening.new(here: Load, offered: Load, urgent: [Job], receipts: [Job]) -> Opening {
   delay = offered.delay(here.measured_at)
   arrival = here.measured_at + delay
   var opening = Opening {
@@ -32,7 +32,7 @@ pub fn Opening.new(here: Load, offered: Load, codes: [Job], receipts: [Job]) -> 
 
   waiting = offered.code_parts + offered.receipt_parts
   opening.forecast.book_parts(waiting, not_before: 0s, until: arrival + longest_wait)
-  for code in codes { opening.book_ahead(code) }
+  for job in urgent { opening.book_ahead(job) }
   opening
 }
 

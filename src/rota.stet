@@ -97,6 +97,8 @@ pub fn Rota.start(edit self, share: Share) {
 // turns, which may save another, so those that would take any are picked one at a time, newest
 // first.
 pub fn late_leavers(turns_spent: Int, take shares: List<Share>, may_leave: Set<Int>) -> Set<Int> {
+  claim every serial in result { may_leave.has(serial) }
+
   var leavers = Set<Int>()
   loop {
     late = Rota.new(turns_spent, shares).late.filter(each => may_leave.has(each.serial))

@@ -9,8 +9,9 @@ import ./opening { Opening }
 import ./pacer { Burst, PartsPerMinute }
 import ./policy { Policy, restarted }
 import ./protocol {
-  Ack, Job, Kind, LinkId, Output, Request, TextId, adds_only_remarks, all_true_to, confirms,
-  confirms_no_more, copies_in, endings_in, heard_on, messages_in, no_early_expiry, sendings_in,
+  Ack, AttemptId, Job, Kind, LinkId, Output, Request, TextId, adds_only_remarks, all_true_to,
+  confirms, confirms_no_more, copies_in, endings_in, heard_on, messages_in, no_early_expiry,
+  sendings_in,
 }
 import ./reach { Allowance, Reach }
 import ./rescue { Rescue }
@@ -275,8 +276,13 @@ pub fn Route.review(edit self, policy: Policy, now: Duration, edit out: List<Out
   if @has_stalled_text(now) {
     others = @links.filter_map((_, link) => if link.is_answering() { link.standby() } else { none })
     @restart_stalled(policy, job => any_can_finish(others, job, now), now, edit out)
-    stranded = @take_stranded(policy, job => any_can_finish(others, job, now), now, edit out)
-    @add_all(stranded, now)
+    _ = @restart_stranded(
+      policy,
+      job => any_can_finish(others, job, now),
+      is_for_offer: false,
+      now,
+      edit out,
+    )
   }
 
   if shows_activity(out, first_output) { @last_activity = now }
@@ -347,12 +353,7 @@ fn Route.expected_load(self, now: Duration) -> Load {
   Load { ..@load(now), links }
 }
 
-// Removes the codes that only the gateway that made this offer could send in time, and then the
-// jobs that it would send sooner. Held receipts only go if it could start them almost at once.
-//
-// Other gateways may be acting on the same offer, so for those that can wait, each job that's given
-// counts once for each possible giver. Otherwise they would all swamp the idlest one, which would
-// hand the work back.
+// Removes the jobs that should go to the gateway that made this offer.
 pub fn Route.give_away(
   edit self,
   offer: Offer,
@@ -365,36 +366,59 @@ pub fn Route.give_away(
   claim @keeps_rules(out, old self, old out, now, moved: result)
 
   first_output = out.size
+  @asking.hear(offer.load)
   @expire_backlog(now, edit out)
   @restart_stalled(policy, job => offer.load.can_finish(job, now), now, edit out)
+  prove @keeps_rules(out, old self, old out, now, moved: [])
+  stranded = @restart_stranded(
+    policy,
+    job => offer.load.can_finish(job, now),
+    is_for_offer: true,
+    now,
+    edit out,
+  )
+  prove @keeps_rules(out, old self, old out, now, moved: stranded)
+  jobs = stranded + @take_for_offer(offer, stranded, giver_count, now, edit out)
+  prove @keeps_rules(out, old self, old out, now, moved: jobs)
+  if shows_activity(out, first_output) or not jobs.is_empty() { @last_activity = now }
+  jobs
+}
 
-  // Stranded codes are rescued with the others. Nothing would pick a receipt out of line.
-  stranded = @take_stranded(policy, job => offer.load.can_finish(job, now), now, edit out)
-  @add_all(stranded.filter(job => job.kind is :code), now)
+// Removes the codes that only the other gateway could send in time, and then the jobs that it would
+// send sooner. Held receipts only go if it could start them almost at once. `given` are the
+// jobs that are going there already.
+//
+// Other gateways may be acting on the same offer, so for those that can wait, each job that's given
+// counts once for each possible giver. Otherwise they would all swamp the idlest one, which would
+// hand the work back.
+fn Route.take_for_offer(
+  edit self,
+  offer: Offer,
+  given: [Job],
+  giver_count: Int,
+  now: Duration,
+  edit out: List<Output>,
+) -> List<Job> {
+  claim every job in result { job.carrier == @carrier }
+  claim @keeps_rules(out, old self, old out, now, moved: result)
 
-  @asking.hear(offer.load)
   @allowance.pay(offer.reach, offer.codes.size)
   links = @links.filter_map((_, link) => @working_at(link, now).map(_ => link.standby()))
   var rescue = Rescue.new(@expected_load(now), offer)
   rescued = @codes.take_from_start(job => rescue.judge(job, any_can_finish(links, job, now)))
-    + stranded.filter(job => job.kind is :receipt)
 
   var here = @expected_load(now), there = offer.load
-  for job in rescued { there.add(job, giver_count) }
+  for job in given + rescued { there.add(job, giver_count) }
   codes = take_for_trade(edit @codes, edit here, edit there, giver_count, (job, verdict) => {
     rescue.amend(job, verdict)
   })
 
   receipts =
     take_for_trade(edit @receipts, edit here, edit there, giver_count, (_, verdict) => verdict)
-  var jobs = rescued + codes + receipts
-  if @has_held_receipt() {
-    opening = Opening.new(here, offer.load, rescued + codes, receipts)
-    jobs.append(@release_for(opening, now, edit out))
-  }
+  if not @has_held_receipt() { return rescued + codes + receipts }
 
-  if shows_activity(out, first_output) or not jobs.is_empty() { @last_activity = now }
-  jobs
+  opening = Opening.new(here, offer.load, given + rescued + codes, receipts)
+  rescued + codes + receipts + @release_for(opening, now, edit out)
 }
 
 fn Route.release_for(
@@ -460,52 +484,63 @@ fn Route.restart_stalled(
 
     @links[id].hold_stalled(policy, others_can_finish, now)
     stalled = @links[id].abandon_stalled(policy, others_can_finish, now)
-    @add_all(note_restarted(stalled, id, edit out), now)
+    spec returning = stalled
+    for done, job in take stalled {
+      invariant @keeps_rules(out, old self, old out, now, moved: returning[done..])
+
+      out.push(:note(:restarted(job.text, id)))
+      @add(restarted(job), now)
+    }
   }
 
   if @has_held_receipt() { @stumped.clear() }  // Any link can finish one.
 }
 
-// Removes the texts that their links have answered too late for, once they have waited as long. A
-// link is never the other one for its own text, since it would send all that's under way first.
-fn Route.take_stranded(
+// The same, for the texts that their links have answered too late for. A link is never the other
+// one for its own text, since it would send all that's under way first.
+//
+// Trading picks urgent codes out of line, but not receipts. So if the other link is in an offer,
+// those are returned, to be handed over.
+fn Route.restart_stranded(
   edit self,
   policy: Policy,
   others_can_finish: fn(Job) -> Bool,
+  is_for_offer: Bool,
   now: Duration,
   edit out: List<Output>,
 ) -> List<Job> {
+  claim is_for_offer or result.is_empty()
   claim every job in result { job.carrier == @carrier }
   claim @keeps_rules(out, old self, old out, now, moved: result)
 
-  var jobs = List<Job>()
-  for id in @links.keys() {
-    invariant @keeps_rules(out, old self, old out, now, moved: jobs)
-
-    stranded = @links[id].abandon_stranded(policy, others_can_finish, now)
-    jobs.append(note_restarted(stranded, id, edit out))
+  var stranded = List<AttemptId>(), receipts = List<Job>()
+  for id, link in @links {
+    for serial in link.stranded(policy, others_can_finish, now) {
+      stranded.push(AttemptId { link: id, serial })
+    }
   }
 
-  jobs
-}
+  for attempt in stranded {
+    invariant @keeps_rules(out, old self, old out, now, moved: receipts)
 
-fn note_restarted(jobs: [Job], link: LinkId, edit out: List<Output>) -> List<Job> {
-  claim adds_only_remarks(out, old out)
-
-  for job in jobs { out.push(:note(:restarted(job.text, link))) }
-  jobs.map(job => restarted(job))
-}
-
-fn Route.add_all(edit self, jobs: [Job], now: Duration) {
-  proved require every job in jobs { job.carrier == @carrier }
-  claim every request: Request {
-    if old @is_true_to(request) and all_true_to(jobs, request) { @is_true_to(request) }
+    job = @abandon(attempt, proof_only(now), edit out)
+    if is_for_offer and job.kind is :receipt { receipts.push(job) } else { @add(job, now) }
   }
 
-  claim identical(@links, old @links)
-  claim every text: TextId { @copies(text) == old @copies(text) + copies_in(jobs, text) }
+  receipts
+}
 
-  for job in jobs { @add(job, now) }
+fn Route.abandon(
+  edit self,
+  attempt: AttemptId,
+  now: ProofOnly<Duration>,
+  edit out: List<Output>,
+) -> Job {
+  claim result.carrier == @carrier and @keeps_rules(out, old self, old out, now, moved: [result])
+
+  job = @links[attempt.link].abandon(attempt.serial)
+  out.push(:note(:restarted(job.text, attempt.link)))
+  restarted(job)
 }
 
 fn Route.expire_backlog(edit self, now: Duration, edit out: List<Output>) {
