@@ -78,9 +78,9 @@
   it. Its patience starts again if the link falls silent again.
 - A held receipt keeps its place in its own gateway's line. At another, every text that's waiting is
   taken to go before it. It isn't handed over if a link here would send it about as soon.
-- A text stalls when a part of it goes unacknowledged, or when its link falls silent. It's *stranded*
-  if the link answers but can't finish it in time, going by its turns and the other texts under way.
-  Its patience runs from when it last stalled. Round trips strand nothing.
+- A text stalls when a part of it goes unacknowledged, or when its link falls silent. It's
+  *stranded* if the link answers but can't finish it in time, going by its turns and the other texts
+  under way. Its patience runs from when it last stalled. Round trips strand nothing.
 - If several are stranded, the newest leave first, and only until the rest can finish.
 - A stranded code goes back in line, from where it may be traded. A stranded receipt that only
   another gateway could send in time is handed to it at once.
@@ -100,10 +100,10 @@
   After 100 seconds in which nothing moves, it slows to a hundredth of that idle time. Holding
   a receipt isn't movement, so one that's held for an hour may be handed over 36 seconds late. Nor
   does another carrier's traffic count once it's through.
-- A gateway with a backlog asks less often if the others are backed up too. It pauses for a hundredth
-  of the least of three times: how long it has had a backlog, the shortest line that it was offered
-  for its most urgent kind, and the shortest life that any waiting text was given. It doesn't pause
-  if a text is stalled or no link answers.
+- A gateway with a backlog asks less often if the others are backed up too. It pauses for a
+  hundredth of the least of three times: how long it has had a backlog, the shortest line that it
+  was offered for its most urgent kind, and the shortest life that any waiting text was given. It
+  doesn't pause if a text is stranded or on a silent link, or if no link answers.
 - A phone's receipts are in order of `at`, and then as the scenario lists them, whichever gateways
   they're handed in at. Codes, and receipts that expire, neither wait nor are waited for.
 - With `order_patience`, a receipt stays out of line until its gateway learns that the one just

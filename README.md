@@ -156,6 +156,7 @@ facts, is only tested.
   `receipt_patience` for a silent link.
 - Such a receipt is held, and isn't put back in line with the link's other stalled texts (part of
   rule 9). That goes for its later attempts too, though remembering that it was held is only tested.
+  Only a text that expires is picked as one that its link has answered too late for.
 - A gateway asks to be woken by the time that a waiting receipt's `order_patience` runs out, and
   then puts that receipt in line (rule 12).
 
@@ -174,8 +175,13 @@ its phone, and the report says so when it did.
 - Rules 9 and 10, on holding receipts. Random runs are audited for a receipt in doubt being given up
   only as another link starts it or it's handed over, and the storms above include held receipts.
   The five seconds are tried on a calm network.
-- That a text has one attempt at a time, and that it's only taken off a silent link. Random runs are
-  audited for these, and for rules 1 to 8 and 11 to 13 again.
+- That a text has one attempt at a time. Random runs are audited for this, and for rules 1 to 8 and
+  11 to 13 again.
+- Rule 15, that a burst starts no text on turns that another needs. A link's choices are compared
+  with a plain playing-out of its turns. In random runs on a quick network, it must finish every
+  text that it starts, and start together those that would only just all be in time.
+- Rule 16, that a text leaves an answering link only if it can't finish there. Random runs are
+  audited for it roughly, and short outages are compared with endless ones and with having no spare.
 - That a link uses its saved turns as soon as it may, and counts them rightly for a text that
   expires. Its turns are compared with a plain count, and the rest is tried on examples and on lone
   codes. That whole runs with a `burst` of 1 are as they were rests on the examples from before it.
@@ -189,11 +195,26 @@ its phone, and the report says so when it did.
   back.
 - The clock, the network's faults, SMS part sizes, the order in which texts go, and which are
   traded.
-- Speed. A run of 100,000 texts takes a few seconds if the links keep up or soon catch up. That
-  holds with `order_patience` too, even if they're all for one phone. It's much slower if gateways
-  are many or stay backed up. A day of codes that overloads ten gateways takes a minute or two, and
-  twenty take longer (see REVIEWS.md).
+- Speed. The tests run the first four of the cases below, and count the moves and messages of
+  smaller ones.
 
 **Checked on every run:** the tally panics, with exit code 101, if a part or a showing belongs to no
 text in the scenario, which the proofs don't rule out. It also does if a text has no ending or has
 two, which they do. The run panics if its clock would go back, which the proof of rule 11 relies on.
+
+## Speed
+These are runs of 100,000 texts with `--summary`, and one link at each gateway. Most others take a
+few seconds, with `order_patience` too. The time grows with the gateways that stay backed up.
+
+| Run | Time | Memory |
+|-|-|-|
+| Receipts all at once at three gateways, with `loss` 0.02 and `jitter` 0.2 | under 1 s | 110 MB |
+| A day of ten-minute codes that overloads ten gateways | 8 to 10 s | 130 MB |
+| A quiet year of receipts, three of which are stuck | under 1 s | 100 MB |
+| Long codes all at once on a link with a `burst` of 30,000 | 1 to 2 s | 250 MB |
+| The overloaded day with a `burst` of 3 | 15 s | 370 MB |
+| The overloaded day with one-minute codes, or with twenty gateways | 20 s | 130 MB |
+| The quiet year with one link down throughout | 8 s | 100 MB |
+
+A day's outage on a link with a `burst` in the tens of thousands still takes half a minute or more
+(see REVIEWS.md).
