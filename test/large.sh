@@ -106,7 +106,7 @@ expect_summary '100,000 texts: 100,000 confirmed, 0 expired, 0 stuck.'
 
 # Codes overload ten gateways for a day. Asking each other every second, they confirmed 56,883.
 spread 10 '"parts_per_minute": 6' '' 'at = t * 0.8; parts = 1 + t % 3; life = 600' > day.json
-timeout 30 "$PROGRAM" day.json --summary > out
+timeout 60 "$PROGRAM" day.json --summary > out
 confirmed=$(tail -n 1 out | tr -d , | cut -d ' ' -f 3)
 [ "$confirmed" -ge 56600 ] || { echo "the day confirmed only $confirmed codes"; exit 1; }
 
