@@ -138,7 +138,7 @@ in src/simulation.stet and `tally` in src/outcomes.stet. For the parts that a ph
    only if two attempts sent its last part.
 8. A text that's confirmed was shown on its phone, whole.
 
-Rules 11 and 13 are proved of every such run too:
+Rule 11 and the rest of rule 3 are proved of every such run too:
 - With `order_patience`, no part of a receipt is sent until its phone has shown the receipt just
   before it, or it has waited that long since its `at`. Working out which receipt is just before it
   is only tested.
@@ -149,7 +149,7 @@ Rules 11 and 13 are proved of every such run too:
 facts, is only tested.
 - A phone shows a text as soon as its last missing part arrives.
 - With a `burst` of 1, a link has a turn exactly when a gap has passed since its last part. It
-  reckons on a gap for each part after that (rule 14).
+  reckons on a gap for each part after that (rule 3).
 - A link never goes back to an attempt that it has given up.
 - A gateway offers to take work only if it has an answering link to that carrier.
 - Once an attempt has sent the last part of a receipt with no expiry time, it waits at least
@@ -177,10 +177,10 @@ its phone, and the report says so when it did.
   The five seconds are tried on a calm network.
 - That a text has one attempt at a time. Random runs are audited for this, and for rules 1 to 8 and
   11 to 13 again.
-- Rule 15, that a burst starts no text on turns that another needs. A link's choices are compared
+- Rule 13, that a burst starts no text on turns that another needs. A link's choices are compared
   with a plain playing-out of its turns. In random runs on a quick network, it must finish every
   text that it starts, and start together those that would only just all be in time.
-- Rule 16, that a text leaves an answering link only if it can't finish there. Random runs are
+- Rule 14, that a text leaves an answering link only if it can't finish there. Random runs are
   audited for it roughly, and short outages are compared with endless ones and with having no spare.
 - That a link uses its saved turns as soon as it may, and counts them rightly for a text that
   expires. Its turns are compared with a plain count, and the rest is tried on examples and on lone

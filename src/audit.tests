@@ -44,8 +44,8 @@ pub fn times_sent(run: Run, link: Int) -> List<Duration> {
   })
 }
 
-// Rules 3, 13 and 14. Each part also spends a turn, which is worth a minute of credit. With a burst
-// of 1, that means that the parts are evenly spaced.
+// Rule 3. Each part also spends a turn, which is worth a minute of credit. With a burst of 1, that
+// means that the parts are evenly spaced.
 fn audit_rates(scenario: Scenario, run: Run) {
   for id, link in scenario.links {
     times = times_sent(run, id)
@@ -107,7 +107,7 @@ fn audit_tally(scenario: Scenario, run: Run) {
 }
 
 // A text has one attempt at a time. It's only taken off a link that answers if the attempts that
-// are open there could need more turns than it has before the text expires (rule 16).
+// are open there could need more turns than it has before the text expires (rule 14).
 fn audit_restarts(scenario: Scenario, run: Run) {
   var current = Map<TextId, AttemptId>(), abandoned = Set<AttemptId>(), silent = Set<LinkId>()
   for position, event in run.events {

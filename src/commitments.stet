@@ -1,4 +1,4 @@
-// Keeps a link with a burst from starting a text on turns that those under way need (rule 15).
+// Keeps a link with a burst from starting a text on turns that those under way need (rule 13).
 //
 // Its rota settles that. But thousands of texts may be under way, so a new rota is only worked out
 // when neither a rough count nor the last one gives the answer.

@@ -75,7 +75,7 @@ pub fn Pacer.turn_for(self, count: Int, now: Duration) -> Duration {
 fn Pacer.soonest(self, count: Int, now: Int) -> Int {
   require count >= 1
 
-  // With a burst of 1, each part just waits out the gap since the one before (rule 14).
+  // With a burst of 1, each part just waits out the gap since the one before (rule 3).
   claim if @burst == 1 {
     first = if @sent.last() is some(last) { last.micros() + @gap.micros() } else { 0 }
     result == max(first, now) + (count - 1) * @gap.micros()

@@ -69,7 +69,7 @@ fn is_taken_off(run: Run, text: Int) -> Bool {
   run.events.any(event => event.what is :noted(_, :restarted(id, _)) and id == TextId(text))
 }
 
-// Rule 16. The link answers again before any text's patience runs out.
+// Rule 14. The link answers again before any text's patience runs out.
 test "a text that would finish on its link with no spare isn't taken off it for one" (seed: u32) {
   var rng = random.new(seed)
   mishap = any_mishap(edit rng, most_texts: 12)

@@ -35,7 +35,7 @@ pub spec fn is_within_rate(sent: [Sending], rate: Int) -> Bool {
   }
 }
 
-// Rules 13 and 14.
+// Rule 3, for stretches of any length.
 pub spec fn links_keep_to_their_bursts(scenario: Scenario, events: [Event]) -> Bool {
   every id, link in scenario.links {
     is_within_burst(sent_on(events, LinkId(id)), link.burst)
