@@ -1,55 +1,23 @@
 // The owner's worked examples of `burst`, each with all that the command prints.
-import server/scenarios { CommandResult, run_command }
-import ./main
-
-pub fn link(name: Str, rate: Int, burst: Int) -> Text {
-  """
-    \{"name": "{name}", "carrier": "Safaricom", "parts_per_minute": {rate}, "burst": {burst}}
-    """
+import server/scenarios { CommandResult }
+import ./scenario_files {
+  Case, TextJson, code, code_body, codes, link, nairobi_alone, outage, receipt, repeated,
 }
 
-pub fn receipt(name: Str, at: Int, body: Str) -> Text {
-  """
-    \{"name": "{name}", "kind": "receipt", "to": "0701", "gateway": "Nairobi", "at": {at},
-      "body": "{body}"}
-    """
-}
-
-pub fn code(number: Int, at: Int, expires: Int, body: Str) -> Text {
-  """
-    \{"name": "code-{number}", "kind": "code", "to": "0701", "gateway": "Nairobi", "at": {at},
-      "expires": {expires}, "body": "{body}"}
-    """
-}
-
-// Returns a short code for each of these times, with a minute to get through.
-fn codes_at(times: [Int]) -> List<Text> {
-  List.filled_by(times.size, id => {
-    code(id + 1, times[id], times[id] + 60, "Your code is {482911 + id}.")
+// Returns a short code for each of these seconds, with a minute to get through.
+fn codes_at(seconds: [Int]) -> List<TextJson> {
+  List.filled_by(seconds.size, id => {
+    at = seconds[id] * 1s
+    code("code-{id + 1}", code_body(id + 1), at, expires: at + 1m)
   })
-}
-
-pub fn repeated(sentence: Str, count: Int) -> Text { "{sentence} ".repeat(count).trim_end() }
-
-pub data Case { links: List<Text>, texts: List<Text>, outages: List<Text> = [] }
-
-fn Case.expect_result(self, expected: CommandResult) {
-  input = """
-    \{"gateways": [\{"name": "Nairobi", "links": [{@links.join(",")}]}],
-      "phones": [\{"number": "0701", "carrier": "Safaricom"}],
-      "texts": [{@texts.join(",")}], "outages": [{@outages.join(",")}]}
-    """
-  scenarios.run(main.main, autostart: false, () => {
-    expect run_command("-", input: input) == expected
-  })
-}
-
-pub fn Case.expect_output(self, expected: Str) {
-  @expect_result(CommandResult { stdout: expected + "\n" })
 }
 
 test "an idle link sends three codes at once, and the rest a gap apart" with scenarios {
-  case = Case { links: [link("nbo", 30, 3)], texts: codes_at([0, 0, 0, 0, 0]) }
+  case = Case {
+    gateways: nairobi_alone([link("nbo", 30, burst: 3)]),
+    texts: codes_at([0, 0, 0, 0, 0]),
+  }
+
   case.expect_output("""
     Phone 0701 (Safaricom)
       0.100s  code-1  nbo  "Your code is 482911."
@@ -79,7 +47,11 @@ test "an idle link sends three codes at once, and the rest a gap apart" with sce
 
 test "the parts of one text wait only for each other's acknowledgments" with scenarios {
   body = repeated("Confirmed. You have received Ksh 1,200.00.", 8)
-  case = Case { links: [link("nbo", 30, 3)], texts: [receipt("wages", 0, body)] }
+  case = Case {
+    gateways: nairobi_alone([link("nbo", 30, burst: 3)]),
+    texts: [receipt("wages", body)],
+  }
+
   case.expect_output("""
     Phone 0701 (Safaricom)
       0.500s  wages  nbo  "{body}"
@@ -104,7 +76,11 @@ test "the parts of one text wait only for each other's acknowledgments" with sce
 }
 
 test "a fraction of a turn is kept, and no more than the burst" with scenarios {
-  case = Case { links: [link("nbo", 30, 2)], texts: codes_at([0, 0, 3, 3, 100, 100, 100]) }
+  case = Case {
+    gateways: nairobi_alone([link("nbo", 30, burst: 2)]),
+    texts: codes_at([0, 0, 3, 3, 100, 100, 100]),
+  }
+
   case.expect_output("""
     Phone 0701 (Safaricom)
       0.100s    code-1  nbo  "Your code is 482911."
@@ -136,9 +112,13 @@ test "a fraction of a turn is kept, and no more than the burst" with scenarios {
 
 test "a repeated part spends a turn" with scenarios {
   case = Case {
-    links: [link("nbo", 6, 3)],
-    texts: [receipt("a", 0, "Paid 10."), receipt("b", 1, "Paid 20."), receipt("c", 3, "Paid 30.")],
-    outages: [`{"kind": "link_down", "on": "nbo", "from": 0, "until": 0.05}`],
+    gateways: nairobi_alone([link("nbo", 6, burst: 3)]),
+    texts: [
+      receipt("a", "Paid 10."),
+      receipt("b", "Paid 20.", at: 1s),
+      receipt("c", "Paid 30.", at: 3s),
+    ],
+    outages: [outage("link_down", "nbo", until: 50ms)],
   }
 
   case.expect_output("""
@@ -170,8 +150,8 @@ test "saved turns finish a three-part code in time, but not a four-part one" wit
   body = repeated("Your code is 482911. Never share it.", 9)
   longer = repeated("Your code is 482912. Never share it.", 13)
   case = Case {
-    links: [link("nbo", 6, 3)],
-    texts: [code(1, 0, 5, body), code(2, 100, 105, longer)],
+    gateways: nairobi_alone([link("nbo", 6, burst: 3)]),
+    texts: [code("code-1", body, expires: 5s), code("code-2", longer, at: 100s, expires: 105s)],
   }
 
   case.expect_output("""
@@ -199,7 +179,7 @@ test "saved turns finish a three-part code in time, but not a four-part one" wit
 
 test "the first link spends its turns before the second is tried" with scenarios {
   case = Case {
-    links: [link("nbo-1", 30, 2), link("nbo-2", 20, 1)],
+    gateways: nairobi_alone([link("nbo-1", 30, burst: 2), link("nbo-2", 20, burst: 1)]),
     texts: codes_at([0, 0, 0, 0, 0]),
   }
 
@@ -231,12 +211,163 @@ test "the first link spends its turns before the second is tried" with scenarios
     """)
 }
 
+test "a link starts only as many long codes as its minute has room for" with scenarios {
+  case = Case {
+    gateways: nairobi_alone([link("nbo", 6, burst: 6)]),
+    texts: codes(6, parts: 2, expires: 60s),
+  }
+
+  case.expect_output("""
+    Phone 0701 (Safaricom)
+      0.300s  code-1  nbo  "{code_body(1, parts: 2)}"
+      0.300s  code-2  nbo  "{code_body(2, parts: 2)}"
+      0.300s  code-3  nbo  "{code_body(3, parts: 2)}"
+
+    Expired
+      code-4  at 60.000s  in Nairobi  never sent
+      code-5  at 60.000s  in Nairobi  never sent
+      code-6  at 60.000s  in Nairobi  never sent
+
+    May have arrived twice
+      none
+
+    Stuck
+      none
+
+    Links
+      nbo  Nairobi to Safaricom  6 parts sent
+
+    Trades
+      none
+
+    6 texts: 3 confirmed, 3 expired, 0 stuck. 0 may have arrived twice.
+    """)
+}
+
+test "a second code isn't started on the turns that the first one needs" with scenarios {
+  case = Case {
+    gateways: nairobi_alone([link("nbo", 6, burst: 2)]),
+    texts: codes(3, parts: 3, expires: 25s),
+  }
+
+  case.expect_output("""
+    Phone 0701 (Safaricom)
+      10.100s  code-1  nbo  "{code_body(1, parts: 3)}"
+
+    Expired
+      code-2  at 25.000s  in Nairobi  never sent
+      code-3  at 25.000s  in Nairobi  never sent
+
+    May have arrived twice
+      none
+
+    Stuck
+      none
+
+    Links
+      nbo  Nairobi to Safaricom  3 parts sent
+
+    Trades
+      none
+
+    3 texts: 1 confirmed, 2 expired, 0 stuck. 0 may have arrived twice.
+    """)
+}
+
+test "a code that one link has no turns for goes on another" with scenarios {
+  links = [link("nbo", 6, burst: 3), link("spare", 60, burst: 1)]
+  case = Case { gateways: nairobi_alone(links), texts: codes(2, parts: 3, expires: 25s) }
+  case.expect_output("""
+    Phone 0701 (Safaricom)
+      0.500s  code-1  nbo    "{code_body(1, parts: 3)}"
+      2.100s  code-2  spare  "{code_body(2, parts: 3)}"
+
+    Expired
+      none
+
+    May have arrived twice
+      none
+
+    Stuck
+      none
+
+    Links
+      nbo    Nairobi to Safaricom  3 parts sent
+      spare  Nairobi to Safaricom  3 parts sent
+
+    Trades
+      none
+
+    2 texts: 2 confirmed, 0 expired, 0 stuck. 0 may have arrived twice.
+    """)
+}
+
+test "receipts wait while a code needs the saved turns" with scenarios {
+  receipts = [receipt("a", "Paid 10."), receipt("b", "Paid 20.")]
+  case = Case {
+    gateways: nairobi_alone([link("nbo", 6, burst: 3)]),
+    texts: codes(1, parts: 3, expires: 5s) + receipts,
+  }
+
+  case.expect_output("""
+    Phone 0701 (Safaricom)
+      0.500s   code-1  nbo  "{code_body(1, parts: 3)}"
+      10.100s  a       nbo  "Paid 10."
+      20.100s  b       nbo  "Paid 20."
+
+    Expired
+      none
+
+    May have arrived twice
+      none
+
+    Stuck
+      none
+
+    Links
+      nbo  Nairobi to Safaricom  5 parts sent
+
+    Trades
+      none
+
+    3 texts: 3 confirmed, 0 expired, 0 stuck. 0 may have arrived twice.
+    """)
+}
+
+test "a code starts beside a long receipt if taking turns with it is soon enough" with scenarios {
+  statement = repeated("Confirmed. You have received Ksh 1,200.00.", 12)
+  texts = [receipt("statement", statement)] + codes(1, parts: 2, expires: 15s)
+  case = Case { gateways: nairobi_alone([link("nbo", 6, burst: 3)]), texts }
+  case.expect_output("""
+    Phone 0701 (Safaricom)
+      10.100s  code-1     nbo  "{code_body(1, parts: 2)}"
+      30.100s  statement  nbo  "{statement}"
+
+    Expired
+      none
+
+    May have arrived twice
+      none
+
+    Stuck
+      none
+
+    Links
+      nbo  Nairobi to Safaricom  6 parts sent
+
+    Trades
+      none
+
+    2 texts: 2 confirmed, 0 expired, 0 stuck. 0 may have arrived twice.
+    """)
+}
+
 test "a burst of 0, or above the rate, is a mistake" with scenarios {
   (burst, message) = each(
     (0, `"gateways[0].links[0].burst": must be at least 1`),
     (31, `"gateways[0].links[0]": "burst" can't be more than "parts_per_minute"`),
   )
 
-  case = Case { links: [link("nbo", 30, burst)], texts: codes_at([0]) }
-  case.expect_result(CommandResult { exit_code: 1, stderr: "gateways: {message}\n" })
+  case = Case { gateways: nairobi_alone([link("nbo", 30, burst)]), texts: codes_at([0]) }
+  case.expect_result("", CommandResult { exit_code: 1, stderr: "gateways: {message}\n" })
 }
