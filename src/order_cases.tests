@@ -1,63 +1,24 @@
 // The owner's worked examples of order and waits, each with all that the command prints.
-import server/scenarios { CommandResult, run_command }
-import ./main
-
-fn gateway(name: Str, links: [(Str, Int)]) -> Text {
-  entries = links.map(((link, rate)) => """
-    \{"name": "{link}", "carrier": "Safaricom", "parts_per_minute": {rate}}
-    """)
-  """
-    \{"name": "{name}", "links": [{entries.join(",")}]}
-    """
+import server/scenarios
+import ./scenario_files {
+  Case, PolicyJson, TextJson, code, gateway, link, nairobi_alone, nairobi_and_mombasa, outage,
+  phones, receipt,
 }
 
-fn receipt(name: Str, gateway: Str, at: F64, body: Str, to: Str = "0701") -> Text {
-  """
-    \{"name": "{name}", "kind": "receipt", "to": "{to}", "gateway": "{gateway}", "at": {at},
-      "body": "{body}"}
-    """
-}
-
-fn code(name: Str, at: F64, expires: F64) -> Text {
-  """
-    \{"name": "{name}", "kind": "code", "to": "0701", "gateway": "Nairobi", "at": {at},
-      "expires": {expires}, "body": "Your sign-in code is 482913."}
-    """
-}
-
-// The phones are numbered from 0701.
-data Case {
-  gateways: List<Text>,
-  phone_count: Int = 1,
-  texts: List<Text>,
-  outages: List<Text> = [],
-  order_patience: F64? = none,
-}
-
-fn Case.expect_output(self, options: Str, expected: Str) {
-  phones = List.filled_by(@phone_count, id => """
-    \{"number": "070{id + 1}", "carrier": "Safaricom"}
-    """)
-  policy = @order_patience.map(time => "\"order_patience\": {time}") else ""
-  input = """
-    \{"gateways": [{@gateways.join(",")}], "phones": [{phones.join(",")}],
-      "texts": [{@texts.join(",")}], "outages": [{@outages.join(",")}], "policy": \{{policy}}}
-    """
-  scenarios.run(main.main, autostart: false, () => {
-    expect run_command("- {options}", input: input) == CommandResult { stdout: expected + "\n" }
-  })
-}
+const sign_in = "Your sign-in code is 482913."
 
 test "a summary gives the waits of codes and of receipts" with scenarios {
-  receipts = List.filled_by(20, id => receipt("r{id + 1}", "Nairobi", 0.0, "Paid."))
-  case = Case {
-    gateways: [gateway("Nairobi", [("nbo", 60)])],
-    texts: receipts + [code("code-1", 0.5, 60.0), code("code-2", 0.6, 0.9)],
-  }
+  receipts = List.filled_by(20, id => receipt("r{id + 1}", "Paid."))
+  codes = [
+    code("code-1", sign_in, at: 500ms, expires: 60s),
+    code("code-2", sign_in, at: 600ms, expires: 900ms),
+  ]
 
-  case.expect_output(
+  case = Case { gateways: nairobi_alone([link("nbo", 60)]), texts: receipts + codes }
+
+  case.expect_output_with(
     "--summary",
-    `
+    """
       Waits
         codes     1 shown   median 0.600s   95% 0.600s   longest 0.600s
         receipts  20 shown  median 10.100s  95% 19.100s  longest 20.100s
@@ -78,7 +39,7 @@ test "a summary gives the waits of codes and of receipts" with scenarios {
         none
 
       22 texts: 21 confirmed, 1 expired, 0 stuck. 0 may have arrived twice.
-      `,
+      """,
   )
 }
 
@@ -86,59 +47,56 @@ const long_wages = "QK71 Confirmed. You have received Ksh18,500.00 from Kericho 
   + "7/1/27 at 9:00 AM. Your new balance is Ksh19,120.00. Never share your PIN with anyone, even "
   + "our staff."
 
-fn rent(gateway: Str, at: F64) -> Text {
-  receipt("rent", gateway, at, "Sent Ksh6,000. Balance Ksh13,120.")
+fn rent(via: Str, at: Duration) -> TextJson {
+  receipt("rent", "Sent Ksh6,000. Balance Ksh13,120.", at, via: via)
 }
 
-fn rent_on_a_faster_link(order_patience: F64) -> Case {
+fn rent_on_a_faster_link(order_patience: Duration) -> Case {
   Case {
-    gateways: [gateway("Nairobi", [("nbo-1", 30), ("nbo-2", 60)])],
+    gateways: nairobi_alone([link("nbo-1", 30), link("nbo-2", 60)]),
     texts: [
-      receipt("wages", "Nairobi", 0.0, long_wages),
-      rent("Nairobi", 0.3),
-      code("code", 0.6, 60.0),
+      receipt("wages", long_wages),
+      rent("Nairobi", 300ms),
+      code("code", sign_in, at: 600ms, expires: 60s),
     ],
-    order_patience,
+    policy: PolicyJson { order_patience },
   }
 }
 
 test "with no patience nothing waits, and the report says what came out of order" with scenarios {
-  rent_on_a_faster_link(0.0).expect_output(
-    "",
-    `
-      Phone 0701 (Safaricom)
-        0.400s  rent   nbo-2  "Sent Ksh6,000. Balance Ksh13,120."
-        1.400s  code   nbo-2  "Your sign-in code is 482913."
-        2.100s  wages  nbo-1  "QK71 Confirmed. You have received Ksh18,500.00 from Kericho Tea Growers on 7/1/27 at 9:00 AM. Your new balance is Ksh19,120.00. Never share your PIN with anyone, even our staff."
+  rent_on_a_faster_link(0s).expect_output("""
+    Phone 0701 (Safaricom)
+      0.400s  rent   nbo-2  "Sent Ksh6,000. Balance Ksh13,120."
+      1.400s  code   nbo-2  "Your sign-in code is 482913."
+      2.100s  wages  nbo-1  "{long_wages}"
 
-      Expired
-        none
+    Expired
+      none
 
-      May have arrived twice
-        none
+    May have arrived twice
+      none
 
-      Out of order
-        wages  at 2.100s  after rent
+    Out of order
+      wages  at 2.100s  after rent
 
-      Stuck
-        none
+    Stuck
+      none
 
-      Links
-        nbo-1  Nairobi to Safaricom  2 parts sent
-        nbo-2  Nairobi to Safaricom  2 parts sent
+    Links
+      nbo-1  Nairobi to Safaricom  2 parts sent
+      nbo-2  Nairobi to Safaricom  2 parts sent
 
-      Trades
-        none
+    Trades
+      none
 
-      3 texts: 3 confirmed, 0 expired, 0 stuck. 0 may have arrived twice. 1 out of order.
-      `,
-  )
+    3 texts: 3 confirmed, 0 expired, 0 stuck. 0 may have arrived twice. 1 out of order.
+    """)
 }
 
 test "a receipt follows the one before it, and a code waits for neither" with scenarios {
-  rent_on_a_faster_link(600.0).expect_output(
+  rent_on_a_faster_link(600s).expect_output_with(
     "--timeline",
-    `
+    """
       Timeline
           0.000s  Nairobi sends wages 1/2 on nbo-1, attempt #0
           0.300s  Nairobi keeps rent waiting for wages
@@ -155,7 +113,7 @@ test "a receipt follows the one before it, and a code waits for neither" with sc
 
       Phone 0701 (Safaricom)
         0.700s  code   nbo-2  "Your sign-in code is 482913."
-        2.100s  wages  nbo-1  "QK71 Confirmed. You have received Ksh18,500.00 from Kericho Tea Growers on 7/1/27 at 9:00 AM. Your new balance is Ksh19,120.00. Never share your PIN with anyone, even our staff."
+        2.100s  wages  nbo-1  "{long_wages}"
         2.300s  rent   nbo-2  "Sent Ksh6,000. Balance Ksh13,120."
 
       Expired
@@ -178,70 +136,61 @@ test "a receipt follows the one before it, and a code waits for neither" with sc
         none
 
       3 texts: 3 confirmed, 0 expired, 0 stuck. 0 may have arrived twice. 0 out of order.
-      `,
+      """,
   )
 }
 
-fn wages() -> Text {
-  receipt("wages", "Nairobi", 0.0, "Received Ksh18,500. Balance Ksh19,120.")
-}
+fn wages() -> TextJson { receipt("wages", "Received Ksh18,500. Balance Ksh19,120.") }
 
 test "a receipt waits for a confirmation, and one that expires doesn't wait" with scenarios {
-  bundle = `
-    {"name": "bundle", "kind": "receipt", "to": "0701", "gateway": "Nairobi", "at": 5,
-      "expires": 65, "body": "You have 1GB until midnight."}
-    `
-
+  bundle = receipt("bundle", "You have 1GB until midnight.", at: 5s, expires: 65s)
   case = Case {
-    gateways: [gateway("Nairobi", [("nbo-1", 60), ("nbo-2", 60)])],
-    texts: [wages(), rent("Nairobi", 1.0), bundle],
-    outages: [`{"kind": "acks_lost", "on": "nbo-1", "from": 0, "until": 20}`],
-    order_patience: 600.0,
+    gateways: nairobi_alone([link("nbo-1", 60), link("nbo-2", 60)]),
+    texts: [wages(), rent("Nairobi", 1s), bundle],
+    outages: [outage("acks_lost", "nbo-1", until: 20s)],
+    policy: PolicyJson { order_patience: 600s },
   }
 
-  case.expect_output(
-    "",
-    `
-      Phone 0701 (Safaricom)
-        0.100s   wages   nbo-1  "Received Ksh18,500. Balance Ksh19,120."
-        5.100s   bundle  nbo-2  "You have 1GB until midnight."
-        20.500s  rent    nbo-2  "Sent Ksh6,000. Balance Ksh13,120."
+  case.expect_output("""
+    Phone 0701 (Safaricom)
+      0.100s   wages   nbo-1  "Received Ksh18,500. Balance Ksh19,120."
+      5.100s   bundle  nbo-2  "You have 1GB until midnight."
+      20.500s  rent    nbo-2  "Sent Ksh6,000. Balance Ksh13,120."
 
-      Expired
-        none
+    Expired
+      none
 
-      May have arrived twice
-        none
+    May have arrived twice
+      none
 
-      Out of order
-        none
+    Out of order
+      none
 
-      Stuck
-        none
+    Stuck
+      none
 
-      Links
-        nbo-1  Nairobi to Safaricom  2 parts sent
-        nbo-2  Nairobi to Safaricom  2 parts sent
+    Links
+      nbo-1  Nairobi to Safaricom  2 parts sent
+      nbo-2  Nairobi to Safaricom  2 parts sent
 
-      Trades
-        none
+    Trades
+      none
 
-      3 texts: 3 confirmed, 0 expired, 0 stuck. 0 may have arrived twice. 0 out of order.
-      `,
-  )
+    3 texts: 3 confirmed, 0 expired, 0 stuck. 0 may have arrived twice. 0 out of order.
+    """)
 }
 
 test "a second copy can be out of order, and doesn't lengthen a wait" with scenarios {
   case = Case {
-    gateways: [gateway("Nairobi", [("nbo-1", 60), ("nbo-2", 60)])],
-    texts: [wages(), rent("Nairobi", 1.5)],
-    outages: [`{"kind": "acks_lost", "on": "nbo-1", "from": 0}`],
-    order_patience: 10.0,
+    gateways: nairobi_alone([link("nbo-1", 60), link("nbo-2", 60)]),
+    texts: [wages(), rent("Nairobi", 1500ms)],
+    outages: [outage("acks_lost", "nbo-1")],
+    policy: PolicyJson { order_patience: 10s },
   }
 
-  case.expect_output(
+  case.expect_output_with(
     "--summary --timeline",
-    `
+    """
       Timeline
           0.000s  Nairobi sends wages 1/1 on nbo-1, attempt #0
           0.100s  0701 shows wages
@@ -279,157 +228,146 @@ test "a second copy can be out of order, and doesn't lengthen a wait" with scena
         none
 
       2 texts: 2 confirmed, 0 expired, 0 stuck. 1 may have arrived twice. 1 out of order.
-      `,
+      """,
   )
 }
 
-fn fare(at: F64) -> Text { receipt("fare", "Mombasa", at, "Paid Ksh100.", to: "0702") }
-fn milk(at: F64) -> Text { receipt("milk", "Mombasa", at, "Paid Ksh60.", to: "0703") }
+fn fare(at: Duration) -> TextJson {
+  receipt("fare", "Paid Ksh100.", at, to: "0702", via: "Mombasa")
+}
+
+fn milk(at: Duration) -> TextJson {
+  receipt("milk", "Paid Ksh60.", at, to: "0703", via: "Mombasa")
+}
 
 test "word comes of a traded receipt, and the next takes its place by its age" with scenarios {
   case = Case {
-    gateways: [
-      gateway("Nairobi", [("nbo", 1)]),
-      gateway("Mombasa", [("mba", 2)]),
-      gateway("Kisumu", []),
-    ],
-    phone_count: 4,
+    gateways: nairobi_and_mombasa(1, 2) + [gateway("Kisumu", [])],
+    phones: phones(4),
     texts: [
-      receipt("wages", "Kisumu", 0.0, long_wages),
-      rent("Mombasa", 1.0),
-      fare(10.0),
-      milk(11.0),
-      receipt("bread", "Mombasa", 12.0, "Paid Ksh65.", to: "0704"),
+      receipt("wages", long_wages, via: "Kisumu"),
+      rent("Mombasa", 1s),
+      fare(10s),
+      milk(11s),
+      receipt("bread", "Paid Ksh65.", at: 12s, to: "0704", via: "Mombasa"),
     ],
-    order_patience: 600.0,
+    policy: PolicyJson { order_patience: 600s },
   }
 
-  case.expect_output(
-    "",
-    `
-      Phone 0701 (Safaricom)
-        60.400s  wages  nbo  "QK71 Confirmed. You have received Ksh18,500.00 from Kericho Tea Growers on 7/1/27 at 9:00 AM. Your new balance is Ksh19,120.00. Never share your PIN with anyone, even our staff."
-        70.100s  rent   mba  "Sent Ksh6,000. Balance Ksh13,120."
+  case.expect_output("""
+    Phone 0701 (Safaricom)
+      60.400s  wages  nbo  "{long_wages}"
+      70.100s  rent   mba  "Sent Ksh6,000. Balance Ksh13,120."
 
-      Phone 0702 (Safaricom)
-        10.100s  fare  mba  "Paid Ksh100."
+    Phone 0702 (Safaricom)
+      10.100s  fare  mba  "Paid Ksh100."
 
-      Phone 0703 (Safaricom)
-        40.100s  milk  mba  "Paid Ksh60."
+    Phone 0703 (Safaricom)
+      40.100s  milk  mba  "Paid Ksh60."
 
-      Phone 0704 (Safaricom)
-        100.100s  bread  mba  "Paid Ksh65."
+    Phone 0704 (Safaricom)
+      100.100s  bread  mba  "Paid Ksh65."
 
-      Expired
-        none
+    Expired
+      none
 
-      May have arrived twice
-        none
+    May have arrived twice
+      none
 
-      Out of order
-        none
+    Out of order
+      none
 
-      Stuck
-        none
+    Stuck
+      none
 
-      Links
-        nbo  Nairobi to Safaricom  2 parts sent
-        mba  Mombasa to Safaricom  4 parts sent
+    Links
+      nbo  Nairobi to Safaricom  2 parts sent
+      mba  Mombasa to Safaricom  4 parts sent
 
-      Trades
-        Kisumu to Nairobi  1 text
+    Trades
+      Kisumu to Nairobi  1 text
 
-      5 texts: 5 confirmed, 0 expired, 0 stuck. 0 may have arrived twice. 0 out of order.
-      `,
-  )
+    5 texts: 5 confirmed, 0 expired, 0 stuck. 0 may have arrived twice. 0 out of order.
+    """)
 }
 
 test "a gateway that's cut off learns nothing until it's back" with scenarios {
   case = Case {
-    gateways: [gateway("Nairobi", [("nbo", 1)]), gateway("Mombasa", [("mba", 3)])],
-    phone_count: 3,
-    texts: [wages(), rent("Mombasa", 0.0), fare(1.0), milk(2.0)],
-    outages: [`{"kind": "gateway_cut_off", "on": "Mombasa", "from": 0, "until": 25}`],
-    order_patience: 600.0,
+    gateways: nairobi_and_mombasa(1, 3),
+    phones: phones(3),
+    texts: [wages(), rent("Mombasa", 0s), fare(1s), milk(2s)],
+    outages: [outage("gateway_cut_off", "Mombasa", until: 25s)],
+    policy: PolicyJson { order_patience: 600s },
   }
 
-  case.expect_output(
-    "",
-    `
-      Phone 0701 (Safaricom)
-        0.100s   wages  nbo  "Received Ksh18,500. Balance Ksh19,120."
-        41.100s  rent   mba  "Sent Ksh6,000. Balance Ksh13,120."
+  case.expect_output("""
+    Phone 0701 (Safaricom)
+      0.100s   wages  nbo  "Received Ksh18,500. Balance Ksh19,120."
+      41.100s  rent   mba  "Sent Ksh6,000. Balance Ksh13,120."
 
-      Phone 0702 (Safaricom)
-        1.100s  fare  mba  "Paid Ksh100."
+    Phone 0702 (Safaricom)
+      1.100s  fare  mba  "Paid Ksh100."
 
-      Phone 0703 (Safaricom)
-        21.100s  milk  mba  "Paid Ksh60."
+    Phone 0703 (Safaricom)
+      21.100s  milk  mba  "Paid Ksh60."
 
-      Expired
-        none
+    Expired
+      none
 
-      May have arrived twice
-        none
+    May have arrived twice
+      none
 
-      Out of order
-        none
+    Out of order
+      none
 
-      Stuck
-        none
+    Stuck
+      none
 
-      Links
-        nbo  Nairobi to Safaricom  1 part sent
-        mba  Mombasa to Safaricom  3 parts sent
+    Links
+      nbo  Nairobi to Safaricom  1 part sent
+      mba  Mombasa to Safaricom  3 parts sent
 
-      Trades
-        none
+    Trades
+      none
 
-      4 texts: 4 confirmed, 0 expired, 0 stuck. 0 may have arrived twice. 0 out of order.
-      `,
-  )
+    4 texts: 4 confirmed, 0 expired, 0 stuck. 0 may have arrived twice. 0 out of order.
+    """)
 }
 
 test "a receipt waits just its patience, and only for the one just before it" with scenarios {
-  tokens = receipt("tokens", "Mombasa", 50.0, "Paid Ksh500. Balance Ksh12,620.")
+  tokens = receipt("tokens", "Paid Ksh500. Balance Ksh12,620.", at: 50s, via: "Mombasa")
   case = Case {
-    gateways: [gateway("Nairobi", [("nbo", 60)]), gateway("Mombasa", [("mba", 60)])],
-    texts: [tokens, rent("Mombasa", 5.5), wages()],
-    outages: [
-      `{"kind": "gateway_cut_off", "on": "Nairobi", "from": 0}`,
-      `{"kind": "link_down", "on": "nbo", "from": 0, "until": 60}`,
-    ],
-    order_patience: 30.25,
+    gateways: nairobi_and_mombasa(60, 60),
+    texts: [tokens, rent("Mombasa", 5500ms), wages()],
+    outages: [outage("gateway_cut_off", "Nairobi"), outage("link_down", "nbo", until: 60s)],
+    policy: PolicyJson { order_patience: 30250ms },
   }
 
-  case.expect_output(
-    "",
-    `
-      Phone 0701 (Safaricom)
-        35.850s  rent    mba  "Sent Ksh6,000. Balance Ksh13,120."
-        50.100s  tokens  mba  "Paid Ksh500. Balance Ksh12,620."
-        60.300s  wages   nbo  "Received Ksh18,500. Balance Ksh19,120."
+  case.expect_output("""
+    Phone 0701 (Safaricom)
+      35.850s  rent    mba  "Sent Ksh6,000. Balance Ksh13,120."
+      50.100s  tokens  mba  "Paid Ksh500. Balance Ksh12,620."
+      60.300s  wages   nbo  "Received Ksh18,500. Balance Ksh19,120."
 
-      Expired
-        none
+    Expired
+      none
 
-      May have arrived twice
-        none
+    May have arrived twice
+      none
 
-      Out of order
-        wages  at 60.300s  after tokens
+    Out of order
+      wages  at 60.300s  after tokens
 
-      Stuck
-        none
+    Stuck
+      none
 
-      Links
-        nbo  Nairobi to Safaricom  2 parts sent
-        mba  Mombasa to Safaricom  2 parts sent
+    Links
+      nbo  Nairobi to Safaricom  2 parts sent
+      mba  Mombasa to Safaricom  2 parts sent
 
-      Trades
-        none
+    Trades
+      none
 
-      3 texts: 3 confirmed, 0 expired, 0 stuck. 0 may have arrived twice. 1 out of order.
-      `,
-  )
+    3 texts: 3 confirmed, 0 expired, 0 stuck. 0 may have arrived twice. 1 out of order.
+    """)
 }

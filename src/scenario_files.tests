@@ -14,12 +14,14 @@ pub data Case is Json {
   phones: List<PhoneJson> = phones(1),
   texts: List<TextJson>,
   outages: List<OutageJson> = [],
+  policy: PolicyJson? = none,
 }
 
 pub data GatewayJson { name: Text, links: List<LinkJson> }
 pub data LinkJson { name: Text, carrier: Text, parts_per_minute: Int, burst: Int? }
 pub data PhoneJson { number: Text, carrier: Text }
 pub data OutageJson { kind: Text, on: Text, from: Seconds, until: Seconds? }
+pub data PolicyJson { order_patience: Seconds }
 
 pub data TextJson {
   name: Text,
@@ -38,6 +40,11 @@ pub fn link(name: Str, rate: Int, burst: Int? = none, carrier: Str = "Safaricom"
 pub fn gateway(name: Str, links: [LinkJson]) -> GatewayJson { GatewayJson { name, links } }
 
 pub fn nairobi_alone(links: [LinkJson]) -> List<GatewayJson> { [gateway("Nairobi", links)] }
+
+// Nairobi's link is nbo and Mombasa's is mba.
+pub fn nairobi_and_mombasa(nbo_rate: Int, mba_rate: Int) -> List<GatewayJson> {
+  [gateway("Nairobi", [link("nbo", nbo_rate)]), gateway("Mombasa", [link("mba", mba_rate)])]
+}
 
 pub fn phone(number: Str, carrier: Str = "Safaricom") -> PhoneJson { PhoneJson { number, carrier } }
 
