@@ -14,6 +14,7 @@ pub data Case is Json {
   phones: List<PhoneJson> = phones(1),
   texts: List<TextJson>,
   outages: List<OutageJson> = [],
+  network: NetworkJson? = none,
   policy: PolicyJson? = none,
 }
 
@@ -21,6 +22,7 @@ pub data GatewayJson { name: Text, links: List<LinkJson> }
 pub data LinkJson { name: Text, carrier: Text, parts_per_minute: Int, burst: Int? }
 pub data PhoneJson { number: Text, carrier: Text }
 pub data OutageJson { kind: Text, on: Text, from: Seconds, until: Seconds? }
+pub data NetworkJson { delay: Seconds }
 pub data PolicyJson { order_patience: Seconds }
 
 pub data TextJson {
