@@ -1,20 +1,11 @@
 // Whole runs on links that save up turns.
 import random { Rng }
 import ./audit { times_confirmed, times_sent }
-import ./orders { Order, audited_run, count_confirmed, plan_for }
+import ./orders { Order, audited_run, count_confirmed, plan_for, with_bursts, with_first_link_down }
 import ./protocol { Kind, LinkId, TextId }
 import ./scenario { Conditions, LinkPlan, Outage, Scenario }
 import ./simulation { Run }
 import ./worlds { pick }
-
-fn with_bursts(plan: Scenario, bursts: [Int]) -> Scenario {
-  links = List.filled_by(bursts.size, id => LinkPlan { ..plan.links[id], burst: bursts[id] })
-  Scenario { ..plan, links }
-}
-
-fn with_first_link_down(plan: Scenario, from: Duration, until: Duration?) -> Scenario {
-  Scenario { ..plan, outages: [Outage { fault: :link_down(LinkId(0)), from, until }] }
-}
 
 test "a part that would overfill a minute waits, though its link has a turn" {
   run = audited_run(with_bursts(plan_for([[30]], List.filled(34, Order { kind: :receipt })), [3]))

@@ -1,7 +1,7 @@
 // Texts whose time is short get through when a link could have carried them.
 import random { Rng }
 import ./audit { times_confirmed }
-import ./orders { Order, audited_run, count_confirmed, plan_for }
+import ./orders { Order, audited_run, count_confirmed, plan_for, with_first_link_down }
 import ./protocol { GatewayId, Kind, LinkId, TextId }
 import ./scenario { Conditions, Outage, Scenario }
 import ./simulation { Run }
@@ -180,10 +180,6 @@ test "a less urgent code never costs a code its chance" (seed: u32) {
     run = audited_run(plan_for(rates, [receipt, urgent, Order { ..code, parts, expires: 1h }]))
     expect times_confirmed(run, 1) == 1
   }
-}
-
-fn with_first_link_down(plan: Scenario, from: Duration, until: Duration?) -> Scenario {
-  Scenario { ..plan, outages: [Outage { fault: :link_down(LinkId(0)), from, until }] }
 }
 
 test "a half-sent code waits for its link if the only other is too slow to send it in time" {

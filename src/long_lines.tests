@@ -1,5 +1,5 @@
 // Trading a long line takes work in proportion to its length, and still gets it sent as soon.
-import ./orders { Order, count_confirmed, plan_for }
+import ./orders { Order, count_confirmed, plan_for, with_first_link_down }
 import ./protocol { Kind, LinkId, TextId }
 import ./scenario { Conditions, Outage, Scenario }
 import ./simulation { Run }
@@ -44,8 +44,7 @@ test "links that keep falling silent for a moment don't have long lines passed a
 
 test "a long line behind a dead link is sent as soon as the other links can" {
   links_each = each(1, 2)
-  outage = Outage { fault: :link_down(LinkId(0)), from: 0s, until: none }
-  run = simulation.run(Scenario { ..payday(each(Kind.all), links_each), outages: [outage] })
+  run = simulation.run(with_first_link_down(payday(each(Kind.all), links_each), 0s, none))
   expect count_confirmed(run) == text_count
   expect last_start(run) <= 2s * text_count / (links_each * 3 - 1) + 10s
 }

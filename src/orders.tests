@@ -1,8 +1,8 @@
 // Scenarios with one carrier and one phone, for tests that choose each link and text.
 import ./audit { audit }
 import ./policy { Policy }
-import ./protocol { GatewayId, Kind, PhoneId, Request, TextId }
-import ./scenario { Conditions, LinkPlan, PhoneEntry, Scenario, TextPlan }
+import ./protocol { GatewayId, Kind, LinkId, PhoneId, Request, TextId }
+import ./scenario { Conditions, LinkPlan, Outage, PhoneEntry, Scenario, TextPlan }
 import ./simulation { Run }
 
 // A text for the one phone, handed to the first gateway unless it says otherwise.
@@ -50,6 +50,15 @@ pub fn plan_for(
     texts,
     outages: [],
   }
+}
+
+pub fn with_bursts(plan: Scenario, bursts: [Int]) -> Scenario {
+  links = List.filled_by(bursts.size, id => LinkPlan { ..plan.links[id], burst: bursts[id] })
+  Scenario { ..plan, links }
+}
+
+pub fn with_first_link_down(plan: Scenario, from: Duration, until: Duration?) -> Scenario {
+  Scenario { ..plan, outages: [Outage { fault: :link_down(LinkId(0)), from, until }] }
 }
 
 pub fn audited_run(plan: Scenario) -> Run {

@@ -61,14 +61,7 @@ pub fn run(scenario: Scenario) -> Run {
   claim confirmed_texts_were_shown(result.events)
   claim receipts_keep_order(scenario, result.events)
 
-  var world = World {
-    scenario,
-    gateways: gateways_for(scenario),
-    alarms: List.filled_by(scenario.gateways.size, _ => none),
-    phones: List.filled_by(scenario.phones.size, _ => Phone.new()),
-    network: Network.new(scenario.network, scenario.outages),
-  }
-
+  var world = World.new(scenario)
   proof fresh_gateways_hold_nothing(world.gateways)
   world.schedule_texts()
   world.run_to_end()
@@ -76,6 +69,16 @@ pub fn run(scenario: Scenario) -> Run {
   proof sent_parts_keep_rules(scenario, world.gateways, world.events)
   leftovers = leftovers_in(world.gateways)
   Run { events: take world.events, leftovers }
+}
+
+fn World.new(scenario: Scenario) -> World {
+  World {
+    scenario,
+    gateways: gateways_for(scenario),
+    alarms: List.filled_by(scenario.gateways.size, _ => none),
+    phones: List.filled_by(scenario.phones.size, _ => Phone.new()),
+    network: Network.new(scenario.network, scenario.outages),
+  }
 }
 
 fn gateways_for(scenario: Scenario) -> List<Gateway> {

@@ -68,14 +68,7 @@ test "the longest delay that's allowed doesn't outlast the run" {
 
 // Counts the messages and alarms of a run. Unlike its time, that's the same on any machine.
 fn count_steps(scenario: Scenario) -> Int {
-  var world = World {
-    scenario,
-    gateways: gateways_for(scenario),
-    alarms: List.filled_by(scenario.gateways.size, _ => none),
-    phones: List.filled_by(scenario.phones.size, _ => Phone.new()),
-    network: Network.new(scenario.network, scenario.outages),
-  }
-
+  var world = World.new(scenario)
   world.schedule_texts()
   world.run_to_end()
   world.scheduled_count

@@ -1,7 +1,7 @@
 // Word of a confirmation reaches the receipt that waits for it. The audit alone would pass gateways
 // that made every receipt wait out its patience.
 import ./audit { just_before }
-import ./orders { Order, audited_run, plan_for }
+import ./orders { Order, audited_run, plan_for, with_first_link_down }
 import ./protocol { GatewayId, LinkId, TextId }
 import ./scenario { Conditions, Outage, Scenario }
 import ./simulation { Run }
@@ -61,8 +61,7 @@ test "word is as quick after a long quiet, and between gateways with no links" {
     Order { kind: :receipt, gateway: 1 },
     Order { kind: :receipt, gateway: 2, at: each(0s, 48h) },
   ]
-  outages = [Outage { fault: :link_down(LinkId(0)), from: 0s, until: 24h }]
-  plan = with_order(Scenario { ..plan_for([[60], [], []], orders), outages }, 1000h)
+  plan = with_order(with_first_link_down(plan_for([[60], [], []], orders), 0s, 24h), 1000h)
   expect confirmation(audited_run(plan), TextId(0)) is not none
   expect_prompt_word(plan)
 }
