@@ -1,25 +1,25 @@
 // Whole runs on links that save up turns.
 import random { Rng }
 import ./audit { times_confirmed, times_sent }
-import ./orders { Order, audited_run, count_confirmed, plan_for, with_bursts, with_first_link_down }
+import ./drafts { Draft, audited_run, count_confirmed, plan_for, with_bursts, with_first_link_down }
 import ./protocol { Kind, LinkId, TextId }
 import ./scenario { Conditions, LinkPlan, Outage, Scenario }
 import ./simulation { Run }
 import ./worlds { pick }
 
 test "a part that would overfill a minute waits, though its link has a turn" {
-  run = audited_run(with_bursts(plan_for([[30]], List.filled(34, Order { kind: :receipt })), [3]))
+  run = audited_run(with_bursts(plan_for([[30]], List.filled(34, Draft { kind: :receipt })), [3]))
   expect times_sent(run, 0)[28..] == [52s, 54s, 60s, 60s, 60s, 62s]
 }
 
 test "a year's rest saves no more than a burst, even if acknowledgments take no time" {
-  texts = [Order { kind: :receipt }, Order { kind: :receipt, parts: 5, at: 8760h }]
+  texts = [Draft { kind: :receipt }, Draft { kind: :receipt, parts: 5, at: 8760h }]
   run = audited_run(with_bursts(plan_for([[30]], texts, Conditions { delay: 0s }), [3]))
   expect times_sent(run, 0)[1..].map(at => at - 8760h) == [0s, 0s, 0s, 2s, 4s]
 }
 
 test "a link spends all its turns on a waiting line before the next link is tried" {
-  codes = List.filled(5, Order { expires: 60s })
+  codes = List.filled(5, Draft { expires: 60s })
   run = audited_run(with_bursts(plan_for([[], [30, 30]], codes), [3, 3]))
   expect times_sent(run, 0) == [300ms, 300ms, 300ms] and times_sent(run, 1) == [300ms, 300ms]
   expect count_confirmed(run) == 5
@@ -27,9 +27,9 @@ test "a link spends all its turns on a waiting line before the next link is trie
 
 test "a code that only saved turns can finish keeps its place in line" {
   texts = [
-    Order { kind: :receipt },
-    Order { at: 30s, expires: 90s },
-    Order { parts: 2, at: 30s, expires: 35s },
+    Draft { kind: :receipt },
+    Draft { at: 30s, expires: 90s },
+    Draft { parts: 2, at: 30s, expires: 35s },
   ]
 
   // Both codes are in line when the link answers again.
@@ -42,7 +42,7 @@ test "a code that only saved turns can finish keeps its place in line" {
 }
 
 test "a code isn't started if the minute has no room for its last part" {
-  texts = List.filled(5, Order { kind: :receipt }) + [Order { parts: 2, at: 30s, expires: 60s }]
+  texts = List.filled(5, Draft { kind: :receipt }) + [Draft { parts: 2, at: 30s, expires: 60s }]
   run = audited_run(with_bursts(plan_for([[6]], texts), [6]))
   expect times_sent(run, 0).size == 5 and times_confirmed(run, 5) == 0
 }
@@ -53,29 +53,29 @@ test "a lone code is started just if its last part would go in time" (seed: u32)
   bursts = [1 + rng.below(rate)]
   network = Conditions { delay: 0s }
   earlier =
-    List.filled_by(rng.below(rate * 2), _ => Order { kind: :receipt, at: rng.below(60) * 1s })
+    List.filled_by(rng.below(rate * 2), _ => Draft { kind: :receipt, at: rng.below(60) * 1s })
   busy = times_sent(audited_run(with_bursts(plan_for([[rate]], earlier, network), bursts)), 0)
   at = (busy.last() else 0s) + 1ms + rng.below(pick(edit rng, [5, 70])) * 1s
-  code = Order { parts: 1 + rng.below(rate * 2), at, expires: 1h }
+  code = Draft { parts: 1 + rng.below(rate * 2), at, expires: 1h }
   unhurried = audited_run(with_bursts(plan_for([[rate]], earlier + [code], network), bursts))
   last_turn = times_sent(unhurried, 0).last() else panic("the code had an hour")
 
   for spare_time in [0s, 1us] {
-    texts = earlier + [Order { ..code, expires: last_turn + spare_time }]
+    texts = earlier + [Draft { ..code, expires: last_turn + spare_time }]
     run = audited_run(with_bursts(plan_for([[rate]], texts, network), bursts))
     expect times_sent(run, 0).size == earlier.size + if spare_time > 0s { code.parts } else { 0 }
   }
 }
 
 test "a stalled code starts afresh on a slow spare link that has saved enough turns" {
-  plan = with_bursts(plan_for([[60, 6]], [Order { parts: 3, expires: 15s }]), [1, 3])
+  plan = with_bursts(plan_for([[60, 6]], [Draft { parts: 3, expires: 15s }]), [1, 3])
   run = audited_run(with_first_link_down(plan, 500ms, none))
   expect times_sent(run, 1) == [6s, 6200ms, 6400ms] and count_confirmed(run) == 1
 }
 
 test "a stalled code waits for its link if the spare's minute has no room for it" {
   // The spare has earned back a turn for each of the code's parts by the time that it's stalled.
-  texts = List.filled(7, Order { kind: :receipt }) + [Order { parts: 2, at: 20s, expires: 55s }]
+  texts = List.filled(7, Draft { kind: :receipt }) + [Draft { parts: 2, at: 20s, expires: 55s }]
   plan = with_bursts(plan_for([[60, 6]], texts), [2, 6])
   run = audited_run(with_first_link_down(plan, 20250ms, 40s))
   expect times_sent(run, 1).size == 5 and count_confirmed(run) == 8
@@ -83,18 +83,18 @@ test "a stalled code waits for its link if the spare's minute has no room for it
 }
 
 test "half of 30 two-part codes get through a minute of 30 turns, whatever the burst" {
-  codes = List.filled(30, Order { parts: 2, expires: 60s })
+  codes = List.filled(30, Draft { parts: 2, expires: 60s })
   run = audited_run(with_bursts(plan_for([[30]], codes), [each(1, 2, 7, 29, 30)]))
   expect count_confirmed(run) == 15 and times_sent(run, 0).size == 30
 }
 
 // Returns a text that comes on a whole second, often along with others.
-fn any_text(edit rng: Rng) -> Order {
+fn any_text(edit rng: Rng) -> Draft {
   at = rng.below(pick(edit rng, [1, 3, 90])) * 1s
   kind = pick(edit rng, Kind.all)
   expires = at + rng.below(pick(edit rng, [15, 150])) * 1s + 500ms
   does_expire = kind is :code or rng.chance(0.3)
-  Order { kind, parts: 1 + rng.below(5), at, expires: if does_expire { expires } else { none } }
+  Draft { kind, parts: 1 + rng.below(5), at, expires: if does_expire { expires } else { none } }
 }
 
 // Returns when each of the text's parts went.
@@ -124,15 +124,15 @@ test "texts that would all finish in time start together, with no time to spare"
   network = Conditions { delay: pick(edit rng, [0s, 100ms, 3s]) }
 
   // With no expiry times, each of these starts as it's handed in.
-  var texts = List<Order>(), unhurried = audited_run(plan_for([[rate]], []))
+  var texts = List<Draft>(), unhurried = audited_run(plan_for([[rate]], []))
   for text in List.filled_by(12, _ => any_text(edit rng)).sorted_by(text => text.at) {
-    more = texts + [Order { ..text, kind: :receipt, expires: none }]
+    more = texts + [Draft { ..text, kind: :receipt, expires: none }]
     run = audited_run(with_bursts(plan_for([[rate]], more, network), bursts))
     if parts_sent(run, texts.size)[0] == text.at { (texts, unhurried) = (more, run) }
   }
 
   hurried = List.filled_by(texts.size, id => {
-    Order { ..texts[id], expires: parts_sent(unhurried, id)[texts[id].parts - 1] + 1us }
+    Draft { ..texts[id], expires: parts_sent(unhurried, id)[texts[id].parts - 1] + 1us }
   })
 
   expect audited_run(with_bursts(plan_for([[rate]], hurried, network), bursts)) == unhurried
@@ -140,18 +140,18 @@ test "texts that would all finish in time start together, with no time to spare"
 
 test "a held receipt waits while a code needs the spare link's saved turns" {
   // The spare has a turn for the receipt at 62 seconds, but has just started the code.
-  texts = [Order { kind: :receipt }, Order { parts: 3, at: 61900ms, expires: 65s }]
+  texts = [Draft { kind: :receipt }, Draft { parts: 3, at: 61900ms, expires: 65s }]
   run = audited_run(with_first_link_down(with_bursts(plan_for([[60, 6]], texts), [1, 3]), 0s, none))
   expect times_sent(run, 1) == [61900ms, 62100ms, 62300ms, 71900ms] and count_confirmed(run) == 2
 }
 
 test "a one-second outage loses none of a burst of codes, with a spare here or elsewhere" {
   rates: List<List<Int>> = if each(true, false) { [[30, 60]] } else { [[30], [60]] }
-  plan = with_bursts(plan_for(rates, List.filled(30, Order { expires: 45s })), [30, 1])
+  plan = with_bursts(plan_for(rates, List.filled(30, Draft { expires: 45s })), [30, 1])
   expect count_confirmed(audited_run(with_first_link_down(plan, 0s, 1s))) == 30
 }
 
 test "a code that the minute has no room for is traded, even to a link that's no faster" {
-  codes = List.filled(3, Order { parts: 2, expires: 60s })
+  codes = List.filled(3, Draft { parts: 2, expires: 60s })
   expect count_confirmed(audited_run(with_bursts(plan_for([[5], [5]], codes), [5, 1]))) == 3
 }

@@ -34,8 +34,8 @@ spec fn World.confirms_truly(self, pending: [Output]) -> Bool {
     and every text: TextId { was_shown(@events, text) or not confirms(pending, text) }
 }
 
-// The phones hold only true parts of the attempts that links have started.
-spec fn hold_genuine_parts(scenario: Scenario, gateways: [Gateway], phones: [Phone]) -> Bool {
+// The phones have only true parts of the attempts that links have started.
+spec fn have_genuine_parts(scenario: Scenario, gateways: [Gateway], phones: [Phone]) -> Bool {
   every phone in phones {
     every _, part in phone.parts { is_genuine(scenario, gateways, part) }
   }
@@ -51,7 +51,7 @@ proof fn finished_text_was_shown(
   ack: Ack,
   text: TextId,
 ) {
-  require is_wired(scenario, gateways), hold_genuine_parts(scenario, gateways, phones)
+  require is_wired(scenario, gateways), have_genuine_parts(scenario, gateways, phones)
   require count_only_received(gateways, phones), phones_show_what_they_have(phones, events)
   require was_received(phones, id, ack), 0 <= Int(gateway) < gateways.size
   require gateways[Int(gateway)].link(id) is some(link) and link.is_finished_by(ack, text)
@@ -90,7 +90,7 @@ proof fn receiving_shows_whole_texts(
   events: [Event],
   part: Part,
 ) {
-  require hold_genuine_parts(scenario, gateways, before), is_genuine(scenario, gateways, part)
+  require have_genuine_parts(scenario, gateways, before), is_genuine(scenario, gateways, part)
   require phones_show_what_they_have(before, was_events)
   require every text: TextId { was_shown(events, text) or not was_shown(was_events, text) }
   require after.size == before.size, 0 <= Int(part.phone) < before.size

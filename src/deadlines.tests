@@ -1,7 +1,7 @@
 // Texts whose time is short get through when a link could have carried them.
 import random { Rng }
 import ./audit { times_confirmed }
-import ./orders { Order, audited_run, count_confirmed, plan_for, with_first_link_down }
+import ./drafts { Draft, audited_run, count_confirmed, plan_for, with_first_link_down }
 import ./protocol { GatewayId, Kind, LinkId, TextId }
 import ./scenario { Conditions, Outage, Scenario }
 import ./simulation { Run }
@@ -10,12 +10,12 @@ import ./worlds { pick }
 fn count_sent(run: Run) -> Int { run.events.count(event => event.what is :sent(_, _)) }
 
 // Returns texts like this one, evenly spaced, that each have the same time to get through.
-fn stream_of(order: Order, count: Int, spacing: Duration, lifetime: Duration) -> List<Order> {
-  List.filled_by(count, id => Order { ..order, at: spacing * id, expires: spacing * id + lifetime })
+fn stream_of(draft: Draft, count: Int, spacing: Duration, lifetime: Duration) -> List<Draft> {
+  List.filled_by(count, id => Draft { ..draft, at: spacing * id, expires: spacing * id + lifetime })
 }
 
 test "a link with twice the codes that it can carry gets half of them through" {
-  codes = stream_of(Order { parts: 2 }, 400, spacing: 150ms, lifetime: 6s)
+  codes = stream_of(Draft { parts: 2 }, 400, spacing: 150ms, lifetime: 6s)
   run = audited_run(plan_for([[400]], codes))
   expect count_confirmed(run) >= 200
   expect count_sent(run) == count_confirmed(run) * 2
@@ -32,17 +32,17 @@ test "an overloaded link spends nine tenths of its rate on texts that get throug
   }
 
   // Each text has ample time if it's started at once, but they come twice as fast as they can go.
-  order = Order { kind: pick(edit rng, Kind.all), parts: 2 + rng.below(3) }
+  draft = Draft { kind: pick(edit rng, Kind.all), parts: 2 + rng.below(3) }
   slowest_part = (network.delay + network.jitter) * 2 + gap
-  lifetime = slowest_part * order.parts * (20 + rng.below(10)) / 10
-  texts = stream_of(order, 400, spacing: gap * order.parts / 2, lifetime)
+  lifetime = slowest_part * draft.parts * (20 + rng.below(10)) / 10
+  texts = stream_of(draft, 400, spacing: gap * draft.parts / 2, lifetime)
   run = audited_run(plan_for([[rate]], texts, network))
   expect count_confirmed(run) >= 180
-  expect count_confirmed(run) * order.parts * 10 >= count_sent(run) * 9
+  expect count_confirmed(run) * draft.parts * 10 >= count_sent(run) * 9
 }
 
 test "one slow acknowledgment doesn't stop a link from sending long codes for good" {
-  codes = stream_of(Order { parts: 2 }, 100, spacing: 20s, lifetime: 10s)
+  codes = stream_of(Draft { parts: 2 }, 100, spacing: 20s, lifetime: 10s)
   run = audited_run(plan_for([[600]], codes, Conditions { jitter: 6s, seed: 3 }))
 
   // Nine round trips in ten take less than 10 seconds.
@@ -56,7 +56,7 @@ test "an idle link starts any text that its rate allows, whatever went before" (
   texts = List.filled_by(10, id => {
     at = id * 1h
     expires = at + rng.below(300) * 100ms
-    Order { kind: pick(edit rng, Kind.all), parts: 1 + rng.below(4), at, expires }
+    Draft { kind: pick(edit rng, Kind.all), parts: 1 + rng.below(4), at, expires }
   })
 
   run = audited_run(plan_for([[rate]], texts, network))
@@ -72,11 +72,11 @@ fn is_all_confirmed(plan: Scenario) -> Bool {
 }
 
 test "a code that would expire waiting for its link's turn moves to an idle link as slow" {
-  expect is_all_confirmed(plan_for([[2], [2]], [Order { expires: 20s }, Order { expires: 20s }]))
+  expect is_all_confirmed(plan_for([[2], [2]], [Draft { expires: 20s }, Draft { expires: 20s }]))
 }
 
 test "a code that's too long for each of several slow links moves to one that's faster" {
-  expect is_all_confirmed(plan_for([[6, 6, 6, 6], [20]], [Order { parts: 2, expires: 9s }]))
+  expect is_all_confirmed(plan_for([[6, 6, 6, 6], [20]], [Draft { parts: 2, expires: 9s }]))
 }
 
 test "a code whose turn is about to come isn't moved to a faster link that has just sent" {
@@ -84,16 +84,16 @@ test "a code whose turn is about to come isn't moved to a faster link that has j
     plan_for(
       [[1], [2]],
       [
-        Order { kind: :receipt },
-        Order { kind: :receipt, at: 55s, gateway: 1 },
-        Order { at: 57s, expires: 77s },
+        Draft { kind: :receipt },
+        Draft { kind: :receipt, at: 55s, gateway: 1 },
+        Draft { at: 57s, expires: 77s },
       ],
     )
   )
 }
 
 test "a code isn't moved if its turn would come while it was on its way" {
-  texts = [Order { kind: :receipt }, Order { expires: 16s }]
+  texts = [Draft { kind: :receipt }, Draft { expires: 16s }]
   expect is_all_confirmed(plan_for([[4], [600]], texts, Conditions { delay: 6s }))
 }
 
@@ -102,9 +102,9 @@ test "a code isn't moved to a link that's sooner but still too late, when a thir
     plan_for(
       [[2], [3], [6, 2]],
       [
-        Order { kind: :receipt, at: 38s },
-        Order { kind: :receipt, parts: 2, at: 42500ms, gateway: 1 },
-        Order { parts: 2, at: 60s, expires: 94s, gateway: 1 },
+        Draft { kind: :receipt, at: 38s },
+        Draft { kind: :receipt, parts: 2, at: 42500ms, gateway: 1 },
+        Draft { parts: 2, at: 60s, expires: 94s, gateway: 1 },
       ],
       Conditions { delay: 3s },
     )
@@ -113,26 +113,26 @@ test "a code isn't moved to a link that's sooner but still too late, when a thir
 
 test "a long text that's better off where it is doesn't keep a short one from moving" {
   texts = [
-    Order { kind: :receipt, parts: 3 },
-    Order { expires: 20s },
-    Order { parts: 12, expires: 300s },
+    Draft { kind: :receipt, parts: 3 },
+    Draft { expires: 20s },
+    Draft { parts: 12, expires: 300s },
   ]
 
   expect is_all_confirmed(plan_for([[6], [4]], texts))
 }
 
 // Returns some gateways, and receipts that leave most of their links busy at 60 seconds.
-fn busy_links(edit rng: Rng) -> (List<List<Int>>, List<Order>) {
+fn busy_links(edit rng: Rng) -> (List<List<Int>>, List<Draft>) {
   rates = List.filled_by(2 + rng.below(2), _ => {
     List.filled_by(1 + rng.below(3), _ => pick(edit rng, [1, 1, 2, 2, 2, 3, 3, 6, 20, 600]))
   })
 
-  var receipts = List<Order>()
+  var receipts = List<Draft>()
   for gateway, links in rates {
     if rng.chance(0.25) { continue }
     at = 59s - rng.below(20) * pick(edit rng, [1s, 3s]) / 2
     for _ in links {
-      receipts.push(Order { kind: :receipt, parts: pick(edit rng, [1, 1, 2]), at, gateway })
+      receipts.push(Draft { kind: :receipt, parts: pick(edit rng, [1, 1, 2]), at, gateway })
     }
   }
 
@@ -140,7 +140,7 @@ fn busy_links(edit rng: Rng) -> (List<List<Int>>, List<Order>) {
 }
 
 // Returns a time by which some link could have sent all of the code, going by a run without it.
-fn soonest_sending(plan: Scenario, code: Order) -> Duration {
+fn soonest_sending(plan: Scenario, code: Draft) -> Duration {
   delay = plan.network.delay
   events = simulation.run(plan).events
   times = List.filled_by(plan.links.size, id => {
@@ -163,9 +163,9 @@ test "a code gets through if any gateway has a link that could send it in time" 
   network = Conditions { delay: pick(edit rng, [0s, 100ms, 400ms, 3s]) }
   for gateway in 0..rates.size {
     for parts in 1..=3 {
-      code = Order { parts, at: 60s, gateway }
+      code = Draft { parts, at: 60s, gateway }
       expires = soonest_sending(plan_for(rates, receipts, network), code) + 1ms
-      expect is_all_confirmed(plan_for(rates, receipts + [Order { ..code, expires }], network))
+      expect is_all_confirmed(plan_for(rates, receipts + [Draft { ..code, expires }], network))
     }
   }
 }
@@ -173,23 +173,23 @@ test "a code gets through if any gateway has a link that could send it in time" 
 test "a less urgent code never costs a code its chance" (seed: u32) {
   var rng = random.new(seed)
   rates: List<List<Int>> = List.filled_by(2, _ => [pick(edit rng, [1, 4, 6, 20, 60])])
-  receipt = Order { kind: :receipt, parts: 1 + rng.below(10), at: 59s }
-  code = Order { parts: 1 + rng.below(3), at: 60s }
-  urgent = Order { ..code, expires: soonest_sending(plan_for(rates, [receipt]), code) + 1ms }
+  receipt = Draft { kind: :receipt, parts: 1 + rng.below(10), at: 59s }
+  code = Draft { parts: 1 + rng.below(3), at: 60s }
+  urgent = Draft { ..code, expires: soonest_sending(plan_for(rates, [receipt]), code) + 1ms }
   for parts in [1, 3, 20] {
-    run = audited_run(plan_for(rates, [receipt, urgent, Order { ..code, parts, expires: 1h }]))
+    run = audited_run(plan_for(rates, [receipt, urgent, Draft { ..code, parts, expires: 1h }]))
     expect times_confirmed(run, 1) == 1
   }
 }
 
 test "a half-sent code waits for its link if the only other is too slow to send it in time" {
   rates: List<List<Int>> = if each(true, false) { [[6, 1]] } else { [[6], [1]] }
-  plan = plan_for(rates, [Order { parts: 5, expires: 60s }])
+  plan = plan_for(rates, [Draft { parts: 5, expires: 60s }])
   expect is_all_confirmed(with_first_link_down(plan, 39s, 50s))
 }
 
 test "a half-sent code starts afresh at another gateway if the spare here is too slow" {
-  plan = plan_for([[6, 1], [60]], [Order { parts: 5, expires: 60s }])
+  plan = plan_for([[6, 1], [60]], [Draft { parts: 5, expires: 60s }])
   expect is_all_confirmed(with_first_link_down(plan, 39s, none))
 }
 
@@ -200,7 +200,7 @@ test "a working spare link never costs a lone text its chance in an outage" (see
   sending_time = 1m / rate * (parts - 1)
   from = sending_time * rng.below(11) / 10
   until = from + (1 + rng.below(20)) * 1s
-  text = Order { kind: pick(edit rng, Kind.all), parts, expires: sending_time + rng.below(40) * 1s }
+  text = Draft { kind: pick(edit rng, Kind.all), parts, expires: sending_time + rng.below(40) * 1s }
   if not is_all_confirmed(with_first_link_down(plan_for([[rate]], [text]), from, until)) { return }
 
   for spare in [1, 2, 6, 20, 60] {
@@ -210,8 +210,8 @@ test "a working spare link never costs a lone text its chance in an outage" (see
 }
 
 test "an idle link takes a code, though its gateway holds one that's too long to send" {
-  hopeless = Order { parts: 5, expires: 100s, gateway: 1 }
-  texts = [Order { kind: :receipt }, hopeless, Order { expires: 20s }]
+  hopeless = Draft { parts: 5, expires: 100s, gateway: 1 }
+  texts = [Draft { kind: :receipt }, hopeless, Draft { expires: 20s }]
   expect times_confirmed(audited_run(plan_for([[2], [2]], texts)), 2) == 1
 }
 
@@ -221,14 +221,14 @@ test "texts that no link can send never keep a code from an idle link" (seed: u3
     List.filled_by(1 + rng.below(2), _ => pick(edit rng, [1, 2, 6, 20]))
   })
 
-  receipts = rates[0].map(_ => Order { kind: :receipt, parts: 1 + rng.below(5), at: 59s })
+  receipts = rates[0].map(_ => Draft { kind: :receipt, parts: 1 + rng.below(5), at: 59s })
   hopeless = List.filled_by(rng.below(4), _ => {
-    Order { kind: pick(edit rng, Kind.all), parts: 200, expires: 500s, gateway: 1 }
+    Draft { kind: pick(edit rng, Kind.all), parts: 200, expires: 500s, gateway: 1 }
   })
 
-  code = Order { parts: 1 + rng.below(3), at: 60s }
+  code = Draft { parts: 1 + rng.below(3), at: 60s }
   expires = soonest_sending(plan_for(rates, receipts), code) + 1ms
-  run = audited_run(plan_for(rates, receipts + hopeless + [Order { ..code, expires }]))
+  run = audited_run(plan_for(rates, receipts + hopeless + [Draft { ..code, expires }]))
   expect count_confirmed(run) == receipts.size + 1
 }
 
@@ -256,10 +256,10 @@ test "urgent codes all get through if the links have a turn for each, whatever c
   (rates, receipts) = busy_links(edit rng)
   network = Conditions { delay: pick(edit rng, [0s, 100ms, 400ms]) }
   turns = spare_turns(plan_for(rates, receipts, network), 1 + rng.below(30))
-  var codes = turns.map(turn => Order { at: 60s, expires: turn + 1ms })
+  var codes = turns.map(turn => Draft { at: 60s, expires: turn + 1ms })
   for gateway in 0..rates.size {
     for _ in 0..pick(edit rng, [0, 1, 5, 40]) {
-      codes.push(Order { at: 60s, expires: 10h, gateway })
+      codes.push(Draft { at: 60s, expires: 10h, gateway })
     }
   }
 
@@ -275,18 +275,18 @@ test "a code moves just if the codes that go before it there leave it time" (see
   var rng = random.new(seed)
   far_rates = List.filled_by(1 + rng.below(3), _ => pick(edit rng, [2, 3, 6, 20]))
   network = Conditions { delay: pick(edit rng, [0s, 100ms]) }
-  code = Order { parts: 1 + rng.below(2), at: 1s, expires: (5 + rng.below(90)) * 1s + 500ms }
-  var others = far_rates.map(_ => Order { kind: :receipt, parts: 1 + rng.below(3), gateway: 1 })
+  code = Draft { parts: 1 + rng.below(2), at: 1s, expires: (5 + rng.below(90)) * 1s + 500ms }
+  var others = far_rates.map(_ => Draft { kind: :receipt, parts: 1 + rng.below(3), gateway: 1 })
   for _ in 0..rng.below(12) {
     expires = pick(edit rng, [code.expires, rng.below(100) * 1s + 500ms, 1h])
-    others.push(Order { at: rng.below(2) * 1s, expires, gateway: 1 })
+    others.push(Draft { at: rng.below(2) * 1s, expires, gateway: 1 })
   }
 
   // The first gateway's link is taken for hours, so the code should fare as if it had been handed
   // in at the second.
-  others.push(Order { kind: :receipt, parts: 200 })
+  others.push(Draft { kind: :receipt, parts: 200 })
   rates: List<List<Int>> = [[1], far_rates]
-  if_there = audited_run(plan_for(rates, others + [Order { ..code, gateway: 1 }], network))
+  if_there = audited_run(plan_for(rates, others + [Draft { ..code, gateway: 1 }], network))
   run = audited_run(plan_for(rates, others + [code], network))
   id = others.size
   expect times_confirmed(run, id) == times_confirmed(if_there, id)
@@ -294,27 +294,27 @@ test "a code moves just if the codes that go before it there leave it time" (see
 }
 
 test "a code moves if its link would pass it over for codes that can wait" {
-  var texts: List<Order> = [Order { kind: :receipt }, Order { parts: 2, at: 20s, expires: 27500ms }]
-  for _ in 0..5 { texts.push(Order { at: 20s, expires: 27s }) }
+  var texts: List<Draft> = [Draft { kind: :receipt }, Draft { parts: 2, at: 20s, expires: 27500ms }]
+  for _ in 0..5 { texts.push(Draft { at: 20s, expires: 27s }) }
   for id in 0..35 {
-    texts.push(Order { at: 20s, expires: 600s, gateway: Int(id >= 5) })
+    texts.push(Draft { at: 20s, expires: 600s, gateway: Int(id >= 5) })
   }
 
   expect is_all_confirmed(plan_for([[60], [120]], texts, Conditions { delay: 800ms }))
 }
 
 test "later codes aren't in a code's way because a link there is too slow to take them" {
-  later = List.filled_by(20, _ => Order { parts: 12, expires: 600s, gateway: 1 })
-  urgent = Order { parts: 2, at: 1s, expires: 31s }
-  run = audited_run(plan_for([[1], [60, 1]], [urgent, Order { kind: :receipt }] + later))
+  later = List.filled_by(20, _ => Draft { parts: 12, expires: 600s, gateway: 1 })
+  urgent = Draft { parts: 2, at: 1s, expires: 31s }
+  run = audited_run(plan_for([[1], [60, 1]], [urgent, Draft { kind: :receipt }] + later))
   expect count_confirmed(run) == 22
 }
 
 test "an urgent code is saved from far down a long line, and from in front of one" {
   // The first link has turns for 300 of these, and the second for the rest.
-  urgent = List.filled(450, Order { expires: 30s })
+  urgent = List.filled(450, Draft { expires: 30s })
   later_here = each(0, 500, 2000)
-  later = List.filled_by(2000, id => Order { expires: 1h, gateway: Int(id >= later_here) })
+  later = List.filled_by(2000, id => Draft { expires: 1h, gateway: Int(id >= later_here) })
   run = simulation.run(plan_for([[600], [600]], urgent + later))
   expect count_confirmed(run) == 2450
 }

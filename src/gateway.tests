@@ -1,7 +1,7 @@
-import ./load { Load, Pace }
 import ./backlog { Waiting }
-import ./reach { Reach }
+import ./load { Load, Pace }
 import ./protocol { Ack, Kind, PhoneId, TextId }
+import ./reach { Reach }
 
 // Each of its links goes to Safaricom, and may send one part a second.
 fn gateway_with(link_count: Int) -> Gateway {

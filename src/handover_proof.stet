@@ -87,18 +87,18 @@ spec fn in_transit(
 }
 
 // Counts the text in one gateway, or on its way from it.
-spec fn share(gateways: [Gateway], id: GatewayId, text: TextId) -> Int {
+spec fn copies_with(gateways: [Gateway], id: GatewayId, text: TextId) -> Int {
   gateway = gateways.get(Int(id)) else return 0
   gateway.copies_here(text) + in_transit(gateways, id, gateway.handovers.unanswered, text)
 }
 
-spec fn held_by_first(count: Int, gateways: [Gateway], text: TextId) -> Int {
+spec fn copies_with_first(count: Int, gateways: [Gateway], text: TextId) -> Int {
   if count <= 0 or count > gateways.size { return 0 }
-  held_by_first(count - 1, gateways, text) + share(gateways, GatewayId(count - 1), text)
+  copies_with_first(count - 1, gateways, text) + copies_with(gateways, GatewayId(count - 1), text)
 }
 
-spec fn held(gateways: [Gateway], text: TextId) -> Int {
-  held_by_first(gateways.size, gateways, text)
+spec fn copies_with_all(gateways: [Gateway], text: TextId) -> Int {
+  copies_with_first(gateways.size, gateways, text)
 }
 
 // Counts the text in a handover from this giver, if the input is its first arrival.
@@ -192,16 +192,16 @@ proof fn handling_loses_none(
   require has_handled(before, after, id, input)
   require after[Int(id)].copies(text) + endings_in(outputs, text)
     == before[Int(id)].copies(text) + before[Int(id)].copies_brought(input, text)
-  claim held(after, text) + endings_in(outputs, text)
-    == held(before, text) + requested_by(input, text)
+  claim copies_with_all(after, text) + endings_in(outputs, text)
+    == copies_with_all(before, text) + requested_by(input, text)
 
   giver = if input is :message(from, _) { from } else { id }
   moved = newly_taken(before, giver, id, input, text)
   gained = requested_by(input, text) + moved - endings_in(outputs, text)
   giving_starts_transit(before, after, id, input, text)
   prove every other in 0..before.size {
-    share(after, GatewayId(other), text)
-      == share(before, GatewayId(other), text)
+    copies_with(after, GatewayId(other), text)
+      == copies_with(before, GatewayId(other), text)
         + (if other == Int(id) { gained } else { 0 })
         - (if other == Int(giver) { moved } else { 0 })
   } by {
@@ -209,8 +209,8 @@ proof fn handling_loses_none(
   }
 
   prove every count in 0..=before.size {
-    held_by_first(count, after, text)
-      == held_by_first(count, before, text)
+    copies_with_first(count, after, text)
+      == copies_with_first(count, before, text)
         + (if Int(id) < count { gained } else { 0 })
         - (if 0 <= Int(giver) < count { moved } else { 0 })
   }

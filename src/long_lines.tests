@@ -1,5 +1,5 @@
 // Trading a long line takes work in proportion to its length, and still gets it sent as soon.
-import ./orders { Order, count_confirmed, plan_for, with_first_link_down }
+import ./drafts { Draft, count_confirmed, plan_for, with_first_link_down }
 import ./protocol { Kind, LinkId, TextId }
 import ./scenario { Conditions, Outage, Scenario }
 import ./simulation { Run }
@@ -9,7 +9,7 @@ const text_count = 3000
 // The texts are shared among three gateways with links of 30 a minute, and have a day to spare.
 fn payday(kind: Kind, links_each: Int) -> Scenario {
   expires = if kind is :code { 24h } else { none }
-  texts = List.filled_by(text_count, id => Order { kind, expires, gateway: id % 3 })
+  texts = List.filled_by(text_count, id => Draft { kind, expires, gateway: id % 3 })
   plan_for(List.filled(3, List.filled(links_each, 30)), texts)
 }
 
@@ -52,10 +52,10 @@ test "a long line behind a dead link is sent as soon as the other links can" {
 test "an urgent code is rescued at once from a gateway that has long been backed up" {
   kind = each(Kind.all)
   expires = if kind is :code { 24h } else { none }
-  line = List.filled_by(3000, id => Order { kind, expires, gateway: id % 2 })
+  line = List.filled_by(3000, id => Draft { kind, expires, gateway: id % 2 })
 
   // The code is too long for the first gateway's link.
   at = each(1000s, 2011s, 3023s)
-  run = simulation.run(plan_for([[6], [30]], line + [Order { parts: 2, at, expires: at + 6s }]))
+  run = simulation.run(plan_for([[6], [30]], line + [Draft { parts: 2, at, expires: at + 6s }]))
   expect count_confirmed(run) == 3001
 }

@@ -3,8 +3,8 @@
 import json { Json }
 import time { Seconds }
 import server/scenarios { CommandResult, run_command }
+import ./drafts { audited_run }
 import ./main
-import ./orders { audited_run }
 import ./report { report }
 import ./scenario
 

@@ -1,7 +1,7 @@
 // A receipt that may have arrived is sent afresh when another link can take it, and not before.
 import random { Rng }
 import ./audit { times_shown }
-import ./orders { Order, audited_run, count_confirmed, plan_for }
+import ./drafts { Draft, audited_run, count_confirmed, plan_for }
 import ./protocol { Kind, LinkId, TextId }
 import ./scenario { Conditions, Outage, Scenario }
 import ./simulation { Run }
@@ -11,7 +11,7 @@ import ./worlds { pick }
 fn in_doubt_until(
   until: Duration?,
   rates: [List<Int>],
-  texts: [Order],
+  texts: [Draft],
   delay: Duration,
 ) -> Scenario {
   outage = Outage { fault: :acks_lost(LinkId(0)), from: 0s, until }
@@ -20,15 +20,15 @@ fn in_doubt_until(
 
 // Returns some gateways, and texts that keep all links but the first busy for a while. The first
 // `count` texts are receipts that go out on that link before it's found to be silent.
-fn busy_elsewhere(edit rng: Rng, count: Int) -> (List<List<Int>>, List<Order>) {
+fn busy_elsewhere(edit rng: Rng, count: Int) -> (List<List<Int>>, List<Draft>) {
   var rates: List<List<Int>> = [[60_000]]
   if rng.chance(0.7) { rates.push([]) }
   for _ in 0..1 + rng.below(3) { rates[rates.size - 1].push(pick(edit rng, [1, 2, 6, 20])) }
 
-  var texts = List.filled_by(count, id => Order { kind: :receipt, at: id * 10ms })
+  var texts = List.filled_by(count, id => Draft { kind: :receipt, at: id * 10ms })
   for _ in 0..rng.below(8) {
     kind = pick(edit rng, [Kind.code, Kind.receipt])
-    texts.push(Order {
+    texts.push(Draft {
       kind,
       parts: 1 + rng.below(4),
       at: 40s,
@@ -94,7 +94,7 @@ test "receipts are held only until another link is free, and don't queue for it 
 
 test "a receipt that may have arrived is held in its second attempt too, though that's half-sent" {
   // The third link dies under the second attempt, while the second is busy until 660 seconds.
-  texts = [Order { kind: :receipt, parts: 2 }, Order { kind: :receipt, parts: 10, at: 60s }]
+  texts = [Draft { kind: :receipt, parts: 2 }, Draft { kind: :receipt, parts: 10, at: 60s }]
   outages: List<Outage> = [
     Outage { fault: :acks_lost(LinkId(0)), from: 1s, until: none },
     Outage { fault: :link_down(LinkId(2)), from: 63s, until: 100s },

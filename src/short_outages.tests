@@ -1,14 +1,14 @@
 // A link that comes back keeps just the texts that it can still finish.
 import random { Rng }
 import ./audit { times_confirmed }
-import ./orders { Order, audited_run, count_confirmed, plan_for }
+import ./drafts { Draft, audited_run, count_confirmed, plan_for }
 import ./protocol { Kind, LinkId, TextId }
 import ./scenario { Conditions, Fault, LinkPlan, Outage, Scenario }
 import ./simulation { Run }
 import ./worlds { pick }
 
 // The first link, and the texts that are handed in at its gateway.
-data Mishap { rate: Int, burst: Int, texts: List<Order>, fault: Fault, from: Duration = 0s }
+data Mishap { rate: Int, burst: Int, texts: List<Draft>, fault: Fault, from: Duration = 0s }
 
 type Spare = nowhere | here(rate: Int) | elsewhere(rate: Int)
 
@@ -30,7 +30,7 @@ fn any_mishap(edit rng: Rng, most_texts: Int) -> Mishap {
   burst = pick(edit rng, [1, 1 + rng.below(rate), rate])
   texts = List.filled_by(1 + rng.below(min(burst, most_texts)), _ => {
     expires = rng.below(pick(edit rng, [20, 130])) * 1s + 500ms
-    Order { kind: pick(edit rng, Kind.all), parts: 1 + rng.below(5), expires }
+    Draft { kind: pick(edit rng, Kind.all), parts: 1 + rng.below(5), expires }
   })
 
   faults: List<Fault> = [:link_down(LinkId(0)), :acks_lost(LinkId(0))]
@@ -89,8 +89,8 @@ test "a text that would finish on its link with no spare isn't taken off it for 
 }
 
 test "a stranded receipt moves to another gateway, though those behind it can wait" {
-  texts = [Order { kind: :receipt, parts: 2, expires: 15s }]
-    + List.filled(3, Order { kind: :receipt, at: 4s })
+  texts = [Draft { kind: :receipt, parts: 2, expires: 15s }]
+    + List.filled(3, Draft { kind: :receipt, at: 4s })
   mishap = Mishap { rate: 6, burst: 1, texts, fault: :link_down(LinkId(0)) }
   expect count_confirmed(mishap.run(:elsewhere(rate: 12), until: 1s)) == 4
 }

@@ -62,7 +62,7 @@ pub fn run(scenario: Scenario) -> Run {
   claim receipts_keep_order(scenario, result.events)
 
   var world = World.new(scenario)
-  proof fresh_gateways_hold_nothing(world.gateways)
+  proof fresh_gateways_have_no_texts(world.gateways)
   world.schedule_texts()
   world.run_to_end()
 
@@ -100,12 +100,12 @@ fn gateways_for(scenario: Scenario) -> List<Gateway> {
 }
 
 fn leftovers_in(gateways: [Gateway]) -> List<Leftover> {
-  claim every text: TextId { times_left(result, text) == held(gateways, text) }
+  claim every text: TextId { times_left(result, text) == copies_with_all(gateways, text) }
 
   var leftovers = List<Leftover>()
   for position, gateway in gateways {
     invariant every text: TextId {
-      times_left(leftovers, text) == held_by_first(position, gateways, text)
+      times_left(leftovers, text) == copies_with_first(position, gateways, text)
     }
 
     id = GatewayId(position)
@@ -254,7 +254,7 @@ fn World.hand_in(edit self, id: GatewayId, input: Input) -> List<Output> {
   }
 
   proof sent_parts_are_genuine(@scenario, @gateways, @events)
-  prove hold_genuine_parts(@scenario, @gateways, @phones)
+  prove have_genuine_parts(@scenario, @gateways, @phones)
   spec before = @gateways
   outputs = @gateways[Int(id)].handle(input, @now)
   proof handovers_stay_right(before, @gateways, id, input)
@@ -269,8 +269,8 @@ fn World.hand_in(edit self, id: GatewayId, input: Input) -> List<Output> {
 
   proof handling_keeps_order(@scenario, before, @gateways, @events, id, input, @now)
   prove every text: TextId {
-    held(@gateways, text) + endings_in(outputs, text)
-      == held(before, text) + requested_by(input, text)
+    copies_with_all(@gateways, text) + endings_in(outputs, text)
+      == copies_with_all(before, text) + requested_by(input, text)
   } by {
     handling_loses_none(before, @gateways, id, input, text, outputs)
   }
@@ -314,7 +314,7 @@ fn World.deliver(edit self, link: LinkId, part: Part) {
   spec phones_before = @phones
   spec events_before = @events
   proof sent_parts_are_genuine(@scenario, @gateways, @events)
-  prove hold_genuine_parts(@scenario, @gateways, @phones)
+  prove have_genuine_parts(@scenario, @gateways, @phones)
   received = @phones[Int(part.phone)].receive(part)
 
   // An attempt that was whole stays whole.

@@ -1,5 +1,5 @@
 import ./audit { audit, times_confirmed, times_shown }
-import ./orders { Order, plan_for }
+import ./drafts { Draft, plan_for }
 import ./policy { Policy }
 import ./protocol { Kind }
 import ./scenario { Conditions, LinkPlan, Outage, PhoneEntry, TextPlan }
@@ -81,7 +81,7 @@ test "gateways that stay backed up talk less than a third as often as every seco
     at = 8s * id / gateway_count
     kind = if lifetime is none { Kind.receipt } else { Kind.code }
     expires = lifetime.map(time => at + time)
-    Order { kind, parts: 1 + id % 3, at, expires, gateway: id % gateway_count }
+    Draft { kind, parts: 1 + id % 3, at, expires, gateway: id % gateway_count }
   })
 
   plan = plan_for(List.filled(gateway_count, [6]), texts)
@@ -98,7 +98,7 @@ type Trap = no_link | dead_link | link_at_lost_gateway | lost_handover
 // Returns a receipt at the first gateway every five minutes, after one that's stuck there for good.
 fn quiet_days(trap: Trap, count: Int) -> Scenario {
   var plan =
-    plan_for([[30], []], List.filled_by(count, id => Order { kind: :receipt, at: 5m * id }))
+    plan_for([[30], []], List.filled_by(count, id => Draft { kind: :receipt, at: 5m * id }))
   plan.phones.push(PhoneEntry { number: "0722", carrier: "Safaricom" })
   plan.texts[0].request = Request {
     ..plan.texts[0].request,

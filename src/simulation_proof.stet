@@ -9,7 +9,7 @@ spec fn World.is_sound(self, pending: [Output]) -> Bool {
     and logs_match(@scenario, @gateways, @events, pending, @now)
     and trade_rightly(@scenario, @gateways)
     and takers_are_right(@gateways)
-    and phones_hold_sent_parts(@phones, @events)
+    and phones_have_only_sent_parts(@phones, @events)
     and phones_show_what_was_written(@scenario, @events)
     and phones_keep_what_they_showed(@phones, @events)
     and none_expires_early(@scenario, @events)
@@ -74,7 +74,7 @@ spec fn was_sent(events: [Event], part: Part) -> Bool {
   any event in events { event.what is :sent(_, sent) and sent == part }
 }
 
-spec fn phones_hold_sent_parts(phones: [Phone], events: [Event]) -> Bool {
+spec fn phones_have_only_sent_parts(phones: [Phone], events: [Event]) -> Bool {
   every phone in phones {
     every _, part in phone.parts { was_sent(events, part) }
   }
@@ -284,7 +284,7 @@ proof fn one_attempt_spells_its_text(
 // Counts the text wherever it may be: yet to be handed in, with the gateways, or ended.
 spec fn World.copies(self, text: TextId) -> Int {
   @agenda.items().sum(next => next.step.copies(text))
-    + held(@gateways, text)
+    + copies_with_all(@gateways, text)
     + times_ended(@events, text)
 }
 
@@ -292,9 +292,9 @@ spec fn Step.copies(self, text: TextId) -> Int {
   if self is :input(_, input) { requested_by(input, text) } else { 0 }
 }
 
-proof fn fresh_gateways_hold_nothing(gateways: [Gateway]) {
+proof fn fresh_gateways_have_no_texts(gateways: [Gateway]) {
   require every gateway in gateways { gateway.is_fresh() }
   claim every text: TextId {
-    every count in 0..=gateways.size { held_by_first(count, gateways, text) == 0 }
+    every count in 0..=gateways.size { copies_with_first(count, gateways, text) == 0 }
   }
 }

@@ -10,7 +10,7 @@ pub type WaitingRoom {
   confirmed: Set<TextId> = Set(),  // The texts that this gateway knows to be confirmed.
   jobs: Map<TextId, Job> = Map(),  // Each is under the receipt that it waits for.
   by_age: SortedMap<(Duration, Int), TextId> = SortedMap.new(),  // The same keys, oldest job first.
-  awaited: Deque<TextId> = Deque(),  // Those of the keys that have just been confirmed.
+  just_confirmed: Deque<TextId> = Deque(),  // Those of the keys whose wait is over.
 }
   claim @by_age.is_valid()
   claim every earlier, job in @jobs { @by_age.get(age_of(job)) == earlier }
@@ -18,7 +18,7 @@ pub type WaitingRoom {
     @jobs.get(entry.value) is some(job) and age_of(job) == entry.key
   }
 
-  claim every earlier in @awaited { @confirmed.has(earlier) }
+  claim every earlier in @just_confirmed { @confirmed.has(earlier) }
   claim every method { @patience == old @patience }
   claim every method except [learn_confirmed] { identical(@confirmed, old @confirmed) }
 
@@ -103,7 +103,7 @@ pub fn WaitingRoom.learn_confirmed(edit self, text: TextId) {
     @is_confirmed(other) == (other == text or old @is_confirmed(other))
   }
 
-  if @confirmed.add(text) and @jobs.has(text) { @awaited.push_back(text) }
+  if @confirmed.add(text) and @jobs.has(text) { @just_confirmed.push_back(text) }
 }
 
 // Returns when the next receipt runs out of patience.
@@ -123,7 +123,7 @@ pub fn WaitingRoom.take_freed(edit self, now: Duration) -> Kept? {
     identical(@jobs, old @jobs) and @is_patient_until(now)
   }
 
-  if @awaited.pop_front() is some(earlier) { return @remove(earlier) }
+  if @just_confirmed.pop_front() is some(earlier) { return @remove(earlier) }
   oldest = try @by_age.first()
   if now < oldest.key.0 + @patience { return none }
   @remove(oldest.value)

@@ -1,7 +1,7 @@
 // Word of a confirmation reaches the receipt that waits for it. The audit alone would pass gateways
 // that made every receipt wait out its patience.
 import ./audit { just_before }
-import ./orders { Order, audited_run, plan_for, with_first_link_down }
+import ./drafts { Draft, audited_run, plan_for, with_first_link_down }
 import ./protocol { GatewayId, LinkId, TextId }
 import ./scenario { Conditions, Outage, Scenario }
 import ./simulation { Run }
@@ -57,20 +57,20 @@ test "word gets through any storm that ends" (seed: u32) {
 }
 
 test "word is as quick after a long quiet, and between gateways with no links" {
-  orders = [
-    Order { kind: :receipt, gateway: 1 },
-    Order { kind: :receipt, gateway: 2, at: each(0s, 48h) },
+  drafts = [
+    Draft { kind: :receipt, gateway: 1 },
+    Draft { kind: :receipt, gateway: 2, at: each(0s, 48h) },
   ]
-  plan = with_order(with_first_link_down(plan_for([[60], [], []], orders), 0s, 24h), 1000h)
+  plan = with_order(with_first_link_down(plan_for([[60], [], []], drafts), 0s, 24h), 1000h)
   expect confirmation(audited_run(plan), TextId(0)) is not none
   expect_prompt_word(plan)
 }
 
 test "a waiting receipt changes nothing for the other texts" (rate: u8, count: u8) {
-  // The first receipt is stranded in a gateway that's cut off, so the second waits for hours.
-  stranded = Order { kind: :receipt, gateway: 2 }
+  // The first receipt is stuck in a gateway that's cut off, so the second waits for hours.
+  stuck = Draft { kind: :receipt, gateway: 2 }
   others = List.filled_by(count % 30, n => {
-    Order {
+    Draft {
       kind: if n % 2 == 0 { :code } else { :receipt },
       at: n * 300ms,
       expires: 1h,
@@ -78,13 +78,13 @@ test "a waiting receipt changes nothing for the other texts" (rate: u8, count: u
     }
   })
 
-  waiting = Order { kind: :receipt, parts: 50, gateway: each(0, 1) }
+  waiting = Draft { kind: :receipt, parts: 50, gateway: each(0, 1) }
   outages = [Outage { fault: :gateway_cut_off(GatewayId(2)), from: 0s, until: none }]
   rates: List<List<Int>> = [[Int(rate) + 1], [60], []]
-  [alone, beside] = [others + [stranded], others + [stranded, waiting]].map(orders => {
-    run = audited_run(with_order(Scenario { ..plan_for(rates, orders), outages }, 10h))
+  [alone, beside] = [others + [stuck], others + [stuck, waiting]].map(drafts => {
+    run = audited_run(with_order(Scenario { ..plan_for(rates, drafts), outages }, 10h))
 
-    // What two gateways do at one instant may be recorded in either order.
+    // What two gateways do at one instant may be recorded in either draft.
     run.events
       .filter(event => event.at < 10h and event.what is not :noted(_, :keeps_waiting(_, _)))
       .sorted_by(event => (event.at, "{event.what}"))

@@ -6,7 +6,7 @@ import ./scenario { Conditions, LinkPlan, Outage, PhoneEntry, Scenario, TextPlan
 import ./simulation { Run }
 
 // A text for the one phone, handed to the first gateway unless it says otherwise.
-pub data Order {
+pub data Draft {
   kind: Kind = :code,
   parts: Int = 1,
   at: Duration = 0s,
@@ -17,7 +17,7 @@ pub data Order {
 // Each gateway is given as the rates of its links, which all serve the phone's carrier.
 pub fn plan_for(
   rates: [List<Int>],
-  orders: [Order],
+  drafts: [Draft],
   network: Conditions = Conditions {},
 ) -> Scenario {
   var links = List<LinkPlan>()
@@ -27,18 +27,18 @@ pub fn plan_for(
     }
   }
 
-  texts = List.filled_by(orders.size, id => {
-    order = orders[id]
+  texts = List.filled_by(drafts.size, id => {
+    draft = drafts[id]
     request = Request {
       text: TextId(id),
-      kind: order.kind,
+      kind: draft.kind,
       phone: PhoneId(0),
       carrier: "Airtel",
-      body: "a".repeat(153 * order.parts),
-      expires: order.expires,
+      body: "a".repeat(153 * draft.parts),
+      expires: draft.expires,
     }
 
-    TextPlan { name: "text{id}", gateway: GatewayId(order.gateway), at: order.at, request }
+    TextPlan { name: "text{id}", gateway: GatewayId(draft.gateway), at: draft.at, request }
   })
 
   Scenario {
