@@ -1,14 +1,12 @@
 // The texts of one kind, for one carrier, that no link has started on.
 import sorted { Iter, SortedMap }
 import ./census { Census }
-import ./protocol { Job, Request, TextId, all_true_to, copies_in }
+import ./protocol { Job, Request, Stamp, TextId, all_true_to, copies_in }
 
 // The soonest to expire goes first, and those that never expire go last. Then the oldest does.
-pub type Turn = (Bool, Duration, Duration, Int)
+pub type Turn = (Bool, Duration, Stamp)
 
-pub fn turn_of(job: Job) -> Turn {
-  (job.expires is none, job.expires else 0s, job.handed_in, Int(job.text))
-}
+pub fn turn_of(job: Job) -> Turn { (job.expires is none, job.expires else 0s, job.stamp()) }
 
 // As much of a waiting job as it takes to plan around it.
 pub data Waiting { turn: Turn, part_count: Int, expires: Duration? }

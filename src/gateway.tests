@@ -135,7 +135,7 @@ test "an offer counts the parts that are under way, and those that are waiting" 
     receipt_parts: 1,
   }
 
-  code = Waiting { turn: (false, 60s, 0s, 3), part_count: 1, expires: 60s }
+  code = Waiting { turn: (false, 60s, (0s, 3)), part_count: 1, expires: 60s }
   expect gateway.handle(:message(GatewayId(1), :ask("Safaricom", Reach {})), 0s)
     == [:message(GatewayId(1), :offer("Safaricom", Offer { load, codes: Frozen.of([code]) }))]
 }

@@ -27,6 +27,12 @@ pub data Earlier { text: TextId, gateway: GatewayId }
 // Whether it has a place in the order of its phone's receipts.
 pub fn Request.is_in_order(self) -> Bool { @kind is :receipt and @expires is none }
 
+// When a text was handed in, and then its position in the scenario. Texts sort by it from the
+// oldest, and no two have the same.
+pub type Stamp = (Duration, Int)
+
+pub fn stamp(handed_in: Duration, text: TextId) -> Stamp { (handed_in, Int(text)) }
+
 // A text that has been cut into parts, and still has to be sent.
 pub data Job {
   text: TextId,
@@ -40,6 +46,8 @@ pub data Job {
   was_held: Bool = false,   // If so, an earlier attempt may have arrived.
   home: GatewayId? = none,  // Where it was handed in, if a later receipt may wait for it.
 } where parts.size > 0 and extra_patience >= 0s
+
+pub fn Job.stamp(self) -> Stamp { stamp(@handed_in, @text) }
 
 pub fn Job.is_expired(self, now: Duration) -> Bool { @expires is some(end) and now >= end }
 

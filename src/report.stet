@@ -3,8 +3,8 @@ import json
 import printf
 import unicode
 import ./outcomes { Outcome, Status, tally }
-import ./protocol { Kind, PhoneId }
-import ./scenario { Rank, Scenario, TextPlan }
+import ./protocol { Kind, PhoneId, Stamp }
+import ./scenario { Scenario, TextPlan }
 import ./simulation { Place, Run, showings_are_whole_attempts }
 import ./waits { percentile, sorted_waits }
 
@@ -135,15 +135,15 @@ fn on_the_phone(outcome: Outcome) -> Text {
 }
 
 fn out_of_order_rows(scenario: Scenario, run: Run) -> List<Row> {
-  var rows = List<Row>(), furthest = Map<PhoneId, (Rank, Text)>()
+  var rows = List<Row>(), furthest = Map<PhoneId, (Stamp, Text)>()
   for event in run.events {
     :shown(shown) = event.what else continue
     text = scenario.texts[Int(shown.text)]
-    rank = text.rank() else continue
-    if furthest.get(shown.phone) is some((later_rank, later_name)) and later_rank > rank {
+    stamp = text.order_stamp() else continue
+    if furthest.get(shown.phone) is some((later_stamp, later_name)) and later_stamp > stamp {
       rows.push([text.name, "at {seconds(event.at)}", "after {later_name}"])
     } else {
-      furthest[shown.phone] = (rank, text.name)
+      furthest[shown.phone] = (stamp, text.name)
     }
   }
 

@@ -3,7 +3,7 @@ import json { Json }
 import time
 import ./pacer { Burst, PartsPerMinute }
 import ./policy { Policy }
-import ./protocol { Earlier, GatewayId, Kind, LinkId, PhoneId, Request, TextId }
+import ./protocol { Earlier, GatewayId, Kind, LinkId, PhoneId, Request, Stamp, TextId, stamp }
 
 // Some 31 years. This keeps every sum of times far inside what a Duration holds.
 pub const longest_time = 1_000_000_000s
@@ -96,11 +96,9 @@ pub data TextPlan { name: Text, gateway: GatewayId, at: Duration, request: Reque
 pub data Outage { fault: Fault, from: Duration, until: Duration? }
 pub type Fault = link_down(LinkId) | acks_lost(LinkId) | gateway_cut_off(GatewayId)
 
-// A phone's receipts are in order of these. Codes, and receipts that expire, have none.
-pub type Rank = (Duration, Int)
-
-pub fn TextPlan.rank(self) -> Rank? {
-  if @request.is_in_order() { (@at, Int(@request.text)) } else { none }
+// A phone's receipts are in order of these. Codes, and receipts that expire, have no place in it.
+pub fn TextPlan.order_stamp(self) -> Stamp? {
+  if @request.is_in_order() { stamp(@at, @request.text) } else { none }
 }
 
 pub data Mistake { message: Text }
@@ -167,7 +165,7 @@ pub fn parse(source: [u8]) -> Scenario {
 // Gives each receipt the name of the one just before it.
 pub fn name_earlier_receipts(edit texts: List<TextPlan>) {
   var latest = Map<PhoneId, Earlier>()
-  for (_, position) in texts.filter_map(text => text.rank()).sorted() {
+  for (_, position) in texts.filter_map(text => text.order_stamp()).sorted() {
     edit text = texts[position]
     this = Earlier { text: text.request.text, gateway: text.gateway }
     text.request.earlier = latest.put(text.request.phone, this)

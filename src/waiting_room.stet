@@ -1,7 +1,7 @@
 // The receipts that a gateway keeps out of line, each until the one just before it is confirmed or
 // its patience runs out. No route sees them, so they aren't sent, traded or counted in an offer.
 import sorted { SortedMap }
-import ./protocol { Job, Request, TextId }
+import ./protocol { Job, Request, Stamp, TextId }
 
 pub data Kept { job: Job, earlier: TextId }
 
@@ -9,13 +9,13 @@ pub type WaitingRoom {
   pub readonly patience: Duration,
   confirmed: Set<TextId> = Set(),  // The texts that this gateway knows to be confirmed.
   jobs: Map<TextId, Job> = Map(),  // Each is under the receipt that it waits for.
-  by_age: SortedMap<(Duration, Int), TextId> = SortedMap.new(),  // The same keys, oldest job first.
+  by_age: SortedMap<Stamp, TextId> = SortedMap.new(),  // The same keys, oldest job first.
   just_confirmed: Deque<TextId> = Deque(),  // Those of the keys whose wait is over.
 }
   claim @by_age.is_valid()
-  claim every earlier, job in @jobs { @by_age.get(age_of(job)) == earlier }
+  claim every earlier, job in @jobs { @by_age.get(job.stamp()) == earlier }
   claim every entry in @by_age.entries() {
-    @jobs.get(entry.value) is some(job) and age_of(job) == entry.key
+    @jobs.get(entry.value) is some(job) and job.stamp() == entry.key
   }
 
   claim every earlier in @just_confirmed { @confirmed.has(earlier) }
@@ -65,8 +65,6 @@ spec fn WaitingRoom.has_lost_just(self, kept: Kept, was: WaitingRoom) -> Bool {
   loses_none and alters_none and was.jobs.get(kept.earlier) == kept.job
 }
 
-fn age_of(job: Job) -> (Duration, Int) { (job.handed_in, Int(job.text)) }
-
 pub fn WaitingRoom.new(patience: Duration) -> WaitingRoom {
   claim result.patience == patience and result.is_empty()
   claim every text: TextId { not result.is_confirmed(text) }
@@ -94,7 +92,7 @@ pub fn WaitingRoom.keep(edit self, take job: Job, earlier: TextId) {
     (old @jobs).get(key) == kept or (key == earlier and kept == old job)
   }
 
-  if @by_age.put(age_of(job), earlier) is not none { panic("a text is handed in only once") }
+  if @by_age.put(job.stamp(), earlier) is not none { panic("a text is handed in only once") }
   if @jobs.put(earlier, job) is not none { panic("only one receipt comes just after another") }
 }
 
@@ -133,6 +131,6 @@ fn WaitingRoom.remove(edit self, earlier: TextId) -> Kept {
   claim result.earlier == earlier and @has_lost_just(result, old self)
 
   job = @jobs.swap_remove(earlier) else panic("a receipt is waiting for it")
-  _ = @by_age.remove(age_of(job))
+  _ = @by_age.remove(job.stamp())
   Kept { job, earlier }
 }
