@@ -3,16 +3,17 @@ import sorted { Iter, SortedMap }
 import ./census { Census }
 import ./protocol { Job, Request, Stamp, TextId, all_true_to, copies_in }
 
-// The soonest to expire goes first, and those that never expire go last. Then the oldest does.
-pub type Turn = (Bool, Duration, Stamp)
+// A job's place in line, where the least goes first. That's the soonest to expire, with those that
+// never expire last, and then the oldest.
+pub type Priority = (Bool, Duration, Stamp)
 
-pub fn turn_of(job: Job) -> Turn { (job.expires is none, job.expires else 0s, job.stamp()) }
+pub fn priority_of(job: Job) -> Priority { (job.expires is none, job.expires else 0s, job.stamp()) }
 
 // As much of a waiting job as it takes to plan around it.
-pub data Waiting { turn: Turn, part_count: Int, expires: Duration? }
+pub data Waiting { priority: Priority, part_count: Int, expires: Duration? }
 
 pub fn waiting_for(job: Job) -> Waiting {
-  Waiting { turn: turn_of(job), part_count: job.parts.size, expires: job.expires }
+  Waiting { priority: priority_of(job), part_count: job.parts.size, expires: job.expires }
 }
 
 pub fn Waiting.is_in_time(self, start: Duration, part_time: Duration) -> Bool {
@@ -23,7 +24,7 @@ pub fn Waiting.is_in_time(self, start: Duration, part_time: Duration) -> Bool {
 pub type Backlog {
   pub readonly carrier: Text,
   pub readonly part_count: Int = 0,
-  jobs: SortedMap<Turn, Job> = SortedMap.new(),
+  jobs: SortedMap<Priority, Job> = SortedMap.new(),
   sizes: Census = Census.new(),
   lifetimes: Census = Census.new(),  // In microseconds, of the jobs that expire.
 }
@@ -73,7 +74,7 @@ pub fn Backlog.texts(self) -> List<TextId> {
 
 pub fn Backlog.size(self) -> Int { @jobs.size }
 
-pub fn Backlog.last_turn(self) -> Turn? { @jobs.last()?.key }
+pub fn Backlog.last_priority(self) -> Priority? { @jobs.last()?.key }
 
 // Returns the fewest parts that any job has, and the latest that any expires.
 pub fn Backlog.best_case(self) -> (Int, Duration?)? {
@@ -82,8 +83,8 @@ pub fn Backlog.best_case(self) -> (Int, Duration?)? {
 
 pub fn Backlog.shortest_lifetime(self) -> Duration? { (try @lifetimes.least()) * 1us }
 
-// Lists the jobs from the most urgent, for as long as `is_wanted` accepts their place and turn.
-pub fn Backlog.front(self, is_wanted: fn(Int, Turn) -> Bool) -> List<Waiting> {
+// Lists the jobs from the most urgent, while `is_wanted` accepts their position and priority.
+pub fn Backlog.front(self, is_wanted: fn(Int, Priority) -> Bool) -> List<Waiting> {
   var front = List<Waiting>()
   for entry in @jobs.iter() {
     if not is_wanted(front.size, entry.key) { break }
@@ -106,29 +107,29 @@ pub fn Backlog.add(edit self, take job: Job) {
   @part_count += job.parts.size
   @sizes.add(job.parts.size)
   if job.expires is some(end) { @lifetimes.add((end - job.handed_in).micros()) }
-  turn = turn_of(job)
-  if @jobs.put(turn, job) is not none { panic("a text is in only one place at a time") }
+  priority = priority_of(job)
+  if @jobs.put(priority, job) is not none { panic("a text is in only one place at a time") }
 }
 
 // Removes the most urgent job of those that suit.
 pub fn Backlog.take_first(edit self, suits: fn(Job) -> Bool) -> Job? {
   claim @has_lost_just(result, old self)
 
-  @remove(try first_turn(@jobs.iter(), suits))
+  @remove(try find_first(@jobs.iter(), suits))
 }
 
-// The same, of those that go before this turn.
-pub fn Backlog.take_first_before(edit self, turn: Turn, suits: fn(Job) -> Bool) -> Job? {
+// The same, of those that go before a job with this priority.
+pub fn Backlog.take_first_before(edit self, priority: Priority, suits: fn(Job) -> Bool) -> Job? {
   claim @has_lost_just(result, old self)
 
-  @remove(try first_turn(@jobs.iter().less_than(turn), suits))
+  @remove(try find_first(@jobs.iter().less_than(priority), suits))
 }
 
 // Removes the least urgent job of those that suit.
 pub fn Backlog.take_last(edit self, suits: fn(Job) -> Bool) -> Job? {
   claim @has_lost_just(result, old self)
 
-  @remove(try first_turn(@jobs.iter().descending(), suits))
+  @remove(try find_first(@jobs.iter().descending(), suits))
 }
 
 pub type Verdict = suits | keep_looking | stop_looking
@@ -137,14 +138,14 @@ pub type Verdict = suits | keep_looking | stop_looking
 pub fn Backlog.take_from_start(edit self, judge: fn(Job) -> Verdict) -> List<Job> {
   claim @has_lost_all_of(result, old self)
 
-  @remove_all(chosen_turns(@jobs.iter(), judge))
+  @remove_all(find_chosen(@jobs.iter(), judge))
 }
 
 // The same, from the least urgent.
 pub fn Backlog.take_from_end(edit self, judge: fn(Job) -> Verdict) -> List<Job> {
   claim @has_lost_all_of(result, old self)
 
-  @remove_all(chosen_turns(@jobs.iter().descending(), judge))
+  @remove_all(find_chosen(@jobs.iter().descending(), judge))
 }
 
 pub fn Backlog.remove_expired(edit self, now: Duration) -> List<Job> {
@@ -163,7 +164,7 @@ pub fn Backlog.remove_expired(edit self, now: Duration) -> List<Job> {
   expired
 }
 
-fn first_turn(entries: Iter<Turn, Job>, suits: fn(Job) -> Bool) -> Turn? {
+fn find_first(entries: Iter<Priority, Job>, suits: fn(Job) -> Bool) -> Priority? {
   for entry in copy entries {
     if suits(entry.value) { return entry.key }
   }
@@ -171,40 +172,40 @@ fn first_turn(entries: Iter<Turn, Job>, suits: fn(Job) -> Bool) -> Turn? {
   none
 }
 
-fn chosen_turns(entries: Iter<Turn, Job>, judge: fn(Job) -> Verdict) -> List<Turn> {
-  var turns = List<Turn>()
+fn find_chosen(entries: Iter<Priority, Job>, judge: fn(Job) -> Verdict) -> List<Priority> {
+  var priorities = List<Priority>()
   for entry in copy entries {
     match judge(entry.value) {
-      :suits => turns.push(entry.key)
+      :suits => priorities.push(entry.key)
       :keep_looking => {}
       :stop_looking => break
     }
   }
 
-  turns
+  priorities
 }
 
-fn Backlog.remove_all(edit self, turns: [Turn]) -> List<Job> {
+fn Backlog.remove_all(edit self, priorities: [Priority]) -> List<Job> {
   claim @has_lost_all_of(result, old self)
 
   var taken = List<Job>()
-  for turn in turns { taken.push(@remove(turn)) }
+  for priority in priorities { taken.push(@remove(priority)) }
 
   taken
 }
 
-fn Backlog.remove(edit self, turn: Turn) -> Job {
+fn Backlog.remove(edit self, priority: Priority) -> Job {
   claim result.carrier == @carrier
   claim every request: Request {
     if old @is_true_to(request) { @is_true_to(request) and result.is_true_to(request) }
   }
 
-  claim (old @jobs).get(turn) == result
+  claim (old @jobs).get(priority) == result
   claim every text: TextId {
     @copies(text) + Int(result.text == text) == old @copies(text)
   }
 
-  job = @jobs.remove(turn) else panic("the turn was just found")
+  job = @jobs.remove(priority) else panic("the job was just found")
   @part_count -= job.parts.size
   @sizes.remove(job.parts.size)
   if job.expires is some(end) { @lifetimes.remove((end - job.handed_in).micros()) }

@@ -58,10 +58,10 @@ test "a lone code is started just if its last part would go in time" (seed: u32)
   at = (busy.last() else 0s) + 1ms + rng.below(pick(edit rng, [5, 70])) * 1s
   code = Draft { parts: 1 + rng.below(rate * 2), at, expires: 1h }
   unhurried = audited_run(with_bursts(plan_for([[rate]], earlier + [code], network), bursts))
-  last_turn = times_sent(unhurried, 0).last() else panic("the code had an hour")
+  last_part_at = times_sent(unhurried, 0).last() else panic("the code had an hour")
 
   for spare_time in [0s, 1us] {
-    texts = earlier + [Draft { ..code, expires: last_turn + spare_time }]
+    texts = earlier + [Draft { ..code, expires: last_part_at + spare_time }]
     run = audited_run(with_bursts(plan_for([[rate]], texts, network), bursts))
     expect times_sent(run, 0).size == earlier.size + if spare_time > 0s { code.parts } else { 0 }
   }

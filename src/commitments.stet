@@ -50,7 +50,7 @@ pub fn Commitments.crowd_out(
 ) -> Bool {
   if link.pacer.burst == 1 { return false }
   soonest = sooner(@soonest_expiry, expires) else return false
-  if link.pacer.turn_for(@parts + part_count, now) < soonest { return false }
+  if link.pacer.send_time_for(@parts + part_count, now) < soonest { return false }
 
   last_turn = link.pacer.last_turn_before(expires, now)
   if last_turn < link.pacer.turns_spent + part_count { return false }

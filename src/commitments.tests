@@ -10,7 +10,7 @@ data Rest { job: Job, parts: Int }
 fn finishers(take pacer: Pacer, texts: [Rest], from: Duration) -> Set<Int> {
   var queue = Deque.of(copy texts), now = from, finished = Set<Int>()
   while queue.pop_front() is some(rest) {
-    now = pacer.next_turn(now)
+    now = pacer.next_send_time(now)
     if rest.job.is_expired(now) { continue }
     if not pacer.allows(now) { panic("a part may go at its turn") }
     pacer.record(now)

@@ -62,8 +62,8 @@ test "an idle link starts any text that its rate allows, whatever went before" (
   run = audited_run(plan_for([[rate]], texts, network))
   for text in texts {
     is_started = run.events.any(event => event.at == text.at and event.what is :sent(_, _))
-    last_turn = text.at + 1m / rate * (text.parts - 1)
-    expect is_started == (text.expires is some(end) and last_turn < end)
+    last_part_at = text.at + 1m / rate * (text.parts - 1)
+    expect is_started == (text.expires is some(end) and last_part_at < end)
   }
 }
 
@@ -232,21 +232,21 @@ test "texts that no link can send never keep a code from an idle link" (seed: u3
   expect count_confirmed(run) == receipts.size + 1
 }
 
-// Returns the turns that each link has to spare for codes that come at 60 seconds, going by a run
-// without them. Other gateways are given time to trade, and to send a part that they start
+// Returns the times at which a link has a turn to spare for codes that come at 60 seconds, going by
+// a run without them. Other gateways are given time to trade, and to send a part that they start
 // meanwhile.
-fn spare_turns(plan: Scenario, count: Int) -> List<Duration> {
+fn spare_times(plan: Scenario, count: Int) -> List<Duration> {
   events = simulation.run(plan).events
   traded_at = 60s + (2s + plan.network.delay * 6) * plan.gateways.size
-  var turns = List<Duration>()
+  var times = List<Duration>()
   for id, link in plan.links {
     gap = 1m / link.rate
     last = events.last_where(event => event.what is :sent(on, _) and on == LinkId(id))
     first = max(last.map(event => event.at + gap) else 0s, traded_at + gap)
-    for turn in 0..count { turns.push(first + gap * turn) }
+    for gaps in 0..count { times.push(first + gap * gaps) }
   }
 
-  copy turns.sorted().first_items(count)
+  copy times.sorted().first_items(count)
 }
 
 test "urgent codes all get through if the links have a turn for each, whatever can wait" (
@@ -255,8 +255,8 @@ test "urgent codes all get through if the links have a turn for each, whatever c
   var rng = random.new(seed)
   (rates, receipts) = busy_links(edit rng)
   network = Conditions { delay: pick(edit rng, [0s, 100ms, 400ms]) }
-  turns = spare_turns(plan_for(rates, receipts, network), 1 + rng.below(30))
-  var codes = turns.map(turn => Draft { at: 60s, expires: turn + 1ms })
+  times = spare_times(plan_for(rates, receipts, network), 1 + rng.below(30))
+  var codes = times.map(time => Draft { at: 60s, expires: time + 1ms })
   for gateway in 0..rates.size {
     for _ in 0..pick(edit rng, [0, 1, 5, 40]) {
       codes.push(Draft { at: 60s, expires: 10h, gateway })

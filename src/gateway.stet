@@ -117,7 +117,7 @@ pub fn Gateway.next_wake(self, now: Duration) -> Duration? {
     @waiting_room.is_empty()
   }
 
-  var times = @routes.filter_map((_, route) => route.next_turn(now))
+  var times = @routes.filter_map((_, route) => route.next_send_time(now))
   if @next_round(now) is some(time) { times.push(time) }
   if @waiting_room.next_deadline() is some(time) { times.push(time) }
   if @post.next_repeat() is some(time) { times.push(time) }

@@ -101,8 +101,8 @@ test "codes that are short of time go after other codes, latest first, and befor
   _ = gateway.handle(:request(request(4, :code, 31s, length: 200)), 20s)
   _ = gateway.handle(:request(request(5, :code, 60s, length: 200)), 20s)
   _ = gateway.handle(:request(request(6, :receipt)), 20s)
-  for turn, text in [5, 4, 3, 6] {
-    expect gateway.sends(:wake, 21s + turn * 1s) == [(0, text, 0)]
+  for position, text in [5, 4, 3, 6] {
+    expect gateway.sends(:wake, 21s + position * 1s) == [(0, text, 0)]
   }
 }
 
@@ -135,7 +135,7 @@ test "an offer counts the parts that are under way, and those that are waiting" 
     receipt_parts: 1,
   }
 
-  code = Waiting { turn: (false, 60s, (0s, 3)), part_count: 1, expires: 60s }
+  code = Waiting { priority: (false, 60s, (0s, 3)), part_count: 1, expires: 60s }
   expect gateway.handle(:message(GatewayId(1), :ask("Safaricom", Reach {})), 0s)
     == [:message(GatewayId(1), :offer("Safaricom", Offer { load, codes: Frozen.of([code]) }))]
 }
@@ -192,10 +192,10 @@ test "a held receipt keeps its place, after texts that expire and before younger
   _ = gateway.handle(:request(request(2, :receipt)), 70s)
   _ = gateway.handle(:request(request(3, :receipt, 1h)), 70s)
   _ = gateway.handle(:request(request(4, :code, 1h)), 70s)
-  for turn, text in [4, 3, 0, 2] {
-    now = 90s + turn * 1m
+  for position, text in [4, 3, 0, 2] {
+    now = 90s + position * 1m
     expect gateway.sends(:wake, now) == [(1, text, 0)]
-    _ = gateway.handle(:ack(LinkId(1), Ack { serial: turn + 1, index: 0 }), now + 1s)
+    _ = gateway.handle(:ack(LinkId(1), Ack { serial: position + 1, index: 0 }), now + 1s)
   }
 }
 

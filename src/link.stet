@@ -3,7 +3,7 @@
 // Many attempts can be open at once, but each sends a part only when the one before has been
 // acknowledged. So until its last part has gone out, an attempt is known not to have arrived.
 import sorted { SortedMap }
-import ./backlog { Turn, turn_of }
+import ./backlog { Priority, priority_of }
 import ./load { Pace }
 import ./pacer { Burst, Pacer, PartsPerMinute }
 import ./policy { Policy, Stall }
@@ -38,14 +38,14 @@ fn Attempt.is_worth_holding(self) -> Bool {
 }
 
 // An attempt whose patience has run out, but that stays open until another link can start its text.
-pub data Held { turn: Turn, attempt: AttemptId }
+pub data Held { priority: Priority, attempt: AttemptId }
 
 // A link's turns, for judging whether it could take a text on.
 pub type Standby { pacer: Pacer, parts_under_way: Int }
 
 // Whether the link could send the job in time, if nothing that's waiting went first.
 pub fn Standby.can_finish(self, job: Job, now: Duration) -> Bool {
-  not job.is_expired(@pacer.turn_for(@parts_under_way + job.parts.size, now))
+  not job.is_expired(@pacer.send_time_for(@parts_under_way + job.parts.size, now))
 }
 
 pub type Link {
@@ -62,7 +62,7 @@ pub type Link {
   pub readonly silent_since: Duration? = none,
   // The serials of the attempts that are held, by their place in line. There are none while it
   // answers.
-  held: SortedMap<Turn, Int> = SortedMap.new(),
+  held: SortedMap<Priority, Int> = SortedMap.new(),
   pub readonly held_parts: Int = 0,  // The parts that it would take to send those afresh.
   // The job of every attempt that it has started, by serial, and every part that it has given out.
   pub readonly started: ProofOnly<List<Job>> = proof_only([]),
@@ -206,7 +206,7 @@ pub fn Link.shares(self, now: Duration) -> List<Share> {
 
 pub fn Link.pace(self, now: Duration) -> Pace {
   Pace {
-    free_at: @pacer.next_turn(now) + @pacer.gap * @parts_under_way(),
+    free_at: @pacer.next_send_time(now) + @pacer.gap * @parts_under_way(),
     gap: @pacer.gap,
     slowest_round_trip: @slowest_round_trip,
   }
@@ -218,7 +218,7 @@ pub fn Link.standby(self) -> Standby {
 
 // How long the job's last part would have to wait for its turn, once the first had gone.
 fn Link.time_for_turns(self, job: Job, now: Duration) -> Duration {
-  @pacer.turn_for(job.parts.size, now) - @pacer.next_turn(now)
+  @pacer.send_time_for(job.parts.size, now) - @pacer.next_send_time(now)
 }
 
 // Whether the job's last part should go out in time even if acknowledgments are slow. If they take
@@ -284,7 +284,7 @@ pub fn Link.send(edit self, now: Duration) -> Part? {
     edit attempt = @open.get(serial) else continue
     if attempt.job.is_expired(now) { continue }  // `remove_expired` will collect it.
     if attempt.setback is not none
-        and attempt.job.is_expired(@pacer.turn_for(attempt.parts_to_send(), now)) {
+        and attempt.job.is_expired(@pacer.send_time_for(attempt.parts_to_send(), now)) {
       attempt.is_set_aside = true
       continue
     }
@@ -422,18 +422,18 @@ pub fn Link.hold_stalled(
     if not attempt.is_worth_holding() { continue }
     if not attempt.is_overdue(policy, others_can_finish, since, now) { continue }
 
-    if @held.put(turn_of(attempt.job), serial) is none { @held_parts += attempt.job.parts.size }
+    if @held.put(priority_of(attempt.job), serial) is none { @held_parts += attempt.job.parts.size }
   }
 }
 
 // Time does nothing to a held attempt. Many may wait for hours, so rounds don't go through them.
 fn Link.is_all_held(self) -> Bool { @held.size == @open.size }
 
-// Returns the held attempt that's next in line, after this turn if there is one.
-pub fn Link.next_held(self, after: Turn?) -> Held? {
+// Returns the held attempt that's next in line, after this priority if there is one.
+pub fn Link.next_held(self, after: Priority?) -> Held? {
   var rest = if after is some(turn) { @held.iter().greater_than(turn) } else { @held.iter() }
   entry = try rest.next()
-  Held { turn: entry.key, attempt: AttemptId { link: @id, serial: entry.value } }
+  Held { priority: entry.key, attempt: AttemptId { link: @id, serial: entry.value } }
 }
 
 // Gives up a held attempt.
@@ -443,7 +443,7 @@ pub fn Link.release(edit self, held: Held) -> Job {
     @copies(text) + Int(result.text == text) == old @copies(text)
   }
 
-  serial = @held.remove(held.turn) else panic("it was just found")
+  serial = @held.remove(held.priority) else panic("it was just found")
   job = @abandon(serial)
   @held_parts -= job.parts.size
   job

@@ -116,7 +116,7 @@ test "a lost part can strand a text on a link that never fell silent" {
 test "of texts that are too many for their link, just enough leave for the rest to finish" {
   jobs = List.filled_by(3, id => code(id, 16s, 3))
   var link = link_with(jobs)
-  for turn in 0..3 { _ = link.send(turn * 1s) }
+  for now in [0s, 1s, 2s] { _ = link.send(now) }
   link.time_out(4s, 2s)
   link.hear(10s)
   expect link.stranded(Policy {}, _ => true, 10s).keys() == [2]

@@ -93,10 +93,10 @@ pub fn Load.forecast(self, round_trip: Duration) -> Forecast {
   Forecast { links: @links, round_trip }
 }
 
-// A link's turn to start a text. Without ample time, the link may pass the text over for others.
+// When a link would start a text. Without ample time, the link may pass the text over for others.
 pub data Slot { link: Int, start: Duration, part_count: Int, has_ample_time: Bool }
 
-// Returns the first turn from which a text's last part would go in time, if there is one.
+// Returns the first slot from which a text's last part would go in time, if there is one.
 pub fn Forecast.slot_for(self, text: Waiting, not_before: Duration = 0s) -> Slot? {
   var first: Slot? = none
   for position, link in @links {

@@ -1,6 +1,6 @@
 // Decides which held receipts to hand over. Each may have arrived, so it isn't given up for a place
 // in another gateway's line, from which it could even be traded back.
-import ./backlog { Verdict, turn_of, waiting_for }
+import ./backlog { Verdict, priority_of, waiting_for }
 import ./load { Forecast, Load, is_sooner_there }
 import ./protocol { Job }
 
@@ -27,7 +27,7 @@ pub fn Opening.new(here: Load, offered: Load, urgent: [Job], receipts: [Job]) ->
     there: offered,
     forecast: offered.forecast(round_trip: delay * 2),
     arrival,
-    fellows: receipts.sorted_by(job => turn_of(job)).reversed(),
+    fellows: receipts.sorted_by(job => priority_of(job)).reversed(),
   }
 
   waiting = offered.code_parts + offered.receipt_parts
@@ -37,7 +37,7 @@ pub fn Opening.new(here: Load, offered: Load, urgent: [Job], receipts: [Job]) ->
 }
 
 pub fn Opening.judge(edit self, job: Job) -> Verdict {
-  while @fellows.last() is some(fellow) and turn_of(fellow) < turn_of(job) {
+  while @fellows.last() is some(fellow) and priority_of(fellow) < priority_of(job) {
     @book_ahead(fellow)
     _ = @fellows.pop()
   }

@@ -65,10 +65,10 @@ pub fn Pacer.allows(self, now: Duration) -> Bool {
 }
 
 // Returns the earliest time, from now on, at which a part may go.
-pub fn Pacer.next_turn(self, now: Duration) -> Duration { @turn_for(1, now) }
+pub fn Pacer.next_send_time(self, now: Duration) -> Duration { @send_time_for(1, now) }
 
 // The same, for the last of this many parts.
-pub fn Pacer.turn_for(self, count: Int, now: Duration) -> Duration {
+pub fn Pacer.send_time_for(self, count: Int, now: Duration) -> Duration {
   @soonest(count, now.micros()) * 1us
 }
 
@@ -134,7 +134,7 @@ test "a gap that isn't a whole number of microseconds is rounded up" {
   var pacer = Pacer.new(7)
   expect pacer.allows(0s)
   pacer.record(0s)
-  expect pacer.next_turn(1s) == 8_571_429us
+  expect pacer.next_send_time(1s) == 8_571_429us
   expect not pacer.allows(8_571_428us) and pacer.allows(8_571_429us)
 }
 
@@ -142,5 +142,5 @@ test "idle time doesn't allow a burst" {
   var pacer = Pacer.new(60)
   pacer.record(0s)
   pacer.record(1h)
-  expect not pacer.allows(1h) and pacer.next_turn(1h) == 1h + 1s
+  expect not pacer.allows(1h) and pacer.next_send_time(1h) == 1h + 1s
 }

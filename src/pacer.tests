@@ -5,7 +5,7 @@ import ./worlds { pick }
 fn Pacer.send(edit self, count: Int, from: Duration) -> List<Duration> {
   var times = List<Duration>(), now = from
   for _ in 0..count {
-    now = @next_turn(now)
+    now = @next_send_time(now)
     if not @allows(now) { panic("a part may go at its turn") }
     @record(now)
     times.push(now)
@@ -59,7 +59,7 @@ test "parts go just when a plain count of turns and of the last minute lets them
     count = 1 + rng.below(pick(edit rng, [3, rate * 3]))
     is_allowed = pacer.allows(now)
     times = List.filled_by(count, _ => plain.send())
-    expect List.filled_by(count, ahead => pacer.turn_for(ahead + 1, now)) == times
+    expect List.filled_by(count, ahead => pacer.send_time_for(ahead + 1, now)) == times
     expect is_allowed == (times[0] == now)
     for end in [now, times[0], times[count / 2], times[count / 2] + 1us, times[count - 1]] {
       if end > times[count - 1] { continue }

@@ -1,17 +1,17 @@
 // How far down their lines two gateways compare their codes. Short lines are compared whole in
 // every round. Doing that with long ones would make a run take quadratic time.
-import ./backlog { Backlog, Turn }
+import ./backlog { Backlog, Priority }
 
 const always_compared = 100
 
 // Each round, and each code that comes in, pays for comparing this many more.
 const earned = 20
 
-// The front of a line, and any further codes up to this turn.
-pub data Reach { through: Turn? = none }
+// The front of a line, and any further codes up to this priority.
+pub data Reach { through: Priority? = none }
 
-pub fn Reach.covers(self, position: Int, turn: Turn) -> Bool {
-  position < always_compared or (@through is some(last) and turn <= last)
+pub fn Reach.covers(self, position: Int, priority: Priority) -> Bool {
+  position < always_compared or (@through is some(last) and priority <= last)
 }
 
 // Rounds reach to the end of the line for as long as they're paid for, so they do after a burst of
@@ -24,7 +24,7 @@ pub fn Allowance.earn(edit self) { @balance += earned }
 
 pub fn Allowance.start_round(edit self, codes: Backlog) {
   @earn()
-  @reach = Reach { through: if @balance > 0 { codes.last_turn() } else { none } }
+  @reach = Reach { through: if @balance > 0 { codes.last_priority() } else { none } }
   @pay(@reach, codes.size())
 }
 

@@ -8,7 +8,7 @@ fn line_of(count: Int) -> Backlog {
 
 // Returns how many of 1,000 rounds reach to the end of a line that doesn't change.
 fn full_rounds(codes: Backlog) -> Int {
-  last = codes.last_turn() else panic("the line isn't empty")
+  last = codes.last_priority() else panic("the line isn't empty")
   var allowance = Allowance.new(), count = 0
   for _ in 0..1000 {
     allowance.start_round(codes)

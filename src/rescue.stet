@@ -62,10 +62,10 @@ pub fn Rescue.amend(self, job: Job, verdict: Verdict) -> Verdict {
 
 // The offer has to list all the codes that go before this one.
 fn Rescue.is_within_reach(self, code: Waiting) -> Bool {
-  is_asked_for = @offer.reach.through is some(last) and code.turn <= last
-  is_listed =
-    not @offer.has_more_codes or (@offer.codes.last() is some(last) and code.turn < last.turn)
-  is_asked_for or (is_listed and @offer.reach.covers(@judged, code.turn))
+  is_asked_for = @offer.reach.through is some(last) and code.priority <= last
+  is_listed = not @offer.has_more_codes
+    or (@offer.codes.last() is some(last) and code.priority < last.priority)
+  is_asked_for or (is_listed and @offer.reach.covers(@judged, code.priority))
 }
 
 // Books the codes there that go before this one, or will be under way when it arrives. Those that
@@ -74,7 +74,7 @@ fn Rescue.book_there_before(edit self, code: Waiting) {
   while @offer.codes.get(@booked_there) is some(other) {
     slot = @there.slot_for(other)
     starts_first = slot is some(early) and early.start < @arrival
-    if other.turn > code.turn and not starts_first { return }
+    if other.priority > code.priority and not starts_first { return }
     if slot is some(taken) { @there.book(taken) }
     @booked_there += 1
   }

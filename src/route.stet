@@ -1,7 +1,7 @@
 // All that one gateway has for one carrier: the waiting texts, and the links that share them. There
 // may be no links.
 import ./asking { Asking }
-import ./backlog { Backlog, Turn, Verdict }
+import ./backlog { Backlog, Priority, Verdict }
 import ./commitments { Commitments }
 import ./link { Held, Link, Standby, has_logged, is_counted }
 import ./load { Load, Offer, judge_move }
@@ -188,7 +188,7 @@ fn Route.take_job_for(edit self, id: LinkId, now: Duration, edit out: List<Outpu
   next_held = @next_held(after: none)
   if next_held is some(held) and @commitments[id].allow(link, @held_job(held), now) {
     edit commitments = @commitments[id]
-    earlier = @receipts.take_first_before(held.turn, job => {
+    earlier = @receipts.take_first_before(held.priority, job => {
       link.has_ample_time(job, now) and commitments.allow(link, job, now)
     })
 
@@ -202,8 +202,8 @@ fn Route.held_job(self, held: Held) -> read Job {
   @links[held.attempt.link].open[held.attempt.serial].job
 }
 
-fn Route.next_held(self, after: Turn?) -> Held? {
-  @links.filter_map((_, link) => link.next_held(after)).min_by(held => held.turn)
+fn Route.next_held(self, after: Priority?) -> Held? {
+  @links.filter_map((_, link) => link.next_held(after)).min_by(held => held.priority)
 }
 
 fn Route.release(edit self, held: Held, now: ProofOnly<Duration>, edit out: List<Output>) -> Job {
@@ -232,12 +232,12 @@ fn take_next(
 }
 
 // Returns when a link that's waiting for its turn may next send.
-pub fn Route.next_turn(self, now: Duration) -> Duration? {
+pub fn Route.next_send_time(self, now: Duration) -> Duration? {
   @links
     .filter_map((_, link) => {
-      turn = link.pacer.next_turn(now)
+      time = link.pacer.next_send_time(now)
       has_work = link.has_part_due() or @has_backlog() or @has_held_receipt()
-      if turn > now and has_work and link.is_answering() { turn } else { none }
+      if time > now and has_work and link.is_answering() { time } else { none }
     })
     .min()
 }
@@ -326,7 +326,7 @@ pub fn Route.offer(self, reach: Reach, now: Duration) -> Offer? {
     return Offer { load: idle, reach, codes: Frozen.of([]) }
   }
 
-  codes = @codes.front((position, turn) => reach.covers(position, turn))
+  codes = @codes.front((position, priority) => reach.covers(position, priority))
   Offer { load, reach, has_more_codes: codes.size < @codes.size(), codes: Frozen.of(codes) }
 }
 
@@ -430,11 +430,11 @@ fn Route.release_for(
   claim every job in result { job.carrier == @carrier }
   claim @keeps_rules(out, old self, old out, now, moved: result)
 
-  var jobs = List<Job>(), last: Turn? = none
+  var jobs = List<Job>(), last: Priority? = none
   while @next_held(after: last) is some(held) {
     invariant @keeps_rules(out, old self, old out, now, moved: jobs)
 
-    last = held.turn
+    last = held.priority
     match opening.judge(@held_job(held)) {
       :suits => jobs.push(@release(held, proof_only(now), edit out))
       :keep_looking => {}
