@@ -13,16 +13,18 @@ const rota_lifetime = 1s
 type Plan { rota: Rota, made_at: Duration, open_count: Int }
 
 fn Plan.is_current(self, link: Link, now: Duration) -> Bool {
-  @made_at == now and @rota.turns_spent == link.pacer.turns_spent and @open_count == link.open.size
+  @made_at == now and @rota.sent_count == link.pacer.sent_count and @open_count == link.open.size
 }
 
 // Going on with the rota makes no room for a text, until the attempt that set its limit has moved.
-fn Plan.rules_out(self, link: Link, part_count: Int, last_turn: Int, now: Duration) -> Bool {
+fn Plan.rules_out(self, link: Link, part_count: Int, count_at_expiry: Int, now: Duration) -> Bool {
   if now - @made_at >= rota_lifetime { return false }
-  if @rota.last_turn_for(part_count) > last_turn { return true }
+  if @rota.count_at_finish(part_count) > count_at_expiry { return true }
   limit = @rota.limit else return false
   attempt = link.open.get(limit.serial) else return false
-  part_count > limit.spare and attempt.turn <= @rota.turns_spent and not attempt.job.is_expired(now)
+  part_count > limit.spare
+    and attempt.count_at_send <= @rota.sent_count
+    and not attempt.job.is_expired(now)
 }
 
 pub type Commitments {
@@ -52,14 +54,14 @@ pub fn Commitments.crowd_out(
   soonest = sooner(@soonest_expiry, expires) else return false
   if link.pacer.send_time_for(@parts + part_count, now) < soonest { return false }
 
-  last_turn = link.pacer.last_turn_before(expires, now)
-  if last_turn < link.pacer.turns_spent + part_count { return false }
+  count_at_expiry = link.pacer.most_sent_before(expires, now)
+  if count_at_expiry < link.pacer.sent_count + part_count { return false }
   if @plan?.is_current(link, now) != true
-      and @plan?.rules_out(link, part_count, last_turn, now) != true {
+      and @plan?.rules_out(link, part_count, count_at_expiry, now) != true {
     @plan_afresh(link, now)
   }
 
-  is_crowded_out = @plan?.rules_out(link, part_count, last_turn, now) == true
+  is_crowded_out = @plan?.rules_out(link, part_count, count_at_expiry, now) == true
   @refusals += Int(is_crowded_out)
   is_crowded_out
 }
@@ -68,7 +70,7 @@ fn Commitments.plan_afresh(edit self, link: Link, now: Duration) {
   shares = link.shares(now)
   @parts = shares.sum(share => share.parts)
   @soonest_expiry = shares.filter_map(share => link.open[share.serial].job.expires).min()
-  rota = Rota.new(link.pacer.turns_spent, shares)
+  rota = Rota.new(link.pacer.sent_count, shares)
   @plan = Plan { rota, made_at: now, open_count: link.open.size }
 }
 
@@ -77,8 +79,8 @@ pub fn Commitments.add(edit self, link: Link, job: Job, now: Duration) {
   @parts += job.parts.size - 1
   if job.parts.size > 1 { @soonest_expiry = sooner(@soonest_expiry, job.expires) }
   if edit @plan is some(plan) and plan.is_current(link, now) {
-    last_turn = link.pacer.last_turn_before(job.expires, now)
-    plan.rota.start(Share { serial: link.next_serial, parts: job.parts.size, last_turn })
+    count_at_expiry = link.pacer.most_sent_before(job.expires, now)
+    plan.rota.start(Share { serial: link.next_serial, parts: job.parts.size, count_at_expiry })
     plan.open_count += 1
   }
 }

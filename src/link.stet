@@ -14,19 +14,21 @@ pub data Attempt {
   job: Job,
   acked: Int = 0,  // How many parts are acknowledged, which is also the index of the next one.
   sent_at: Duration? = none,  // When that part went out, or none if it's due to go.
-  turn: Int = 0,  // The link's count of parts when its latest one had gone.
+  count_at_send: Int = 0,  // The link's count of parts when its latest one had gone.
   may_have_arrived: Bool = false,  // Whether the last part has ever gone out.
   setback: Setback? = none,
   is_set_aside: Bool = false,  // Whether its part isn't due after all, since it can't finish.
 } where 0 <= acked < job.parts.size
 
 // When an attempt last stalled, by a part going unacknowledged or its link falling silent, and its
-// `turn` then.
-pub data Setback { since: Duration, turn: Int }
+// `count_at_send` then.
+pub data Setback { since: Duration, count_at_send: Int }
 
 // It's the same setback until the attempt has sent another part.
 fn Attempt.stall(edit self, now: Duration) {
-  if @setback?.turn != @turn { @setback = Setback { since: now, turn: @turn } }
+  if @setback?.count_at_send != @count_at_send {
+    @setback = Setback { since: now, count_at_send: @count_at_send }
+  }
 }
 
 fn Attempt.parts_to_send(self) -> Int { @job.parts.size - @acked - Int(@sent_at is not none) }
@@ -189,7 +191,7 @@ fn Link.parts_under_way(self) -> Int {
 pub fn Link.shares(self, now: Duration) -> List<Share> {
   not_due = @open.filter_map((serial, attempt) => {
     has_more = attempt.is_set_aside or (attempt.sent_at is not none and attempt.parts_to_send() > 0)
-    if has_more { (attempt.is_set_aside, attempt.turn, serial) } else { none }
+    if has_more { (attempt.is_set_aside, attempt.count_at_send, serial) } else { none }
   })
 
   serials = @due.map(serial => serial) + not_due.sorted().map(each => each.2)
@@ -198,7 +200,7 @@ pub fn Link.shares(self, now: Duration) -> List<Share> {
     Share {
       serial,
       parts: attempt.parts_to_send(),
-      last_turn: @pacer.last_turn_before(attempt.job.expires, now),
+      count_at_expiry: @pacer.most_sent_before(attempt.job.expires, now),
       has_stalled: attempt.setback is not none,
     }
   })
@@ -292,7 +294,7 @@ pub fn Link.send(edit self, now: Duration) -> Part? {
     attempt.sent_at = now
     if attempt.acked + 1 == attempt.job.parts.size { attempt.may_have_arrived = true }
     @pacer.record(now)
-    attempt.turn = @pacer.turns_spent
+    attempt.count_at_send = @pacer.sent_count
     part = Part {
       attempt: AttemptId { link: @id, serial },
       text: attempt.job.text,
@@ -460,7 +462,7 @@ fn Attempt.at_risk_since(self, silent_since: Duration?) -> Duration? {
 pub fn Link.has_stalled_text(self, now: Duration) -> Bool {
   if not @is_answering() { return not @open.is_empty() }
   @open.any((_, attempt) => attempt.at_risk_since(none) is not none)
-    and Rota.new(@pacer.turns_spent, @shares(now)).late
+    and Rota.new(@pacer.sent_count, @shares(now)).late
       .any(late => { @open[late.serial].setback is not none })
 }
 
@@ -484,7 +486,7 @@ pub fn Link.stranded(
   }
 
   if overdue.is_empty() { return Set() }
-  late_leavers(@pacer.turns_spent, @shares(now), overdue)
+  late_leavers(@pacer.sent_count, @shares(now), overdue)
 }
 
 // Gives up an open attempt.

@@ -12,8 +12,8 @@ pub type Pacer {
   pub readonly rate: PartsPerMinute,
   pub readonly burst: Burst,
   pub readonly gap: Duration,
-  pub readonly turns_spent: Int = 0,
-  full_at: Int = 0,  // When it will have earned back every turn that it has spent.
+  pub readonly sent_count: Int = 0,  // How many parts the link has ever sent.
+  full_at: Int = 0,                  // When it will have earned back every turn that it has spent.
   // When the last `rate` parts went. It's frozen so that a pacer is cheap to copy.
   latest: Frozen<Deque<Int>> = Frozen.of(Deque()),
   pub readonly sent: ProofOnly<List<Duration>> = proof_only([]),
@@ -92,15 +92,15 @@ fn Pacer.soonest(self, count: Int, now: Int) -> Int {
 
 // Returns how many parts it could have sent before `end`, counting those that have gone already.
 // With no end, or more than an Int holds, that's the largest Int.
-pub fn Pacer.last_turn_before(self, end: Duration?, now: Duration) -> Int {
+pub fn Pacer.most_sent_before(self, end: Duration?, now: Duration) -> Int {
   last_moment = (end else return Int.max_value()).micros() - 1
-  if last_moment < now.micros() { return @turns_spent }
+  if last_moment < now.micros() { return @sent_count }
   earned = i128((last_moment - max(@full_at, now.micros())).floor_div(@gap.micros())) + @burst
 
   // Each whole minute has room for `rate`, and the rest for those that have gone a minute before.
   minutes = (last_moment - now.micros()) / micros_per_minute
   room = i128(minutes + 1) * @rate - @sent_after(last_moment - (minutes + 1) * micros_per_minute)
-  Int.of(max(min(earned, room), 0) + @turns_spent) else Int.max_value()
+  Int.of(max(min(earned, room), 0) + @sent_count) else Int.max_value()
 }
 
 // Counts those of the last `rate` parts that went after this time.
@@ -119,7 +119,7 @@ pub fn Pacer.record(edit self, now: Duration) {
   claim @sent == old @sent + [now]
   claim @rate == old @rate and @burst == old @burst
 
-  @turns_spent += 1
+  @sent_count += 1
   @full_at = max(@full_at, now.micros()) + @gap.micros()
   rate = @rate
   @latest.edit_value(latest => {

@@ -30,7 +30,7 @@ test "the largest burst doesn't overflow" {
   var pacer = Pacer.new(Int.max_value(), Int.max_value())
   now = each(0s, 1_000_000_000_000s)
   expect pacer.send(3, from: now) == [now, now, now]
-  expect pacer.last_turn_before(now + 1h, now) == Int.max_value()
+  expect pacer.most_sent_before(now + 1h, now) == Int.max_value()
 }
 
 // The rules as the owner gave them, a second at a time. A turn is worth 60 credits.
@@ -63,7 +63,7 @@ test "parts go just when a plain count of turns and of the last minute lets them
     expect is_allowed == (times[0] == now)
     for end in [now, times[0], times[count / 2], times[count / 2] + 1us, times[count - 1]] {
       if end > times[count - 1] { continue }
-      expect pacer.last_turn_before(end, now) - pacer.turns_spent == times.count(at => at < end)
+      expect pacer.most_sent_before(end, now) - pacer.sent_count == times.count(at => at < end)
     }
 
     expect pacer.send(count, from: now) == times
