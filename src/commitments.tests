@@ -39,7 +39,7 @@ test "a text is allowed only if a plain playing-out finds that it does no harm" 
     while link.send(now) is some(part) { awaited.push(part) }
     size = 1 + rng.below(4)
     job = if rng.chance(0.3) { receipt(id, size) } else { code(id, now + rng.below(70) * 1s, size) }
-    if not link.is_free(now) or not link.can_finish(job, now) { continue }
+    if not link.is_free(now) or not link.can_finish_alone(job, now) { continue }
 
     under_way = awaited.filter(part => not part.is_last()).map(part => {
       Rest { job: link.open[part.attempt.serial].job, parts: part.count - part.index - 1 }

@@ -46,7 +46,7 @@ pub data Held { priority: Priority, attempt: AttemptId }
 pub type Standby { pacer: Pacer, parts_under_way: Int }
 
 // Whether the link could send the job in time, if nothing that's waiting went first.
-pub fn Standby.can_finish(self, job: Job, now: Duration) -> Bool {
+pub fn Standby.can_finish_after_texts_under_way(self, job: Job, now: Duration) -> Bool {
   not job.is_expired(@pacer.send_time_for(@parts_under_way + job.parts.size, now))
 }
 
@@ -237,9 +237,9 @@ pub fn Link.has_ample_time(self, job: Job, now: Duration) -> Bool {
   not job.is_expired(now + time)
 }
 
-// Whether its turns let the job's last part go out in time. Round trips don't count, since a link
-// that refused texts after a slow one would never see a quicker one.
-pub fn Link.can_finish(self, job: Job, now: Duration) -> Bool {
+// Whether the job's last part would go out in time if it had all of the link's turns. Round trips
+// don't count, since a link that refused texts after a slow one would never see a quicker one.
+pub fn Link.can_finish_alone(self, job: Job, now: Duration) -> Bool {
   not job.is_expired(now + @time_for_turns(job, now))
 }
 

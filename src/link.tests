@@ -57,7 +57,7 @@ test "a slow acknowledgment lengthens the estimate for a long text" {
   _ = link.send(0s)
   _ = link.acknowledge(Ack { serial: 0, index: 0 }, 4s)
   expect link.has_ample_time(code(2, 15s, 3), 4s) and not link.has_ample_time(code(2, 14s, 3), 4s)
-  expect link.can_finish(code(2, 7s, 3), 4s) and not link.can_finish(code(2, 6s, 3), 4s)
+  expect link.can_finish_alone(code(2, 7s, 3), 4s) and not link.can_finish_alone(code(2, 6s, 3), 4s)
 }
 
 test "saved turns shorten the estimate for a long text, but its round trips still count" {
@@ -66,10 +66,11 @@ test "saved turns shorten the estimate for a long text, but its round trips stil
   _ = link.send(0s)
   _ = link.acknowledge(Ack { serial: 0, index: 0 }, 1s)
   expect link.has_ample_time(code(2, 3001ms, 3), 1s) and not link.has_ample_time(code(2, 3s, 3), 1s)
-  expect link.can_finish(code(2, 1001ms, 3), 1s)
+  expect link.can_finish_alone(code(2, 1001ms, 3), 1s)
 
   // It has earned a tenth of the fourth turn.
-  expect link.has_ample_time(code(2, 10001ms, 4), 1s) and not link.can_finish(code(2, 10s, 4), 1s)
+  expect link.has_ample_time(code(2, 10001ms, 4), 1s)
+    and not link.can_finish_alone(code(2, 10s, 4), 1s)
 }
 
 test "one lost part doesn't silence a link that's answering others" {

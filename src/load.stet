@@ -79,7 +79,7 @@ pub fn Load.delay(self, now: Duration) -> Duration { now - @measured_at }
 
 // Whether a link could send the job in time, if it were given the job now and nothing that's
 // waiting went first.
-pub fn Load.can_finish(self, job: Job, now: Duration) -> Bool {
+pub fn Load.can_take_over_after_texts_under_way(self, job: Job, now: Duration) -> Bool {
   ready_at = now + @delay(now)
   @links.any(link => {
     not job.is_expired(max(link.free_at, ready_at) + link.gap * (job.parts.size - 1))
@@ -148,7 +148,7 @@ pub fn judge_move(job: Job, here: Load, there: Load, parts_behind: Int = 0) -> V
   if is_sooner_there(job.kind, job.parts.size, parts_ahead, here, there) {
     is_in_time = match job.kind {
       :code => not job.is_expired(there.finish_time_if_given(:code, job.parts.size, now))
-      :receipt => there.can_finish(job, now)
+      :receipt => there.can_take_over_after_texts_under_way(job, now)
     }
 
     return if is_in_time { :suits } else { :keep_looking }

@@ -71,7 +71,7 @@ pub fn Route.add(edit self, take job: Job, now: Duration) {
   }
 
   for _, link in @links {
-    if link.can_finish(job, now) { @stumped.swap_remove(link.id) }
+    if link.can_finish_alone(job, now) { @stumped.swap_remove(link.id) }
   }
 
   @last_activity = now
@@ -228,7 +228,9 @@ fn take_next(
   (fewest_parts, latest_expiry) = try backlog.best_case()
   if commitments.crowd_out(link, fewest_parts, latest_expiry, now) { return none }
   backlog.take_first(job => link.has_ample_time(job, now) and commitments.allow(link, job, now))
-    else backlog.take_last(job => link.can_finish(job, now) and commitments.allow(link, job, now))
+    else backlog.take_last(
+      job => link.can_finish_alone(job, now) and commitments.allow(link, job, now)
+    )
 }
 
 // Returns when a link that's waiting for its turn may next send.
@@ -298,7 +300,7 @@ fn Route.time_to_spare(self, now: Duration) -> Duration? {
 }
 
 fn any_can_finish(links: [Standby], job: Job, now: Duration) -> Bool {
-  links.any(link => link.can_finish(job, now))
+  links.any(link => link.can_finish_after_texts_under_way(job, now))
 }
 
 fn probe(id: LinkId, was_answering: Bool, edit out: List<Output>) {
@@ -368,11 +370,16 @@ pub fn Route.give_away(
   first_output = out.size
   @asking.hear(offer.load)
   @expire_backlog(now, edit out)
-  @restart_stalled(policy, job => offer.load.can_finish(job, now), now, edit out)
+  @restart_stalled(
+    policy,
+    job => offer.load.can_take_over_after_texts_under_way(job, now),
+    now,
+    edit out,
+  )
   prove @keeps_rules(out, old self, old out, now, moved: [])
   stranded = @restart_stranded(
     policy,
-    job => offer.load.can_finish(job, now),
+    job => offer.load.can_take_over_after_texts_under_way(job, now),
     is_for_offer: true,
     now,
     edit out,
