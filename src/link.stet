@@ -1,43 +1,13 @@
-// A gateway's end of one carrier link.
-//
-// Many attempts can be open at once, but each sends a part only when the one before has been
-// acknowledged. So until its last part has gone out, an attempt is known not to have arrived.
+// A gateway's end of one carrier link. Many attempts can be open on it at once, and share its
+// turns.
 import sorted { SortedMap }
+import ./attempt { Attempt }
 import ./backlog { Priority, priority_of }
 import ./load { Pace }
 import ./pacer { Burst, Pacer, PartsPerMinute }
 import ./policy { Policy, Stall }
 import ./protocol { Ack, AttemptId, Job, LinkId, Part, Request, Sending, TextId, copies_in }
 import ./rota { Rota, Share, late_leavers }
-
-pub data Attempt {
-  job: Job,
-  acked: Int = 0,  // How many parts are acknowledged, which is also the index of the next one.
-  sent_at: Duration? = none,  // When that part went out, or none if it's due to go.
-  count_at_send: Int = 0,  // The link's count of parts when its latest one had gone.
-  may_have_arrived: Bool = false,  // Whether the last part has ever gone out.
-  setback: Setback? = none,
-  is_set_aside: Bool = false,  // Whether its part isn't due after all, since it can't finish.
-} where 0 <= acked < job.parts.size
-
-// When an attempt last stalled, by a part going unacknowledged or its link falling silent, and its
-// `count_at_send` then.
-pub data Setback { since: Duration, count_at_send: Int }
-
-// It's the same setback until the attempt has sent another part.
-fn Attempt.stall(edit self, now: Duration) {
-  if @setback?.count_at_send != @count_at_send {
-    @setback = Setback { since: now, count_at_send: @count_at_send }
-  }
-}
-
-fn Attempt.parts_to_send(self) -> Int { @job.parts.size - @acked - Int(@sent_at is not none) }
-
-// Whether it's only given up once another link can start it. A second copy looks like a second
-// payment, and with no expiry time, nothing is lost by waiting.
-fn Attempt.is_worth_holding(self) -> Bool {
-  @job.kind is :receipt and @job.expires is none and (@may_have_arrived or @job.was_held)
-}
 
 // An attempt whose patience has run out, but that stays open until another link can start its text.
 pub data Held { priority: Priority, attempt: AttemptId }
@@ -56,8 +26,9 @@ pub type Link {
   pub readonly pacer: Pacer,
   pub readonly open: Map<Int, Attempt> = Map(),
   pub readonly next_serial: Int = 0,
-  // The serials of the attempts with a part due, in turn. Some may have been closed since.
-  due: Deque<Int> = Deque(),
+  // The serials of the attempts that are `:due`, in the order that they'll go. Some may have been
+  // closed since.
+  queue: Deque<Int> = Deque(),
   slowest_round_trip: Duration = 0s,  // The longest that an acknowledgment has taken.
   heard_at: Duration? = none,
   // A silent link sends no parts, since each would put another text in doubt.
@@ -174,7 +145,7 @@ pub fn Link.is_answering(self) -> Bool { @silent_since is none }
 
 pub fn Link.is_free(self, now: Duration) -> Bool { @is_answering() and @pacer.allows(now) }
 
-pub fn Link.has_part_due(self) -> Bool { not @due.is_empty() }
+pub fn Link.has_part_due(self) -> Bool { not @queue.is_empty() }
 
 pub fn Link.texts(self) -> List<TextId> {
   claim every text: TextId { result.count_of(text) == @copies(text) }
@@ -183,18 +154,24 @@ pub fn Link.texts(self) -> List<TextId> {
 }
 
 fn Link.parts_under_way(self) -> Int {
-  @open.map((_, attempt) => if attempt.is_set_aside { 0 } else { attempt.parts_to_send() }).sum()
+  var parts = 0
+  for _, attempt in @open {
+    if attempt.stage is not :set_aside { parts += attempt.parts_to_send() }
+  }
+
+  parts
 }
 
 // Returns what each attempt has still to send, in the order that they'll go if no part is lost.
 // Those that are set aside come last.
 pub fn Link.shares(self, now: Duration) -> List<Share> {
   not_due = @open.filter_map((serial, attempt) => {
-    has_more = attempt.is_set_aside or (attempt.sent_at is not none and attempt.parts_to_send() > 0)
-    if has_more { (attempt.is_set_aside, attempt.count_at_send, serial) } else { none }
+    is_set_aside = attempt.stage is :set_aside
+    has_more = is_set_aside or (attempt.is_awaited() and attempt.parts_to_send() > 0)
+    if has_more { (is_set_aside, attempt.count_at_send, serial) } else { none }
   })
 
-  serials = @due.map(serial => serial) + not_due.sorted().map(each => each.2)
+  serials = @queue.map(serial => serial) + not_due.sorted().map(each => each.2)
   serials.filter_map(serial => {
     attempt = try @open.get(serial)
     Share {
@@ -252,7 +229,7 @@ pub fn Link.start(edit self, take job: Job) {
 
   @started = proof_only(@started + [job])
   @open[@next_serial] = Attempt { job }
-  @due.push_back(@next_serial)
+  @queue.push_back(@next_serial)
   @next_serial += 1
 }
 
@@ -282,16 +259,22 @@ pub fn Link.send(edit self, now: Duration) -> Part? {
 
   if not @is_free(now) { return none }
 
-  while @due.pop_front() is some(serial) {
+  while @queue.pop_front() is some(serial) {
     edit attempt = @open.get(serial) else continue
-    if attempt.job.is_expired(now) { continue }  // `remove_expired` will collect it.
-    if attempt.setback is not none
-        and attempt.job.is_expired(@pacer.send_time_for(attempt.parts_to_send(), now)) {
-      attempt.is_set_aside = true
+    if attempt.job.is_expired(now) {
+      attempt.stage = :expired
       continue
     }
 
-    attempt.sent_at = now
+    // A stall may have cost it the time that it needed. Any more of its parts would then be wasted,
+    // so its turns go to other texts. It stays open, in case another link can take it.
+    if attempt.setback is not none
+        and attempt.job.is_expired(@pacer.send_time_for(attempt.parts_to_send(), now)) {
+      attempt.stage = :set_aside
+      continue
+    }
+
+    attempt.stage = :awaited(sent_at: now)
     if attempt.acked + 1 == attempt.job.parts.size { attempt.may_have_arrived = true }
     @pacer.record(now)
     attempt.count_at_send = @pacer.sent_count
@@ -325,15 +308,18 @@ pub fn Link.acknowledge(edit self, ack: Ack, now: Duration) -> Job? {
 
   edit attempt = try @open.get(ack.serial)
   if ack.index != attempt.acked { return none }
-  if attempt.sent_at is some(sent_at) {
+  if attempt.stage is :awaited(sent_at) {
     @slowest_round_trip = max(@slowest_round_trip, now - sent_at)
   }
 
   if attempt.acked + 1 == attempt.job.parts.size { return (try @open.swap_remove(ack.serial)).job }
 
   attempt.acked += 1
-  if attempt.sent_at.take() is not none or attempt.is_set_aside { @due.push_back(ack.serial) }
-  attempt.is_set_aside = false
+  if attempt.stage is :awaited(_) | :set_aside {
+    attempt.stage = :due
+    @queue.push_back(ack.serial)
+  }
+
   none
 }
 
@@ -351,12 +337,12 @@ pub fn Link.hear(edit self, now: Duration) {
 pub fn Link.time_out(edit self, now: Duration, ack_timeout: Duration) {
   if @is_all_held() { return }
   for serial, edit attempt in @open {
-    sent_at = attempt.sent_at else continue
+    :awaited(sent_at) = attempt.stage else continue
     if now - sent_at < ack_timeout { continue }
 
-    attempt.sent_at = none
+    attempt.stage = :due
     attempt.stall(now)
-    @due.push_back(serial)
+    @queue.push_back(serial)
     has_heard_since = @heard_at is some(heard) and heard > sent_at
     if not has_heard_since and @silent_since is none { @silent_since = now }
   }
@@ -371,20 +357,7 @@ pub fn Link.remove_expired(edit self, now: Duration) -> List<Job> {
   claim every job in result { job.is_expired(now) and @started.has(job) }
   claim every text: TextId { @copies(text) + copies_in(result, text) == old @copies(text) }
 
-  @remove_where(attempt => attempt.sent_at is none and attempt.job.is_expired(now))
-}
-
-// Whether the attempt has waited long enough for a silent link. No more of its parts are sent once
-// it's given up, so it goes on waiting if no other link could send it in time.
-fn Attempt.is_overdue(
-  self,
-  policy: Policy,
-  others_can_finish: fn(Job) -> Bool,
-  since: Duration,
-  now: Duration,
-) -> Bool {
-  stall = Stall { may_have_arrived: @may_have_arrived, waited: now - since }
-  others_can_finish(@job) and policy.decide(@job, stall, now) is :start_afresh
+  @remove_where(attempt => not attempt.is_awaited() and attempt.job.is_expired(now))
 }
 
 // Gives up the overdue attempts, except those that are worth holding.
@@ -433,7 +406,7 @@ fn Link.is_all_held(self) -> Bool { @held.size == @open.size }
 
 // Returns the held attempt that's next in line, after this priority if there is one.
 pub fn Link.next_held(self, after: Priority?) -> Held? {
-  var rest = if after is some(turn) { @held.iter().greater_than(turn) } else { @held.iter() }
+  var rest = if after is some(last) { @held.iter().greater_than(last) } else { @held.iter() }
   entry = try rest.next()
   Held { priority: entry.key, attempt: AttemptId { link: @id, serial: entry.value } }
 }
@@ -449,13 +422,6 @@ pub fn Link.release(edit self, held: Held) -> Job {
   job = @abandon(serial)
   @held_parts -= job.parts.size
   job
-}
-
-// An attempt is stranded if its link has answered since it stalled, but can't finish it in time.
-// Returns when it stalled, if that could be so.
-fn Attempt.at_risk_since(self, silent_since: Duration?) -> Duration? {
-  since = (try @setback).since
-  if @job.expires is none or silent_since == since { none } else { since }
 }
 
 // Whether it has a text that's stranded, or that's waiting for it to answer.
