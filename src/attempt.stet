@@ -7,7 +7,7 @@ pub data Attempt {
   job: Job,
   acked: Int = 0,  // How many parts are acknowledged, which is also the index of the next one.
   stage: Stage = :due,
-  setback: Setback? = none,
+  standing: Standing = :on_course,
   count_at_send: Int = 0,          // The link's count of parts when its latest one had gone.
   may_have_arrived: Bool = false,  // Whether the last part has ever gone out.
 } where 0 <= acked < job.parts.size
@@ -24,15 +24,45 @@ pub type Stage =
   // It was taken out of the queue for good, since the text has expired.
   | expired
 
-// When an attempt last stalled, by a part going unacknowledged or its link falling silent, and its
-// `count_at_send` then.
-pub data Setback { since: Duration, count_at_send: Int }
+// How an attempt is faring. It *stalls* when a part of it goes unacknowledged or its link falls
+// silent, and `since` is when it last did. It can be at any stage meanwhile.
+//
+// One that's delayed or resumed is *stranded* while its link can't finish it in time. That depends
+// on the clock and on the link's other attempts, so it isn't stored, and `Link.stranded` finds it.
+pub type Standing =
+  | on_course
+  // It stalled as its link fell silent, and the link hasn't answered since.
+  | silenced(since: Duration)
+  // Its link has been answering at some time since it stalled, but it has sent nothing more.
+  | delayed(since: Duration)
+  // It has sent another part since it stalled.
+  | resumed(since: Duration)
+  // Its patience ran out on a silent link, but it stays open until another can start its text.
+  | held
 
-// It's the same setback until the attempt has sent another part.
-pub fn Attempt.stall(edit self, now: Duration) {
-  if @setback?.count_at_send != @count_at_send {
-    @setback = Setback { since: now, count_at_send: @count_at_send }
+pub fn Attempt.has_stalled(self) -> Bool { @standing is not :on_course }
+
+pub fn Attempt.is_held(self) -> Bool { @standing is :held }
+
+// It's the same stall until the attempt has sent another part, so its patience doesn't start again.
+pub fn Attempt.stall(edit self, standing: Standing) {
+  if @standing is :on_course | :resumed(_) { @standing = standing }
+}
+
+pub fn Attempt.end_silence(edit self) {
+  match @standing {
+    :silenced(since) => @standing = :delayed(since)
+    :held => @standing = :on_course  // It never expires, so it has lost nothing.
+    :on_course | :delayed(_) | :resumed(_) => {}
   }
+}
+
+// `sent_count` is the link's count of parts, with this one.
+pub fn Attempt.mark_sent(edit self, sent_count: Int, now: Duration) {
+  @stage = :awaited(sent_at: now)
+  if @standing is :delayed(since) { @standing = :resumed(since) }
+  @count_at_send = sent_count
+  if @acked + 1 == @job.parts.size { @may_have_arrived = true }
 }
 
 pub fn Attempt.is_awaited(self) -> Bool { @stage is :awaited(_) }
@@ -58,9 +88,11 @@ pub fn Attempt.is_overdue(
   others_can_finish(@job) and policy.decide(@job, stall, now) is :start_afresh
 }
 
-// An attempt is stranded if its link has answered since it stalled, but can't finish it in time.
-// Returns when it stalled, if that could be so.
-pub fn Attempt.at_risk_since(self, silent_since: Duration?) -> Duration? {
-  since = (try @setback).since
-  if @job.expires is none or silent_since == since { none } else { since }
+// Returns when it last stalled, if it could be stranded.
+pub fn Attempt.at_risk_since(self) -> Duration? {
+  if @job.expires is none { return none }
+  match @standing {
+    :delayed(since) | :resumed(since) => since
+    :on_course | :silenced(_) | :held => none
+  }
 }

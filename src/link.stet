@@ -9,7 +9,7 @@ import ./policy { Policy, Stall }
 import ./protocol { Ack, AttemptId, Job, LinkId, Part, Request, Sending, TextId, copies_in }
 import ./rota { Rota, Share, late_leavers }
 
-// An attempt whose patience has run out, but that stays open until another link can start its text.
+// A held attempt, and its place in its gateway's line.
 pub data Held { priority: Priority, attempt: AttemptId }
 
 // A link's turns, for judging whether it could take a text on.
@@ -33,7 +33,7 @@ pub type Link {
   heard_at: Duration? = none,
   // A silent link sends no parts, since each would put another text in doubt.
   pub readonly silent_since: Duration? = none,
-  // The serials of the attempts that are held, by their place in line. There are none while it
+  // The serials of the attempts that are `:held`, by their place in line. There are none while it
   // answers.
   held: SortedMap<Priority, Int> = SortedMap.new(),
   pub readonly held_parts: Int = 0,  // The parts that it would take to send those afresh.
@@ -178,7 +178,7 @@ pub fn Link.shares(self, now: Duration) -> List<Share> {
       serial,
       parts: attempt.parts_to_send(),
       count_at_expiry: @pacer.most_sent_before(attempt.job.expires, now),
-      has_stalled: attempt.setback is not none,
+      has_stalled: attempt.has_stalled(),
     }
   })
 }
@@ -268,16 +268,14 @@ pub fn Link.send(edit self, now: Duration) -> Part? {
 
     // A stall may have cost it the time that it needed. Any more of its parts would then be wasted,
     // so its turns go to other texts. It stays open, in case another link can take it.
-    if attempt.setback is not none
+    if attempt.has_stalled()
         and attempt.job.is_expired(@pacer.send_time_for(attempt.parts_to_send(), now)) {
       attempt.stage = :set_aside
       continue
     }
 
-    attempt.stage = :awaited(sent_at: now)
-    if attempt.acked + 1 == attempt.job.parts.size { attempt.may_have_arrived = true }
     @pacer.record(now)
-    attempt.count_at_send = @pacer.sent_count
+    attempt.mark_sent(@pacer.sent_count, now)
     part = Part {
       attempt: AttemptId { link: @id, serial },
       text: attempt.job.text,
@@ -326,29 +324,39 @@ pub fn Link.acknowledge(edit self, ack: Ack, now: Duration) -> Job? {
 // Any word from the carrier shows that the link works, so its held attempts carry on.
 pub fn Link.hear(edit self, now: Duration) {
   @heard_at = now
+  if @is_answering() { return }
   @silent_since = none
+  for _, edit attempt in @open { attempt.end_silence() }
   @held.clear()
   @held_parts = 0
 }
+
+// Thousands of attempts may be held for hours, so each step of a round skips a link that has no
+// others. A held attempt can't expire, be stranded or go back in line, and sends nothing.
+fn Link.is_all_held(self) -> Bool { @held.size == @open.size }
 
 // Makes each unacknowledged part that has had its time due again. It stays in the same attempt, so
 // a phone that has it already will ignore it. If nothing at all has been heard since such a part
 // went out, the link falls silent.
 pub fn Link.time_out(edit self, now: Duration, ack_timeout: Duration) {
   if @is_all_held() { return }
+  var lost = List<Int>(), is_unheard = false
   for serial, edit attempt in @open {
     :awaited(sent_at) = attempt.stage else continue
     if now - sent_at < ack_timeout { continue }
 
     attempt.stage = :due
-    attempt.stall(now)
     @queue.push_back(serial)
+    lost.push(serial)
     has_heard_since = @heard_at is some(heard) and heard > sent_at
-    if not has_heard_since and @silent_since is none { @silent_since = now }
+    if not has_heard_since { is_unheard = true }
   }
 
-  if @silent_since == now {
-    for _, edit attempt in @open { attempt.stall(now) }
+  if is_unheard and @is_answering() {
+    @silent_since = now
+    for _, edit attempt in @open { attempt.stall(:silenced(since: now)) }
+  } else {
+    for serial in lost { @open[serial].stall(:delayed(since: now)) }
   }
 }
 
@@ -357,6 +365,7 @@ pub fn Link.remove_expired(edit self, now: Duration) -> List<Job> {
   claim every job in result { job.is_expired(now) and @started.has(job) }
   claim every text: TextId { @copies(text) + copies_in(result, text) == old @copies(text) }
 
+  if @is_all_held() { return [] }
   @remove_where(attempt => not attempt.is_awaited() and attempt.job.is_expired(now))
 }
 
@@ -379,6 +388,7 @@ pub fn Link.abandon_stalled(
   claim every text: TextId { @copies(text) + copies_in(result, text) == old @copies(text) }
 
   since = @silent_since else return []
+  if @is_all_held() { return [] }
   @remove_where(attempt => {
     not attempt.is_worth_holding() and attempt.is_overdue(policy, others_can_finish, since, now)
   })
@@ -393,16 +403,15 @@ pub fn Link.hold_stalled(
 ) {
   since = @silent_since else return
   if @is_all_held() { return }
-  for serial, attempt in @open {
-    if not attempt.is_worth_holding() { continue }
+  for serial, edit attempt in @open {
+    if attempt.is_held() or not attempt.is_worth_holding() { continue }
     if not attempt.is_overdue(policy, others_can_finish, since, now) { continue }
 
-    if @held.put(priority_of(attempt.job), serial) is none { @held_parts += attempt.job.parts.size }
+    attempt.standing = :held
+    _ = @held.put(priority_of(attempt.job), serial)
+    @held_parts += attempt.job.parts.size
   }
 }
-
-// Time does nothing to a held attempt. Many may wait for hours, so rounds don't go through them.
-fn Link.is_all_held(self) -> Bool { @held.size == @open.size }
 
 // Returns the held attempt that's next in line, after this priority if there is one.
 pub fn Link.next_held(self, after: Priority?) -> Held? {
@@ -427,9 +436,10 @@ pub fn Link.release(edit self, held: Held) -> Job {
 // Whether it has a text that's stranded, or that's waiting for it to answer.
 pub fn Link.has_stalled_text(self, now: Duration) -> Bool {
   if not @is_answering() { return not @open.is_empty() }
-  @open.any((_, attempt) => attempt.at_risk_since(none) is not none)
-    and Rota.new(@pacer.sent_count, @shares(now)).late
-      .any(late => { @open[late.serial].setback is not none })
+
+  // Usually none is at risk, and then there's no need to work out a rota.
+  @open.any((_, attempt) => attempt.at_risk_since() is not none)
+    and Rota.new(@pacer.sent_count, @shares(now)).late.any(late => @open[late.serial].has_stalled())
 }
 
 // Returns the serials of the stranded attempts that would be overdue if the link had stayed silent.
@@ -447,7 +457,7 @@ pub fn Link.stranded(
   if @is_all_held() { return Set() }
   var overdue = Set<Int>()
   for serial, attempt in @open {
-    since = attempt.at_risk_since(@silent_since) else continue
+    since = attempt.at_risk_since() else continue
     if attempt.is_overdue(policy, others_can_finish, since, now) { overdue.add(serial) }
   }
 
@@ -474,7 +484,6 @@ fn Link.remove_where(edit self, is_chosen: fn(Attempt) -> Bool) -> List<Job> {
   claim every job in result { job.carrier == @carrier and @started.has(job) }
   claim every text: TextId { @copies(text) + copies_in(result, text) == old @copies(text) }
 
-  if @is_all_held() { return [] }
   jobs = @open.filter_map((_, attempt) => if is_chosen(attempt) { attempt.job } else { none })
   prove every text: TextId {
     copies_in(jobs, text)

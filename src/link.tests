@@ -122,3 +122,15 @@ test "of texts that are too many for their link, just enough leave for the rest 
   link.hear(10s)
   expect link.stranded(Policy {}, _ => true, 10s).keys() == [2]
 }
+
+test "a text is only stranded once its link has answered, and stays so in a second silence" {
+  var link = link_with([code(1, 30s, 29), receipt(2)])
+  _ = link.send(0s)
+  link.time_out(2s, 2s)
+  expect link.stranded(Policy {}, _ => true, 5s).is_empty()
+  link.hear(5s)
+  expect link.stranded(Policy {}, _ => true, 5s).keys() == [0]
+  expect link.send(5s)?.content == "2.0 "
+  link.time_out(7s, 2s)
+  expect not link.is_answering() and link.stranded(Policy {}, _ => true, 7s).keys() == [0]
+}
