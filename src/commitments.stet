@@ -5,7 +5,6 @@
 import ./link { Link }
 import ./protocol { Job }
 import ./rota { Rota, Share }
-import ./rounds { sooner }
 
 // Parts may be lost and texts given up, so a rota isn't trusted for longer than this.
 const rota_lifetime = 1s
@@ -83,4 +82,9 @@ pub fn Commitments.add(edit self, link: Link, job: Job, now: Duration) {
     plan.rota.start(Share { serial: link.next_serial, parts: job.parts.size, count_at_expiry })
     plan.open_count += 1
   }
+}
+
+// None stands for never.
+fn sooner(a: Duration?, b: Duration?) -> Duration? {
+  if a is some(first) and b is some(second) { min(first, second) } else { a else b }
 }

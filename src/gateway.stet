@@ -408,10 +408,7 @@ fn Gateway.review(edit self, carrier: Str, now: Duration, edit out: List<Output>
 fn Gateway.ask_for_help(self, carrier: Str, now: Duration, edit out: List<Output>) {
   claim @keeps_rules(out, self, old out, now, added: [])
 
-  route = @routes[carrier]
-  if route.wants_help(now) and @peers.get(carrier) is some(peers) {
-    for peer in peers {
-      out.push(:message(peer, :ask(carrier, route.allowance.reach)))
-    }
+  if @routes[carrier].help_wanted(now) is some(reach) and @peers.get(carrier) is some(peers) {
+    for peer in peers { out.push(:message(peer, :ask(carrier, reach))) }
   }
 }

@@ -4,13 +4,8 @@ const round_interval = 1s
 
 // When nothing is moving, it slows down to this share of the time since anything did. So an outage
 // of a year doesn't cost a round for every second.
-pub const backoff_divisor = 100
+const backoff_divisor = 100
 
 pub fn round_after(last: Duration, last_activity: Duration) -> Duration {
   last + max(round_interval, (last - last_activity) / backoff_divisor)
-}
-
-// None stands for never.
-pub fn sooner(a: Duration?, b: Duration?) -> Duration? {
-  if a is some(first) and b is some(second) { min(first, second) } else { a else b }
 }

@@ -13,9 +13,8 @@ import ./protocol {
   confirms, confirms_no_more, copies_in, endings_in, heard_on, messages_in, no_early_expiry,
   sendings_in,
 }
-import ./reach { Allowance, Reach }
+import ./reach { Reach }
 import ./rescue { Rescue }
-import ./rounds { sooner }
 
 part route_rules
 
@@ -33,7 +32,6 @@ pub type Route {
   // The links that found nothing in the backlog that they could finish in time. They don't search
   // it again until it gains such a job, or a burst of hopeless texts would take quadratic time.
   stumped: Set<LinkId> = Set(),
-  pub readonly allowance: Allowance = Allowance.new(),
   asking: Asking = Asking.new(),
   pub readonly last_activity: Duration = 0s,  // When a text or a link here last did anything.
 }
@@ -79,7 +77,7 @@ pub fn Route.add(edit self, take job: Job, now: Duration) {
   match job.kind {
     :code => {
       @codes.add(job)
-      @allowance.earn()
+      @asking.count_new_code()
     }
     :receipt => @receipts.add(job)
   }
@@ -288,15 +286,8 @@ pub fn Route.review(edit self, policy: Policy, now: Duration, edit out: List<Out
   }
 
   if shows_activity(out, first_output) { @last_activity = now }
-  kind = if @codes.is_empty() { Kind.receipt } else { Kind.code }
-  @asking.start_round(kind, @time_to_spare(now), now)
-  if @asking.is_due { @allowance.start_round(@codes) } else { @allowance.earn() }
-}
-
-// Returns the shortest life that a waiting text was given, or no time if help is needed at once.
-fn Route.time_to_spare(self, now: Duration) -> Duration? {
-  if not @has_answering_link() or @has_stalled_text(now) { return 0s }
-  sooner(@codes.shortest_lifetime(), @receipts.shortest_lifetime())
+  is_urgent = not @has_answering_link() or @has_stalled_text(now)
+  @asking.start_round(@codes, @receipts, is_urgent, now)
 }
 
 fn any_can_finish(links: [Standby], job: Job, now: Duration) -> Bool {
@@ -310,8 +301,10 @@ fn probe(id: LinkId, was_answering: Bool, edit out: List<Output>) {
   out.push(:probe(id))
 }
 
-pub fn Route.wants_help(self, now: Duration) -> Bool {
-  @asking.is_due and (@has_backlog() or @has_stalled_text(now))
+// Returns what to ask the other gateways in this round, if anything.
+pub fn Route.help_wanted(self, now: Duration) -> Reach? {
+  reach = try @asking.reach
+  if @has_backlog() or @has_stalled_text(now) { reach } else { none }
 }
 
 pub fn Route.offer(self, reach: Reach, now: Duration) -> Offer? {
@@ -368,7 +361,7 @@ pub fn Route.give_away(
   claim @keeps_rules(out, old self, old out, now, moved: result)
 
   first_output = out.size
-  @asking.hear(offer.load)
+  @asking.hear(offer)
   @expire_backlog(now, edit out)
   @restart_stalled(
     policy,
@@ -409,7 +402,6 @@ fn Route.take_for_offer(
   claim every job in result { job.carrier == @carrier }
   claim @keeps_rules(out, old self, old out, now, moved: result)
 
-  @allowance.pay(offer.reach, offer.codes.size)
   links = @links.filter_map((_, link) => @working_at(link, now).map(_ => link.standby()))
   var rescue = Rescue.new(@expected_load(now), offer)
   rescued = @codes.take_from_start(job => rescue.judge(job, any_can_finish(links, job, now)))

@@ -9,10 +9,10 @@ fn line_of(count: Int) -> Backlog {
 // Returns how many of 1,000 rounds reach to the end of a line that doesn't change.
 fn full_rounds(codes: Backlog) -> Int {
   last = codes.last_priority() else panic("the line isn't empty")
-  var allowance = Allowance.new(), count = 0
-  for _ in 0..1000 {
-    allowance.start_round(codes)
-    count += Int(allowance.reach.covers(codes.size() - 1, last))
+  var asking = Asking.new(), count = 0
+  for second in 0..1000 {
+    asking.start_round(codes, receipts: line_of(0), is_urgent: true, now: second * 1s)
+    count += Int(asking.reach is some(reach) and reach.covers(codes.size() - 1, last))
   }
 
   count
