@@ -9,19 +9,26 @@ import ./rota { Rota, Share }
 // Parts may be lost and texts given up, so a rota isn't trusted for longer than this.
 const rota_lifetime = 1s
 
+// A rota, and what the link was like when it was worked out.
 type Plan { rota: Rota, made_at: Duration, open_count: Int }
 
+// Whether nothing has happened on the link that the plan doesn't count.
 fn Plan.is_current(self, link: Link, now: Duration) -> Bool {
   @made_at == now and @rota.sent_count == link.pacer.sent_count and @open_count == link.open.size
 }
 
-// Going on with the rota makes no room for a text, until the attempt that set its limit has moved.
+// This can be asked of a plan that's no longer current, since going on with a rota makes no room.
 fn Plan.rules_out(self, link: Link, part_count: Int, count_at_expiry: Int, now: Duration) -> Bool {
   if now - @made_at >= rota_lifetime { return false }
-  if @rota.count_at_finish(part_count) > count_at_expiry { return true }
-  limit = @rota.limit else return false
-  attempt = link.open.get(limit.serial) else return false
-  part_count > limit.spare
+  would_be_late = @rota.count_at_finish(part_count) > count_at_expiry
+  would_be_late or @would_make_another_late(link, part_count, now)
+}
+
+// The rota's limit stands until the attempt that set it sends another part, expires or is closed.
+fn Plan.would_make_another_late(self, link: Link, part_count: Int, now: Duration) -> Bool {
+  @rota.limit is some(limit)
+    and part_count > limit.spare
+    and link.open.get(limit.serial) is some(attempt)
     and attempt.count_at_send <= @rota.sent_count
     and not attempt.job.is_expired(now)
 }
@@ -31,49 +38,70 @@ pub type Commitments {
   parts: Int = 0,
   soonest_expiry: Duration? = none,
   plan: Plan? = none,
-  pub readonly refusals: Int = 0,  // How often they have crowded a text out.
 }
 
 pub fn Commitments.new() -> Commitments { Commitments {} }
 
-pub fn Commitments.allow(edit self, link: Link, job: Job, now: Duration) -> Bool {
-  not @crowd_out(link, job.parts.size, job.expires, now)
+// A text is crowded out if the link has the turns for it alone, but starting it would leave
+// half-sent either it or one under way that could otherwise finish.
+pub type Ruling = no_objection | crowded_out
+
+pub fn Commitments.weigh_job(edit self, link: Link, job: Job, now: Duration) -> Ruling {
+  @weigh(link, job.parts.size, job.expires, now)
 }
 
-// Whether a free link that has the turns for such a text alone still mustn't start it, since that
-// would leave half-sent either it or one under way that could otherwise finish.
-pub fn Commitments.crowd_out(
+// Weighs a text that a free link might start against those under way, and plans afresh if need be.
+pub fn Commitments.weigh(
   edit self,
   link: Link,
   part_count: Int,
   expires: Duration?,
   now: Duration,
-) -> Bool {
-  if link.pacer.burst == 1 { return false }
-  soonest = sooner(@soonest_expiry, expires) else return false
-  if link.pacer.send_time_for(@parts + part_count, now) < soonest { return false }
+) -> Ruling {
+  // Rule 13 is only for a link that saves up turns, and so can start many texts at once.
+  if link.pacer.burst == 1 { return :no_objection }
+  if @has_time_for_all(link, part_count, expires, now) { return :no_objection }
 
+  // A text that's too late even alone is no fault of those under way, and the link itself refuses
+  // it.
   count_at_expiry = link.pacer.most_sent_before(expires, now)
-  if count_at_expiry < link.pacer.sent_count + part_count { return false }
-  if @plan?.is_current(link, now) != true
-      and @plan?.rules_out(link, part_count, count_at_expiry, now) != true {
-    @plan_afresh(link, now)
+  if count_at_expiry < link.pacer.sent_count + part_count { return :no_objection }
+
+  // A recent plan is enough to refuse a text, but it takes a current one to let it start.
+  if @plan is some(plan) {
+    if plan.rules_out(link, part_count, count_at_expiry, now) { return :crowded_out }
+    if plan.is_current(link, now) { return :no_objection }
   }
 
-  is_crowded_out = @plan?.rules_out(link, part_count, count_at_expiry, now) == true
-  @refusals += Int(is_crowded_out)
-  is_crowded_out
+  fresh = @plan_afresh(link, now)
+  is_crowded_out = fresh.rules_out(link, part_count, count_at_expiry, now)
+  @plan = fresh
+  if is_crowded_out { :crowded_out } else { :no_objection }
 }
 
-fn Commitments.plan_afresh(edit self, link: Link, now: Duration) {
+// The rough count. If every part could go before any text expires, their order doesn't matter.
+fn Commitments.has_time_for_all(
+  self,
+  link: Link,
+  part_count: Int,
+  expires: Duration?,
+  now: Duration,
+) -> Bool {
+  soonest = sooner(@soonest_expiry, expires) else return true
+  link.pacer.send_time_for(@parts + part_count, now) < soonest
+}
+
+// Returns a current plan. It also corrects the rough count, which only grows in between.
+fn Commitments.plan_afresh(edit self, link: Link, now: Duration) -> Plan {
   shares = link.shares(now)
   @parts = shares.sum(share => share.parts)
   @soonest_expiry = shares.filter_map(share => link.open[share.serial].job.expires).min()
   rota = Rota.new(link.pacer.sent_count, shares)
-  @plan = Plan { rota, made_at: now, open_count: link.open.size }
+  Plan { rota, made_at: now, open_count: link.open.size }
 }
 
-// Counts a job that the link is about to start.
+// Counts a job that the link is about to start, and whose first part goes at once. A current plan
+// is kept so, or a burst of texts would need a rota for each.
 pub fn Commitments.add(edit self, link: Link, job: Job, now: Duration) {
   @parts += job.parts.size - 1
   if job.parts.size > 1 { @soonest_expiry = sooner(@soonest_expiry, job.expires) }

@@ -160,40 +160,47 @@ fn Route.start_job(edit self, id: LinkId, now: Duration, edit out: List<Output>)
   claim @keeps_rules(out, old self, old out, now, moved: [])
 
   if @stumped.has(id) { return false }
-  refusals = @commitments[id].refusals
-  job = @take_job_for(id, now, edit out) else {
-    // A text that was only crowded out may fit once those under way have moved on.
-    if @commitments[id].refusals == refusals { @stumped.add(id) }
-    return false
-  }
-
+  choice = @take_job_for(id, now, edit out)
+  if choice is :none_in_time { @stumped.add(id) }
+  :job(job) = take choice else return false
   @commitments[id].add(@links[id], job, now)
   @links[id].start(job)
   true
 }
 
+// What a free link finds when it looks for a text to start.
+type Choice =
+  | job(Job)
+  // It could finish one alone, which may fit once those under way have moved on.
+  | crowded_out
+  | none_in_time
+
 // Removes the job that a free link should start now. A held receipt has its place in line among the
 // others, and this is when it's given up.
-fn Route.take_job_for(edit self, id: LinkId, now: Duration, edit out: List<Output>) -> Job? {
-  claim if result is some(job) {
+fn Route.take_job_for(edit self, id: LinkId, now: Duration, edit out: List<Output>) -> Choice {
+  claim if result is :job(job) {
     job.carrier == @carrier and @keeps_rules(out, old self, old out, now, moved: [job])
   } else {
     @keeps_rules(out, old self, old out, now, moved: [])
   }
 
   link = @links[id]
-  if take_next(edit @codes, link, edit @commitments[id], now) is some(code) { return code }
+  of_codes = take_next(edit @codes, link, edit @commitments[id], now)
+  if of_codes is :job(_) { return of_codes }
   next_held = @next_held(after: none)
-  if next_held is some(held) and @commitments[id].allow(link, @held_job(held), now) {
+  if next_held is some(held)
+      and @commitments[id].weigh_job(link, @held_job(held), now) is :no_objection {
     edit commitments = @commitments[id]
     earlier = @receipts.take_first_before(held.priority, job => {
-      link.has_ample_time(job, now) and commitments.allow(link, job, now)
+      link.has_ample_time(job, now) and commitments.weigh_job(link, job, now) is :no_objection
     })
 
-    return earlier else @release(held, proof_only(now), edit out)
+    return :job(earlier else @release(held, proof_only(now), edit out))
   }
 
-  take_next(edit @receipts, link, edit @commitments[id], now)
+  of_receipts = take_next(edit @receipts, link, edit @commitments[id], now)
+  was_any_crowded_out = of_codes is :crowded_out or next_held is not none
+  if of_receipts is :none_in_time and was_any_crowded_out { :crowded_out } else { of_receipts }
 }
 
 fn Route.held_job(self, held: Held) -> read Job {
@@ -220,15 +227,31 @@ fn take_next(
   link: Link,
   edit commitments: Commitments,
   now: Duration,
-) -> Job? {
-  claim backlog.has_lost_just(result, old backlog)
+) -> Choice {
+  claim backlog.has_lost_just(if result is :job(job) { job } else { none }, old backlog)
 
-  (fewest_parts, latest_expiry) = try backlog.best_case()
-  if commitments.crowd_out(link, fewest_parts, latest_expiry, now) { return none }
-  backlog.take_first(job => link.has_ample_time(job, now) and commitments.allow(link, job, now))
-    else backlog.take_last(
-      job => link.can_finish_alone(job, now) and commitments.allow(link, job, now)
-    )
+  (fewest_parts, latest_expiry) = backlog.best_case() else return :none_in_time
+
+  // If even the best case is crowded out, a long line needn't be searched.
+  if commitments.weigh(link, fewest_parts, latest_expiry, now) is :crowded_out {
+    return :crowded_out
+  }
+
+  first = backlog.take_first(job => {
+    link.has_ample_time(job, now) and commitments.weigh_job(link, job, now) is :no_objection
+  })
+
+  if take first is some(job) { return :job(job) }
+
+  var is_any_in_time = false
+  last = backlog.take_last(job => {
+    if not link.can_finish_alone(job, now) { return false }
+    is_any_in_time = true
+    commitments.weigh_job(link, job, now) is :no_objection
+  })
+
+  if take last is some(job) { return :job(job) }
+  if is_any_in_time { :crowded_out } else { :none_in_time }
 }
 
 // Returns when a link that's waiting for its turn may next send.
