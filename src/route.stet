@@ -9,7 +9,7 @@ import ./opening { Opening }
 import ./pacer { Burst, PartsPerMinute }
 import ./policy { Policy, restarted }
 import ./protocol {
-  Ack, AttemptId, Job, Kind, LinkId, Output, Request, TextId, adds_only_remarks, all_true_to,
+  Ack, AttemptId, Job, Kind, LinkId, Note, Output, Request, TextId, adds_only_remarks, all_true_to,
   confirms, confirms_no_more, copies_in, endings_in, heard_on, messages_in, no_early_expiry,
   sendings_in,
 }
@@ -33,7 +33,9 @@ pub type Route {
   // it again until it gains such a job, or a burst of hopeless texts would take quadratic time.
   stumped: Set<LinkId> = Set(),
   asking: Asking = Asking.new(),
-  pub readonly last_activity: Duration = 0s,  // When a text or a link here last did anything.
+  // When a text last came or went, a part was sent, or anything was noted. A probe doesn't count,
+  // so rounds slow down while a link stays silent.
+  pub readonly last_activity: Duration = 0s,
 }
   // Texts wait only for links to their own carrier.
   claim @codes.carrier == @carrier and @receipts.carrier == @carrier
@@ -83,6 +85,11 @@ pub fn Route.add(edit self, take job: Job, now: Duration) {
   }
 }
 
+fn Route.note(edit self, note: Note, now: Duration, edit out: List<Output>) {
+  out.push(:note(note))
+  @last_activity = now
+}
+
 fn Route.has_backlog(self) -> Bool { not (@codes.is_empty() and @receipts.is_empty()) }
 
 fn Route.has_held_receipt(self) -> Bool { @links.any((_, link) => link.held_parts > 0) }
@@ -110,7 +117,6 @@ pub fn Route.texts(self) -> List<TextId> {
 pub fn Route.send(edit self, now: Duration, edit out: List<Output>) {
   claim @keeps_rules(out, old self, old out, now, moved: [])
 
-  first_output = out.size
   @expire_backlog(now, edit out)
   for id in @links.keys() {
     invariant @keeps_rules(out, old self, old out, now, moved: [])
@@ -119,13 +125,6 @@ pub fn Route.send(edit self, now: Duration, edit out: List<Output>) {
       if not @send_part(id, now, edit out) { break }
     }
   }
-
-  if shows_activity(out, first_output) { @last_activity = now }
-}
-
-// Whether the outputs from this position on are more than probes.
-fn shows_activity(out: [Output], first: Int) -> Bool {
-  out[first..].any(output => output is :part(_, _) | :note(_))
 }
 
 // Returns whether there was one for this free link. A text that's under way comes first, so that
@@ -152,6 +151,7 @@ fn Route.send_due_part(edit self, id: LinkId, now: Duration, edit out: List<Outp
 
   part = @links[id].send(now) else return false
   out.push(:part(id, part))
+  @last_activity = now
   true
 }
 
@@ -195,7 +195,7 @@ fn Route.take_job_for(edit self, id: LinkId, now: Duration, edit out: List<Outpu
       link.has_ample_time(job, now) and commitments.weigh_job(link, job, now) is :no_objection
     })
 
-    return :job(earlier else @release(held, proof_only(now), edit out))
+    return :job(earlier else @release(held, now, edit out))
   }
 
   of_receipts = take_next(edit @receipts, link, edit @commitments[id], now)
@@ -211,11 +211,11 @@ fn Route.next_held(self, after: Priority?) -> Held? {
   @links.filter_map((_, link) => link.next_held(after)).min_by(held => held.priority)
 }
 
-fn Route.release(edit self, held: Held, now: ProofOnly<Duration>, edit out: List<Output>) -> Job {
+fn Route.release(edit self, held: Held, now: Duration, edit out: List<Output>) -> Job {
   claim result.carrier == @carrier and @keeps_rules(out, old self, old out, now, moved: [result])
 
   job = @links[held.attempt.link].release(held)
-  out.push(:note(:restarted(job.text, held.attempt.link)))
+  @note(:restarted(job.text, held.attempt.link), now, edit out)
   Job { ..restarted(job), was_held: true }
 }
 
@@ -270,30 +270,22 @@ pub fn Route.hear(edit self, id: LinkId, ack: Ack?, now: Duration, edit out: Lis
   claim @keeps_texts(out, old self, old out, now, moved: [])
   claim @goes_by(heard_on(id, ack), out, old self, old out)
 
-  first_output = out.size
+  if not @links[id].is_answering() { @note(:answering(id), now, edit out) }
   edit link = @links[id]
-  if not link.is_answering() { out.push(:note(:answering(id))) }
   link.hear(now)
   if ack is some(given) and link.acknowledge(given, now) is some(job) {
-    out.push(:note(:confirmed(job.text)))
+    @note(:confirmed(job.text), now, edit out)
   }
-
-  if shows_activity(out, first_output) { @last_activity = now }
 }
 
 // Does the work that's driven by time.
 pub fn Route.review(edit self, policy: Policy, now: Duration, edit out: List<Output>) {
   claim @keeps_rules(out, old self, old out, now, moved: [])
 
-  first_output = out.size
-  for _, edit link in @links {
+  for id in @links.keys() {
     invariant @keeps_rules(out, old self, old out, now, moved: [])
 
-    was_answering = link.is_answering()
-    link.time_out(now, policy.ack_timeout)
-    if not link.is_answering() { probe(link.id, was_answering, edit out) }
-    prove @keeps_rules(out, old self, old out, now, moved: [])
-    note_expired(link.remove_expired(now), now, edit out)
+    @review_link(id, policy, now, edit out)
   }
 
   if @has_stalled_text(now) {
@@ -308,20 +300,26 @@ pub fn Route.review(edit self, policy: Policy, now: Duration, edit out: List<Out
     )
   }
 
-  if shows_activity(out, first_output) { @last_activity = now }
   is_urgent = not @has_answering_link() or @has_stalled_text(now)
   @asking.start_round(@codes, @receipts, is_urgent, now)
 }
 
-fn any_can_finish(links: [Standby], job: Job, now: Duration) -> Bool {
-  links.any(link => link.can_finish_after_texts_under_way(job, now))
+fn Route.review_link(edit self, id: LinkId, policy: Policy, now: Duration, edit out: List<Output>) {
+  claim @keeps_rules(out, old self, old out, now, moved: [])
+
+  was_answering = @links[id].is_answering()
+  @links[id].time_out(now, policy.ack_timeout)
+  if not @links[id].is_answering() {
+    if was_answering { @note(:silent(id), now, edit out) }
+    out.push(:probe(id))
+  }
+
+  prove @keeps_rules(out, old self, old out, now, moved: [])
+  @note_expired(@links[id].remove_expired(now), now, edit out)
 }
 
-fn probe(id: LinkId, was_answering: Bool, edit out: List<Output>) {
-  claim adds_only_remarks(out, old out)
-
-  if was_answering { out.push(:note(:silent(id))) }
-  out.push(:probe(id))
+fn any_can_finish(links: [Standby], job: Job, now: Duration) -> Bool {
+  links.any(link => link.can_finish_after_texts_under_way(job, now))
 }
 
 // Returns what to ask the other gateways in this round, if anything.
@@ -383,7 +381,6 @@ pub fn Route.give_away(
   claim every job in result { job.carrier == @carrier }
   claim @keeps_rules(out, old self, old out, now, moved: result)
 
-  first_output = out.size
   @asking.hear(offer)
   @expire_backlog(now, edit out)
   @restart_stalled(
@@ -403,7 +400,7 @@ pub fn Route.give_away(
   prove @keeps_rules(out, old self, old out, now, moved: stranded)
   jobs = stranded + @take_for_offer(offer, stranded, giver_count, now, edit out)
   prove @keeps_rules(out, old self, old out, now, moved: jobs)
-  if shows_activity(out, first_output) or not jobs.is_empty() { @last_activity = now }
+  if not jobs.is_empty() { @last_activity = now }
   jobs
 }
 
@@ -458,7 +455,7 @@ fn Route.release_for(
 
     last = held.priority
     match opening.judge(@held_job(held)) {
-      :suits => jobs.push(@release(held, proof_only(now), edit out))
+      :suits => jobs.push(@release(held, now, edit out))
       :keep_looking => {}
       :stop_looking => break
     }
@@ -510,7 +507,7 @@ fn Route.restart_stalled(
     for done, job in take stalled {
       invariant @keeps_rules(out, old self, old out, now, moved: returning[done..])
 
-      out.push(:note(:restarted(job.text, id)))
+      @note(:restarted(job.text, id), now, edit out)
       @add(restarted(job), now)
     }
   }
@@ -545,34 +542,29 @@ fn Route.restart_stranded(
   for attempt in stranded {
     invariant @keeps_rules(out, old self, old out, now, moved: receipts)
 
-    job = @abandon(attempt, proof_only(now), edit out)
+    job = @abandon(attempt, now, edit out)
     if is_for_offer and job.kind is :receipt { receipts.push(job) } else { @add(job, now) }
   }
 
   receipts
 }
 
-fn Route.abandon(
-  edit self,
-  attempt: AttemptId,
-  now: ProofOnly<Duration>,
-  edit out: List<Output>,
-) -> Job {
+fn Route.abandon(edit self, attempt: AttemptId, now: Duration, edit out: List<Output>) -> Job {
   claim result.carrier == @carrier and @keeps_rules(out, old self, old out, now, moved: [result])
 
   job = @links[attempt.link].abandon(attempt.serial)
-  out.push(:note(:restarted(job.text, attempt.link)))
+  @note(:restarted(job.text, attempt.link), now, edit out)
   restarted(job)
 }
 
 fn Route.expire_backlog(edit self, now: Duration, edit out: List<Output>) {
   claim @keeps_rules(out, old self, old out, now, moved: [])
 
-  note_expired(@codes.remove_expired(now), now, edit out)
-  note_expired(@receipts.remove_expired(now), now, edit out)
+  @note_expired(@codes.remove_expired(now), now, edit out)
+  @note_expired(@receipts.remove_expired(now), now, edit out)
 }
 
-fn note_expired(jobs: [Job], now: Duration, edit out: List<Output>) {
+fn Route.note_expired(edit self, jobs: [Job], now: Duration, edit out: List<Output>) {
   proved require every job in jobs { job.is_expired(now) }
   claim every text: TextId {
     endings_in(out, text) == endings_in(old out, text) + copies_in(jobs, text)
@@ -587,5 +579,5 @@ fn note_expired(jobs: [Job], now: Duration, edit out: List<Output>) {
   claim every id: LinkId { sendings_in(out, id, now) == sendings_in(old out, id, now) }
   claim identical(messages_in(out), messages_in(old out)) and confirms_no_more(out, old out)
 
-  for job in jobs { out.push(:note(:expired(job.text))) }
+  for job in jobs { @note(:expired(job.text), now, edit out) }
 }
