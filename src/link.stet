@@ -84,7 +84,6 @@ pub type Link {
     remove_expired,
     abandon_stalled,
     abandon,
-    release,
     remove_where,
   ] {
     every text: TextId { @copies(text) == old @copies(text) }
@@ -420,19 +419,6 @@ pub fn Link.next_held(self, after: Priority?) -> Held? {
   Held { priority: entry.key, attempt: AttemptId { link: @id, serial: entry.value } }
 }
 
-// Gives up a held attempt.
-pub fn Link.release(edit self, held: Held) -> Job {
-  claim result.carrier == @carrier and @started.has(result)
-  claim every text: TextId {
-    @copies(text) + Int(result.text == text) == old @copies(text)
-  }
-
-  serial = @held.remove(held.priority) else panic("it was just found")
-  job = @abandon(serial)
-  @held_parts -= job.parts.size
-  job
-}
-
 // Whether it has a text that's stranded, or that's waiting for it to answer.
 pub fn Link.has_stalled_text(self, now: Duration) -> Bool {
   if not @is_answering() { return not @open.is_empty() }
@@ -472,7 +458,13 @@ pub fn Link.abandon(edit self, serial: Int) -> Job {
     @copies(text) + Int(result.text == text) == old @copies(text)
   }
 
-  (@open.swap_remove(serial) else panic("the attempt is open")).job
+  attempt = @open.swap_remove(serial) else panic("the attempt is open")
+  if attempt.is_held() {
+    _ = @held.remove(priority_of(attempt.job))
+    @held_parts -= attempt.job.parts.size
+  }
+
+  attempt.job
 }
 
 fn Link.remove_where(edit self, is_chosen: fn(Attempt) -> Bool) -> List<Job> {

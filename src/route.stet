@@ -16,7 +16,7 @@ import ./protocol {
 import ./reach { Reach }
 import ./rescue { Rescue }
 
-part route_rules
+part route_restarts, route_rules
 
 // A line of more texts than this isn't handed over for a moment's silence, only to be handed back.
 // Its link is expected to answer again, after this many times as long as it has been silent.
@@ -195,7 +195,7 @@ fn Route.take_job_for(edit self, id: LinkId, now: Duration, edit out: List<Outpu
       link.has_ample_time(job, now) and commitments.weigh_job(link, job, now) is :no_objection
     })
 
-    return :job(earlier else @release(held, now, edit out))
+    return :job(earlier else @give_up(held.attempt, now, edit out))
   }
 
   of_receipts = take_next(edit @receipts, link, edit @commitments[id], now)
@@ -209,14 +209,6 @@ fn Route.held_job(self, held: Held) -> read Job {
 
 fn Route.next_held(self, after: Priority?) -> Held? {
   @links.filter_map((_, link) => link.next_held(after)).min_by(held => held.priority)
-}
-
-fn Route.release(edit self, held: Held, now: Duration, edit out: List<Output>) -> Job {
-  claim result.carrier == @carrier and @keeps_rules(out, old self, old out, now, moved: [result])
-
-  job = @links[held.attempt.link].release(held)
-  @note(:restarted(job.text, held.attempt.link), now, edit out)
-  Job { ..restarted(job), was_held: true }
 }
 
 // Removes the most urgent job that has ample time, or failing that, the one with the most time
@@ -288,18 +280,7 @@ pub fn Route.review(edit self, policy: Policy, now: Duration, edit out: List<Out
     @review_link(id, policy, now, edit out)
   }
 
-  if @has_stalled_text(now) {
-    others = @links.filter_map((_, link) => if link.is_answering() { link.standby() } else { none })
-    @restart_stalled(policy, job => any_can_finish(others, job, now), now, edit out)
-    _ = @restart_stranded(
-      policy,
-      job => any_can_finish(others, job, now),
-      is_for_offer: false,
-      now,
-      edit out,
-    )
-  }
-
+  if @has_stalled_text(now) { @restart_here(policy, now, edit out) }
   is_urgent = not @has_answering_link() or @has_stalled_text(now)
   @asking.start_round(@codes, @receipts, is_urgent, now)
 }
@@ -383,20 +364,7 @@ pub fn Route.give_away(
 
   @asking.hear(offer)
   @expire_backlog(now, edit out)
-  @restart_stalled(
-    policy,
-    job => offer.load.can_take_over_after_texts_under_way(job, now),
-    now,
-    edit out,
-  )
-  prove @keeps_rules(out, old self, old out, now, moved: [])
-  stranded = @restart_stranded(
-    policy,
-    job => offer.load.can_take_over_after_texts_under_way(job, now),
-    is_for_offer: true,
-    now,
-    edit out,
-  )
+  stranded = @restart_for_offer(offer.load, policy, now, edit out)
   prove @keeps_rules(out, old self, old out, now, moved: stranded)
   jobs = stranded + @take_for_offer(offer, stranded, giver_count, now, edit out)
   prove @keeps_rules(out, old self, old out, now, moved: jobs)
@@ -455,7 +423,7 @@ fn Route.release_for(
 
     last = held.priority
     match opening.judge(@held_job(held)) {
-      :suits => jobs.push(@release(held, now, edit out))
+      :suits => jobs.push(@give_up(held.attempt, now, edit out))
       :keep_looking => {}
       :stop_looking => break
     }
@@ -485,76 +453,6 @@ fn take_for_trade(
 
     verdict
   })
-}
-
-// Puts the texts that have waited long enough for a silent link back in the backlog, if another
-// link could send them in time. Those that are worth holding stay on their links instead.
-fn Route.restart_stalled(
-  edit self,
-  policy: Policy,
-  others_can_finish: fn(Job) -> Bool,
-  now: Duration,
-  edit out: List<Output>,
-) {
-  claim @keeps_rules(out, old self, old out, now, moved: [])
-
-  for id in @links.keys() {
-    invariant @keeps_rules(out, old self, old out, now, moved: [])
-
-    @links[id].hold_stalled(policy, others_can_finish, now)
-    stalled = @links[id].abandon_stalled(policy, others_can_finish, now)
-    spec returning = stalled
-    for done, job in take stalled {
-      invariant @keeps_rules(out, old self, old out, now, moved: returning[done..])
-
-      @note(:restarted(job.text, id), now, edit out)
-      @add(restarted(job), now)
-    }
-  }
-
-  if @has_held_receipt() { @stumped.clear() }  // Any link can finish one.
-}
-
-// The same, for the texts that their links have answered too late for. A link is never the other
-// one for its own text, since it would send all that's under way first.
-//
-// Trading picks urgent codes out of line, but not receipts. So if the other link is in an offer,
-// those are returned, to be handed over.
-fn Route.restart_stranded(
-  edit self,
-  policy: Policy,
-  others_can_finish: fn(Job) -> Bool,
-  is_for_offer: Bool,
-  now: Duration,
-  edit out: List<Output>,
-) -> List<Job> {
-  claim is_for_offer or result.is_empty()
-  claim every job in result { job.carrier == @carrier }
-  claim @keeps_rules(out, old self, old out, now, moved: result)
-
-  var stranded = List<AttemptId>(), receipts = List<Job>()
-  for id, link in @links {
-    for serial in link.stranded(policy, others_can_finish, now) {
-      stranded.push(AttemptId { link: id, serial })
-    }
-  }
-
-  for attempt in stranded {
-    invariant @keeps_rules(out, old self, old out, now, moved: receipts)
-
-    job = @abandon(attempt, now, edit out)
-    if is_for_offer and job.kind is :receipt { receipts.push(job) } else { @add(job, now) }
-  }
-
-  receipts
-}
-
-fn Route.abandon(edit self, attempt: AttemptId, now: Duration, edit out: List<Output>) -> Job {
-  claim result.carrier == @carrier and @keeps_rules(out, old self, old out, now, moved: [result])
-
-  job = @links[attempt.link].abandon(attempt.serial)
-  @note(:restarted(job.text, attempt.link), now, edit out)
-  restarted(job)
 }
 
 fn Route.expire_backlog(edit self, now: Duration, edit out: List<Output>) {
