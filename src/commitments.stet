@@ -46,10 +46,6 @@ pub fn Commitments.new() -> Commitments { Commitments {} }
 // half-sent either it or one under way that could otherwise finish.
 pub type Ruling = no_objection | crowded_out
 
-pub fn Commitments.weigh_job(edit self, link: Link, job: Job, now: Duration) -> Ruling {
-  @weigh(link, job.parts.size, job.expires, now)
-}
-
 // Weighs a text that a free link might start against those under way, and plans afresh if need be.
 pub fn Commitments.weigh(
   edit self,

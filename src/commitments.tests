@@ -48,7 +48,7 @@ test "a text is allowed only if a plain playing-out finds that it does no harm" 
     before = finishers(link.pacer, under_way, now)
     after = finishers(link.pacer, [Rest { job, parts: size }] + under_way, now)
     is_harmless = after.has(id) and after.has_all(before)
-    is_allowed = commitments.weigh_job(link, job, now) is :no_objection
+    is_allowed = commitments.weigh(link, size, job.expires, now) is :no_objection
     expect is_harmless or not is_allowed
     if before.size == under_way.size and commitments.plan?.is_current(link, now) == true {
       expect is_allowed == is_harmless

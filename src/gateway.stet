@@ -33,7 +33,7 @@ pub type Gateway {
 }
   claim every carrier, route in @routes { route.carrier == carrier }
   claim every carrier, route in @routes {
-    every id, _ in route.links { @link_carriers.get(id) == carrier }
+    every id, _ in route.lanes { @link_carriers.get(id) == carrier }
   }
 
   claim every text: TextId {

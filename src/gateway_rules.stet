@@ -25,7 +25,7 @@ pub spec fn Gateway.copies_brought(self, input: Input, text: TextId) -> Int {
 pub spec fn Gateway.link(self, id: LinkId) -> Link? {
   carrier = try @link_carriers.get(id)
   route = try @routes.get(carrier)
-  route.links.get(id)
+  route.link(id)
 }
 
 pub spec fn Gateway.is_true_to(self, request: Request) -> Bool {

@@ -144,6 +144,8 @@ pub fn Link.is_answering(self) -> Bool { @silent_since is none }
 
 pub fn Link.is_free(self, now: Duration) -> Bool { @is_answering() and @pacer.allows(now) }
 
+pub fn Link.is_idle(self) -> Bool { @is_answering() and @open.is_empty() }
+
 pub fn Link.has_part_due(self) -> Bool { not @queue.is_empty() }
 
 pub fn Link.texts(self) -> List<TextId> {

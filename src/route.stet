@@ -2,7 +2,7 @@
 // may be no links.
 import ./asking { Asking }
 import ./backlog { Backlog, Priority, Verdict }
-import ./commitments { Commitments }
+import ./lane { Choice, Lane }
 import ./link { Held, Link, Standby, has_logged, is_counted }
 import ./load { Load, Offer, judge_move }
 import ./opening { Opening }
@@ -25,13 +25,9 @@ const silence_factor = 100
 
 pub type Route {
   pub readonly carrier: Text,
-  pub readonly links: Map<LinkId, Link> = Map(),
-  commitments: Map<LinkId, Commitments> = Map(),
+  pub readonly lanes: Map<LinkId, Lane> = Map(),
   codes: Backlog,
   receipts: Backlog,
-  // The links that found nothing in the backlog that they could finish in time. They don't search
-  // it again until it gains such a job, or a burst of hopeless texts would take quadratic time.
-  stumped: Set<LinkId> = Set(),
   asking: Asking = Asking.new(),
   // When a text last came or went, a part was sent, or anything was noted. A probe doesn't count,
   // so rounds slow down while a link stays silent.
@@ -39,11 +35,11 @@ pub type Route {
 }
   // Texts wait only for links to their own carrier.
   claim @codes.carrier == @carrier and @receipts.carrier == @carrier
-  claim every id, link in @links { link.id == id and link.carrier == @carrier }
+  claim every id, lane in @lanes { lane.link.id == id and lane.link.carrier == @carrier }
   claim every method { @carrier == old @carrier }
 
 pub fn Route.new(carrier: Str) -> Route {
-  claim result.carrier == carrier and result.links.is_empty()
+  claim result.carrier == carrier and result.lanes.is_empty()
   claim every text: TextId { result.copies(text) == 0 }
   claim every request: Request { result.is_true_to(request) }
 
@@ -51,12 +47,11 @@ pub fn Route.new(carrier: Str) -> Route {
 }
 
 pub fn Route.add_link(edit self, id: LinkId, rate: PartsPerMinute, burst: Burst) {
-  proved require not @links.has(id)
+  proved require not @lanes.has(id)
   claim every text: TextId { @copies(text) == old @copies(text) }
   claim every request: Request { @is_true_to(request) == old @is_true_to(request) }
 
-  @links[id] = Link.new(id, @carrier, rate, burst)
-  @commitments[id] = Commitments.new()
+  @lanes[id] = Lane.new(Link.new(id, @carrier, rate, burst))
 }
 
 pub fn Route.add(edit self, take job: Job, now: Duration) {
@@ -65,13 +60,13 @@ pub fn Route.add(edit self, take job: Job, now: Duration) {
     if old @is_true_to(request) and (old job).is_true_to(request) { @is_true_to(request) }
   }
 
-  claim identical(@links, old @links)
+  claim every id: LinkId { identical(@link(id), old @link(id)) }
   claim every text: TextId {
     @copies(text) == old @copies(text) + Int((old job).text == text)
   }
 
-  for _, link in @links {
-    if link.can_finish_alone(job, now) { @stumped.swap_remove(link.id) }
+  for _, edit lane in @lanes {
+    if lane.is_stumped and lane.link.can_finish_alone(job, now) { lane.is_stumped = false }
   }
 
   @last_activity = now
@@ -92,23 +87,23 @@ fn Route.note(edit self, note: Note, now: Duration, edit out: List<Output>) {
 
 fn Route.has_backlog(self) -> Bool { not (@codes.is_empty() and @receipts.is_empty()) }
 
-fn Route.has_held_receipt(self) -> Bool { @links.any((_, link) => link.held_parts > 0) }
+fn Route.has_held_receipt(self) -> Bool { @lanes.any((_, lane) => lane.link.held_parts > 0) }
 
-fn Route.has_answering_link(self) -> Bool { @links.any((_, link) => link.is_answering()) }
+fn Route.has_answering_link(self) -> Bool { @lanes.any((_, lane) => lane.link.is_answering()) }
 
 fn Route.has_stalled_text(self, now: Duration) -> Bool {
-  @links.any((_, link) => link.has_stalled_text(now))
+  @lanes.any((_, lane) => lane.link.has_stalled_text(now))
 }
 
 pub fn Route.is_idle(self) -> Bool {
-  not @has_backlog() and @links.all((_, link) => link.open.is_empty() and link.is_answering())
+  not @has_backlog() and @lanes.all((_, lane) => lane.link.is_idle())
 }
 
 pub fn Route.texts(self) -> List<TextId> {
   claim every text: TextId { result.count_of(text) == @copies(text) }
 
   var texts = @codes.texts() + @receipts.texts()
-  for _, link in @links { texts.append(link.texts()) }
+  for _, lane in @lanes { texts.append(lane.link.texts()) }
 
   texts
 }
@@ -118,10 +113,10 @@ pub fn Route.send(edit self, now: Duration, edit out: List<Output>) {
   claim @keeps_rules(out, old self, old out, now, moved: [])
 
   @expire_backlog(now, edit out)
-  for id in @links.keys() {
+  for id in @lanes.keys() {
     invariant @keeps_rules(out, old self, old out, now, moved: [])
 
-    while @links[id].is_free(now) {
+    while @lanes[id].link.is_free(now) {
       if not @send_part(id, now, edit out) { break }
     }
   }
@@ -149,7 +144,7 @@ fn Route.send_part(edit self, id: LinkId, now: Duration, edit out: List<Output>)
 fn Route.send_due_part(edit self, id: LinkId, now: Duration, edit out: List<Output>) -> Bool {
   claim @keeps_rules(out, old self, old out, now, moved: [])
 
-  part = @links[id].send(now) else return false
+  part = @lanes[id].link.send(now) else return false
   out.push(:part(id, part))
   @last_activity = now
   true
@@ -159,21 +154,13 @@ fn Route.send_due_part(edit self, id: LinkId, now: Duration, edit out: List<Outp
 fn Route.start_job(edit self, id: LinkId, now: Duration, edit out: List<Output>) -> Bool {
   claim @keeps_rules(out, old self, old out, now, moved: [])
 
-  if @stumped.has(id) { return false }
+  if @lanes[id].is_stumped { return false }
   choice = @take_job_for(id, now, edit out)
-  if choice is :none_in_time { @stumped.add(id) }
+  if choice is :none_in_time { @lanes[id].is_stumped = true }
   :job(job) = take choice else return false
-  @commitments[id].add(@links[id], job, now)
-  @links[id].start(job)
+  @lanes[id].start(job, now)
   true
 }
-
-// What a free link finds when it looks for a text to start.
-type Choice =
-  | job(Job)
-  // It could finish one alone, which may fit once those under way have moved on.
-  | crowded_out
-  | none_in_time
 
 // Removes the job that a free link should start now. A held receipt has its place in line among the
 // others, and this is when it's given up.
@@ -184,72 +171,33 @@ fn Route.take_job_for(edit self, id: LinkId, now: Duration, edit out: List<Outpu
     @keeps_rules(out, old self, old out, now, moved: [])
   }
 
-  link = @links[id]
-  of_codes = take_next(edit @codes, link, edit @commitments[id], now)
+  of_codes = @lanes[id].take_next(edit @codes, now)
   if of_codes is :job(_) { return of_codes }
-  next_held = @next_held(after: none)
-  if next_held is some(held)
-      and @commitments[id].weigh_job(link, @held_job(held), now) is :no_objection {
-    edit commitments = @commitments[id]
-    earlier = @receipts.take_first_before(held.priority, job => {
-      link.has_ample_time(job, now) and commitments.weigh_job(link, job, now) is :no_objection
-    })
 
+  next_held = @next_held(after: none)
+  if next_held is some(held) and @lanes[id].weigh(@held_job(held), now) is :no_objection {
+    earlier = @lanes[id].take_before(held.priority, edit @receipts, now)
     return :job(earlier else @give_up(held.attempt, now, edit out))
   }
 
-  of_receipts = take_next(edit @receipts, link, edit @commitments[id], now)
+  of_receipts = @lanes[id].take_next(edit @receipts, now)
   was_any_crowded_out = of_codes is :crowded_out or next_held is not none
   if of_receipts is :none_in_time and was_any_crowded_out { :crowded_out } else { of_receipts }
 }
 
 fn Route.held_job(self, held: Held) -> read Job {
-  @links[held.attempt.link].open[held.attempt.serial].job
+  @lanes[held.attempt.link].link.open[held.attempt.serial].job
 }
 
 fn Route.next_held(self, after: Priority?) -> Held? {
-  @links.filter_map((_, link) => link.next_held(after)).min_by(held => held.priority)
-}
-
-// Removes the most urgent job that has ample time, or failing that, the one with the most time
-// left. An overloaded link always has a job that can only just be finished. If it took those, it
-// would spend its whole rate on texts that expire half-sent.
-fn take_next(
-  edit backlog: Backlog,
-  link: Link,
-  edit commitments: Commitments,
-  now: Duration,
-) -> Choice {
-  claim backlog.has_lost_just(if result is :job(job) { job } else { none }, old backlog)
-
-  (fewest_parts, latest_expiry) = backlog.best_case() else return :none_in_time
-
-  // If even the best case is crowded out, a long line needn't be searched.
-  if commitments.weigh(link, fewest_parts, latest_expiry, now) is :crowded_out {
-    return :crowded_out
-  }
-
-  first = backlog.take_first(job => {
-    link.has_ample_time(job, now) and commitments.weigh_job(link, job, now) is :no_objection
-  })
-
-  if take first is some(job) { return :job(job) }
-
-  var is_any_in_time = false
-  last = backlog.take_last(job => {
-    if not link.can_finish_alone(job, now) { return false }
-    is_any_in_time = true
-    commitments.weigh_job(link, job, now) is :no_objection
-  })
-
-  if take last is some(job) { return :job(job) }
-  if is_any_in_time { :crowded_out } else { :none_in_time }
+  @lanes.filter_map((_, lane) => lane.link.next_held(after)).min_by(held => held.priority)
 }
 
 // Returns when a link that's waiting for its turn may next send.
 pub fn Route.next_send_time(self, now: Duration) -> Duration? {
-  @links
-    .filter_map((_, link) => {
+  @lanes
+    .filter_map((_, lane) => {
+      link = lane.link
       time = link.pacer.next_send_time(now)
       has_work = link.has_part_due() or @has_backlog() or @has_held_receipt()
       if time > now and has_work and link.is_answering() { time } else { none }
@@ -262,8 +210,8 @@ pub fn Route.hear(edit self, id: LinkId, ack: Ack?, now: Duration, edit out: Lis
   claim @keeps_texts(out, old self, old out, now, moved: [])
   claim @goes_by(heard_on(id, ack), out, old self, old out)
 
-  if not @links[id].is_answering() { @note(:answering(id), now, edit out) }
-  edit link = @links[id]
+  if not @lanes[id].link.is_answering() { @note(:answering(id), now, edit out) }
+  edit link = @lanes[id].link
   link.hear(now)
   if ack is some(given) and link.acknowledge(given, now) is some(job) {
     @note(:confirmed(job.text), now, edit out)
@@ -274,7 +222,7 @@ pub fn Route.hear(edit self, id: LinkId, ack: Ack?, now: Duration, edit out: Lis
 pub fn Route.review(edit self, policy: Policy, now: Duration, edit out: List<Output>) {
   claim @keeps_rules(out, old self, old out, now, moved: [])
 
-  for id in @links.keys() {
+  for id in @lanes.keys() {
     invariant @keeps_rules(out, old self, old out, now, moved: [])
 
     @review_link(id, policy, now, edit out)
@@ -288,15 +236,15 @@ pub fn Route.review(edit self, policy: Policy, now: Duration, edit out: List<Out
 fn Route.review_link(edit self, id: LinkId, policy: Policy, now: Duration, edit out: List<Output>) {
   claim @keeps_rules(out, old self, old out, now, moved: [])
 
-  was_answering = @links[id].is_answering()
-  @links[id].time_out(now, policy.ack_timeout)
-  if not @links[id].is_answering() {
+  was_answering = @lanes[id].link.is_answering()
+  @lanes[id].link.time_out(now, policy.ack_timeout)
+  if not @lanes[id].link.is_answering() {
     if was_answering { @note(:silent(id), now, edit out) }
     out.push(:probe(id))
   }
 
   prove @keeps_rules(out, old self, old out, now, moved: [])
-  @note_expired(@links[id].remove_expired(now), now, edit out)
+  @note_expired(@lanes[id].link.remove_expired(now), now, edit out)
 }
 
 fn any_can_finish(links: [Standby], job: Job, now: Duration) -> Bool {
@@ -311,14 +259,15 @@ pub fn Route.help_wanted(self, now: Duration) -> Reach? {
 
 pub fn Route.offer(self, reach: Reach, now: Duration) -> Offer? {
   // A gateway offers to take work just when it has a working link to that carrier.
-  claim (result is not none)
-    == any _, link in @links { link.carrier == @carrier and link.silent_since is none }
+  claim (result is not none) == any _, lane in @lanes {
+    lane.link.carrier == @carrier and lane.link.silent_since is none
+  }
 
   if not @has_answering_link() { return none }
 
   // Texts that no link here will start are in nobody's way.
   load = @load(now)
-  if @links.all((id, link) => @stumped.has(id) or not link.is_answering()) {
+  if @lanes.all((_, lane) => lane.is_stumped or not lane.link.is_answering()) {
     idle = Load { ..load, code_parts: 0, receipt_parts: 0 }
     return Offer { load: idle, reach, codes: Frozen.of([]) }
   }
@@ -328,11 +277,15 @@ pub fn Route.offer(self, reach: Reach, now: Duration) -> Offer? {
 }
 
 fn Route.load(self, now: Duration) -> Load {
+  links = @lanes.filter_map((_, lane) => {
+    if lane.link.is_answering() { lane.link.pace(now) } else { none }
+  })
+
   Load {
     measured_at: now,
-    links: @links.filter_map((_, link) => if link.is_answering() { link.pace(now) } else { none }),
+    links,
     code_parts: @codes.part_count,
-    receipt_parts: @receipts.part_count + @links.map((_, link) => link.held_parts).sum(),
+    receipt_parts: @receipts.part_count + @lanes.map((_, lane) => lane.link.held_parts).sum(),
   }
 }
 
@@ -346,7 +299,7 @@ fn Route.working_at(self, link: Link, now: Duration) -> Duration? {
 
 // The load that it goes by when it gives work away.
 fn Route.expected_load(self, now: Duration) -> Load {
-  links = @links.filter_map((_, link) => link.pace(try @working_at(link, now)))
+  links = @lanes.filter_map((_, lane) => lane.link.pace(try @working_at(lane.link, now)))
   Load { ..@load(now), links }
 }
 
@@ -390,7 +343,7 @@ fn Route.take_for_offer(
   claim every job in result { job.carrier == @carrier }
   claim @keeps_rules(out, old self, old out, now, moved: result)
 
-  links = @links.filter_map((_, link) => @working_at(link, now).map(_ => link.standby()))
+  links = @lanes.filter_map((_, lane) => @working_at(lane.link, now).map(_ => lane.link.standby()))
   var rescue = Rescue.new(@expected_load(now), offer)
   rescued = @codes.take_from_start(job => rescue.judge(job, any_can_finish(links, job, now)))
 

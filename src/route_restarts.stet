@@ -7,7 +7,10 @@ part of route
 fn Route.restart_here(edit self, policy: Policy, now: Duration, edit out: List<Output>) {
   claim @keeps_rules(out, old self, old out, now, moved: [])
 
-  others = @links.filter_map((_, link) => if link.is_answering() { link.standby() } else { none })
+  others = @lanes.filter_map((_, lane) => {
+    if lane.link.is_answering() { lane.link.standby() } else { none }
+  })
+
   @restart_stalled(policy, job => any_can_finish(others, job, now), now, edit out)
   stranded = @stranded(policy, job => any_can_finish(others, job, now), now)
   for attempt in stranded {
@@ -58,11 +61,11 @@ fn Route.restart_stalled(
 ) {
   claim @keeps_rules(out, old self, old out, now, moved: [])
 
-  for id in @links.keys() {
+  for id in @lanes.keys() {
     invariant @keeps_rules(out, old self, old out, now, moved: [])
 
-    @links[id].hold_stalled(policy, others_can_finish, now)
-    stalled = @links[id].abandon_stalled(policy, others_can_finish, now)
+    @lanes[id].link.hold_stalled(policy, others_can_finish, now)
+    stalled = @lanes[id].link.abandon_stalled(policy, others_can_finish, now)
     spec returning = stalled
     for done, job in take stalled {
       invariant @keeps_rules(out, old self, old out, now, moved: returning[done..])
@@ -71,7 +74,10 @@ fn Route.restart_stalled(
     }
   }
 
-  if @has_held_receipt() { @stumped.clear() }  // Any link can finish one.
+  // Any link can finish a held receipt, since it never expires.
+  if @has_held_receipt() {
+    for _, edit lane in @lanes { lane.is_stumped = false }
+  }
 }
 
 fn Route.stranded(
@@ -81,8 +87,8 @@ fn Route.stranded(
   now: Duration,
 ) -> List<AttemptId> {
   var attempts = List<AttemptId>()
-  for id, link in @links {
-    for serial in link.stranded(policy, others_can_finish, now) {
+  for id, lane in @lanes {
+    for serial in lane.link.stranded(policy, others_can_finish, now) {
       attempts.push(AttemptId { link: id, serial })
     }
   }
@@ -94,7 +100,7 @@ fn Route.stranded(
 fn Route.give_up(edit self, attempt: AttemptId, now: Duration, edit out: List<Output>) -> Job {
   claim result.carrier == @carrier and @keeps_rules(out, old self, old out, now, moved: [result])
 
-  edit link = @links[attempt.link]
+  edit link = @lanes[attempt.link].link
   is_held = link.open[attempt.serial].is_held()
   var job = link.abandon(attempt.serial)
   if is_held { job.was_held = true }

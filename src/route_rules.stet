@@ -1,14 +1,16 @@
 // The terms that a route's claims are written in. None of this runs.
 part of route
 
+pub spec fn Route.link(self, id: LinkId) -> Link? { @lanes.get(id)?.link }
+
 pub spec fn Route.copies(self, text: TextId) -> Int {
-  @links.values().sum(link => link.copies(text)) + @codes.copies(text) + @receipts.copies(text)
+  @lanes.values().sum(lane => lane.link.copies(text)) + @codes.copies(text) + @receipts.copies(text)
 }
 
 pub spec fn Route.is_true_to(self, request: Request) -> Bool {
   @codes.is_true_to(request)
     and @receipts.is_true_to(request)
-    and every _, link in @links { all_true_to(link.started, request) }
+    and every _, lane in @lanes { all_true_to(lane.link.started, request) }
 }
 
 // What every step of a route keeps to, as it goes from `was` and adds outputs to `was_out`. `moved`
@@ -35,17 +37,13 @@ pub spec fn Route.goes_by(
 ) -> Bool {
   counts_only_heard = every id: LinkId {
     every ack: Ack {
-      if is_counted(@links.get(id), ack) {
-        is_counted(was.links.get(id), ack) or heard == (id, ack)
-      }
+      if is_counted(@link(id), ack) { is_counted(was.link(id), ack) or heard == (id, ack) }
     }
   }
 
   counts_only_heard and every text: TextId {
     if confirms(out, text) and not confirms(was_out, text) {
-      heard is some((id, ack))
-        and was.links.get(id) is some(link)
-        and link.is_finished_by(ack, text)
+      heard is some((id, ack)) and was.link(id) is some(link) and link.is_finished_by(ack, text)
     }
   }
 }
@@ -65,12 +63,7 @@ pub spec fn Route.keeps_texts(
   }
 
   logs_every_part = every id: LinkId {
-    has_logged(
-      @links.get(id),
-      sendings_in(out, id, now),
-      was.links.get(id),
-      sendings_in(was_out, id, now),
-    )
+    has_logged(@link(id), sendings_in(out, id, now), was.link(id), sendings_in(was_out, id, now))
   }
 
   alters_none = every request: Request {
