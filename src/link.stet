@@ -15,9 +15,11 @@ pub data Held { priority: Priority, attempt: AttemptId }
 // A link's turns, for judging whether it could take a text on.
 pub type Standby { pacer: Pacer, parts_under_way: Int }
 
-// Whether the link could send the job in time, if nothing that's waiting went first.
-pub fn Standby.can_finish_after_texts_under_way(self, job: Job, now: Duration) -> Bool {
-  not job.is_expired(@pacer.send_time_for(@parts_under_way + job.parts.size, now))
+// Whether one of the links could send the job in time, if nothing that's waiting went first.
+pub fn any_can_finish_after_texts_under_way(links: [Standby], job: Job, now: Duration) -> Bool {
+  links.any(link => {
+    not job.is_expired(link.pacer.send_time_for(link.parts_under_way + job.parts.size, now))
+  })
 }
 
 pub type Link {

@@ -11,8 +11,13 @@ fn Route.restart_here(edit self, policy: Policy, now: Duration, edit out: List<O
     if lane.link.is_answering() { lane.link.standby() } else { none }
   })
 
-  @restart_stalled(policy, job => any_can_finish(others, job, now), now, edit out)
-  stranded = @stranded(policy, job => any_can_finish(others, job, now), now)
+  @restart_stalled(
+    policy,
+    job => any_can_finish_after_texts_under_way(others, job, now),
+    now,
+    edit out,
+  )
+  stranded = @stranded(policy, job => any_can_finish_after_texts_under_way(others, job, now), now)
   for attempt in stranded {
     invariant @keeps_rules(out, old self, old out, now, moved: [])
 
