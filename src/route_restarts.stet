@@ -70,12 +70,26 @@ fn Route.restart_stalled(
     invariant @keeps_rules(out, old self, old out, now, moved: [])
 
     @lanes[id].link.hold_stalled(policy, others_can_finish, now)
+    prove @keeps_rules(out, old self, old out, now, moved: [])
+    spec before = self
     stalled = @lanes[id].link.abandon_stalled(policy, others_can_finish, now)
+    prove every text: TextId {
+      @copies(text) + copies_in(stalled, text) == before.copies(text)
+    }
+
+    prove @goes_by(none, out, old self, old out)
+    prove every request: Request {
+      if before.is_true_to(request) { @is_true_to(request) and all_true_to(stalled, request) }
+    }
+
+    prove every other: LinkId { has_logged(@link(other), [], before.link(other), []) }
     spec returning = stalled
     for done, job in take stalled {
       invariant @keeps_rules(out, old self, old out, now, moved: returning[done..])
 
-      @add(@start_afresh(job, id, now, edit out), now)
+      fresh = @start_afresh(job, id, now, edit out)
+      prove @keeps_rules(out, old self, old out, now, moved: returning[done..])
+      @add(fresh, now)
     }
   }
 
@@ -120,6 +134,10 @@ fn Route.start_afresh(
   now: Duration,
   edit out: List<Output>,
 ) -> Job {
+  claim identical(self, Route { ..old self, last_activity: now })
+    and adds_only_remarks(out, old out)
+  claim result == restarted(old job)
+
   @note(:restarted(job.text, taken_off), now, edit out)
   restarted(job)
 }

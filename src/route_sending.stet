@@ -48,11 +48,28 @@ fn Route.start_job(edit self, id: LinkId, now: Duration, edit out: List<Output>)
   claim @keeps_rules(out, old self, old out, now, moved: [])
 
   if @lanes[id].is_stumped { return false }
-  choice = @take_job_for(id, now, edit out)
-  if choice is :none_in_time { @lanes[id].is_stumped = true }
-  :job(job) = take choice else return false
-  @lanes[id].start(job, now)
-  true
+  match @take_job_for(id, now, edit out) {
+    :job(job) => {
+      spec before = self
+      spec started = job
+      @lanes[id].start(job, now)
+      prove every text: TextId {
+        @copies(text) == before.copies(text) + Int(started.text == text)
+      }
+
+      prove @goes_by(none, out, old self, old out)
+      prove every request: Request {
+        if before.is_true_to(request) and started.is_true_to(request) { @is_true_to(request) }
+      }
+
+      prove every other: LinkId { has_logged(@link(other), [], before.link(other), []) }
+      return true
+    }
+    :crowded_out => {}
+    :none_in_time => @lanes[id].is_stumped = true
+  }
+
+  false
 }
 
 // Removes the job that a free link should start now. A held receipt has its place in line among the
