@@ -7,7 +7,7 @@ import ./backlog { Backlog }
 import ./load { Offer }
 import ./reach { Reach, always_compared }
 
-// A pause in asking lasts for at most one part in this many of any time that matters.
+// A pause in asking is this many times shorter than the shortest time that matters.
 const pause_divisor = 100
 
 // Each round, and each code that comes in, pays for comparing this many more codes.

@@ -2,8 +2,8 @@
 import random { Rng }
 import ./audit { times_confirmed, times_sent }
 import ./drafts { Draft, audited_run, count_confirmed, plan_for, with_bursts, with_first_link_down }
-import ./protocol { Kind, LinkId, TextId }
-import ./scenario { Conditions, LinkPlan, Outage, Scenario }
+import ./protocol { Kind, TextId }
+import ./scenario { Conditions }
 import ./simulation { Run }
 import ./worlds { pick }
 

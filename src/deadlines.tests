@@ -3,7 +3,7 @@ import random { Rng }
 import ./audit { times_confirmed }
 import ./drafts { Draft, audited_run, count_confirmed, plan_for, with_first_link_down }
 import ./protocol { GatewayId, Kind, LinkId, TextId }
-import ./scenario { Conditions, Outage, Scenario }
+import ./scenario { Conditions, Scenario }
 import ./simulation { Run }
 import ./worlds { pick }
 

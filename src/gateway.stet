@@ -8,9 +8,8 @@ import ./pacer { Burst, PartsPerMinute }
 import ./policy { Policy }
 import ./post { Post }
 import ./protocol {
-  Ack, GatewayId, Input, Job, Letter, LinkId, Message, Output, Request, TextId, Word,
-  adds_only_remarks, all_true_to, confirms, copies_in, endings_in, heard_on, messages_in,
-  no_early_expiry, sendings_in,
+  Ack, GatewayId, Input, Job, Letter, LinkId, Output, Request, TextId, adds_only_remarks,
+  all_true_to, confirms, copies_in, endings_in, heard_on, messages_in, no_early_expiry, sendings_in,
 }
 import ./rounds { round_after }
 import ./route { Route }

@@ -5,8 +5,8 @@ import ./attempt { Attempt }
 import ./backlog { Priority, priority_of }
 import ./load { Pace }
 import ./pacer { Burst, Pacer, PartsPerMinute }
-import ./policy { Policy, Stall }
-import ./protocol { Ack, AttemptId, Job, LinkId, Part, Request, Sending, TextId, copies_in }
+import ./policy { Policy }
+import ./protocol { Ack, AttemptId, Job, LinkId, Part, Sending, TextId, copies_in }
 import ./rota { Rota, Share, late_leavers }
 
 // A held attempt, and its place in its gateway's line.
@@ -335,7 +335,8 @@ pub fn Link.hear(edit self, now: Duration) {
 }
 
 // Thousands of attempts may be held for hours, so each step of a round skips a link that has no
-// others. A held attempt can't expire, be stranded or go back in line, and sends nothing.
+// others. A held attempt can't expire, be stranded or go back in line, and its timeout can wait,
+// since a silent link repeats nothing.
 fn Link.is_all_held(self) -> Bool { @held.size == @open.size }
 
 // Makes each unacknowledged part that has had its time due again. It stays in the same attempt, so
@@ -372,7 +373,8 @@ pub fn Link.remove_expired(edit self, now: Duration) -> List<Job> {
   @remove_where(attempt => not attempt.is_awaited() and attempt.job.is_expired(now))
 }
 
-// Gives up the overdue attempts, except those that are worth holding.
+// Gives up the overdue attempts, except those that are worth holding. Unlike `abandon`, this keeps
+// the rest in their order, which is the order in which their parts time out and are repeated.
 pub fn Link.abandon_stalled(
   edit self,
   policy: Policy,

@@ -9,7 +9,7 @@ import ./opening { Opening }
 import ./pacer { Burst, PartsPerMinute }
 import ./policy { Policy, restarted }
 import ./protocol {
-  Ack, AttemptId, Job, Kind, LinkId, Note, Output, Request, TextId, adds_only_remarks, all_true_to,
+  Ack, AttemptId, Job, LinkId, Note, Output, Request, TextId, adds_only_remarks, all_true_to,
   confirms, confirms_no_more, copies_in, endings_in, heard_on, messages_in, no_early_expiry,
   sendings_in,
 }

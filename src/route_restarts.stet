@@ -77,12 +77,6 @@ fn Route.restart_stalled(
       @copies(text) + copies_in(stalled, text) == before.copies(text)
     }
 
-    prove @goes_by(none, out, old self, old out)
-    prove every request: Request {
-      if before.is_true_to(request) { @is_true_to(request) and all_true_to(stalled, request) }
-    }
-
-    prove every other: LinkId { has_logged(@link(other), [], before.link(other), []) }
     spec returning = stalled
     for done, job in take stalled {
       invariant @keeps_rules(out, old self, old out, now, moved: returning[done..])

@@ -57,12 +57,6 @@ fn Route.start_job(edit self, id: LinkId, now: Duration, edit out: List<Output>)
         @copies(text) == before.copies(text) + Int(started.text == text)
       }
 
-      prove @goes_by(none, out, old self, old out)
-      prove every request: Request {
-        if before.is_true_to(request) and started.is_true_to(request) { @is_true_to(request) }
-      }
-
-      prove every other: LinkId { has_logged(@link(other), [], before.link(other), []) }
       return true
     }
     :crowded_out => {}

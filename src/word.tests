@@ -2,7 +2,7 @@
 // that made every receipt wait out its patience.
 import ./audit { just_before }
 import ./drafts { Draft, audited_run, plan_for, with_first_link_down }
-import ./protocol { GatewayId, LinkId, TextId }
+import ./protocol { GatewayId, TextId }
 import ./scenario { Conditions, Outage, Scenario }
 import ./simulation { Run }
 import ./worlds { calm_scenario, stormy_scenario, with_any_order, with_order }
