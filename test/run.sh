@@ -26,6 +26,18 @@ expect_exit 0 "$PROGRAM" "$(dirname "$0")/../examples/payday.json"
 expect_text out '7 texts: 6 confirmed, 1 expired, 0 stuck. 1 may have arrived twice.'
 expect_text out 'code-1  sent in full on nbo-saf, then mba-saf; the phone showed it twice'
 
+# Prints README.md's block of code in this language.
+readme_block() {
+  sed -n '/^```'"$1"'$/,/^```$/p' "$(dirname "$0")/../README.md" | grep -v '^```'
+}
+
+# The example there runs as it's shown.
+mkdir tmp
+ln -s "$PROGRAM" tmp/main
+readme_block sh > example.sh
+expect_exit 0 sh example.sh
+readme_block text | diff - out
+
 expect_exit 2 "$PROGRAM" missing
 expect_text err 'no such file or folder'
 
