@@ -249,7 +249,7 @@ has no ending or has two, which they do. It panics if its clock would go back, w
 rule 11 relies on.
 
 ## What's only tested
-Most of these tests make random runs, and audit them for the proved rules as well.
+Many of these tests make random runs, and audit them for the proved rules as well.
 
 - **Texts get through.** In random storms, every text that has hours to spare and a way to a working
   link must be confirmed, and that includes held receipts (rule 10). Tighter deadlines are tried on
@@ -267,11 +267,11 @@ Most of these tests make random runs, and audit them for the proved rules as wel
   no spare link.
 - **Keeping order delays no more than it must.** A waiting receipt is freed when the one before is
   confirmed: at once in the same gateway, in three seconds on the default network, and in the end in
-  any storm that ends. It's in no other text's way meanwhile, and a patience of 0 changes no event.
+  any storm that ends. It's in no other text's way meanwhile, and never waits beyond its patience
+  (rule 12). A patience of 0 changes no event.
 - **The scenario is followed, and the report is true to the run.** Random scenarios are written out
   and read back, and the whole report is compared with a plain one. The timeline, the clock, the
-  network's faults, SMS part sizes, the order in which texts go and which are traded have tests of
-  their own.
+  network's faults, SMS part sizes, the order in which texts go and which are traded are tested too.
 - **Large runs are quick.** The tests run the first four of the cases below, and count the moves and
   messages of smaller ones.
 
